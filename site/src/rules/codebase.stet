@@ -1,0 +1,138 @@
+// The record of how many times each module refers to each other one.
+import json { Json }
+
+// A grid that's any larger can't be read on a screen.
+pub const max_modules = 200
+
+pub type Count = Int where 0 <= it
+
+pub data TooManyModules {}
+
+// Row `a` of `counts` says how often module `a` refers to each module. The diagonal has the
+// references that stay inside a module.
+pub type Codebase {
+  pub readonly names: List<Text> = [],
+  pub readonly counts: List<List<Count>> = [],
+}
+  claim @names.size <= max_modules and @counts.size == @names.size
+  claim every row in @counts { row.size == @names.size }
+  // No two modules have the same name.
+  // allow(slow-guard): The first claim keeps the list short.
+  claim every later in 0..@names.size {
+    every earlier in 0..later { @names[earlier] != @names[later] }
+  }
+
+pub Codebase is Json
+
+pub fn Codebase.new() -> Codebase { Codebase {} }
+
+pub fn Codebase.size(self) -> Size { @names.size }
+
+pub fn Codebase.index_of(self, name: Str) -> Size {
+  @names.find(name) else panic("no module has this name")
+}
+
+// How many times `from` refers to `to`. It's 0 if either isn't a module.
+pub fn Codebase.count(self, from: Str, to: Str) -> Count {
+  row = @names.find(from) else return 0
+  column = @names.find(to) else return 0
+  @counts[row][column]
+}
+
+// All the references, including those that stay inside a module.
+pub fn Codebase.total(self) -> Int { @counts.sum(row => row.sum()) }
+
+// Adds a module, unless there's already one of that name, and returns its index.
+pub fn Codebase.add(edit self, name: Str) -> Size {
+  claim fails == (not (old @names).has(name) and old @names.size == max_modules)
+  claim if succeeds { @names.get(result) == name }
+  claim @names
+    == if succeeds and not (old @names).has(name) { old @names + [name] } else { old @names }
+  claim every from: Text, to: Text { @count(from, to) == (old self).count(from, to) }
+
+  if @names.find(name) is some(index) { return index }
+  if @names.size == max_modules { fail TooManyModules {} }
+  @names.push(name)
+  for edit row in @counts { row.push(0) }
+  @counts.push(List.filled(@names.size, 0))
+  @names.size - 1
+}
+
+// Changes one count. It does nothing unless both modules exist.
+pub fn Codebase.set(edit self, from: Str, to: Str, count: Count) {
+  claim @names == old @names
+  claim if @names.has(from) and @names.has(to) { @count(from, to) == count }
+  claim every a: Text, b: Text {
+    (a == from and b == to) or @count(a, b) == (old self).count(a, b)
+  }
+
+  row = @names.find(from) else return
+  column = @names.find(to) else return
+  @counts[row][column] = count
+}
+
+// Removes a module, and the references to it and from it.
+pub fn Codebase.remove(edit self, name: Str) {
+  claim every other: Text {
+    @names.has(other) == (other != name and (old @names).has(other))
+  }
+
+  claim every a: Text, b: Text {
+    a == name or b == name or @count(a, b) == (old self).count(a, b)
+  }
+
+  index = @names.find(name) else return
+  @names.remove(index)
+  @counts.remove(index)
+  for edit row in @counts { row.remove(index) }
+}
+
+pub fn Codebase.can_merge(self, absorbed: Str, kept: Str) -> Bool {
+  absorbed != kept and @names.has(absorbed) and @names.has(kept)
+}
+
+// Makes `absorbed` a part of `kept`.
+pub fn Codebase.merge(edit self, absorbed: Str, kept: Str) {
+  require @can_merge(absorbed, kept)
+  spec before = old self
+  claim every name: Text {
+    @names.has(name) == (name != absorbed and before.names.has(name))
+  }
+
+  // Each outside module has as many references to the pair, and from it, as it had before.
+  claim every other in @names {
+    if other != kept {
+      @count(other, kept) == before.count(other, kept) + before.count(other, absorbed)
+        and @count(kept, other) == before.count(kept, other) + before.count(absorbed, other)
+    }
+  }
+
+  // References that touch neither module are left alone.
+  claim every a in @names {
+    every b in @names { a == kept or b == kept or @count(a, b) == before.count(a, b) }
+  }
+
+  // References within the pair aren't lost either. They're now inside the merged module.
+  claim @count(kept, kept)
+    == before.count(kept, kept)
+      + before.count(kept, absorbed)
+      + before.count(absorbed, kept)
+      + before.count(absorbed, absorbed)
+
+  source = @index_of(absorbed)
+  target = @index_of(kept)
+  @counts = List.filled_by(
+    @names.size,
+    row => List.filled_by(@names.size, column => @merged_count(source, target, row, column)),
+  )
+  @remove(absorbed)
+}
+
+// What a cell holds once the row and the column of `source` are added to those of `target`.
+fn Codebase.merged_count(self, source: Size, target: Size, row: Size, column: Size) -> Count {
+  var count = @counts[row][column]
+  if row == target { count += @counts[source][column] }
+  if column == target { count += @counts[row][source] }
+  if row == target and column == target { count += @counts[source][source] }
+  count
+}
