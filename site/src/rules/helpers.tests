@@ -21,3 +21,19 @@ pub fn sketched(sketch: Sketch) -> Codebase {
   names = List.filled_by(7, number => "m{number}")
   codebase_of(sketch.map(((from, to, count)) => (names[from][..], names[to][..], Int(count))))
 }
+
+// Warshall's slow, plain way to find which modules reach which, for the tests to compare with.
+pub fn plain_reach(codebase: Codebase) -> List<List<Bool>> {
+  size = codebase.size()
+  var reach =
+    List.filled_by(size, a => List.filled_by(size, b => a == b or codebase.counts[a][b] > 0))
+  for middle in 0..size {
+    for a in 0..size {
+      for b in 0..size {
+        if reach[a][middle] and reach[middle][b] { reach[a][b] = true }
+      }
+    }
+  }
+
+  reach
+}
