@@ -87,3 +87,11 @@ proof fn retraces(forward: Network, backward: Network, from: Int, to: Int) {
 
   spreads(forward, module => backward.reaches(module, from), from, to)
 }
+
+pub proof fn is_transitive(network: Network) {
+  claim every a: Int, b: Int, c: Int {
+    if network.reaches(a, b) and network.reaches(b, c) { network.reaches(a, c) }
+  } by {
+    reaches_through(network, a, b, c)
+  }
+}
