@@ -8,6 +8,7 @@ pub spec fn reach_each_other(links: Network, a: Int, b: Int) -> Bool {
 // The members of a knot have the same label, and any other module has a label to itself.
 pub type Knots { pub readonly links: Network, pub readonly labels: List<Size> }
   claim @labels.size == @links.size()
+  claim every label in @labels { label < @labels.size }
   // Two modules share a knot when each can reach the other, and only then.
   claim every a in 0..@labels.size {
     every b in 0..@labels.size { (@labels[a] == @labels[b]) == reach_each_other(@links, a, b) }

@@ -1,0 +1,138 @@
+// Puts modules in layers, so that each comes after all that it uses, apart from those in its knot.
+import ./codebase { Codebase }
+import ./knots { Knots }
+import ./network { Network }
+import ./ranking
+
+pub type Layout {
+  pub readonly knots: Knots,
+  // Each module's layer, which is 0 if it uses nothing outside its knot.
+  pub readonly layers: List<Int>,
+  // Each module's place inside its knot.
+  pub readonly ranks: List<Int>,
+  // The modules, from the first row to the last.
+  pub readonly order: List<Size>,
+}
+  claim @layers.size == @knots.size() and @ranks.size == @knots.size()
+  claim is_order_of(@order, @knots.size())
+  // A link that leaves a knot goes to a lower layer.
+  claim every from in 0..@layers.size {
+    every to in @knots.links.uses[from] {
+      @knots.labels[from] == @knots.labels[to] or @layers[to] < @layers[from]
+    }
+  }
+  // The triangle: a module only uses a later one if they share a knot.
+  claim every late in 0..@order.size {
+    every early in 0..late {
+      if @knots.links.has_link(@order[early], @order[late]) {
+        @knots.labels[@order[early]] == @knots.labels[@order[late]]
+      }
+    }
+  }
+  // The boxes: no outsider comes between two members of a knot.
+  claim every late in 0..@order.size {
+    every early in 0..late {
+      if @knots.labels[@order[early]] == @knots.labels[@order[late]] {
+        every between in early..late {
+          @knots.labels[@order[between]] == @knots.labels[@order[late]]
+        }
+      }
+    }
+  }
+
+// Whether a list has each module exactly once.
+pub spec fn is_order_of(order: [Size], size: Int) -> Bool {
+  order.size == size
+    and (every module in order { module < size })
+    and (every module in 0..size { order.has(module) })
+    and every late in 0..size {
+      every early in 0..late { order[early] != order[late] }
+    }
+}
+
+pub fn Layout.of(codebase: Codebase) -> Layout {
+  claim result.knots.links == Network.of(codebase)
+
+  knots = Knots.of(Network.of(codebase))
+  heights = heights_of(knots)
+  layers = knots.labels.map(label => heights[label])
+  ranks = ranks_of(codebase, knots)
+  var order = List.filled_by(knots.size(), module => Size(module))
+  order.sort_by(module => (layers[module], knots.labels[module], ranks[module]))
+  Layout { knots, layers, ranks, order }
+}
+
+// For each label, the length of the longest chain of knots and lone modules below it. Those can't
+// make a cycle, so the heights stop rising.
+fn heights_of(knots: Knots) -> List<Int> {
+  claim result.size == knots.size()
+  claim every from in 0..knots.size() { is_above_its_uses(knots, result, from) }
+
+  var heights = List.filled(knots.size(), 0)
+  loop {
+    var has_risen = false
+    for from, targets in knots.links.uses {
+      for to in targets {
+        (upper, lower) = (knots.labels[from], knots.labels[to])
+        if upper != lower and heights[upper] <= heights[lower] {
+          heights[upper] = heights[lower] + 1
+          has_risen = true
+        }
+      }
+    }
+
+    if not has_risen { return heights }
+  }
+}
+
+spec fn is_above_its_uses(knots: Knots, heights: [Int], from: Int) -> Bool {
+  every to in knots.links.uses[from] {
+    knots.labels[from] == knots.labels[to]
+      or heights[knots.labels[to]] < heights[knots.labels[from]]
+  }
+}
+
+fn ranks_of(codebase: Codebase, knots: Knots) -> List<Int> {
+  claim result.size == knots.size()
+
+  var ranks = List.filled(knots.size(), 0)
+  for first in 0..knots.size() {
+    members = knots.members(first)
+    if members[0] != first { continue }
+    weights = members.map(from => members.map(to => if from == to {
+      0
+    } else {
+      weight_of(codebase.counts[from][to])
+    }))
+
+    for rank, at in ranking.cheapest_order(weights) { ranks[members[at]] = rank }
+  }
+
+  ranks
+}
+
+// One reference outweighs any number of links, so the fewest links only settles a tie.
+fn weight_of(count: Int) -> Int {
+  if count == 0 { 0 } else { count * codebase.max_modules * codebase.max_modules + 1 }
+}
+
+// Some rows that are next to each other.
+pub data Span { start: Size, size: Size }
+
+// The rows of each layer, from the lowest.
+pub fn Layout.layer_spans(self) -> List<Span> { spans_of(@order.map(module => @layers[module])) }
+
+// The rows of each knot, from the top of the grid.
+pub fn Layout.knot_spans(self) -> List<Span> {
+  spans_of(@order.map(module => Int(@knots.labels[module]))).filter(span => span.size > 1)
+}
+
+fn spans_of(keys: [Int]) -> List<Span> {
+  var spans = List<Span>(), start = 0
+  for run in keys.chunks_by(key => key) {
+    spans.push(Span { start, size: run.size })
+    start += run.size
+  }
+
+  spans
+}
