@@ -1,0 +1,96 @@
+// The cuts and merges that someone can try, and what each does to the largest knot.
+import json { Json }
+import ./codebase { Codebase }
+import ./knots { Knots }
+import ./network { Network }
+
+// A step names its modules, so it still makes sense after the counts are edited or pasted again.
+pub type Step = cut(from: Text, to: Text) | merge(absorbed: Text, kept: Text)
+
+pub Step is Json
+
+// A step has nothing to do once its link, or one of its modules, has gone.
+pub fn Step.applies_to(self, codebase: Codebase) -> Bool {
+  match self {
+    :cut(from, to) => from != to and codebase.count(from, to) > 0
+    :merge(absorbed, kept) => codebase.can_merge(absorbed, kept)
+  }
+}
+
+// How many references a cut removes, or a merge moves inside the merged module.
+pub fn Step.references_in(self, codebase: Codebase) -> Int {
+  if not @applies_to(codebase) { return 0 }
+  match self {
+    :cut(from, to) => codebase.count(from, to)
+    :merge(absorbed, kept) => codebase.count(absorbed, kept) + codebase.count(kept, absorbed)
+  }
+}
+
+pub fn Step.applied_to(self, take codebase: Codebase) -> Codebase {
+  if not @applies_to(codebase) { return codebase }
+  match self {
+    :cut(from, to) => codebase.set(from, to, 0)
+    :merge(absorbed, kept) => codebase.merge(absorbed, kept)
+  }
+
+  codebase
+}
+
+// What's left of a codebase after some steps.
+pub spec fn after(codebase: Codebase, steps: [Step]) -> Codebase {
+  last = steps.last() else return codebase
+  last.applied_to(after(codebase, steps[..steps.size - 1]))
+}
+
+pub fn largest_knot(codebase: Codebase) -> Size { Knots.of(Network.of(codebase)).largest() }
+
+// `before` and `after` are the sizes of the largest knot.
+pub data Outcome { step: Step, applies: Bool, references: Int, before: Size, after: Size }
+
+// `left` is the codebase as the last step leaves it.
+pub data WorkList { outcomes: List<Outcome>, left: Codebase }
+
+pub fn WorkList.of(recorded: Codebase, steps: [Step]) -> WorkList {
+  claim result.left == after(recorded, steps)
+  claim result.outcomes.size == steps.size
+  claim every i, outcome in result.outcomes { is_outcome_of(recorded, steps, i, outcome) }
+
+  var left = recorded, outcomes = List<Outcome>(), before = largest_knot(recorded)
+  for done, step in steps {
+    invariant left == after(recorded, steps[..done]) and before == largest_knot(left)
+    invariant outcomes.size == done
+    invariant every i, outcome in outcomes { is_outcome_of(recorded, steps, i, outcome) }
+
+    (applies, references) = (step.applies_to(left), step.references_in(left))
+    left = step.applied_to(left)
+    largest = largest_knot(left)
+    outcomes.push(Outcome { step, applies, references, before, after: largest })
+    before = largest
+  }
+
+  WorkList { outcomes, left }
+}
+
+spec fn is_outcome_of(recorded: Codebase, steps: [Step], i: Int, outcome: Outcome) -> Bool {
+  0 <= i < steps.size
+    and outcome.step == steps[i]
+    and outcome.references == steps[i].references_in(after(recorded, steps[..i]))
+    and outcome.before == largest_knot(after(recorded, steps[..i]))
+    and outcome.after == largest_knot(after(recorded, steps[..i + 1]))
+}
+
+pub fn WorkList.references_cut(self) -> Int {
+  @outcomes.sum(outcome => if outcome.step is :cut(_, _) { outcome.references } else { 0 })
+}
+
+// The modules that have been merged into this one, including those that came inside another.
+pub fn WorkList.merged_into(self, name: Str) -> List<Text> {
+  var parts: List<Text> = [name]
+  for outcome in reverse @outcomes {
+    if outcome.applies and outcome.step is :merge(absorbed, kept) and parts.has(kept) {
+      parts.push(absorbed)
+    }
+  }
+
+  parts[1..].sorted()
+}
