@@ -46,6 +46,8 @@ pub fn Knots.of(take links: Network) -> Knots {
 
 pub fn Knots.size(self) -> Size { @labels.size }
 
+pub fn Knots.are_together(self, a: Size, b: Size) -> Bool { @labels[a] == @labels[b] }
+
 // The modules in the same knot as this one. If it's in none, that's just itself.
 pub fn Knots.members(self, module: Size) -> List<Size> {
   require module < @size()

@@ -5,6 +5,7 @@ import ./network { Network }
 import ./ranking
 
 pub type Layout {
+  pub readonly codebase: Codebase,
   pub readonly knots: Knots,
   // Each module's layer, which is 0 if it uses nothing outside its knot.
   pub readonly layers: List<Int>,
@@ -13,6 +14,7 @@ pub type Layout {
   // The modules, from the first row to the last.
   pub readonly order: List<Size>,
 }
+  claim @knots.links.mirrors(@codebase)
   claim @layers.size == @knots.size() and @ranks.size == @knots.size()
   claim is_order_of(@order, @knots.size())
   // A link that leaves a knot goes to a lower layer.
@@ -51,7 +53,8 @@ pub spec fn is_order_of(order: [Size], size: Int) -> Bool {
 }
 
 pub fn Layout.of(codebase: Codebase) -> Layout {
-  claim result.knots.links == Network.of(codebase)
+  // Reordering never changes a recorded reference.
+  claim identical(result.codebase, codebase)
 
   knots = Knots.of(Network.of(codebase))
   heights = heights_of(knots)
@@ -59,7 +62,7 @@ pub fn Layout.of(codebase: Codebase) -> Layout {
   ranks = ranks_of(codebase, knots)
   var order = List.filled_by(knots.size(), module => Size(module))
   order.sort_by(module => (layers[module], knots.labels[module], ranks[module]))
-  Layout { knots, layers, ranks, order }
+  Layout { codebase, knots, layers, ranks, order }
 }
 
 // For each label, the length of the longest chain of knots and lone modules below it. Those can't

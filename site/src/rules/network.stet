@@ -32,14 +32,18 @@ pub spec fn Network.reaches(self, from: Int, to: Int) -> Bool {
   any chain: Chain { @connects(chain, from, to) }
 }
 
-// A module's references to itself aren't a link, so they never make a knot.
-pub fn Network.of(codebase: Codebase) -> Network {
-  claim result.size() == codebase.size()
-  claim every from in 0..codebase.size() {
-    every to in 0..codebase.size() {
-      result.has_link(from, to) == (from != to and codebase.counts[from][to] > 0)
+// Whether these are just the links of a codebase. A module's references to itself aren't a link, so
+// they never make a knot.
+pub spec fn Network.mirrors(self, codebase: Codebase) -> Bool {
+  @size() == codebase.size() and every from in 0..@size() {
+    every to in 0..@size() {
+      @has_link(from, to) == (from != to and codebase.counts[from][to] > 0)
     }
   }
+}
+
+pub fn Network.of(codebase: Codebase) -> Network {
+  claim result.mirrors(codebase)
 
   Network { uses: List.filled_by(codebase.size(), from => targets_in(codebase.counts[from], from)) }
 }

@@ -1,0 +1,49 @@
+import ./helpers { Sketch, codebase_of, plain_reach, sketched }
+
+// Three loops pass through "hub". They have 2, 4 and 2 members, and cost 1, 2 and 7 to break.
+fn flower() -> Layout {
+  Layout.of(codebase_of([
+    ("hub", "a", 5), ("a", "hub", 1),
+    ("hub", "b", 9), ("b", "c", 2), ("c", "d", 9), ("d", "hub", 9),
+    ("hub", "e", 7), ("e", "hub", 20),
+    ("x", "y", 3), ("y", "x", 4), ("x", "hub", 1),
+  ]))
+}
+
+test "the largest knot comes first, with the cut that frees the most for its cost" {
+  [large, small] = for_each_knot(flower()) else panic("there should be two knots")
+  expect large.members == ["a", "b", "c", "d", "e", "hub"]
+  expect large.cuts == [
+    Suggestion { step: :cut("b", "c"), references: 2, remaining: 3 },
+    Suggestion { step: :cut("a", "hub"), references: 1, remaining: 5 },
+    Suggestion { step: :cut("hub", "e"), references: 7, remaining: 5 },
+  ]
+  expect small.cuts == [Suggestion { step: :cut("x", "y"), references: 3, remaining: 0 }]
+}
+
+test "merges are for pairs that use each other, and the closest comes first" {
+  expect for_each_knot(flower())[0].merges == [
+    Suggestion { step: :merge("e", "hub"), references: 27, remaining: 5 },
+    Suggestion { step: :merge("hub", "a"), references: 6, remaining: 5 },
+  ]
+}
+
+test "of two ways that cost the same, the one with fewer cuts is chosen" {
+  layout = Layout.of(codebase_of([
+    ("a", "b", 2), ("b", "c", 1), ("b", "d", 1), ("c", "a", 5), ("d", "a", 5),
+  ]))
+  expect for_each_knot(layout)[0].cuts.map(cut => cut.step) == [:cut("a", "b")]
+}
+
+test "the cuts leave no cycle, and each of them is needed" (sketch: Sketch) {
+  built = sketched(sketch)
+  cuts = for_each_knot(Layout.of(built)).flat_map(advice => advice.cuts.map(cut => cut.step))
+  reach = plain_reach(steps.WorkList.of(built, cuts).left)
+  for a in 0..built.size() {
+    for b in 0..a { expect not (reach[a][b] and reach[b][a]) }
+  }
+
+  for spared in cuts {
+    expect steps.largest_knot(steps.WorkList.of(built, cuts.filter(cut => cut != spared)).left) > 0
+  }
+}

@@ -1,0 +1,94 @@
+// Why cutting a knot's upward links leaves no cycle in it: a cycle can't leave the knot and come
+// back, and every link that's left inside goes to a lower rank.
+part of advice
+
+spec fn are_all_cuts(cuts: [Step]) -> Bool {
+  every cut in cuts { cut is :cut(_, _) }
+}
+
+// Whether there's a cut for each upward link from the modules before `end`.
+spec fn has_upward_cuts(layout: Layout, module: Size, cuts: [Step], end: Int) -> Bool {
+  names = layout.codebase.names
+  every from in 0..min(end, names.size) {
+    every to in layout.knots.links.uses[from] {
+      if points_up(layout, module, from, to) { cuts.has(:cut(names[from], names[to])) }
+    }
+  }
+}
+
+// Cuts clear the counts that they name, and change nothing else.
+proof fn cuts_clear_counts(codebase: Codebase, cuts: [Step]) {
+  require are_all_cuts(cuts)
+
+  spec left = steps.after(codebase, cuts)
+  claim left.names == codebase.names
+  claim every from: Text, to: Text {
+    left.count(from, to)
+      == if from != to and cuts.has(:cut(from, to)) { 0 } else { codebase.count(from, to) }
+  }
+
+  if not cuts.is_empty() { cuts_clear_counts(codebase, cuts[..cuts.size - 1]) }
+}
+
+// Whether `links` has only links of the layout, and none that points up in the module's knot.
+spec fn only_points_down(layout: Layout, module: Size, links: Network) -> Bool {
+  every from: Int, to: Int {
+    if links.has_link(from, to) {
+      layout.knots.links.has_link(from, to) and not points_up(layout, module, from, to)
+    }
+  }
+}
+
+proof fn cuts_untangle(layout: Layout, module: Size, cuts: [Step]) {
+  require module < layout.knots.size()
+  require are_all_cuts(cuts) and has_upward_cuts(layout, module, cuts, layout.knots.size())
+  claim untangles(layout, module, cuts)
+
+  cuts_clear_counts(layout.codebase, cuts)
+  (names, left) = (layout.codebase.names, steps.after(layout.codebase, cuts))
+  prove every from in 0..names.size {
+    every to in 0..names.size {
+      left.counts[from][to] == left.count(names[from], names[to])
+        and layout.codebase.counts[from][to] == layout.codebase.count(names[from], names[to])
+    }
+  }
+
+  prove every links: Network {
+    if links.mirrors(left) { only_points_down(layout, module, links) }
+  }
+
+  prove every links: Network, member: Size, next: Size {
+    if links.mirrors(left)
+        and links.has_link(member, next)
+        and layout.knots.are_together(module, member) {
+      not links.reaches(next, member)
+    }
+  } by {
+    never_leads_back(layout, module, links, member, next)
+  }
+}
+
+proof fn never_leads_back(layout: Layout, module: Size, links: Network, member: Size, next: Size) {
+  require module < layout.knots.size() and only_points_down(layout, module, links)
+  require links.has_link(member, next) and layout.knots.are_together(module, member)
+  claim not links.reaches(next, member)
+
+  if not links.reaches(next, member) { return }
+  network.is_transitive(layout.knots.links)
+  prove every a: Int, b: Int {
+    if links.has_link(a, b) { layout.knots.links.reaches(a, b) }
+  } by {
+    network.reaches_by_link(layout.knots.links, a, b)
+  }
+
+  network.spreads(links, other => is_past(layout, member, other), next, member)
+}
+
+// Whether a chain from `member` has either left its knot for good, or got to a lower rank.
+spec fn is_past(layout: Layout, member: Size, other: Int) -> Bool {
+  0 <= other < layout.knots.size()
+    and member < layout.knots.size()
+    and layout.knots.links.reaches(member, other)
+    and (not layout.knots.links.reaches(other, member)
+      or layout.ranks[other] < layout.ranks[member])
+}
