@@ -1,0 +1,73 @@
+fn counts_in(text: Str) -> (List<Text>, List<List<codebase.Count>>) {
+  reading = read(text)
+  expect reading.problems == []
+  (reading.codebase.names, reading.codebase.counts)
+}
+
+fn problems_in(text: Str) -> List<(Int, Mistake)> {
+  read(text).problems.map(problem => (Int(problem.line), problem.mistake))
+}
+
+test "a link can be written in many ways" {
+  for line in [
+    "web, db, 3",
+    "web\tdb\t3",
+    "web;db;3",
+    "web db 3",
+    "web -> db 3",
+    "web->db: 3",
+    "web → db, 3",
+    `"web","db",3`,
+    `"web" -> "db" 3;`,
+    "      3 web db",
+    "\tweb db 3",
+    "\u{feff}web,db,3,,\r\n",
+    "from,to,count\nweb,db,3",
+    "# Counted on Monday\n\nweb db\nweb db 2",
+  ] {
+    expect counts_in(line) == (["web", "db"], [[0, 3], [0, 0]])
+  }
+}
+
+test "a name may have spaces, and may stand alone" {
+  expect counts_in("order form -> tax rules\nold notes,\nlog")
+    == (
+      ["order form", "tax rules", "old notes", "log"],
+      [[0, 1, 0, 0], [0, 0, 0, 0], [0, 0, 0, 0], [0, 0, 0, 0]],
+    )
+}
+
+test "a grid's rows use its columns, in whatever order they come" {
+  for grid in ["\tweb\tdb\nweb\t-\t3\ndb\t1\t\n\t\t", "module,web,db\ndb,1\nweb,0,3"] {
+    expect counts_in(grid) == (["web", "db"], [[0, 3], [1, 0]])
+  }
+}
+
+test "nothing at all is an empty codebase" { expect counts_in(" \n# Nothing yet\n") == ([], []) }
+
+test "each bad line of a list is reported by its number" {
+  expect problems_in("a b 1\n\na b x\na -> b -3\na ->\na b c d\na, b, 2.5\na b 9999999\n->") == [
+    (3, :bad_count("x")), (4, :bad_count("-3")), (5, :no_name), (6, :too_many_parts),
+    (7, :bad_count("2.5")), (8, :count_too_large), (9, :no_name),
+  ]
+}
+
+test "a mistyped count on the first line isn't taken for a heading" {
+  expect problems_in("a, b, three") == [(1, :bad_count("three"))]
+}
+
+test "each bad row of a grid is reported" {
+  expect problems_in(",a,b\na,1,2,3\nb,x\na,1")
+    == [(2, :row_too_long), (3, :bad_count("x")), (4, :repeated_name("a"))]
+  expect problems_in(",a,a\na,1,2") == [(1, :repeated_name("a"))]
+}
+
+test "the module after the last that fits is refused" {
+  text = List.filled_by(201, number => "m{number}").join("\n")
+  expect problems_in(text) == [(201, :too_many_modules)]
+}
+
+test "no text makes it panic" (pieces: List<u8>, other: Text) {
+  bits: List<Text> = ["a", "b", "7", " ", ",", "\t", "\n", "->", "\"", "'", "#", ":", "é", other]
+  _ = read(pieces.map(piece => bits[Int(piece) % bits.size]).join(""))
+}
