@@ -1,0 +1,26 @@
+.board {
+  display: grid;
+  grid-template: auto minmax(0, 1fr) auto / minmax(0, 1fr);
+  gap: 0.5rem;
+  height: 100%;
+  padding: 0.6rem 0.75rem;
+}
+
+.toolbar { display: flex; flex-wrap: wrap; align-items: center; gap: 0.5rem }
+
+.key {
+  display: flex;
+  flex-wrap: wrap;
+  justify-content: center;
+  gap: 0.2rem 1.1rem;
+  margin: 0;
+  padding: 0;
+  color: var(--muted-foreground);
+  font-size: 0.85rem;
+}
+
+.key li { display: flex; align-items: center; gap: 0.35rem; margin: 0 }
+.key i { width: 0.8rem; height: 0.8rem; border-radius: 3px }
+.key .clean { background: var(--clean) }
+.key .knotted { background: var(--knotted) }
+.key .upward { background: var(--upward); border-radius: 50% }
