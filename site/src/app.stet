@@ -1,4 +1,9 @@
+import widgets/dialog
+import widgets/toasts
+import widgets/tooltips
 import ./views/board { Board }
+import ./views/commands { Commands }
+import ./views/editor { Editor }
 import ./views/figures { Figures }
 
 view Page() {
@@ -6,7 +11,12 @@ view Page() {
     <header>
       <h1><img src="/icon.svg" alt=""/>"Module Tangle Matrix"</h1>
       <Figures/>
+      <Commands/>
     </header>
     <main><Board/></main>
+    <Editor/>
+    <dialog.ConfirmDialog/>
+    <toasts.ToastList/>
+    <tooltips.Tooltips/>
   </div>
 }

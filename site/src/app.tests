@@ -1,5 +1,7 @@
-import test_tabs { open_tab }
-import ./page_helpers { figures, order_shown, spans_shown }
+import test_tabs { css, open_tab }
+import ./page_helpers {
+  choose, figures, grid_shown, little_shop, open_showing, order_shown, paste, spans_shown,
+}
 
 with test_tabs
 
@@ -12,4 +14,68 @@ test "the first visit shows the shop in layers, with a box round each knot" {
   tab.click("A to Z")
   expect order_shown(tab)[..4] == ["admin", "api", "auth", "cart"]
   expect spans_shown(tab, ".box") == []
+}
+
+test "both orders show the counts that were pasted" {
+  tab = open_showing(little_shop)
+  expect figures(tab) == ["6", "64", "4", "1", "3"]
+  expect grid_shown(tab) == [
+    "log: . . . . . .",
+    "db: 1 . . . . .",
+    "cart: . . . . 2 .",
+    "pay: 6 . 4 . . .",
+    "orders: . 30 7 9 . .",
+    "web: . . 5 . . .",
+  ]
+  expect spans_shown(tab, ".box") == [(2, 3)]
+  expect spans_shown(tab, ".stair") == [(0, 1), (1, 1), (2, 3), (5, 1)]
+  expect tab.texts(css(".layer-number")) == ["1", "2", "3", "4"]
+  expect tab.texts(css(".mark.upward")) == ["2"]
+  expect tab.texts(css(".mark.knotted")).sorted() == ["4", "7", "9"]
+
+  tab.click("A to Z")
+  expect grid_shown(tab) == [
+    "cart: . . . 2 . .",
+    "db: . . 1 . . .",
+    "log: . . . . . .",
+    "orders: 7 30 . . 9 .",
+    "pay: 4 . 6 . . .",
+    "web: 5 . . . . .",
+  ]
+}
+
+test "the codebase is still there after a reload" {
+  tab = open_showing(little_shop)
+  tab.reload()
+  expect figures(tab) == ["6", "64", "4", "1", "3"]
+}
+
+test "opening an example or starting from nothing can be undone" {
+  tab = open_showing(little_shop)
+  choose(tab, "Example: A small blog")
+  choose(tab, "Start from nothing")
+  expect figures(tab) == ["0", "0", "0", "0", "0"]
+  tab.click("Undo")
+  expect figures(tab) == ["5", "51", "3", "1", "3"]
+  tab.click("Undo")
+  expect figures(tab) == ["6", "64", "4", "1", "3"]
+  tab.click("Redo")
+  expect figures(tab)[0] == "5"
+}
+
+test "Undo doesn't erase what another tab has saved" {
+  first = open_showing(little_shop)
+  second = open_showing("a b 2")
+  expect figures(first) == figures(second)
+  expect first.is_disabled("Undo") and second.is_enabled("Undo")
+}
+
+test "the page goes on working when the browser can't save" {
+  tab = open_tab("/")
+  tab.set_storage_full(true)
+  paste(tab, little_shop)
+  expect figures(tab)[0] == "6"
+  paste(tab, "a b 2")
+  tab.click("Undo")
+  expect figures(tab)[0] == "6"
 }

@@ -1,5 +1,47 @@
 // Ways to read the page back, for the page tests.
-import test_tabs { BrowserTab, css }
+import test_tabs { BrowserTab, css, open_tab }
+
+// The tests work out their answers by hand from this. It has the ring cart → orders → pay → cart,
+// and orders also uses cart directly. db and log are below that knot, and web is above it.
+pub const little_shop = """
+  web -> cart 5
+  cart -> orders 2
+  orders -> cart 7
+  orders -> pay 9
+  pay -> cart 4
+  orders -> db 30
+  db -> log 1
+  pay -> log 6
+  """
+
+pub fn open_showing(references: Str) -> BrowserTab {
+  tab = open_tab("/")
+  paste(tab, references)
+  tab
+}
+
+pub fn paste(tab: BrowserTab, references: Str) {
+  tab.click("Paste your own")
+  tab.type("References", references)
+  tab.click("Show the grid")
+}
+
+pub fn choose(tab: BrowserTab, item: Str) {
+  tab.click("Codebase")
+  tab.click(item)
+}
+
+// Each row as its name and then its cells, with a dot for an empty one.
+pub fn grid_shown(tab: BrowserTab) -> List<Text> {
+  names = order_shown(tab)
+  List.filled_by(names.size, row => {
+    cells = List.filled_by(names.size, column => {
+      tab.texts(css(".mark{at("row", row)}{at("column", column)}")).first() else "."
+    })
+
+    "{names[row]}: {cells.join(" ")}"
+  })
+}
 
 // The modules, references, layers, knots and largest knot, as the top of the page gives them.
 pub fn figures(tab: BrowserTab) -> List<Text> { tab.texts(css(".figures dd")) }

@@ -1,8 +1,46 @@
-// The codebase that's open, and all that follows from it.
+// The document that's open, and all that follows from it. Every change goes through `change`, so
+// each is saved and can be undone.
+import storage
+import extra/undo
 import ./examples { Example }
+import ./rules/codebase { Codebase }
+import ./rules/document { Document }
 import ./rules/layout { Layout }
 
-var recorded = Example.shop.codebase()
+var history = undo.History<Document>.new(max_steps: 100)
 
+// Undo would erase what another tab has done, so it forgets its steps when that saves.
+live saved = storage.slot(
+  "tangle",
+  Document { recorded: Example.shop.codebase() },
+  on.outside_change: @history.clear(),
+)
+
+pub live recorded = @saved.value.recorded
 pub live layered = Layout.of(@recorded)
 pub live names = @layered.codebase.names
+pub live can_undo = @history.can_undo()
+pub live can_redo = @history.can_redo()
+
+fn change<E>(make_change: fn(edit Document) fails E) fails E {
+  @saved.read_again()
+  var changed = copy @saved.value
+  make_change(edit changed)
+  if changed == @saved.value { return }
+  @history.record(@saved.value)
+  @saved.set(changed)
+}
+
+pub fn undo_change() {
+  var shown = copy @saved.value
+  if @history.undo(edit shown) { @saved.set(shown) }
+}
+
+pub fn redo_change() {
+  var shown = copy @saved.value
+  if @history.redo(edit shown) { @saved.set(shown) }
+}
+
+pub fn start_with(codebase: Codebase) { change(it => it = Document { recorded: codebase }) }
+
+pub fn record(codebase: Codebase) { change(it => it.record(codebase)) }

@@ -1,5 +1,7 @@
 // Phrases that several parts of the page share.
 
+pub fn modules(count: Int) -> Text { count.with_noun("module", "modules") }
+
 pub fn references(count: Int) -> Text { count.with_noun("reference", "references") }
 
 pub fn uses(from: Str, to: Str, count: Int) -> Text {

@@ -1,4 +1,5 @@
 // The middle of the page: the grid, with its controls and its key.
+import ../project
 import ../rules/grid { Ordering }
 import ./matrix { Matrix }
 
@@ -16,7 +17,13 @@ pub view Board() {
         </button>
       </div>
     </div>
-    <Matrix ordering={@ordering}/>
+    if project.names.is_empty() {
+      <p class="empty">
+        "There are no modules yet. Paste your references, or add them one at a time."
+      </p>
+    } else {
+      <Matrix ordering={@ordering}/>
+    }
     <Key/>
   </section>
 }

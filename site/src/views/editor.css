@@ -1,0 +1,19 @@
+.editor { width: min(52rem, 100vw - 1.5rem); max-width: none }
+
+.sides {
+  --code-min-height: min(21rem, 40dvh);
+  --code-max-height: min(21rem, 40dvh);
+  display: grid;
+  grid-template-columns: minmax(0, 1fr) 14.5rem;
+  align-items: start;
+  gap: 1.25rem;
+}
+
+aside { display: grid; gap: 0.45rem; font-size: 0.9rem }
+aside h3 { font-size: 1rem }
+aside p { margin-bottom: 0.4rem; color: var(--muted-foreground) }
+aside pre { margin: 0; padding: 0.5rem 0.7rem }
+.verdict { min-height: 1.5rem; overflow-wrap: anywhere }
+.open { margin-inline-end: auto }
+
+@media (max-width: 44rem) { .sides { grid-template-columns: minmax(0, 1fr) } }

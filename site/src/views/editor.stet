@@ -1,0 +1,129 @@
+// The dialog in which references are pasted, typed or opened from a file.
+import icons { Icon }
+import uploads
+import extra/code_view
+import widgets/dialog
+import ../project
+import ../rules/reading { Reading }
+import ../rules/writing
+import ../wording
+
+const max_problems_shown = 4
+const max_file_bytes = 5_000_000
+
+// What the field held when the dialog opened. It's none while the dialog is closed.
+var opened_with: Text? = none
+var text = ""
+var file_problem: Text? = none
+
+pub fn open_with(start: Str) { (@opened_with, @text, @file_problem) = (start, start, none) }
+
+pub fn open_recorded() { open_with(writing.as_list(project.recorded)) }
+
+action close() {
+  skip if running
+
+  is_safe = @opened_with == @text or @text.is_blank()
+  if is_safe
+      or await dialog.confirm(
+        "Discard what you've entered?",
+        accept: "Discard",
+        decline: "Keep editing",
+        is_destructive: true,
+      ) {
+    @opened_with = none
+  }
+}
+
+action load(file: File) {
+  restart if running
+
+  @file_problem = none
+  if Files.size(file) > max_file_bytes {
+    @file_problem = "{Files.name(file)} is too large to be a list of references."
+  } else if await Files.read_text(file) is some(contents) {
+    @text = contents
+  } else {
+    @file_problem = "{Files.name(file)} couldn't be read as UTF-8 text."
+  }
+}
+
+pub view Editor() {
+  if @opened_with is not none {
+    <dialog.AlertDialog class="editor" aria-label="Enter references" on.close={close()}>
+      <Form/>
+    </dialog.AlertDialog>
+  }
+}
+
+view Form() {
+  live read = reading.read(@text)
+  live can_show = @read.problems.is_empty() and @read.codebase.size() > 0
+  live lines = @text.lines()
+  live marks = @read.problems.map(problem => code_view.Mark {
+    line: problem.line,
+    start: 0,
+    end: @lines[problem.line - 1].size,
+  })
+
+  fn show() {
+    if not @can_show { return }
+    project.record(@read.codebase)
+    @opened_with = none
+  }
+
+  <form on.submit={show()}>
+    <h2>"Who refers to whom, and how often?"</h2>
+    <uploads.DropZone class="sides" on.files={if value.first() is some(file) { load(file) }}>
+      <code_view.CodeField
+        aria-label="References"
+        autofocus
+        placeholder="cart -> pricing 18"
+        marks={@marks}
+        indent={"\t"}
+        value={edit @text}
+      />
+      <Formats/>
+    </uploads.DropZone>
+    if @file_problem is some(problem) { <p class="danger" role="alert">{problem}</p> }
+    <Verdict read={@read}/>
+    <footer>
+      <uploads.FileButton class="open" multiple={false} on.files={for file in value { load(file) }}>
+        <Icon name={icons.folder_open}/>"Open a file"
+      </uploads.FileButton>
+      <button type="button" on.click={close()}>"Cancel"</button>
+      <button class="primary" disabled={not @can_show}>"Show the grid"</button>
+    </footer>
+  </form>
+}
+
+view Verdict(read: Reading) {
+  <div class="verdict" role="status">
+    for problem in read.problems.first_items(max_problems_shown) key problem.line {
+      <p class="danger">"Line {problem.line}: {problem.mistake.explain()}"</p>
+    }
+    if read.problems.size > max_problems_shown {
+      <p class="danger">
+        "And {(read.problems.size - max_problems_shown).with_noun("more line", "more lines")}."
+      </p>
+    }
+    if read.problems.is_empty() and read.codebase.size() > 0 {
+      <p>
+        "Found {wording.modules(read.codebase.size())} and {wording.references(read.codebase.total())}. "
+        "They'll replace what's in the grid."
+      </p>
+    }
+  </div>
+}
+
+view Formats() {
+  <aside>
+    <h3>"A link on each line"</h3>
+    <pre>"cart -> pricing 18\ncart, orders, 2\norders cart"</pre>
+    <p>"A line with no count is one reference, and repeated lines add up."</p>
+    <h3>"Or a spreadsheet's grid"</h3>
+    <pre>"      , cart, orders\ncart  ,     , 2\norders, 16  ,"</pre>
+    <p>"Each row says how often it refers to each column."</p>
+    <p>"Nothing you enter leaves this browser."</p>
+  </aside>
+}

@@ -1,0 +1,54 @@
+import test_tabs { css, open_tab }
+import ../page_helpers { choose, figures, grid_shown, little_shop, open_showing }
+
+with test_tabs
+
+test "text with a mistake can't be shown until it's mended" {
+  tab = open_tab("/")
+  tab.click("Paste your own")
+  expect tab.is_disabled("Show the grid")
+  tab.type("References", "a -> b 2\n\nb, a, lots")
+  expect tab.texts(css(".verdict p")) == ["Line 3: “lots” isn't a whole number of references."]
+  expect tab.is_disabled("Show the grid")
+  tab.type("References", "a -> b 2\n\nb, a, 10")
+  expect tab.has_text(css(".verdict"), "Found 2 modules and 12 references.")
+  tab.click("Show the grid")
+  expect grid_shown(tab) == ["a: . 2", "b: 10 ."]
+}
+
+test "only the first few mistakes are listed" {
+  tab = open_tab("/")
+  tab.click("Paste your own")
+  tab.type("References", "a b c\n".repeat(6))
+  expect tab.texts(css(".verdict p"))[3..]
+    == ["Line 4: “c” isn't a whole number of references.", "And 2 more lines."]
+}
+
+test "closing the dialog asks before it loses any typing" {
+  tab = open_showing(little_shop)
+  choose(tab, "Edit as text")
+  expect tab.value("References").starts_with("cart -> orders, 2\ndb -> log, 1\n")
+  tab.click("Cancel")
+  expect tab.count(css("dialog")) == 0
+
+  choose(tab, "Edit as text")
+  tab.type("References", "a b 1")
+  tab.click("Cancel")
+  tab.click("Keep editing")
+  expect tab.value("References") == "a b 1"
+  tab.click("Cancel")
+  tab.click("Discard")
+  expect tab.count(css("dialog")) == 0 and figures(tab)[0] == "6"
+}
+
+test "a dropped file fills the field, unless it isn't text" {
+  tab = open_tab("/")
+  tab.add_file("deps.csv", "text/csv", ",a,b\r\na,,3\r\nb,,\r\n".bytes)
+  tab.add_file("photo.png", "image/png", [0xff, 0xfe, 0x80])
+  tab.click("Paste your own")
+  tab.drop_files(css(".sides"), ["deps.csv"])
+  tab.drop_files(css(".sides"), ["photo.png"])
+  expect tab.is_visible("photo.png couldn't be read as UTF-8 text.")
+  tab.click("Show the grid")
+  expect grid_shown(tab) == ["b: . .", "a: 3 ."]
+}
