@@ -13,4 +13,9 @@
   --reach: light-dark(#7048d6, #b39aff);
 }
 
+[data-shade="changed"] { --shade: color-mix(in srgb, var(--reach) 46%, transparent) }
+[data-shade="direct"] { --shade: color-mix(in srgb, var(--reach) 29%, transparent) }
+[data-shade="indirect"] { --shade: color-mix(in srgb, var(--reach) 13%, transparent) }
+
 h1, h2, h3, p { margin: 0 }
+h2 { font-size: 1.1rem }

@@ -5,6 +5,7 @@ import ./views/board { Board }
 import ./views/commands { Commands }
 import ./views/editor { Editor }
 import ./views/figures { Figures }
+import ./views/inspector { Inspector }
 
 view Page() {
   <div class="app">
@@ -13,7 +14,7 @@ view Page() {
       <Figures/>
       <Commands/>
     </header>
-    <main><Board/></main>
+    <main><Board/><aside><Inspector/></aside></main>
     <Editor/>
     <dialog.ConfirmDialog/>
     <toasts.ToastList/>

@@ -1,13 +1,13 @@
 import test_tabs { css, open_tab }
 import ./page_helpers {
-  choose, figures, grid_shown, little_shop, open_showing, order_shown, paste, spans_shown,
+  choose, figures_shown, grid_shown, little_shop, open_showing, order_shown, paste, spans_shown,
 }
 
 with test_tabs
 
 test "the first visit shows the shop in layers, with a box round each knot" {
   tab = open_tab("/")
-  expect figures(tab) == ["25", "1,018", "7", "3", "9"]
+  expect figures_shown(tab) == ["25", "1,018", "7", "3", "9"]
   expect spans_shown(tab, ".box") == [(7, 3), (10, 9), (19, 2)]
   expect order_shown(tab)[7..10] == ["users", "sessions", "auth"]
 
@@ -18,7 +18,7 @@ test "the first visit shows the shop in layers, with a box round each knot" {
 
 test "both orders show the counts that were pasted" {
   tab = open_showing(little_shop)
-  expect figures(tab) == ["6", "64", "4", "1", "3"]
+  expect figures_shown(tab) == ["6", "64", "4", "1", "3"]
   expect grid_shown(tab) == [
     "log: . . . . . .",
     "db: 1 . . . . .",
@@ -47,26 +47,26 @@ test "both orders show the counts that were pasted" {
 test "the codebase is still there after a reload" {
   tab = open_showing(little_shop)
   tab.reload()
-  expect figures(tab) == ["6", "64", "4", "1", "3"]
+  expect figures_shown(tab) == ["6", "64", "4", "1", "3"]
 }
 
 test "opening an example or starting from nothing can be undone" {
   tab = open_showing(little_shop)
   choose(tab, "Example: A small blog")
   choose(tab, "Start from nothing")
-  expect figures(tab) == ["0", "0", "0", "0", "0"]
+  expect figures_shown(tab) == ["0", "0", "0", "0", "0"]
   tab.click("Undo")
-  expect figures(tab) == ["5", "51", "3", "1", "3"]
+  expect figures_shown(tab) == ["5", "51", "3", "1", "3"]
   tab.click("Undo")
-  expect figures(tab) == ["6", "64", "4", "1", "3"]
+  expect figures_shown(tab) == ["6", "64", "4", "1", "3"]
   tab.click("Redo")
-  expect figures(tab)[0] == "5"
+  expect figures_shown(tab)[0] == "5"
 }
 
 test "Undo doesn't erase what another tab has saved" {
   first = open_showing(little_shop)
   second = open_showing("a b 2")
-  expect figures(first) == figures(second)
+  expect figures_shown(first) == figures_shown(second)
   expect first.is_disabled("Undo") and second.is_enabled("Undo")
 }
 
@@ -74,8 +74,8 @@ test "the page goes on working when the browser can't save" {
   tab = open_tab("/")
   tab.set_storage_full(true)
   paste(tab, little_shop)
-  expect figures(tab)[0] == "6"
+  expect figures_shown(tab)[0] == "6"
   paste(tab, "a b 2")
   tab.click("Undo")
-  expect figures(tab)[0] == "6"
+  expect figures_shown(tab)[0] == "6"
 }

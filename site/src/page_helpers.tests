@@ -44,7 +44,7 @@ pub fn grid_shown(tab: BrowserTab) -> List<Text> {
 }
 
 // The modules, references, layers, knots and largest knot, as the top of the page gives them.
-pub fn figures(tab: BrowserTab) -> List<Text> { tab.texts(css(".figures dd")) }
+pub fn figures_shown(tab: BrowserTab) -> List<Text> { tab.texts(css(".figures dd")) }
 
 // A selector for what the page has placed with a CSS variable, such as `--row: 3`.
 pub fn at(variable: Str, number: Int) -> Text { "[style*='--{variable}: {number};']" }
@@ -75,3 +75,12 @@ pub fn spans_shown(tab: BrowserTab, kind: Str) -> List<(Int, Int)> {
 
   spans
 }
+
+pub fn select_module(tab: BrowserTab, name: Str) { tab.click(css(".row-names .name", text: name)) }
+
+pub fn select_link(tab: BrowserTab, from: Str, to: Str) {
+  tab.click(css(".mark[data-tip^='{from} uses {to} ']"))
+}
+
+// What the panel says about the selection.
+pub fn summary(tab: BrowserTab) -> Text { tab.texts(css(".inspector .summary")).join(" ") }

@@ -24,3 +24,4 @@
 .key .clean { background: var(--clean) }
 .key .knotted { background: var(--knotted) }
 .key .upward { background: var(--upward); border-radius: 50% }
+.key .reach { background: var(--reach); opacity: 0.5 }

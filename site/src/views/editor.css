@@ -1,8 +1,8 @@
 .editor { width: min(52rem, 100vw - 1.5rem); max-width: none }
 
 .sides {
-  --code-min-height: min(21rem, 40dvh);
-  --code-max-height: min(21rem, 40dvh);
+  --code-min-height: min(26rem, 48dvh);
+  --code-max-height: min(26rem, 48dvh);
   display: grid;
   grid-template-columns: minmax(0, 1fr) 14.5rem;
   align-items: start;

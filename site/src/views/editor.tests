@@ -1,5 +1,5 @@
 import test_tabs { css, open_tab }
-import ../page_helpers { choose, figures, grid_shown, little_shop, open_showing }
+import ../page_helpers { choose, figures_shown, grid_shown, little_shop, open_showing }
 
 with test_tabs
 
@@ -38,7 +38,7 @@ test "closing the dialog asks before it loses any typing" {
   expect tab.value("References") == "a b 1"
   tab.click("Cancel")
   tab.click("Discard")
-  expect tab.count(css("dialog")) == 0 and figures(tab)[0] == "6"
+  expect tab.count(css("dialog")) == 0 and figures_shown(tab)[0] == "6"
 }
 
 test "a dropped file fills the field, unless it isn't text" {

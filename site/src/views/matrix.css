@@ -14,9 +14,13 @@
   margin: auto;
   line-height: 1;
   user-select: none;
+  cursor: pointer;
 }
 
 @media (prefers-reduced-motion) { .matrix { --slide: 0s } }
+
+/* The cursor shows where the keys are. */
+.matrix button { min-width: 0; min-height: 0; outline: none }
 
 .corner, .column-names, .row-names { position: sticky; z-index: 2; background: var(--background) }
 .corner { top: 0; left: 0; z-index: 3 }
@@ -32,6 +36,11 @@
   transition: translate var(--slide);
 }
 
+.name.pointed { background: var(--accent) }
+.name[data-shade] { background: var(--shade) }
+.name[data-shade="safe"] { color: var(--muted-foreground) }
+.name.selected { font-weight: 700 }
+
 .name span { overflow: hidden; padding: 0.15em 0; text-overflow: ellipsis; white-space: nowrap }
 
 .row-names .name {
@@ -46,6 +55,7 @@
 .column-names .name {
   width: var(--cell);
   height: 100%;
+  justify-content: start;
   padding-top: 0.4rem;
   writing-mode: vertical-rl;
   rotate: 180deg;
@@ -53,28 +63,6 @@
 }
 
 .column-names .name span { padding: 0 0.15em }
-
-.layer-number, .stair, .box {
-  position: absolute;
-  top: calc(var(--start) * var(--cell));
-  height: calc(var(--span) * var(--cell));
-  pointer-events: none;
-  animation: appear 0.6s;
-  transition: all var(--slide);
-}
-
-@keyframes appear { from, 50% { opacity: 0 } }
-
-.layer-number {
-  display: grid;
-  place-items: center;
-  width: var(--gutter);
-  border-block: 1px solid var(--background);
-  border-radius: 4px;
-  background: var(--secondary);
-  color: var(--muted-foreground);
-  font-size: min(0.75rem, var(--span) * var(--cell) * 0.7);
-}
 
 .cells {
   --line: color-mix(in srgb, var(--border) 60%, transparent);
@@ -90,21 +78,9 @@
   font-variant-numeric: tabular-nums;
 }
 
-.stair {
-  width: calc(var(--start) * var(--cell));
-  background: color-mix(in srgb, var(--clean) 9%, transparent);
-}
-
-.box {
-  left: calc(var(--start) * var(--cell));
-  width: calc(var(--span) * var(--cell));
-  border-radius: calc(var(--cell) * 0.16);
-  background: color-mix(in srgb, var(--knotted) 15%, transparent);
-  box-shadow: 0 0 0 1.5px var(--knotted);
-}
-
-.diagonal, .mark {
+.diagonal, .mark, .cursor {
   position: absolute;
+  z-index: 2;
   width: var(--cell);
   height: var(--cell);
   translate: calc(var(--column) * var(--cell)) calc(var(--row) * var(--cell));
@@ -133,3 +109,16 @@
 
 /* A suggested cut is round as well as red, so that it doesn't depend on color. */
 .mark.upward { border-radius: 50%; background: var(--upward); color: white; font-weight: 700 }
+
+.mark.faded { z-index: 0; opacity: 0.25 }
+.diagonal[data-shade]:not([data-shade="safe"]) { background: var(--reach) }
+
+.cursor {
+  border-radius: 22%;
+  box-shadow: 0 0 0 2px var(--foreground);
+  pointer-events: none;
+  transition: none;
+
+  /* This keeps it out from under the names when it's scrolled to. */
+  scroll-margin: var(--heads) 0 0 calc(var(--names) + var(--gutter));
+}

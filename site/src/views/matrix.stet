@@ -2,73 +2,154 @@
 // there, so a change of order can be followed by eye.
 import ../project
 import ../rules/grid { Grid, Mark, Ordering }
+import ../selection
 import ../wording
+import ./overlays { Crosshair, LayerNumbers, Loop, Outlines, Shading }
 
 pub view Matrix(ordering: Ordering) {
   live shown = Grid.of(project.layered, ordering)
   live longest_name = project.names.map(name => name.char_count()).max() else 0
 
+  // The row and the column under the pointer.
+  var pointed: (Int, Int)? = none
+
+  fn place_under(event: PointerEvent) -> (Int, Int) {
+    size = @shown.order.size
+    (
+      (event.y / event.height * F64(size)).floor().to_int_clamped(0, size - 1),
+      (event.x / event.width * F64(size)).floor().to_int_clamped(0, size - 1),
+    )
+  }
+
+  fn name_at(place: Int) -> Text { project.names[@shown.order[place]] }
+
+  fn click_empty_cell(event: PointerEvent) {
+    if not event.target_is_self { return }
+    (row, column) = place_under(event)
+    selection.toggle(name_at(row), name_at(column))
+  }
+
+  fn move(down: Int, right: Int) {
+    last = @shown.order.size - 1
+    (row, column) = if selection.cell is some(cell) {
+      (@shown.places[cell.from] + down, @shown.places[cell.to] + right)
+    } else {
+      (0, 0)
+    }
+
+    selection.select(name_at(row.clamp(0, last)), name_at(column.clamp(0, last)))
+    Window.focus("matrix")
+    Window.scroll_into_view("cursor")
+  }
+
+  fn press(event: KeyEvent) {
+    if event.ctrl or event.meta or event.alt { return }
+    match event.key {
+      "ArrowUp" => move(-1, 0)
+      "ArrowDown" => move(1, 0)
+      "ArrowLeft" => move(0, -1)
+      "ArrowRight" => move(0, 1)
+      else => return
+    }
+
+    event.prevent_default()
+  }
+
   <div class="viewport">
-    <div class="matrix" style.--size={project.names.size} style.--letters={@longest_name}>
+    <div
+      id="matrix"
+      class="matrix"
+      role="application"
+      aria-label="Cells, which the arrow keys move among"
+      tabindex="0"
+      style.--size={project.names.size}
+      style.--letters={@longest_name}
+      on.keydown={press(event)}
+    >
       <div class="corner"></div>
-      <div class="column-names"><Names places={@shown.places}/></div>
+      <div class="column-names">
+        <Names places={@shown.places} selected={selection.cell?.to} pointed={@pointed?.1}/>
+      </div>
       <div class="row-names">
-        <Names places={@shown.places}/>
+        <Names places={@shown.places} selected={selection.cell?.from} pointed={@pointed?.0}/>
         if ordering is :by_layer { <LayerNumbers/> }
       </div>
-      <div class="cells">
+      <div
+        class="cells"
+        role="presentation"
+        on.click={click_empty_cell(event)}
+        on.pointermove={if not event.touch { @pointed = place_under(event) }}
+        on.pointerleave={@pointed = none}
+      >
         if ordering is :by_layer { <Outlines/> }
-        for module, name in project.names key name {
-          <div
-            class="diagonal"
-            style.--row={@shown.places[module]}
-            style.--column={@shown.places[module]}
-          ></div>
+        <Shading places={@shown.places}/>
+        if @pointed is some((row, column)) and max(row, column) < @shown.order.size {
+          <Crosshair row={row} column={column}/>
         }
+        <Loop places={@shown.places}/>
+        <Diagonal places={@shown.places}/>
         for mark in @shown.marks key (project.names[mark.from], project.names[mark.to]) {
-          <Cell mark={mark}/>
+          <Count mark={mark}/>
+        }
+        if selection.cell is some(cell) {
+          <div
+            id="cursor"
+            class="cursor"
+            style.--row={@shown.places[cell.from]}
+            style.--column={@shown.places[cell.to]}
+          ></div>
         }
       </div>
     </div>
   </div>
 }
 
-view Names(places: [Size]) {
+view Names(places: [Size], selected: Size?, pointed: Int?) {
   for module, name in project.names key name {
-    <div class="name" style.--place={places[module]}><span>{name}</span></div>
+    <button
+      class="plain name"
+      tabindex="-1"
+      class.selected={selected == module}
+      class.pointed={pointed == places[module]}
+      data-shade={selection.shades?.get(module)}
+      title={name}
+      style.--place={places[module]}
+      on.click={selection.toggle(name, name)}
+    >
+      <span>{name}</span>
+    </button>
   }
 }
 
-view LayerNumbers() {
-  for layer, span in project.layered.layer_spans() key layer {
-    <div class="layer-number" style.--start={span.start} style.--span={span.size}>
-      "{layer + 1}"
-    </div>
+view Diagonal(places: [Size]) {
+  for module, name in project.names key name {
+    <div
+      class="diagonal"
+      data-shade={selection.shades?.get(module)}
+      style.--row={places[module]}
+      style.--column={places[module]}
+    ></div>
   }
 }
 
-// The staircase of layers, and a box round each knot.
-view Outlines() {
-  for layer, span in project.layered.layer_spans() key layer {
-    <div class="stair" style.--start={span.start} style.--span={span.size}></div>
-  }
-  for number, span in project.layered.knot_spans() key number {
-    <div class="box" style.--start={span.start} style.--span={span.size}></div>
-  }
-}
-
-view Cell(mark: Mark) {
+view Count(mark: Mark) {
+  live from = project.names[mark.from]
+  live to = project.names[mark.to]
   live role = grid.role_of(project.layered, mark.from, mark.to)
 
-  <div
-    class="mark {@role.name}"
-    aria-label={wording.uses(project.names[mark.from], project.names[mark.to], mark.count)}
+  <button
+    class="plain mark {@role.name}"
+    tabindex="-1"
+    aria-label={wording.uses(@from, @to, mark.count)}
+    class.faded={not selection.involves(mark.from, mark.to)}
+    data-tip={wording.uses(@from, @to, mark.count)}
     style.--row={mark.row}
     style.--column={mark.column}
     style.--strength="{strength_of(mark.count)}%"
+    on.click={selection.toggle(@from, @to)}
   >
     {wording.short_count(mark.count)}
-  </div>
+  </button>
 }
 
 // How much of its color a mark gets.

@@ -1,0 +1,20 @@
+.inspector {
+  position: relative;
+  display: grid;
+  grid-template-columns: minmax(0, 1fr);
+  align-content: start;
+  gap: 0.6rem;
+  padding: 1rem;
+  overflow-wrap: anywhere;
+  outline: none;
+}
+
+h2 { padding-right: 2rem }
+h3 { width: 100%; color: var(--muted-foreground); font-size: 0.85rem; font-weight: 500 }
+.close { position: absolute; top: 0.75rem; right: 0.6rem }
+.facts { --gap: 0.35rem }
+.summary strong { color: var(--reach) }
+.cycle { font-weight: 550 }
+.chips { display: flex; flex-wrap: wrap; gap: 0.25rem }
+.chip { width: auto; padding: 0.05rem 0.45rem; border-radius: 5px; background: var(--shade); font-size: 0.9rem }
+.chip:hover { box-shadow: 0 0 0 1px var(--reach) }

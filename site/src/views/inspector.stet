@@ -1,0 +1,95 @@
+// Says what there is to know about the selected module or link.
+import icons { Icon }
+import ../project
+import ../rules/impact { Shade }
+import ../selection
+import ../wording
+
+pub view Inspector() {
+  <section class="inspector" aria-label="Selection" tabindex="-1">
+    if selection.cell is some(cell) {
+      <button
+        class="ghost icon small close"
+        aria-label="Clear the selection"
+        on.click={selection.clear()}
+      >
+        <Icon name={icons.x}/>
+      </button>
+      if cell.from == cell.to {
+        <ModuleDetails key={project.names[cell.from]} module={cell.from}/>
+      } else {
+        <LinkDetails
+          key={(project.names[cell.from], project.names[cell.to])}
+          from={cell.from}
+          to={cell.to}
+        />
+      }
+    } else {
+      <h2>"Look closer"</h2>
+      <p class="muted">
+        "Select a name to shade everything that a change to it could reach. Select a cell to see its loop, or to type its count."
+      </p>
+    }
+  </section>
+}
+
+view ModuleDetails(module: Size) {
+  live name = project.names[module]
+  live knot_size = project.layered.knots.size_around(module)
+  live direct = shaded(:direct)
+  live indirect = shaded(:indirect)
+  live reached = @direct.size + @indirect.size
+
+  <h2>{@name}</h2>
+  <p class="row facts">
+    <span class="badge">"Layer {project.layered.layers[module] + 1}"</span>
+    if @knot_size > 1 {
+      <span class="badge warning">"In a knot of {@knot_size}"</span>
+    }
+  </p>
+  <p class="summary" role="status">
+    if @reached == 0 {
+      "No other module uses {@name}, so a change stays inside it."
+    } else {
+      "A change to {@name} could reach "
+      <strong>{@reached.with_noun("other module", "other modules")}</strong> "."
+    }
+  </p>
+  <Reached heading="Directly" shade={:direct} names={@direct}/>
+  <Reached heading="Through others" shade={:indirect} names={@indirect}/>
+}
+
+fn shaded(wanted: Shade) -> List<Text> {
+  shades = selection.shades else return []
+  project.layered.order
+    .filter(module => shades[module] == wanted)
+    .map(module => project.names[module])
+}
+
+view Reached(heading: Str, shade: Shade, names: [Text]) {
+  if names.is_empty() { return }
+  <div class="chips" role="group" aria-label={heading}>
+    <h3>{heading}</h3>
+    for name in names {
+      <button class="plain chip" data-shade={shade} on.click={selection.select(name, name)}>
+        {name}
+      </button>
+    }
+  </div>
+}
+
+view LinkDetails(from: Size, to: Size) {
+  live count = project.layered.codebase.counts[from][to]
+
+  <h2>"{project.names[from]} → {project.names[to]}"</h2>
+  <p class="summary" role="status">
+    "{wording.uses(project.names[from], project.names[to], @count)}."
+    if @count > 0 and selection.cycle is none { " This link isn't on any loop." }
+  </p>
+  if selection.cycle is some(cycle) {
+    <div>
+      <h3>"Its shortest loop"</h3>
+      <p class="cycle">{cycle.map(module => project.names[module]).join(" → ")}</p>
+    </div>
+  }
+}
