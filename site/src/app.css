@@ -24,4 +24,5 @@ h1 {
 
 h1 img { width: 1.7rem }
 
-main { display: grid; grid-template: minmax(0, 1fr) / minmax(0, 1fr) 21rem }
+main { min-height: 0 }
+.side { height: 100%; overflow-y: auto; background: var(--sidebar) }

@@ -1,3 +1,4 @@
+import extra/panes { Pane, Panes }
 import widgets/dialog
 import widgets/toasts
 import widgets/tooltips
@@ -6,6 +7,14 @@ import ./views/commands { Commands }
 import ./views/editor { Editor }
 import ./views/figures { Figures }
 import ./views/inspector { Inspector }
+import ./views/knot_list { KnotList }
+import ./views/work_list { WorkList }
+
+const columns = [
+  Pane { label: "Knots", size: 330, least: 260, collapses: true },
+  Pane { label: "Grid", least: 360 },
+  Pane { label: "Selection and work list", size: 330, least: 290, collapses: true },
+]
 
 view Page() {
   <div class="app">
@@ -14,7 +23,17 @@ view Page() {
       <Figures/>
       <Commands/>
     </header>
-    <main><Board/><aside><Inspector/></aside></main>
+    <main>
+      <Panes panes={columns}>
+        view pane(index) {
+          match index {
+            0 => <div class="side"><KnotList/></div>
+            1 => <Board/>
+            else => <div class="side"><Inspector/><WorkList/></div>
+          }
+        }
+      </Panes>
+    </main>
     <Editor/>
     <dialog.ConfirmDialog/>
     <toasts.ToastList/>

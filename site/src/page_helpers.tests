@@ -84,3 +84,6 @@ pub fn select_link(tab: BrowserTab, from: Str, to: Str) {
 
 // What the panel says about the selection.
 pub fn summary(tab: BrowserTab) -> Text { tab.texts(css(".inspector .summary")).join(" ") }
+
+// Each step of the work list, with its cost and what it does to the largest knot.
+pub fn steps_shown(tab: BrowserTab) -> List<Text> { tab.texts(css(".step")) }

@@ -6,6 +6,7 @@ import ./examples { Example }
 import ./rules/codebase { Codebase }
 import ./rules/document { Document }
 import ./rules/layout { Layout }
+import ./rules/steps as step_rules { Step, WorkList }
 
 var history = undo.History<Document>.new(max_steps: 100)
 
@@ -17,7 +18,11 @@ live saved = storage.slot(
 )
 
 pub live recorded = @saved.value.recorded
-pub live layered = Layout.of(@recorded)
+pub live steps = @saved.value.steps
+pub live work = WorkList.of(@recorded, @steps)
+
+// The page shows the codebase as the work list leaves it.
+pub live layered = Layout.of(@work.left)
 pub live names = @layered.codebase.names
 pub live can_undo = @history.can_undo()
 pub live can_redo = @history.can_redo()
@@ -44,3 +49,11 @@ pub fn redo_change() {
 pub fn start_with(codebase: Codebase) { change(it => it = Document { recorded: codebase }) }
 
 pub fn record(codebase: Codebase) { change(it => it.record(codebase)) }
+
+pub fn try_steps(tried: [Step]) { change(it => it.steps.extend(tried)) }
+
+pub fn set_steps(listed: [Step]) { change(it => it.steps = listed) }
+
+pub fn remove_step(position: Size) {
+  change(it => if position < it.steps.size { it.steps.remove(position) })
+}

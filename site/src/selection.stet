@@ -30,9 +30,13 @@ pub fn select(from: Str, to: Str) { @chosen = (from, to) }
 
 pub fn clear() { @chosen = none }
 
+pub fn is_on(from: Str, to: Str) -> Bool {
+  @chosen is some(pair) and pair.0 == from and pair.1 == to
+}
+
 // Selects a cell, or lets go of it if it's already selected.
 pub fn toggle(from: Str, to: Str) {
-  if @chosen is some(pair) and pair.0 == from and pair.1 == to { clear() } else { select(from, to) }
+  if is_on(from, to) { clear() } else { select(from, to) }
 }
 
 // Whether a link carries the selected module's change, or is on the selected link's loop. Other

@@ -1,4 +1,5 @@
 // Phrases that several parts of the page share.
+import ./rules/steps { Step, WorkList }
 
 pub fn modules(count: Int) -> Text { count.with_noun("module", "modules") }
 
@@ -10,6 +11,40 @@ pub fn uses(from: Str, to: Str, count: Int) -> Text {
     0 => "{from} doesn't use {target}"
     1 => "{from} uses {target} once"
     else => "{from} uses {target} {count.with_commas()} times"
+  }
+}
+
+pub fn subject(step: Step) -> Text {
+  match step {
+    :cut(from, to) => "{from} → {to}"
+    :merge(absorbed, kept) => "{absorbed} into {kept}"
+  }
+}
+
+pub fn order(step: Step) -> Text {
+  if step is :cut(_, _) { "Cut {subject(step)}" } else { "Merge {subject(step)}" }
+}
+
+pub fn cost(step: Step, count: Int) -> Text {
+  if step is :cut(_, _) { references(count) } else { "{count.with_commas()} between them" }
+}
+
+// What has happened to the size of the largest knot.
+pub fn change(before: Size, after: Size) -> Text {
+  if before == after { "still {after}" } else { "{before} → {after}" }
+}
+
+pub fn progress(work: WorkList) -> Text {
+  first = work.outcomes.first() else return "There are no steps yet."
+  last = work.outcomes[work.outcomes.size - 1]
+  effort =
+    "{work.outcomes.size.with_noun("step", "steps")}, cutting {references(work.references_cut())}."
+  match (first.before, last.after) {
+    (0, 0) => "{effort} There are no knots before or after."
+    (before, 0) => "{effort} The largest knot had {before} modules, and now there's none."
+    (0, after) => "{effort} There were no knots, and now the largest has {after} modules."
+    (before, after) if before == after => "{effort} The largest knot still has {after} modules."
+    (before, after) => "{effort} The largest knot goes from {before} modules to {after}."
   }
 }
 

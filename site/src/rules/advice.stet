@@ -93,21 +93,25 @@ fn best_first(knot: Codebase, cuts: [Step]) -> List<Suggestion> {
   suggestions
 }
 
-// Two modules that lean hard on each other may really be one, so those pairs come first. The name
-// that's kept is that of the one that the other uses more.
+// Two modules that lean hard on each other may really be one, so those pairs come first. The busier
+// of the two keeps its name.
 fn best_merges(knot: Codebase) -> List<Suggestion> {
   var pairs = List<(Int, Step)>()
   for a, row in knot.counts {
     for b in 0..a {
       (there, back) = (row[b], knot.counts[b][a])
       if there == 0 or back == 0 { continue }
-      (absorbed, kept) = if there >= back { (a, b) } else { (b, a) }
+      (absorbed, kept) = if traffic(knot, a) <= traffic(knot, b) { (a, b) } else { (b, a) }
       pairs.push((min(there, back), :merge(knot.names[absorbed], knot.names[kept])))
     }
   }
 
   pairs.sort_by(((weaker, _)) => -weaker)
   pairs.first_items(max_merges).map(((_, step)) => suggest(knot, step, true))
+}
+
+fn traffic(knot: Codebase, module: Size) -> Int {
+  knot.counts[module].sum() + knot.counts.sum(row => row[module])
 }
 
 fn suggest(knot: Codebase, step: Step, is_estimated: Bool) -> Suggestion {

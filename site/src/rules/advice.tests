@@ -24,7 +24,7 @@ test "the largest knot comes first, with the cut that frees the most for its cos
 test "merges are for pairs that use each other, and the closest comes first" {
   expect for_each_knot(flower())[0].merges == [
     Suggestion { step: :merge("e", "hub"), references: 27, remaining: 5 },
-    Suggestion { step: :merge("hub", "a"), references: 6, remaining: 5 },
+    Suggestion { step: :merge("a", "hub"), references: 6, remaining: 5 },
   ]
 }
 

@@ -9,8 +9,9 @@ pub Document is Json
 
 // Takes new counts, as after a fresh scan. A step stays for as long as both its modules do.
 pub fn Document.record(edit self, take codebase: Codebase) {
-  @steps.retain(step => match step {
-    :cut(a, b) | :merge(a, b) => codebase.names.has(a) and codebase.names.has(b)
+  @steps.retain(step => {
+    (first, second) = step.ends()
+    codebase.names.has(first) and codebase.names.has(second)
   })
 
   @recorded = codebase

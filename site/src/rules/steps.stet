@@ -9,6 +9,13 @@ pub type Step = cut(from: Text, to: Text) | merge(absorbed: Text, kept: Text)
 
 pub Step is Json
 
+// The two modules that a step is about.
+pub fn Step.ends(self) -> (Text, Text) {
+  match self {
+    :cut(first, second) | :merge(first, second) => (first, second)
+  }
+}
+
 // A step has nothing to do once its link, or one of its modules, has gone.
 pub fn Step.applies_to(self, codebase: Codebase) -> Bool {
   match self {

@@ -1,0 +1,107 @@
+import test_tabs { BrowserTab, css, open_tab }
+import ../page_helpers {
+  choose, figures_shown, grid_shown, little_shop, open_showing, paste, steps_shown,
+}
+
+with test_tabs
+
+// Three loops pass through hub, and x and y are a second knot.
+const flower = """
+  hub a 5
+  a hub 1
+  hub b 9
+  b c 2
+  c d 9
+  d hub 9
+  hub e 7
+  e hub 20
+  x y 3
+  y x 4
+  """
+
+fn total(tab: BrowserTab) -> Text { tab.texts(css(".total")).join("") }
+
+test "each knot's card gives its members, its cuts and its merges" {
+  tab = open_showing(flower)
+  expect tab.texts(css(".knot h3")) == ["A knot of 6", "A knot of 2"]
+  expect tab.texts(css(".members")) == ["a, b, c, d, e, hub", "x, y"]
+  expect tab.texts(css(".untangle p")) == [
+    "3 cuts untangle it 10 references, the fewest possible",
+    "1 cut untangles it 3 references, the fewest possible",
+  ]
+  expect tab.texts(css(".cuts .about")) == [
+    "b → c 2 references · shrinks it to 3",
+    "a → hub 1 reference · shrinks it to 5",
+    "hub → e 7 references · shrinks it to 5",
+    "x → y 3 references · unties it",
+  ]
+  expect tab.texts(css(".merges .about"))[0] == "e into hub 27 between them · shrinks it to 5"
+}
+
+test "only a knot that was searched in full is said to have no cheaper way" {
+  tab = open_tab("/")
+  expect tab.has_text(css(".untangle"), "the fewest possible")
+  tab.click("Show all 7 cuts")
+  expect tab.count(css(".knot:first-of-type .cuts li")) == 7
+  choose(tab, "Example: A game engine")
+  expect tab.texts(css(".untangle"))[0].contains("the fewest found")
+}
+
+test "trying every cut leaves a triangle, and the list says how each step helped" {
+  tab = open_showing(flower)
+  tab.click("Try all the cuts for the knot with a")
+  expect total(tab) == "3 steps, cutting 10 references. The largest knot goes from 6 modules to 2."
+  tab.click("Cut x → y")
+  expect steps_shown(tab) == [
+    "Cut b → c 2 references 6 → 3",
+    "Cut a → hub 1 reference 3 → 2",
+    "Cut hub → e 7 references still 2",
+    "Cut x → y 3 references 2 → 0",
+  ]
+  expect tab.attribute(css("li:nth-of-type(2) .bar .left"), "style") == "width: 33.3%;"
+  expect tab.attribute(css("li:nth-of-type(2) .bar .freed"), "style") == "width: 16.7%;"
+  expect tab.is_visible("The work list leaves no knots.") and tab.count(css(".box")) == 0
+  expect figures_shown(tab) == ["8", "56", "4", "0", "0"]
+
+  tab.click("Clear the work list")
+  expect figures_shown(tab) == ["8", "69", "1", "2", "6"]
+}
+
+test "a merge keeps the outside counts, and removing it brings both modules back" {
+  tab = open_showing(little_shop)
+  before = grid_shown(tab)
+  tab.click("Merge cart into orders")
+  expect steps_shown(tab) == ["Merge cart into orders 9 between them 3 → 2"]
+  expect grid_shown(tab)
+    == ["log: . . . . .", "db: 1 . . . .", "pay: 6 . . 4 .", "orders: . 30 9 9 .", "web: . . . 5 ."]
+  expect figures_shown(tab)[1] == "64"
+  tab.click("Remove step 1")
+  expect grid_shown(tab) == before
+}
+
+test "moving a step works the list out again" {
+  tab = open_showing(flower)
+  tab.click("Cut b → c")
+  tab.click("Cut a → hub")
+  tab.focus(css("li:nth-of-type(2) button[aria-label*='Cut a → hub']"))
+  for key in ["space", "up", "space"] { tab.press(key) }
+  expect steps_shown(tab) == ["Cut a → hub 1 reference 6 → 5", "Cut b → c 2 references 5 → 2"]
+}
+
+test "trying all the cuts is one step to undo, and the list outlasts a reload" {
+  tab = open_showing(flower)
+  tab.click("Try all the cuts for the knot with a")
+  tab.click("Undo")
+  expect steps_shown(tab) == []
+  tab.click("Redo")
+  tab.reload()
+  expect steps_shown(tab).size == 3
+}
+
+test "after a fresh scan, a cut that's been made has nothing to do" {
+  tab = open_showing(flower)
+  for step in ["Cut b → c", "Cut x → y", "Cut a → hub"] { tab.click(step) }
+  paste(tab, "hub a 5\na hub 8\nhub b 9\nc hub 1")
+  expect steps_shown(tab)
+    == ["Cut b → c Nothing to do at this point", "Cut a → hub 8 references 2 → 0"]
+}
