@@ -1,6 +1,7 @@
 // The document that's open, and all that follows from it. Every change goes through `change`, so
 // each is saved and can be undone.
 import storage
+import unicode
 import extra/undo
 import ./examples { Example }
 import ./rules/codebase { Codebase }
@@ -26,6 +27,12 @@ pub live layered = Layout.of(@work.left)
 pub live names = @layered.codebase.names
 pub live can_undo = @history.can_undo()
 pub live can_redo = @history.can_redo()
+
+// The modules whose names have this in them, from A to Z, with an exact match first.
+pub fn names_like(typed: Str) -> List<Text> {
+  wanted = unicode.lower(typed.trim())
+  @names.filter(name => unicode.lower(name).contains(wanted)).sorted_by(name => (name != typed.trim(), unicode.lower(name)))
+}
 
 fn change<E>(make_change: fn(edit Document) fails E) fails E {
   @saved.read_again()

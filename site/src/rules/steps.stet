@@ -90,6 +90,16 @@ pub fn WorkList.references_cut(self) -> Int {
   @outcomes.sum(outcome => if outcome.step is :cut(_, _) { outcome.references } else { 0 })
 }
 
+// The position of the step that emptied a cell, if it's empty because of a cut.
+pub fn WorkList.cut_of(self, from: Str, to: Str) -> Size? {
+  if not (@left.names.has(from) and @left.names.has(to)) or @left.count(from, to) > 0 {
+    return none
+  }
+
+  cut = Step.cut(from, to)
+  try @outcomes.find_last_where(outcome => outcome.applies and outcome.step == cut)
+}
+
 // The modules that have been merged into this one, including those that came inside another.
 pub fn WorkList.merged_into(self, name: Str) -> List<Text> {
   var parts: List<Text> = [name]

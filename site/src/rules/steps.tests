@@ -35,3 +35,9 @@ test "a merged module brings its own parts along" {
   list = WorkList.of(ring(), [:merge("d", "c"), :merge("c", "a")])
   expect list.merged_into("a") == ["c", "d"] and list.merged_into("b") == []
 }
+
+test "a cell counts as cut only while it's there and empty" {
+  expect WorkList.of(ring(), [:cut("a", "c"), :cut("b", "a"), :cut("b", "a")]).cut_of("b", "a") == 1
+  expect WorkList.of(ring(), [:cut("b", "a"), :merge("d", "b")]).cut_of("b", "a") is none
+  expect WorkList.of(ring(), [:cut("b", "a"), :merge("b", "c")]).cut_of("b", "a") is none
+}

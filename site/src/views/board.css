@@ -25,3 +25,4 @@
 .key .knotted { background: var(--knotted) }
 .key .upward { background: var(--upward); border-radius: 50% }
 .key .reach { background: var(--reach); opacity: 0.5 }
+.key .tried { border: 1px dashed var(--upward-text); border-radius: 50% }

@@ -33,6 +33,7 @@ view Key() {
     <li><i class="clean"></i>"Row uses column"</li>
     <li><i class="knotted"></i>"Within a knot"</li>
     <li><i class="upward"></i>"Suggested cut"</li>
+    <li><i class="tried"></i>"Tried cut"</li>
     <li><i class="reach"></i>"A change could reach it"</li>
   </ul>
 }

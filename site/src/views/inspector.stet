@@ -4,6 +4,7 @@ import ../project
 import ../rules/impact { Shade }
 import ../selection
 import ../wording
+import ./trials { CutTrial, MergeTrial }
 
 pub view Inspector() {
   <section class="inspector" aria-label="Selection" tabindex="-1">
@@ -36,6 +37,7 @@ pub view Inspector() {
 view ModuleDetails(module: Size) {
   live name = project.names[module]
   live knot_size = project.layered.knots.size_around(module)
+  live parts = project.work.merged_into(@name)
   live direct = shaded(:direct)
   live indirect = shaded(:indirect)
   live reached = @direct.size + @indirect.size
@@ -47,6 +49,7 @@ view ModuleDetails(module: Size) {
       <span class="badge warning">"In a knot of {@knot_size}"</span>
     }
   </p>
+  if not @parts.is_empty() { <p class="parts muted">"The work list merges in {@parts.join(", ")}."</p> }
   <p class="summary" role="status">
     if @reached == 0 {
       "No other module uses {@name}, so a change stays inside it."
@@ -57,6 +60,7 @@ view ModuleDetails(module: Size) {
   </p>
   <Reached heading="Directly" shade={:direct} names={@direct}/>
   <Reached heading="Through others" shade={:indirect} names={@indirect}/>
+  if project.names.size > 1 { <MergeTrial absorbed={@name}/> }
 }
 
 fn shaded(wanted: Shade) -> List<Text> {
@@ -92,4 +96,5 @@ view LinkDetails(from: Size, to: Size) {
       <p class="cycle">{cycle.map(module => project.names[module]).join(" → ")}</p>
     </div>
   }
+  <CutTrial from={project.names[from]} to={project.names[to]}/>
 }

@@ -41,6 +41,7 @@
 .name[data-shade="safe"] { color: var(--muted-foreground) }
 .name.selected { font-weight: 700 }
 
+.name b { margin-inline-start: 0.2em; color: var(--primary-text); font-size: 0.8em }
 .name span { overflow: hidden; padding: 0.15em 0; text-overflow: ellipsis; white-space: nowrap }
 
 .row-names .name {

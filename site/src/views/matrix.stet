@@ -4,7 +4,7 @@ import ../project
 import ../rules/grid { Grid, Mark, Ordering }
 import ../selection
 import ../wording
-import ./overlays { Crosshair, LayerNumbers, Loop, Outlines, Shading }
+import ./overlays { Crosshair, LayerNumbers, Loop, Outlines, Scars, Shading }
 
 pub view Matrix(ordering: Ordering) {
   live shown = Grid.of(project.layered, ordering)
@@ -86,6 +86,7 @@ pub view Matrix(ordering: Ordering) {
         if @pointed is some((row, column)) and max(row, column) < @shown.order.size {
           <Crosshair row={row} column={column}/>
         }
+        <Scars places={@shown.places}/>
         <Loop places={@shown.places}/>
         <Diagonal places={@shown.places}/>
         for mark in @shown.marks key (project.names[mark.from], project.names[mark.to]) {
@@ -117,6 +118,8 @@ view Names(places: [Size], selected: Size?, pointed: Int?) {
       on.click={selection.toggle(name, name)}
     >
       <span>{name}</span>
+      parts = project.work.merged_into(name).size
+      if parts > 0 { <b>"+{parts}"</b> }
     </button>
   }
 }

@@ -32,12 +32,28 @@
   box-shadow: 0 0 0 1.5px var(--knotted);
 }
 
-.stair, .box, .band, .across, .down, .loop { position: absolute; pointer-events: none }
+.stair, .box, .band, .scar, .across, .down, .loop { position: absolute; pointer-events: none }
 
 .band, .across { width: 100%; height: var(--cell); translate: 0 calc(var(--row) * var(--cell)) }
 .band { background: var(--shade); opacity: 0.75; transition: translate var(--slide) }
 .down { width: var(--cell); height: 100%; translate: calc(var(--column) * var(--cell)) 0 }
 .across, .down { background: color-mix(in srgb, var(--foreground) 5%, transparent) }
+
+.scar {
+  display: grid;
+  place-content: center;
+  width: var(--cell);
+  height: var(--cell);
+  border: 1px dashed;
+  border-radius: 50%;
+  background: none;
+  color: var(--upward-text);
+  opacity: 0.7;
+  scale: 0.88;
+  translate: calc(var(--column) * var(--cell)) calc(var(--row) * var(--cell));
+  animation: appear 0.6s;
+  transition: translate var(--slide);
+}
 
 .loop { z-index: 1; width: 100%; height: 100%; max-width: none }
 

@@ -1,6 +1,7 @@
 // What's drawn on the grid behind the counts.
 import ../project
 import ../selection
+import ../wording
 
 pub view LayerNumbers() {
   for layer, span in project.layered.layer_spans() key layer {
@@ -33,6 +34,15 @@ pub view Shading(places: [Size]) {
     if shades[module] is not :safe {
       <div class="band" data-shade={shades[module]} style.--row={places[module]}></div>
     }
+  }
+}
+
+// Shows what the work list has cut, where it used to be.
+pub view Scars(places: [Size]) {
+  for position, outcome in project.work.outcomes key position {
+    (from, to) = outcome.step.ends()
+    if project.work.cut_of(from, to) != position { continue }
+    <del class="scar" style.--row={places[project.layered.codebase.index_of(from)]} style.--column={places[project.layered.codebase.index_of(to)]}>{wording.short_count(outcome.references)}</del>
   }
 }
 

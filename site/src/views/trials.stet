@@ -1,0 +1,72 @@
+// Controls for trying a cut or a merge that the page hasn't suggested.
+import icons { Icon }
+import widgets/combobox { Combobox }
+import ../project
+import ../rules/steps { Step }
+import ../selection
+import ../wording
+
+// What one more step would do to the largest knot.
+fn forecast(step: Step) -> Text {
+  before = project.layered.knots.largest()
+  after = steps.largest_knot(step.applied_to(project.layered.codebase))
+  if after == 0 {
+    if before == 0 { "There would still be no knots." } else { "There would be no knots left." }
+  } else if before == 0 {
+    "It would make a knot of {after}."
+  } else if after == before {
+    "The largest knot would stay at {after}."
+  } else {
+    "The largest knot would go from {before} to {after}."
+  }
+}
+
+pub view CutTrial(from: Text, to: Text) {
+  live step = Step.cut(from, to)
+
+  if @step.applies_to(project.layered.codebase) {
+    <div class="trial">
+      <p>{forecast(@step)}</p>
+      <button class="small" on.click={project.try_steps([@step])}>
+        <Icon name={icons.scissors}/>"Try cutting it"
+      </button>
+    </div>
+  } else if project.work.cut_of(from, to) is some(position) {
+    <div class="trial">
+      <p>
+        "Step {position + 1} of the work list cut {wording.references(project.work.outcomes[position].references)} here."
+      </p>
+      <button class="small" on.click={project.remove_step(position)}>"Put back"</button>
+    </div>
+  }
+}
+
+pub view MergeTrial(absorbed: Text) {
+  var kept = ""
+  live step = Step.merge(absorbed, @kept.trim())
+  live others = project.names_like(@kept).filter(name => name != absorbed)
+  live can_merge = @step.applies_to(project.layered.codebase)
+
+  fn merge() {
+    if not @can_merge { return }
+    merged = copy @step
+    project.try_steps([merged])
+    selection.select(merged.ends().1, merged.ends().1)
+  }
+
+  <form class="trial" on.submit={merge()}>
+    <Combobox
+      aria-label="Merge into"
+      placeholder="Merge into…"
+      text={@kept}
+      options={@others}
+      no_options="No other module has that name."
+      on.input={@kept = value}
+      on.pick={@kept = value}
+    >
+      view row(name) { {name} }
+    </Combobox>
+    <button class="small" disabled={not @can_merge}><Icon name={icons.merge}/>"Try merging"</button>
+    if @can_merge { <p class="wide">{forecast(@step)}</p> }
+  </form>
+}
