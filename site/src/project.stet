@@ -4,7 +4,7 @@ import storage
 import unicode
 import extra/undo
 import ./examples { Example }
-import ./rules/codebase { Codebase }
+import ./rules/codebase { Codebase, Count }
 import ./rules/document { Document }
 import ./rules/layout { Layout }
 import ./rules/steps as step_rules { Step, WorkList }
@@ -56,6 +56,10 @@ pub fn redo_change() {
 pub fn start_with(codebase: Codebase) { change(it => it = Document { recorded: codebase }) }
 
 pub fn record(codebase: Codebase) { change(it => it.record(codebase)) }
+
+pub fn set_count(from: Str, to: Str, count: Count) { change(it => it.set_count(from, to, count)) }
+
+pub fn remove_module(name: Str) { change(it => it.remove_module(name)) }
 
 pub fn try_steps(tried: [Step]) { change(it => it.steps.extend(tried)) }
 

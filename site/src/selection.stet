@@ -7,6 +7,9 @@ pub data Cell { from: Size, to: Size }
 // It's kept by name, because indexes change whenever a module is merged or removed.
 var chosen: (Text, Text)? = none
 
+// What has been typed as the selected link's count, and hasn't been saved.
+pub var typed_count: Text? = none
+
 pub live cell: Cell? = if @chosen is some((from, to)) { cell_named(from, to) } else { none }
 
 // Has a shade for each module while a module is selected.
@@ -26,9 +29,11 @@ fn cell_named(from: Str, to: Str) -> Cell? {
   Cell { from: try project.names.find(from), to: try project.names.find(to) }
 }
 
-pub fn select(from: Str, to: Str) { @chosen = (from, to) }
+pub fn select(from: Str, to: Str) { (@chosen, @typed_count) = ((from, to), none) }
 
-pub fn clear() { @chosen = none }
+pub fn clear() { (@chosen, @typed_count) = (none, none) }
+
+pub fn type_count(take text: Text?) { @typed_count = text }
 
 pub fn is_on(from: Str, to: Str) -> Bool {
   @chosen is some(pair) and pair.0 == from and pair.1 == to

@@ -1,6 +1,7 @@
 // All that's saved: the references as they were recorded, and the steps being tried on them.
 import json { Json }
 import ./codebase { Codebase }
+import ./fields { Mistake }
 import ./steps { Step }
 
 pub data Document { recorded: Codebase = Codebase(), steps: List<Step> = [] }
@@ -15,4 +16,21 @@ pub fn Document.record(edit self, take codebase: Codebase) {
   })
 
   @recorded = codebase
+}
+
+// Adds either module if it's new. If there isn't room for both, nothing changes.
+pub fn Document.set_count(edit self, from: Str, to: Str, count: codebase.Count) fails Mistake {
+  claim if succeeds { @recorded.count(from, to) == count } else { identical(self, old self) }
+
+  var changed = @recorded
+  _ = changed.add(from) catch _ { fail Mistake.too_many_modules }
+  _ = changed.add(to) catch _ { fail Mistake.too_many_modules }
+  changed.set(from, to, count)
+  @recorded = changed
+}
+
+pub fn Document.remove_module(edit self, name: Str) {
+  var smaller = @recorded
+  smaller.remove(name)
+  @record(smaller)
 }

@@ -1,9 +1,11 @@
 // Says what there is to know about the selected module or link.
 import icons { Icon }
+import widgets/toasts
 import ../project
 import ../rules/impact { Shade }
 import ../selection
 import ../wording
+import ./entry { CountForm, LinkForm }
 import ./trials { CutTrial, MergeTrial }
 
 pub view Inspector() {
@@ -30,6 +32,7 @@ pub view Inspector() {
       <p class="muted">
         "Select a name to shade everything that a change to it could reach. Select a cell to see its loop, or to type its count."
       </p>
+      <LinkForm/>
     }
   </section>
 }
@@ -61,6 +64,13 @@ view ModuleDetails(module: Size) {
   <Reached heading="Directly" shade={:direct} names={@direct}/>
   <Reached heading="Through others" shade={:indirect} names={@indirect}/>
   if project.names.size > 1 { <MergeTrial absorbed={@name}/> }
+  <button class="link remove" on.click={remove(@name)}>"Remove this module"</button>
+}
+
+fn remove(take name: Text) {
+  selection.clear()
+  project.remove_module(name)
+  toasts.show("Removed {name} and its references. Undo brings them back.")
 }
 
 fn shaded(wanted: Shade) -> List<Text> {
@@ -97,4 +107,5 @@ view LinkDetails(from: Size, to: Size) {
     </div>
   }
   <CutTrial from={project.names[from]} to={project.names[to]}/>
+  <CountForm from={project.names[from]} to={project.names[to]}/>
 }

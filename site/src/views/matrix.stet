@@ -1,6 +1,7 @@
 // The grid itself. Each thing on it is told its row and its column, and the style sheet slides it
 // there, so a change of order can be followed by eye.
 import ../project
+import ../rules/fields
 import ../rules/grid { Grid, Mark, Ordering }
 import ../selection
 import ../wording
@@ -49,6 +50,9 @@ pub view Matrix(ordering: Ordering) {
       "ArrowDown" => move(1, 0)
       "ArrowLeft" => move(0, -1)
       "ArrowRight" => move(0, 1)
+      "Enter" => Window.focus("count")
+      "Backspace" | "Delete" => type_count("")
+      key if fields.is_number(key) => type_count((selection.typed_count else "") + key)
       else => return
     }
 
@@ -103,6 +107,13 @@ pub view Matrix(ordering: Ordering) {
       </div>
     </div>
   </div>
+}
+
+// Typing on the grid carries on in the count's field, as it would in a spreadsheet's cell.
+fn type_count(text: Str) {
+  selection.type_count(text)
+  Window.focus("count")
+  Window.place_caret("count", text)
 }
 
 view Names(places: [Size], selected: Size?, pointed: Int?) {

@@ -1,0 +1,89 @@
+import test_tabs { BrowserTab, css, open_tab }
+import ../page_helpers {
+  choose, figures_shown, grid_shown, little_shop, open_showing, select_link, select_module,
+  steps_shown, summary,
+}
+
+with test_tabs
+
+fn record(tab: BrowserTab, from: Str, to: Str, count: Str) {
+  tab.type("Module", from)
+  tab.type("uses", to)
+  tab.type("times", count)
+  tab.click("Record")
+}
+
+test "a codebase can be typed in from nothing" {
+  tab = open_tab("/")
+  choose(tab, "Start from nothing")
+  record(tab, "ui", "core", "12")
+  expect tab.is_visible("ui uses core 12 times.") and tab.is_focused("Module")
+  record(tab, " core ", "ui", "")
+  record(tab, "docs", "", "")
+  expect grid_shown(tab) == ["core: . 1 .", "ui: 12 . .", "docs: . . ."]
+
+  tab.type("Module", "ui")
+  tab.type("uses", "core")
+  expect tab.is_visible("This replaces the count of 12.")
+  record(tab, "ui", "core", "3")
+  expect figures_shown(tab) == ["3", "4", "1", "1", "2"]
+}
+
+test "a link with a mistake adds nothing, and stays in the form" {
+  tab = open_showing(little_shop)
+  record(tab, "new", "", "4")
+  expect tab.is_visible("A module's name is missing.")
+  record(tab, "new", "db", "4.5")
+  expect tab.is_visible("“4.5” isn't a whole number of references.")
+  expect figures_shown(tab)[..2] == ["6", "64"]
+
+  select_module(tab, "db")
+  tab.click("Clear the selection")
+  expect tab.value("Module") == "new" and tab.value("times") == "4.5"
+}
+
+test "digits typed on the grid become the selected cell's count" {
+  tab = open_showing(little_shop)
+  select_link(tab, "web", "cart")
+  for key in ["left", "4", "2", "enter"] { tab.press(key) }
+  expect grid_shown(tab).last() == "web: . 42 5 . . ."
+  expect tab.is_focused(css("#matrix"))
+
+  for key in ["right", "delete", "enter"] { tab.press(key) }
+  expect summary(tab) == "web doesn't use cart."
+  tab.click("Undo")
+  expect tab.value("Recorded count") == "5"
+}
+
+test "a count that's wrong or abandoned changes nothing" {
+  tab = open_showing(little_shop)
+  select_link(tab, "web", "cart")
+  tab.type("Recorded count", "-2")
+  tab.click("Save")
+  expect tab.is_visible("“-2” isn't a whole number of references.")
+  tab.type("Recorded count", "77")
+  select_link(tab, "db", "log")
+  expect tab.value("Recorded count") == "1" and tab.is_disabled("Save")
+  expect figures_shown(tab)[1] == "64"
+}
+
+test "a cut link keeps its recorded count, and a merged one can't be typed over" {
+  tab = open_showing(little_shop)
+  select_link(tab, "cart", "orders")
+  tab.click("Try cutting it")
+  expect tab.value("Recorded count") == "2"
+  tab.click("Put back")
+  tab.click("Merge cart into orders")
+  select_link(tab, "web", "orders")
+  expect tab.count(css("#count")) == 0 and tab.has_text(css(".inspector"), "adds up merged modules")
+}
+
+test "removing a module takes its references and its steps" {
+  tab = open_showing(little_shop)
+  tab.click("Cut cart → orders")
+  select_module(tab, "cart")
+  tab.click("Remove this module")
+  expect figures_shown(tab)[..2] == ["5", "46"] and steps_shown(tab) == []
+  tab.click("Undo")
+  expect figures_shown(tab)[..2] == ["6", "62"] and steps_shown(tab).size == 1
+}
