@@ -17,7 +17,8 @@ test "the first visit shows the shop in layers, with a box round each knot" {
 }
 
 test "both orders show the counts that were pasted" {
-  tab = open_showing(little_shop)
+  tab = open_tab("/")
+  paste(tab, little_shop)
   expect figures_shown(tab) == ["6", "64", "4", "1", "3"]
   expect grid_shown(tab) == [
     "log: . . . . . .",
@@ -45,7 +46,8 @@ test "both orders show the counts that were pasted" {
 }
 
 test "the codebase is still there after a reload" {
-  tab = open_showing(little_shop)
+  tab = open_tab("/")
+  paste(tab, little_shop)
   tab.reload()
   expect figures_shown(tab) == ["6", "64", "4", "1", "3"]
 }
@@ -65,7 +67,9 @@ test "opening an example or starting from nothing can be undone" {
 
 test "Undo doesn't erase what another tab has saved" {
   first = open_showing(little_shop)
-  second = open_showing("a b 2")
+  paste(first, "a b 1")
+  second = open_tab("/")
+  paste(second, "a b 2")
   expect figures_shown(first) == figures_shown(second)
   expect first.is_disabled("Undo") and second.is_enabled("Undo")
 }

@@ -1,5 +1,8 @@
 // Ways to read the page back, for the page tests.
-import test_tabs { BrowserTab, css, open_tab }
+import json
+import test_tabs { BrowserTab, css, open_blank_tab }
+import ./rules/document { Document }
+import ./rules/reading
 
 // The tests work out their answers by hand from this. It has the ring cart → orders → pay → cart,
 // and orders also uses cart directly. db and log are below that knot, and web is above it.
@@ -14,9 +17,11 @@ pub const little_shop = """
   pay -> log 6
   """
 
+// Opens the page as if these references had been saved on an earlier visit.
 pub fn open_showing(references: Str) -> BrowserTab {
-  tab = open_tab("/")
-  paste(tab, references)
+  tab = open_blank_tab()
+  tab.store(:local, "tangle", json.encode(Document { recorded: reading.read(references).codebase }))
+  tab.visit("/")
   tab
 }
 
@@ -34,13 +39,17 @@ pub fn choose(tab: BrowserTab, item: Str) {
 // Each row as its name and then its cells, with a dot for an empty one.
 pub fn grid_shown(tab: BrowserTab) -> List<Text> {
   names = order_shown(tab)
-  List.filled_by(names.size, row => {
-    cells = List.filled_by(names.size, column => {
-      tab.texts(css(".mark{at("row", row)}{at("column", column)}")).first() else "."
-    })
+  var cells = List.filled(names.size, List.filled(names.size, Text(".")))
+  for index, count in tab.texts(css(".mark")) {
+    style = tab.attribute(css(".mark:nth-of-type({index + 1})"), "style") else ""
+    cells[number_in(style, "row")][number_in(style, "column")] = count
+  }
 
-    "{names[row]}: {cells.join(" ")}"
-  })
+  List.filled_by(names.size, row => "{names[row]}: {cells[row].join(" ")}")
+}
+
+fn number_in(style: Str, variable: Str) -> Int {
+  style.cut_text("--{variable}: ").1?.cut(';').0.to_int() else panic("the variable isn't set")
 }
 
 // The modules, references, layers, knots and largest knot, as the top of the page gives them.
@@ -68,9 +77,7 @@ pub fn spans_shown(tab: BrowserTab, kind: Str) -> List<(Int, Int)> {
   for start in 0..tab.count(css(".row-names .name")) {
     outline = css("{kind}{at("start", start)}")
     if tab.count(outline) == 0 { continue }
-    style = tab.attribute(outline, "style") else ""
-    size = style.cut_text("--span: ").1?.cut(';').0.to_int() else panic("it has no size")
-    spans.push((start, size))
+    spans.push((start, number_in(tab.attribute(outline, "style") else "", "span")))
   }
 
   spans

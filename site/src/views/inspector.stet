@@ -52,7 +52,9 @@ view ModuleDetails(module: Size) {
       <span class="badge warning">"In a knot of {@knot_size}"</span>
     }
   </p>
-  if not @parts.is_empty() { <p class="parts muted">"The work list merges in {@parts.join(", ")}."</p> }
+  if not @parts.is_empty() {
+    <p class="parts muted">"The work list merges in {@parts.join(", ")}."</p>
+  }
   <p class="summary" role="status">
     if @reached == 0 {
       "No other module uses {@name}, so a change stays inside it."

@@ -42,7 +42,13 @@ pub view Scars(places: [Size]) {
   for position, outcome in project.work.outcomes key position {
     (from, to) = outcome.step.ends()
     if project.work.cut_of(from, to) != position { continue }
-    <del class="scar" style.--row={places[project.layered.codebase.index_of(from)]} style.--column={places[project.layered.codebase.index_of(to)]}>{wording.short_count(outcome.references)}</del>
+    <del
+      class="scar"
+      style.--row={places[project.layered.codebase.index_of(from)]}
+      style.--column={places[project.layered.codebase.index_of(to)]}
+    >
+      {wording.short_count(outcome.references)}
+    </del>
   }
 }
 
