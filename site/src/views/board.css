@@ -1,17 +1,24 @@
 .board {
   display: grid;
-  grid-template: auto minmax(0, 1fr) auto / minmax(0, 1fr);
+  grid-template: auto minmax(0, 1fr) / minmax(0, 1fr);
   gap: 0.5rem;
   height: 100%;
   padding: 0.6rem 0.75rem;
 }
 
-.toolbar { display: flex; flex-wrap: wrap; align-items: center; gap: 0.5rem }
+.toolbar { display: flex; flex-wrap: wrap; align-items: center; gap: 0.5rem 1rem }
+.toolbar :global([role="tablist"]) { margin: 0; border: none; box-shadow: none }
+.finder { flex: 1 1 6rem; max-width: 13rem; margin-inline-start: auto }
+.finder :global(input) { width: 100% }
+.sheet { display: grid; grid-template: minmax(0, 1fr) auto / minmax(0, 1fr); margin: 0; padding: 0 }
+.stage { display: grid; grid-template: minmax(0, 1fr) / minmax(0, 1fr) }
+.legend { display: flex; align-items: center; gap: 0.5rem; min-height: 2.4rem }
+.zoom > :global(*) { position: static; flex-direction: row; margin: 0; box-shadow: none }
 
 .key {
   display: flex;
   flex-wrap: wrap;
-  justify-content: center;
+  flex: 1;
   gap: 0.2rem 1.1rem;
   margin: 0;
   padding: 0;

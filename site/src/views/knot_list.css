@@ -54,6 +54,7 @@ li.current { box-shadow: inset 0 0 0 1.5px var(--foreground) }
 .small { flex: none }
 .about { display: grid; flex: 1; justify-content: start; gap: 0; min-width: 0; line-height: 1.3; text-align: start }
 .what { font-weight: 550; white-space: normal }
+small span { white-space: nowrap }
 .gain { color: var(--success); font-weight: 550 }
 
 .untangled {

@@ -104,11 +104,7 @@ view Offer(offer: Suggestion, size: Size) {
       aria-label={wording.order(offer.step)}
       on.click={project.try_steps([offer.step])}
     >
-      if offer.step is :cut(_, _) {
-        <Icon name={icons.scissors}/> "Cut"
-      } else {
-        <Icon name={icons.merge}/> "Merge"
-      }
+      if offer.step is :cut(_, _) { <Icon name={icons.scissors}/> "Cut" } else { "Merge" }
     </button>
   </li>
 }

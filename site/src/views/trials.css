@@ -7,3 +7,4 @@
 
 .trial p { color: var(--muted-foreground); font-size: 0.9rem }
 .wide { grid-column: 1 / -1 }
+.trial button { align-self: center }
