@@ -7,6 +7,7 @@ import ./views/commands { Commands }
 import ./views/editor { Editor }
 import ./views/figures { Figures }
 import ./views/inspector { Inspector }
+import ./views/keys { Help }
 import ./views/knot_list { KnotList }
 import ./views/work_list { WorkList }
 
@@ -17,7 +18,7 @@ const columns = [
 ]
 
 view Page() {
-  <div class="app">
+  <div class="app" on.keydown={keys.press(event)} on.paste={editor.take_paste(event)}>
     <header>
       <h1><img src="/icon.svg" alt=""/>"Module Tangle Matrix"</h1>
       <Figures/>
@@ -35,6 +36,7 @@ view Page() {
       </Panes>
     </main>
     <Editor/>
+    <Help/>
     <dialog.ConfirmDialog/>
     <toasts.ToastList/>
     <tooltips.Tooltips/>

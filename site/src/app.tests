@@ -1,6 +1,7 @@
 import test_tabs { css, open_tab }
 import ./page_helpers {
-  choose, figures_shown, grid_shown, little_shop, open_showing, order_shown, paste, spans_shown,
+  choose, figures_shown, grid_shown, little_shop, open_showing, order_shown, paste, select_module,
+  spans_shown,
 }
 
 with test_tabs
@@ -82,4 +83,30 @@ test "the page goes on working when the browser can't save" {
   paste(tab, "a b 2")
   tab.click("Undo")
   expect figures_shown(tab)[0] == "6"
+}
+
+test "the download has the recorded counts, whatever is being tried" {
+  tab = open_showing("ui core 12\ncore ui 1")
+  tab.click("Cut core → ui")
+  choose(tab, "Download as CSV")
+  expect tab.downloads()[0].body == "\u{feff},core,ui\r\ncore,,1\r\nui,12,\r\n".bytes
+}
+
+test "the shortcuts do what the help says" {
+  tab = open_showing(little_shop)
+  tab.click("Cut cart → orders")
+  tab.press("ctrl+z")
+  expect figures_shown(tab)[3] == "1"
+  tab.press("ctrl+shift+z")
+  expect figures_shown(tab)[3] == "0"
+  tab.press("o")
+  expect order_shown(tab)[..2] == ["cart", "db"]
+  select_module(tab, "db")
+  tab.press("escape")
+  expect tab.is_visible("Look closer")
+  tab.press("?")
+  expect tab.is_visible("Reading the grid")
+  tab.click("Close")
+  tab.press("/")
+  expect tab.is_focused("Find a module")
 }

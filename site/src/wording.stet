@@ -48,6 +48,21 @@ pub fn progress(work: WorkList) -> Text {
   }
 }
 
+// The work list in Markdown, to paste into an issue or a note to the client.
+pub fn checklist(work: WorkList) -> Text {
+  lines = work.outcomes.map(outcome => {
+    result = if outcome.applies {
+      "{cost(outcome.step, outcome.references)}, largest knot {change(outcome.before, outcome.after)}"
+    } else {
+      "nothing to do at this point"
+    }
+
+    "- [ ] {order(outcome.step)} ({result})\n"
+  })
+
+  "{progress(work)}\n\n{lines.join("")}"
+}
+
 // A cell has room for about three characters. Larger counts are rounded down.
 pub fn short_count(count: Int) -> Text {
   if count < 1000 {

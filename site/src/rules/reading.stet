@@ -74,8 +74,14 @@ fn looks_like_grid(lines: [Line]) -> Bool {
   if has_arrow(first.text) { return false }
   cells = cells_of(first.text)
   columns = without_blank_end(cells[1..])
-  if columns.size < 2 { return false }
-  cells[0].is_empty() or columns.sorted() == lines[1..].map(line => cells_of(line.text)[0]).sorted()
+  heads_rows = columns.sorted() == lines[1..].map(line => cells_of(line.text)[0]).sorted()
+
+  // With one column it takes both signs, since a list's line may be indented or have no count.
+  match columns.size {
+    0 => false
+    1 => cells[0].is_empty() and heads_rows
+    else => cells[0].is_empty() or heads_rows
+  }
 }
 
 fn add_columns(edit codebase: Codebase, cells: [Text]) -> List<Text> fails Mistake {

@@ -37,3 +37,13 @@ test "a name that ends in a colon keeps it" {
   written = codebase_of([("web", "std:", 1)])
   expect_reads_back(written, as_list(written))
 }
+
+test "a grid reads back" (sketch: Sketch, extra: Text, lone: Module) {
+  written = awkward(sketch, extra, lone)
+  expect_reads_back(written, as_csv(written))
+}
+
+test "a grid of one module reads back" {
+  written = codebase_of([("only", "only", 4)])
+  expect_reads_back(written, as_csv(written))
+}

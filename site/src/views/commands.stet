@@ -1,15 +1,23 @@
 // The buttons at the top of the page, which act on the whole document.
+import browser
 import icons { Icon }
 import widgets/menus
 import widgets/toasts
 import ../examples { Example }
 import ../project
 import ../rules/codebase { Codebase }
+import ../rules/writing
 import ./editor
+import ./keys
 
 fn start_with(codebase: Codebase, notice: Str) {
   project.start_with(codebase)
   toasts.show("{notice} Undo brings back what was here.")
+}
+
+// The file has the counts as they were recorded, so it can be opened again in their place.
+fn download() {
+  Files.download(File(["\u{feff}{writing.as_csv(project.recorded)}"], "references.csv"))
 }
 
 pub view Commands() {
@@ -32,9 +40,15 @@ pub view Commands() {
     >
       <Icon name={icons.redo_2}/>
     </button>
+    <button class="ghost icon" aria-label="Help" data-tip="Help" on.click={keys.open_help()}>
+      <Icon name={icons.circle_help}/>
+    </button>
     <menus.Menu class="ghost">
       view label() { "Codebase" <Icon name={icons.chevron_down}/> }
       <menus.MenuItem on.click={editor.open_recorded()}>"Edit as text"</menus.MenuItem>
+      <menus.MenuItem disabled={project.recorded.size() == 0} on.click={download()}>
+        "Download as CSV"
+      </menus.MenuItem>
       <menus.MenuItem on.click={start_with(Codebase(), "The grid is empty.")}>
         "Start from nothing"
       </menus.MenuItem>

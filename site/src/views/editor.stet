@@ -20,6 +20,13 @@ pub fn open_with(start: Str) { (@opened_with, @text, @file_problem) = (start, st
 
 pub fn open_recorded() { open_with(writing.as_list(project.recorded)) }
 
+// Text that's pasted outside any field opens the dialog.
+pub fn take_paste(event: TextEvent) {
+  if event.in_text_field or @opened_with is not none or event.text.is_blank() { return }
+  event.prevent_default()
+  open_with(event.text)
+}
+
 action close() {
   skip if running
 

@@ -52,3 +52,11 @@ test "a dropped file fills the field, unless it isn't text" {
   tab.click("Show the grid")
   expect grid_shown(tab) == ["b: . .", "a: 3 ."]
 }
+
+test "pasting on the page opens the dialog, but pasting in a field doesn't" {
+  tab = open_showing(little_shop)
+  tab.paste("Module", "billing")
+  expect tab.count(css("dialog")) == 0
+  tab.paste(css("#matrix"), "a b 2")
+  expect tab.value("References") == "a b 2"
+}

@@ -1,6 +1,6 @@
 // Every module in a table, which begins with those that are riskiest to change.
-import extra/data_table
 import fields { Fields }
+import extra/data_table
 import ../project
 import ../rules/layout { Layout }
 import ../selection
@@ -32,13 +32,28 @@ pub view ModuleTable() {
     data_table.column("used_by", "Used by", width: 90),
     data_table.column("reach", "A change could reach", width: 190),
   ]
-  live table = data_table.table(@rows, row => row.name, @columns, default_sort: "-reach", is_paged: false)
+  live table =
+    data_table.table(@rows, row => row.name, @columns, default_sort: "-reach", is_paged: false)
 
-  <data_table.Table table={@table} label="Modules" cards={false} class="pin-first" style.max-height="100%">
+  <data_table.Table
+    table={@table}
+    label="Modules"
+    cards={false}
+    class="pin-first"
+    style.max-height="100%"
+  >
     view cell(row, field) {
       match field {
-        "name" => <button class="link" aria-current={selection.is_on(row.name, row.name)} on.click={selection.select(row.name, row.name)}>{row.name}</button>
-        "reach" => <span class="reach"><i style.width="{row.reach * 100 / @rows.size}%"></i></span> <span class="figure">"{row.reach}"</span>
+        "name" => <button
+          class="link"
+          aria-current={selection.is_on(row.name, row.name)}
+          on.click={selection.select(row.name, row.name)}
+        >
+          {row.name}
+        </button>
+        "reach" => <span class="reach">
+          <i style.width="{row.reach * 100 / @rows.size}%"></i>
+        </span> <span class="figure">"{row.reach}"</span>
         else => "{@table.cell_text(row, field)}"
       }
     }

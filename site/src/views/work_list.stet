@@ -1,6 +1,8 @@
 // The steps being tried, each with what it does to the largest knot.
+import browser
 import icons { Icon }
 import extra/sortable { Sortable }
+import widgets/toasts
 import ../project
 import ../rules/steps { Outcome }
 import ../wording
@@ -19,6 +21,18 @@ fn rows_of(outcomes: [Outcome]) -> List<Row> {
   rows
 }
 
+action copy_list() {
+  skip if running
+
+  text = wording.checklist(project.work)
+  if await Clipboard.write(text) {
+    toasts.show("Copied the work list as a checklist.", kind: :success)
+  } else {
+    Files.download(File([text], "work-list.md"))
+    toasts.show("This browser wouldn't copy the work list, so it was downloaded.")
+  }
+}
+
 pub view WorkList() {
   live outcomes = project.work.outcomes
   live rows = rows_of(@outcomes)
@@ -34,6 +48,9 @@ pub view WorkList() {
     <header>
       <h2>"Work list"</h2>
       if not @rows.is_empty() {
+        <button class="ghost small" aria-label="Copy the work list" on.click={copy_list()}>
+          "Copy"
+        </button>
         <button
           class="ghost small"
           aria-label="Clear the work list"

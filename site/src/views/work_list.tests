@@ -105,3 +105,17 @@ test "after a fresh scan, a cut that's been made has nothing to do" {
   expect steps_shown(tab)
     == ["Cut b → c Nothing to do at this point", "Cut a → hub 8 references 2 → 0"]
 }
+
+test "the list is copied as a checklist" {
+  tab = open_showing(flower)
+  for step in ["Cut b → c", "Cut x → y", "Merge e into hub"] { tab.click(step) }
+  tab.click("Copy the work list")
+  expect tab.copied() == """
+    3 steps, cutting 5 references. The largest knot goes from 6 modules to 2.
+
+    - [ ] Cut b → c (2 references, largest knot 6 → 3)
+    - [ ] Cut x → y (3 references, largest knot still 3)
+    - [ ] Merge e into hub (27 between them, largest knot 3 → 2)
+
+    """
+}
