@@ -26,3 +26,13 @@ h1 img { width: 1.7rem }
 
 main { min-height: 0 }
 .side { height: 100%; overflow-y: auto; background: var(--sidebar) }
+
+.compact { display: grid; grid-template: minmax(0, 1fr) / minmax(0, 1fr) 21rem }
+.compact .side { border-inline-start: 1px solid var(--border) }
+.compact :global(.knots) { border-top: 1px solid var(--border) }
+
+@media (max-width: 820px) {
+  .app { display: block; height: auto }
+  .compact { grid-template: min(100vw + 7rem, 95dvh) auto / minmax(0, 1fr) }
+  .compact .side { border: none; border-top: 1px solid var(--border) }
+}

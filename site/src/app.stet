@@ -17,6 +17,17 @@ const columns = [
   Pane { label: "Selection and work list", size: 330, least: 290, collapses: true },
 ]
 
+const wide_screen = "(min-width: 1200px)"
+
+var is_wide = Window.matches_media(wide_screen)
+
+task follow_window {
+  loop {
+    await Window.wait_for(["resize"])
+    @is_wide = Window.matches_media(wide_screen)
+  }
+}
+
 view Page() {
   <div class="app" on.keydown={keys.press(event)} on.paste={editor.take_paste(event)}>
     <header>
@@ -24,21 +35,33 @@ view Page() {
       <Figures/>
       <Commands/>
     </header>
-    <main>
-      <Panes panes={columns}>
-        view pane(index) {
-          match index {
-            0 => <div class="side"><KnotList/></div>
-            1 => <Board/>
-            else => <div class="side"><Inspector/><WorkList/></div>
-          }
-        }
-      </Panes>
-    </main>
+    if @is_wide { <ThreeColumns/> } else { <Compact/> }
     <Editor/>
     <Help/>
     <dialog.ConfirmDialog/>
     <toasts.ToastList/>
     <tooltips.Tooltips/>
   </div>
+}
+
+view ThreeColumns() {
+  <main>
+    <Panes panes={columns}>
+      view pane(index) {
+        match index {
+          0 => <div class="side"><KnotList/></div>
+          1 => <Board/>
+          else => <div class="side"><Inspector/><WorkList/></div>
+        }
+      }
+    </Panes>
+  </main>
+}
+
+// The panels share one column, which is beside the grid on a tablet and below it on a phone.
+view Compact() {
+  <main class="compact">
+    <Board/>
+    <div class="side"><Inspector/><KnotList/><WorkList/></div>
+  </main>
 }

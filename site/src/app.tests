@@ -1,7 +1,7 @@
 import test_tabs { css, open_tab }
 import ./page_helpers {
   choose, figures_shown, grid_shown, little_shop, open_showing, order_shown, paste, select_module,
-  spans_shown,
+  spans_shown, steps_shown,
 }
 
 with test_tabs
@@ -109,4 +109,20 @@ test "the shortcuts do what the help says" {
   tab.click("Close")
   tab.press("/")
   expect tab.is_focused("Find a module")
+}
+
+test "on a phone, nothing is wider than the screen and a cut can be tried" {
+  tab = open_showing("{little_shop}\nweb -> {"a_very_long_name/".repeat(6)} 1")
+  tab.resize(360, 740)
+  tab.click("Cut cart → orders")
+  select_module(tab, "log")
+  expect steps_shown(tab) == ["Cut cart → orders 2 references 3 → 0"]
+  expect not tab.overflows_horizontally(css("html"))
+  expect not tab.overflows_horizontally(css(".viewport"))
+}
+
+test "no session of random steps breaks the page" {
+  set_time_limit(120s)
+  tab = open_showing(little_shop)
+  tab.run_random_steps(60)
 }

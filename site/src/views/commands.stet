@@ -21,7 +21,7 @@ fn download() {
 }
 
 pub view Commands() {
-  <div class="row" style.--gap="0.35rem">
+  <div class="row" style.--gap="min(0.35rem, 0.5vw)">
     <button
       class="ghost icon"
       aria-label="Undo"
@@ -60,7 +60,7 @@ pub view Commands() {
       }
     </menus.Menu>
     <button class="primary" on.click={editor.open_with("")}>
-      <Icon name={icons.clipboard_paste}/>"Paste your own"
+      <Icon class="wide-only" name={icons.clipboard_paste}/>"Paste your own"
     </button>
   </div>
 }

@@ -29,10 +29,10 @@ pub view LinkForm() {
   <form class="link-form" aria-label="Add a link" on.submit={add()}>
     <NameField id="link-from" label="Module" text={edit @from_text}/>
     <NameField id="link-to" label="uses" text={edit @to_text}/>
-    <label>
-      "times"
-      <input inputmode="numeric" autocomplete="off" placeholder="1" value={edit @count_text}/>
-    </label>
+    <div class="field">
+      <label for="link-count">"times"</label>
+      <input id="link-count" inputmode="numeric" autocomplete="off" placeholder="1" value={edit @count_text}/>
+    </div>
     <p class="muted" role="status">
       if @known > 0 { "This replaces the count of {@known.with_commas()}." } else { {@news} }
     </p>
@@ -58,7 +58,7 @@ fn add_link() -> Text fails fields.Mistake {
 view NameField(id: HtmlName, label: Str, edit text: Text) {
   live known = if @text.is_blank() { [] } else { project.names_like(@text) }
 
-  <div class="name-field">
+  <div class="field">
     <label for={id}>{label}</label>
     <Combobox
       id={id}

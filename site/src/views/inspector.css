@@ -16,6 +16,6 @@ h3 { width: 100%; color: var(--muted-foreground); font-size: 0.85rem; font-weigh
 .summary strong { color: var(--reach) }
 .cycle { font-weight: 550 }
 .chips { display: flex; flex-wrap: wrap; gap: 0.25rem }
-.chip { width: auto; padding: 0.05rem 0.45rem; border-radius: 5px; background: var(--shade); font-size: 0.9rem }
+.chip { width: auto; max-width: 100%; white-space: normal; padding: 0.05rem 0.45rem; border-radius: 5px; background: var(--shade); font-size: 0.9rem }
 .chip:hover { box-shadow: 0 0 0 1px var(--reach) }
 .remove { justify-self: start; color: var(--muted-foreground); font-size: 0.9rem }

@@ -34,7 +34,7 @@ pub fn press(event: KeyEvent) {
 
 pub view Help() {
   if not @shows_help { return }
-  <dialog.Dialog aria-label="Help" on.close={@shows_help = false}>
+  <dialog.Dialog aria-label="Help" style.width="40rem" on.close={@shows_help = false}>
     <div class="stack">
       <h2>"Reading the grid"</h2>
       <p>

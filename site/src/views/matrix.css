@@ -42,7 +42,9 @@
 .name.selected { font-weight: 700 }
 
 .name b { margin-inline-start: 0.2em; color: var(--primary-text); font-size: 0.8em }
-.name span { overflow: hidden; padding: 0.15em 0; text-overflow: ellipsis; white-space: nowrap }
+
+/* A long name loses its start, since paths mostly differ at their ends. */
+.name span { overflow: hidden; direction: rtl; padding: 0.15em 0; text-overflow: ellipsis; white-space: nowrap }
 
 .row-names .name {
   right: 0;
@@ -75,7 +77,7 @@
   box-shadow: 1px 1px 0 var(--line);
 
   /* A number that would be too small to read gets no size at all. */
-  font-size: min(var(--cell) * 0.44, 1.1rem, (var(--cell) - 13px) * 100);
+  font-size: min(var(--cell) * 0.48, 1.1rem, (var(--cell) - 13px) * 100);
   font-variant-numeric: tabular-nums;
 }
 

@@ -128,7 +128,7 @@ view Names(places: [Size], selected: Size?, pointed: Int?) {
       style.--place={places[module]}
       on.click={selection.toggle(name, name)}
     >
-      <span>{name}</span>
+      <span><bdi>{name}</bdi></span>
       parts = project.work.merged_into(name).size
       if parts > 0 { <b>"+{parts}"</b> }
     </button>
