@@ -1,3 +1,4 @@
+import random
 import test_tabs { css, open_tab }
 import ./page_helpers {
   choose, figures_shown, grid_shown, little_shop, open_showing, order_shown, paste, select_module,
@@ -125,4 +126,33 @@ test "no session of random steps breaks the page" {
   set_time_limit(120s)
   tab = open_showing(little_shop)
   tab.run_random_steps(60)
+}
+
+// Has 200 modules, which mostly use lower-numbered ones. About one link in eight points back.
+fn large_codebase(link_count: Int) -> Text {
+  var rng = random.new(1), text = ""
+  for _ in 0..link_count {
+    (a, b) = (rng.below(200), rng.below(200))
+    (high, low) = ("app/module_{max(a, b)}", "app/module_{min(a, b)}")
+    text.add(
+      if rng.below(8) == 0 { "{low} {high} 2\n" } else { "{high} {low} {1 + rng.below(40)}\n" }
+    )
+  }
+
+  text
+}
+
+test "the largest codebase can be pasted and untangled" {
+  set_time_limit(180s)
+  tab = open_tab("/")
+  paste(tab, large_codebase(1500))
+  expect figures_shown(tab)[0] == "200" and figures_shown(tab)[3] == "1"
+  select_module(tab, "app/module_7")
+  expect tab.count(css(".band")) > 100
+  tab.click("A to Z")
+  expect tab.count(css(".box")) == 0
+  tab.click(css(".untangle button"))
+  expect figures_shown(tab)[3..] == ["0", "0"]
+  tab.click("Remove step 1")
+  expect figures_shown(tab)[3] == "1"
 }

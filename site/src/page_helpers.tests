@@ -27,7 +27,7 @@ pub fn open_showing(references: Str) -> BrowserTab {
 
 pub fn paste(tab: BrowserTab, references: Str) {
   tab.click("Paste your own")
-  tab.type("References", references)
+  tab.paste("References", references)
   tab.click("Show the grid")
 }
 

@@ -3,6 +3,7 @@
 import storage
 import unicode
 import extra/undo
+import widgets/toasts
 import ./examples { Example }
 import ./rules/codebase { Codebase, Count }
 import ./rules/document { Document }
@@ -63,7 +64,14 @@ pub fn set_count(from: Str, to: Str, count: Count) { change(it => it.set_count(f
 
 pub fn remove_module(name: Str) { change(it => it.remove_module(name)) }
 
-pub fn try_steps(tried: [Step]) { change(it => it.steps.extend(tried)) }
+pub fn try_steps(tried: [Step]) {
+  change(it => if not it.try_steps(tried) {
+    toasts.show(
+      "Nothing was added, as the work list holds up to {document.max_steps.with_commas()} steps.",
+      kind: :warning,
+    )
+  })
+}
 
 pub fn set_steps(listed: [Step]) { change(it => it.steps = listed) }
 

@@ -4,6 +4,9 @@ import ./codebase { Codebase }
 import ./fields { Mistake }
 import ./steps { Step }
 
+// Every change measures each step again, so a much longer list would stall the page on every visit.
+pub const max_steps = 1000
+
 pub data Document { recorded: Codebase = Codebase(), steps: List<Step> = [] }
 
 pub Document is Json
@@ -33,4 +36,15 @@ pub fn Document.remove_module(edit self, name: Str) {
   var smaller = @recorded
   smaller.remove(name)
   @record(smaller)
+}
+
+// Adds all of the steps or none, since a part of a knot's cuts wouldn't untangle it.
+pub fn Document.try_steps(edit self, tried: [Step]) -> Bool {
+  claim result == (old @steps.size + tried.size <= max_steps)
+  claim @steps == if result { old @steps + tried } else { old @steps }
+  claim identical(@recorded, old @recorded)
+
+  if @steps.size + tried.size > max_steps { return false }
+  @steps.extend(tried)
+  true
 }

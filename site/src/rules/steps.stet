@@ -111,3 +111,13 @@ pub fn WorkList.merged_into(self, name: Str) -> List<Text> {
 
   parts[1..].sorted()
 }
+
+// Advice is about the codebase as the work list leaves it, so it holds when it's added to that
+// list.
+pub proof fn later_steps_carry_on(recorded: Codebase, listed: [Step], added: [Step]) {
+  claim after(recorded, listed + added) == after(after(recorded, listed), added)
+
+  if not added.is_empty() {
+    later_steps_carry_on(recorded, listed, added[..added.size - 1])
+  }
+}

@@ -31,7 +31,13 @@ pub view LinkForm() {
     <NameField id="link-to" label="uses" text={edit @to_text}/>
     <div class="field">
       <label for="link-count">"times"</label>
-      <input id="link-count" inputmode="numeric" autocomplete="off" placeholder="1" value={edit @count_text}/>
+      <input
+        id="link-count"
+        inputmode="numeric"
+        autocomplete="off"
+        placeholder="1"
+        value={edit @count_text}
+      />
     </div>
     <p class="muted" role="status">
       if @known > 0 { "This replaces the count of {@known.with_commas()}." } else { {@news} }

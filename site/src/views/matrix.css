@@ -17,6 +17,9 @@
   cursor: pointer;
 }
 
+.matrix.crowded { --slide: 0s }
+.crowded .mark { transition: none }
+
 @media (prefers-reduced-motion) { .matrix { --slide: 0s } }
 
 /* The cursor shows where the keys are. */

@@ -7,6 +7,9 @@ import ../selection
 import ../wording
 import ./overlays { Crosshair, LayerNumbers, Loop, Outlines, Scars, Shading }
 
+// With any more than this, sliding stutters, so the marks jump instead.
+const max_sliding_marks = 600
+
 pub view Matrix(ordering: Ordering) {
   live shown = Grid.of(project.layered, ordering)
   live longest_name = project.names.map(name => name.char_count()).max() else 0
@@ -63,6 +66,7 @@ pub view Matrix(ordering: Ordering) {
     <div
       id="matrix"
       class="matrix"
+      class.crowded={@shown.marks.size > max_sliding_marks}
       role="application"
       aria-label="Cells, which the arrow keys move among"
       tabindex="0"

@@ -1,7 +1,11 @@
+import json
 import test_tabs { BrowserTab, css, open_tab }
 import ../page_helpers {
   choose, figures_shown, grid_shown, little_shop, open_showing, paste, steps_shown,
 }
+import ../rules/document { Document }
+import ../rules/reading
+import ../rules/steps { Step }
 
 with test_tabs
 
@@ -118,4 +122,17 @@ test "the list is copied as a checklist" {
     - [ ] Merge e into hub (27 between them, largest knot 3 → 2)
 
     """
+}
+
+test "cuts that don't all fit on the list are refused together" {
+  tab = open_showing(flower)
+  almost_full = Document {
+    recorded: reading.read(flower).codebase,
+    steps: List.filled(998, Step.cut("a", "x")),
+  }
+
+  tab.store(:local, "tangle", json.encode(almost_full))
+  tab.click(css(".untangle button"))
+  expect tab.is_visible("Nothing was added, as the work list holds up to 1,000 steps.")
+  expect figures_shown(tab)[4] == "6"
 }
