@@ -156,3 +156,20 @@ test "the largest codebase can be pasted and untangled" {
   tab.click("Remove step 1")
   expect figures_shown(tab)[3] == "1"
 }
+
+test "an example is called one until its counts are changed" {
+  tab = open_tab("/")
+  expect tab.texts(css(".example strong")) == ["A web shop"]
+  tab.type("Module", "billing")
+  tab.click("Record")
+  expect tab.count(css(".example")) == 0
+}
+
+test "a damaged save is reported, and isn't erased" {
+  tab = open_tab("/")
+  tab.store(:local, "tangle", "not a document")
+  tab.reload()
+  expect tab.is_visible("What this browser had saved couldn't be read.")
+  choose(tab, "Start from nothing")
+  expect tab.stored(:local, "tangle.unread") == "not a document"
+}

@@ -26,6 +26,8 @@ pub live work = WorkList.of(@recorded, @steps)
 // The page shows the codebase as the work list leaves it.
 pub live layered = Layout.of(@work.left)
 pub live names = @layered.codebase.names
+pub live example = Example.all.first_where(known => known.codebase() == @recorded)
+pub live is_save_unreadable = @saved.is_unreadable
 pub live can_undo = @history.can_undo()
 pub live can_redo = @history.can_redo()
 

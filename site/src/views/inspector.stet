@@ -28,13 +28,30 @@ pub view Inspector() {
         />
       }
     } else {
-      <h2>"Look closer"</h2>
-      <p class="muted">
-        "Select a name to shade everything that a change to it could reach. Select a cell to see its loop, or to type its count."
-      </p>
-      <LinkForm/>
+      <Welcome/>
     }
   </section>
+}
+
+view Welcome() {
+  if project.is_save_unreadable {
+    <p class="alert warning" role="alert">"What this browser had saved couldn't be read."</p>
+  }
+  if project.steps.is_empty() and project.example is some(example) {
+    <p class="example">
+      <strong>"{example.label}"</strong>
+      " is open as an example. Try a cut, or paste your own."
+    </p>
+  }
+  if project.names.is_empty() {
+    <h2>"Record a first link"</h2>
+  } else {
+    <h2>"Look closer"</h2>
+    <p class="muted">
+      "Select a name to shade everything that a change to it could reach. Select a cell to see its loop, or to type its count. Add new modules and links here."
+    </p>
+  }
+  <LinkForm/>
 }
 
 view ModuleDetails(module: Size) {

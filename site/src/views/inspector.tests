@@ -52,6 +52,13 @@ test "a link in a knot shows its shortest loop" {
   expect tab.count(css(".loop")) == 0
 }
 
+test "a suggestion's name shows its loop, without cutting it" {
+  tab = open_showing(little_shop)
+  tab.click(css(".cuts .about"))
+  expect tab.texts(css(".cycle")) == ["cart → orders → cart"]
+  expect tab.count(css(".step")) == 0
+}
+
 test "the arrow keys move among the cells, and stop at the edges" {
   tab = open_showing(little_shop)
   tab.focus(css("#matrix"))

@@ -15,9 +15,11 @@ pub view KnotList() {
   <section class="knots" aria-label="Knots" tabindex="-1">
     <h2>"Knots"</h2>
     if not @knots.is_empty() {
-      <p class="muted">"Modules that can all reach each other, so none can be changed alone."</p>
+      <p class="muted">
+        "Modules that can all reach each other, so a change to one could affect them all."
+      </p>
     } else if project.names.is_empty() {
-      <p class="muted">"Any circles of modules will be listed here."</p>
+      <p class="muted">"Any modules that use each other in a circle will be listed here."</p>
     } else {
       <div class="untangled">
         <Icon name={icons.circle_check}/>
@@ -28,7 +30,7 @@ pub view KnotList() {
             "The work list leaves no knots."
           }
         </strong>
-        <p>"Each module uses only those in lower layers."</p>
+        <p>"Each module uses only those in earlier layers."</p>
       </div>
     }
     for knot in @knots key knot.members[0] { <KnotCard knot={knot}/> }
@@ -89,8 +91,13 @@ view Untangle(knot: Advice) {
 view Offer(offer: Suggestion, size: Size) {
   live ends = offer.step.ends()
 
+  fn show_on_grid() {
+    selection.toggle(@ends.0, @ends.1)
+    Window.scroll_into_view("cursor")
+  }
+
   <li class.current={selection.is_on(@ends.0, @ends.1)}>
-    <button class="plain about" on.click={selection.toggle(@ends.0, @ends.1)}>
+    <button class="plain about" on.click={show_on_grid()}>
       <span class="what">{wording.subject(offer.step)}</span>
       <small>
         {wording.cost(offer.step, offer.references)}

@@ -117,7 +117,7 @@
 .mark.upward { border-radius: 50%; background: var(--upward); color: white; font-weight: 700 }
 
 .mark.faded { z-index: 0; opacity: 0.25 }
-.diagonal[data-shade]:not([data-shade="safe"]) { background: var(--reach) }
+.diagonal[data-shade]:not([data-shade="safe"]) { background: color-mix(in srgb, var(--reach) 60%, var(--background)) }
 
 .cursor {
   border-radius: 22%;
@@ -126,5 +126,5 @@
   transition: none;
 
   /* This keeps it out from under the names when it's scrolled to. */
-  scroll-margin: var(--heads) 0 0 calc(var(--names) + var(--gutter));
+  scroll-margin: calc(var(--heads) + 3rem) 3rem 3rem calc(var(--names) + var(--gutter) + 3rem);
 }
