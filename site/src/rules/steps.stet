@@ -34,6 +34,31 @@ pub fn Step.references_in(self, codebase: Codebase) -> Int {
 }
 
 pub fn Step.applied_to(self, take codebase: Codebase) -> Codebase {
+  spec was = old codebase
+  spec first = @ends().0
+  spec second = @ends().1
+
+  // A merge hands every outside reference to the module that's kept.
+  claim if self is :merge(_, _) and @applies_to(was) {
+    every other in result.names {
+      if other != second {
+        result.count(other, second) == was.count(other, first) + was.count(other, second)
+          and result.count(second, other) == was.count(first, other) + was.count(second, other)
+      }
+    }
+  }
+
+  // No step touches the references between two modules unless it names one of them.
+  claim every a in was.names {
+    every b in was.names {
+      a == first
+        or a == second
+        or b == first
+        or b == second
+        or result.count(a, b) == was.count(a, b)
+    }
+  }
+
   if not @applies_to(codebase) { return codebase }
   match self {
     :cut(from, to) => codebase.set(from, to, 0)
