@@ -58,8 +58,6 @@ fn upward_cuts(layout: Layout, module: Size) -> List<Step> {
   names = layout.codebase.names
   var cuts = List<Step>()
   for from, targets in layout.knots.links.uses {
-    invariant are_all_cuts(cuts) and has_upward_cuts(layout, module, cuts, from)
-
     for at, to in targets {
       invariant are_all_cuts(cuts) and has_upward_cuts(layout, module, cuts, from)
       invariant every done in targets[..at] {

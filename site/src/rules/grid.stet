@@ -70,19 +70,8 @@ fn marks_of(codebase: Codebase, places: [Size]) -> List<Mark> {
 
   var marks = List<Mark>()
   for from, counts in codebase.counts {
-    invariant has_marks(codebase, places, marks, from)
-
     for to, count in counts {
       invariant has_marks(codebase, places, marks, from)
-      invariant every done in 0..to {
-        counts[done] == 0 or marks.has(Mark {
-          from,
-          to: done,
-          row: places[from],
-          column: places[done],
-          count: counts[done],
-        })
-      }
 
       if count > 0 {
         marks.push(Mark { from, to, row: places[from], column: places[to], count })

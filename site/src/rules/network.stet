@@ -68,13 +68,7 @@ pub fn Network.reversed(self) -> Network {
 
   var users = List.filled(@size(), List<Size>())
   for from, targets in @uses {
-    invariant users.size == @size()
-    invariant every b in 0..@size() {
-      every a: Size { users[b].has(a) == (a < from and @has_link(a, b)) }
-    }
-
     for at, to in targets {
-      invariant users.size == @size()
       invariant every b in 0..@size() {
         every a: Size {
           users[b].has(a)
@@ -100,7 +94,6 @@ pub fn Network.reached_from(self, start: Size) -> List<Bool> {
   is_reached[start] = true
   proof reaches_itself(self, start)
   while waiting.pop() is some(from) {
-    invariant is_reached.size == @size() and is_reached[start]
     invariant every module in waiting { module < @size() and is_reached[module] }
     invariant every module in 0..@size() {
       if is_reached[module] { @reaches(start, module) }
@@ -128,6 +121,7 @@ pub fn Network.reached_from(self, start: Size) -> List<Bool> {
     }
   }
 
+  // Nothing is waiting, so no link leads out of what has been marked.
   prove every module in 0..@size() {
     if @reaches(start, module) { is_reached[module] }
   } by {

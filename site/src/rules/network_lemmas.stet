@@ -66,6 +66,7 @@ pub proof fn reaches_backward(forward: Network, backward: Network) {
     retraces(forward, backward, from, to)
   }
 
+  // The same argument works with the two networks swapped.
   prove every from: Int, to: Int {
     if backward.reaches(to, from) { forward.reaches(from, to) }
   } by {

@@ -91,7 +91,6 @@ pub fn WorkList.of(recorded: Codebase, steps: [Step]) -> WorkList {
   for done, step in steps {
     invariant left == after(recorded, steps[..done]) and before == largest_knot(left)
     invariant outcomes.size == done
-    invariant every i, outcome in outcomes { is_outcome_of(recorded, steps, i, outcome) }
 
     (applies, references) = (step.applies_to(left), step.references_in(left))
     left = step.applied_to(left)
