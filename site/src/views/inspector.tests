@@ -77,3 +77,17 @@ test "a click on an empty cell selects the cell that's under the pointer" {
   tab.pointer_up()
   expect summary(tab) == "db doesn't use pay."
 }
+
+test "the cursor, the crosshair and the diagonal are on the right cells" {
+  tab = open_showing(little_shop)
+  wait(1s)
+  select_link(tab, "orders", "db")
+  tab.hover("pay uses cart 4 times")
+  expect tab.count(css(".cursor{at("row", 4)}{at("column", 1)}")) == 1
+  expect tab.texts(css(".name.selected")) == ["db", "orders"]
+  expect tab.texts(css(".name.pointed")) == ["cart", "pay"]
+  expect tab.count(css(".across{at("row", 3)}, .down{at("column", 2)}")) == 2
+  for place in 0..6 {
+    expect tab.count(css(".diagonal{at("row", place)}{at("column", place)}")) == 1
+  }
+}

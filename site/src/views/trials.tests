@@ -51,3 +51,15 @@ test "a module can't be merged into itself, or into one that isn't there" {
   select_module(tab, "db")
   expect tab.value("Merge into") == ""
 }
+
+test "the forecast says when a step would remove the last knot, or make a first one" {
+  tab = open_showing(little_shop)
+  select_link(tab, "cart", "orders")
+  expect tab.is_visible("There would be no knots left.")
+  tab.click("Try cutting it")
+  select_link(tab, "db", "log")
+  expect tab.is_visible("There would still be no knots.")
+  select_module(tab, "orders")
+  tab.type("Merge into", "log")
+  expect tab.is_visible("It would make a knot of 3.")
+}

@@ -49,6 +49,7 @@ test "only a knot that was searched in full is said to have no cheaper way" {
   expect tab.count(css(".knot:first-of-type .cuts li")) == 7
   choose(tab, "Example: A game engine")
   expect tab.texts(css(".untangle"))[0].contains("the fewest found")
+  expect tab.is_visible("A knot of 21") and tab.texts(css(".members"))[0].ends_with(" and 9 more")
 }
 
 test "trying every cut leaves a triangle, and the list says how each step helped" {
@@ -62,6 +63,7 @@ test "trying every cut leaves a triangle, and the list says how each step helped
     "Cut hub → e 7 references still 2",
     "Cut x → y 3 references 2 → 0",
   ]
+  expect tab.texts(css(".change.better")) == ["6 → 3", "3 → 2", "2 → 0"]
   expect tab.attribute(css("li:nth-of-type(2) .bar .left"), "style") == "width: 33.3%;"
   expect tab.attribute(css("li:nth-of-type(2) .bar .freed"), "style") == "width: 16.7%;"
   expect tab.is_visible("The work list leaves no knots.") and tab.count(css(".box")) == 0
