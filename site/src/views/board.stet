@@ -72,7 +72,7 @@ view Finder() {
     <Combobox
       id="finder"
       aria-label="Find a module"
-      placeholder="Find a module"
+      placeholder="Find…"
       mode={:auto_highlight}
       no_options="No module has that name."
       text={@typed}

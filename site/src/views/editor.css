@@ -16,4 +16,8 @@ aside pre { margin: 0; padding: 0.5rem 0.7rem }
 .verdict { min-height: 1.5rem; overflow-wrap: anywhere }
 .open { margin-inline-end: auto }
 
-@media (max-width: 44rem) { .sides { grid-template-columns: minmax(0, 1fr) } }
+/* On a phone, the samples have to speak for themselves, so that the buttons stay in view. */
+@media (max-width: 44rem) {
+  .sides { --code-min-height: 24dvh; --code-max-height: 24dvh; grid-template-columns: minmax(0, 1fr) }
+  aside p { display: none }
+}

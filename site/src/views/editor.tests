@@ -60,3 +60,11 @@ test "pasting on the page opens the dialog, but pasting in a field doesn't" {
   tab.paste(css("#matrix"), "a b 2")
   expect tab.value("References") == "a b 2"
 }
+
+test "on a phone, the dialog's buttons are in view" {
+  tab = open_tab("/")
+  tab.resize(390, 800)
+  tab.click("Paste your own")
+  button = tab.bounding_box("Show the grid")
+  expect button.y + button.height < 780.0
+}
