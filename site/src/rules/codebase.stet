@@ -1,6 +1,8 @@
 // The record of how many times each module refers to each other one.
 import json { Json }
 
+part codebase_lemmas
+
 // A grid that's any larger can't be read on a screen.
 pub const max_modules = 200
 
@@ -40,7 +42,14 @@ pub fn Codebase.count(self, from: Str, to: Str) -> Count {
 }
 
 // All the references, including those that stay inside a module.
-pub fn Codebase.total(self) -> Int { @counts.sum(row => row.sum()) }
+pub fn Codebase.total(self) -> Int {
+  claim result == @exact_total()
+
+  @counts.sum(row => row.sum())
+}
+
+// The same for claims, where it can't overflow.
+pub spec fn Codebase.exact_total(self) -> Int { @counts.sum(row => row.sum()) }
 
 // Adds a module, unless there's already one of that name, and returns its index.
 pub fn Codebase.add(edit self, name: Str) -> Size {
@@ -66,6 +75,8 @@ pub fn Codebase.set(edit self, from: Str, to: Str, count: Count) {
     (a == from and b == to) or @count(a, b) == (old self).count(a, b)
   }
 
+  claim @exact_total() == (old self).exact_total() - (old self).count(from, to) + @count(from, to)
+
   row = @names.find(from) else return
   column = @names.find(to) else return
   @counts[row][column] = count
@@ -81,10 +92,17 @@ pub fn Codebase.remove(edit self, name: Str) {
     a == name or b == name or @count(a, b) == (old self).count(a, b)
   }
 
+  claim if (old @names).find(name) is some(at) { @counts == without_module(old @counts, at) }
+
   index = @names.find(name) else return
   @names.remove(index)
   @counts.remove(index)
   for edit row in @counts { row.remove(index) }
+}
+
+spec fn without_module(counts: [List<Count>], module: Int) -> List<List<Count>> {
+  if not 0 <= module < counts.size { return counts }
+  counts.without(module).map(row => if module < row.size { row.without(module) } else { row })
 }
 
 pub fn Codebase.can_merge(self, absorbed: Str, kept: Str) -> Bool {
@@ -119,12 +137,15 @@ pub fn Codebase.merge(edit self, absorbed: Str, kept: Str) {
       + before.count(absorbed, kept)
       + before.count(absorbed, absorbed)
 
+  claim @exact_total() == before.exact_total()
+
   source = @index_of(absorbed)
   target = @index_of(kept)
   @counts = List.filled_by(
     @names.size,
     row => List.filled_by(@names.size, column => @merged_count(source, target, row, column)),
   )
+  proof merging_keeps_total(before.counts, @counts, source, target)
   @remove(absorbed)
 }
 

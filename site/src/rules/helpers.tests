@@ -37,3 +37,24 @@ pub fn plain_reach(codebase: Codebase) -> List<List<Bool>> {
 
   reach
 }
+
+// The names in each knot, from A to Z.
+pub fn plain_knots(codebase: Codebase) -> List<List<Text>> {
+  reach = plain_reach(codebase)
+  var found = List<List<Text>>()
+  for a in 0..codebase.size() {
+    var members = List<Text>()
+    for b, name in codebase.names {
+      if reach[a][b] and reach[b][a] { members.push(name) }
+    }
+
+    members.sort()
+    if members.size > 1 and not found.has(members) { found.push(members) }
+  }
+
+  found.sorted()
+}
+
+pub fn plain_largest_knot(codebase: Codebase) -> Int {
+  plain_knots(codebase).map(members => Int(members.size)).max() else 0
+}

@@ -38,6 +38,30 @@ pub fn Step.applied_to(self, take codebase: Codebase) -> Codebase {
   spec first = @ends().0
   spec second = @ends().1
 
+  // A cut takes away its own link, and nothing else.
+  claim if self is :cut(_, _) {
+    result.names == was.names and every a: Text, b: Text {
+      result.count(a, b) == if a == first and b == second and a != b { 0 } else { was.count(a, b) }
+    }
+  }
+
+  // No reference is lost or made up: the total falls by what a cut is shown to cost, and no more.
+  claim result.exact_total()
+    == was.exact_total() - if self is :cut(_, _) { @references_in(was) } else { 0 }
+
+  // A step that's shown as having nothing to do changes nothing, and any other changes something.
+  claim @applies_to(was) == (result != was)
+
+  // A merge of two modules takes away just the absorbed one, and keeps the pair's references
+  // inside.
+  claim if self is :merge(_, _) and was.can_merge(first, second) {
+    (every name: Text {
+      result.names.has(name) == (name != first and was.names.has(name))
+    })
+      and result.count(second, second)
+        == was.count(first, first) + was.count(second, second) + @references_in(was)
+  }
+
   // A merge hands every outside reference to the module that's kept.
   claim if self is :merge(_, _) and @applies_to(was) {
     every other in result.names {
@@ -87,10 +111,15 @@ pub fn WorkList.of(recorded: Codebase, steps: [Step]) -> WorkList {
   claim result.outcomes.size == steps.size
   claim every i, outcome in result.outcomes { is_outcome_of(recorded, steps, i, outcome) }
 
+  // The references that the list says it cuts are all that it takes from the total.
+  claim result.left.exact_total() == recorded.exact_total() - result.references_cut()
+
   var left = recorded, outcomes = List<Outcome>(), before = largest_knot(recorded)
   for done, step in steps {
     invariant left == after(recorded, steps[..done]) and before == largest_knot(left)
     invariant outcomes.size == done
+    invariant left.exact_total()
+      == recorded.exact_total() - outcomes.sum(outcome => outcome.references_cut())
 
     (applies, references) = (step.applies_to(left), step.references_in(left))
     left = step.applied_to(left)
@@ -105,14 +134,17 @@ pub fn WorkList.of(recorded: Codebase, steps: [Step]) -> WorkList {
 spec fn is_outcome_of(recorded: Codebase, steps: [Step], i: Int, outcome: Outcome) -> Bool {
   0 <= i < steps.size
     and outcome.step == steps[i]
+    and outcome.applies == steps[i].applies_to(after(recorded, steps[..i]))
     and outcome.references == steps[i].references_in(after(recorded, steps[..i]))
     and outcome.before == largest_knot(after(recorded, steps[..i]))
     and outcome.after == largest_knot(after(recorded, steps[..i + 1]))
 }
 
-pub fn WorkList.references_cut(self) -> Int {
-  @outcomes.sum(outcome => if outcome.step is :cut(_, _) { outcome.references } else { 0 })
+fn Outcome.references_cut(self) -> Int {
+  if @step is :cut(_, _) { @references } else { 0 }
 }
+
+pub fn WorkList.references_cut(self) -> Int { @outcomes.sum(outcome => outcome.references_cut()) }
 
 // The position of the step that emptied a cell, if it's empty because of a cut.
 pub fn WorkList.cut_of(self, from: Str, to: Str) -> Size? {

@@ -1,0 +1,70 @@
+// Why a merge keeps the total: it moves one row and one column onto another, and then drops them.
+part of codebase
+
+spec fn sum_apart_from(row: [Count], module: Int) -> Int { row.sum() - (row.get(module) else 0) }
+
+proof fn merging_keeps_total(
+  before: [List<Count>],
+  merged: [List<Count>],
+  source: Int,
+  target: Int,
+) {
+  require 0 <= source < before.size and 0 <= target < before.size and source != target
+  require merged.size == before.size
+  require every row in before { row.size == before.size }
+  require every row in merged { row.size == before.size }
+  require every row in 0..before.size {
+    every column in 0..before.size {
+      merged[row][column]
+        == before[row][column]
+          + (if row == target { before[source][column] } else { 0 })
+          + (if column == target { before[row][source] } else { 0 })
+          + (if row == target and column == target { before[source][source] } else { 0 })
+    }
+  }
+
+  claim without_module(merged, source).sum(row => row.sum()) == before.sum(row => row.sum())
+
+  prove every row in 0..before.size {
+    if row != target { sum_apart_from(merged[row], source) == before[row].sum() }
+  } by {
+    moving_keeps_sum(
+      before[row].map(count => Int(count)),
+      merged[row].map(count => Int(count)),
+      source,
+      target,
+    )
+  }
+
+  joined = range_list(0, before.size).map(column => before[target][column] + before[source][column])
+  sums_add(before[target], before[source], joined)
+  moving_keeps_sum(joined, merged[target].map(count => Int(count)), source, target)
+  moving_keeps_sum(
+    before.map(row => row.sum()),
+    merged.map(row => sum_apart_from(row, source)),
+    source,
+    target,
+  )
+  prove without_module(merged, source).map(row => row.sum())
+    == merged.map(row => sum_apart_from(row, source)).without(source)
+}
+
+proof fn moving_keeps_sum(before: [Int], moved: [Int], source: Int, target: Int) {
+  require 0 <= source < before.size and 0 <= target < before.size and source != target
+  require moved.size == before.size
+  require every at in 0..before.size {
+    moved[at] == before[at] + if at == target { before[source] } else { 0 }
+  }
+
+  claim moved.sum() - moved[source] == before.sum()
+
+  prove moved == before.with_item_at(target, before[target] + before[source])
+}
+
+proof fn sums_add(first: [Count], second: [Count], both: [Int]) {
+  require first.size == both.size and second.size == both.size
+  require every at in 0..both.size { both[at] == first[at] + second[at] }
+  claim both.sum() == first.sum() + second.sum()
+
+  if both.size > 0 { sums_add(first[1..], second[1..], both[1..]) }
+}
