@@ -77,6 +77,4 @@ pub fn try_steps(tried: [Step]) {
 
 pub fn set_steps(listed: [Step]) { change(it => it.steps = listed) }
 
-pub fn remove_step(position: Size) {
-  change(it => if position < it.steps.size { it.steps.remove(position) })
-}
+pub fn remove_step(position: Size) { change(it => it.remove_step(position)) }

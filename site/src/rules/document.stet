@@ -11,8 +11,18 @@ pub data Document { recorded: Codebase = Codebase(), steps: List<Step> = [] }
 
 pub Document is Json
 
+spec fn has_both_ends(codebase: Codebase, step: Step) -> Bool {
+  match step {
+    :cut(from, to) => codebase.names.has(from) and codebase.names.has(to)
+    :merge(absorbed, kept) => codebase.names.has(absorbed) and codebase.names.has(kept)
+  }
+}
+
 // Takes new counts, as after a fresh scan. A step stays for as long as both its modules do.
 pub fn Document.record(edit self, take codebase: Codebase) {
+  claim identical(@recorded, old codebase)
+  claim @steps == (old @steps).filter(step => has_both_ends(old codebase, step))
+
   @steps.retain(step => {
     (first, second) = step.ends()
     codebase.names.has(first) and codebase.names.has(second)
@@ -23,7 +33,22 @@ pub fn Document.record(edit self, take codebase: Codebase) {
 
 // Adds either module if it's new. If there isn't room for both, nothing changes.
 pub fn Document.set_count(edit self, from: Str, to: Str, count: codebase.Count) fails Mistake {
+  spec was = old @recorded
+  spec new_names = Int(not was.names.has(from)) + Int(to != from and not was.names.has(to))
+  claim fails == (was.size() + new_names > codebase.max_modules)
   claim if succeeds { @recorded.count(from, to) == count } else { identical(self, old self) }
+
+  // Nothing else changes.
+  claim @steps == old @steps
+  claim every a: Text, b: Text {
+    (a == from and b == to) or @recorded.count(a, b) == was.count(a, b)
+  }
+
+  claim if succeeds {
+    every name: Text {
+      @recorded.names.has(name) == (was.names.has(name) or name == from or name == to)
+    }
+  }
 
   var changed = @recorded
   _ = changed.add(from) catch _ { fail Mistake.too_many_modules }
@@ -32,7 +57,19 @@ pub fn Document.set_count(edit self, from: Str, to: Str, count: codebase.Count) 
   @recorded = changed
 }
 
+// Takes away a module, its references and the steps that name it, and nothing else.
 pub fn Document.remove_module(edit self, name: Str) {
+  spec was = old @recorded
+  claim every other: Text {
+    @recorded.names.has(other) == (other != name and was.names.has(other))
+  }
+
+  claim every a: Text, b: Text {
+    @recorded.count(a, b) == if a == name or b == name { 0 } else { was.count(a, b) }
+  }
+
+  claim @steps == (old @steps).filter(step => has_both_ends(@recorded, step))
+
   var smaller = @recorded
   smaller.remove(name)
   @record(smaller)
@@ -47,4 +84,13 @@ pub fn Document.try_steps(edit self, tried: [Step]) -> Bool {
   if @steps.size + tried.size > max_steps { return false }
   @steps.extend(tried)
   true
+}
+
+// Does nothing if there's no such step, as when another tab has shortened the list.
+pub fn Document.remove_step(edit self, position: Size) {
+  claim @steps
+    == if position < old @steps.size { (old @steps).without(position) } else { old @steps }
+  claim identical(@recorded, old @recorded)
+
+  if position < @steps.size { @steps.remove(position) }
 }

@@ -1,0 +1,44 @@
+import ./helpers { codebase_of }
+
+fn ring_with_steps() -> Document {
+  Document {
+    recorded: codebase_of([("a", "b", 1), ("b", "c", 2), ("c", "a", 4)]),
+    steps: [:cut("a", "b"), :cut("b", "c"), :merge("c", "a"), :merge("b", "a")],
+  }
+}
+
+test "a new count leaves the other counts and the steps" {
+  var document = ring_with_steps()
+  document.set_count("b", "a", 8)
+  document.set_count("d", "b", 16)
+  expect document.recorded.counts == [[0, 1, 0, 0], [8, 0, 2, 0], [4, 0, 0, 0], [0, 16, 0, 0]]
+  expect document.steps == ring_with_steps().steps
+}
+
+test "with room for one more module, a link between two new ones adds neither" {
+  var document = Document {}
+  for number in 1..codebase.max_modules { document.set_count("m{number}", "m1", 1) }
+  expect document.set_count("x", "y", 1) fails :too_many_modules
+  expect document.recorded.size() == 199
+
+  document.set_count("x", "x", 1)
+  expect document.set_count("y", "x", 1) fails :too_many_modules
+  document.set_count("x", "m1", 5)
+  expect document.recorded.size() == 200 and document.recorded.count("x", "m1") == 5
+}
+
+test "a step goes when either of its modules does" {
+  var removed = ring_with_steps(), pasted = ring_with_steps()
+  removed.remove_module("c")
+  expect removed.steps == [:cut("a", "b"), :merge("b", "a")]
+  expect removed.recorded == codebase_of([("a", "b", 1)])
+  pasted.record(codebase_of([("c", "b", 9)]))
+  expect pasted.steps == [:cut("b", "c")]
+}
+
+test "removing a step takes just that one, if it's there" {
+  var document = ring_with_steps()
+  document.remove_step(1)
+  document.remove_step(3)
+  expect document.steps == [:cut("a", "b"), :merge("c", "a"), :merge("b", "a")]
+}
