@@ -48,6 +48,12 @@ pub fn Knots.size(self) -> Size { @labels.size }
 
 pub fn Knots.are_together(self, a: Size, b: Size) -> Bool { @labels[a] == @labels[b] }
 
+// Whether a module shares a knot with some other.
+pub spec fn Knots.is_knotted(self, module: Int) -> Bool {
+  0 <= module < @size()
+    and any other in 0..@size() { other != module and @labels[other] == @labels[module] }
+}
+
 // The modules in the same knot as this one. If it's in none, that's just itself.
 pub fn Knots.members(self, module: Size) -> List<Size> {
   require module < @size()
@@ -66,6 +72,7 @@ pub fn Knots.members(self, module: Size) -> List<Size> {
 // How many modules are in this one's knot, or 1 if it's in none.
 pub fn Knots.size_around(self, module: Size) -> Size {
   require module < @size()
+  claim result == range_list(0, @size()).count(other => reach_each_other(@links, module, other))
 
   @labels.count(label => label == @labels[module])
 }

@@ -122,19 +122,69 @@ fn weight_of(count: Int) -> Int {
 // Some rows that are next to each other.
 pub data Span { start: Size, size: Size }
 
+pub spec fn Span.covers(self, row: Int) -> Bool { @start <= row < @start + @size }
+
+// Whether each span ends before the next begins, so that no row is in two.
+pub spec fn are_in_order(spans: [Span]) -> Bool {
+  every late in 0..spans.size {
+    every early in 0..late { spans[early].start + spans[early].size <= spans[late].start }
+  }
+}
+
 // The rows of each layer, from the lowest.
 pub fn Layout.layer_spans(self) -> List<Span> { spans_of(@order.map(module => @layers[module])) }
 
+// Whether a span has the rows of one whole knot, and no others.
+pub spec fn Layout.is_box(self, span: Span) -> Bool {
+  span.size > 1 and span.start + span.size <= @order.size and every row, module in @order {
+    span.covers(row) == (@knots.labels[module] == @knots.labels[@order[span.start]])
+  }
+}
+
 // The rows of each knot, from the top of the grid.
 pub fn Layout.knot_spans(self) -> List<Span> {
+  // Each span is a knot, no knot has two, and none is left out.
+  claim every span in result { @is_box(span) }
+  claim are_in_order(result)
+  claim every row, module in @order {
+    if @knots.is_knotted(module) {
+      any span in result { span.covers(row) }
+    }
+  }
+
   spans_of(@order.map(module => Int(@knots.labels[module]))).filter(span => span.size > 1)
 }
 
+// Whether a span is a run of equal keys that can't be made longer.
+spec fn is_run(keys: [Int], span: Span) -> Bool {
+  end = span.start + span.size
+  span.start < end <= keys.size
+    and (every at in span.start..end { keys[at] == keys[span.start] })
+    and (span.start == 0 or keys[span.start - 1] != keys[span.start])
+    and (end == keys.size or keys[end] != keys[span.start])
+}
+
 fn spans_of(keys: [Int]) -> List<Span> {
+  claim every span in result { is_run(keys, span) }
+  claim are_in_order(result)
+  claim every at in 0..keys.size {
+    any span in result { span.covers(at) }
+  }
+
   var spans = List<Span>(), start = 0
-  for run in keys.chunks_by(key => key) {
-    spans.push(Span { start, size: run.size })
-    start += run.size
+  for end in 1..keys.size + 1 {
+    invariant 0 <= start < end and (end <= keys.size or start == keys.size)
+    invariant every at in start..min(end, keys.size) { keys[at] == keys[start] }
+    invariant start == 0 or start == keys.size or keys[start - 1] != keys[start]
+    invariant every span in spans { is_run(keys, span) and span.start + span.size <= start }
+    invariant are_in_order(spans)
+    invariant every at in 0..start {
+      any span in spans { span.covers(at) }
+    }
+
+    if end < keys.size and keys[end] == keys[start] { continue }
+    spans.push(Span { start, size: end - start })
+    start = end
   }
 
   spans

@@ -1,4 +1,4 @@
-import ./helpers { Sketch, codebase_of, sketched }
+import ./helpers { Sketch, codebase_of, plain_knots, sketched }
 
 test "foundations come first, and a knot has one layer" {
   shop = codebase_of([
@@ -19,6 +19,13 @@ test "two knots in one layer get a box each" {
   ]))
   expect layout.knot_spans() == [Span { start: 0, size: 2 }, Span { start: 2, size: 2 }]
   expect layout.layer_spans() == [Span { start: 0, size: 4 }]
+}
+
+test "the boxes hold just the knots that the plain way finds" (sketch: Sketch) {
+  layout = Layout.of(sketched(sketch))
+  names = layout.order.map(module => layout.codebase.names[module])
+  boxed = layout.knot_spans().map(span => names[span.start..span.start + span.size].sorted())
+  expect boxed.sorted() == plain_knots(layout.codebase)
 }
 
 test "an empty codebase has no layers" { expect Layout.of(Codebase()).layer_spans() == [] }
