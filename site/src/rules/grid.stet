@@ -1,6 +1,8 @@
 // Where each module and each count goes, when the rows and the columns share one order.
 import ./codebase { Codebase }
+import ./knots
 import ./layout { Layout }
+import ./ranking
 
 pub type Ordering = by_name | by_layer
 
@@ -13,7 +15,7 @@ pub data Grid { order: List<Size>, places: List<Size>, marks: List<Mark> }
 
 pub fn Grid.of(layered: Layout, ordering: Ordering) -> Grid {
   spec recorded = layered.codebase
-  claim layout.is_order_of(result.order, recorded.size())
+  claim ranking.is_order_of(result.order, recorded.size())
   claim if ordering is :by_layer { result.order == layered.order }
   claim result.places.size == recorded.size()
   claim every module, place in result.places { result.order.get(place) == module }
@@ -28,6 +30,11 @@ pub fn Grid.of(layered: Layout, ordering: Ordering) -> Grid {
   }
 
   claim has_marks(recorded, result.places, result.marks, recorded.size())
+  claim if ordering is :by_layer {
+    every mark in result.marks {
+      (mark.row < mark.column) == layered.is_above_diagonal(mark.from, mark.to)
+    }
+  }
 
   order = match ordering {
     :by_layer => layered.order
@@ -42,7 +49,7 @@ pub fn Grid.of(layered: Layout, ordering: Ordering) -> Grid {
 }
 
 pub fn alphabetical(codebase: Codebase) -> List<Size> {
-  claim layout.is_order_of(result, codebase.size())
+  claim ranking.is_order_of(result, codebase.size())
 
   var order = List.filled_by(codebase.size(), module => Size(module))
   order.sort_by(module => codebase.names[module].lower_ascii())
@@ -86,6 +93,15 @@ fn marks_of(codebase: Codebase, places: [Size]) -> List<Mark> {
 pub type Role = inside | clean | knotted | upward
 
 pub fn role_of(layered: Layout, from: Size, to: Size) -> Role {
+  require from < layered.knots.size() and to < layered.knots.size()
+  claim (result is :inside) == (from == to)
+  claim (result is :clean) == not knots.reach_each_other(layered.knots.links, from, to)
+
+  // The red marks are those above the diagonal.
+  claim if layered.knots.links.has_link(from, to) {
+    (result is :upward) == layered.is_above_diagonal(from, to)
+  }
+
   if from == to { return :inside }
   if not layered.knots.are_together(from, to) { return :clean }
   if layered.ranks[from] <= layered.ranks[to] { :upward } else { :knotted }

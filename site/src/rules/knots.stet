@@ -54,9 +54,24 @@ pub spec fn Knots.is_knotted(self, module: Int) -> Bool {
     and any other in 0..@size() { other != module and @labels[other] == @labels[module] }
 }
 
+// The modules that have a label, from the lowest.
+pub spec fn Knots.labeled(self, label: Int) -> List<Int> {
+  claim every module in result { 0 <= module < @size() and @labels[module] == label }
+  claim every module in 0..@size() {
+    if @labels[module] == label { result.has(module) }
+  }
+
+  claim every late in 0..result.size {
+    every early in 0..late { result[early] < result[late] }
+  }
+
+  range_list(0, @size()).filter(module => @labels.get(module) == label)
+}
+
 // The modules in the same knot as this one. If it's in none, that's just itself.
 pub fn Knots.members(self, module: Size) -> List<Size> {
   require module < @size()
+  claim result.map(member => Int(member)) == @labeled(@labels[module])
   claim every other: Size {
     result.has(other) == (other < @size() and reach_each_other(@links, module, other))
   }

@@ -16,7 +16,7 @@ pub type Layout {
 }
   claim @knots.links.mirrors(@codebase)
   claim @layers.size == @knots.size() and @ranks.size == @knots.size()
-  claim is_order_of(@order, @knots.size())
+  claim ranking.is_order_of(@order, @knots.size())
   // A link that leaves a knot goes to a lower layer.
   claim every from in 0..@layers.size {
     every to in @knots.links.uses[from] {
@@ -41,16 +41,14 @@ pub type Layout {
       }
     }
   }
-
-// Whether a list has each module exactly once.
-pub spec fn is_order_of(order: [Size], size: Int) -> Bool {
-  order.size == size
-    and (every module in order { module < size })
-    and (every module in 0..size { order.has(module) })
-    and every late in 0..size {
-      every early in 0..late { order[early] != order[late] }
+  // A knot's members come in the order of their ranks, and no two have the same one.
+  claim every late in 0..@order.size {
+    every early in 0..late {
+      if @knots.labels[@order[early]] == @knots.labels[@order[late]] {
+        @ranks[@order[early]] < @ranks[@order[late]]
+      }
     }
-}
+  }
 
 pub fn Layout.of(codebase: Codebase) -> Layout {
   // Reordering never changes a recorded reference.
@@ -97,9 +95,17 @@ spec fn is_above_its_uses(knots: Knots, heights: [Int], from: Int) -> Bool {
 
 fn ranks_of(codebase: Codebase, knots: Knots) -> List<Int> {
   claim result.size == knots.size()
+  claim every a in 0..knots.size() {
+    every b in 0..a { knots.labels[a] != knots.labels[b] or result[a] != result[b] }
+  }
 
   var ranks = List.filled(knots.size(), 0)
   for first in 0..knots.size() {
+    invariant ranks.size == knots.size()
+    invariant every label in knots.labels {
+      if knots.labeled(label)[0] < first { is_ranked(knots.labeled(label), ranks) }
+    }
+
     members = knots.members(first)
     if members[0] != first { continue }
     weights = members.map(from => members.map(to => if from == to {
@@ -108,15 +114,46 @@ fn ranks_of(codebase: Codebase, knots: Knots) -> List<Int> {
       weight_of(codebase.counts[from][to])
     }))
 
-    for rank, at in ranking.cheapest_order(weights) { ranks[members[at]] = rank }
+    order = ranking.cheapest_order(weights)
+    spec before = ranks
+    for rank, at in order {
+      invariant ranks.size == before.size
+      invariant every done in 0..rank { ranks[members[order[done]]] == done }
+      invariant every other in 0..ranks.size { members.has(other) or ranks[other] == before[other] }
+
+      ranks[members[at]] = rank
+    }
+
+    prove ranks_among(knots.labeled(knots.labels[first]), ranks) == ranking.ranks_in(order)
+    prove is_ranked(knots.labeled(knots.labels[first]), ranks)
+    prove every label in knots.labels {
+      if label != knots.labels[first] {
+        ranks_among(knots.labeled(label), ranks) == ranks_among(knots.labeled(label), before)
+      }
+    }
   }
 
   ranks
 }
 
+spec fn ranks_among(members: [Int], ranks: [Int]) -> List<Int> {
+  members.map(member => ranks.get(member) else 0)
+}
+
+spec fn is_ranked(members: [Int], ranks: [Int]) -> Bool {
+  ranks_among(members, ranks).all_distinct(rank => rank)
+}
+
 // One reference outweighs any number of links, so the fewest links only settles a tie.
 fn weight_of(count: Int) -> Int {
   if count == 0 { 0 } else { count * codebase.max_modules * codebase.max_modules + 1 }
+}
+
+// Whether the cell in one module's row and another's column is above the diagonal.
+pub spec fn Layout.is_above_diagonal(self, from: Int, to: Int) -> Bool {
+  any column in 0..@order.size {
+    @order[column] == to and any row in 0..column { @order[row] == from }
+  }
 }
 
 // Some rows that are next to each other.

@@ -1,22 +1,54 @@
 // Searches for the order of a knot's members in which the fewest references point to a later one.
-// Those are the references to cut. Nothing here has to be proved, since any order at all gives
-// cuts that untangle the knot, and a poor one only makes them dearer.
+// Those are the references to cut. Any order at all gives cuts that untangle the knot, and a poor
+// one only makes them dearer.
+
+part ranking_lemmas
 
 // The exact search doubles its time with each member, so a larger knot gets a good guess instead.
 pub const max_exact_size = 14
 
+// Whether a list has each member exactly once.
+pub spec fn is_order_of(order: [Size], size: Int) -> Bool {
+  order.size == size
+    and (every member in order { member < size })
+    and (every member in 0..size { order.has(member) })
+    and every late in 0..size {
+      every early in 0..late { order[early] != order[late] }
+    }
+}
+
+// Each member's place in an order.
+pub spec fn ranks_in(order: [Size]) -> List<Int> {
+  range_list(0, order.size).map(member => order.find_where(other => other == member) else 0)
+}
+
 // `weights[a][b]` is the cost of cutting the link from `a` to `b`, or 0 if there isn't one.
 pub fn cheapest_order(weights: [List<Int>]) -> List<Size> {
+  claim is_order_of(result, weights.size)
+
   if weights.size <= max_exact_size { exact_order(weights) } else { guessed_order(weights) }
 }
 
 // For each set of members, finds the cheapest way to put that set first. A set is a bit mask.
 fn exact_order(weights: [List<Int>]) -> List<Size> {
+  require weights.size <= max_exact_size
+  claim is_order_of(result, weights.size)
+
   everyone = (1 << weights.size) - 1
   var costs = List.filled(everyone + 1, 0), lasts = List.filled(everyone + 1, Size(0))
-  for set in 1..=everyone {
+  for set in 1..everyone + 1 {
+    invariant costs.size == everyone + 1 and are_members(lasts, weights.size, set)
+
     var best: Int? = none
+    proof has_a_member(set, weights.size)
     for last in 0..weights.size {
+      invariant costs.size == everyone + 1 and are_members(lasts, weights.size, set)
+      invariant if best is none {
+        every member in 0..last { not has_member(set, member) }
+      } else {
+        lasts[set] < weights.size and has_member(set, lasts[set])
+      }
+
       if not is_in(set, last) { continue }
       rest = set - (1 << last)
       cost = costs[rest] + weight_into(weights, rest, last)
@@ -27,14 +59,23 @@ fn exact_order(weights: [List<Int>]) -> List<Size> {
 
   var order = List<Size>(), left = everyone
   while left > 0 {
+    invariant 0 <= left <= everyone
+    invariant unwound(lasts, everyone) == unwound(lasts, left) + order.reversed()
+
+    proof removes_one(left, lasts[left])
     order.push(lasts[left])
     left -= 1 << lasts[left]
   }
 
+  proof unwinds_to_order(lasts, weights.size)
   order.reversed()
 }
 
-fn is_in(set: Int, member: Size) -> Bool { (set >> member) & 1 == 1 }
+fn is_in(set: Int, member: Size) -> Bool {
+  claim result == has_member(set, member)
+
+  (set >> member) & 1 == 1
+}
 
 fn weight_into(weights: [List<Int>], set: Int, target: Size) -> Int {
   var weight = 0
@@ -48,17 +89,26 @@ fn weight_into(weights: [List<Int>], set: Int, target: Size) -> Int {
 // Begins with the most used members, and improves on that until it can't. Each move lowers the
 // cost, so this ends.
 fn guessed_order(weights: [List<Int>]) -> List<Size> {
+  claim is_order_of(result, weights.size)
+
   var order = List.filled_by(weights.size, member => Size(member))
   order.sort_by(member => weights[member].sum() - weights.sum(row => row[member]))
+  spec first_guess = order
   loop {
+    invariant is_permutation(order, first_guess)
+
     var has_moved = false
     for member in 0..weights.size {
+      invariant is_permutation(order, first_guess)
+
       if move_to_best_place(weights, edit order, member) { has_moved = true }
     }
 
     // The slower moves wait until the quick one has nothing left to do.
     if has_moved { continue }
     for start in 0..order.size {
+      invariant is_permutation(order, first_guess)
+
       if swap_best_stretches(weights, edit order[start..]) { has_moved = true }
     }
 
@@ -68,6 +118,8 @@ fn guessed_order(weights: [List<Int>]) -> List<Size> {
 
 // Returns false if the member was already as well placed as it could be.
 fn move_to_best_place(weights: [List<Int>], edit order: List<Size>, member: Size) -> Bool {
+  claim is_permutation(order, old order)
+
   was_at = order.find(member) else panic("the order has every member")
   order.remove(was_at)
 
@@ -86,6 +138,8 @@ fn move_to_best_place(weights: [List<Int>], edit order: List<Size>, member: Size
 // Swaps the first members with the ones that follow them, if some such swap saves anything. That
 // turns a ring to its weakest link, which moving one member at a time can't do.
 fn swap_best_stretches(weights: [List<Int>], edit order: [Size]) -> Bool {
+  claim is_permutation(order, old order)
+
   // `savings[at]` is what's saved when the member there goes ahead of the whole first stretch.
   var savings = List.filled(order.size, 0)
   var best_saving = 0, best_middle = 0, best_end = 0
@@ -107,6 +161,8 @@ fn swap_best_stretches(weights: [List<Int>], edit order: [Size]) -> Bool {
 
 // A cut is needless if putting it back would close no cycle. Returns whether there were any.
 fn spare_needless_cuts(weights: [List<Int>], edit order: List<Size>) -> Bool {
+  claim is_permutation(order, old order)
+
   var has_spared = false
   for late in 0..order.size {
     for early in reverse 0..late {
