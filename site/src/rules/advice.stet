@@ -1,9 +1,10 @@
 // Suggests the cuts that untangle a knot, and the merges that might spare some of them.
 import ./codebase { Codebase }
-import ./layout { Layout }
+import ./layout { Layout, Span }
 import ./network { Network }
 import ./steps { Step }
 
+part advice_cards
 part advice_lemmas
 
 // Each estimate searches the whole knot again, so only this many of the cheapest cuts get one.
@@ -15,6 +16,8 @@ const max_merges = 2
 pub data Suggestion { step: Step, references: Int, remaining: Size? }
 
 pub data Advice { members: List<Text>, cuts: List<Suggestion>, merges: List<Suggestion> }
+
+pub fn Advice.cut_steps(self) -> List<Step> { @cuts.map(cut => cut.step) }
 
 // There's a cycle through a module if it has a link to one that leads back to it.
 pub spec fn is_on_cycle(links: Network, module: Int) -> Bool {
@@ -33,38 +36,121 @@ pub spec fn untangles(layout: Layout, module: Size, cuts: [Step]) -> Bool {
   }
 }
 
-// Has advice for each knot, beginning with the largest.
-pub fn for_each_knot(layout: Layout) -> List<Advice> {
-  spans = layout.knot_spans().sorted_by(span => -span.size)
-  spans.map(span => for_knot(layout, layout.order[span.start]))
+// Whether a list has the name of each member of a module's knot, and no other.
+pub spec fn names_knot(layout: Layout, module: Size, names: [Text]) -> Bool {
+  names.all_distinct(name => name)
+    and (every name in names { layout.codebase.names.has(name) })
+    and every other, name in layout.codebase.names {
+      names.has(name) == layout.knots.are_together(module, other)
+    }
 }
 
-pub fn for_knot(layout: Layout, module: Size) -> Advice {
+// Whether there's a mark in this cell, above the diagonal and inside the box of a module's knot.
+pub spec fn is_red_mark(layout: Layout, module: Size, from: Size, to: Size) -> Bool {
+  layout.knots.links.has_link(from, to)
+    and layout.knots.are_together(module, from)
+    and layout.is_above_diagonal(from, to)
+}
+
+// Whether a list has one cut for each of those marks, and nothing else.
+pub spec fn cuts_red_marks(layout: Layout, module: Size, cuts: [Step]) -> Bool {
+  names = layout.codebase.names
+  cuts.all_distinct(cut => cut)
+    and (every cut in cuts { cut is :cut(from, to) and names.has(from) and names.has(to) })
+    and every from in 0..names.size {
+      every to in 0..names.size {
+        cuts.has(:cut(names[from], names[to])) == is_red_mark(layout, module, from, to)
+      }
+    }
+}
+
+// Whether a suggestion is about two of these members, and has the codebase's own count for them.
+pub spec fn is_priced(codebase: Codebase, members: [Text], offer: Suggestion) -> Bool {
+  is_within(members, offer.step) and offer.references == price_of(codebase, offer.step)
+}
+
+spec fn is_within(members: [Text], step: Step) -> Bool {
+  (first, second) = step.ends()
+  first != second and members.has(first) and members.has(second)
+}
+
+pub spec fn price_of(codebase: Codebase, step: Step) -> Int {
+  match step {
+    :cut(from, to) => codebase.count(from, to)
+    :merge(absorbed, kept) => codebase.count(absorbed, kept) + codebase.count(kept, absorbed)
+  }
+}
+
+// Whether all of a card is about one knot, the one that has this module.
+pub spec fn is_card_for(layout: Layout, module: Size, card: Advice) -> Bool {
+  opaque
+  module < layout.knots.size()
+    and names_knot(layout, module, card.members)
+    and cuts_red_marks(layout, module, card.cut_steps())
+    and untangles(layout, module, card.cut_steps())
+    and (every cut in card.cuts { is_priced(layout.codebase, card.members, cut) })
+    and (every merge in card.merges { is_priced(layout.codebase, card.members, merge) })
+}
+
+// Has advice for each knot, beginning with the largest.
+pub fn for_each_knot(layout: Layout) -> List<Advice> {
+  // Each card is for a knot, and each knot has exactly one.
+  claim every card in result {
+    any module in layout.order {
+      layout.knots.is_knotted(module) and is_card_for(layout, module, card)
+    }
+  }
+
+  claim every module, name in layout.codebase.names {
+    result.count(card => card.members.has(name)) == Int(layout.knots.is_knotted(module))
+  }
+
+  // Someone who makes every cut on every card isn't left with a cycle anywhere.
+  claim every module in 0..layout.knots.size() {
+    untangles(layout, module, result.flat_map(card => card.cut_steps()))
+  }
+
+  var spans = layout.knot_spans()
+  spec boxes = spans
+  spans.sort_by(span => -span.size)
+  cards = spans.map(span => for_knot(layout, layout.order[span.start]))
+  proof one_card_each(layout, boxes, spans, cards)
+  proof cards_leave_no_cycle(layout, cards)
+  cards
+}
+
+fn for_knot(layout: Layout, module: Size) -> Advice {
   require module < layout.knots.size()
-  claim untangles(layout, module, result.cuts.map(cut => cut.step))
+  claim is_card_for(layout, module, result)
 
   knot = alone(layout, module)
   upward = upward_cuts(layout, module)
   cuts = best_first(knot, upward)
-  proof cuts_untangle(layout, module, cuts.map(cut => cut.step))
-  Advice { members: knot.names.sorted(), cuts, merges: best_merges(knot) }
+  card = Advice { members: knot.names.sorted(), cuts, merges: best_merges(knot) }
+  proof upward_cuts_are_red(layout, module, upward, card.cut_steps())
+  proof cutting_red_marks_untangles(layout, module, card.cut_steps())
+  prove names_knot(layout, module, card.members)
+  prove every cut in card.cuts { is_priced(layout.codebase, card.members, cut) }
+  prove every merge in card.merges { is_priced(layout.codebase, card.members, merge) }
+  card
 }
 
 // A cut for each of the knot's links that's above the diagonal.
 fn upward_cuts(layout: Layout, module: Size) -> List<Step> {
   require module < layout.knots.size()
-  claim are_all_cuts(result) and has_upward_cuts(layout, module, result, layout.knots.size())
+  claim are_upward_cuts(layout, module, result, layout.knots.size(), 0)
 
   names = layout.codebase.names
   var cuts = List<Step>()
-  for from, targets in layout.knots.links.uses {
-    for at, to in targets {
-      invariant are_all_cuts(cuts) and has_upward_cuts(layout, module, cuts, from)
-      invariant every done in targets[..at] {
-        if points_up(layout, module, from, done) { cuts.has(:cut(names[from], names[done])) }
-      }
+  for from, counts in layout.codebase.counts {
+    invariant are_upward_cuts(layout, module, cuts, from, 0)
 
-      if points_up(layout, module, from, to) { cuts.push(:cut(names[from], names[to])) }
+    for to, count in counts {
+      invariant are_upward_cuts(layout, module, cuts, from, to)
+
+      if count > 0 and from != to and points_up(layout, module, from, to) {
+        cuts.push(:cut(names[from], names[to]))
+      }
     }
   }
 
@@ -80,6 +166,9 @@ fn points_up(layout: Layout, module: Size, from: Size, to: Size) -> Bool {
 // Puts first the cuts that free the most modules for each reference, and then the cheapest.
 fn best_first(knot: Codebase, cuts: [Step]) -> List<Suggestion> {
   claim is_permutation(result.map(cut => cut.step), cuts)
+  claim every cut in result {
+    if is_within(knot.names, cut.step) { is_priced(knot, knot.names, cut) }
+  }
 
   cheapest = cuts.sorted_by(cut => cut.references_in(knot))
   var suggestions =
@@ -94,9 +183,15 @@ fn best_first(knot: Codebase, cuts: [Step]) -> List<Suggestion> {
 // Two modules that lean hard on each other may really be one, so those pairs come first. The busier
 // of the two keeps its name.
 fn best_merges(knot: Codebase) -> List<Suggestion> {
+  claim every merge in result { is_priced(knot, knot.names, merge) }
+
   var pairs = List<(Int, Step)>()
   for a, row in knot.counts {
+    invariant every pair in pairs { is_within(knot.names, pair.1) }
+
     for b in 0..a {
+      invariant every pair in pairs { is_within(knot.names, pair.1) }
+
       (there, back) = (row[b], knot.counts[b][a])
       if there == 0 or back == 0 { continue }
       (absorbed, kept) = if traffic(knot, a) <= traffic(knot, b) { (a, b) } else { (b, a) }
@@ -114,6 +209,7 @@ fn traffic(knot: Codebase, module: Size) -> Int {
 
 fn suggest(knot: Codebase, step: Step, is_estimated: Bool) -> Suggestion {
   claim result.step == step
+  claim if is_within(knot.names, step) { is_priced(knot, knot.names, result) }
 
   remaining = if is_estimated { some(steps.largest_knot(step.applied_to(knot))) } else { none }
   Suggestion { step, references: step.references_in(knot), remaining }
@@ -121,10 +217,45 @@ fn suggest(knot: Codebase, step: Step, is_estimated: Bool) -> Suggestion {
 
 // A module's knot, as a codebase of its own.
 fn alone(layout: Layout, module: Size) -> Codebase {
+  require module < layout.knots.size()
+  claim names_knot(layout, module, result.names)
+  claim every a in result.names {
+    every b in result.names { result.count(a, b) == layout.codebase.count(a, b) }
+  }
+
   var knot = layout.codebase
   for other, name in reverse layout.codebase.names {
+    invariant every kept in knot.names { layout.codebase.names.has(kept) }
+    invariant every at, kept in layout.codebase.names {
+      knot.names.has(kept) == (at < other or layout.knots.are_together(module, at))
+    }
+
+    invariant every a in knot.names {
+      every b in knot.names { knot.count(a, b) == layout.codebase.count(a, b) }
+    }
+
     if not layout.knots.are_together(module, other) { knot.remove(name) }
   }
 
   knot
+}
+
+// What Help says: cut what's above the diagonal in a box, and the knot is gone. That's so whatever
+// other cuts come before, between or after, such as those of another knot.
+pub proof fn cutting_red_marks_untangles(layout: Layout, module: Size, cuts: [Step]) {
+  require module < layout.knots.size()
+  require every cut in cuts { cut is :cut(_, _) }
+
+  spec names = layout.codebase.names
+
+  require every from in 0..names.size {
+    every to in 0..names.size {
+      if is_red_mark(layout, module, from, to) { cuts.has(:cut(names[from], names[to])) }
+    }
+  }
+
+  claim untangles(layout, module, cuts)
+
+  red_marks_point_up(layout, module)
+  cuts_untangle(layout, module, cuts)
 }

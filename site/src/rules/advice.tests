@@ -1,4 +1,4 @@
-import ./helpers { Sketch, codebase_of, plain_reach, sketched }
+import ./helpers { Sketch, codebase_of, plain_knots, plain_reach, sketched }
 
 // Three loops pass through "hub". They have 2, 4 and 2 members, and cost 1, 2 and 7 to break.
 fn flower() -> Layout {
@@ -45,5 +45,22 @@ test "the cuts leave no cycle, and each of them is needed" (sketch: Sketch) {
 
   for spared in cuts {
     expect steps.largest_knot(steps.WorkList.of(built, cuts.filter(cut => cut != spared)).left) > 0
+  }
+}
+
+test "each knot that the plain way finds has a card, from the largest down" (sketch: Sketch) {
+  built = sketched(sketch)
+  cards = for_each_knot(Layout.of(built))
+  expect cards.map(card => card.members).sorted() == plain_knots(built)
+  for at in 1..cards.size { expect cards[at - 1].members.size >= cards[at].members.size }
+}
+
+test "a suggestion says what its step alone would leave of its own knot" (sketch: Sketch) {
+  built = sketched(sketch)
+  for card in for_each_knot(Layout.of(built)) {
+    for offer in card.cuts + card.merges {
+      pieces = plain_knots(offer.step.applied_to(built)).filter(piece => card.members.has(piece[0]))
+      expect offer.remaining == (pieces.map(piece => piece.size).max() else 0)
+    }
   }
 }

@@ -6,10 +6,10 @@ spec fn are_all_cuts(cuts: [Step]) -> Bool {
   every cut in cuts { cut is :cut(_, _) }
 }
 
-// Whether there's a cut for each upward link from the modules before `end`.
-spec fn has_upward_cuts(layout: Layout, module: Size, cuts: [Step], end: Int) -> Bool {
+// Whether there's a cut for each upward link.
+spec fn has_upward_cuts(layout: Layout, module: Size, cuts: [Step]) -> Bool {
   names = layout.codebase.names
-  every from in 0..min(end, names.size) {
+  every from in 0..names.size {
     every to in layout.knots.links.uses[from] {
       if points_up(layout, module, from, to) { cuts.has(:cut(names[from], names[to])) }
     }
@@ -41,7 +41,7 @@ spec fn only_points_down(layout: Layout, module: Size, links: Network) -> Bool {
 
 proof fn cuts_untangle(layout: Layout, module: Size, cuts: [Step]) {
   require module < layout.knots.size()
-  require are_all_cuts(cuts) and has_upward_cuts(layout, module, cuts, layout.knots.size())
+  require are_all_cuts(cuts) and has_upward_cuts(layout, module, cuts)
   claim untangles(layout, module, cuts)
 
   cuts_clear_counts(layout.codebase, cuts)

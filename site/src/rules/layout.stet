@@ -178,16 +178,18 @@ pub spec fn Layout.is_box(self, span: Span) -> Bool {
   }
 }
 
-// The rows of each knot, from the top of the grid.
-pub fn Layout.knot_spans(self) -> List<Span> {
-  // Each span is a knot, no knot has two, and none is left out.
-  claim every span in result { @is_box(span) }
-  claim are_in_order(result)
-  claim every row, module in @order {
+// Whether each span is a knot, no knot has two, and none is left out.
+pub spec fn Layout.are_boxes(self, spans: [Span]) -> Bool {
+  (every span in spans { @is_box(span) }) and are_in_order(spans) and every row, module in @order {
     if @knots.is_knotted(module) {
-      any span in result { span.covers(row) }
+      any span in spans { span.covers(row) }
     }
   }
+}
+
+// The rows of each knot, from the top of the grid.
+pub fn Layout.knot_spans(self) -> List<Span> {
+  claim @are_boxes(result)
 
   spans_of(@order.map(module => Int(@knots.labels[module]))).filter(span => span.size > 1)
 }

@@ -80,7 +80,7 @@ view Untangle(knot: Advice) {
       <button
         class="small"
         aria-label="Try all the cuts for the knot with {knot.members[0]}"
-        on.click={project.try_steps(knot.cuts.map(cut => cut.step))}
+        on.click={project.try_steps(knot.cut_steps())}
       >
         "Try all"
       </button>
