@@ -1,6 +1,7 @@
 // Searches for the order of a knot's members in which the fewest references point to a later one.
 // Those are the references to cut. Any order at all gives cuts that untangle the knot, and a poor
 // one only makes them dearer.
+import ./cell_sums
 
 part ranking_lemmas
 
@@ -22,9 +23,45 @@ pub spec fn ranks_in(order: [Size]) -> List<Int> {
   range_list(0, order.size).map(member => order.find_where(other => other == member) else 0)
 }
 
+// A rank for each member. They may tie, and needn't be next to each other.
+pub spec data Ranks { values: List<Int> }
+
+pub spec fn weight_at(weights: [List<Int>], from: Int, to: Int) -> Int {
+  weights.get(from)?.get(to) else 0
+}
+
+// The weight of a link if it has to be cut, because it doesn't go to a lower rank.
+pub spec fn upward_weight(weights: [List<Int>], ranks: [Int], from: Int, to: Int) -> Int {
+  if from != to and (ranks.get(from) else 0) <= (ranks.get(to) else 0) {
+    weight_at(weights, from, to)
+  } else {
+    0
+  }
+}
+
+pub spec fn upward_cost(weights: [List<Int>], ranks: [Int]) -> Int {
+  cell_sums.total(weights.size, (from, to) => upward_weight(weights, ranks, from, to))
+}
+
+pub spec fn are_weights(weights: [List<Int>]) -> Bool {
+  every row in weights {
+    row.size == weights.size and every weight in row { weight >= 0 }
+  }
+}
+
+pub spec fn is_cheapest(weights: [List<Int>], ranks: [Int]) -> Bool {
+  opaque
+  every other: Ranks {
+    upward_cost(weights, ranks) <= upward_cost(weights, other.values)
+  }
+}
+
 // `weights[a][b]` is the cost of cutting the link from `a` to `b`, or 0 if there isn't one.
 pub fn cheapest_order(weights: [List<Int>]) -> List<Size> {
   claim is_order_of(result, weights.size)
+  claim if are_weights(weights) and weights.size <= max_exact_size {
+    is_cheapest(weights, ranks_in(result))
+  }
 
   if weights.size <= max_exact_size { exact_order(weights) } else { guessed_order(weights) }
 }
@@ -33,20 +70,24 @@ pub fn cheapest_order(weights: [List<Int>]) -> List<Size> {
 fn exact_order(weights: [List<Int>]) -> List<Size> {
   require weights.size <= max_exact_size
   claim is_order_of(result, weights.size)
+  claim if are_weights(weights) { is_cheapest(weights, ranks_in(result)) }
 
   everyone = (1 << weights.size) - 1
   var costs = List.filled(everyone + 1, 0), lasts = List.filled(everyone + 1, Size(0))
   for set in 1..everyone + 1 {
-    invariant costs.size == everyone + 1 and are_members(lasts, weights.size, set)
+    invariant are_members(lasts, weights.size, set) and is_filled(weights, costs, lasts, set)
 
     var best: Int? = none
     proof has_a_member(set, weights.size)
     for last in 0..weights.size {
-      invariant costs.size == everyone + 1 and are_members(lasts, weights.size, set)
-      invariant if best is none {
-        every member in 0..last { not has_member(set, member) }
+      invariant are_members(lasts, weights.size, set) and is_filled(weights, costs, lasts, set)
+      invariant if best is some(cheapest) {
+        cheapest == costs[set]
+          and lasts[set] < weights.size
+          and has_member(set, lasts[set])
+          and is_best(weights, costs, lasts[set], set, last)
       } else {
-        lasts[set] < weights.size and has_member(set, lasts[set])
+        every member in 0..last { not has_member(set, member) }
       }
 
       if not is_in(set, last) { continue }
@@ -68,6 +109,10 @@ fn exact_order(weights: [List<Int>]) -> List<Size> {
   }
 
   proof unwinds_to_order(lasts, weights.size)
+  prove if are_weights(weights) { is_cheapest(weights, ranks_in(unwound(lasts, everyone))) } by {
+    unwinds_to_cheapest(weights, costs, lasts)
+  }
+
   order.reversed()
 }
 
@@ -78,8 +123,12 @@ fn is_in(set: Int, member: Size) -> Bool {
 }
 
 fn weight_into(weights: [List<Int>], set: Int, target: Size) -> Int {
+  claim result == inflow(weights, set, target)
+
   var weight = 0
   for member, row in weights {
+    invariant weight == range_list(0, member).sum(from => inflow_from(weights, set, from, target))
+
     if is_in(set, member) { weight += row[target] }
   }
 

@@ -28,6 +28,31 @@ test "a small knot gets the cheapest order of all" (seed: u32) {
   expect cost_of(weights, order) == lowest_cost(weights, [])
 }
 
+// Lays rings over each other. Any order has to cut each of them, and a hidden one cuts each just
+// once, so the lowest cost is known without a search. It's returned with the weights.
+fn planted_rings(seed: u32, size: Int) -> (List<List<Int>>, Int) {
+  var rng = random.new(seed), hidden = List.filled_by(size, member => member)
+  var weights = List.filled(size, List.filled(size, 0)), lowest = 0
+  rng.shuffle(edit hidden)
+  for _ in 0..2 * size {
+    (ring, weight) = (hidden.filter(_ => rng.below(3) == 0), 1 + rng.below(20))
+    if ring.size < 2 { continue }
+    for at, member in ring { weights[ring[(at + 1) % ring.size]][member] += weight }
+    lowest += weight
+  }
+
+  (weights, lowest)
+}
+
+test "so does a knot of up to 14, whose lowest cost is known beforehand" {
+  for size in 7..=14 {
+    for seed in 0..4 {
+      (weights, lowest) = planted_rings(u32(seed), size)
+      expect cost_of(weights, cheapest_order(weights)) == lowest
+    }
+  }
+}
+
 test "a long ring is cut at its weakest link" {
   weights = List.filled_by(40, a => List.filled_by(40, b => {
     if b != (a + 7) % 40 { 0 } else if a == 23 { 2 } else { 3 + a % 5 }
