@@ -66,3 +66,83 @@ pub proof fn without_member(
     a => row_total(size, rest, a) + cell(a, member),
   )
 }
+
+pub proof fn differs_at(
+  size: Int,
+  cell: fn(Int, Int) -> Int,
+  other: fn(Int, Int) -> Int,
+  row: Int,
+  column: Int,
+) {
+  require 0 <= row < size and 0 <= column < size
+  require every a in 0..size {
+    every b in 0..size { (a == row and b == column) or cell(a, b) == other(a, b) }
+  }
+
+  claim total(size, cell) - cell(row, column) == total(size, other) - other(row, column)
+
+  all = range_list(0, size)
+  prove every a in 0..size {
+    a == row or row_total(size, cell, a) == row_total(size, other, a)
+  }
+
+  sum_differs_at(all, column, b => cell(row, b), b => other(row, b))
+  sum_differs_at(all, row, a => row_total(size, cell, a), a => row_total(size, other, a))
+}
+
+pub proof fn adds_up(
+  size: Int,
+  both: fn(Int, Int) -> Int,
+  factor: Int,
+  scaled: fn(Int, Int) -> Int,
+  plain: fn(Int, Int) -> Int,
+) {
+  require every a in 0..size {
+    every b in 0..size { both(a, b) == factor * scaled(a, b) + plain(a, b) }
+  }
+
+  claim total(size, both) == factor * total(size, scaled) + total(size, plain)
+
+  all = range_list(0, size)
+  prove every a in 0..size {
+    row_total(size, both, a) == factor * row_total(size, scaled, a) + row_total(size, plain, a)
+  } by {
+    list_adds_up(all, b => both(a, b), factor, b => scaled(a, b), b => plain(a, b))
+  }
+
+  list_adds_up(
+    all,
+    a => row_total(size, both, a),
+    factor,
+    a => row_total(size, scaled, a),
+    a => row_total(size, plain, a),
+  )
+}
+
+proof fn list_adds_up(
+  items: [Int],
+  both: fn(Int) -> Int,
+  factor: Int,
+  scaled: fn(Int) -> Int,
+  plain: fn(Int) -> Int,
+) {
+  require every item in items { both(item) == factor * scaled(item) + plain(item) }
+  claim items.sum(both) == factor * items.sum(scaled) + items.sum(plain)
+
+  if not items.is_empty() { list_adds_up(items[1..], both, factor, scaled, plain) }
+}
+
+pub proof fn counts_cells(size: Int, cell: fn(Int, Int) -> Int) {
+  require size >= 0 and every a in 0..size {
+    every b in 0..size { 0 <= cell(a, b) <= 1 }
+  }
+
+  claim 0 <= total(size, cell) <= size * size
+
+  all = range_list(0, size)
+  prove every a in 0..size { 0 <= row_total(size, cell, a) <= size } by {
+    sum_bounds(all, b => cell(a, b), 0, 1)
+  }
+
+  sum_bounds(all, a => row_total(size, cell, a), 0, size)
+}

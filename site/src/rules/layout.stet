@@ -1,8 +1,11 @@
 // Puts modules in layers, so that each comes after all that it uses, apart from those in its knot.
+import ./cell_sums
 import ./codebase { Codebase }
 import ./knots { Knots }
 import ./network { Network }
 import ./ranking
+
+part layout_lemmas
 
 pub type Layout {
   pub readonly codebase: Codebase,
@@ -49,6 +52,47 @@ pub type Layout {
       }
     }
   }
+  claim every label in @knots.labels { is_well_ranked(@codebase, @knots.labeled(label), @ranks) }
+
+// What the links that are cut can be counted by.
+pub type Measure = references | links
+
+pub spec fn Measure.of(self, count: Int) -> Int {
+  if self is :references { count } else { Int(count > 0) }
+}
+
+// The grid of a knot's members alone, by one measure.
+pub spec fn measured(codebase: Codebase, members: [Int], measure: Measure) -> List<List<Int>> {
+  members.map(from => members.map(to => measure.of(link_count(codebase, from, to))))
+}
+
+pub spec fn link_count(codebase: Codebase, from: Int, to: Int) -> Int {
+  if from == to { 0 } else { codebase.counts.get(from)?.get(to) else 0 }
+}
+
+pub spec fn ranks_among(members: [Int], ranks: [Int]) -> List<Int> {
+  members.map(member => ranks.get(member) else 0)
+}
+
+// Whether no other ranks leave fewer references pointing up, or as many in fewer links.
+pub spec fn leave_fewest(codebase: Codebase, members: [Int], ranks: [Int]) -> Bool {
+  opaque
+  (references, links) =
+    (measured(codebase, members, :references), measured(codebase, members, :links))
+  every other: ranking.Ranks {
+    ranking.upward_cost(references, ranks) < ranking.upward_cost(references, other.values)
+      or (ranking.upward_cost(references, ranks) == ranking.upward_cost(references, other.values)
+        and ranking.upward_cost(links, ranks) <= ranking.upward_cost(links, other.values))
+  }
+}
+
+// Whether a knot's members have different ranks, and the best ones if it's small enough to search.
+pub spec fn is_well_ranked(codebase: Codebase, members: [Int], ranks: [Int]) -> Bool {
+  opaque
+  own = ranks_among(members, ranks)
+  own.all_distinct(rank => rank)
+    and (members.size > ranking.max_exact_size or leave_fewest(codebase, members, own))
+}
 
 pub fn Layout.of(codebase: Codebase) -> Layout {
   // Reordering never changes a recorded reference.
@@ -94,7 +138,9 @@ spec fn is_above_its_uses(knots: Knots, heights: [Int], from: Int) -> Bool {
 }
 
 fn ranks_of(codebase: Codebase, knots: Knots) -> List<Int> {
+  require codebase.size() == knots.size()
   claim result.size == knots.size()
+  claim every label in knots.labels { is_well_ranked(codebase, knots.labeled(label), result) }
   claim every a in 0..knots.size() {
     every b in 0..a { knots.labels[a] != knots.labels[b] or result[a] != result[b] }
   }
@@ -103,17 +149,12 @@ fn ranks_of(codebase: Codebase, knots: Knots) -> List<Int> {
   for first in 0..knots.size() {
     invariant ranks.size == knots.size()
     invariant every label in knots.labels {
-      if knots.labeled(label)[0] < first { is_ranked(knots.labeled(label), ranks) }
+      if knots.labeled(label)[0] < first { is_well_ranked(codebase, knots.labeled(label), ranks) }
     }
 
     members = knots.members(first)
     if members[0] != first { continue }
-    weights = members.map(from => members.map(to => if from == to {
-      0
-    } else {
-      weight_of(codebase.counts[from][to])
-    }))
-
+    weights = weights_among(codebase, members)
     order = ranking.cheapest_order(weights)
     spec before = ranks
     for rank, at in order {
@@ -125,7 +166,19 @@ fn ranks_of(codebase: Codebase, knots: Knots) -> List<Int> {
     }
 
     prove ranks_among(knots.labeled(knots.labels[first]), ranks) == ranking.ranks_in(order)
-    prove is_ranked(knots.labeled(knots.labels[first]), ranks)
+    prove is_well_ranked(codebase, knots.labeled(knots.labels[first]), ranks) by {
+      prove if members.size <= ranking.max_exact_size {
+        leave_fewest(codebase, knots.labeled(knots.labels[first]), ranking.ranks_in(order))
+      } by {
+        references_come_first(
+          codebase,
+          knots.labeled(knots.labels[first]),
+          weights,
+          ranking.ranks_in(order),
+        )
+      }
+    }
+
     prove every label in knots.labels {
       if label != knots.labels[first] {
         ranks_among(knots.labeled(label), ranks) == ranks_among(knots.labeled(label), before)
@@ -136,17 +189,22 @@ fn ranks_of(codebase: Codebase, knots: Knots) -> List<Int> {
   ranks
 }
 
-spec fn ranks_among(members: [Int], ranks: [Int]) -> List<Int> {
-  members.map(member => ranks.get(member) else 0)
-}
+fn weights_among(codebase: Codebase, members: [Size]) -> List<List<Int>> {
+  require every member in members { member < codebase.size() }
+  claim are_weights_of(codebase, members.map(member => Int(member)), result)
 
-spec fn is_ranked(members: [Int], ranks: [Int]) -> Bool {
-  ranks_among(members, ranks).all_distinct(rank => rank)
+  members.map(from => members.map(to => if from == to {
+    0
+  } else {
+    weight_of(codebase.counts[from][to])
+  }))
 }
 
 // One reference outweighs any number of links, so the fewest links only settles a tie.
+const reference_weight = codebase.max_modules * codebase.max_modules
+
 fn weight_of(count: Int) -> Int {
-  if count == 0 { 0 } else { count * codebase.max_modules * codebase.max_modules + 1 }
+  if count == 0 { 0 } else { count * reference_weight + 1 }
 }
 
 // Whether the cell in one module's row and another's column is above the diagonal.

@@ -1,0 +1,85 @@
+// Why the lowest weight means the fewest references, and then the fewest links.
+part of layout
+
+spec fn are_weights_of(codebase: Codebase, members: [Int], weights: [List<Int>]) -> Bool {
+  weights.size == members.size and ranking.are_weights(weights) and every a, from in members {
+    every b, to in members {
+      count = link_count(codebase, from, to)
+      weights[a][b] == reference_weight * count + Int(count > 0)
+    }
+  }
+}
+
+proof fn splits_weight(codebase: Codebase, members: [Int], weights: [List<Int>], ranks: [Int]) {
+  require are_weights_of(codebase, members, weights) and members.size <= ranking.max_exact_size
+
+  spec references = measured(codebase, members, :references)
+  spec links = measured(codebase, members, :links)
+  claim ranking.upward_cost(weights, ranks)
+    == reference_weight * ranking.upward_cost(references, ranks) + ranking.upward_cost(links, ranks)
+  claim 0 <= ranking.upward_cost(links, ranks) < reference_weight
+
+  costs_add_up(weights, references, links, ranks)
+  counts_links(links, ranks)
+}
+
+proof fn costs_add_up(
+  weights: [List<Int>],
+  references: [List<Int>],
+  links: [List<Int>],
+  ranks: [Int],
+) {
+  require references.size == weights.size and links.size == weights.size
+  require every a in 0..weights.size {
+    every b in 0..weights.size {
+      ranking.weight_at(weights, a, b)
+        == reference_weight * ranking.weight_at(references, a, b) + ranking.weight_at(links, a, b)
+    }
+  }
+
+  claim ranking.upward_cost(weights, ranks)
+    == reference_weight * ranking.upward_cost(references, ranks) + ranking.upward_cost(links, ranks)
+
+  cell_sums.adds_up(
+    weights.size,
+    (from, to) => ranking.upward_weight(weights, ranks, from, to),
+    reference_weight,
+    (from, to) => ranking.upward_weight(references, ranks, from, to),
+    (from, to) => ranking.upward_weight(links, ranks, from, to),
+  )
+}
+
+proof fn counts_links(links: [List<Int>], ranks: [Int]) {
+  require links.size <= ranking.max_exact_size
+  require every a in 0..links.size {
+    every b in 0..links.size { 0 <= ranking.weight_at(links, a, b) <= 1 }
+  }
+
+  claim 0 <= ranking.upward_cost(links, ranks) < reference_weight
+
+  cell_sums.counts_cells(links.size, (from, to) => ranking.upward_weight(links, ranks, from, to))
+  prove ranking.upward_cost(links, ranks) <= links.size * links.size
+}
+
+proof fn references_come_first(
+  codebase: Codebase,
+  members: [Int],
+  weights: [List<Int>],
+  ranks: [Int],
+) {
+  require are_weights_of(codebase, members, weights) and members.size <= ranking.max_exact_size
+  require ranking.is_cheapest(weights, ranks)
+  claim leave_fewest(codebase, members, ranks)
+
+  (references, links) =
+    (measured(codebase, members, :references), measured(codebase, members, :links))
+  splits_weight(codebase, members, weights, ranks)
+  prove every other: ranking.Ranks {
+    ranking.upward_cost(references, ranks) < ranking.upward_cost(references, other.values)
+      or (ranking.upward_cost(references, ranks) == ranking.upward_cost(references, other.values)
+        and ranking.upward_cost(links, ranks) <= ranking.upward_cost(links, other.values))
+  } by {
+    splits_weight(codebase, members, weights, other.values)
+    prove ranking.upward_cost(weights, ranks) <= ranking.upward_cost(weights, other.values)
+  }
+}
