@@ -1,10 +1,13 @@
 // Suggests the cuts that untangle a knot, and the merges that might spare some of them.
+import ./cell_sums
 import ./codebase { Codebase }
-import ./layout { Layout, Span }
+import ./layout { Layout, Measure, Span, leave_fewest, measured, ranks_among }
 import ./network { Network }
+import ./ranking
 import ./steps { Step }
 
 part advice_cards
+part advice_fewest
 part advice_lemmas
 
 // Each estimate searches the whole knot again, so only this many of the cheapest cuts get one.
@@ -18,6 +21,11 @@ pub data Suggestion { step: Step, references: Int, remaining: Size? }
 pub data Advice { members: List<Text>, cuts: List<Suggestion>, merges: List<Suggestion> }
 
 pub fn Advice.cut_steps(self) -> List<Step> { @cuts.map(cut => cut.step) }
+
+pub fn Advice.references_cut(self) -> Int { @cuts.sum(cut => cut.references) }
+
+// Whether the page says "the fewest possible", and not just "the fewest found".
+pub fn Advice.is_fewest_possible(self) -> Bool { @members.size <= ranking.max_exact_size }
 
 // There's a cycle through a module if it has a link to one that leads back to it.
 pub spec fn is_on_cycle(links: Network, module: Int) -> Bool {
@@ -81,6 +89,18 @@ pub spec fn price_of(codebase: Codebase, step: Step) -> Int {
   }
 }
 
+// Whether every other way to cut the knot takes more references, or as many in no fewer cuts.
+pub spec fn cant_be_beaten(layout: Layout, module: Size, card: Advice) -> Bool {
+  opaque
+  references = card.cuts.sum(cut => cut.references)
+  every other: List<Step> {
+    if (every cut in other { cut is :cut(_, _) }) and untangles(layout, module, other) {
+      price = other.sum(cut => price_of(layout.codebase, cut))
+      references < price or (references == price and card.cuts.size <= other.size)
+    }
+  }
+}
+
 // Whether all of a card is about one knot, the one that has this module.
 pub spec fn is_card_for(layout: Layout, module: Size, card: Advice) -> Bool {
   opaque
@@ -90,6 +110,7 @@ pub spec fn is_card_for(layout: Layout, module: Size, card: Advice) -> Bool {
     and untangles(layout, module, card.cut_steps())
     and (every cut in card.cuts { is_priced(layout.codebase, card.members, cut) })
     and (every merge in card.merges { is_priced(layout.codebase, card.members, merge) })
+    and (not card.is_fewest_possible() or cant_be_beaten(layout, module, card))
 }
 
 // Has advice for each knot, beginning with the largest.
@@ -132,6 +153,10 @@ fn for_knot(layout: Layout, module: Size) -> Advice {
   prove names_knot(layout, module, card.members)
   prove every cut in card.cuts { is_priced(layout.codebase, card.members, cut) }
   prove every merge in card.merges { is_priced(layout.codebase, card.members, merge) }
+  prove if card.is_fewest_possible() { cant_be_beaten(layout, module, card) } by {
+    no_cuts_cost_less(layout, module, card)
+  }
+
   card
 }
 

@@ -1,4 +1,5 @@
-import ./helpers { Sketch, codebase_of, plain_knots, plain_reach, sketched }
+import random
+import ./helpers { Module, Sketch, Weight, codebase_of, plain_knots, plain_reach, sketched }
 
 // Three loops pass through "hub". They have 2, 4 and 2 members, and cost 1, 2 and 7 to break.
 fn flower() -> Layout {
@@ -62,5 +63,43 @@ test "a suggestion says what its step alone would leave of its own knot" (sketch
       pieces = plain_knots(offer.step.applied_to(built)).filter(piece => card.members.has(piece[0]))
       expect offer.remaining == (pieces.map(piece => piece.size).max() else 0)
     }
+  }
+}
+
+// The references and the links of the best of all the sets of cuts that leave no cycle.
+fn plain_fewest(built: Codebase) -> (Int, Int) {
+  var ways: List<(Codebase, Int)> = [(built, 0)]
+  for from in built.names {
+    for to in built.names {
+      if from == to or built.count(from, to) == 0 { continue }
+      for (left, links) in copy ways {
+        var smaller = left
+        smaller.set(from, to, 0)
+        ways.push((smaller, links + 1))
+      }
+    }
+  }
+
+  ways
+      .filter(((left, _)) => plain_knots(left).is_empty())
+      .map(((left, links)) => (built.total() - left.total(), links))
+      .min()
+    else panic("cutting every link leaves no cycle")
+}
+
+// The counts are so low that the cheapest ways often tie.
+test "no other set of cuts takes fewer references, or as many in fewer links" {
+  set_time_limit(120s)
+  var rng = random.new(1)
+  for _ in 0..150 {
+    built = sketched(
+      List.filled_by(
+        10,
+        _ => (Module(rng.below(4)), Module(rng.below(4)), Weight(1 + rng.below(2))),
+      )
+    )
+    cards = for_each_knot(Layout.of(built))
+    expect (cards.sum(card => card.references_cut()), cards.sum(card => card.cuts.size))
+      == plain_fewest(built)
   }
 }

@@ -2,7 +2,6 @@
 import icons { Icon }
 import ../project
 import ../rules/advice { Advice, Suggestion }
-import ../rules/ranking
 import ../selection
 import ../wording
 
@@ -69,12 +68,12 @@ view KnotCard(knot: Advice) {
 }
 
 view Untangle(knot: Advice) {
-  live cost = wording.references(knot.cuts.sum(cut => cut.references))
+  live cost = wording.references(knot.references_cut())
 
   <div class="untangle">
     <p>
       <strong>"{knot.cuts.size.with_noun("cut untangles", "cuts untangle")} it"</strong>
-      "{@cost}, the fewest {if knot.members.size <= ranking.max_exact_size { "possible" } else { "found" }}"
+      "{@cost}, the fewest {if knot.is_fewest_possible() { "possible" } else { "found" }}"
     </p>
     if knot.cuts.size > 1 {
       <button

@@ -52,6 +52,20 @@ test "only a knot that was searched in full is said to have no cheaper way" {
   expect tab.is_visible("A knot of 21") and tab.texts(css(".members"))[0].ends_with(" and 9 more")
 }
 
+// Its weakest link is the first.
+fn ring_of(size: Int, prefix: Str) -> Text {
+  List.filled_by(size, at => "{prefix}{at} {prefix}{(at + 1) % size} {2 + at}\n").join("")
+}
+
+test "a knot of 14 is the largest that's said to have no cheaper way" {
+  tab = open_showing(ring_of(14, "a") + ring_of(15, "b"))
+  expect tab.texts(css(".knot h3")) == ["A knot of 15", "A knot of 14"]
+  expect tab.texts(css(".untangle p")) == [
+    "1 cut untangles it 2 references, the fewest found",
+    "1 cut untangles it 2 references, the fewest possible",
+  ]
+}
+
 test "trying every cut leaves a triangle, and the list says how each step helped" {
   tab = open_showing(flower)
   tab.click("Try all the cuts for the knot with a")
