@@ -21,3 +21,9 @@ test "the total makes sense for a codebase that had no knot" {
   expect progress(WorkList.of(chain, [:merge("a", "c")]))
     .ends_with("There were no knots, and now the largest has 2 modules.")
 }
+
+test "the checklist says when a step has nothing to do" {
+  pair = codebase_of([("a", "b", 1)])
+  expect checklist(WorkList.of(pair, [:cut("b", "a")]))
+    .ends_with("- [ ] Cut b → a (nothing to do at this point)\n")
+}

@@ -22,7 +22,12 @@ pub data Advice { members: List<Text>, cuts: List<Suggestion>, merges: List<Sugg
 
 pub fn Advice.cut_steps(self) -> List<Step> { @cuts.map(cut => cut.step) }
 
-pub fn Advice.references_cut(self) -> Int { @cuts.sum(cut => cut.references) }
+pub fn Advice.references_cut(self) -> Int {
+  // It's the figure that `cant_be_beaten` is about.
+  claim result == @cuts.sum(cut => cut.references)
+
+  @cuts.sum(cut => cut.references)
+}
 
 // Whether the page says "the fewest possible", and not just "the fewest found".
 pub fn Advice.is_fewest_possible(self) -> Bool { @members.size <= ranking.max_exact_size }

@@ -66,6 +66,19 @@ test "a suggestion says what its step alone would leave of its own knot" (sketch
   }
 }
 
+test "a knot with more cuts than estimates lists them all, and estimates the cheapest" {
+  var built = codebase_of([("hub", "hub", 0)])
+  for number in reverse 1..=max_estimates + 2 {
+    _ = built.add("m{number}")
+    built.set("hub", "m{number}", 100)
+    built.set("m{number}", "hub", number)
+  }
+
+  cuts = for_each_knot(Layout.of(built))[0].cuts
+  expect cuts.map(cut => cut.references) == List.filled_by(62, at => at + 1)
+  expect cuts[..60].all(cut => cut.remaining == 62) and cuts[60..].all(cut => cut.remaining is none)
+}
+
 // The references and the links of the best of all the sets of cuts that leave no cycle.
 fn plain_fewest(built: Codebase) -> (Int, Int) {
   var ways: List<(Codebase, Int)> = [(built, 0)]

@@ -29,6 +29,12 @@ test "a link can be written in many ways" {
   }
 }
 
+test "a heading with no count isn't taken for a link" {
+  for heading in ["from,to", "Source\tTarget"] {
+    expect counts_in("{heading}\nweb,db") == (["web", "db"], [[0, 1], [0, 0]])
+  }
+}
+
 test "a name may have spaces, and may stand alone" {
   expect counts_in("order form -> tax rules\nold notes,\nlog")
     == (

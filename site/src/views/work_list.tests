@@ -1,7 +1,7 @@
 import json
 import test_tabs { BrowserTab, css, open_tab }
 import ../page_helpers {
-  choose, figures_shown, grid_shown, little_shop, open_showing, paste, steps_shown,
+  choose, figures_shown, grid_shown, little_shop, open_showing, paste, spans_shown, steps_shown,
 }
 import ../rules/document { Document }
 import ../rules/reading
@@ -40,6 +40,16 @@ test "each knot's card gives its members, its cuts and its merges" {
     "x → y 3 references · unties it",
   ]
   expect tab.texts(css(".merges .about"))[0] == "e into hub 27 between them · shrinks it to 5"
+}
+
+test "each card has a box, and its cuts are the red marks" {
+  tab = open_showing(flower)
+  expect spans_shown(tab, ".box") == [(0, 6), (6, 2)]
+  expect tab.texts(css(".mark.upward")).sorted() == ["1", "2", "3", "7"]
+  tab.click("Cut b → c")
+  expect tab.texts(css(".members")) == ["a, e, hub", "x, y"]
+  expect spans_shown(tab, ".box").map(((_, size)) => size).sorted() == [2, 3]
+  expect tab.texts(css(".mark.upward")).sorted() == ["1", "3", "7"]
 }
 
 test "only a knot that was searched in full is said to have no cheaper way" {
@@ -116,6 +126,17 @@ test "trying all the cuts is one step to undo, and the list outlasts a reload" {
   tab.click("Redo")
   tab.reload()
   expect steps_shown(tab).size == 3
+}
+
+test "two tabs that take turns keep each other's steps" {
+  first = open_showing(flower)
+  second = open_tab("/")
+  first.click("Cut b → c")
+  second.click("Cut x → y")
+  first.click("Cut a → hub")
+  second.click("Remove step 1")
+  expected: List<Text> = ["Cut x → y 3 references still 6", "Cut a → hub 1 reference 6 → 5"]
+  expect steps_shown(first) == expected and steps_shown(second) == expected
 }
 
 test "after a fresh scan, a cut that's been made has nothing to do" {
