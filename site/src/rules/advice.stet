@@ -220,8 +220,6 @@ fn best_merges(knot: Codebase) -> List<Suggestion> {
     invariant every pair in pairs { is_within(knot.names, pair.1) }
 
     for b in 0..a {
-      invariant every pair in pairs { is_within(knot.names, pair.1) }
-
       (there, back) = (row[b], knot.counts[b][a])
       if there == 0 or back == 0 { continue }
       (absorbed, kept) = if traffic(knot, a) <= traffic(knot, b) { (a, b) } else { (b, a) }
@@ -258,10 +256,6 @@ fn alone(layout: Layout, module: Size) -> Codebase {
     invariant every kept in knot.names { layout.codebase.names.has(kept) }
     invariant every at, kept in layout.codebase.names {
       knot.names.has(kept) == (at < other or layout.knots.are_together(module, at))
-    }
-
-    invariant every a in knot.names {
-      every b in knot.names { knot.count(a, b) == layout.codebase.count(a, b) }
     }
 
     if not layout.knots.are_together(module, other) { knot.remove(name) }

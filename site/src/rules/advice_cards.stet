@@ -81,8 +81,8 @@ proof fn card_names_box(layout: Layout, span: Span, card: Advice) {
   require layout.is_box(span) and is_card_for(layout, layout.order[span.start], card)
   claim layout.knots.is_knotted(layout.order[span.start]) and names_rows(layout, span, card)
 
+  // A box has a second row, and so its first module isn't alone.
   prove span.covers(span.start + 1)
-  prove layout.order[span.start + 1] != layout.order[span.start]
 }
 
 proof fn count_alike(
@@ -102,21 +102,11 @@ proof fn boxed_once(layout: Layout, boxes: [Span], row: Int) {
   require layout.are_boxes(boxes) and 0 <= row < layout.order.size
   claim boxes.count(span => span.covers(row)) == Int(layout.knots.is_knotted(layout.order[row]))
 
-  covered_once(boxes, row)
-  count_range(boxes, span => span.covers(row))
   prove every span in boxes {
     if span.covers(row) { layout.knots.is_knotted(layout.order[row]) }
   } by {
     prove span.covers(span.start + 1)
-    prove layout.order[span.start + 1] != layout.order[span.start]
   }
-}
-
-proof fn covered_once(spans: [Span], row: Int) {
-  require layout.are_in_order(spans)
-  claim spans.count(span => span.covers(row)) <= 1
-
-  if not spans.is_empty() { covered_once(spans[..spans.size - 1], row) }
 }
 
 proof fn cards_leave_no_cycle(layout: Layout, cards: [Advice]) {
@@ -133,14 +123,12 @@ proof fn cards_leave_no_cycle(layout: Layout, cards: [Advice]) {
 
   names = layout.codebase.names
   prove every card in cards { are_all_cuts(card.cut_steps()) }
-  prove are_all_cuts(cuts)
   prove every from in 0..names.size {
     every to in 0..names.size {
       if is_red_mark(layout, from, from, to) { cuts.has(:cut(names[from], names[to])) }
     }
   } by {
     name = names[from]
-    prove layout.knots.labels[from] == layout.knots.labels[to]
     prove layout.knots.is_knotted(from)
     count_range(cards, card => card.members.has(name))
     prove every card in cards {

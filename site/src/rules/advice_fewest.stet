@@ -75,14 +75,7 @@ proof fn takes_one_more(
         0
       }
 
-  if names.is_empty() {
-    cell_sums.is_zero(names.size, (from, to) => taken_at(codebase, measure, names, cuts, from, to))
-    cell_sums.is_zero(
-      names.size,
-      (from, to) => taken_at(codebase, measure, names, earlier, from, to),
-    )
-    return
-  }
+  if names.is_empty() { return }
 
   (row, column) = (names.find(last.ends().0) else 0, names.find(last.ends().1) else 0)
   cell_sums.differs_at(
@@ -92,13 +85,9 @@ proof fn takes_one_more(
     row,
     column,
   )
-  prove taken_by(codebase, measure, names, cuts)
-      - taken_at(codebase, measure, names, cuts, row, column)
-    == taken_by(codebase, measure, names, earlier)
-      - taken_at(codebase, measure, names, earlier, row, column)
 }
 
-// Whether, of the links in a knot, these cuts have just those that point up, or at least those.
+// Whether these cuts have each of a knot's links that points up, and if `is_exact`, no others.
 spec fn cuts_upward(
   layout: Layout,
   module: Size,
@@ -266,8 +255,6 @@ proof fn other_costs(layout: Layout, module: Size, ranks: [Int], cuts: [Step]) {
   claim ranking.upward_cost(grid_of(layout, module, :links), ranks) <= cuts.size
 
   (recorded, names) = (layout.codebase, names_of(layout, module))
-  prove price_by(recorded, :references, cuts) == cuts.sum(cut => price_of(recorded, cut))
-  prove price_by(recorded, :links, cuts) <= cuts.size
   compares_cells(layout, module, :references, ranks, cuts, false)
   compares_cells(layout, module, :links, ranks, cuts, false)
   cuts_take_their_price(recorded, :references, names, cuts)

@@ -25,8 +25,6 @@ pub proof fn is_zero(size: Int, cell: fn(Int, Int) -> Int) {
   }
 
   claim total(size, cell) == 0
-
-  prove every a in 0..size { row_total(size, cell, a) == 0 }
 }
 
 // Dropping one member's row and column takes just those from the total.
@@ -82,9 +80,6 @@ pub proof fn differs_at(
   claim total(size, cell) - cell(row, column) == total(size, other) - other(row, column)
 
   all = range_list(0, size)
-  prove every a in 0..size {
-    a == row or row_total(size, cell, a) == row_total(size, other, a)
-  }
 
   sum_differs_at(all, column, b => cell(row, b), b => other(row, b))
   sum_differs_at(all, row, a => row_total(size, cell, a), a => row_total(size, other, a))
@@ -139,10 +134,5 @@ pub proof fn counts_cells(size: Int, cell: fn(Int, Int) -> Int) {
 
   claim 0 <= total(size, cell) <= size * size
 
-  all = range_list(0, size)
-  prove every a in 0..size { 0 <= row_total(size, cell, a) <= size } by {
-    sum_bounds(all, b => cell(a, b), 0, 1)
-  }
-
-  sum_bounds(all, a => row_total(size, cell, a), 0, size)
+  prove every a in 0..size { 0 <= row_total(size, cell, a) <= size }
 }

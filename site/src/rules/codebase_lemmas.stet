@@ -37,7 +37,6 @@ proof fn merging_keeps_total(
   }
 
   joined = range_list(0, before.size).map(column => before[target][column] + before[source][column])
-  sums_add(before[target], before[source], joined)
   moving_keeps_sum(joined, merged[target].map(count => Int(count)), source, target)
   moving_keeps_sum(
     before.map(row => row.sum()),
@@ -57,14 +56,4 @@ proof fn moving_keeps_sum(before: [Int], moved: [Int], source: Int, target: Int)
   }
 
   claim moved.sum() - moved[source] == before.sum()
-
-  prove moved == before.with_item_at(target, before[target] + before[source])
-}
-
-proof fn sums_add(first: [Count], second: [Count], both: [Int]) {
-  require first.size == both.size and second.size == both.size
-  require every at in 0..both.size { both[at] == first[at] + second[at] }
-  claim both.sum() == first.sum() + second.sum()
-
-  if both.size > 0 { sums_add(first[1..], second[1..], both[1..]) }
 }

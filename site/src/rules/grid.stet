@@ -78,8 +78,6 @@ fn marks_of(codebase: Codebase, places: [Size]) -> List<Mark> {
   var marks = List<Mark>()
   for from, counts in codebase.counts {
     for to, count in counts {
-      invariant has_marks(codebase, places, marks, from)
-
       if count > 0 {
         marks.push(Mark { from, to, row: places[from], column: places[to], count })
       }

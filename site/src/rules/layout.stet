@@ -272,9 +272,7 @@ fn spans_of(keys: [Int]) -> List<Span> {
   for end in 1..keys.size + 1 {
     invariant 0 <= start < end and (end <= keys.size or start == keys.size)
     invariant every at in start..min(end, keys.size) { keys[at] == keys[start] }
-    invariant start == 0 or start == keys.size or keys[start - 1] != keys[start]
     invariant every span in spans { is_run(keys, span) and span.start + span.size <= start }
-    invariant are_in_order(spans)
     invariant every at in 0..start {
       any span in spans { span.covers(at) }
     }

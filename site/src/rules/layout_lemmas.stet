@@ -58,7 +58,6 @@ proof fn counts_links(links: [List<Int>], ranks: [Int]) {
   claim 0 <= ranking.upward_cost(links, ranks) < reference_weight
 
   cell_sums.counts_cells(links.size, (from, to) => ranking.upward_weight(links, ranks, from, to))
-  prove ranking.upward_cost(links, ranks) <= links.size * links.size
 }
 
 proof fn references_come_first(
@@ -80,6 +79,5 @@ proof fn references_come_first(
         and ranking.upward_cost(links, ranks) <= ranking.upward_cost(links, other.values))
   } by {
     splits_weight(codebase, members, weights, other.values)
-    prove ranking.upward_cost(weights, ranks) <= ranking.upward_cost(weights, other.values)
   }
 }

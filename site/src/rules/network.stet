@@ -99,6 +99,7 @@ pub fn Network.reached_from(self, start: Size) -> List<Bool> {
       if is_reached[module] { @reaches(start, module) }
     }
 
+    // A module that's no longer waiting has had all of its links followed.
     invariant every a in 0..@size() {
       if is_reached[a] and not waiting.has(a) {
         every b in @uses[a] { is_reached[b] }

@@ -66,10 +66,10 @@ pub proof fn reaches_backward(forward: Network, backward: Network) {
     retraces(forward, backward, from, to)
   }
 
-  // The same argument works with the two networks swapped.
   prove every from: Int, to: Int {
     if backward.reaches(to, from) { forward.reaches(from, to) }
   } by {
+    // The same argument works with the two networks swapped.
     retraces(backward, forward, to, from)
   }
 }

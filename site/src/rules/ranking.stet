@@ -80,7 +80,6 @@ fn exact_order(weights: [List<Int>]) -> List<Size> {
     var best: Int? = none
     proof has_a_member(set, weights.size)
     for last in 0..weights.size {
-      invariant are_members(lasts, weights.size, set) and is_filled(weights, costs, lasts, set)
       invariant if best is some(cheapest) {
         cheapest == costs[set]
           and lasts[set] < weights.size
@@ -100,7 +99,6 @@ fn exact_order(weights: [List<Int>]) -> List<Size> {
 
   var order = List<Size>(), left = everyone
   while left > 0 {
-    invariant 0 <= left <= everyone
     invariant unwound(lasts, everyone) == unwound(lasts, left) + order.reversed()
 
     proof removes_one(left, lasts[left])
@@ -127,8 +125,6 @@ fn weight_into(weights: [List<Int>], set: Int, target: Size) -> Int {
 
   var weight = 0
   for member, row in weights {
-    invariant weight == range_list(0, member).sum(from => inflow_from(weights, set, from, target))
-
     if is_in(set, member) { weight += row[target] }
   }
 
@@ -144,12 +140,11 @@ fn guessed_order(weights: [List<Int>]) -> List<Size> {
   order.sort_by(member => weights[member].sum() - weights.sum(row => row[member]))
   spec first_guess = order
   loop {
+    // Every move only reorders the members.
     invariant is_permutation(order, first_guess)
 
     var has_moved = false
     for member in 0..weights.size {
-      invariant is_permutation(order, first_guess)
-
       if move_to_best_place(weights, edit order, member) { has_moved = true }
     }
 

@@ -53,7 +53,6 @@ proof fn unwinds_to_members(lasts: [Size], size: Int, set: Int) {
   claim every member in 0..size { order.has(member) == has_member(set, member) }
   claim order.all_distinct(member => member)
 
-  has_all_or_none(size)
   if set == 0 { return }
   removes_one(set, lasts[set])
   unwinds_to_members(lasts, size, without(set, lasts[set]))
@@ -127,16 +126,6 @@ proof fn has_highest(ranks: [Int], size: Int, set: Int) {
 
   if size == 0 { return }
   has_highest(ranks, size - 1, set)
-  prove every top in 0..size - 1 {
-    if is_highest(ranks, size - 1, set, top) {
-      is_highest(ranks, size, set, top) or is_highest(ranks, size, set, size - 1)
-    }
-  }
-
-  prove if has_member(set, size - 1)
-      and (every member in 0..size - 1 { not has_member(set, member) }) {
-    is_highest(ranks, size, set, size - 1)
-  }
 }
 
 // The highest member adds the links into it, and no others unless its rank is tied.
@@ -186,7 +175,6 @@ proof fn costs_of_all_and_none(weights: [List<Int>], ranks: [Int]) {
   claim cost_within(weights, ranks, everyone) == upward_cost(weights, ranks)
 
   has_all_or_none(weights.size)
-  cell_sums.is_zero(weights.size, (from, to) => weight_within(weights, ranks, 0, from, to))
   cell_sums.is_at_most(
     weights.size,
     (from, to) => weight_within(weights, ranks, everyone, from, to),
@@ -250,7 +238,6 @@ proof fn unwinds_at_cost(
   if set == 0 { return }
   removes_one(set, lasts[set])
   unwinds_to_members(lasts, weights.size, set)
-  prove unwound(lasts, set) == unwound(lasts, without(set, lasts[set])) + [lasts[set]]
   adds_inflow(weights, ranks, set, lasts[set])
   unwinds_at_cost(weights, costs, lasts, ranks, without(set, lasts[set]))
 }
