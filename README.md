@@ -38,34 +38,50 @@ A few things were left to us to decide:
 ## The rules, and what's proved
 
 These are proved for every codebase, by the claims in site/src/rules. A proof covers the calls that
-return, so it doesn't rule out a panic or an endless loop.
+return, so it doesn't rule out a panic or an endless loop. It stops at the values that the rules hand
+to the page: which rule a control calls, and what's drawn from the answer, are only tested.
 
 | Rule | Where |
 |-|-|
 | Two modules share a knot when each can reach the other by a chain of links, and only then. | knots.stet |
 | Reordering never changes a recorded reference. Each order has every module once, each mark has the count of its row's and its column's modules, and every count has a mark. | layout.stet, grid.stet |
-| In layers, a module only uses a later one if they share a knot, and no outsider comes between two members of a knot. | layout.stet |
-| Merging keeps all outside reference counts, and moves the pair's own inside the merged module. | codebase.stet, steps.stet |
-| The list of cuts that's said to untangle a knot leaves no cycle through any of its members. | advice.stet |
+| In layers, a module only uses a later one if they share a knot. | layout.stet |
+| Each knot has one box, which holds all of its members and no other module. There are no other boxes, so the *Knots* figure, which counts them, is right. | layout.stet |
+| Each knot has one card, and there are no others. It lists just that knot's members, and each suggestion on it is about two of them and has their own count of references. | advice.stet |
+| In layers, the red marks are just those above the diagonal, and a card's cuts are just the red marks in its box, once each. | grid.stet, advice.stet |
+| Making those cuts leaves no cycle through any member of the knot, in any order and among any other cuts. Making every card's cuts leaves no cycle anywhere. | advice.stet |
+| When a card says "the fewest possible", no other list of cuts untangles that knot with fewer references, or with as many in fewer cuts. | advice.stet, layout.stet, ranking.stet |
+| A cut takes away its own link and nothing else, and the total falls by just the references that it shows. | steps.stet |
+| Merging keeps all outside reference counts and the total, and moves the pair's own inside the merged module. | codebase.stet, steps.stet |
+| Each line of the work list has the size of the largest knot before and after its step, given the steps above it. It has "nothing to do" just when the step changes nothing. The references that the list says it cuts are all that it takes from the total. | steps.stet |
+| Adding or removing a step leaves the recorded counts and the other steps alone. | document.stet |
+| Typing a count changes no other count and no step. It's refused only if it needs more than 200 modules, and then nothing changes. | document.stet |
+| Removing a module takes only its own references. After that, or after pasting new counts, the steps that stay are those whose two modules do, in the same order. | document.stet |
 | The modules marked as in reach of a change are the changed one and just those that use it, directly or through others. | impact.stet |
-| Each line of the work list has the size of the largest knot before and after its step, given the steps above it. Adding a step leaves the recorded counts alone. | steps.stet, document.stet |
 
 These are only tested:
 
-- **That the cuts are cheap.** For a knot of up to 14 modules, the search is exhaustive and the page
-  says "the fewest possible". It's compared with trying every order on knots of up to 6. A larger
-  knot gets a local search, and the page says "the fewest found".
-- Which merges are suggested, the order of the suggestions and each one's "shrinks it to".
-- The shortest loop, and that a module's layer is no higher than it has to be.
-- Reading pasted text, and that what the page writes reads back the same.
-- Saving, Undo, and all that's drawn, including the boxes and the shading. Page tests read back the
+- **That a knot of more than 14 modules gets cheap cuts.** It gets a local search, and the page says
+  "the fewest found". On thirty knots of 11, that search costs within a tenth of the cheapest in all,
+  and on knots of 18 it makes no needless cut. A page test has the wording at 14 and at 15.
+- Which merges are suggested, and the order of the cards and of their suggestions.
+- Each suggestion's "shrinks it to", the shortest loop, and which modules a merged one is said to
+  hold. Each is compared with a slow, plain version on generated codebases of up to 7 modules.
+- That a module's layer is no higher than it has to be, and the *Layers* figure.
+- Reading pasted text and typed counts, and that what the page writes reads back the same.
+- Moving a step or clearing the list, saving, Undo, and sharing a save between tabs.
+- All that's drawn, including the boxes, the red marks and the shading. Page tests read back the
   grid, the figures and the lists, and compare them with answers that were worked out by hand.
+
+One rule is checked as the page runs: a save is refused unless its grid is square, with up to 200
+different names and no negative count. The build refuses any code that makes an HTTP request.
 
 `stet prove --thorough` checks the proofs, and `stet test --thorough --scripts` runs the tests.
 
 ## The code
 
-- site/src/rules has the rules, with no vars or views.
+- site/src/rules has the rules, with no vars or views. The files named `*_lemmas`, advice_cards,
+  advice_fewest and cell_sums have only proofs, and proofs/found saves the prover its longer searches.
 - site/src/project.stet and selection.stet have the state, and site/src/views draws it.
 
 The page uses Stet's look, panes, data table, sortable list, code field, uploads, undo, icons,

@@ -34,4 +34,5 @@ test "a saved grid that isn't square is refused" {
   expect json.try_decode<Codebase>(`{"names":["a"],"counts":[[1]]}`) is not none
   expect json.try_decode<Codebase>(`{"names":["a"],"counts":[[1,2]]}`) is none
   expect json.try_decode<Codebase>(`{"names":["a","a"],"counts":[[0,0],[0,0]]}`) is none
+  expect json.try_decode<Codebase>(`{"names":["a"],"counts":[[-1]]}`) is none
 }
