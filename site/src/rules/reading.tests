@@ -77,3 +77,10 @@ test "no text makes it panic" (pieces: List<u8>, other: Text) {
   bits: List<Text> = ["a", "b", "7", " ", ",", "\t", "\n", "->", "\"", "'", "#", ":", "é", other]
   _ = read(pieces.map(piece => bits[Int(piece) % bits.size]).join(""))
 }
+
+test "a count with a comma in it is refused, and isn't split in two" {
+  expect problems_in("\ta\tb\tc\na\t\t1,234\t\nb\t5\t\t\nc\t\t\t2") == [(2, :bad_count("1,234"))]
+  expect problems_in(";a;b;c\na;;1,5;\nb;5;;\nc;;;2") == [(2, :bad_count("1,5"))]
+  expect problems_in("a -> b 1,234\nb a 2,000")
+    == [(1, :bad_count("1,234")), (2, :bad_count("2,000"))]
+}
