@@ -1,3 +1,5 @@
+import ./helpers { Module, Weight }
+
 fn counts_in(text: Str) -> (List<Text>, List<List<codebase.Count>>) {
   reading = read(text)
   expect reading.problems == []
@@ -83,4 +85,70 @@ test "a count with a comma in it is refused, and isn't split in two" {
   expect problems_in(";a;b;c\na;;1,5;\nb;5;;\nc;;;2") == [(2, :bad_count("1,5"))]
   expect problems_in("a -> b 1,234\nb a 2,000")
     == [(1, :bad_count("1,234")), (2, :bad_count("2,000"))]
+}
+
+type Style = list(Str, Str) | grid(Str)
+
+// What a list has between its names and before its count, and what a grid has between its cells.
+const styles: List<Style> = [
+  :list(" -> ", " "), :list(" → ", ": "), :list(" -> ", ", "), :list(" -> ", "\t"),
+  :list(" ", " "), :list(",", ","), :list("\t", "\t"), :list(";", ";"),
+  :grid(","), :grid("\t"), :grid(";"),
+]
+
+type Zeros = Int where 0 <= it <= 6
+
+const pasted_names: List<Text> = ["web", "db", "app/log", "v2", "std::io", "é", "@scope/ui"]
+
+// A spreadsheet puts quotes round a cell that has its separator in it.
+fn count_as_written(count: Int, is_grouped: Bool, separator: Str) -> Text {
+  if not is_grouped { return "{count}" }
+  if separator == "," and count > 999 { "\"{count.with_commas()}\"" } else { count.with_commas() }
+}
+
+// Each line comes with the largest count on it.
+fn lines_in(style: Style, counts: [List<Int>], is_grouped: Bool) -> List<(Text, Int)> {
+  var lines = List<(Text, Int)>()
+  match style {
+    :list(between, before) => for from, row in counts {
+      for to, count in row {
+        if count == 0 { continue }
+        written = count_as_written(count, is_grouped, before)
+        lines.push(("{pasted_names[from]}{between}{pasted_names[to]}{before}{written}", count))
+      }
+    }
+    :grid(between) => {
+      lines.push(("{between}{pasted_names.join(between)}", 0))
+      for from, row in counts {
+        cells = row.map(count => if count == 0 {
+          ""
+        } else {
+          count_as_written(count, is_grouped, between)
+        })
+
+        lines.push(("{pasted_names[from]}{between}{cells.join(between)}", row.max() else 0))
+      }
+    }
+  }
+
+  lines
+}
+
+test "in every style, a line is read as it was meant, or refused if a count has commas" (
+  links: List<(Module, Module, Weight, Zeros)>,
+  is_grouped: Bool,
+) {
+  var counts = List.filled(7, List.filled(7, 0))
+  for (from, to, weight, zeros) in links { counts[from][to] = weight * 10.pow(zeros) }
+  for style in styles {
+    lines = lines_in(style, counts, is_grouped)
+    reading = read(lines.map(((text, _)) => text).join("\n"))
+    refused = reading.problems.map(problem => problem.line)
+    for at, (_, largest) in lines { expect refused.has(at + 1) == (is_grouped and largest > 999) }
+    if not refused.is_empty() { continue }
+
+    expect reading.codebase.names.all(name => pasted_names.has(name))
+    expect pasted_names.map(from => pasted_names.map(to => Int(reading.codebase.count(from, to))))
+      == counts
+  }
 }
