@@ -22,6 +22,7 @@ pub fn Mistake.explain(self) -> Text {
   match self {
     :no_name => "A module's name is missing."
     :bad_name(name) => "“{name}” can't be a name. Leave out commas, semicolons, quotes and arrows, and don't begin with #."
+    :bad_count(count) if count.has(',') => "“{count}” can't be a count. Leave out the commas."
     :bad_count(count) => "“{count}” isn't a whole number of references."
     :count_too_large => "A count can't be over {max_count.with_commas()}."
     :too_many_modules => "The grid holds up to {codebase.max_modules} modules."
@@ -58,5 +59,6 @@ expect read_name(" ") fails :no_name
 expect read_name("a,b") fails :bad_name("a,b")
 expect read_count(" 007") == 7 and read_count("9999999") == max_count
 expect read_count("-1") fails :bad_count("-1")
+expect Mistake.bad_count("1,234").explain() == "“1,234” can't be a count. Leave out the commas."
 expect read_count("10000000") fails :count_too_large
 expect read_count("99999999999999999999") fails :count_too_large

@@ -54,8 +54,15 @@ fn lines_of(text: Str) -> List<Line> {
   lines
 }
 
-fn cells_of(line: Str) -> List<Text> {
-  line.replace("\t", ",").replace(";", ",").split(',').list().map(unquoted)
+fn cells_of(line: Str) -> List<Text> { split_at_tabs(with_tabs(line)) }
+
+fn split_at_tabs(line: Str) -> List<Text> { line.split('\t').list().map(unquoted) }
+
+// Turns each separator into a tab. If tabs or semicolons already part the cells, a comma isn't a
+// separator, since a spreadsheet may have put it in a count.
+fn with_tabs(line: Str) -> Text {
+  tabbed = line.replace(";", "\t")
+  if unicode.trim(tabbed).has('\t') { tabbed } else { tabbed.replace(",", "\t") }
 }
 
 fn unquoted(cell: Str) -> Text {
@@ -110,8 +117,9 @@ fn add_row(edit codebase: Codebase, edit rows: Set<Text>, columns: [Text], cells
 fn has_arrow(line: Str) -> Bool { line.contains("->") or line.contains("→") }
 
 // Splits a line of a list at its commas, tabs or arrow, or else at its spaces.
-fn parts_of(line: Str) -> List<Text> {
-  cells = cells_of(unicode.trim(line).replace("->", ",").replace("→", ","))
+fn parts_of(line: Str) -> List<Text> fails Mistake {
+  if grouped_count_in(line) is some(count) { fail Mistake.bad_count(count) }
+  cells = split_at_tabs(with_tabs(unicode.trim(line)).replace("->", "\t").replace("→", "\t"))
   if cells.size == 1 { return count_last(line.words().list().map(unquoted)) }
   parts = without_blank_end(cells)
 
@@ -127,6 +135,19 @@ fn parts_of(line: Str) -> List<Text> {
   if has_arrow(line) and parts.size < 2 { cells } else { parts }
 }
 
+// If the only commas on a line are those of a last word such as 1,234, there's no telling whether
+// they separate anything.
+fn grouped_count_in(line: Str) -> Text? {
+  words = unicode.words(line.replace(";", " "))
+  last = try words.last()
+  groups = last.split(',').list()
+  is_grouped = groups.size > 1
+    and groups.all(fields.is_number)
+    and groups[0].size <= 3
+    and groups[1..].all(group => group.size == 3)
+  if is_grouped and words.count(word => word.has(',')) == 1 { last } else { none }
+}
+
 // A count that's wrong, such as -3 or 2.5, should be refused rather than become part of a name.
 fn looks_numeric(word: Str) -> Bool { word.to_float() is not none }
 
@@ -139,7 +160,7 @@ fn count_last(take words: List<Text>) -> List<Text> {
   words
 }
 
-fn is_heading(line: Str) -> Bool {
+fn is_heading(line: Str) -> Bool fails Mistake {
   match parts_of(line).map(part => part.lower_ascii()) {
     [_, _, count] => count_headings.has(count)
     ["from", "to"] | ["source", "target"] => true

@@ -23,6 +23,7 @@ test "a link can be written in many ways" {
     `"web" -> "db" 3;`,
     "      3 web db",
     "\tweb db 3",
+    "web, db, 3;",
     "\u{feff}web,db,3,,\r\n",
     "from,to,count\nweb,db,3",
     "# Counted on Monday\n\nweb db\nweb db 2",
@@ -85,6 +86,12 @@ test "a count with a comma in it is refused, and isn't split in two" {
   expect problems_in(";a;b;c\na;;1,5;\nb;5;;\nc;;;2") == [(2, :bad_count("1,5"))]
   expect problems_in("a -> b 1,234\nb a 2,000")
     == [(1, :bad_count("1,234")), (2, :bad_count("2,000"))]
+}
+
+test "a comma still sets off a count from a name that ends in a number" {
+  for line in ["ui -> layer 2, 100", "ui,layer 2,100", "ui\tlayer 2\t100"] {
+    expect read(line).codebase.count("ui", "layer 2") == 100
+  }
 }
 
 type Style = list(Str, Str) | grid(Str)
