@@ -159,3 +159,8 @@ test "in every style, a line is read as it was meant, or refused if a count has 
       == counts
   }
 }
+
+test "a link on the first line isn't taken for a heading, or for a grid's names" {
+  expect counts_in("source -> target\ntarget -> source") == (["source", "target"], [[0, 1], [1, 0]])
+  expect counts_in("\tweb, db, 3") == (["web", "db"], [[0, 3], [0, 0]])
+}
