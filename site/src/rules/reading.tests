@@ -164,3 +164,26 @@ test "a link on the first line isn't taken for a heading, or for a grid's names"
   expect counts_in("source -> target\ntarget -> source") == (["source", "target"], [[0, 1], [1, 0]])
   expect counts_in("\tweb, db, 3") == (["web", "db"], [[0, 3], [0, 0]])
 }
+
+// A link is the same link wherever it stands, so an unrelated line above it changes nothing.
+test "the first line of a list is read as any other is" {
+  words: List<Text> = ["web", "source", "target", "From", "To", "count", "imports"]
+  for indent in ["", "  ", "\t"] {
+    for from in words {
+      for to in words {
+        for link in [
+          "{from} -> {to}",
+          "{from} → {to} 3",
+          "web -> {from} -> {to}",
+          "{from}, {to}, 3",
+          "{from} {to} 3",
+        ] {
+          (first, later) = (read("{indent}{link}\nother"), read("other\n{indent}{link}"))
+          expect first.problems.size == later.problems.size
+          expect first.codebase.count(from, to) == later.codebase.count(from, to)
+          expect first.codebase.names.sorted() == later.codebase.names.sorted()
+        }
+      }
+    }
+  }
+}
