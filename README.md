@@ -30,6 +30,8 @@ A few things were left to us to decide:
   between two modules that are merged. With no knots, the largest is said to have 0 modules.
 - A pasted line with no count is one reference, and repeated lines add up. After an arrow, a last
   word that's a number is the count, so write `ui -> layer 2, 1` if it's part of the name.
+- A line that begins with `#` is skipped. So is a first line with no arrow that reads as a heading,
+  such as `from, to, count` or `source, target`.
 - A count is written in digits alone, so `1,234` is refused. On a line whose cells are parted by tabs
   or semicolons, a comma parts nothing.
 - Pasting new counts keeps each step whose two modules are still there. A cut that you've since made

@@ -78,7 +78,12 @@ fn without_blank_end(cells: [Text]) -> [Text] {
 // also begin the rows.
 fn looks_like_grid(lines: [Line]) -> Bool {
   first = lines.first() else return false
-  if has_arrow(first.text) { return false }
+
+  // A tab before a line of commas is an indent, and not a blank corner.
+  if has_arrow(first.text) or (first.text.starts_with("\t") and first.text.has(',')) {
+    return false
+  }
+
   cells = cells_of(first.text)
   columns = without_blank_end(cells[1..])
   heads_rows = columns.sorted() == lines[1..].map(line => cells_of(line.text)[0]).sorted()
@@ -161,6 +166,7 @@ fn count_last(take words: List<Text>) -> List<Text> {
 }
 
 fn is_heading(line: Str) -> Bool fails Mistake {
+  if has_arrow(line) { return false }
   match parts_of(line).map(part => part.lower_ascii()) {
     [_, _, count] => count_headings.has(count)
     ["from", "to"] | ["source", "target"] => true
