@@ -24,6 +24,8 @@ test "a link can be written in many ways" {
     "      3 web db",
     "\tweb db 3",
     "web, db, 3;",
+    "web\u{a0}db\u{a0}3",
+    "web\u{a0}->\u{a0}db\u{a0}3",
     "\u{feff}web,db,3,,\r\n",
     "from,to,count\nweb,db,3",
     "# Counted on Monday\n\nweb db\nweb db 2",

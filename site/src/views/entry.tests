@@ -87,3 +87,18 @@ test "removing a module takes its references and its steps" {
   tab.click("Undo")
   expect figures_shown(tab)[..2] == ["6", "62"] and steps_shown(tab).size == 1
 }
+
+test "a name that was copied with a no-break space is the same name in every field" {
+  tab = open_showing(little_shop)
+  tab.type("Module", "web\u{a0}")
+  tab.type("uses", "\u{a0}cart")
+  expect tab.is_visible("This replaces the count of 5.")
+  tab.type("uses", "\u{a0}")
+  tab.click("Record")
+  expect tab.is_visible("web is a module.")
+
+  tab.type("Find a module", "pay\u{a0}")
+  tab.press("enter")
+  tab.type("Merge into", "cart\u{a0}")
+  expect tab.is_enabled("Try merging")
+}
