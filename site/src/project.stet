@@ -33,10 +33,11 @@ pub live can_redo = @history.can_redo()
 
 // The modules whose names have this in them, from A to Z, with an exact match first.
 pub fn names_like(typed: Str) -> List<Text> {
-  wanted = unicode.lower(typed.trim())
+  exact = unicode.trim(typed)
+  wanted = unicode.lower(exact)
   @names
     .filter(name => unicode.lower(name).contains(wanted))
-    .sorted_by(name => (name != typed.trim(), unicode.lower(name)))
+    .sorted_by(name => (name != exact, unicode.lower(name)))
 }
 
 fn change<E>(make_change: fn(edit Document) fails E) fails E {

@@ -125,14 +125,15 @@ fn has_arrow(line: Str) -> Bool { line.contains("->") or line.contains("→") }
 fn parts_of(line: Str) -> List<Text> fails Mistake {
   if grouped_count_in(line) is some(count) { fail Mistake.bad_count(count) }
   cells = split_at_tabs(with_tabs(unicode.trim(line)).replace("->", "\t").replace("→", "\t"))
-  if cells.size == 1 { return count_last(line.words().list().map(unquoted)) }
+  if cells.size == 1 { return count_last(unicode.words(line).map(unquoted)) }
   parts = without_blank_end(cells)
 
   // After an arrow, a space is enough to set off the count.
   if has_arrow(line)
       and parts is [from, rest]
-      and rest.cut_last(' ') is (to, some(count))
+      and unicode.words(rest) is [_, .., count]
       and looks_numeric(count) {
+    to = unicode.trim(rest[..rest.size - count.size])
     return [from, unquoted(to.strip_suffix(":") else to), count]
   }
 

@@ -1,4 +1,5 @@
 // Forms for typing counts in, one link at a time.
+import unicode
 import widgets/combobox { Combobox }
 import ../project
 import ../rules/fields
@@ -13,7 +14,7 @@ var count_text = ""
 pub view LinkForm() {
   var problem: Text? = none
   var news = ""
-  live known = project.recorded.count(@from_text.trim(), @to_text.trim())
+  live known = project.recorded.count(unicode.trim(@from_text), unicode.trim(@to_text))
 
   fn add() {
     (@problem, @news) = (none, "")

@@ -1,5 +1,6 @@
 // Controls for trying a cut or a merge that the page hasn't suggested.
 import icons { Icon }
+import unicode
 import widgets/combobox { Combobox }
 import ../project
 import ../rules/steps { Step }
@@ -43,7 +44,7 @@ pub view CutTrial(from: Text, to: Text) {
 
 pub view MergeTrial(absorbed: Text) {
   var kept = ""
-  live step = Step.merge(absorbed, @kept.trim())
+  live step = Step.merge(absorbed, unicode.trim(@kept))
   live others = project.names_like(@kept).filter(name => name != absorbed)
   live can_merge = @step.applies_to(project.layered.codebase)
 
