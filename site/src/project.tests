@@ -1,6 +1,6 @@
 import json
 import test_tabs { BrowserTab, css, open_blank_tab }
-import ./page_helpers { little_shop, steps_shown }
+import ./page_helpers { choose, little_shop, paste, select_link, select_module }
 import ./rules/reading
 
 with test_tabs
@@ -43,4 +43,75 @@ test "a tab that missed a save doesn't remove the wrong step" {
   save_unheard(tab, shop_with([:cut("db", "log"), :cut("pay", "log")]))
   tab.click("Remove step 2")
   expect saved_in(tab).steps.has(:cut("pay", "log"))
+}
+
+// Every control that saves.
+type Control =
+  | undo
+  | redo
+  | remove_step
+  | put_back
+  | move_step
+  | clear_steps
+  | cut
+  | merge
+  | record_link
+  | record_module
+  | save_count
+  | remove_module
+  | paste
+  | start_over
+
+fn use(tab: BrowserTab, control: Control) {
+  match control {
+    :undo => tab.click("Undo")
+    :redo => tab.click("Redo")
+    :remove_step => tab.click("Remove step 1")
+    :put_back => tab.click("Put back")
+    :move_step => {
+      tab.focus("Move Cut db → log")
+      for key in ["space", "down", "space"] { tab.press(key) }
+    }
+    :clear_steps => tab.click("Clear the work list")
+    :cut => tab.click("Cut cart → orders")
+    :merge => tab.click("Merge cart into orders")
+    :record_link | :record_module => {
+      tab.click("Clear the selection")
+      tab.type("Module", "web")
+      if control is :record_link { tab.type("uses", "db") }
+      tab.click("Record")
+    }
+    :save_count => {
+      select_link(tab, "orders", "pay")
+      tab.type("Recorded count", "8")
+      tab.click("Save")
+    }
+    :remove_module => {
+      select_module(tab, "log")
+      tab.click("Remove this module")
+    }
+    :paste => paste(tab, "a b 1")
+    :start_over => choose(tab, "Start from nothing")
+  }
+}
+
+test "no control loses what another tab saved unheard" {
+  set_time_limit(120s)
+  control = Control.all[each(0..Control.all.size)]
+  tab = open_on(json.encode(shop_with([:cut("db", "log")])))
+
+  // This leaves something for Put back, Undo and Redo to do.
+  select_link(tab, "pay", "log")
+  for button in ["Try cutting it", "Cut cart → orders", "Undo"] { tab.click(button) }
+
+  var newer = saved_in(tab)
+  newer.steps.insert(0, :cut("web", "cart"))
+  newer.set_count("web", "web", 3)
+  save_unheard(tab, newer)
+  use(tab, control)
+
+  // These two are asked to replace everything, so it's enough that Undo brings it back.
+  if control is :paste | :start_over { tab.click("Undo") }
+  kept = saved_in(tab)
+  expect kept.steps.has(:cut("web", "cart")) and kept.recorded.count("web", "web") == 3
 }
