@@ -49,12 +49,28 @@ fn change<E>(make_change: fn(edit Document) fails E) fails E {
   @saved.set(changed)
 }
 
+// A tab that was frozen misses what another one saves. A change that's worked out from what's on
+// the screen, such as the removal of the second step, would then hit the wrong thing, so it asks
+// this first. If there's a newer save, the page shows that and says so.
+fn is_up_to_date() -> Bool {
+  shown = copy @saved.value
+  @saved.read_again()
+  if @saved.value == shown { return true }
+  toasts.show(
+    "Nothing was changed, as another tab has saved since. Here's its work.",
+    kind: :warning,
+  )
+  false
+}
+
 pub fn undo_change() {
+  if not is_up_to_date() { return }
   var shown = copy @saved.value
   if @history.undo(edit shown) { @saved.set(shown) }
 }
 
 pub fn redo_change() {
+  if not is_up_to_date() { return }
   var shown = copy @saved.value
   if @history.redo(edit shown) { @saved.set(shown) }
 }
@@ -64,6 +80,10 @@ pub fn start_with(codebase: Codebase) { change(it => it = Document { recorded: c
 pub fn record(codebase: Codebase) { change(it => it.record(codebase)) }
 
 pub fn set_count(from: Str, to: Str, count: Count) { change(it => it.set_count(from, to, count)) }
+
+pub fn add_module(name: Str) {
+  change(it => it.set_count(name, name, it.recorded.count(name, name)))
+}
 
 pub fn remove_module(name: Str) { change(it => it.remove_module(name)) }
 
@@ -76,6 +96,10 @@ pub fn try_steps(tried: [Step]) {
   })
 }
 
-pub fn set_steps(listed: [Step]) { change(it => it.steps = listed) }
+pub fn set_steps(listed: [Step]) {
+  if is_up_to_date() { change(it => it.steps = listed) }
+}
 
-pub fn remove_step(position: Size) { change(it => it.remove_step(position)) }
+pub fn remove_step(position: Size) {
+  if is_up_to_date() { change(it => it.remove_step(position)) }
+}

@@ -1,6 +1,6 @@
 import json
 import test_tabs { BrowserTab, css, open_blank_tab }
-import ./page_helpers { choose, little_shop, paste, select_link, select_module }
+import ./page_helpers { choose, figures_shown, little_shop, paste, select_link, select_module }
 import ./rules/reading
 
 with test_tabs
@@ -34,6 +34,8 @@ test "Undo doesn't erase a save that this tab missed" {
   tab.show()
   tab.click("Undo")
   expect saved_in(tab) == newer
+  expect tab.is_visible("Nothing was changed, as another tab has saved since. Here's its work.")
+  expect tab.is_disabled("Undo") and figures_shown(tab)[..2] == ["2", "4"]
 }
 
 test "a tab that missed a save doesn't remove the wrong step" {

@@ -86,7 +86,7 @@ pub fn Document.try_steps(edit self, tried: [Step]) -> Bool {
   true
 }
 
-// Does nothing if there's no such step, as when another tab has shortened the list.
+// Does nothing if there's no such step.
 pub fn Document.remove_step(edit self, position: Size) {
   claim @steps
     == if position < old @steps.size { (old @steps).without(position) } else { old @steps }

@@ -52,7 +52,7 @@ pub view LinkForm() {
 fn add_link() -> Text fails fields.Mistake {
   from = fields.read_name(@from_text)
   if @to_text.is_blank() and @count_text.is_blank() {
-    project.set_count(from, from, project.recorded.count(from, from))
+    project.add_module(from)
     return "{from} is a module."
   }
 
