@@ -117,3 +117,8 @@ test "no control loses what another tab saved unheard" {
   kept = saved_in(tab)
   expect kept.steps.has(:cut("web", "cart")) and kept.recorded.count("web", "web") == 3
 }
+
+test "a save with an enormous count is reported, and doesn't break the page" {
+  tab = open_on(`{"recorded":{"names":["a","b"],"counts":[[0,900000000000000],[1,0]]},"steps":[]}`)
+  expect tab.is_visible("What this browser had saved couldn't be read.")
+}
