@@ -1,4 +1,8 @@
+import ./advice
 import ./helpers { codebase_of }
+import ./layout { Layout }
+import ./reading
+import ./writing
 
 fn ring_with_steps() -> Document {
   Document {
@@ -41,4 +45,34 @@ test "removing a step takes just that one, if it's there" {
   document.remove_step(1)
   document.remove_step(3)
   expect document.steps == [:cut("a", "b"), :merge("c", "a"), :merge("b", "a")]
+}
+
+// The steps don't depend on the names, since a step may name a module that isn't there.
+fn save_of(name: Str, count: Int, step_count: Int) -> Text {
+  listed = json.encode(List.filled(step_count, Step.cut("a", "b")))
+  grid = "\{\"names\":[\"a\",{json.encode(Text(name))}],\"counts\":[[0,{count}],[1,0]]}"
+  "\{\"recorded\":{grid},\"steps\":{listed}}"
+}
+
+test "a save is read just when the page could have written it" {
+  names: List<(Text, Bool)> = [
+    ("b", true), ("layer 2", true), ("a", false), ("", false), (" b", false), ("#b", false),
+    ("b,c", false), ("b -> c", false),
+  ]
+  for (name, is_name) in names {
+    for count in [-1, 0, 9_999_999, 10_000_000, Int.max_value()] {
+      for step_count in [0, 1000, 1001] {
+        expect (json.try_decode<Document>(save_of(name, count, step_count)) is not none)
+          == (is_name and 0 <= count <= 9_999_999 and step_count <= 1000)
+      }
+    }
+  }
+}
+
+test "any save that's read can be shown, and edited as text" (name: Text, count: Int) {
+  document = json.try_decode<Document>(save_of(name, count, 0)) else return
+  _ = advice.for_each_knot(Layout.of(document.recorded))
+  again = reading.read(writing.as_list(document.recorded))
+  expect again.problems == []
+  expect (again.codebase.count("a", name), again.codebase.count(name, "a")) == (count, 1)
 }
