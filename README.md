@@ -78,8 +78,8 @@ These are only tested:
 - All that's drawn, including the boxes, the red marks and the shading. Page tests read back the
   grid, the figures and the lists, and compare them with answers that were worked out by hand.
 
-One rule is checked as the page runs: a save is refused unless its grid is square, with up to 200
-different names and no negative count. The build refuses any code that makes an HTTP request.
+One rule is checked as the page runs: a save is refused unless its grid is square, and its names,
+counts and number of steps are within the limits above. The build refuses any code that makes an HTTP request.
 
 `stet prove --thorough` checks the proofs, and `stet test --thorough --scripts` runs the tests.
 

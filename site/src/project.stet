@@ -16,6 +16,7 @@ var history = undo.History<Document>.new(max_steps: 100)
 live saved = storage.slot(
   "tangle",
   Document { recorded: Example.shop.codebase() },
+  from_text: document.from_save,
   on.outside_change: @history.clear(),
 )
 

@@ -11,6 +11,15 @@ pub data Document { recorded: Codebase = Codebase(), steps: List<Step> = [] }
 
 pub Document is Json
 
+// A save may have been written by hand, so it's held to the same limits as what's typed.
+pub fn from_save(text: Str) -> Document? {
+  saved = try json.try_decode<Document>(text)
+  is_within_limits = saved.steps.size <= max_steps
+    and saved.recorded.names.all(fields.is_name)
+    and saved.recorded.counts.all(row => row.all(count => count <= fields.max_count))
+  if is_within_limits { saved } else { none }
+}
+
 spec fn has_both_ends(codebase: Codebase, step: Step) -> Bool {
   match step {
     :cut(from, to) => codebase.names.has(from) and codebase.names.has(to)

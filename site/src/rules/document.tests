@@ -62,7 +62,7 @@ test "a save is read just when the page could have written it" {
   for (name, is_name) in names {
     for count in [-1, 0, 9_999_999, 10_000_000, Int.max_value()] {
       for step_count in [0, 1000, 1001] {
-        expect (json.try_decode<Document>(save_of(name, count, step_count)) is not none)
+        expect (from_save(save_of(name, count, step_count)) is not none)
           == (is_name and 0 <= count <= 9_999_999 and step_count <= 1000)
       }
     }
@@ -70,9 +70,14 @@ test "a save is read just when the page could have written it" {
 }
 
 test "any save that's read can be shown, and edited as text" (name: Text, count: Int) {
-  document = json.try_decode<Document>(save_of(name, count, 0)) else return
+  document = from_save(save_of(name, count, 0)) else return
   _ = advice.for_each_knot(Layout.of(document.recorded))
   again = reading.read(writing.as_list(document.recorded))
   expect again.problems == []
   expect (again.codebase.count("a", name), again.codebase.count(name, "a")) == (count, 1)
+}
+
+test "whatever is pasted is saved in a form that's read back" (name: Text, count: Int) {
+  pasted = Document { recorded: reading.read("a -> {name}, {count}\n{name}").codebase }
+  expect from_save(json.encode(pasted)) == pasted
 }

@@ -35,11 +35,15 @@ pub fn Mistake.explain(self) -> Text {
 pub fn read_name(text: Str) -> Text fails Mistake {
   name = unicode.trim(text)
   if name.is_empty() { fail Mistake.no_name }
-  if name[0] is '#' | '\'' or separators.any(separator => name.contains(separator)) {
-    fail Mistake.bad_name(name)
-  }
-
+  if not is_name(name) { fail Mistake.bad_name(name) }
   name
+}
+
+pub fn is_name(text: Str) -> Bool {
+  not text.is_empty()
+    and unicode.trim(text) == text
+    and text[0] is not '#' | '\''
+    and not separators.any(separator => text.contains(separator))
 }
 
 pub fn is_number(text: Str) -> Bool {
