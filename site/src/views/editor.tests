@@ -68,3 +68,14 @@ test "on a phone, the dialog's buttons are in view" {
   button = tab.bounding_box("Show the grid")
   expect button.y + button.height < 780.0
 }
+
+test "a dropped file doesn't replace what was typed without asking" {
+  tab = open_tab("/")
+  tab.add_file("deps.csv", "text/csv", "x,y,1".bytes)
+  tab.click("Paste your own")
+  tab.type("References", "a b 1\nb c 2")
+  tab.drop_files(css(".sides"), ["deps.csv"])
+  expect tab.value("References") == "a b 1\nb c 2"
+  tab.click("Discard")
+  expect tab.value("References") == "x,y,1"
+}
