@@ -122,3 +122,17 @@ test "a save with an enormous count is reported, and doesn't break the page" {
   tab = open_on(`{"recorded":{"names":["a","b"],"counts":[[0,900000000000000],[1,0]]},"steps":[]}`)
   expect tab.is_visible("What this browser had saved couldn't be read.")
 }
+
+test "leaving asks first, just while there's a change that couldn't be saved" {
+  (is_full, is_freed) = each((false, false), (true, false), (true, true))
+  tab = open_on(json.encode(shop_with([])))
+  tab.set_storage_full(is_full)
+  tab.click("Cut cart → orders")
+  if is_freed {
+    tab.set_storage_full(false)
+    tab.click("Clear the work list")
+  }
+
+  tab.reload()
+  expect tab.browser_messages().has("Leave site?") == (is_full and not is_freed)
+}

@@ -79,3 +79,32 @@ test "a dropped file doesn't replace what was typed without asking" {
   tab.click("Discard")
   expect tab.value("References") == "x,y,1"
 }
+
+type Exit = cancel | escape | drop_file | open_file | reload | close_tab
+
+test "every way to lose the dialog's text asks first, just when something was typed" {
+  set_time_limit(120s)
+  (exit, has_typed) = (Exit.all[each(0..Exit.all.size)], each(false, true))
+  tab = open_showing(little_shop)
+  tab.add_file("deps.csv", "text/csv", "x,y,1".bytes)
+  choose(tab, "Edit as text")
+  if has_typed { tab.type("References", "a b 1") }
+  match exit {
+    :cancel => tab.click("Cancel")
+    :escape => tab.press("escape")
+    :drop_file => tab.drop_files(css(".sides"), ["deps.csv"])
+    :open_file => tab.type(css("input[type=file]"), "deps.csv")
+    :reload => tab.reload()
+    :close_tab => tab.close()
+  }
+
+  if exit is :reload | :close_tab {
+    expect tab.browser_messages().has("Leave site?") == has_typed
+    return
+  }
+
+  expect tab.is_visible("Discard what you've entered?") == has_typed
+  if not has_typed { return }
+  tab.click("Keep editing")
+  expect tab.value("References") == "a b 1"
+}
