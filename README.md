@@ -22,7 +22,8 @@ It's written in Stet, whose pages are experimental. It has only been tried in Ch
 The grid and the figures show the codebase as the work list leaves it. The counts that you entered
 stay as they were, and are what *Edit as text* and *Download as CSV* give. Undo takes back up to 100
 changes, until the page is reloaded or another tab saves. A tab that has missed another's save shows
-that save, in place of undoing, removing or moving a step. Press `?` for the keys.
+that save, in place of undoing, removing or moving a step. The page asks before you leave text in
+the dialog, or a change that couldn't be saved. Press `?` for the keys.
 
 A few things were left to us to decide:
 

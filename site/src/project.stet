@@ -1,5 +1,6 @@
 // The document that's open, and all that follows from it. Every change goes through `change`, so
 // each is saved and can be undone.
+import router
 import storage
 import unicode
 import extra/undo
@@ -19,6 +20,12 @@ live saved = storage.slot(
   from_text: document.from_save,
   on.outside_change: @history.clear(),
 )
+
+task guard_unsaved {
+  run while @saved.has_failed
+
+  await router.ask_before_leaving("Leave without your latest changes, which couldn't be saved?")
+}
 
 pub live recorded = @saved.value.recorded
 pub live steps = @saved.value.steps

@@ -1,5 +1,6 @@
 // The dialog in which references are pasted, typed or opened from a file.
 import icons { Icon }
+import router
 import uploads
 import extra/code_view
 import widgets/dialog
@@ -15,6 +16,7 @@ const max_file_bytes = 5_000_000
 var opened_with: Text? = none
 var text = ""
 var file_problem: Text? = none
+live has_draft = @opened_with is some(start) and start != @text and not @text.is_blank()
 
 pub fn open_with(start: Str) { (@opened_with, @text, @file_problem) = (start, start, none) }
 
@@ -27,19 +29,26 @@ pub fn take_paste(event: TextEvent) {
   open_with(event.text)
 }
 
+fn may_discard() -> Bool {
+  not @has_draft
+    or await dialog.confirm(
+      "Discard what you've entered?",
+      accept: "Discard",
+      decline: "Keep editing",
+      is_destructive: true,
+    )
+}
+
+task guard_draft {
+  run while @has_draft
+
+  await router.ask_before_leaving("Discard what you've entered?")
+}
+
 action close() {
   skip if running
 
-  is_safe = @opened_with == @text or @text.is_blank()
-  if is_safe
-      or await dialog.confirm(
-        "Discard what you've entered?",
-        accept: "Discard",
-        decline: "Keep editing",
-        is_destructive: true,
-      ) {
-    @opened_with = none
-  }
+  if await may_discard() { @opened_with = none }
 }
 
 action load(file: File) {
@@ -49,7 +58,7 @@ action load(file: File) {
   if Files.size(file) > max_file_bytes {
     @file_problem = "{Files.name(file)} is too large to be a list of references."
   } else if await Files.read_text(file) is some(contents) {
-    @text = contents
+    if await may_discard() { @text = contents }
   } else {
     @file_problem = "{Files.name(file)} couldn't be read as UTF-8 text."
   }

@@ -99,7 +99,8 @@ test "every way to lose the dialog's text asks first, just when something was ty
   }
 
   if exit is :reload | :close_tab {
-    expect tab.browser_messages().has("Leave site?") == has_typed
+    // A closed tab can't be asked, but another in the same browser can.
+    expect open_tab("/").browser_messages().has("Leave site?") == has_typed
     return
   }
 
