@@ -1,7 +1,8 @@
 import json
-import test_tabs { BrowserTab, css, open_tab }
+import test_tabs { BrowserTab, becomes_true, css, open_tab }
 import ../page_helpers {
-  choose, figures_shown, grid_shown, little_shop, open_showing, paste, spans_shown, steps_shown,
+  choose, figures_shown, grid_shown, little_shop, open_showing, order_shown, paste, select_module,
+  spans_shown, steps_shown,
 }
 import ../rules/document { Document }
 import ../rules/reading
@@ -179,5 +180,57 @@ test "the dialog says that a cut tried on the example will apply to what's paste
   tab.click("Cut reports → admin")
   tab.click("Paste your own")
   tab.paste("References", "reports admin 40\nadmin reports 2")
-  expect tab.has_text(css(".verdict"), "The work list will keep 1 step, and apply it to them.")
+  expect tab.has_text(
+    css(".verdict"),
+    "The work list will keep 1 step, and apply it to these counts.",
+  )
+}
+
+fn open_with_three_steps() -> BrowserTab {
+  tab = open_showing(flower)
+  for step in ["Cut b → c", "Cut x → y", "Merge e into hub"] { tab.click(step) }
+  tab
+}
+
+test "before any paste, the dialog gives the number of steps that stay and that go" {
+  set_time_limit(120s)
+  tab = open_with_three_steps()
+  for (text, kept, notice) in [
+    (flower, 3, "The work list will keep 3 steps, and apply them to these counts."),
+    (
+      "b c\nx y\nhub",
+      2,
+      "The work list will keep 2 steps, and apply them to these counts. It will lose 1 step, for which a module is missing.",
+    ),
+    (
+      "c b\ny",
+      1,
+      "The work list will keep 1 step, and apply it to these counts. It will lose 1 step, for which a module is missing.",
+    ),
+    ("p q", 0, "The work list will lose 1 step, for which a module is missing."),
+    ("q r", 0, ""),
+  ] {
+    tab.click("Paste your own")
+    tab.paste("References", text)
+    expect tab.texts(css(".verdict p"))[1..].join("") == notice
+    tab.click("Show the grid")
+    expect steps_shown(tab).size == kept
+  }
+}
+
+test "removing any module says how many steps went with it" {
+  set_time_limit(120s)
+  tab = open_with_three_steps()
+  for name in order_shown(tab) {
+    select_module(tab, name)
+    tab.click("Remove this module")
+    lost = if steps_shown(tab).size == 3 {
+      " and its references"
+    } else {
+      ", its references and 1 step of the work list"
+    }
+
+    expect becomes_true(60s, () => tab.is_visible("Removed {name}{lost}. Undo brings them back."))
+    tab.click("Undo")
+  }
 }
