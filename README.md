@@ -36,7 +36,8 @@ A few things were left to us to decide:
   such as `from, to, count` or `source, target`.
 - A count is written in digits alone, so `1,234` is refused. On a line whose cells are parted by tabs
   or semicolons, a comma parts nothing.
-- Pasting new counts keeps each step whose two modules are still there. A cut that you've since made
+- Pasting new counts keeps each step whose two modules are still there, and the dialog says how many
+  stay and go. A cut that you've since made
   in the real code then shows as having nothing to do.
 - It takes up to 200 modules, 9,999,999 references in a cell and 1,000 steps. With 200 modules, a
   change takes about a second at 1,500 links, and several seconds at 10,000.

@@ -83,7 +83,9 @@ pub fn spans_shown(tab: BrowserTab, kind: Str) -> List<(Int, Int)> {
   spans
 }
 
-pub fn select_module(tab: BrowserTab, name: Str) { tab.click(css(".row-names .name", text: name)) }
+pub fn select_module(tab: BrowserTab, name: Str) {
+  tab.click(css(".row-names .name span", text: name))
+}
 
 pub fn select_link(tab: BrowserTab, from: Str, to: Str) {
   tab.click(css(".mark[data-tip^='{from} uses {to} ']"))

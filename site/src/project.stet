@@ -93,7 +93,13 @@ pub fn add_module(name: Str) {
   change(it => it.set_count(name, name, it.recorded.count(name, name)))
 }
 
-pub fn remove_module(name: Str) { change(it => it.remove_module(name)) }
+// Returns how many steps went with it.
+pub fn remove_module(name: Str) -> Int {
+  @saved.read_again()
+  before = @steps.size
+  change(it => it.remove_module(name))
+  before - @steps.size
+}
 
 pub fn try_steps(tried: [Step]) {
   change(it => if not it.try_steps(tried) {

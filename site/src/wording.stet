@@ -5,6 +5,8 @@ pub fn modules(count: Int) -> Text { count.with_noun("module", "modules") }
 
 pub fn references(count: Int) -> Text { count.with_noun("reference", "references") }
 
+pub fn step_count(count: Int) -> Text { count.with_noun("step", "steps") }
+
 pub fn uses(from: Str, to: Str, count: Int) -> Text {
   target = if from == to { "itself" } else { to }
   match count {
@@ -37,8 +39,7 @@ pub fn change(before: Size, after: Size) -> Text {
 pub fn progress(work: WorkList) -> Text {
   first = work.outcomes.first() else return "There are no steps yet."
   last = work.outcomes[work.outcomes.size - 1]
-  effort =
-    "{work.outcomes.size.with_noun("step", "steps")}, cutting {references(work.references_cut())}."
+  effort = "{step_count(work.outcomes.size)}, cutting {references(work.references_cut())}."
   match (first.before, last.after) {
     (0, 0) => "{effort} There are no knots before or after."
     (before, 0) => "{effort} The largest knot had {before} modules, and now there's none."
@@ -46,6 +47,15 @@ pub fn progress(work: WorkList) -> Text {
     (before, after) if before == after => "{effort} The largest knot still has {after} modules."
     (before, after) => "{effort} The largest knot goes from {before} modules to {after}."
   }
+}
+
+// What new counts will do to a work list that isn't empty.
+pub fn carrying_over(kept: Int, lost: Int) -> Text {
+  loss = "will lose {step_count(lost)}, for which a module is missing."
+  if kept == 0 { return "The work list {loss}" }
+  them = if kept == 1 { "it" } else { "them" }
+  keeping = "The work list will keep {step_count(kept)}, and apply {them} to these counts."
+  if lost == 0 { keeping } else { "{keeping} It {loss}" }
 }
 
 // The work list in Markdown, to paste into an issue or a note to the client.

@@ -27,16 +27,22 @@ spec fn has_both_ends(codebase: Codebase, step: Step) -> Bool {
   }
 }
 
-// Takes new counts, as after a fresh scan. A step stays for as long as both its modules do.
+// A step stays for as long as both its modules do.
+pub fn steps_that_stay(listed: [Step], codebase: Codebase) -> List<Step> {
+  claim result == listed.filter(step => has_both_ends(codebase, step))
+
+  listed.filter(step => {
+    (first, second) = step.ends()
+    codebase.names.has(first) and codebase.names.has(second)
+  })
+}
+
+// Takes new counts, as after a fresh scan.
 pub fn Document.record(edit self, take codebase: Codebase) {
   claim identical(@recorded, old codebase)
   claim @steps == (old @steps).filter(step => has_both_ends(old codebase, step))
 
-  @steps.retain(step => {
-    (first, second) = step.ends()
-    codebase.names.has(first) and codebase.names.has(second)
-  })
-
+  @steps = steps_that_stay(@steps, codebase)
   @recorded = codebase
 }
 

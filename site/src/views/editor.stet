@@ -5,6 +5,7 @@ import uploads
 import extra/code_view
 import widgets/dialog
 import ../project
+import ../rules/document
 import ../rules/reading { Reading }
 import ../rules/writing
 import ../wording
@@ -128,6 +129,10 @@ view Verdict(read: Reading) {
         "Found {wording.modules(read.codebase.size())} and {wording.references(read.codebase.total())}. "
         "They'll replace what's in the grid."
       </p>
+      if not project.steps.is_empty() {
+        kept = document.steps_that_stay(project.steps, read.codebase).size
+        <p>{wording.carrying_over(kept, project.steps.size - kept)}</p>
+      }
     }
   </div>
 }

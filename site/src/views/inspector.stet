@@ -88,8 +88,12 @@ view ModuleDetails(module: Size) {
 
 fn remove(take name: Text) {
   selection.clear()
-  project.remove_module(name)
-  toasts.show("Removed {name} and its references. Undo brings them back.")
+  removed = match project.remove_module(name) {
+    0 => "{name} and its references"
+    lost => "{name}, its references and {wording.step_count(lost)} of the work list"
+  }
+
+  toasts.show("Removed {removed}. Undo brings them back.")
 }
 
 fn shaded(wanted: Shade) -> List<Text> {
