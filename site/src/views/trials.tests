@@ -63,3 +63,15 @@ test "the forecast says when a step would remove the last knot, or make a first 
   tab.type("Merge into", "log")
   expect tab.is_visible("It would make a knot of 3.")
 }
+
+test "Put back brings back a link whose cut is on the list twice" {
+  tab = open_showing("a b 5\nc b 3")
+  select_link(tab, "a", "b")
+  tab.click("Try cutting it")
+  select_module(tab, "c")
+  tab.type("Merge into", "a")
+  tab.press_in("Merge into", "enter")
+  select_link(tab, "a", "b")
+  for button in ["Try cutting it", "Remove step 2", "Put back"] { tab.click(button) }
+  expect summary(tab) == "a uses b 5 times."
+}
