@@ -114,6 +114,10 @@ pub fn set_steps(listed: [Step]) {
   if is_up_to_date() { change(it => it.steps = listed) }
 }
 
+pub fn put_back(position: Size) {
+  if is_up_to_date() { change(it => it.put_back(position)) }
+}
+
 pub fn remove_step(position: Size) {
   if is_up_to_date() { change(it => it.remove_step(position)) }
 }

@@ -101,6 +101,9 @@ pub fn Document.try_steps(edit self, tried: [Step]) -> Bool {
   true
 }
 
+// Brings back the link that the step at this position cut.
+pub fn Document.put_back(edit self, position: Size) { @remove_step(position) }
+
 // Does nothing if there's no such step.
 pub fn Document.remove_step(edit self, position: Size) {
   claim @steps

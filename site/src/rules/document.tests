@@ -1,5 +1,5 @@
 import ./advice
-import ./helpers { codebase_of }
+import ./helpers { Sketch, codebase_of, sketched }
 import ./layout { Layout }
 import ./reading
 import ./writing
@@ -80,4 +80,30 @@ test "any save that's read can be shown, and edited as text" (name: Text, count:
 test "whatever is pasted is saved in a form that's read back" (name: Text, count: Int) {
   pasted = Document { recorded: reading.read("a -> {name}, {count}\n{name}").codebase }
   expect from_save(json.encode(pasted)) == pasted
+}
+
+// With so few modules, the same step often comes twice.
+type Few = Int where 0 <= it < 3
+
+test "any cut that's put back returns its references, and leaves the other links" (
+  sketch: Sketch,
+  moves: List<(Bool, Few, Few)>,
+) {
+  recorded = sketched(sketch + [(0, 1, 1), (1, 2, 1), (2, 0, 1), (1, 0, 1)])
+  listed = moves.map(((is_cut, a, b)) => if is_cut {
+    Step.cut("m{a}", "m{b}")
+  } else {
+    Step.merge("m{a}", "m{b}")
+  })
+
+  work = steps.WorkList.of(recorded, listed)
+  for from in work.left.names {
+    for to in work.left.names {
+      position = work.cut_of(from, to) else continue
+      var document = Document { recorded, steps: listed }, expected = copy work.left
+      document.put_back(position)
+      expected.set(from, to, codebase.Count(work.outcomes[position].references))
+      expect steps.WorkList.of(recorded, document.steps).left == expected
+    }
+  }
 }

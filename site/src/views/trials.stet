@@ -37,7 +37,7 @@ pub view CutTrial(from: Text, to: Text) {
       <p>
         "Step {position + 1} of the work list cut {wording.references(project.work.outcomes[position].references)} here."
       </p>
-      <button class="small" on.click={project.remove_step(position)}>"Put back"</button>
+      <button class="small" on.click={project.put_back(position)}>"Put back"</button>
     </div>
   }
 }
