@@ -61,7 +61,7 @@ to the page: which rule a control calls, and what's drawn from the answer, are o
 | A cut takes away its own link and nothing else, and the total falls by just the references that it shows. | steps.stet |
 | Merging keeps all outside reference counts and the total, and moves the pair's own inside the merged module. | codebase.stet, steps.stet |
 | Each line of the work list has the size of the largest knot before and after its step, given the steps above it. It has "nothing to do" just when the step changes nothing. The references that the list says it cuts are all that it takes from the total. | steps.stet |
-| Adding or removing a step leaves the recorded counts and the other steps alone. | document.stet |
+| Adding or removing a step leaves the recorded counts and the other steps alone. *Put back* removes a cut and its later repeats, and no other step. | document.stet |
 | Recording a count changes no other count and no step. Once its names and its number have been read, it's refused only if it needs more than 200 modules, and then nothing changes. | document.stet |
 | Removing a module takes only its own references. After that, or after pasting new counts, the steps that stay are those whose two modules do, in the same order. | document.stet |
 | The modules marked as in reach of a change are the changed one and just those that use it, directly or through others. | impact.stet |

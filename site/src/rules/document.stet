@@ -101,8 +101,19 @@ pub fn Document.try_steps(edit self, tried: [Step]) -> Bool {
   true
 }
 
-// Brings back the link that the step at this position cut.
-pub fn Document.put_back(edit self, position: Size) { @remove_step(position) }
+// Brings back the link that the step at this position cut. Any later repeat of that step goes too,
+// or it would cut the link again.
+pub fn Document.put_back(edit self, position: Size) {
+  claim identical(@recorded, old @recorded)
+  claim if (old @steps).get(position) is some(undone) {
+    @steps.filter(step => step != undone) == (old @steps).filter(step => step != undone)
+      and @steps.starts_with((old @steps)[..position])
+      and not @steps[position..].has(undone)
+  }
+
+  cut = @steps.get(position) else return
+  @steps = @steps[..position] + @steps[position..].filter(step => step != cut)
+}
 
 // Does nothing if there's no such step.
 pub fn Document.remove_step(edit self, position: Size) {

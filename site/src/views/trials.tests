@@ -73,5 +73,5 @@ test "Put back brings back a link whose cut is on the list twice" {
   tab.press_in("Merge into", "enter")
   select_link(tab, "a", "b")
   for button in ["Try cutting it", "Remove step 2", "Put back"] { tab.click(button) }
-  expect summary(tab) == "a uses b 5 times."
+  expect summary(tab) == "a uses b 5 times. This link isn't on any loop."
 }
