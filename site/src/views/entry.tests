@@ -102,3 +102,12 @@ test "a name that was copied with a no-break space is the same name in every fie
   tab.type("Merge into", "cart\u{a0}")
   expect tab.is_enabled("Try merging")
 }
+
+test "a count on the diagonal can be read and typed over with the keyboard" {
+  tab = open_showing("a a 1234\nb a 1")
+  tab.focus(css("#matrix"))
+  tab.press("down")
+  expect tab.has_text(css(".inspector"), "a uses itself 1,234 times.")
+  for key in ["7", "enter"] { tab.press(key) }
+  expect grid_shown(tab) == ["a: 7 .", "b: 1 ."]
+}
