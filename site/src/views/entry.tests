@@ -1,6 +1,6 @@
 import test_tabs { BrowserTab, css, open_tab }
 import ../page_helpers {
-  choose, figures_shown, grid_shown, little_shop, open_showing, select_link, select_module,
+  at, choose, figures_shown, grid_shown, little_shop, open_showing, select_link, select_module,
   steps_shown, summary,
 }
 
@@ -110,4 +110,24 @@ test "a count on the diagonal can be read and typed over with the keyboard" {
   expect tab.has_text(css(".inspector"), "a uses itself 1,234 times.")
   for key in ["7", "enter"] { tab.press(key) }
   expect grid_shown(tab) == ["a: 7 .", "b: 1 ."]
+}
+
+test "in every cell, the keyboard can read what the tooltip says, and type a new count" {
+  set_time_limit(120s)
+  (row, column) = (each(0..2), each(0..2))
+  tab = open_showing("a a 1001\na b 1002\nb a 1003\nb b 1004")
+  tab.click("A to Z")
+  tab.focus(css("#matrix"))
+
+  // The first arrow selects the top corner.
+  for _ in 0..=row { tab.press("down") }
+  for _ in 0..column { tab.press("right") }
+  cell = css(".mark{at("row", row)}{at("column", column)}")
+  expect tab.has_text(
+    css(".inspector"),
+    tab.attribute(cell, "data-tip") else panic("there's no tooltip"),
+  )
+
+  for key in ["7", "enter"] { tab.press(key) }
+  expect tab.texts(cell) == ["7"] and tab.count(css(".mark", text: "1k")) == 3
 }
