@@ -7,7 +7,7 @@ pub data Cell { from: Size, to: Size }
 // It's kept by name, because indexes change whenever a module is merged or removed.
 var chosen: (Text, Text)? = none
 
-// What has been typed as the selected link's count, and hasn't been saved.
+// What has been typed as the selected cell's count, and hasn't been saved.
 pub var typed_count: Text? = none
 
 pub live cell: Cell? = if @chosen is some((from, to)) { cell_named(from, to) } else { none }

@@ -83,6 +83,8 @@ view ModuleDetails(module: Size) {
   <Reached heading="Directly" shade={:direct} names={@direct}/>
   <Reached heading="Through others" shade={:indirect} names={@indirect}/>
   if project.names.size > 1 { <MergeTrial absorbed={@name}/> }
+  <p>"{wording.uses(@name, @name, project.layered.codebase.counts[module][module])}."</p>
+  <CountForm from={@name} to={@name}/>
   <button class="link remove" on.click={remove(@name)}>"Remove this module"</button>
 }
 
