@@ -75,3 +75,12 @@ test "Put back brings back a link whose cut is on the list twice" {
   for button in ["Try cutting it", "Remove step 2", "Put back"] { tab.click(button) }
   expect summary(tab) == "a uses b 5 times. This link isn't on any loop."
 }
+
+test "after an unknown name in Merge into, a click below it isn't lost" {
+  tab = open_showing(little_shop)
+  select_module(tab, "web")
+  tab.type("Merge into", "0.5")
+  expect tab.bounding_box("Try merging").y < tab.bounding_box("Merge into").y + 10.0
+  tab.click("Remove this module")
+  expect figures_shown(tab)[0] == "5"
+}
