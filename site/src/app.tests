@@ -1,5 +1,5 @@
 import random
-import test_tabs { css, open_tab }
+import test_tabs { css, open_tab, wait }
 import ./page_helpers {
   choose, figures_shown, grid_shown, little_shop, open_showing, order_shown, paste, select_module,
   spans_shown, steps_shown,
@@ -172,4 +172,19 @@ test "a damaged save is reported, and isn't erased" {
   expect tab.is_visible("What this browser had saved couldn't be read.")
   choose(tab, "Start from nothing")
   expect tab.stored(:local, "tangle.unread") == "not a document"
+}
+
+test "no field's list of names moves anything as it opens or closes" {
+  set_time_limit(120s)
+  field = each("Module", "uses", "Merge into", "Find a module")
+  tab = open_showing(little_shop)
+  if field == "Merge into" { select_module(tab, "web") }
+  for typed in ["or", "unknown"] {
+    tab.type(field, typed)
+    wait(1s)
+    while_open = tab.bounding_boxes(css("form > button, .work, .cells"))
+    tab.focus("Help")
+    wait(1s)
+    expect tab.bounding_boxes(css("form > button, .work, .cells")) == while_open
+  }
 }
