@@ -6,5 +6,6 @@
 }
 
 .trial p { color: var(--muted-foreground); font-size: 0.9rem }
+.field :global(input) { width: 100% }
 .wide { grid-column: 1 / -1 }
 .trial button { align-self: center }

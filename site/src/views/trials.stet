@@ -56,17 +56,20 @@ pub view MergeTrial(absorbed: Text) {
   }
 
   <form class="trial" on.submit={merge()}>
-    <Combobox
-      aria-label="Merge into"
-      placeholder="Merge into…"
-      text={@kept}
-      options={@others}
-      no_options="No other module has that name."
-      on.input={@kept = value}
-      on.pick={@kept = value}
-    >
-      view row(name) { {name} }
-    </Combobox>
+    // A combobox draws more than its field, and the rest would take cells of the form's grid.
+    <div class="field">
+      <Combobox
+        aria-label="Merge into"
+        placeholder="Merge into…"
+        text={@kept}
+        options={@others}
+        no_options="No other module has that name."
+        on.input={@kept = value}
+        on.pick={@kept = value}
+      >
+        view row(name) { {name} }
+      </Combobox>
+    </div>
     <button class="small" disabled={not @can_merge}><Icon name={icons.merge}/>"Try merging"</button>
     if @can_merge { <p class="wide">{forecast(@step)}</p> }
   </form>
