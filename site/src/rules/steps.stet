@@ -54,7 +54,10 @@ pub fn Step.applied_to(self, take codebase: Codebase) -> Codebase {
 
   // A merge of two modules takes away just the absorbed one, and keeps the pair's references
   // inside.
-  claim if self is :merge(_, _) and was.can_merge(first, second) {
+  claim if self is :merge(_, _)
+      and first != second
+      and was.names.has(first)
+      and was.names.has(second) {
     (every name: Text {
       result.names.has(name) == (name != first and was.names.has(name))
     })
@@ -98,7 +101,25 @@ pub spec fn after(codebase: Codebase, steps: [Step]) -> Codebase {
   last.applied_to(after(codebase, steps[..steps.size - 1]))
 }
 
-pub fn largest_knot(codebase: Codebase) -> Size { Knots.of(Network.of(codebase)).largest() }
+// How many modules the largest knot has, or 0 if there are no knots.
+pub fn largest_knot(codebase: Codebase) -> Size {
+  // The work list's claims call this too, so without a claim of its own they'd share its mistakes.
+  claim any links: Network { links.mirrors(codebase) and is_largest_knot(links, result) }
+
+  found = Knots.of(Network.of(codebase))
+  prove is_largest_knot(found.links, found.largest())
+  found.largest()
+}
+
+spec fn is_largest_knot(links: Network, size: Int) -> Bool {
+  (every module in 0..links.size() { knot_size(links, module) <= max(size, 1) })
+    and (size == 0
+      or (size > 1 and any module in 0..links.size() { knot_size(links, module) == size }))
+}
+
+spec fn knot_size(links: Network, module: Int) -> Int {
+  range_list(0, links.size()).count(other => knots.reach_each_other(links, module, other))
+}
 
 // `before` and `after` are the sizes of the largest knot.
 pub data Outcome { step: Step, applies: Bool, references: Int, before: Size, after: Size }
