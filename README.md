@@ -9,6 +9,25 @@ It's written in Stet, whose pages are experimental. It has only been tried in Ch
     stet run --watch    # serves it at http://127.0.0.1:8080
     stet release        # writes the site to site/dist
 
+## Open questions
+
+The spec doesn't settle these. Each says what the page does now, and what it could do in its place.
+
+- **Should an example or *Start from nothing* ask before it replaces your work?** Only Undo brings
+  the work back, so it's gone after a reload. The page could ask, or keep the last codebase.
+- **Should steps that were tried on an example carry over to pasted counts?** They do if the names
+  match, and the dialog says so. *Paste your own* could clear the list.
+- **Should a line in some other format be refused?** A name may have spaces, so `a -> b 3 # note`,
+  `3 a -> b`, `a --> b` and Graphviz's `a -> b [weight=3]` each make an oddly named module, which can
+  hide a knot. A pivot table's *Grand Total* is a module too. Stricter names would catch most of them.
+- **Are names that only differ in case, or in how an accent is encoded, one module?** They're two.
+- **Should the work list hold more than 1,000 steps?** A knot of 200 modules and 5,000 links can need
+  more cuts than that, and then *Try all* is refused. A longer list slows every change.
+- **Should the checklist put names in backticks?** It reads well as plain text, but Markdown shows
+  `__init__` as a bold "init".
+- **Should typing a count on the grid reopen the right-hand pane?** While that's collapsed, the count
+  can't be seen or saved.
+
 ## Using it
 
 1. **Enter the counts.** Choose *Paste your own*, and give a link on each line, such as
@@ -37,8 +56,7 @@ A few things were left to us to decide:
 - A count is written in digits alone, so `1,234` is refused. On a line whose cells are parted by tabs
   or semicolons, a comma parts nothing.
 - Pasting new counts keeps each step whose two modules are still there, and the dialog says how many
-  stay and go. A cut that you've since made
-  in the real code then shows as having nothing to do.
+  stay and go. A cut that you've since made in the real code then shows as having nothing to do.
 - It takes up to 200 modules, 9,999,999 references in a cell and 1,000 steps. With 200 modules, a
   change takes about a second at 1,500 links, and several seconds at 10,000.
 
@@ -76,12 +94,14 @@ These are only tested:
   hold. Each is compared with a slow, plain version on generated codebases of up to 7 modules.
 - That a module's layer is no higher than it has to be, and the *Layers* figure.
 - Reading pasted text and typed counts, and that what the page writes reads back the same.
-- Moving a step or clearing the list, saving, Undo, and sharing a save between tabs.
+- That *Put back* returns a link's references. Moving a step or clearing the list, saving, Undo, and
+  sharing a save between tabs.
 - All that's drawn, including the boxes, the red marks and the shading. Page tests read back the
   grid, the figures and the lists, and compare them with answers that were worked out by hand.
 
 One rule is checked as the page runs: a save is refused unless its grid is square, and its names,
-counts and number of steps are within the limits above. The build refuses any code that makes an HTTP request.
+counts and number of steps are within the limits above. The build refuses any code that uses Stet's
+HTTP client, and the page may load only from its own site.
 
 `stet prove --thorough` checks the proofs, and `stet test --thorough --scripts` runs the tests.
 

@@ -11,7 +11,8 @@ pub data Document { recorded: Codebase = Codebase(), steps: List<Step> = [] }
 
 pub Document is Json
 
-// A save may have been written by hand, so it's held to the same limits as what's typed.
+// A save may have been written by hand, so it's held to the same limits as what's typed. Tightening
+// one of them would lock people out of their older saves, and `stet check` wouldn't notice.
 pub fn from_save(text: Str) -> Document? {
   saved = try json.try_decode<Document>(text)
   is_within_limits = saved.steps.size <= max_steps

@@ -167,6 +167,7 @@ fn count_last(take words: List<Text>) -> List<Text> {
 }
 
 fn is_heading(line: Str) -> Bool fails Mistake {
+  // Modules may be called source and target, and a heading seldom has an arrow.
   if has_arrow(line) { return false }
   match parts_of(line).map(part => part.lower_ascii()) {
     [_, _, count] => count_headings.has(count)
