@@ -1,6 +1,8 @@
 import json
-import test_tabs { BrowserTab, css, open_blank_tab }
-import ./page_helpers { choose, figures_shown, little_shop, paste, select_link, select_module }
+import test_tabs { BrowserTab, css, open_blank_tab, open_tab }
+import ./page_helpers {
+  choose, figures_shown, little_shop, order_shown, paste, select_link, select_module, steps_shown,
+}
 import ./rules/reading
 
 with test_tabs
@@ -135,4 +137,34 @@ test "leaving asks first, just while there's a change that couldn't be saved" {
 
   tab.reload()
   expect tab.browser_messages().has("Leave site?") == (is_full and not is_freed)
+}
+
+test "an example or an empty grid doesn't replace her work until she agrees" {
+  tab = open_tab("/")
+  paste(tab, "a -> b 3\nb -> a 1")
+  tab.click("Cut b → a")
+  choose(tab, "Example: A small blog")
+  expect tab.has_text(css("dialog"), "2 modules and 1 step would go.")
+  tab.click("Keep my work")
+  tab.reload()
+  expect order_shown(tab) == ["b", "a"] and steps_shown(tab) == ["Cut b → a 1 reference 2 → 0"]
+
+  choose(tab, "Start from nothing")
+  tab.click("Replace it")
+  expect order_shown(tab) == [] and steps_shown(tab) == []
+  tab.click("Undo")
+  expect order_shown(tab) == ["b", "a"] and steps_shown(tab) == ["Cut b → a 1 reference 2 → 0"]
+}
+
+test "an example is replaced without asking, until one of its counts is changed" {
+  tab = open_tab("/")
+  tab.click("Cut users → auth")
+  choose(tab, "Example: A small blog")
+  expect tab.count(css("dialog")) == 0 and figures_shown(tab)[..2] == ["5", "51"]
+
+  tab.type("Module", "pages")
+  tab.type("uses", "db")
+  tab.click("Record")
+  choose(tab, "Start from nothing")
+  expect tab.has_text(css("dialog"), "5 modules and 0 steps would go.")
 }
