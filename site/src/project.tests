@@ -4,6 +4,7 @@ import ./page_helpers {
   choose, figures_shown, little_shop, order_shown, paste, select_link, select_module, steps_shown,
 }
 import ./rules/reading
+import ./rules/writing
 
 with test_tabs
 
@@ -167,4 +168,80 @@ test "an example is replaced without asking, until one of its counts is changed"
   tab.click("Record")
   choose(tab, "Start from nothing")
   expect tab.has_text(css("dialog"), "5 modules and 0 steps would go.")
+}
+
+// What a save may hold, with what she has to be asked before it goes.
+table Held           | question: Str {
+  nothing            | ""
+  example            | ""
+  example_with_steps | ""
+  example_reordered  | ""
+  changed_count      | "5 modules and 0 steps would go."
+  added_module       | "6 modules and 0 steps would go."
+  removed_module     | "4 modules and 0 steps would go."
+  own_with_merge     | "6 modules and 2 steps would go."
+}
+
+fn document_holding(held: Held) -> Document {
+  var document = Document { recorded: Example.blog.codebase() }
+  match held {
+    :nothing => return Document {}
+    :example => return document
+    :example_with_steps => document.steps = [:cut("users", "posts"), :merge("pages", "db")]
+    :example_reordered => document.recorded =
+      reading.read(writing.as_list(document.recorded).lines().reversed().join("\n")).codebase
+    :changed_count => document.set_count("users", "posts", 2) catch _ { panic("it's full") }
+    :added_module => document.set_count("feeds", "feeds", 0) catch _ { panic("it's full") }
+    :removed_module => document.remove_module("pages")
+    :own_with_merge => return shop_with([:cut("db", "log"), :merge("cart", "orders")])
+  }
+
+  document
+}
+
+// When another tab saves, and whether this one hears of it.
+type Arrival = heard | unheard | heard_while_asking | unheard_while_asking
+
+test "a fresh start asks first just when the latest save is her own work, and says what would go" {
+  set_time_limit(120s)
+  arrival = Arrival.all[each(0..Arrival.all.size)]
+  (item, fresh) =
+    each(("Start from nothing", Codebase()), ("Example: A web shop", Example.shop.codebase()))
+
+  tab = open_on(json.encode(Document {}))
+  for held in Held.all {
+    latest = document_holding(held)
+
+    // Until then, this tab has a save that would get the opposite treatment.
+    is_asking = arrival is :heard_while_asking | :unheard_while_asking
+    earlier = if is_asking or held.question.is_empty() { shop_with([]) } else { Document {} }
+    for answer in ["Keep my work", "Replace it"] {
+      tab.store(:local, "tangle", json.encode(earlier))
+      if is_asking { choose(tab, item) }
+      is_heard = arrival is :heard | :heard_while_asking
+      tab.store(:local, "tangle", json.encode(latest), is_heard: is_heard)
+      if is_asking { tab.click("Replace it") } else { choose(tab, item) }
+
+      expect tab.count(css("dialog")) == Int(not held.question.is_empty())
+      if not held.question.is_empty() {
+        expect tab.has_text(css("dialog"), held.question)
+        tab.click(answer)
+      }
+
+      if held.question.is_empty() or answer == "Replace it" {
+        expect saved_in(tab) == Document { recorded: fresh }
+        if latest != saved_in(tab) { tab.click("Undo") }
+      }
+
+      expect saved_in(tab) == latest
+    }
+  }
+}
+
+test "a fresh start asks about work that the browser couldn't save" {
+  tab = open_tab("/")
+  tab.set_storage_full(true)
+  paste(tab, little_shop)
+  choose(tab, "Start from nothing")
+  expect tab.has_text(css("dialog"), "6 modules and 0 steps would go.")
 }
