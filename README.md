@@ -13,8 +13,6 @@ It's written in Stet, whose pages are experimental. It has only been tried in Ch
 
 The spec doesn't settle these. Each says what the page does now, and what it could do in its place.
 
-- **Should an example or *Start from nothing* ask before it replaces your work?** Only Undo brings
-  the work back, so it's gone after a reload. The page could ask, or keep the last codebase.
 - **Should steps that were tried on an example carry over to pasted counts?** They do if the names
   match, and the dialog says so. *Paste your own* could clear the list.
 - **Should a line in some other format be refused?** A name may have spaces, so `a -> b 3 # note`,
@@ -43,6 +41,11 @@ stay as they were, and are what *Edit as text* and *Download as CSV* give. Undo 
 changes, until the page is reloaded or another tab saves. A tab that has missed another's save shows
 that save, in place of undoing, removing or moving a step. The page asks before you leave text in
 the dialog, or a change that couldn't be saved. Press `?` for the keys.
+
+Opening an example or choosing *Start from nothing* asks first, and says how many modules and steps
+would go. It doesn't ask if the grid is empty or holds an *untouched* example: one whose modules and
+counts are as they came, in any order, whatever steps were tried on it. It goes by the latest save,
+and asks again if another tab saves other work before you've agreed.
 
 A few things were left to us to decide:
 

@@ -57,6 +57,7 @@ test "the codebase is still there after a reload" {
 test "opening an example or starting from nothing can be undone" {
   tab = open_showing(little_shop)
   choose(tab, "Example: A small blog")
+  tab.click("Replace it")
   choose(tab, "Start from nothing")
   expect figures_shown(tab) == ["0", "0", "0", "0", "0"]
   tab.click("Undo")

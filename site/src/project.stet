@@ -4,12 +4,14 @@ import router
 import storage
 import unicode
 import extra/undo
+import widgets/dialog
 import widgets/toasts
 import ./examples { Example }
 import ./rules/codebase { Codebase, Count }
 import ./rules/document { Document }
 import ./rules/layout { Layout }
 import ./rules/steps as step_rules { Step, WorkList }
+import ./wording
 
 var history = undo.History<Document>.new(max_steps: 100)
 
@@ -34,10 +36,12 @@ pub live work = WorkList.of(@recorded, @steps)
 // The page shows the codebase as the work list leaves it.
 pub live layered = Layout.of(@work.left)
 pub live names = @layered.codebase.names
-pub live example = Example.all.first_where(known => known.codebase() == @recorded)
 pub live is_save_unreadable = @saved.is_unreadable
 pub live can_undo = @history.can_undo()
 pub live can_redo = @history.can_redo()
+
+// The example that's open, while it's untouched. Steps that are tried on it don't touch it.
+pub live example = Example.all.first_where(known => known.codebase().is_same_as(@recorded))
 
 // The modules whose names have this in them, from A to Z, with an exact match first.
 pub fn names_like(typed: Str) -> List<Text> {
@@ -83,7 +87,29 @@ pub fn redo_change() {
   if @history.redo(edit shown) { @saved.set(shown) }
 }
 
-pub fn start_with(codebase: Codebase) { change(it => it = Document { recorded: codebase }) }
+// Asks first if someone's own work would go, and returns false if they'd rather keep it.
+pub fn start_with(codebase: Codebase) -> Bool {
+  @saved.read_again()
+  while @recorded.size() > 0 and @example is none {
+    asked_about = copy @saved.value
+    is_agreed = await dialog.confirm(
+      "Replace your work?",
+      detail: "{wording.modules(@recorded.size())} and {wording.step_count(@steps.size)} would go.",
+      accept: "Replace it",
+      decline: "Keep my work",
+      is_destructive: true,
+    )
+
+    if not is_agreed { return false }
+
+    // The answer doesn't cover what another tab has saved while the question was open.
+    @saved.read_again()
+    if @saved.value == asked_about { break }
+  }
+
+  change(it => it = Document { recorded: codebase })
+  true
+}
 
 pub fn record(codebase: Codebase) { change(it => it.record(codebase)) }
 

@@ -96,7 +96,10 @@ fn use(tab: BrowserTab, control: Control) {
       tab.click("Remove this module")
     }
     :paste => paste(tab, "a b 1")
-    :start_over => choose(tab, "Start from nothing")
+    :start_over => {
+      choose(tab, "Start from nothing")
+      tab.click("Replace it")
+    }
   }
 }
 

@@ -41,6 +41,17 @@ pub fn Codebase.count(self, from: Str, to: Str) -> Count {
   @counts[row][column]
 }
 
+// Unlike `==`, this doesn't depend on the order in which the modules were entered.
+pub fn Codebase.is_same_as(self, other: Codebase) -> Bool {
+  spec has_same_modules = every name: Text { @names.has(name) == other.names.has(name) }
+  spec has_same_counts = every a: Text, b: Text { @count(a, b) == other.count(a, b) }
+  claim result == (has_same_modules and has_same_counts)
+
+  @names.all(name => other.names.has(name))
+    and other.names.all(name => @names.has(name))
+    and @names.all(from => @names.all(to => @count(from, to) == other.count(from, to)))
+}
+
 // All the references, including those that stay inside a module.
 pub fn Codebase.total(self) -> Int {
   claim result == @exact_total()

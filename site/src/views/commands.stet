@@ -10,9 +10,10 @@ import ../rules/writing
 import ./editor
 import ./keys
 
-fn start_with(codebase: Codebase, notice: Str) {
-  project.start_with(codebase)
-  toasts.show("{notice} Undo brings back what was here.")
+action start_with(codebase: Codebase, notice: Text) {
+  skip if running
+
+  if await project.start_with(codebase) { toasts.show("{notice} Undo brings back what was here.") }
 }
 
 // The file has the counts as they were recorded, so it can be opened again in their place.
