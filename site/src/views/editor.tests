@@ -1,4 +1,4 @@
-import test_tabs { css, open_tab }
+import test_tabs { BrowserTab, css, open_tab }
 import ../page_helpers { choose, figures_shown, grid_shown, little_shop, open_showing }
 
 with test_tabs
@@ -108,4 +108,32 @@ test "every way to lose the dialog's text asks first, just when something was ty
   if not has_typed { return }
   tab.click("Keep editing")
   expect tab.value("References") == "a b 1"
+}
+
+fn warning_for(tab: BrowserTab, references: Str) -> List<Text> {
+  tab.type("References", references)
+  tab.texts(css(".misread p, .misread li"))
+}
+
+test "the dialog warns of a name that may come from a misread line, and lets her go on" {
+  tab = open_tab("/")
+  tab.click("Paste your own")
+  expect warning_for(tab, "a -> b 3 # note\nb -> a 1") == [
+    "A line may have been misread: 1 name has a space or ends in a hyphen.",
+    "“b 3 # note” on line 1",
+  ]
+  tab.click("Show the grid")
+  expect figures_shown(tab)[0] == "3"
+
+  tab.click("Paste your own")
+  expect warning_for(tab, "a-->b\nb --> a 1") == [
+    "A line may have been misread: 2 names have a space or end in a hyphen.",
+    "“a-” on line 1",
+    "“b -” on line 2",
+  ]
+  expect warning_for(tab, "my-app -> b 3\nb a 1") == []
+  expect warning_for(tab, ",a,b,Grand Total\na,,3,3\nb,1,,1\nGrand Total,1,3,4") == [
+    "A line may have been misread: 1 name has a space or ends in a hyphen.",
+    "“Grand Total” on line 1",
+  ]
 }
