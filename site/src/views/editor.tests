@@ -137,3 +137,55 @@ test "the dialog warns of a name that may come from a misread line, and lets her
     "“Grand Total” on line 1",
   ]
 }
+
+// The first seven have a space in them or end in a hyphen, and the rest don't.
+const drawn_names: List<Text> = [
+  "Grand Total",
+  "b [weight=3]",
+  "3 a",
+  "no\u{a0}break",
+  "a-",
+  "b -",
+  "-",
+  "my-app",
+  "-x",
+  "é",
+]
+
+type Drawn = Int where 0 <= it < 10
+
+test "the dialog counts every odd name and no other, and says where the first five begin" (
+  links: List<(Drawn, Drawn, Bool)>,
+) {
+  set_time_limit(120s)
+  var lines = List<Text>(), seen = Set<Int>(), expected = List<Text>()
+
+  // The last links bring in every name, so there are always more than five to choose from.
+  for (from, to, has_comment) in links + List.filled_by(10, name => (name, name, false)) {
+    if has_comment { lines.extend(["# Grand Total", ""]) }
+    lines.push("{drawn_names[from]} -> {drawn_names[to]}, 1")
+    for name in [from, to] {
+      if name < 7 and not seen.has(name) {
+        expected.push("“{drawn_names[name].replace("\u{a0}", " ")}” on line {lines.size}")
+      }
+
+      seen.add(name)
+    }
+  }
+
+  tab = open_showing(little_shop)
+  tab.click("Paste your own")
+  expect warning_for(tab, lines.join("\n"))
+    == [
+      "A line may have been misread: 7 names have a space or end in a hyphen. Here are the first 5.",
+    ] + expected[..5]
+  expect tab.is_enabled("Show the grid")
+}
+
+test "a knot that's pasted in another tool's format isn't lost without a warning" {
+  tab = open_showing(little_shop)
+  tab.click("Paste your own")
+  for line in ["a -> b 3 # note", "a --> b", "a-->b", "3 a -> b", "a -> b [weight=3]"] {
+    expect warning_for(tab, "b -> a 1\n{line}").last()?.ends_with(" on line 2") == true
+  }
+}
