@@ -15,9 +15,6 @@ The spec doesn't settle these. Each says what the page does now, and what it cou
 
 - **Should steps that were tried on an example carry over to pasted counts?** They do if the names
   match, and the dialog says so. *Paste your own* could clear the list.
-- **Should a line in some other format be refused?** A name may have spaces, so `a -> b 3 # note`,
-  `3 a -> b`, `a --> b` and Graphviz's `a -> b [weight=3]` each make an oddly named module, which can
-  hide a knot. A pivot table's *Grand Total* is a module too. Stricter names would catch most of them.
 - **Are names that only differ in case, or in how an accent is encoded, one module?** They're two.
 - **Should the work list hold more than 1,000 steps?** A knot of 200 modules and 5,000 links can need
   more cuts than that, and then *Try all* is refused. A longer list slows every change.
@@ -56,6 +53,11 @@ A few things were left to us to decide:
   word that's a number is the count, so write `ui -> layer 2, 1` if it's part of the name.
 - A line that begins with `#` is skipped. So is a first line with no arrow that reads as a heading,
   such as `from, to, count` or `source, target`.
+- A name may have spaces, so a line in another format, such as `a -> b 3 # note`, `a --> b` or a
+  pivot table's *Grand Total*, can make up a module and hide a knot. The dialog warns of each name
+  that has a space of any kind in it or ends in a hyphen. It counts them, shows the first five with
+  the line where each first appears, and lets you go on. **Other misreadings aren't caught:** a
+  column called *Total* becomes a module with no warning, and so does the `a<` of `a<->b`.
 - A count is written in digits alone, so `1,234` is refused. On a line whose cells are parted by tabs
   or semicolons, a comma parts nothing.
 - Pasting new counts keeps each step whose two modules are still there, and the dialog says how many

@@ -7,8 +7,15 @@ import ./fields { Mistake }
 // Lines are numbered from 1.
 pub data Problem { line: Size, mistake: Mistake }
 
+// A name that may come from a misread line, and the line where it first appears.
+pub data OddName { name: Text, line: Size }
+
 // If there are problems, the codebase is incomplete, and shouldn't be used.
-pub data Reading { codebase: Codebase = Codebase(), problems: List<Problem> = [] }
+pub data Reading {
+  codebase: Codebase = Codebase(),
+  problems: List<Problem> = [],
+  odd_names: List<OddName> = [],
+}
 
 data Line { number: Size, text: Text }
 
@@ -19,6 +26,7 @@ pub fn read(text: Str) -> Reading {
   is_grid = looks_like_grid(lines)
   var reading = Reading {}, columns = List<Text>(), rows = Set<Text>()
   for at, line in lines {
+    known = reading.codebase.size()
     {
       if not is_grid {
         if at > 0 or not is_heading(line.text) {
@@ -35,10 +43,18 @@ pub fn read(text: Str) -> Reading {
       // No row of a grid makes sense without its columns.
       if is_grid and at == 0 { break }
     }
+
+    for name in reading.codebase.names[known..] {
+      if is_odd(name) { reading.odd_names.push(OddName { name, line: line.number }) }
+    }
   }
 
   reading
 }
+
+// What a line in another format has left over usually ends up in a name, as in `a -> b 3 # note`
+// or `a --> b`. Real names can look like that too, so they aren't refused.
+fn is_odd(name: Str) -> Bool { unicode.words(name).size > 1 or name.ends_with("-") }
 
 // Leaves out comments and blank lines, including a spreadsheet's rows of empty cells.
 fn lines_of(text: Str) -> List<Line> {

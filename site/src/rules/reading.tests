@@ -189,3 +189,48 @@ test "the first line of a list is read as any other is" {
     }
   }
 }
+
+// The first seven have a space in them or end in a hyphen, and the rest don't.
+const drawn_names: List<Text> = [
+  "Grand Total",
+  "b [weight=3]",
+  "3 a",
+  "no\u{a0}break",
+  "a-",
+  "b -",
+  "-",
+  "my-app",
+  "-x",
+  "é",
+]
+
+type Drawn = Int where 0 <= it < 10
+
+test "every odd name is listed once, with the line where it first appears, and no other is" (
+  links: List<(Drawn, Drawn, Bool)>,
+) {
+  var lines = List<Text>(), seen = Set<Int>(), expected = List<OddName>()
+  for (from, to, has_comment) in links {
+    if has_comment { lines.extend(["# Grand Total", ""]) }
+    lines.push("{drawn_names[from]} -> {drawn_names[to]}, 1")
+    for name in [from, to] {
+      if name < 7 and not seen.has(name) {
+        expected.push(OddName { name: drawn_names[name], line: lines.size })
+      }
+
+      seen.add(name)
+    }
+  }
+
+  expect read(lines.join("\n")).odd_names == expected
+}
+
+test "an odd name in a grid is found among its columns or its rows" {
+  expect read("\n,a,b b\na,,3\nGrand Total,,3\nb b,1").odd_names
+    == [OddName { name: "b b", line: 2 }, OddName { name: "Grand Total", line: 4 }]
+}
+
+test "a name that a misread line made up can still go unremarked" {
+  reading = read("a<->b")
+  expect reading.codebase.names == ["a<", "b"] and reading.odd_names == []
+}

@@ -14,6 +14,8 @@ aside h3 { font-size: 1rem }
 aside p { margin-bottom: 0.4rem; color: var(--muted-foreground) }
 aside pre { margin: 0; padding: 0.5rem 0.7rem }
 .verdict { min-height: 1.5rem; overflow-wrap: anywhere }
+.misread { display: grid; gap: 0.2rem; margin-top: 0.5rem }
+.misread ul { margin: 0 }
 .open { margin-inline-end: auto }
 
 /* On a phone, the samples have to speak for themselves, so that the buttons stay in view. */

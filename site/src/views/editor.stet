@@ -6,11 +6,12 @@ import extra/code_view
 import widgets/dialog
 import ../project
 import ../rules/document
-import ../rules/reading { Reading }
+import ../rules/reading { OddName, Reading }
 import ../rules/writing
 import ../wording
 
 const max_problems_shown = 4
+const max_odd_names_shown = 5
 const max_file_bytes = 5_000_000
 
 // What the field held when the dialog opened. It's none while the dialog is closed.
@@ -134,6 +135,27 @@ view Verdict(read: Reading) {
         <p>{wording.carrying_over(kept, project.steps.size - kept)}</p>
       }
     }
+    <OddNames found={read.odd_names}/>
+  </div>
+}
+
+view OddNames(found: [OddName]) {
+  if found.is_empty() { return }
+  <div class="misread alert warning">
+    <p>
+      "A line may have been misread: "
+      if found.size == 1 {
+        "1 name has a space or ends in a hyphen."
+      } else {
+        "{found.size} names have a space or end in a hyphen."
+      }
+      if found.size > max_odd_names_shown { " Here are the first {max_odd_names_shown}." }
+    </p>
+    <ul>
+      for odd in found.first_items(max_odd_names_shown) key odd.name {
+        <li>"“{odd.name}” on line {odd.line}"</li>
+      }
+    </ul>
   </div>
 }
 

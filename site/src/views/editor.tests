@@ -138,47 +138,19 @@ test "the dialog warns of a name that may come from a misread line, and lets her
   ]
 }
 
-// The first seven have a space in them or end in a hyphen, and the rest don't.
-const drawn_names: List<Text> = [
-  "Grand Total",
-  "b [weight=3]",
-  "3 a",
-  "no\u{a0}break",
-  "a-",
-  "b -",
-  "-",
-  "my-app",
-  "-x",
-  "é",
-]
-
-type Drawn = Int where 0 <= it < 10
-
-test "the dialog counts every odd name and no other, and says where the first five begin" (
-  links: List<(Drawn, Drawn, Bool)>,
-) {
-  set_time_limit(120s)
-  var lines = List<Text>(), seen = Set<Int>(), expected = List<Text>()
-
-  // The last links bring in every name, so there are always more than five to choose from.
-  for (from, to, has_comment) in links + List.filled_by(10, name => (name, name, false)) {
-    if has_comment { lines.extend(["# Grand Total", ""]) }
-    lines.push("{drawn_names[from]} -> {drawn_names[to]}, 1")
-    for name in [from, to] {
-      if name < 7 and not seen.has(name) {
-        expected.push("“{drawn_names[name].replace("\u{a0}", " ")}” on line {lines.size}")
-      }
-
-      seen.add(name)
-    }
-  }
-
+test "the dialog counts every odd name, and shows the first five" {
   tab = open_showing(little_shop)
   tab.click("Paste your own")
-  expect warning_for(tab, lines.join("\n"))
+  five = "# Grand Total\nz z, y-\n\nplain, z z\nx x, w-\ny-, v v"
+  listed: List<Text> = [
+    "“z z” on line 2", "“y-” on line 2", "“x x” on line 5", "“w-” on line 5", "“v v” on line 6",
+  ]
+  expect warning_for(tab, five)
+    == ["A line may have been misread: 5 names have a space or end in a hyphen."] + listed
+  expect warning_for(tab, "{five}\na a, b-")
     == [
       "A line may have been misread: 7 names have a space or end in a hyphen. Here are the first 5.",
-    ] + expected[..5]
+    ] + listed
   expect tab.is_enabled("Show the grid")
 }
 
