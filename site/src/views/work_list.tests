@@ -234,3 +234,18 @@ test "removing any module says how many steps went with it" {
     tab.click("Undo")
   }
 }
+
+test "a cut tried on the example doesn't land on her code, but one tried on her code stays" {
+  tab = open_tab("/")
+  tab.click("Cut users → auth")
+  tab.click("Paste your own")
+  tab.paste("References", "auth -> users 8\nusers -> auth 2")
+  expect tab.texts(css(".verdict p"))[1..]
+    == ["The work list will lose 1 step, as it was tried on the example."]
+  tab.click("Show the grid")
+  expect figures_shown(tab) == ["2", "10", "1", "1", "2"] and steps_shown(tab) == []
+
+  tab.click("Cut users → auth")
+  paste(tab, "auth -> users 8\nusers -> auth 2")
+  expect steps_shown(tab) == ["Cut users → auth 2 references 2 → 0"]
+}
