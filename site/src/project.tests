@@ -248,3 +248,57 @@ test "a fresh start asks about work that the browser couldn't save" {
   choose(tab, "Start from nothing")
   expect tab.has_text(css("dialog"), "6 modules and 0 steps would go.")
 }
+
+const blog_steps: List<Step> = [:cut("users", "posts"), :merge("pages", "db")]
+
+// The saves and the pastes below all have the blog's modules, so none of its steps lacks one.
+test "a paste loses steps just when it replaces an untouched example, and the dialog said so" {
+  set_time_limit(120s)
+  arrival = Arrival.all[each(0..Arrival.all.size)]
+  (held, is_example) = each(
+    (Held.example, true),
+    (Held.example_reordered, true),
+    (Held.changed_count, false),
+    (Held.added_module, false),
+  )
+
+  latest = Document { ..document_holding(held), steps: blog_steps }
+  earlier = if is_example { shop_with([]) } else { document_holding(:example_with_steps) }
+  tab = open_on(json.encode(earlier))
+  for (pasted, is_different) in [
+    (Held.example, false),
+    (Held.changed_count, true),
+    (Held.added_module, true),
+  ] {
+    is_open = arrival is :heard_while_asking | :unheard_while_asking
+    tab.store(:local, "tangle", json.encode(earlier))
+    if is_open { tab.click("Paste your own") }
+    is_heard = arrival is :heard | :heard_while_asking
+    tab.store(:local, "tangle", json.encode(latest), is_heard: is_heard)
+    if not is_open { tab.click("Paste your own") }
+    tab.paste("References", writing.as_list(document_holding(pasted).recorded))
+
+    // What the dialog has said so far is about an older save.
+    if arrival is :unheard_while_asking {
+      tab.click("Show the grid")
+      expect saved_in(tab) == latest
+    }
+
+    (kept, notice) = if is_example and is_different {
+      (List<Step>(), "The work list will lose 2 steps, as they were tried on the example.")
+    } else {
+      (blog_steps, "The work list will keep 2 steps, and apply them to these counts.")
+    }
+
+    expect tab.texts(css(".verdict p"))[1..] == [notice]
+    tab.click("Show the grid")
+    expect saved_in(tab).steps == kept
+  }
+}
+
+test "Edit as text begins with the latest save, even one that this tab missed" {
+  tab = open_on(json.encode(shop_with([])))
+  save_unheard(tab, Document { recorded: reading.read("x y 4").codebase })
+  choose(tab, "Edit as text")
+  expect tab.value("References") == "x -> y, 4\n"
+}
