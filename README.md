@@ -13,8 +13,6 @@ It's written in Stet, whose pages are experimental. It has only been tried in Ch
 
 The spec doesn't settle these. Each says what the page does now, and what it could do in its place.
 
-- **Should steps that were tried on an example carry over to pasted counts?** They do if the names
-  match, and the dialog says so. *Paste your own* could clear the list.
 - **Are names that only differ in case, or in how an accent is encoded, one module?** They're two.
 - **Should the work list hold more than 1,000 steps?** A knot of 200 modules and 5,000 links can need
   more cuts than that, and then *Try all* is refused. A longer list slows every change.
@@ -36,8 +34,9 @@ The spec doesn't settle these. Each says what the page does now, and what it cou
 The grid and the figures show the codebase as the work list leaves it. The counts that you entered
 stay as they were, and are what *Edit as text* and *Download as CSV* give. Undo takes back up to 100
 changes, until the page is reloaded or another tab saves. A tab that has missed another's save shows
-that save, in place of undoing, removing or moving a step. The page asks before you leave text in
-the dialog, or a change that couldn't be saved. Press `?` for the keys.
+that save, in place of undoing, removing or moving a step, or replacing the grid from the dialog.
+The page asks before you leave text in the dialog, or a change that couldn't be saved. Press `?` for
+the keys.
 
 Opening an example or choosing *Start from nothing* asks first, and says how many modules and steps
 would go. It doesn't ask if the grid is empty or holds an *untouched* example: one whose modules and
@@ -60,8 +59,11 @@ A few things were left to us to decide:
   column called *Total* becomes a module with no warning, and so does the `a<` of `a<->b`.
 - A count is written in digits alone, so `1,234` is refused. On a line whose cells are parted by tabs
   or semicolons, a comma parts nothing.
-- Pasting new counts keeps each step whose two modules are still there, and the dialog says how many
-  stay and go. A cut that you've since made in the real code then shows as having nothing to do.
+- Pasting new counts over your own keeps each step whose two modules are still there, and the dialog
+  says how many stay and go. A cut that you've since made in the real code then shows as having
+  nothing to do.
+- Replacing an untouched example with different modules or counts empties the work list, and the
+  dialog says how many steps go. That includes changing one of its counts in *Edit as text*.
 - It takes up to 200 modules, 9,999,999 references in a cell and 1,000 steps. With 200 modules, a
   change takes about a second at 1,500 links, and several seconds at 10,000.
 
@@ -86,7 +88,7 @@ to the page: which rule a control calls, and what's drawn from the answer, are o
 | Each line of the work list has the size of the largest knot before and after its step, given the steps above it. It has "nothing to do" just when the step changes nothing. The references that the list says it cuts are all that it takes from the total. | steps.stet |
 | Adding or removing a step leaves the recorded counts and the other steps alone. *Put back* removes a cut and its later repeats, and no other step. | document.stet |
 | Recording a count changes no other count and no step. Once its names and its number have been read, it's refused only if it needs more than 200 modules, and then nothing changes. | document.stet |
-| Removing a module takes only its own references. After that, or after pasting new counts, the steps that stay are those whose two modules do, in the same order. | document.stet |
+| Removing a module takes only its own references. After that, or after pasting new counts over your own, the steps that stay are those whose two modules do, in the same order. | document.stet |
 | The modules marked as in reach of a change are the changed one and just those that use it, directly or through others. | impact.stet |
 
 These are only tested:

@@ -75,6 +75,9 @@ fn is_up_to_date() -> Bool {
   false
 }
 
+// Shows any save that this tab has missed.
+pub fn catch_up() { @saved.read_again() }
+
 pub fn undo_change() {
   if not is_up_to_date() { return }
   var shown = copy @saved.value
@@ -111,7 +114,22 @@ pub fn start_with(codebase: Codebase) -> Bool {
   true
 }
 
-pub fn record(codebase: Codebase) { change(it => it.record(codebase)) }
+// Steps that were tried on an example say nothing about other code, even if its names match.
+pub fn replaces_example(pasted: Codebase) -> Bool {
+  @example is not none and not pasted.is_same_as(@recorded)
+}
+
+// Returns false, and changes nothing, if it would replace a save that the page hadn't shown.
+pub fn record(pasted: Codebase) -> Bool {
+  if not is_up_to_date() { return false }
+  if replaces_example(pasted) {
+    change(it => it = Document { recorded: pasted })
+  } else {
+    change(it => it.record(pasted))
+  }
+
+  true
+}
 
 pub fn set_count(from: Str, to: Str, count: Count) { change(it => it.set_count(from, to, count)) }
 

@@ -58,6 +58,12 @@ pub fn carrying_over(kept: Int, lost: Int) -> Text {
   if lost == 0 { keeping } else { "{keeping} It {loss}" }
 }
 
+// What other counts will do to a work list that was tried on an example.
+pub fn leaving_behind(lost: Int) -> Text {
+  they_were = if lost == 1 { "it was" } else { "they were" }
+  "The work list will lose {step_count(lost)}, as {they_were} tried on the example."
+}
+
 // The work list in Markdown, to paste into an issue or a note to the client.
 pub fn checklist(work: WorkList) -> Text {
   lines = work.outcomes.map(outcome => {

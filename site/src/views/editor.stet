@@ -5,6 +5,7 @@ import uploads
 import extra/code_view
 import widgets/dialog
 import ../project
+import ../rules/codebase { Codebase }
 import ../rules/document
 import ../rules/reading { OddName, Reading }
 import ../rules/writing
@@ -20,9 +21,16 @@ var text = ""
 var file_problem: Text? = none
 live has_draft = @opened_with is some(start) and start != @text and not @text.is_blank()
 
-pub fn open_with(start: Str) { (@opened_with, @text, @file_problem) = (start, start, none) }
+// The dialog says what it will replace, so it has to begin with the latest save.
+pub fn open_with(start: Str) {
+  project.catch_up()
+  (@opened_with, @text, @file_problem) = (start, start, none)
+}
 
-pub fn open_recorded() { open_with(writing.as_list(project.recorded)) }
+pub fn open_recorded() {
+  project.catch_up()
+  open_with(writing.as_list(project.recorded))
+}
 
 // Text that's pasted outside any field opens the dialog.
 pub fn take_paste(event: TextEvent) {
@@ -85,9 +93,7 @@ view Form() {
   })
 
   fn show() {
-    if not @can_show { return }
-    project.record(@read.codebase)
-    @opened_with = none
+    if @can_show and project.record(@read.codebase) { @opened_with = none }
   }
 
   <form on.submit={show()}>
@@ -130,13 +136,16 @@ view Verdict(read: Reading) {
         "Found {wording.modules(read.codebase.size())} and {wording.references(read.codebase.total())}. "
         "They'll replace what's in the grid."
       </p>
-      if not project.steps.is_empty() {
-        kept = document.steps_that_stay(project.steps, read.codebase).size
-        <p>{wording.carrying_over(kept, project.steps.size - kept)}</p>
-      }
+      if not project.steps.is_empty() { <p>{fate_of_steps(read.codebase)}</p> }
     }
     <OddNames found={read.odd_names}/>
   </div>
+}
+
+fn fate_of_steps(pasted: Codebase) -> Text {
+  if project.replaces_example(pasted) { return wording.leaving_behind(project.steps.size) }
+  kept = document.steps_that_stay(project.steps, pasted).size
+  wording.carrying_over(kept, project.steps.size - kept)
 }
 
 view OddNames(found: [OddName]) {

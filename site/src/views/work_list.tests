@@ -175,17 +175,6 @@ test "cuts that don't all fit on the list are refused together" {
   expect figures_shown(tab)[4] == "6"
 }
 
-test "the dialog says that a cut tried on the example will apply to what's pasted" {
-  tab = open_tab("/")
-  tab.click("Cut reports → admin")
-  tab.click("Paste your own")
-  tab.paste("References", "reports admin 40\nadmin reports 2")
-  expect tab.has_text(
-    css(".verdict"),
-    "The work list will keep 1 step, and apply it to these counts.",
-  )
-}
-
 fn open_with_three_steps() -> BrowserTab {
   tab = open_showing(flower)
   for step in ["Cut b → c", "Cut x → y", "Merge e into hub"] { tab.click(step) }
