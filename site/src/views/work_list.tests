@@ -238,3 +238,17 @@ test "a cut tried on the example doesn't land on her code, but one tried on her 
   paste(tab, "auth -> users 8\nusers -> auth 2")
   expect steps_shown(tab) == ["Cut users → auth 2 references 2 → 0"]
 }
+
+test "the checklist gives each name as Markdown code, and the page gives it bare" {
+  (first, second, item) = each(
+    ("pkg/__init__.py", "pkg/core.py", "- [ ] Cut `pkg/core.py` → `pkg/__init__.py`"),
+    ("App", "List`1", "- [ ] Cut ``List`1`` → `App`"),
+  )
+
+  tab = open_tab("/")
+  paste(tab, "{first} -> {second} 5\n{second} -> {first} 2")
+  tab.click("Cut {second} → {first}")
+  tab.click("Copy the work list")
+  expect (tab.copied() else "").lines()[2..] == ["{item} (2 references, largest knot 2 → 0)"]
+  expect steps_shown(tab) == ["Cut {second} → {first} 2 references 2 → 0"]
+}
