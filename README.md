@@ -16,8 +16,6 @@ The spec doesn't settle these. Each says what the page does now, and what it cou
 - **Are names that only differ in case, or in how an accent is encoded, one module?** They're two.
 - **Should the work list hold more than 1,000 steps?** A knot of 200 modules and 5,000 links can need
   more cuts than that, and then *Try all* is refused. A longer list slows every change.
-- **Should the checklist put names in backticks?** It reads well as plain text, but Markdown shows
-  `__init__` as a bold "init".
 - **Should typing a count on the grid reopen the right-hand pane?** While that's collapsed, the count
   can't be seen or saved.
 
@@ -30,6 +28,7 @@ The spec doesn't settle these. Each says what the page does now, and what it cou
    its shortest loop. The *Modules* tab ranks the modules by their reach.
 3. **Try cuts and merges,** either the suggested ones or your own. Each goes on the work list, with
    what it does to the largest knot. Reorder the list, remove steps, or copy it as a checklist.
+   That's in Markdown, with each name in backticks so that it shows just as it does in the grid.
 
 The grid and the figures show the codebase as the work list leaves it. The counts that you entered
 stay as they were, and are what *Edit as text* and *Download as CSV* give. Undo takes back up to 100

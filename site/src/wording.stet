@@ -73,10 +73,26 @@ pub fn checklist(work: WorkList) -> Text {
       "nothing to do at this point"
     }
 
-    "- [ ] {order(outcome.step)} ({result})\n"
+    "- [ ] {order(with_names_as_code(outcome.step))} ({result})\n"
   })
 
   "{progress(work)}\n\n{lines.join("")}"
+}
+
+fn with_names_as_code(step: Step) -> Step {
+  match step {
+    :cut(from, to) => :cut(as_code(from), as_code(to))
+    :merge(absorbed, kept) => :merge(as_code(absorbed), as_code(kept))
+  }
+}
+
+// The fence is longer than any run of backticks in the name. One at either end would join the
+// fence, so it's set off by spaces, which Markdown doesn't show.
+fn as_code(name: Str) -> Text {
+  var fence = "`"
+  while name.contains(fence) { fence.add("`") }
+  gap = if name.starts_with("`") or name.ends_with("`") { " " } else { "" }
+  "{fence}{gap}{name}{gap}{fence}"
 }
 
 // A cell has room for about three characters. Larger counts are rounded down.
@@ -91,4 +107,5 @@ pub fn short_count(count: Int) -> Text {
 }
 
 expect uses("a", "a", 1200) == "a uses itself 1,200 times"
+expect as_code("a``b") == "```a``b```" and as_code("`a") == "`` `a ``"
 expect [999, 1000, 999_999, 2_500_000].map(short_count) == ["999", "1k", "999k", "2M"]

@@ -26,7 +26,7 @@ test "the total makes sense for a codebase that had no knot" {
 test "the checklist says when a step has nothing to do" {
   pair = codebase_of([("a", "b", 1)])
   expect checklist(WorkList.of(pair, [:cut("b", "a")]))
-    .ends_with("- [ ] Cut b → a (nothing to do at this point)\n")
+    .ends_with("- [ ] Cut `b` → `a` (nothing to do at this point)\n")
 }
 
 type Shown = prose(Text) | code(Text)

@@ -155,9 +155,9 @@ test "the list is copied as a checklist" {
   expect tab.copied() == """
     3 steps, cutting 5 references. The largest knot goes from 6 modules to 2.
 
-    - [ ] Cut b → c (2 references, largest knot 6 → 3)
-    - [ ] Cut x → y (3 references, largest knot still 3)
-    - [ ] Merge e into hub (27 between them, largest knot 3 → 2)
+    - [ ] Cut `b` → `c` (2 references, largest knot 6 → 3)
+    - [ ] Cut `x` → `y` (3 references, largest knot still 3)
+    - [ ] Merge `e` into `hub` (27 between them, largest knot 3 → 2)
 
     """
 }
