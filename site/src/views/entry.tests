@@ -1,4 +1,4 @@
-import test_tabs { BrowserTab, css, open_tab }
+import test_tabs { BrowserTab, css, open_tab, wait }
 import ../page_helpers {
   at, choose, figures_shown, grid_shown, little_shop, open_showing, select_link, select_module,
   steps_shown, summary,
@@ -130,4 +130,29 @@ test "in every cell, the keyboard can read what the tooltip says, and type a new
 
   for key in ["7", "enter"] { tab.press(key) }
   expect tab.texts(cell) == ["7"] and tab.count(css(".mark", text: "1k")) == 3
+}
+
+fn divider(after: Str) -> Text { css("[role=separator][aria-label={after}]") }
+
+// A pane that has collapsed is left out.
+fn pane_widths(tab: BrowserTab) -> List<F64> {
+  tab.bounding_boxes(css("main > div > :not([role=separator])")).map(box => box.width)
+}
+
+fn open_wide() -> BrowserTab {
+  tab = open_showing("a -> b 3\nb -> a 1")
+  tab.resize(1400, 900)
+  wait(1s)
+  tab
+}
+
+test "typing a count reopens the right-hand pane, and selecting doesn't" {
+  tab = open_wide()
+  tab.press_in(divider("Grid"), "enter")
+  select_link(tab, "a", "b")
+  expect pane_widths(tab) == [330.0, 1068.0]
+  for key in ["7", "5"] { tab.press(key) }
+  expect pane_widths(tab) == [330.0, 738.0, 330.0] and tab.value("Recorded count") == "75"
+  tab.press("enter")
+  expect summary(tab) == "a uses b 75 times." and figures_shown(tab)[1] == "76"
 }
