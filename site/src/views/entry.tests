@@ -156,3 +156,39 @@ test "typing a count reopens the right-hand pane, and selecting doesn't" {
   tab.press("enter")
   expect summary(tab) == "a uses b 75 times." and figures_shown(tab)[1] == "76"
 }
+
+// The left-hand pane is shut, as it came, or so wide that the grid has no room to spare.
+test "however the panes stand, every key that begins a count leaves its field in view" {
+  set_time_limit(120s)
+  (left_key, width) = (each("home", "", "end"), each(1200, 1600))
+  tab = open_wide()
+  tab.resize(width, 900)
+  for (keys, count) in [
+    ("7", "7"), ("delete 4", "4"), ("backspace 9", "9"), ("enter end 2", "92"),
+  ] {
+    tab.press_in(divider("Grid"), "end")
+    if not left_key.is_empty() { tab.press_in(divider("Knots"), left_key) }
+    tab.press_in(css("#matrix"), "up")
+    expect not tab.is_visible("Recorded count")
+
+    for key in keys.words() { tab.press(key) }
+    expect tab.is_focused("Recorded count") and tab.value("Recorded count") == count
+    field = tab.bounding_box("Recorded count")
+    expect field.x + field.width < F64(width) and not tab.overflows_horizontally(css("main > div"))
+    tab.press("enter")
+    expect tab.has_text(css(".inspector"), " {count} times.")
+  }
+}
+
+test "typing moves no pane if the right-hand one is open, or if no cell is selected" {
+  tab = open_wide()
+  tab.press_in(divider("Grid"), "left")
+  resized = pane_widths(tab)
+  select_link(tab, "a", "b")
+  for key in ["7", "enter", "escape"] { tab.press(key) }
+  expect pane_widths(tab) == resized and figures_shown(tab)[1] == "8"
+
+  tab.press_in(divider("Grid"), "end")
+  tab.press_in(css("#matrix"), "7")
+  expect pane_widths(tab) == [330.0, 1068.0]
+}
