@@ -16,14 +16,13 @@ The spec doesn't settle these. Each says what the page does now, and what it cou
 - **Are names that only differ in case, or in how an accent is encoded, one module?** They're two.
 - **Should the work list hold more than 1,000 steps?** A knot of 200 modules and 5,000 links can need
   more cuts than that, and then *Try all* is refused. A longer list slows every change.
-- **Should typing a count on the grid reopen the right-hand pane?** While that's collapsed, the count
-  can't be seen or saved.
 
 ## Using it
 
 1. **Enter the counts.** Choose *Paste your own*, and give a link on each line, such as
    `cart -> pricing 18` or `cart, pricing, 18`, or a spreadsheet's grid whose rows use its columns.
-   You can also record links one at a time, or select a cell and type its count.
+   You can also record links one at a time, or select a cell and type its count. If the right-hand
+   pane is collapsed, typing or pressing Enter there reopens it, and merely selecting doesn't.
 2. **Read the grid.** Select a name to shade all that a change to it could reach, or a cell to see
    its shortest loop. The *Modules* tab ranks the modules by their reach.
 3. **Try cuts and merges,** either the suggested ones or your own. Each goes on the work list, with

@@ -11,10 +11,12 @@ import ./views/keys { Help }
 import ./views/knot_list { KnotList }
 import ./views/work_list { WorkList }
 
+const side_width = 330
+
 const columns = [
-  Pane { label: "Knots", size: 330, least: 260, collapses: true },
+  Pane { label: "Knots", size: side_width, least: 260, collapses: true },
   Pane { label: "Grid", least: 360 },
-  Pane { label: "Selection and work list", size: 330, least: 290, collapses: true },
+  Pane { label: "Selection and work list", size: side_width, least: 290, collapses: true },
 ]
 
 const wide_screen = "(min-width: 1200px)"
@@ -45,12 +47,19 @@ view Page() {
 }
 
 view ThreeColumns() {
+  // It's empty until a divider is moved, and has 0 for a pane that has collapsed.
+  var sizes = List<Int>()
+
+  fn reopen_right_pane() {
+    if @sizes.get(2) == 0 { @sizes[2] = side_width }
+  }
+
   <main>
-    <Panes panes={columns}>
+    <Panes panes={columns} sizes={edit @sizes}>
       view pane(index) {
         match index {
           0 => <div class="side"><KnotList/></div>
-          1 => <Board/>
+          1 => <Board on.begin_count={reopen_right_pane()}/>
           else => <div class="side"><Inspector/><WorkList/></div>
         }
       }

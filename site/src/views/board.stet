@@ -19,7 +19,7 @@ pub fn switch_order() {
   @ordering = if @ordering is :by_layer { :by_name } else { :by_layer }
 }
 
-pub view Board() {
+pub view Board(on.begin_count) {
   var sheet = Sheet.matrix
 
   <section class="board" aria-label="Codebase's modules">
@@ -51,7 +51,7 @@ pub view Board() {
           "There are no modules yet. Paste your references, or record them one at a time."
         </p>
       } else if @sheet is :matrix {
-        <ZoomedMatrix/>
+        <ZoomedMatrix on.begin_count={on.begin_count()}/>
       } else {
         <ModuleTable/>
       }
@@ -88,7 +88,7 @@ view Finder() {
 // Zooming in stops once about this many rows would fill the view.
 const rows_at_closest = 12
 
-view ZoomedMatrix() {
+view ZoomedMatrix(on.begin_count) {
   var wanted = 1.0
   live closest = max(F64(project.names.size / rows_at_closest), 1.0)
   live zoom = min(@wanted, @closest)
@@ -98,7 +98,9 @@ view ZoomedMatrix() {
     Window.scroll_into_view("cursor")
   }
 
-  <div class="stage" style.--zoom={@zoom}><Matrix ordering={@ordering}/></div>
+  <div class="stage" style.--zoom={@zoom}>
+    <Matrix ordering={@ordering} on.begin_count={on.begin_count()}/>
+  </div>
   <div class="legend">
     <Key/>
     if @closest > 1.0 {

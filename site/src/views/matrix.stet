@@ -10,7 +10,8 @@ import ./overlays { Crosshair, LayerNumbers, Loop, Outlines, Scars, Shading }
 // With any more than this, sliding stutters, so the marks jump instead.
 const max_sliding_marks = 600
 
-pub view Matrix(ordering: Ordering) {
+// `on.begin_count` comes before the focus goes to the count's field, which has to be showing.
+pub view Matrix(ordering: Ordering, on.begin_count) {
   live shown = Grid.of(project.layered, ordering)
   live longest_name = project.names.map(name => name.char_count()).max() else 0
 
@@ -46,6 +47,19 @@ pub view Matrix(ordering: Ordering) {
     Window.scroll_into_view("cursor")
   }
 
+  fn focus_count() {
+    if selection.cell is none { return }
+    on.begin_count()
+    Window.focus("count")
+  }
+
+  // Typing on the grid carries on in the count's field, as it would in a spreadsheet's cell.
+  fn type_count(text: Str) {
+    selection.type_count(text)
+    focus_count()
+    Window.place_caret("count", text)
+  }
+
   fn press(event: KeyEvent) {
     if event.ctrl or event.meta or event.alt { return }
     match event.key {
@@ -53,7 +67,7 @@ pub view Matrix(ordering: Ordering) {
       "ArrowDown" => move(1, 0)
       "ArrowLeft" => move(0, -1)
       "ArrowRight" => move(0, 1)
-      "Enter" => Window.focus("count")
+      "Enter" => focus_count()
       "Backspace" | "Delete" => type_count("")
       key if fields.is_number(key) => type_count((selection.typed_count else "") + key)
       else => return
@@ -111,13 +125,6 @@ pub view Matrix(ordering: Ordering) {
       </div>
     </div>
   </div>
-}
-
-// Typing on the grid carries on in the count's field, as it would in a spreadsheet's cell.
-fn type_count(text: Str) {
-  selection.type_count(text)
-  Window.focus("count")
-  Window.place_caret("count", text)
 }
 
 view Names(places: [Size], selected: Size?, pointed: Int?) {
