@@ -87,6 +87,7 @@ to the page: which rule a control calls, and what's drawn from the answer, are o
 | Adding or removing a step leaves the recorded counts and the other steps alone. *Put back* removes a cut and its later repeats, and no other step. | document.stet |
 | Recording a count changes no other count and no step. Once its names and its number have been read, it's refused only if it needs more than 200 modules, and then nothing changes. | document.stet |
 | Removing a module takes only its own references. After that, or after pasting new counts over your own, the steps that stay are those whose two modules do, in the same order. | document.stet |
+| A save that decodes is opened, with the same counts and steps, if it's within today's limits on names, counts and steps. The claim has its own copy of those limits, so tightening one fails the proof. | document.stet |
 | The modules marked as in reach of a change are the changed one and just those that use it, directly or through others. | impact.stet |
 
 These are only tested:
@@ -101,6 +102,8 @@ These are only tested:
 - Reading pasted text and typed counts, and that what the page writes reads back the same.
 - That *Put back* returns a link's references. Moving a step or clearing the list, saving, Undo, and
   sharing a save between tabs.
+- That today's saves decode, with up to 200 modules. One test opens a save that's at every limit at
+  once, and another tries every character that a name may have. Both have their limits written out.
 - All that's drawn, including the boxes, the red marks and the shading. Page tests read back the
   grid, the figures and the lists, and compare them with answers that were worked out by hand.
 

@@ -302,3 +302,10 @@ test "Edit as text begins with the latest save, even one that this tab missed" {
   choose(tab, "Edit as text")
   expect tab.value("References") == "x -> y, 4\n"
 }
+
+test "a save whose names have brackets opens" {
+  tab = open_on(
+    `{"recorded":{"names":["pages/[id].tsx","lib/db.ts"],"counts":[[0,4],[1,0]]},"steps":[]}`
+  )
+  expect figures_shown(tab) == ["2", "5", "1", "1", "2"]
+}

@@ -1,5 +1,6 @@
 // All that's saved: the references as they were recorded, and the steps being tried on them.
 import json { Json }
+import unicode
 import ./codebase { Codebase }
 import ./fields { Mistake }
 import ./steps { Step }
@@ -12,13 +13,33 @@ pub data Document { recorded: Codebase = Codebase(), steps: List<Step> = [] }
 pub Document is Json
 
 // A save may have been written by hand, so it's held to the same limits as what's typed. Tightening
-// one of them would lock people out of their older saves, and `stet check` wouldn't notice.
+// one of them would lock people out of their older saves, which the claim rules out.
 pub fn from_save(text: Str) -> Document? {
+  claim if json.try_decode<Document>(text) is some(written) and was_ever_saved(written) {
+    result is some(opened) and identical(opened, written)
+  }
+
   saved = try json.try_decode<Document>(text)
   is_within_limits = saved.steps.size <= max_steps
     and saved.recorded.names.all(fields.is_name)
     and saved.recorded.counts.all(row => row.all(count => count <= fields.max_count))
   if is_within_limits { saved } else { none }
+}
+
+// What some version of the page has been able to save. These limits are written out so that they
+// don't follow the code's. Widen them when those are widened, and never narrow them. The limit on
+// modules is a part of decoding, so document.tests holds that one.
+spec fn was_ever_saved(document: Document) -> Bool {
+  document.steps.size <= 1000
+    and document.recorded.names.all(was_ever_name)
+    and document.recorded.counts.all(row => row.all(count => count <= 9_999_999))
+}
+
+spec fn was_ever_name(text: Str) -> Bool {
+  text.size > 0
+    and unicode.trim(text) == text
+    and text[0] is not '#' | '\''
+    and not [",", ";", "\t", "\n", "\r", "\"", "->", "→"].any(part => text.contains(part))
 }
 
 spec fn has_both_ends(codebase: Codebase, step: Step) -> Bool {

@@ -107,3 +107,39 @@ test "any cut that's put back returns its references, and leaves the other links
     }
   }
 }
+
+// People have saves like those in the next two tests, so their text and limits are written out.
+test "a save that's at every limit at once still opens, with the same counts and steps" {
+  names = List.filled_by(200, number => "m{number}")
+  counts =
+    List.filled_by(200, from => List.filled_by(200, to => codebase.Count(9_999_999 - from * to)))
+
+  // A tab that had missed a save can leave a step whose module has gone.
+  listed = `{"cut":["m0","m199"]},{"merge":["gone","m1"]}`
+  grid = "\{\"names\":{json.encode(names)},\"counts\":{json.encode(counts)}}"
+  save = "\{\"recorded\":{grid},\"steps\":[{List.filled(500, listed).join(",")}]}"
+  opened = from_save(save) else panic("the save was refused")
+  expect opened.recorded.names == names and opened.recorded.counts == counts
+  expect opened.steps
+    == List.filled(500, 0).flat_map(_ => [Step.cut("m0", "m199"), Step.merge("gone", "m1")])
+}
+
+// The claim on from_save shares `unicode.trim` with the code, and a later Unicode could trim more.
+const spaces: List<(Int, Int)> = [
+  (0x9, 0xd), (0x20, 0x20), (0x85, 0x85), (0xa0, 0xa0), (0x1680, 0x1680), (0x2000, 0x200a),
+  (0x2028, 0x2029), (0x202f, 0x202f), (0x205f, 0x205f), (0x3000, 0x3000), (0xfeff, 0xfeff),
+]
+
+test "every character that a saved name could hold, in any place, it still can" {
+  set_time_limit(120s)
+  var inner = "a"
+  for code in 0..=0x10ffff {
+    char = Char.of(code) else continue
+    if char is ',' | ';' | '\t' | '\n' | '\r' | '"' | '→' { continue }
+    inner.push_char(char)
+    if spaces.any(((first, last)) => first <= code <= last) { continue }
+    expect fields.is_name(if char is '#' | '\'' { "a{char}" } else { "{char}" })
+  }
+
+  expect from_save(save_of("{inner}a", 1, 0))?.recorded.names == ["a", "{inner}a"]
+}
