@@ -9,14 +9,6 @@ It's written in Stet, whose pages are experimental. It has only been tried in Ch
     stet run --watch    # serves it at http://127.0.0.1:8080
     stet release        # writes the site to site/dist
 
-## Open questions
-
-The spec doesn't settle these. Each says what the page does now, and what it could do in its place.
-
-- **Are names that only differ in case, or in how an accent is encoded, one module?** They're two.
-- **Should the work list hold more than 1,000 steps?** A knot of 200 modules and 5,000 links can need
-  more cuts than that, and then *Try all* is refused. A longer list slows every change.
-
 ## Using it
 
 1. **Enter the counts.** Choose *Paste your own*, and give a link on each line, such as
@@ -41,7 +33,7 @@ would go. It doesn't ask if the grid is empty or holds an *untouched* example: o
 counts are as they came, in any order, whatever steps were tried on it. It goes by the latest save,
 and asks again if another tab saves other work before you've agreed.
 
-A few things were left to us to decide:
+It also follows these rules:
 
 - A cut costs as much as the references that it removes. In a tie, the fewest links win.
 - A module's references to itself go on the diagonal, and never make a knot. So do the references
@@ -62,10 +54,19 @@ A few things were left to us to decide:
   nothing to do.
 - Replacing an untouched example with different modules or counts empties the work list, and the
   dialog says how many steps go. That includes changing one of its counts in *Edit as text*.
-- It takes up to 200 modules, 9,999,999 references in a cell and 1,000 steps. With 200 modules, a
-  change takes about a second at 1,500 links, and several seconds at 10,000.
+- Names that differ in case, or in how an accent is encoded, are two modules.
+- The work list holds 1,000 steps. A knot of 200 modules and 5,000 links can need more cuts than
+  that, and then *Try all* is refused.
+- It takes up to 200 modules, and 9,999,999 references in a cell. With 200 modules, a change takes
+  about a second at 1,500 links, and several seconds at 10,000.
 
 ## The rules, and what's proved
+
+Three things must hold in every later version:
+
+- Your own counts and work list are never replaced without your being asked or told first.
+- Every save that today's page can write still opens, with the same counts and steps.
+- The checklist, shown as Markdown, has each name exactly as the grid does.
 
 These are proved for every codebase, by the claims in site/src/rules. A proof covers the calls that
 return, so it doesn't rule out a panic or an endless loop. It stops at the values that the rules hand
@@ -87,6 +88,7 @@ to the page: which rule a control calls, and what's drawn from the answer, are o
 | Adding or removing a step leaves the recorded counts and the other steps alone. *Put back* removes a cut and its later repeats, and no other step. | document.stet |
 | Recording a count changes no other count and no step. Once its names and its number have been read, it's refused only if it needs more than 200 modules, and then nothing changes. | document.stet |
 | Removing a module takes only its own references. After that, or after pasting new counts over your own, the steps that stay are those whose two modules do, in the same order. | document.stet |
+| Two codebases count as the same just when they have the same modules and counts, in any order. That's how an untouched example is known. | codebase.stet |
 | A save that decodes is opened, with the same counts and steps, if it's within today's limits on names, counts and steps. The claim has its own copy of those limits, so tightening one fails the proof. | document.stet |
 | The modules marked as in reach of a change are the changed one and just those that use it, directly or through others. | impact.stet |
 
@@ -99,7 +101,12 @@ These are only tested:
 - Each suggestion's "shrinks it to", the shortest loop, and which modules a merged one is said to
   hold. Each is compared with a slow, plain version on generated codebases of up to 7 modules.
 - That a module's layer is no higher than it has to be, and the *Layers* figure.
-- Reading pasted text and typed counts, and that what the page writes reads back the same.
+- Reading pasted text and typed counts, the warning of odd names, and that what the page writes reads
+  back the same.
+- That the page asks or tells you before it replaces your work, and that a paste over an untouched
+  example empties the work list. Each is tried with saves from another tab, heard and missed.
+- That the checklist's names show exactly. Generated names are read back by CommonMark's rule for
+  code, as the test has it, and not by a real Markdown viewer.
 - That *Put back* returns a link's references. Moving a step or clearing the list, saving, Undo, and
   sharing a save between tabs.
 - That today's saves decode, with up to 200 modules. One test opens a save that's at every limit at

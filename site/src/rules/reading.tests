@@ -234,3 +234,8 @@ test "a name that a misread line made up can still go unremarked" {
   reading = read("a<->b")
   expect reading.codebase.names == ["a<", "b"] and reading.odd_names == []
 }
+
+test "names that differ in case, or in how an accent is encoded, are two modules" {
+  expect counts_in("db -> DB 2") == (["db", "DB"], [[0, 2], [0, 0]])
+  expect counts_in("\u{e9} -> e\u{301} 2") == (["\u{e9}", "e\u{301}"], [[0, 2], [0, 0]])
+}
