@@ -57,16 +57,53 @@ It also follows these rules:
 - Names that differ in case, or in how an accent is encoded, are two modules.
 - The work list holds 1,000 steps. A knot of 200 modules and 5,000 links can need more cuts than
   that, and then *Try all* is refused.
-- It takes up to 200 modules, and 9,999,999 references in a cell. With 200 modules, a change takes
+- It takes up to 1,000 modules, and 9,999,999 references in a link. With 200 rows, a change takes
   about a second at 1,500 links, and several seconds at 10,000.
+
+## Folding by folder
+
+Each leading part of a name that ends in `/` is a folder, so `db/sql/read` is in `db/` and `db/sql/`.
+Select a row to fold any folder that it's in, or to open it if it's folded. Its subfolders stay as
+they were. *Fold all* folds every folder at every depth, except any that holds every module, and
+*Open all* opens them all. Folds are saved, Undo takes them back, and they leave an example untouched.
+
+- **A folded folder is one row and one column,** with the number of modules that it holds. Each cell
+  sums the links behind it, as the work list leaves them, and those inside it go on the diagonal.
+- **A box with a folded row is a *tangle*,** since folders can use each other when no modules form a
+  cycle. Its card gives the largest knot in its rows, and suggests cells to cut, but no merges. A
+  folded row that holds a whole knot is marked, and is listed below the cards.
+- **A folded cell lists its links,** with the most references first, and then from A to Z. Cut one,
+  or the whole cell, which adds a step for each in that order, all or none. A diagonal cell can't be
+  cut whole. Steps name only modules, and a folder can't be merged, removed or given a count.
+- **Selecting a row** shades just the rows with a module that a change to one of its modules could
+  reach. Choosing a module that's folded away selects its row.
+- **Folding doesn't change** the five figures, the *Modules* tab, the work list, the checklist, *Edit
+  as text* or the CSV. The layers beside the grid and in the right-hand pane are those of the rows.
+- **The grid shows up to 200 rows,** counted before merges. A paste keeps the folds whose folders
+  remain. If it needs more rows, it gets *Fold all*, and the dialog says so. Any change that would
+  still need more is refused, with the reason.
+
+The ticket left these open, and they were decided so:
+
+- *Fold all* opens nothing, so a folder that holds every module stays folded if you folded it. The
+  button goes by the modules that the work list leaves, and a paste by all that were pasted.
+- A module whose own name ends in `/` is in the folder of that name. While a folder is folded, its
+  name can't be recorded as a new module, since that would look like giving the folder a count.
+- A fold goes when the last module in its folder is removed.
+- A knot of more than 200 modules never has a row for each, so the *Modules* tab and the CSV put its
+  members in a quick order, without searching for cheap cuts.
 
 ## The rules, and what's proved
 
-Three things must hold in every later version:
+These must hold in every later version:
 
 - Your own counts and work list are never replaced without your being asked or told first.
 - Every save that today's page can write still opens, with the same counts and steps.
 - The checklist, shown as Markdown, has each name exactly as the grid does.
+- Folding never changes a count or a step, and every reference is in exactly one cell.
+- Folding never hides a knot or makes one up. Each lies within one box or one marked row, and
+  whatever is called a knot is one.
+- Cuts that are said to untangle a tangle leave no cycle between its rows.
 
 These are proved for every codebase, by the claims in site/src/rules. A proof covers the calls that
 return, so it doesn't rule out a panic or an endless loop. It stops at the values that the rules hand
