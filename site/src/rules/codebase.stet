@@ -168,3 +168,26 @@ fn Codebase.merged_count(self, source: Size, target: Size, row: Size, column: Si
   if row == target and column == target { count += @counts[source][source] }
   count
 }
+
+// Adds up the rows and the columns of the modules that are in the same group. `groups` has the name
+// of each module's group, and the groups come in the order of their first modules.
+pub fn Codebase.grouped(self, groups: [Text]) -> Codebase {
+  require groups.size == @size()
+
+  var names = List<Text>(), places = List<Size>()
+  for group in groups {
+    if not names.has(group) { names.push(group) }
+    places.push(names.find(group) else panic("it was just added"))
+  }
+
+  Codebase { names, counts: summed(@counts, places, names.size) }
+}
+
+fn summed(counts: [List<Count>], places: [Size], size: Size) -> List<List<Count>> {
+  var sums = List.filled(size, List.filled(size, Count(0)))
+  for from, row in counts {
+    for to, count in row { sums[places[from]][places[to]] += count }
+  }
+
+  sums
+}

@@ -58,3 +58,31 @@ pub fn plain_knots(codebase: Codebase) -> List<List<Text>> {
 pub fn plain_largest_knot(codebase: Codebase) -> Int {
   plain_knots(codebase).map(members => Int(members.size)).max() else 0
 }
+
+// The ticket's sample. Only db/pool and db/sql/read are a knot, but core/ and ui/ use each other.
+pub fn sample() -> Codebase {
+  codebase_of([
+    ("main", "ui/page", 6), ("ui/page", "core/cart", 5), ("ui/page", "core/tax", 2),
+    ("ui/page", "ui/icons", 4), ("core/cart", "core/tax", 3), ("core/cart", "ui/icons", 2),
+    ("core/tax", "ui/icons", 1), ("core/cart", "db/sql/read", 7), ("db/sql/read", "db/pool", 2),
+    ("db/pool", "db/sql/read", 1),
+  ])
+}
+
+// These have nested folders, and modules that are named like a folder, with and without its slash.
+const paths: List<Text> = ["a", "a/", "a/b/x", "a/b/y", "c/x", "c/y", "d/x"]
+
+pub type Folder = a | a_b | c | d
+
+pub fn folds_of(chosen: [Folder]) -> Set<Text> {
+  Set.of(chosen.map(folder => "{folder.name.replace("_", "/")}/"))
+}
+
+pub fn sketched_in_folders(sketch: Sketch) -> Codebase {
+  codebase_of(sketch.map(((from, to, count)) => (paths[from][..], paths[to][..], Int(count))))
+}
+
+// The slow, plain way to find a module's row: the shortest fold that its name begins with.
+pub fn plain_row(folds: Set<Text>, name: Str) -> Text {
+  folds.keys().filter(folder => name.starts_with(folder)).min_by(folder => folder.size) else name
+}

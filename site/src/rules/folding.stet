@@ -1,0 +1,82 @@
+// The grid's rows: one for each folded folder, and one for each module that isn't in any.
+import ./folders { Folds }
+import ./layout { Layout }
+import ./steps { Step }
+
+pub type Folding {
+  pub readonly modules: Layout,
+  // The rows, laid out as if each were a module. What it calls a knot may be only a tangle.
+  pub readonly rows: Layout,
+  // Each module's row.
+  pub readonly row_of: List<Size>,
+  // Whether each row is a folder.
+  pub readonly is_folded: List<Bool>,
+}
+
+pub fn Folding.of(modules: Layout, folds: Folds) -> Folding {
+  around = modules.codebase.names.map(name => folders.folded_around(folds, name))
+  row_names = List.filled_by(around.size, at => around[at] else modules.codebase.names[at])
+  summed = modules.codebase.grouped(row_names)
+  row_of = row_names.map(name => summed.index_of(name))
+
+  var is_folded = List.filled(summed.size(), false)
+  for module, row in row_of {
+    if around[module] is not none { is_folded[row] = true }
+  }
+
+  // With nothing folded, the search for cheap cuts has already been made.
+  rows = if summed == modules.codebase { modules } else { Layout.of(summed) }
+  Folding { modules, rows, row_of, is_folded }
+}
+
+pub fn Folding.size(self) -> Size { @is_folded.size }
+
+pub fn Folding.modules_in(self, row: Size) -> List<Size> {
+  var found = List<Size>()
+  for module, own_row in @row_of {
+    if own_row == row { found.push(module) }
+  }
+
+  found
+}
+
+// Whether a cell is in a folded row or column.
+pub fn Folding.is_folded_cell(self, row: Size, column: Size) -> Bool {
+  @is_folded[row] or @is_folded[column]
+}
+
+// The references from one module to another, or to itself.
+pub data Link { from: Text, to: Text, count: Int }
+
+pub fn Link.cut(self) -> Step { :cut(@from, @to) }
+
+// What a cell adds up, with the most references first, and then from A to Z.
+pub fn Folding.links_in(self, row: Size, column: Size) -> List<Link> {
+  codebase = @modules.codebase
+  targets = @modules_in(column)
+  var links = List<Link>()
+  for from in @modules_in(row) {
+    for to in targets {
+      count = codebase.counts[from][to]
+      if count > 0 {
+        links.push(Link { from: codebase.names[from], to: codebase.names[to], count })
+      }
+    }
+  }
+
+  links.sort_by(link => (-link.count, link.from.lower_ascii(), link.to.lower_ascii()))
+  links
+}
+
+// Turns cuts that name rows into a cut for each of their cells' links. A cell on the diagonal gets
+// none.
+pub fn Folding.cuts_behind(self, cells: [Step]) -> List<Step> {
+  var cuts = List<Step>()
+  for cell in cells {
+    (from, to) = cell.ends()
+    (row, column) = (@rows.codebase.index_of(from), @rows.codebase.index_of(to))
+    if row != column { cuts.extend(@links_in(row, column).map(link => link.cut())) }
+  }
+
+  cuts
+}
