@@ -105,3 +105,19 @@ pub fn Knots.largest(self) -> Size {
 
   largest
 }
+
+// The same, counting only the knots whose members are all flagged.
+pub fn Knots.largest_among(self, is_flagged: [Bool]) -> Size {
+  require is_flagged.size == @size()
+
+  var largest: Size = 0
+  for module in 0..@size() {
+    if not is_flagged[module] { continue }
+    size = @size_around(module)
+    if size > max(largest, 1) and @members(module).all(member => is_flagged[member]) {
+      largest = size
+    }
+  }
+
+  largest
+}
