@@ -14,7 +14,7 @@ pub live cell: Cell? = if @chosen is some((from, to)) { cell_named(from, to) } e
 
 // Has a shade for each module while a module is selected.
 pub live shades: List<Shade>? = if @cell is some(cell) and cell.from == cell.to {
-  impact.shades(project.layered.knots.links, cell.from)
+  impact.shades(project.layered.knots.links, [cell.from])
 } else {
   none
 }
