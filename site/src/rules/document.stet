@@ -1,14 +1,16 @@
-// All that's saved: the references as they were recorded, and the steps being tried on them.
+// All that's saved: the references as they were recorded, the steps being tried on them, and the
+// folders that are folded.
 import json { Json }
 import unicode
 import ./codebase { Codebase }
 import ./fields { Mistake }
+import ./folders { Folds }
 import ./steps { Step }
 
 // Every change measures each step again, so a much longer list would stall the page on every visit.
 pub const max_steps = 1000
 
-pub data Document { recorded: Codebase = Codebase(), steps: List<Step> = [] }
+pub data Document { recorded: Codebase = Codebase(), steps: List<Step> = [], folds: Folds = Set() }
 
 pub Document is Json
 
@@ -59,12 +61,13 @@ pub fn steps_that_stay(listed: [Step], codebase: Codebase) -> List<Step> {
   })
 }
 
-// Takes new counts, as after a fresh scan.
+// Takes new counts, as after a fresh scan. A fold stays for as long as its folder does.
 pub fn Document.record(edit self, take codebase: Codebase) {
   claim identical(@recorded, old codebase)
   claim @steps == (old @steps).filter(step => has_both_ends(old codebase, step))
 
   @steps = steps_that_stay(@steps, codebase)
+  @folds = @folds.intersection(folders.all_among(codebase.names))
   @recorded = codebase
 }
 
@@ -144,4 +147,36 @@ pub fn Document.remove_step(edit self, position: Size) {
   claim identical(@recorded, old @recorded)
 
   if position < @steps.size { @steps.remove(position) }
+}
+
+// Does nothing if no module is in that folder.
+pub fn Document.fold(edit self, folder: Str) {
+  claim has_same_work(self, old self)
+
+  if folders.all_among(@recorded.names).has(folder) { @folds.add(folder) }
+}
+
+// `shown` has the modules that the work list leaves.
+pub fn Document.fold_all(edit self, shown: [Text]) {
+  claim has_same_work(self, old self)
+
+  @folds.add_all(folders.worth_folding(@recorded.names, shown))
+}
+
+// Its subfolders stay as they were.
+pub fn Document.open(edit self, folder: Str) {
+  claim has_same_work(self, old self)
+
+  @folds.swap_remove(folder)
+}
+
+pub fn Document.open_all(edit self) {
+  claim has_same_work(self, old self)
+
+  @folds.clear()
+}
+
+// Folding never changes a count or a step.
+spec fn has_same_work(document: Document, other: Document) -> Bool {
+  identical(document.recorded, other.recorded) and document.steps == other.steps
 }

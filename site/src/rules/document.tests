@@ -1,5 +1,5 @@
 import ./advice
-import ./helpers { Sketch, codebase_of, sketched }
+import ./helpers { Sketch, codebase_of, sample, sketched }
 import ./layout { Layout }
 import ./reading
 import ./writing
@@ -142,4 +142,42 @@ test "every character that a saved name could hold, in any place, it still can" 
   }
 
   expect from_save(save_of("{inner}a", 1, 0))?.recorded.names == ["a", "{inner}a"]
+}
+
+fn folded_sample() -> Document {
+  var document = Document { recorded: sample(), steps: [:cut("db/pool", "db/sql/read")] }
+  document.fold_all(document.recorded.names)
+  document
+}
+
+fn folds_in(document: Document) -> List<Text> { document.folds.keys().sorted() }
+
+test "opening a folder leaves its subfolders folded, and only a real folder can be folded" {
+  var document = folded_sample()
+  expect folds_in(document) == ["core/", "db/", "db/sql/", "ui/"]
+  document.open("db/")
+  expect folds_in(document) == ["core/", "db/sql/", "ui/"]
+  document.open_all()
+  for name in ["main", "db", "lib/", "db/"] { document.fold(name) }
+  expect document == Document { ..folded_sample(), folds: Set.of(["db/"]) }
+}
+
+test "Fold all doesn't open a folder that holds every module" {
+  var document = Document { recorded: codebase_of([("src/a/x", "src/b", 1)]) }
+  document.fold("src/")
+  document.fold_all(copy document.recorded.names)
+  expect folds_in(document) == ["src/", "src/a/"]
+}
+
+test "a fold goes when its folder does" {
+  var removed = folded_sample(), pasted = folded_sample()
+  removed.remove_module("db/sql/read")
+  expect folds_in(removed) == ["core/", "db/", "ui/"]
+  pasted.record(codebase_of([("ui/a", "lib/b", 1)]))
+  expect folds_in(pasted) == ["ui/"]
+}
+
+test "folds are saved, and a save from before there were any has none" {
+  expect from_save(json.encode(folded_sample())) == folded_sample()
+  expect from_save(save_of("b/c", 1, 1))?.folds.is_empty() == true
 }
