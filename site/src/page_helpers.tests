@@ -17,6 +17,20 @@ pub const little_shop = """
   pay -> log 6
   """
 
+// The sample of the ticket on folding. Its one knot is inside db/, and core/ and ui/ use each other.
+pub const sample = """
+  main -> ui/page 6
+  ui/page -> core/cart 5
+  ui/page -> core/tax 2
+  ui/page -> ui/icons 4
+  core/cart -> core/tax 3
+  core/cart -> ui/icons 2
+  core/tax -> ui/icons 1
+  core/cart -> db/sql/read 7
+  db/sql/read -> db/pool 2
+  db/pool -> db/sql/read 1
+  """
+
 // Opens the page as if these references had been saved on an earlier visit.
 pub fn open_showing(references: Str) -> BrowserTab {
   tab = open_blank_tab()
@@ -85,6 +99,16 @@ pub fn spans_shown(tab: BrowserTab, kind: Str) -> List<(Int, Int)> {
 
 pub fn select_module(tab: BrowserTab, name: Str) {
   tab.click(css(".row-names .name span", text: name))
+}
+
+pub fn open_folder(tab: BrowserTab, folder: Str) {
+  select_module(tab, folder)
+  tab.click("Open {folder}")
+}
+
+// The rows whose names have this inside them, such as the mark of a knot, from A to Z.
+pub fn rows_with(tab: BrowserTab, selector: Str) -> List<Text> {
+  tab.texts(css(".row-names .name:has({selector}) span")).sorted()
 }
 
 pub fn select_link(tab: BrowserTab, from: Str, to: Str) {

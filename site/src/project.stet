@@ -9,8 +9,11 @@ import widgets/toasts
 import ./examples { Example }
 import ./rules/codebase { Codebase, Count }
 import ./rules/document { Document }
+import ./rules/folders
+import ./rules/folding { Folding }
 import ./rules/layout { Layout }
 import ./rules/steps as step_rules { Step, WorkList }
+import ./rules/tangles
 import ./wording
 
 var history = undo.History<Document>.new(max_steps: 100)
@@ -31,16 +34,25 @@ task guard_unsaved {
 
 pub live recorded = @saved.value.recorded
 pub live steps = @saved.value.steps
+pub live folds = @saved.value.folds
 pub live work = WorkList.of(@recorded, @steps)
 
 // The page shows the codebase as the work list leaves it.
 pub live layered = Layout.of(@work.left)
 pub live names = @layered.codebase.names
+
+// The grid and the cards show it as it's folded, and all else goes by the modules.
+pub live folded = Folding.of(@layered, @folds)
+pub live rows = @folded.rows
+pub live row_names = @rows.codebase.names
+pub live is_tangled = List.filled_by(@folded.size(), row => tangles.is_tangled(@folded, row))
+pub live held_knots = List.filled_by(@folded.size(), row => tangles.knot_held_by(@folded, row))
+
 pub live is_save_unreadable = @saved.is_unreadable
 pub live can_undo = @history.can_undo()
 pub live can_redo = @history.can_redo()
 
-// The example that's open, while it's untouched. Steps that are tried on it don't touch it.
+// The example that's open, while it's untouched. Steps and folds don't touch it.
 pub live example = Example.all.first_where(known => known.codebase().is_same_as(@recorded))
 
 // The modules whose names have this in them, from A to Z, with an exact match first.
@@ -51,6 +63,9 @@ pub fn names_like(typed: Str) -> List<Text> {
     .filter(name => unicode.lower(name).contains(wanted))
     .sorted_by(name => (name != exact, unicode.lower(name)))
 }
+
+// The row that a module or a folder is shown in.
+pub fn row_of(name: Str) -> Size? { @row_names.find(folders.row_name(@folds, name)) }
 
 fn change<E>(make_change: fn(edit Document) fails E) fails E {
   @saved.read_again()
@@ -122,11 +137,11 @@ pub fn replaces_example(pasted: Codebase) -> Bool {
 // Returns false, and changes nothing, if it would replace a save that the page hadn't shown.
 pub fn record(pasted: Codebase) -> Bool {
   if not is_up_to_date() { return false }
-  if replaces_example(pasted) {
-    change(it => it = Document { recorded: pasted })
-  } else {
-    change(it => it.record(pasted))
-  }
+  loses_steps = replaces_example(pasted)
+  change(it => {
+    if loses_steps { it.steps = [] }
+    it.record(pasted)
+  })
 
   true
 }
@@ -165,3 +180,11 @@ pub fn put_back(position: Size) {
 pub fn remove_step(position: Size) {
   if is_up_to_date() { change(it => it.remove_step(position)) }
 }
+
+pub fn fold(folder: Str) { change(it => it.fold(folder)) }
+
+pub fn fold_all() { change(it => it.fold_all(@names)) }
+
+pub fn open(folder: Str) { change(it => it.open(folder)) }
+
+pub fn open_all() { change(it => it.open_all()) }

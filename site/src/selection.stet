@@ -1,32 +1,36 @@
-// The cell that's selected. One on the diagonal stands for a module, and any other for a link.
+// The cell that's selected. One on the diagonal stands for its row, and any other for its links.
 import ./project
 import ./rules/impact { Shade }
 
 pub data Cell { from: Size, to: Size }
 
-// It's kept by name, because indexes change whenever a module is merged or removed.
+// It's kept by name, because indexes change whenever a module is merged, removed or folded away.
 var chosen: (Text, Text)? = none
 
 // What has been typed as the selected cell's count, and hasn't been saved.
 pub var typed_count: Text? = none
 
 pub live cell: Cell? = if @chosen is some((from, to)) { cell_named(from, to) } else { none }
+pub live is_folded = @cell is some(cell) and project.folded.is_folded_cell(cell.from, cell.to)
 
-// Has a shade for each module while a module is selected.
-pub live shades: List<Shade>? = if @cell is some(cell) and cell.from == cell.to {
-  impact.shades(project.layered.knots.links, [cell.from])
+// While a row is selected, these have a shade for each module, and for each row.
+pub live module_shades: List<Shade>? = if @cell is some(cell) and cell.from == cell.to {
+  impact.shades(project.layered.knots.links, project.folded.modules_in(cell.from))
 } else {
   none
 }
 
+pub live shades = @module_shades.map(shaded => impact.row_shades(project.folded, shaded))
+live carrying = @module_shades.map(shaded => impact.carrying_cells(project.folded, shaded))
+
 pub live cycle: List<Size>? = if @cell is some(cell) {
-  impact.shortest_loop(project.layered.knots.links, cell.from, cell.to)
+  impact.shortest_loop(project.rows.knots.links, cell.from, cell.to)
 } else {
   none
 }
 
 fn cell_named(from: Str, to: Str) -> Cell? {
-  Cell { from: try project.names.find(from), to: try project.names.find(to) }
+  Cell { from: try project.row_of(from), to: try project.row_of(to) }
 }
 
 pub fn select(from: Str, to: Str) { (@chosen, @typed_count) = ((from, to), none) }
@@ -36,7 +40,7 @@ pub fn clear() { (@chosen, @typed_count) = (none, none) }
 pub fn type_count(take text: Text?) { @typed_count = text }
 
 pub fn is_on(from: Str, to: Str) -> Bool {
-  @chosen is some(pair) and pair.0 == from and pair.1 == to
+  @cell is not none and @cell == cell_named(from, to)
 }
 
 // Selects a cell, or lets go of it if it's already selected.
@@ -44,10 +48,10 @@ pub fn toggle(from: Str, to: Str) {
   if is_on(from, to) { clear() } else { select(from, to) }
 }
 
-// Whether a link carries the selected module's change, or is on the selected link's loop. Other
-// links fade.
+// Whether a cell carries the selected row's change, or is on the selected cell's loop. Other cells
+// fade.
 pub fn involves(from: Size, to: Size) -> Bool {
-  if @shades is some(shades) { return shades[to] is not :safe }
+  if @carrying is some(cells) { return cells.has((from, to)) }
   stops = @cycle else return true
   stops.find(from) is some(at) and stops[at + 1] == to
 }

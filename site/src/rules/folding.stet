@@ -1,7 +1,7 @@
 // The grid's rows: one for each folded folder, and one for each module that isn't in any.
 import ./folders { Folds }
 import ./layout { Layout }
-import ./steps { Step }
+import ./steps { Step, WorkList }
 
 pub type Folding {
   pub readonly modules: Layout,
@@ -76,6 +76,19 @@ pub fn Folding.cuts_behind(self, cells: [Step]) -> List<Step> {
     (from, to) = cell.ends()
     (row, column) = (@rows.codebase.index_of(from), @rows.codebase.index_of(to))
     if row != column { cuts.extend(@links_in(row, column).map(link => link.cut())) }
+  }
+
+  cuts
+}
+
+// For each cell, the positions of the steps that have emptied a link behind it.
+pub fn Folding.cuts_by_cell(self, work: WorkList) -> Map<(Size, Size), List<Size>> {
+  var cuts = Map<(Size, Size), List<Size>>()
+  for position, outcome in work.outcomes {
+    (from, to) = outcome.step.ends()
+    if work.cut_of(from, to) != position { continue }
+    (a, b) = (@modules.codebase.index_of(from), @modules.codebase.index_of(to))
+    cuts.get_or_insert((@row_of[a], @row_of[b]), []).push(position)
   }
 
   cuts

@@ -30,6 +30,8 @@
 .key i { width: 0.8rem; height: 0.8rem; border-radius: 3px }
 .key .clean { background: var(--clean) }
 .key .knotted { background: var(--knotted) }
+.key .tangled { background: var(--tangled) }
+.key .holds-knot { border: 2px solid var(--knotted) }
 .key .upward { background: var(--upward); border-radius: 50% }
 .key .reach { background: var(--reach); opacity: 0.5 }
 .key .tried { border: 1px dashed var(--upward-text); border-radius: 50% }

@@ -3,6 +3,7 @@ import extra/zoomable/buttons as zoom_buttons
 import widgets/combobox { Combobox }
 import widgets/tabs
 import ../project
+import ../rules/folders
 import ../rules/grid { Ordering }
 import ../selection
 import ./matrix { Matrix }
@@ -42,6 +43,7 @@ pub view Board(on.begin_count) {
             "In layers"
           </button>
         </div>
+        <FoldButtons/>
       }
       <Finder/>
     </div>
@@ -57,6 +59,21 @@ pub view Board(on.begin_count) {
       }
     </tabs.Panel>
   </section>
+}
+
+view FoldButtons() {
+  live has_folders = project.recorded.names.any(name => name.has('/'))
+  live foldable = folders.worth_folding(project.recorded.names, project.names)
+
+  if not @has_folders { return }
+  <div class="row" role="group" aria-label="Folders" style.--gap="0.25rem">
+    <button class="small" disabled={project.folds.has_all(@foldable)} on.click={project.fold_all()}>
+      "Fold all"
+    </button>
+    <button class="small" disabled={project.folds.is_empty()} on.click={project.open_all()}>
+      "Open all"
+    </button>
+  </div>
 }
 
 view Finder() {
@@ -90,7 +107,7 @@ const rows_at_closest = 12
 
 view ZoomedMatrix(on.begin_count) {
   var wanted = 1.0
-  live closest = max(F64(project.names.size / rows_at_closest), 1.0)
+  live closest = max(F64(project.row_names.size / rows_at_closest), 1.0)
   live zoom = min(@wanted, @closest)
 
   fn zoom_by(factor: F64) {
@@ -119,6 +136,10 @@ view Key() {
   <ul class="key" aria-label="Key">
     <li><i class="clean"></i>"Row uses column"</li>
     <li><i class="knotted"></i>"Within a knot"</li>
+    if project.is_tangled.has(true) { <li><i class="tangled"></i>"Within a tangle"</li> }
+    if project.held_knots.any(size => size > 0) {
+      <li><i class="holds-knot"></i>"Holds a knot"</li>
+    }
     <li><i class="upward"></i>"Suggested cut"</li>
     if not project.steps.is_empty() { <li><i class="tried"></i>"Tried cut"</li> }
     if selection.shades is not none { <li><i class="reach"></i>"In reach"</li> }

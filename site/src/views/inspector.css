@@ -12,7 +12,8 @@
 h2 { padding-right: 2rem }
 h3 { width: 100%; color: var(--muted-foreground); font-size: 0.85rem; font-weight: 500 }
 .close { position: absolute; top: 0.75rem; right: 0.6rem }
-.facts { --gap: 0.35rem }
+.facts, .folders { --gap: 0.35rem }
+.folders button { height: auto; max-width: 100%; white-space: normal; text-align: start }
 .summary strong { color: var(--reach) }
 .cycle { font-weight: 550 }
 .chips { display: flex; flex-wrap: wrap; gap: 0.25rem; max-height: 11rem; padding: 1px; overflow-y: auto }

@@ -1,7 +1,8 @@
-// Says what there is to know about the selected module or link.
+// Says what there is to know about the selected row or cell.
 import icons { Icon }
 import widgets/toasts
 import ../project
+import ../rules/folders
 import ../rules/impact { Shade }
 import ../selection
 import ../wording
@@ -19,10 +20,10 @@ pub view Inspector() {
         <Icon name={icons.x}/>
       </button>
       if cell.from == cell.to {
-        <ModuleDetails key={project.names[cell.from]} module={cell.from}/>
+        <RowDetails key={project.row_names[cell.from]} row={cell.from}/>
       } else {
         <LinkDetails
-          key={(project.names[cell.from], project.names[cell.to])}
+          key={(project.row_names[cell.from], project.row_names[cell.to])}
           from={cell.from}
           to={cell.to}
         />
@@ -54,22 +55,18 @@ view Welcome() {
   <LinkForm/>
 }
 
-view ModuleDetails(module: Size) {
-  live name = project.names[module]
-  live knot_size = project.layered.knots.size_around(module)
+view RowDetails(row: Size) {
+  live name = project.row_names[row]
+  live is_folded = project.folded.is_folded[row]
   live parts = project.work.merged_into(@name)
   live direct = shaded(:direct)
   live indirect = shaded(:indirect)
   live reached = @direct.size + @indirect.size
 
   <h2>{@name}</h2>
-  <p class="row facts">
-    <span class="badge">"Layer {project.layered.layers[module] + 1}"</span>
-    if @knot_size > 1 {
-      <span class="badge warning">"In a knot of {@knot_size}"</span>
-    }
-  </p>
-  if not @parts.is_empty() {
+  <Facts row={row}/>
+  <FolderButtons name={@name}/>
+  if not @is_folded and not @parts.is_empty() {
     <p class="parts muted">"The work list merges in {@parts.join(", ")}."</p>
   }
   <p class="summary" role="status">
@@ -82,10 +79,52 @@ view ModuleDetails(module: Size) {
   </p>
   <Reached heading="Directly" shade={:direct} names={@direct}/>
   <Reached heading="Through others" shade={:indirect} names={@indirect}/>
-  if project.names.size > 1 { <MergeTrial absorbed={@name}/> }
-  <p>"{wording.uses(@name, @name, project.layered.codebase.counts[module][module])}."</p>
-  <CountForm from={@name} to={@name}/>
-  <button class="link remove" on.click={remove(@name)}>"Remove this module"</button>
+  if not @is_folded and project.names.size > 1 { <MergeTrial absorbed={@name}/> }
+  <p>"{wording.uses(@name, @name, project.rows.codebase.counts[row][row])}."</p>
+  if not @is_folded {
+    <CountForm from={@name} to={@name}/>
+    <button class="link remove" on.click={remove(@name)}>"Remove this module"</button>
+  }
+}
+
+view Facts(row: Size) {
+  live modules = project.folded.modules_in(row)
+  live knot_size = project.layered.knots.size_around(@modules[0])
+
+  <p class="row facts">
+    <span class="badge">"Layer {project.rows.layers[row] + 1}"</span>
+    if project.folded.is_folded[row] {
+      <span class="badge">{wording.modules(@modules.size)}</span>
+    } else if @knot_size > 1 {
+      <span class="badge warning">"In a knot of {@knot_size.with_commas()}"</span>
+    }
+    if project.held_knots[row] > 0 {
+      <span class="badge warning">"Holds a knot of {project.held_knots[row].with_commas()}"</span>
+    }
+    if project.is_tangled[row] {
+      <span class="badge">"In a tangle of {project.rows.knots.size_around(row)}"</span>
+    }
+  </p>
+}
+
+// A folded row is among its own folders, and is the only one of them that's folded.
+view FolderButtons(name: Text) {
+  live around = folders.folders_of(name)
+
+  if @around.is_empty() { return }
+  <div class="row folders" role="group" aria-label="Its folders">
+    for folder in @around {
+      if project.folds.has(folder) {
+        <button class="small" on.click={project.open(folder)}>
+          <Icon name={icons.folder_open}/>"Open {folder}"
+        </button>
+      } else {
+        <button class="small" on.click={project.fold(folder)}>
+          <Icon name={icons.folder}/>"Fold {folder}"
+        </button>
+      }
+    }
+  </div>
 }
 
 fn remove(take name: Text) {
@@ -98,11 +137,15 @@ fn remove(take name: Text) {
   toasts.show("Removed {removed}. Undo brings them back.")
 }
 
+// The modules come in the order of their rows, and from A to Z within a folder.
 fn shaded(wanted: Shade) -> List<Text> {
-  shades = selection.shades else return []
-  project.layered.order
-    .filter(module => shades[module] == wanted)
-    .map(module => project.names[module])
+  shades = selection.module_shades else return []
+  project.rows.order.flat_map(
+    row => project.folded.modules_in(row)
+      .filter(module => shades[module] == wanted)
+      .map(module => project.names[module])
+      .sorted_by(name => name.lower_ascii())
+  )
 }
 
 view Reached(heading: Str, shade: Shade, names: [Text]) {
@@ -118,19 +161,25 @@ view Reached(heading: Str, shade: Shade, names: [Text]) {
 }
 
 view LinkDetails(from: Size, to: Size) {
-  live count = project.layered.codebase.counts[from][to]
+  live names = project.row_names
+  live count = project.rows.codebase.counts[from][to]
 
-  <h2>"{project.names[from]} → {project.names[to]}"</h2>
+  <h2>"{@names[from]} → {@names[to]}"</h2>
   <p class="summary" role="status">
-    "{wording.uses(project.names[from], project.names[to], @count)}."
+    "{wording.uses(@names[from], @names[to], @count)}."
     if @count > 0 and selection.cycle is none { " This link isn't on any loop." }
   </p>
   if selection.cycle is some(cycle) {
     <div>
       <h3>"Its shortest loop"</h3>
-      <p class="cycle">{cycle.map(module => project.names[module]).join(" → ")}</p>
+      <p class="cycle">{cycle.map(row => @names[row]).join(" → ")}</p>
+      if cycle.any(row => project.folded.is_folded[row]) {
+        <p class="muted">"It passes through a folder, so the modules may form no cycle."</p>
+      }
     </div>
   }
-  <CutTrial from={project.names[from]} to={project.names[to]}/>
-  <CountForm from={project.names[from]} to={project.names[to]}/>
+  if not selection.is_folded {
+    <CutTrial from={@names[from]} to={@names[to]}/>
+    <CountForm from={@names[from]} to={@names[to]}/>
+  }
 }

@@ -46,6 +46,9 @@
 
 .name b { margin-inline-start: 0.2em; color: var(--primary-text); font-size: 0.8em }
 
+.name .held { flex: none; margin-inline-start: 0.3em; padding-inline: 0.3em; border-radius: 0.3em; background: var(--secondary); color: var(--muted-foreground); font-size: 0.8em; line-height: 1.3 }
+.name .holds-knot { flex: none; width: 0.75em; height: 0.75em; margin-inline-start: 0.3em; border: 0.16em solid var(--knotted); border-radius: 0.2em }
+
 /* A long name loses its start, since paths mostly differ at their ends. */
 .name span { overflow: hidden; direction: rtl; padding: 0.15em 0; text-overflow: ellipsis; white-space: nowrap }
 
@@ -100,6 +103,9 @@
   pointer-events: none;
 }
 
+/* A knot inside a folder has its box, shrunk to one cell. */
+.diagonal.holds-knot { box-shadow: inset 0 0 0 max(1.5px, var(--cell) * 0.07) var(--knotted) }
+
 .mark {
   display: grid;
   place-content: center;
@@ -112,6 +118,7 @@
 .mark.inside { background: none }
 .mark.clean { --color: var(--clean) }
 .mark.knotted { --color: var(--knotted) }
+.mark.tangled { --color: var(--tangled) }
 
 /* A suggested cut is round as well as red, so that it doesn't depend on color. */
 .mark.upward { border-radius: 50%; background: var(--upward); color: white; font-weight: 700 }

@@ -10,10 +10,14 @@ import ./overlays { Crosshair, LayerNumbers, Loop, Outlines, Scars, Shading }
 // With any more than this, sliding stutters, so the marks jump instead.
 const max_sliding_marks = 600
 
+// A folder's name is followed by its size and its mark, which take about as much room as this.
+const folder_letters = 4
+
 // `on.begin_count` comes before the focus goes to the count's field, which has to be showing.
 pub view Matrix(ordering: Ordering, on.begin_count) {
-  live shown = Grid.of(project.layered, ordering)
-  live longest_name = project.names.map(name => name.char_count()).max() else 0
+  live shown = Grid.of(project.rows, ordering)
+  live longest_name = project.row_names.map(name => name.char_count()).max() else 0
+  live letters = @longest_name + if project.folded.is_folded.has(true) { folder_letters } else { 0 }
 
   // The row and the column under the pointer.
   var pointed: (Int, Int)? = none
@@ -26,7 +30,7 @@ pub view Matrix(ordering: Ordering, on.begin_count) {
     )
   }
 
-  fn name_at(place: Int) -> Text { project.names[@shown.order[place]] }
+  fn name_at(place: Int) -> Text { project.row_names[@shown.order[place]] }
 
   fn click_empty_cell(event: PointerEvent) {
     if not event.target_is_self { return }
@@ -48,13 +52,14 @@ pub view Matrix(ordering: Ordering, on.begin_count) {
   }
 
   fn focus_count() {
-    if selection.cell is none { return }
+    if selection.cell is none or selection.is_folded { return }
     on.begin_count()
     Window.focus("count")
   }
 
   // Typing on the grid carries on in the count's field, as it would in a spreadsheet's cell.
   fn type_count(text: Str) {
+    if selection.is_folded { return }
     selection.type_count(text)
     focus_count()
     Window.place_caret("count", text)
@@ -84,8 +89,8 @@ pub view Matrix(ordering: Ordering, on.begin_count) {
       role="application"
       aria-label="Cells, which the arrow keys move among"
       tabindex="0"
-      style.--size={project.names.size}
-      style.--letters={@longest_name}
+      style.--size={project.row_names.size}
+      style.--letters={@letters}
       on.keydown={press(event)}
     >
       <div class="corner"></div>
@@ -111,7 +116,7 @@ pub view Matrix(ordering: Ordering, on.begin_count) {
         <Scars places={@shown.places}/>
         <Loop places={@shown.places}/>
         <Diagonal places={@shown.places}/>
-        for mark in @shown.marks key (project.names[mark.from], project.names[mark.to]) {
+        for mark in @shown.marks key (project.row_names[mark.from], project.row_names[mark.to]) {
           <Count mark={mark}/>
         }
         if selection.cell is some(cell) {
@@ -128,42 +133,57 @@ pub view Matrix(ordering: Ordering, on.begin_count) {
 }
 
 view Names(places: [Size], selected: Size?, pointed: Int?) {
-  for module, name in project.names key name {
+  for row, name in project.row_names key name {
     <button
       class="plain name"
       tabindex="-1"
-      class.selected={selected == module}
-      class.pointed={pointed == places[module]}
-      data-shade={selection.shades?.get(module)}
+      class.selected={selected == row}
+      class.pointed={pointed == places[row]}
+      data-shade={selection.shades?.get(row)}
       title={name}
-      style.--place={places[module]}
+      style.--place={places[row]}
       on.click={selection.toggle(name, name)}
     >
       <span><bdi>{name}</bdi></span>
-      parts = project.work.merged_into(name).size
-      if parts > 0 { <b>"+{parts}"</b> }
+      if project.folded.is_folded[row] {
+        <FolderFacts row={row}/>
+      } else {
+        parts = project.work.merged_into(name).size
+        if parts > 0 { <b>"+{parts}"</b> }
+      }
     </button>
   }
 }
 
+view FolderFacts(row: Size) {
+  live size = project.folded.modules_in(row).size
+
+  <small class="held" title={wording.modules(@size)}>{@size.with_commas()}</small>
+  if project.held_knots[row] > 0 {
+    <i class="holds-knot" role="img" aria-label="Holds a knot" title="Holds a knot"></i>
+  }
+}
+
 view Diagonal(places: [Size]) {
-  for module, name in project.names key name {
+  for row, name in project.row_names key name {
     <div
       class="diagonal"
-      data-shade={selection.shades?.get(module)}
-      style.--row={places[module]}
-      style.--column={places[module]}
+      class.holds-knot={project.held_knots[row] > 0}
+      data-shade={selection.shades?.get(row)}
+      style.--row={places[row]}
+      style.--column={places[row]}
     ></div>
   }
 }
 
 view Count(mark: Mark) {
-  live from = project.names[mark.from]
-  live to = project.names[mark.to]
-  live role = grid.role_of(project.layered, mark.from, mark.to)
+  live from = project.row_names[mark.from]
+  live to = project.row_names[mark.to]
+  live role = grid.role_of(project.rows, mark.from, mark.to)
 
   <button
     class="plain mark {@role.name}"
+    class.tangled={@role is :knotted and project.is_tangled[mark.from]}
     tabindex="-1"
     aria-label={wording.uses(@from, @to, mark.count)}
     class.faded={not selection.involves(mark.from, mark.to)}

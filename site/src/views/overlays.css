@@ -32,6 +32,13 @@
   box-shadow: 0 0 0 1.5px var(--knotted);
 }
 
+/* A tangle's box is dashed as well as gray, so that it doesn't depend on color. */
+.box.tangle {
+  outline: 2px dashed var(--tangled);
+  background: color-mix(in srgb, var(--tangled) 13%, transparent);
+  box-shadow: none;
+}
+
 .stair, .box, .band, .scar, .across, .down, .loop { position: absolute; pointer-events: none }
 
 .band, .across { width: 100%; height: var(--cell); translate: 0 calc(var(--row) * var(--cell)) }

@@ -4,7 +4,7 @@ import ../selection
 import ../wording
 
 pub view LayerNumbers() {
-  for layer, span in project.layered.layer_spans() key layer {
+  for layer, span in project.rows.layer_spans() key layer {
     <div
       class="layer-number"
       title="Layer {layer + 1}"
@@ -16,38 +16,34 @@ pub view LayerNumbers() {
   }
 }
 
-// The staircase of layers, and a box round each knot.
+// The staircase of layers, and a box round each knot or tangle.
 pub view Outlines() {
-  for layer, span in project.layered.layer_spans() key layer {
+  for layer, span in project.rows.layer_spans() key layer {
     <div class="stair" style.--start={span.start} style.--span={span.size}></div>
   }
-  for number, span in project.layered.knot_spans() key number {
-    <div class="box" style.--start={span.start} style.--span={span.size}></div>
+  for number, span in project.rows.knot_spans() key number {
+    <div class="box" class.tangle={project.is_tangled[project.rows.order[span.start]]} style.--start={span.start} style.--span={span.size}></div>
   }
 }
 
-// A band along the row of each module that the selected one's change could reach.
+// A band along each row that the selected one's change could reach.
 pub view Shading(places: [Size]) {
   shades = selection.shades else return
 
-  for module, name in project.names key name {
-    if shades[module] is not :safe {
-      <div class="band" data-shade={shades[module]} style.--row={places[module]}></div>
+  for row, name in project.row_names key name {
+    if shades[row] is not :safe {
+      <div class="band" data-shade={shades[row]} style.--row={places[row]}></div>
     }
   }
 }
 
-// Shows what the work list has cut, where it used to be.
+// Shows what the work list has cut, in the cells that it has emptied.
 pub view Scars(places: [Size]) {
-  for position, outcome in project.work.outcomes key position {
-    (from, to) = outcome.step.ends()
-    if project.work.cut_of(from, to) != position { continue }
-    <del
-      class="scar"
-      style.--row={places[project.layered.codebase.index_of(from)]}
-      style.--column={places[project.layered.codebase.index_of(to)]}
-    >
-      {wording.short_count(outcome.references)}
+  for cell, positions in project.folded.cuts_by_cell(project.work) key positions[0] {
+    (row, column) = cell
+    if project.rows.codebase.counts[row][column] > 0 { continue }
+    <del class="scar" style.--row={places[row]} style.--column={places[column]}>
+      {wording.short_count(positions.sum(position => project.work.outcomes[position].references))}
     </del>
   }
 }
