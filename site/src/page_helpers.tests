@@ -1,6 +1,6 @@
 // Ways to read the page back, for the page tests.
 import json
-import test_tabs { BrowserTab, css, open_blank_tab }
+import test_tabs { BrowserTab, css, open_blank_tab, open_tab }
 import ./rules/document { Document }
 import ./rules/reading
 
@@ -43,6 +43,14 @@ pub fn paste(tab: BrowserTab, references: Str) {
   tab.click("Paste your own")
   tab.paste("References", references)
   tab.click("Show the grid")
+}
+
+// Pastes some references on a first visit, and chooses Fold all.
+pub fn open_folded(references: Str) -> BrowserTab {
+  tab = open_tab("/")
+  paste(tab, references)
+  tab.click("Fold all")
+  tab
 }
 
 pub fn choose(tab: BrowserTab, item: Str) {

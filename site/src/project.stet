@@ -169,6 +169,11 @@ pub fn try_steps(tried: [Step]) {
   })
 }
 
+// Takes cuts that name rows, and tries one for each link behind their cells.
+pub fn cut_cells(cells: [Step]) {
+  if is_up_to_date() { try_steps(@folded.cuts_behind(cells)) }
+}
+
 pub fn set_steps(listed: [Step]) {
   if is_up_to_date() { change(it => it.steps = listed) }
 }

@@ -8,7 +8,8 @@
   outline: none;
 }
 
-.knot {
+article {
+  --kind: var(--knotted);
   display: grid;
   grid-template-columns: minmax(0, 1fr);
   gap: 0.4rem;
@@ -18,20 +19,27 @@
   background: var(--card);
 }
 
+.tangle { --kind: var(--tangled); border-style: dashed; border-color: var(--tangled) }
+
 h3 { display: flex; align-items: center; gap: 0.45rem; font-size: 1rem }
 
-/* This is the box that the knot has on the grid. */
+/* This is the box that it has on the grid. */
 h3::before {
   content: "";
   width: 0.85rem;
   height: 0.85rem;
-  border: 1.5px solid var(--knotted);
+  border: 1.5px solid var(--kind);
   border-radius: 3px;
-  background: color-mix(in srgb, var(--knotted) 20%, transparent);
+  background: color-mix(in srgb, var(--kind) 20%, transparent);
 }
+
+.tangle h3::before { border-style: dashed }
+.held h3::before { border-width: 2px; background: none }
 
 h4 { margin: 0.2rem 0 0; color: var(--muted-foreground); font-size: 0.85rem; font-weight: 500 }
 .members { color: var(--muted-foreground); font-size: 0.9rem }
+.inside { font-size: 0.9rem }
+.inside strong { color: var(--upward-text); font-weight: 600 }
 .link { justify-self: start; font-size: 0.9rem }
 
 .untangle {
@@ -41,7 +49,7 @@ h4 { margin: 0.2rem 0 0; color: var(--muted-foreground); font-size: 0.85rem; fon
   gap: 0.5rem;
   padding: 0.45rem 0.55rem;
   border-radius: 6px;
-  background: color-mix(in srgb, var(--knotted) 16%, transparent);
+  background: color-mix(in srgb, var(--kind) 16%, transparent);
   font-size: 0.9rem;
 }
 

@@ -1,7 +1,9 @@
-// A card for each knot, with the cuts and merges that are suggested for it.
+// A card for each knot or tangle, with the cuts and merges that are suggested for it.
 import icons { Icon }
 import ../project
-import ../rules/advice { Advice, Suggestion }
+import ../rules/advice { Suggestion }
+import ../rules/steps { Step }
+import ../rules/tangles { Card, Kind }
 import ../selection
 import ../wording
 
@@ -9,11 +11,19 @@ const cuts_at_first = 4
 const members_at_first = 12
 
 pub view KnotList() {
-  live knots = advice.for_each_knot(project.layered)
+  live cards = tangles.cards(project.folded)
+  live has_tangles = @cards.any(card => card.kind is :tangle(_))
+  live has_knots = project.layered.knots.largest() > 0
 
   <section class="knots" aria-label="Knots" tabindex="-1">
-    <h2>"Knots"</h2>
-    if not @knots.is_empty() {
+    <h2>
+      if @has_tangles { "Knots and tangles" } else { "Knots" }
+    </h2>
+    if @has_tangles {
+      <p class="muted">
+        "A knot is modules that can all reach each other. A tangle has a folded row, and folders can use each other with no knot behind them."
+      </p>
+    } else if @has_knots {
       <p class="muted">
         "Modules that can all reach each other, so a change to one could affect them all."
       </p>
@@ -32,54 +42,110 @@ pub view KnotList() {
         <p>"Each module uses only those in earlier layers."</p>
       </div>
     }
-    for knot in @knots key knot.members[0] { <KnotCard knot={knot}/> }
+    <HeldKnots/>
+    for card in @cards key card.advice.members[0] { <BoxCard card={card}/> }
   </section>
 }
 
-view KnotCard(knot: Advice) {
-  var shows_all = false
-  live size = knot.members.size
-  live cuts_shown = if @shows_all { knot.cuts.size } else { cuts_at_first }
+// The rows that are marked, beginning with the one whose knot is largest.
+view HeldKnots() {
+  live marked = project.rows.order
+    .filter(row => project.held_knots[row] > 0)
+    .sorted_by(row => -project.held_knots[row])
+    .map(row => (project.row_names[row], project.held_knots[row]))
 
-  <article class="knot">
-    <h3>"A knot of {@size}"</h3>
-    <p class="members">
-      {knot.members.first_items(members_at_first).join(", ")}
-      if @size > members_at_first { " and {@size - members_at_first} more" }
-    </p>
-    <Untangle knot={knot}/>
-    <ul class="cuts" aria-label="Cuts">
-      for cut in knot.cuts.first_items(@cuts_shown) key cut.step {
-        <Offer offer={cut} size={@size}/>
+  if @marked.is_empty() { return }
+  <article class="held">
+    <h3>"Knots inside folders"</h3>
+    <ul>
+      for (folder, size) in @marked key folder {
+        <li class.current={selection.is_on(folder, folder)}>
+          <button class="plain about" on.click={show_on_grid(folder, folder)}>
+            <span class="what">{folder}</span>
+            <small>"holds a knot of {size.with_commas()}"</small>
+          </button>
+          <button
+            class="small"
+            aria-label="Open {folder} to see its knot"
+            on.click={project.open(folder)}
+          >
+            "Open"
+          </button>
+        </li>
       }
     </ul>
-    if knot.cuts.size > cuts_at_first {
+  </article>
+}
+
+fn noun(kind: Kind) -> Str {
+  if kind is :knot { "knot" } else { "tangle" }
+}
+
+// A tangle's suggestions name rows, and a step has to name modules.
+fn try_suggested(kind: Kind, suggested: [Step]) {
+  if kind is :knot { project.try_steps(suggested) } else { project.cut_cells(suggested) }
+}
+
+fn show_on_grid(from: Str, to: Str) {
+  selection.toggle(from, to)
+  Window.scroll_into_view("cursor")
+}
+
+view BoxCard(card: Card) {
+  var shows_all = false
+  live found = card.advice
+  live size = @found.members.size
+  live cuts_shown = if @shows_all { @found.cuts.size } else { cuts_at_first }
+
+  <article class={if card.kind is :knot { "knot" } else { "tangle" }}>
+    <h3>"A {noun(card.kind)} of {@size}"</h3>
+    <p class="members">
+      {@found.members.first_items(members_at_first).join(", ")}
+      if @size > members_at_first { " and {@size - members_at_first} more" }
+    </p>
+    match card.kind {
+      :tangle(0) => <p class="inside">"There's no knot in it."</p>
+      :tangle(largest) => <p class="inside">
+        "The largest knot in it has " <strong>{wording.modules(largest)}</strong> "."
+      </p>
+      :knot => {}
+    }
+    <Untangle card={card}/>
+    <ul class="cuts" aria-label="Cuts">
+      for cut in @found.cuts.first_items(@cuts_shown) key cut.step {
+        <Offer offer={cut} kind={card.kind} size={@size}/>
+      }
+    </ul>
+    if @found.cuts.size > cuts_at_first {
       <button class="link" on.click={@shows_all = not @shows_all}>
-        if @shows_all { "Show fewer" } else { "Show all {knot.cuts.size.with_commas()} cuts" }
+        if @shows_all { "Show fewer" } else { "Show all {@found.cuts.size.with_commas()} cuts" }
       </button>
     }
-    if not knot.merges.is_empty() {
+    if not @found.merges.is_empty() {
       <h4>"Or treat two as one"</h4>
       <ul class="merges" aria-label="Merges">
-        for merge in knot.merges key merge.step { <Offer offer={merge} size={@size}/> }
+        for merge in @found.merges key merge.step {
+          <Offer offer={merge} kind={card.kind} size={@size}/>
+        }
       </ul>
     }
   </article>
 }
 
-view Untangle(knot: Advice) {
-  live cost = wording.references(knot.references_cut())
+view Untangle(card: Card) {
+  live found = card.advice
+  live cost = wording.references(@found.references_cut())
 
   <div class="untangle">
     <p>
-      <strong>"{knot.cuts.size.with_noun("cut untangles", "cuts untangle")} it"</strong>
-      "{@cost}, the fewest {if knot.is_fewest_possible() { "possible" } else { "found" }}"
+      <strong>"{@found.cuts.size.with_noun("cut untangles", "cuts untangle")} it"</strong>
+      "{@cost}, the fewest {if @found.is_fewest_possible() { "possible" } else { "found" }}"
     </p>
-    if knot.cuts.size > 1 {
+    if @found.cuts.size > 1 {
       <button
         class="small"
-        aria-label="Try all the cuts for the knot with {knot.members[0]}"
-        on.click={project.try_steps(knot.cut_steps())}
+        aria-label="Try all the cuts for the {noun(card.kind)} with {@found.members[0]}"
+        on.click={try_suggested(card.kind, @found.cut_steps())}
       >
         "Try all"
       </button>
@@ -87,16 +153,11 @@ view Untangle(knot: Advice) {
   </div>
 }
 
-view Offer(offer: Suggestion, size: Size) {
+view Offer(offer: Suggestion, kind: Kind, size: Size) {
   live ends = offer.step.ends()
 
-  fn show_on_grid() {
-    selection.toggle(@ends.0, @ends.1)
-    Window.scroll_into_view("cursor")
-  }
-
   <li class.current={selection.is_on(@ends.0, @ends.1)}>
-    <button class="plain about" on.click={show_on_grid()}>
+    <button class="plain about" on.click={show_on_grid(@ends.0, @ends.1)}>
       <span class="what">{wording.subject(offer.step)}</span>
       <small>
         {wording.cost(offer.step, offer.references)}
@@ -108,7 +169,7 @@ view Offer(offer: Suggestion, size: Size) {
     <button
       class="small"
       aria-label={wording.order(offer.step)}
-      on.click={project.try_steps([offer.step])}
+      on.click={try_suggested(kind, [offer.step])}
     >
       if offer.step is :cut(_, _) { <Icon name={icons.scissors}/> "Cut" } else { "Merge" }
     </button>

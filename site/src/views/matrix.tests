@@ -1,17 +1,10 @@
 import test_tabs { BrowserTab, css, open_tab }
 import ../page_helpers {
-  choose, figures_shown, grid_shown, little_shop, open_folder, open_showing, order_shown, paste,
-  rows_with, sample, select_link, select_module, spans_shown, summary,
+  choose, figures_shown, grid_shown, little_shop, open_folded, open_folder, open_showing,
+  order_shown, paste, rows_with, sample, select_link, select_module, spans_shown, summary,
 }
 
 with test_tabs
-
-fn open_folded(references: Str) -> BrowserTab {
-  tab = open_tab("/")
-  paste(tab, references)
-  tab.click("Fold all")
-  tab
-}
 
 // Each row's name, with how many modules it holds if it's a folder, from A to Z.
 fn sizes_shown(tab: BrowserTab) -> List<Text> { tab.texts(css(".row-names .name")).sorted() }
