@@ -6,6 +6,7 @@ import ../rules/folders
 import ../rules/impact { Shade }
 import ../selection
 import ../wording
+import ./cell_links { CellLinks }
 import ./entry { CountForm, LinkForm }
 import ./trials { CutTrial, MergeTrial }
 
@@ -81,7 +82,9 @@ view RowDetails(row: Size) {
   <Reached heading="Through others" shade={:indirect} names={@indirect}/>
   if not @is_folded and project.names.size > 1 { <MergeTrial absorbed={@name}/> }
   <p>"{wording.uses(@name, @name, project.rows.codebase.counts[row][row])}."</p>
-  if not @is_folded {
+  if @is_folded {
+    <CellLinks row={row} column={row}/>
+  } else {
     <CountForm from={@name} to={@name}/>
     <button class="link remove" on.click={remove(@name)}>"Remove this module"</button>
   }
@@ -178,7 +181,9 @@ view LinkDetails(from: Size, to: Size) {
       }
     </div>
   }
-  if not selection.is_folded {
+  if selection.is_folded {
+    <CellLinks row={from} column={to}/>
+  } else {
     <CutTrial from={@names[from]} to={@names[to]}/>
     <CountForm from={@names[from]} to={@names[to]}/>
   }
