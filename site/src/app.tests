@@ -1,8 +1,8 @@
 import random
 import test_tabs { css, open_tab, wait }
 import ./page_helpers {
-  choose, figures_shown, grid_shown, little_shop, open_showing, order_shown, paste, select_module,
-  spans_shown, steps_shown,
+  choose, figures_shown, grid_shown, little_shop, open_folder, open_showing, order_shown, paste,
+  select_module, spans_shown, steps_shown,
 }
 
 with test_tabs
@@ -156,6 +156,62 @@ test "the largest codebase can be pasted and untangled" {
   expect figures_shown(tab)[3..] == ["0", "0"]
   tab.click("Remove step 1")
   expect figures_shown(tab)[3] == "1"
+}
+
+// Forty folders of 25 modules, each of which uses the next.
+fn ring_of_folders() -> Text {
+  names = List.filled_by(1000, at => "d{at / 25}/m{at % 25}")
+  List.filled_by(1000, at => "{names[at]} -> {names[(at + 1) % 1000]} 1\n").join("")
+}
+
+test "a ring of 1,000 modules is folded as it's pasted, and one cut untangles it" {
+  set_time_limit(180s)
+  tab = open_tab("/")
+  tab.click("Paste your own")
+  tab.paste("References", ring_of_folders())
+  expect tab.is_visible("The grid shows up to 200 rows, so Fold all will fold them into 40 rows.")
+  tab.click("Show the grid")
+  expect figures_shown(tab) == ["1,000", "1,000", "1", "1", "1,000"]
+  expect tab.count(css(".row-names .name")) == 40 and spans_shown(tab, ".box.tangle") == [(0, 40)]
+  expect tab.texts(css(".tangle :is(h3, .inside, .untangle p)")) == [
+    "A tangle of 40",
+    "The largest knot in it has 1,000 modules.",
+    "1 cut untangles it 1 reference, the fewest found",
+  ]
+
+  tab.click(css(".cuts .small"))
+  expect tab.texts(css(".step :is(.cost, .change)")) == ["1 reference", "1,000 → 0"]
+  expect tab.count(css(".box")) == 0
+}
+
+test "a change that needs a 201st row or a 1,001st module is refused, and changes nothing" {
+  set_time_limit(180s)
+  limit = "The grid shows up to 200, counted before merges."
+  tab = open_tab("/")
+  paste(tab, ring_of_folders())
+  for number in 0..6 { open_folder(tab, "d{number}/") }
+  expect tab.count(css(".row-names .name")) == 184
+  saved = tab.stored(:local, "tangle")
+
+  open_folder(tab, "d6/")
+  expect tab.is_visible("Nothing was opened. That would need 208 rows. {limit}")
+  tab.click("Open all")
+  expect tab.is_visible("Nothing was opened. That would need 1,000 rows. {limit}")
+  tab.click("Clear the selection")
+  tab.type("Module", "d9/extra")
+  tab.click("Record")
+  expect tab.is_visible("The grid holds up to 1,000 modules.")
+
+  tab.click("Paste your own")
+  tab.paste("References", List.filled_by(201, number => "m{number}\n").join(""))
+  expect tab.is_visible("They don't fit, even with Fold all. That would need 201 rows. {limit}")
+  expect tab.is_disabled("Show the grid")
+  tab.click("Cancel")
+  tab.click("Discard")
+
+  expect tab.stored(:local, "tangle") == saved
+  tab.click("Undo")
+  expect tab.count(css(".row-names .name")) == 160
 }
 
 test "an example is called one until its counts are changed" {

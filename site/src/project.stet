@@ -9,6 +9,7 @@ import widgets/toasts
 import ./examples { Example }
 import ./rules/codebase { Codebase, Count }
 import ./rules/document { Document }
+import ./rules/fields { Mistake }
 import ./rules/folders
 import ./rules/folding { Folding }
 import ./rules/layout { Layout }
@@ -134,14 +135,15 @@ pub fn replaces_example(pasted: Codebase) -> Bool {
   @example is not none and not pasted.is_same_as(@recorded)
 }
 
-// Returns false, and changes nothing, if it would replace a save that the page hadn't shown.
+// Returns false, and changes nothing, if it would replace a save that the page hadn't shown, or
+// needs too many rows. The dialog gives the reason for that.
 pub fn record(pasted: Codebase) -> Bool {
   if not is_up_to_date() { return false }
   loses_steps = replaces_example(pasted)
   change(it => {
     if loses_steps { it.steps = [] }
     it.record(pasted)
-  })
+  }) catch _ { return false }
 
   true
 }
@@ -190,6 +192,14 @@ pub fn fold(folder: Str) { change(it => it.fold(folder)) }
 
 pub fn fold_all() { change(it => it.fold_all(@names)) }
 
-pub fn open(folder: Str) { change(it => it.open(folder)) }
+pub fn open(folder: Str) {
+  change(it => it.open(folder)) catch mistake { refuse_to_open(mistake) }
+}
 
-pub fn open_all() { change(it => it.open_all()) }
+pub fn open_all() {
+  change(it => it.open_all()) catch mistake { refuse_to_open(mistake) }
+}
+
+fn refuse_to_open(mistake: Mistake) {
+  toasts.show("Nothing was opened. {mistake.explain()}", kind: :warning)
+}

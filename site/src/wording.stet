@@ -33,7 +33,11 @@ pub fn cost(step: Step, count: Int) -> Text {
 
 // What has happened to the size of the largest knot.
 pub fn change(before: Size, after: Size) -> Text {
-  if before == after { "still {after}" } else { "{before} → {after}" }
+  if before == after {
+    "still {after.with_commas()}"
+  } else {
+    "{before.with_commas()} → {after.with_commas()}"
+  }
 }
 
 pub fn progress(work: WorkList) -> Text {
@@ -42,10 +46,11 @@ pub fn progress(work: WorkList) -> Text {
   effort = "{step_count(work.outcomes.size)}, cutting {references(work.references_cut())}."
   match (first.before, last.after) {
     (0, 0) => "{effort} There are no knots before or after."
-    (before, 0) => "{effort} The largest knot had {before} modules, and now there's none."
-    (0, after) => "{effort} There were no knots, and now the largest has {after} modules."
-    (before, after) if before == after => "{effort} The largest knot still has {after} modules."
-    (before, after) => "{effort} The largest knot goes from {before} modules to {after}."
+    (before, 0) => "{effort} The largest knot had {modules(before)}, and now there's none."
+    (0, after) => "{effort} There were no knots, and now the largest has {modules(after)}."
+    (before, after) if before == after => "{effort} The largest knot still has {modules(after)}."
+    (before, after) =>
+      "{effort} The largest knot goes from {modules(before)} to {after.with_commas()}."
   }
 }
 

@@ -3,8 +3,10 @@ import json { Json }
 
 part codebase_lemmas
 
-// A grid that's any larger can't be read on a screen.
-pub const max_modules = 200
+pub const max_modules = 1000
+
+// A grid that's any larger can't be read on a screen, so more modules than this have to be folded.
+pub const max_rows = 200
 
 pub type Count = Int where 0 <= it
 

@@ -25,6 +25,7 @@ pub fn from_save(text: Str) -> Document? {
   is_within_limits = saved.steps.size <= max_steps
     and saved.recorded.names.all(fields.is_name)
     and saved.recorded.counts.all(row => row.all(count => count <= fields.max_count))
+    and folders.row_count(saved.folds, saved.recorded.names) <= codebase.max_rows
   if is_within_limits { saved } else { none }
 }
 
@@ -35,6 +36,8 @@ spec fn was_ever_saved(document: Document) -> Bool {
   document.steps.size <= 1000
     and document.recorded.names.all(was_ever_name)
     and document.recorded.counts.all(row => row.all(count => count <= 9_999_999))
+    and (document.recorded.names.size <= 200
+      or folders.row_count(document.folds, document.recorded.names) <= 200)
 }
 
 spec fn was_ever_name(text: Str) -> Bool {
@@ -61,17 +64,45 @@ pub fn steps_that_stay(listed: [Step], codebase: Codebase) -> List<Step> {
   })
 }
 
-// Takes new counts, as after a fresh scan. A fold stays for as long as its folder does.
-pub fn Document.record(edit self, take codebase: Codebase) {
-  claim identical(@recorded, old codebase)
-  claim @steps == (old @steps).filter(step => has_both_ends(old codebase, step))
+// A fold stays for as long as its folder does.
+fn folds_that_stay(folds: Folds, codebase: Codebase) -> Folds {
+  folds.intersection(folders.all_among(codebase.names))
+}
 
+// The rows are counted before merges, so no change to the work list can make too many.
+fn check_rows(folds: Folds, recorded: Codebase) fails Mistake {
+  rows = folders.row_count(folds, recorded.names)
+  if rows > codebase.max_rows { fail Mistake.too_many_rows(rows) }
+}
+
+// How new counts will be folded. They get Fold all if the folds that stay leave too many rows.
+pub data Refolding { folds: Folds, gets_fold_all: Bool }
+
+pub fn refold(folds: Folds, pasted: Codebase) -> Refolding fails Mistake {
+  kept = folds_that_stay(folds, pasted)
+  if folders.row_count(kept, pasted.names) <= codebase.max_rows {
+    return Refolding { folds: kept, gets_fold_all: false }
+  }
+
+  all = kept.union(folders.worth_folding(pasted.names, pasted.names))
+  check_rows(all, pasted)
+  Refolding { folds: all, gets_fold_all: true }
+}
+
+// Takes new counts, as after a fresh scan. If they can't be folded to fit, nothing changes.
+pub fn Document.record(edit self, take codebase: Codebase) fails Mistake {
+  claim if succeeds { identical(@recorded, old codebase) } else { identical(self, old self) }
+  claim if succeeds {
+    @steps == (old @steps).filter(step => has_both_ends(old codebase, step))
+  }
+
+  @folds = refold(@folds, codebase).folds
   @steps = steps_that_stay(@steps, codebase)
-  @folds = @folds.intersection(folders.all_among(codebase.names))
   @recorded = codebase
 }
 
-// Adds either module if it's new. If there isn't room for both, nothing changes.
+// Adds either module if it's new. If there isn't room for both, or one is a folded folder, nothing
+// changes.
 pub fn Document.set_count(edit self, from: Str, to: Str, count: codebase.Count) fails Mistake {
   spec was = old @recorded
   spec new_names = Int(not was.names.has(from)) + Int(to != from and not was.names.has(to))
@@ -90,9 +121,14 @@ pub fn Document.set_count(edit self, from: Str, to: Str, count: codebase.Count) 
     }
   }
 
+  for name in [from, to] {
+    if @folds.has(name) and not @recorded.names.has(name) { fail Mistake.folder_name(name) }
+  }
+
   var changed = @recorded
   _ = changed.add(from) catch _ { fail Mistake.too_many_modules }
   _ = changed.add(to) catch _ { fail Mistake.too_many_modules }
+  check_rows(@folds, changed)
   changed.set(from, to, count)
   @recorded = changed
 }
@@ -110,9 +146,9 @@ pub fn Document.remove_module(edit self, name: Str) {
 
   claim @steps == (old @steps).filter(step => has_both_ends(@recorded, step))
 
-  var smaller = @recorded
-  smaller.remove(name)
-  @record(smaller)
+  @recorded.remove(name)
+  @steps = steps_that_stay(@steps, @recorded)
+  @folds = folds_that_stay(@folds, @recorded)
 }
 
 // Adds all of the steps or none, since a part of a knot's cuts wouldn't untangle it.
@@ -164,15 +200,19 @@ pub fn Document.fold_all(edit self, shown: [Text]) {
 }
 
 // Its subfolders stay as they were.
-pub fn Document.open(edit self, folder: Str) {
+pub fn Document.open(edit self, folder: Str) fails Mistake {
   claim has_same_work(self, old self)
 
-  @folds.swap_remove(folder)
+  var fewer = @folds
+  fewer.swap_remove(folder)
+  check_rows(fewer, @recorded)
+  @folds = fewer
 }
 
-pub fn Document.open_all(edit self) {
+pub fn Document.open_all(edit self) fails Mistake {
   claim has_same_work(self, old self)
 
+  check_rows(Set(), @recorded)
   @folds.clear()
 }
 

@@ -19,16 +19,32 @@ test "a new count leaves the other counts and the steps" {
   expect document.steps == ring_with_steps().steps
 }
 
+fn with_modules(names: [Text]) -> Codebase { reading.read(names.join("\n")).codebase }
+
+fn numbered(prefix: Str, count: Int) -> List<Text> { List.filled_by(count, at => "{prefix}{at}") }
+
 test "with room for one more module, a link between two new ones adds neither" {
-  var document = Document {}
-  for number in 1..codebase.max_modules { document.set_count("m{number}", "m1", 1) }
+  var document = Document { recorded: with_modules(numbered("a/m", 999)), folds: Set.of(["a/"]) }
   expect document.set_count("x", "y", 1) fails :too_many_modules
-  expect document.recorded.size() == 199
+  expect document.recorded.size() == 999
 
   document.set_count("x", "x", 1)
   expect document.set_count("y", "x", 1) fails :too_many_modules
-  document.set_count("x", "m1", 5)
-  expect document.recorded.size() == 200 and document.recorded.count("x", "m1") == 5
+  document.set_count("x", "a/m1", 5)
+  expect document.recorded.size() == 1000 and document.recorded.count("x", "a/m1") == 5
+}
+
+test "with room for one more row, a link between two new ones adds neither" {
+  var document = Document {}
+  for number in 1..200 { document.set_count("m{number}", "m1", 1) }
+  expect document.set_count("x", "y", 1) fails :too_many_rows(201)
+  expect document.recorded.size() == 199
+
+  document.set_count("x/a", "x/a", 1)
+  expect document.set_count("x/b", "x/a", 1) fails :too_many_rows(201)
+  document.fold("x/")
+  document.set_count("x/b", "m1", 5)
+  expect document.recorded.size() == 201 and document.recorded.count("x/b", "m1") == 5
 }
 
 test "a step goes when either of its modules does" {
@@ -108,7 +124,7 @@ test "any cut that's put back returns its references, and leaves the other links
   }
 }
 
-// People have saves like those in the next two tests, so their text and limits are written out.
+// People have saves like those in the next three tests, so their text and limits are written out.
 test "a save that's at every limit at once still opens, with the same counts and steps" {
   names = List.filled_by(200, number => "m{number}")
   counts =
@@ -122,6 +138,21 @@ test "a save that's at every limit at once still opens, with the same counts and
   expect opened.recorded.names == names and opened.recorded.counts == counts
   expect opened.steps
     == List.filled(500, 0).flat_map(_ => [Step.cut("m0", "m199"), Step.merge("gone", "m1")])
+}
+
+test "so does one with 1,000 modules in 200 rows, and one that needs another row doesn't" {
+  set_time_limit(120s)
+  (last, is_opened) = each(("d199/m4", true), ("main", false))
+  names = List.filled_by(999, number => "d{number / 5}/m{number % 5}") + [last]
+  counts = List.filled(1000, List.filled_by(1000, to => codebase.Count(to % 7)))
+  folds = List.filled_by(200, number => "d{number}/")
+  grid = "\{\"names\":{json.encode(names)},\"counts\":{json.encode(counts)}}"
+  opened = from_save("\{\"recorded\":{grid},\"steps\":[],\"folds\":{json.encode(folds)}}")
+  expect (opened is not none) == is_opened
+  if opened is some(document) {
+    expect document.recorded.names == names and document.recorded.counts == counts
+    expect document.folds.keys() == folds
+  }
 }
 
 // The claim on from_save shares `unicode.trim` with the code, and a later Unicode could trim more.
@@ -180,4 +211,42 @@ test "a fold goes when its folder does" {
 test "folds are saved, and a save from before there were any has none" {
   expect from_save(json.encode(folded_sample())) == folded_sample()
   expect from_save(save_of("b/c", 1, 1))?.folds.is_empty() == true
+}
+
+test "a paste gets Fold all just when the folds that stay leave over 200 rows" {
+  pasted = with_modules(numbered("a/m", 199) + ["b/c/x", "b/c/y"])
+  expect refold(Set.of(["b/c/", "gone/"]), pasted)
+    == Refolding { folds: Set.of(["b/c/"]), gets_fold_all: false }
+  expect refold(Set(), pasted)
+    == Refolding { folds: Set.of(["a/", "b/", "b/c/"]), gets_fold_all: true }
+}
+
+test "a paste that Fold all can't fit changes nothing" {
+  var document = folded_sample()
+  for prefix in ["m", "src/m"] {
+    expect document.record(with_modules(numbered(prefix, 201))) fails :too_many_rows(201)
+  }
+
+  expect document == folded_sample()
+}
+
+test "a merge makes no room for a folder to open" {
+  var document = Document {}
+  document.record(with_modules(numbered("a/m", 200) + ["main"]))
+  _ = document.try_steps([:merge("a/m0", "a/m1")])
+  expect document.open("a/") fails :too_many_rows(201)
+  expect document.open_all() fails :too_many_rows(201)
+  expect folds_in(document) == ["a/"]
+  document.remove_module("main")
+  document.open("a/")
+}
+
+test "a folded folder can't be given a count, though a module may have its name" {
+  var document = folded_sample()
+  expect document.set_count("main", "ui/", 3) fails :folder_name("ui/")
+  expect document == folded_sample()
+  document.open("ui/")
+  document.set_count("main", "ui/", 3)
+  document.fold("ui/")
+  document.set_count("main", "ui/", 4)
 }

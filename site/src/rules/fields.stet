@@ -14,6 +14,8 @@ pub type Mistake =
   | bad_count(Text)
   | count_too_large
   | too_many_modules
+  | too_many_rows(Size)
+  | folder_name(Text)
   | too_many_parts
   | repeated_name(Text)
   | row_too_long
@@ -25,7 +27,9 @@ pub fn Mistake.explain(self) -> Text {
     :bad_count(count) if count.has(',') => "“{count}” can't be a count. Leave out the commas."
     :bad_count(count) => "“{count}” isn't a whole number of references."
     :count_too_large => "A count can't be over {max_count.with_commas()}."
-    :too_many_modules => "The grid holds up to {codebase.max_modules} modules."
+    :too_many_modules => "The grid holds up to {codebase.max_modules.with_commas()} modules."
+    :too_many_rows(rows) => "That would need {rows.with_commas()} rows. The grid shows up to {codebase.max_rows}, counted before merges."
+    :folder_name(name) => "“{name}” is a folder, and only a module can have a count."
     :too_many_parts => "There's more here than two names and a count."
     :repeated_name(name) => "“{name}” is in the grid twice."
     :row_too_long => "This row has more cells than the grid has columns."

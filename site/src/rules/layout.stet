@@ -200,8 +200,8 @@ fn weights_among(codebase: Codebase, members: [Size]) -> List<List<Int>> {
   }))
 }
 
-// One reference outweighs any number of links, so the fewest links only settles a tie.
-const reference_weight = codebase.max_modules * codebase.max_modules
+// One reference outweighs all the links of a grid, so the fewest links only settles a tie.
+const reference_weight = codebase.max_rows * codebase.max_rows
 
 fn weight_of(count: Int) -> Int {
   if count == 0 { 0 } else { count * reference_weight + 1 }

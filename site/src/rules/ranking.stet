@@ -2,6 +2,7 @@
 // Those are the references to cut. Any order at all gives cuts that untangle the knot, and a poor
 // one only makes them dearer.
 import ./cell_sums
+import ./codebase
 
 part ranking_lemmas
 
@@ -138,6 +139,10 @@ fn guessed_order(weights: [List<Int>]) -> List<Size> {
 
   var order = List.filled_by(weights.size, member => Size(member))
   order.sort_by(member => weights[member].sum() - weights.sum(row => row[member]))
+
+  // So large a knot is never drawn member by member, so nobody would see the cuts that a search found.
+  if weights.size > codebase.max_rows { return order }
+
   spec first_guess = order
   loop {
     // Every move only reorders the members.

@@ -74,8 +74,8 @@ test "each bad row of a grid is reported" {
 }
 
 test "the module after the last that fits is refused" {
-  text = List.filled_by(201, number => "m{number}").join("\n")
-  expect problems_in(text) == [(201, :too_many_modules)]
+  text = List.filled_by(1001, number => "m{number}").join("\n")
+  expect problems_in(text) == [(1001, :too_many_modules)]
 }
 
 test "no text makes it panic" (pieces: List<u8>, other: Text) {

@@ -7,6 +7,8 @@ import widgets/dialog
 import ../project
 import ../rules/codebase { Codebase }
 import ../rules/document
+import ../rules/fields { Mistake }
+import ../rules/folders
 import ../rules/reading { OddName, Reading }
 import ../rules/writing
 import ../wording
@@ -82,9 +84,19 @@ pub view Editor() {
   }
 }
 
+// Whether the pasted modules fit in the grid's rows.
+type Fit = as_they_are | folded(rows: Size) | refused(Mistake)
+
+fn fit_of(pasted: Codebase) -> Fit {
+  refolded = document.refold(project.folds, pasted) catch mistake { return :refused(mistake) }
+  if not refolded.gets_fold_all { return :as_they_are }
+  :folded(folders.row_count(refolded.folds, pasted.names))
+}
+
 view Form() {
   live read = reading.read(@text)
-  live can_show = @read.problems.is_empty() and @read.codebase.size() > 0
+  live fit = fit_of(@read.codebase)
+  live can_show = @read.problems.is_empty() and @read.codebase.size() > 0 and @fit is not :refused(_)
   live lines = @text.lines()
   live marks = @read.problems.map(problem => code_view.Mark {
     line: problem.line,
@@ -110,7 +122,7 @@ view Form() {
       <Formats/>
     </uploads.DropZone>
     if @file_problem is some(problem) { <p class="danger" role="alert">{problem}</p> }
-    <Verdict read={@read}/>
+    <Verdict read={@read} fit={@fit}/>
     <footer>
       <uploads.FileButton class="open" multiple={false} on.files={for file in value { load(file) }}>
         <Icon name={icons.folder_open}/>"Open a file"
@@ -121,7 +133,7 @@ view Form() {
   </form>
 }
 
-view Verdict(read: Reading) {
+view Verdict(read: Reading, fit: Fit) {
   <div class="verdict" role="status">
     for problem in read.problems.first_items(max_problems_shown) key problem.line {
       <p class="danger">"Line {problem.line}: {problem.mistake.explain()}"</p>
@@ -134,9 +146,18 @@ view Verdict(read: Reading) {
     if read.problems.is_empty() and read.codebase.size() > 0 {
       <p>
         "Found {wording.modules(read.codebase.size())} and {wording.references(read.codebase.total())}. "
-        "They'll replace what's in the grid."
+        if fit is not :refused(_) { "They'll replace what's in the grid." }
       </p>
-      if not project.steps.is_empty() { <p>{fate_of_steps(read.codebase)}</p> }
+      if fit is :refused(mistake) {
+        <p class="danger">"They don't fit, even with Fold all. {mistake.explain()}"</p>
+      } else {
+        if fit is :folded(rows) {
+          <p>
+            "The grid shows up to {codebase.max_rows} rows, so Fold all will fold them into {rows.with_noun("row", "rows")}."
+          </p>
+        }
+        if not project.steps.is_empty() { <p>{fate_of_steps(read.codebase)}</p> }
+      }
     }
     <OddNames found={read.odd_names}/>
   </div>

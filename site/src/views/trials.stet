@@ -14,11 +14,11 @@ fn forecast(step: Step) -> Text {
   if after == 0 {
     if before == 0 { "There would still be no knots." } else { "There would be no knots left." }
   } else if before == 0 {
-    "It would make a knot of {after}."
+    "It would make a knot of {after.with_commas()}."
   } else if after == before {
-    "The largest knot would stay at {after}."
+    "The largest knot would stay at {after.with_commas()}."
   } else {
-    "The largest knot would go from {before} to {after}."
+    "The largest knot would go from {before.with_commas()} to {after.with_commas()}."
   }
 }
 
