@@ -214,6 +214,58 @@ test "a change that needs a 201st row or a 1,001st module is refused, and change
   expect tab.count(css(".row-names .name")) == 160
 }
 
+// Has 1,000 modules in 50 folders, and 7,000 links. About one link in ten points back.
+fn large_in_folders() -> Text {
+  names = List.filled_by(1000, at => "src/package_{at / 20}/module_{at % 20}")
+  var rng = random.new(1), links = Set<(Int, Int)>()
+  for at in 1..1000 { links.add((at, rng.below(at))) }
+  while links.size < 7000 {
+    (a, b) = (rng.below(1000), rng.below(1000))
+    (high, low) = (max(a, b), min(a, b))
+    if a != b {
+      links.add(if rng.below(10) == 0 { (low, high) } else { (high, low) })
+    }
+  }
+
+  links.map(((from, to)) => "{names[from]} -> {names[to]} {1 + (from + to) % 9}\n").join("")
+}
+
+// `stet profile` on this test gives the times that are in README.md.
+test "1,000 modules with 7,000 links can be pasted, cut, opened and changed" {
+  set_time_limit(180s)
+  tab = open_tab("/")
+  paste(tab, large_in_folders())
+  expect figures_shown(tab)[0] == "1,000" and tab.count(css(".row-names .name")) == 50
+  while tab.count(css(".step")) < 10 {
+    tab.click(css(".cuts li:first-child .about"))
+    tab.click(css(".links li:first-of-type button"))
+    tab.press("escape")
+  }
+
+  tab.click(css(".cuts li:first-child .small"))
+  expect tab.count(css(".step")) > 10
+  tab.click("Undo")
+  select_module(tab, "src/package_7/")
+  expect tab.count(css(".band")) > 40
+  tab.click("Open src/package_7/")
+  expect tab.count(css(".row-names .name")) == 69
+  tab.click("Fold all")
+  tab.press("escape")
+  tab.type("Module", "src/package_0/module_0")
+  tab.type("uses", "src/package_49/module_19")
+  tab.press_in("times", "enter")
+  expect tab.count(css(".step")) == 10
+  tab.click(css("[role=tab]", text: "Modules"))
+  expect tab.count(css("tbody tr:has(button)")) > 10
+  tab.click("Remove step 1")
+  choose(tab, "Download as CSV")
+  expect tab.downloads().size == 1
+  tab.reload()
+  expect figures_shown(tab)[0] == "1,000" and tab.count(css(".step")) == 9
+  choose(tab, "Edit as text")
+  expect tab.value("References").lines().size == 7001
+}
+
 test "an example is called one until its counts are changed" {
   tab = open_tab("/")
   expect tab.texts(css(".example strong")) == ["A web shop"]
