@@ -4,12 +4,14 @@ import ./rules/reading
 
 const shop_text: Str = embed "examples/shop.txt"
 const engine_text: Str = embed "examples/engine.txt"
+const hiring_text: Str = embed "examples/hiring.txt"
 const blog_text: Str = embed "examples/blog.txt"
 
-pub table Example | label: Str      | text: Str {
-  blog            | "A small blog"  | blog_text
-  shop            | "A web shop"    | shop_text
-  engine          | "A game engine" | engine_text
+pub table Example | label: Str                  | text: Str {
+  blog            | "A small blog"              | blog_text
+  shop            | "A web shop"                | shop_text
+  engine          | "A game engine"             | engine_text
+  hiring          | "A hiring site, in folders" | hiring_text
 }
 
 pub fn Example.codebase(self) -> Codebase { reading.read(@text).codebase }

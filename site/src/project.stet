@@ -143,7 +143,9 @@ pub fn record(pasted: Codebase) -> Bool {
   change(it => {
     if loses_steps { it.steps = [] }
     it.record(pasted)
-  }) catch _ { return false }
+  }) catch _ {
+    return false
+  }
 
   true
 }

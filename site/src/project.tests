@@ -303,9 +303,64 @@ test "Edit as text begins with the latest save, even one that this tab missed" {
   expect tab.value("References") == "x -> y, 4\n"
 }
 
-test "a save whose names have brackets opens" {
+test "a save from before folding, whose names have brackets, opens with nothing folded" {
   tab = open_on(
     `{"recorded":{"names":["pages/[id].tsx","lib/db.ts"],"counts":[[0,4],[1,0]]},"steps":[]}`
   )
   expect figures_shown(tab) == ["2", "5", "1", "1", "2"]
+  expect order_shown(tab) == ["lib/db.ts", "pages/[id].tsx"]
+  expect tab.texts(css(".knots h3")) == ["A knot of 2"]
+}
+
+test "folds leave an example untouched, and don't outlast a fresh start" {
+  tab = open_tab("/")
+  choose(tab, "Example: A hiring site, in folders")
+  tab.click("Fold all")
+  expect tab.texts(css(".example strong")) == ["A hiring site, in folders"]
+  expect tab.texts(css(".knots h3")) == ["Knots inside folders", "A tangle of 3"]
+  choose(tab, "Example: A hiring site, in folders")
+  expect tab.count(css("dialog")) == 0 and saved_in(tab).folds.is_empty()
+}
+
+test "a paste over an example loses its steps, and keeps the folds whose folders remain" {
+  tab = open_on(json.encode(Document {
+    recorded: Example.hiring.codebase(),
+    steps: [:cut("main", "web/router")],
+    folds: Set.of(["web/", "mail/"]),
+  }))
+
+  paste(tab, "main -> web/router 1")
+  expect saved_in(tab).steps == [] and saved_in(tab).folds.keys() == ["web/"]
+}
+
+test "folding or opening goes by the latest save, even one that this tab missed" {
+  (button, expected) = each(
+    ("Fold all", "a/ b/ c/"),
+    ("Open all", ""),
+    ("Fold b/", "a/ b/"),
+    ("Open a/ to see its knot", ""),
+  )
+  older = Document {
+    recorded: reading.read("a/x a/y 1\na/y a/x 1\nb/x a/x 1").codebase,
+    folds: Set.of(["a/"]),
+  }
+
+  tab = open_on(json.encode(older))
+  select_module(tab, "b/x")
+  var newer = Document { ..older, steps: [:cut("b/x", "a/x")] }
+  newer.set_count("c/x", "b/x", 3)
+  save_unheard(tab, newer)
+  tab.click(button)
+  expect saved_in(tab)
+    == Document { ..newer, folds: Set.of(expected.words().list().map(it => Text(it))) }
+}
+
+test "two tabs that take turns keep each other's folds" {
+  first = open_on(json.encode(Document { recorded: reading.read("a/x b/x 1").codebase }))
+  second = open_tab("/")
+  select_module(first, "a/x")
+  select_module(second, "b/x")
+  first.click("Fold a/")
+  second.click("Fold b/")
+  expect order_shown(first) == ["b/", "a/"] and order_shown(second) == ["b/", "a/"]
 }

@@ -46,6 +46,9 @@ pub view Help() {
       <p>
         "Within a box, the order leaves as few references above the diagonal as the page can manage. Cut those, and the knot is gone."
       </p>
+      <p>
+        "Select a row to fold a folder that it's in. A folded folder is one row, whose cells add up its modules' links. Folders can use each other when no modules form a cycle, so a box with a folded row is only a tangle, and is dashed. A folder that holds a whole knot is marked."
+      </p>
       <h2>"Keys"</h2>
       <p>
         "On the grid, the arrows move among the cells. Type a number and press Enter to change a count."
