@@ -8,7 +8,7 @@
   /* Each color means one thing, in the grid and in the panels beside it. */
   --clean: light-dark(#4aa3c7, #2f7fa3);
   --knotted: light-dark(#f0a92e, #a86f12);
-  --tangled: light-dark(#8f8578, #7d756b);
+  --tangled: light-dark(#a87c5c, #87664e);
   --upward: light-dark(#cf2a4e, #d93a5c);
   --upward-text: light-dark(#bd1f42, #ff8fa6);
   --reach: light-dark(#7048d6, #b39aff);

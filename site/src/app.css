@@ -34,5 +34,8 @@ main { min-height: 0 }
 @media (max-width: 820px) {
   .app { display: block; height: auto }
   .compact { grid-template: min(100vw + 7rem, 95dvh) auto / minmax(0, 1fr) }
+
+  /* The buttons for folders and the longer key each take another line. */
+  .compact:has(:global([aria-label="Folders"])) { grid-template-rows: min(100vw + 12rem, 95dvh) auto }
   .compact .side { border: none; border-top: 1px solid var(--border) }
 }

@@ -317,7 +317,7 @@ test "folds leave an example untouched, and don't outlast a fresh start" {
   choose(tab, "Example: A hiring site, in folders")
   tab.click("Fold all")
   expect tab.texts(css(".example strong")) == ["A hiring site, in folders"]
-  expect tab.texts(css(".knots h3")) == ["Knots inside folders", "A tangle of 3"]
+  expect tab.texts(css(".knots h3")) == ["A tangle of 3", "Knots inside folders"]
   choose(tab, "Example: A hiring site, in folders")
   expect tab.count(css("dialog")) == 0 and saved_in(tab).folds.is_empty()
 }

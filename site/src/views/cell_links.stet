@@ -3,6 +3,7 @@ import icons { Icon }
 import ../project
 import ../rules/folding { Link }
 import ../wording
+import ./paths { Paths }
 
 const links_at_first = 8
 
@@ -48,7 +49,7 @@ view LinkRow(link: Link) {
 
   <li>
     <p>
-      <span class="what">{wording.subject(@step)}</span>
+      <span class="what"><Paths text={wording.subject(@step)}/></span>
       <small>{wording.references(link.count)}</small>
     </p>
     // A module's references to itself are in the cell's sum, but no step can cut them.
@@ -69,7 +70,7 @@ view TriedRow(position: Size) {
 
   <li>
     <p>
-      <del class="what">{wording.subject(@outcome.step)}</del>
+      <del class="what"><Paths text={wording.subject(@outcome.step)}/></del>
       <small>"{wording.references(@outcome.references)}, in step {position + 1}"</small>
     </p>
     <button

@@ -5,6 +5,7 @@ import ../project
 import ../rules/fields
 import ../selection
 import ../wording
+import ./paths { Paths }
 
 // These outlast the form, which makes way for whatever is selected.
 var from_text = ""
@@ -41,7 +42,7 @@ pub view LinkForm() {
       />
     </div>
     <p class="muted" role="status">
-      if @known > 0 { "This replaces the count of {@known.with_commas()}." } else { {@news} }
+      if @known > 0 { "This replaces the count of {@known.with_commas()}." } else { <Paths text={@news}/> }
     </p>
     <button class="small">"Record"</button>
     if @problem is some(message) { <p class="danger problem" role="alert">{message}</p> }

@@ -16,8 +16,9 @@ h3 { width: 100%; color: var(--muted-foreground); font-size: 0.85rem; font-weigh
 .folders button { height: auto; max-width: 100%; white-space: normal; text-align: start }
 .summary strong { color: var(--reach) }
 .cycle { font-weight: 550 }
-.chips { display: flex; flex-wrap: wrap; gap: 0.25rem; max-height: 11rem; padding: 1px; overflow-y: auto }
-.chip { width: auto; max-width: 100%; white-space: normal; padding: 0.05rem 0.45rem; border-radius: 5px; background: var(--shade); font-size: 0.9rem }
+.chips { display: flex; flex-wrap: wrap; gap: 0.25rem; padding: 1px }
+.chip { width: auto; max-width: 100%; white-space: normal; padding: 0.05rem 0.45rem; border-radius: 5px; background: var(--shade); font-size: 0.9rem; text-align: start }
 .chip:hover { box-shadow: 0 0 0 1px var(--reach) }
+.more { margin-inline-start: 0.2rem; font-size: 0.9rem }
 .remove { justify-self: start; color: var(--muted-foreground); font-size: 0.9rem }
 .example { padding: 0.5rem 0.7rem; border-radius: 6px; background: var(--selected) }

@@ -8,7 +8,10 @@ import ../selection
 import ../wording
 import ./cell_links { CellLinks }
 import ./entry { CountForm, LinkForm }
+import ./paths { Paths }
 import ./trials { CutTrial, MergeTrial }
+
+const reached_at_first = 12
 
 pub view Inspector() {
   <section class="inspector" aria-label="Selection" tabindex="-1">
@@ -64,24 +67,24 @@ view RowDetails(row: Size) {
   live indirect = shaded(:indirect)
   live reached = @direct.size + @indirect.size
 
-  <h2>{@name}</h2>
+  <h2><Paths text={@name}/></h2>
   <Facts row={row}/>
   <FolderButtons name={@name}/>
   if not @is_folded and not @parts.is_empty() {
-    <p class="parts muted">"The work list merges in {@parts.join(", ")}."</p>
+    <p class="parts muted"><Paths text="The work list merges in {@parts.join(", ")}."/></p>
   }
   <p class="summary" role="status">
     if @reached == 0 {
-      "No other module uses {@name}, so a change stays inside it."
+      <Paths text="No other module uses {@name}, so a change stays inside it."/>
     } else {
-      "A change to {@name} could reach "
+      <Paths text="A change to {@name} could reach "/>
       <strong>{@reached.with_noun("other module", "other modules")}</strong> "."
     }
   </p>
   <Reached heading="Directly" shade={:direct} names={@direct}/>
   <Reached heading="Through others" shade={:indirect} names={@indirect}/>
   if not @is_folded and project.names.size > 1 { <MergeTrial absorbed={@name}/> }
-  <p>"{wording.uses(@name, @name, project.rows.codebase.counts[row][row])}."</p>
+  <p><Paths text="{wording.uses(@name, @name, project.rows.codebase.counts[row][row])}."/></p>
   if @is_folded {
     <CellLinks row={row} column={row}/>
   } else {
@@ -118,12 +121,12 @@ view FolderButtons(name: Text) {
   <div class="row folders" role="group" aria-label="Its folders">
     for folder in @around {
       if project.folds.has(folder) {
-        <button class="small" on.click={project.open(folder)}>
-          <Icon name={icons.folder_open}/>"Open {folder}"
+        <button class="small" aria-label="Open {folder}" on.click={project.open(folder)}>
+          <Icon name={icons.folder_open}/><span><Paths text="Open {folder}"/></span>
         </button>
       } else {
-        <button class="small" on.click={project.fold(folder)}>
-          <Icon name={icons.folder}/>"Fold {folder}"
+        <button class="small" aria-label="Fold {folder}" on.click={project.fold(folder)}>
+          <Icon name={icons.folder}/><span><Paths text="Fold {folder}"/></span>
         </button>
       }
     }
@@ -152,12 +155,24 @@ fn shaded(wanted: Shade) -> List<Text> {
 }
 
 view Reached(heading: Str, shade: Shade, names: [Text]) {
+  var shows_all = false
+
   if names.is_empty() { return }
   <div class="chips" role="group" aria-label={heading}>
     <h3>{heading}</h3>
-    for name in names {
-      <button class="plain chip" data-shade={shade} on.click={selection.select(name, name)}>
-        {name}
+    for name in names.first_items(if @shows_all { names.size } else { reached_at_first }) {
+      <button
+        class="plain chip"
+        aria-label={name}
+        data-shade={shade}
+        on.click={selection.select(name, name)}
+      >
+        <span><Paths text={name}/></span>
+      </button>
+    }
+    if names.size > reached_at_first {
+      <button class="link more" on.click={@shows_all = not @shows_all}>
+        if @shows_all { "Show fewer" } else { "Show {names.size - reached_at_first} more" }
       </button>
     }
   </div>
@@ -167,15 +182,15 @@ view LinkDetails(from: Size, to: Size) {
   live names = project.row_names
   live count = project.rows.codebase.counts[from][to]
 
-  <h2>"{@names[from]} → {@names[to]}"</h2>
+  <h2><Paths text="{@names[from]} → {@names[to]}"/></h2>
   <p class="summary" role="status">
-    "{wording.uses(@names[from], @names[to], @count)}."
+    <Paths text="{wording.uses(@names[from], @names[to], @count)}."/>
     if @count > 0 and selection.cycle is none { " This link isn't on any loop." }
   </p>
   if selection.cycle is some(cycle) {
     <div>
       <h3>"Its shortest loop"</h3>
-      <p class="cycle">{cycle.map(row => @names[row]).join(" → ")}</p>
+      <p class="cycle"><Paths text={cycle.map(row => @names[row]).join(" → ")}/></p>
       if cycle.any(row => project.folded.is_folded[row]) {
         <p class="muted">"It passes through a folder, so the modules may form no cycle."</p>
       }

@@ -91,3 +91,13 @@ test "the cursor, the crosshair and the diagonal are on the right cells" {
     expect tab.count(css(".diagonal{at("row", place)}{at("column", place)}")) == 1
   }
 }
+
+test "a long list of modules in reach says how many more there are" {
+  tab = open_showing(List.filled_by(15, at => "user{at} core\n").join(""))
+  select_module(tab, "core")
+  expect tab.count(css(".chip")) == 12
+  tab.click("Show 3 more")
+  expect tab.count(css(".chip")) == 15
+  list = tab.bounding_box(css(".chips"))
+  expect tab.bounding_boxes(css(".chip")).all(chip => chip.y + chip.height <= list.y + list.height)
+}

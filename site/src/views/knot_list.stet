@@ -6,6 +6,7 @@ import ../rules/steps { Step }
 import ../rules/tangles { Card, Kind }
 import ../selection
 import ../wording
+import ./paths { Paths }
 
 const cuts_at_first = 4
 const members_at_first = 12
@@ -42,8 +43,8 @@ pub view KnotList() {
         <p>"Each module uses only those in earlier layers."</p>
       </div>
     }
-    <HeldKnots/>
     for card in @cards key card.advice.members[0] { <BoxCard card={card}/> }
+    <HeldKnots/>
   </section>
 }
 
@@ -61,7 +62,7 @@ view HeldKnots() {
       for (folder, size) in @marked key folder {
         <li class.current={selection.is_on(folder, folder)}>
           <button class="plain about" on.click={show_on_grid(folder, folder)}>
-            <span class="what">{folder}</span>
+            <span class="what"><Paths text={folder}/></span>
             <small>"holds a knot of {size.with_commas()}"</small>
           </button>
           <button
@@ -100,7 +101,7 @@ view BoxCard(card: Card) {
   <article class={if card.kind is :knot { "knot" } else { "tangle" }}>
     <h3>"A {noun(card.kind)} of {@size}"</h3>
     <p class="members">
-      {@found.members.first_items(members_at_first).join(", ")}
+      <Paths text={@found.members.first_items(members_at_first).join(", ")}/>
       if @size > members_at_first { " and {@size - members_at_first} more" }
     </p>
     match card.kind {
@@ -158,7 +159,7 @@ view Offer(offer: Suggestion, kind: Kind, size: Size) {
 
   <li class.current={selection.is_on(@ends.0, @ends.1)}>
     <button class="plain about" on.click={show_on_grid(@ends.0, @ends.1)}>
-      <span class="what">{wording.subject(offer.step)}</span>
+      <span class="what"><Paths text={wording.subject(offer.step)}/></span>
       <small>
         {wording.cost(offer.step, offer.references)}
         if offer.remaining is some(remaining) {

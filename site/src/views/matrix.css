@@ -17,6 +17,12 @@
   cursor: pointer;
 }
 
+/* A folder's size and mark would leave no room for its name on a small screen. */
+.matrix.folded {
+  --names: min(var(--letters) * 0.5rem + 0.9rem, 30cqw, 13rem);
+  --heads: min(var(--names), 26cqh, 11rem);
+}
+
 .matrix.crowded { --slide: 0s }
 .crowded .mark { transition: none }
 
@@ -46,8 +52,9 @@
 
 .name b { margin-inline-start: 0.2em; color: var(--primary-text); font-size: 0.8em }
 
-.name .held { flex: none; margin-inline-start: 0.3em; padding-inline: 0.3em; border-radius: 0.3em; background: var(--secondary); color: var(--muted-foreground); font-size: 0.8em; line-height: 1.3 }
-.name .holds-knot { flex: none; width: 0.75em; height: 0.75em; margin-inline-start: 0.3em; border: 0.16em solid var(--knotted); border-radius: 0.2em }
+.name:has(.held) { gap: 0.3em }
+.name .held { flex: none; padding-inline: 0.3em; border-radius: 0.3em; background: var(--secondary); color: var(--muted-foreground); font-size: 0.8em; line-height: 1.3 }
+.name .holds-knot { flex: none; width: 0.75em; height: 0.75em; border: 0.16em solid var(--knotted); border-radius: 0.2em }
 
 /* A long name loses its start, since paths mostly differ at their ends. */
 .name span { overflow: hidden; direction: rtl; padding: 0.15em 0; text-overflow: ellipsis; white-space: nowrap }
@@ -124,6 +131,7 @@
 .mark.upward { border-radius: 50%; background: var(--upward); color: white; font-weight: 700 }
 
 .mark.faded { z-index: 0; opacity: 0.25 }
+.mark.inside.faded { z-index: 2 }
 .diagonal[data-shade]:not([data-shade="safe"]) { background: color-mix(in srgb, var(--reach) 60%, var(--background)) }
 
 .cursor {

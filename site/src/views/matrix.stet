@@ -11,13 +11,13 @@ import ./overlays { Crosshair, LayerNumbers, Loop, Outlines, Scars, Shading }
 const max_sliding_marks = 600
 
 // A folder's name is followed by its size and its mark, which take about as much room as this.
-const folder_letters = 4
+const folder_letters = 6
 
 // `on.begin_count` comes before the focus goes to the count's field, which has to be showing.
 pub view Matrix(ordering: Ordering, on.begin_count) {
   live shown = Grid.of(project.rows, ordering)
   live longest_name = project.row_names.map(name => name.char_count()).max() else 0
-  live letters = @longest_name + if project.folded.is_folded.has(true) { folder_letters } else { 0 }
+  live has_folded = project.folded.is_folded.has(true)
 
   // The row and the column under the pointer.
   var pointed: (Int, Int)? = none
@@ -85,12 +85,13 @@ pub view Matrix(ordering: Ordering, on.begin_count) {
     <div
       id="matrix"
       class="matrix"
+      class.folded={@has_folded}
       class.crowded={@shown.marks.size > max_sliding_marks}
       role="application"
       aria-label="Cells, which the arrow keys move among"
       tabindex="0"
       style.--size={project.row_names.size}
-      style.--letters={@letters}
+      style.--letters={@longest_name + if @has_folded { folder_letters } else { 0 }}
       on.keydown={press(event)}
     >
       <div class="corner"></div>

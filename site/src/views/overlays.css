@@ -32,7 +32,7 @@
   box-shadow: 0 0 0 1.5px var(--knotted);
 }
 
-/* A tangle's box is dashed as well as gray, so that it doesn't depend on color. */
+/* A tangle's box is dashed as well as brown, so that it doesn't depend on color. */
 .box.tangle {
   outline: 2px dashed var(--tangled);
   background: color-mix(in srgb, var(--tangled) 13%, transparent);

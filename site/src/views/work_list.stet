@@ -6,6 +6,7 @@ import widgets/toasts
 import ../project
 import ../rules/steps { Outcome }
 import ../wording
+import ./paths { Paths }
 
 // The same cut can be listed twice if a merge brings its link back, so `id` counts the repeats.
 data Row { id: Text, position: Size, outcome: Outcome }
@@ -83,7 +84,7 @@ view StepRow(row: Row, full_size: Size) {
   live outcome = row.outcome
 
   <div class="step" class.idle={not @outcome.applies}>
-    <span class="what">{wording.order(@outcome.step)}</span>
+    <span class="what"><Paths text={wording.order(@outcome.step)}/></span>
     <button
       class="ghost icon small"
       aria-label="Remove step {row.position + 1}"
