@@ -17,7 +17,8 @@ pub const little_shop = """
   pay -> log 6
   """
 
-// The sample of the ticket on folding. Its one knot is inside db/, and core/ and ui/ use each other.
+// The sample of the ticket on folding. Its one knot is inside db/, and core/ and ui/ use each
+// other.
 pub const sample = """
   main -> ui/page 6
   ui/page -> core/cart 5

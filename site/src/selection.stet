@@ -39,9 +39,7 @@ pub fn clear() { (@chosen, @typed_count) = (none, none) }
 
 pub fn type_count(take text: Text?) { @typed_count = text }
 
-pub fn is_on(from: Str, to: Str) -> Bool {
-  @cell is not none and @cell == cell_named(from, to)
-}
+pub fn is_on(from: Str, to: Str) -> Bool { @cell is not none and @cell == cell_named(from, to) }
 
 // Selects a cell, or lets go of it if it's already selected.
 pub fn toggle(from: Str, to: Str) {

@@ -172,23 +172,103 @@ fn Codebase.merged_count(self, source: Size, target: Size, row: Size, column: Si
 }
 
 // Adds up the rows and the columns of the modules that are in the same group. `groups` has the name
-// of each module's group, and the groups come in the order of their first modules.
-pub fn Codebase.grouped(self, groups: [Text]) -> Codebase {
+// of each module's group. Returns the sums, and the place of each module's group among them, which
+// come in the order of their first modules.
+pub fn Codebase.grouped(self, groups: [Text]) -> (Codebase, List<Size>) {
   require groups.size == @size()
+  claim result.0.is_sum_of(self, result.1)
+  claim every module, place in result.1 { result.0.names[place] == groups[module] }
+  claim every place in 0..result.0.size() { result.1.has(place) }
 
   var names = List<Text>(), places = List<Size>()
-  for group in groups {
+  for done, group in groups {
+    invariant places.size == done and names.size <= done and names.all_distinct(name => name)
+    invariant every module, place in places { names.get(place) == groups[module] }
+    invariant every place in 0..names.size { places.has(place) }
+
     if not names.has(group) { names.push(group) }
     places.push(names.find(group) else panic("it was just added"))
   }
 
-  Codebase { names, counts: summed(@counts, places, names.size) }
+  (Codebase { names, counts: summed(@counts, places, names.size) }, places)
+}
+
+// Whether each of the modules' references is in just one cell, that of its two modules' places.
+pub spec fn Codebase.is_sum_of(self, modules: Codebase, places: [Size]) -> Bool {
+  places.size == modules.size()
+    and (every place in places { place < @size() })
+    and @exact_total() == modules.exact_total()
+    and every row in 0..@size() {
+      every column in 0..@size() {
+        @counts[row][column] == behind(modules.counts, places, row, column)
+      }
+    }
+}
+
+// Whether some module at one place refers to one at another.
+pub spec fn Codebase.joins(self, places: [Size], row: Int, column: Int) -> Bool {
+  any from in 0..@size() {
+    any to in 0..@size() {
+      places.get(from) == row and places.get(to) == column and @counts[from][to] > 0
+    }
+  }
+}
+
+// The references from the modules at one place to those at another.
+pub spec fn behind(counts: [List<Count>], places: [Size], row: Int, column: Int) -> Int {
+  range_list(0, counts.size)
+    .sum(from => behind_in_row(counts, places, row, column, from, places.size))
+}
+
+// Those of them that go from one module to any before `end`.
+spec fn behind_in_row(
+  counts: [List<Count>],
+  places: [Size],
+  row: Int,
+  column: Int,
+  from: Int,
+  end: Int,
+) -> Int {
+  range_list(0, end).sum(to => {
+    if places.get(from) == row and places.get(to) == column {
+      counts.get(from)?.get(to) else 0
+    } else {
+      0
+    }
+  })
 }
 
 fn summed(counts: [List<Count>], places: [Size], size: Size) -> List<List<Count>> {
+  require places.size == counts.size and every row in counts { row.size == counts.size }
+  require every place in places { place < size }
+  claim result.size == size and every row in result { row.size == size }
+  claim result.sum(row => row.sum()) == counts.sum(row => row.sum())
+  claim every row in 0..size {
+    every column in 0..size { result[row][column] == behind(counts, places, row, column) }
+  }
+
   var sums = List.filled(size, List.filled(size, Count(0)))
-  for from, row in counts {
-    for to, count in row { sums[places[from]][places[to]] += count }
+  for from, own in counts {
+    invariant sums.sum(row => row.sum()) == counts[..from].sum(row => row.sum())
+    invariant every row in 0..size {
+      every column in 0..size {
+        sums[row][column] == range_list(0, from)
+          .sum(a => behind_in_row(counts, places, row, column, a, places.size))
+      }
+    }
+
+    spec before = sums
+    for to, count in own {
+      invariant sums.sum(row => row.sum()) == before.sum(row => row.sum()) + own[..to].sum()
+      invariant every row in 0..size {
+        every column in 0..size {
+          sums[row][column]
+            == before[row][column] + behind_in_row(counts, places, row, column, from, to)
+        }
+      }
+
+      sums[places[from]][places[to]] += count
+    }
   }
 
   sums

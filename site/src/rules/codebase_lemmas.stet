@@ -57,3 +57,26 @@ proof fn moving_keeps_sum(before: [Int], moved: [Int], source: Int, target: Int)
 
   claim moved.sum() - moved[source] == before.sum()
 }
+
+// A cell of the sums is empty just when each count behind it is.
+pub proof fn fills_cell(sums: Codebase, modules: Codebase, places: [Size], row: Int, column: Int) {
+  require sums.is_sum_of(modules, places) and 0 <= row < sums.size() and 0 <= column < sums.size()
+  claim (sums.counts[row][column] > 0) == modules.joins(places, row, column)
+
+  size = modules.size()
+  prove every from in 0..size {
+    behind_in_row(modules.counts, places, row, column, from, size) >= 0
+  }
+
+  prove every from in 0..size {
+    every to in 0..size {
+      if places[from] == row and places[to] == column {
+        modules.counts[from][to] <= behind_in_row(modules.counts, places, row, column, from, size)
+      }
+    }
+  }
+
+  prove every from in 0..size {
+    behind_in_row(modules.counts, places, row, column, from, size) <= sums.counts[row][column]
+  }
+}

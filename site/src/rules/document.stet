@@ -2,7 +2,7 @@
 // folders that are folded.
 import json { Json }
 import unicode
-import ./codebase { Codebase }
+import ./codebase { Codebase, max_rows }
 import ./fields { Mistake }
 import ./folders { Folds }
 import ./steps { Step }
@@ -25,7 +25,7 @@ pub fn from_save(text: Str) -> Document? {
   is_within_limits = saved.steps.size <= max_steps
     and saved.recorded.names.all(fields.is_name)
     and saved.recorded.counts.all(row => row.all(count => count <= fields.max_count))
-    and folders.row_count(saved.folds, saved.recorded.names) <= codebase.max_rows
+    and folders.row_count(saved.folds, saved.recorded.names) <= max_rows
   if is_within_limits { saved } else { none }
 }
 
@@ -37,7 +37,7 @@ spec fn was_ever_saved(document: Document) -> Bool {
     and document.recorded.names.all(was_ever_name)
     and document.recorded.counts.all(row => row.all(count => count <= 9_999_999))
     and (document.recorded.names.size <= 200
-      or folders.row_count(document.folds, document.recorded.names) <= 200)
+      or folders.rows_needed(document.folds, document.recorded.names) <= 200)
 }
 
 spec fn was_ever_name(text: Str) -> Bool {
@@ -69,18 +69,25 @@ fn folds_that_stay(folds: Folds, codebase: Codebase) -> Folds {
   folds.intersection(folders.all_among(codebase.names))
 }
 
+spec fn fits(folds: Folds, names: [Text]) -> Bool { folders.rows_needed(folds, names) <= max_rows }
+
 // The rows are counted before merges, so no change to the work list can make too many.
 fn check_rows(folds: Folds, recorded: Codebase) fails Mistake {
+  claim succeeds == fits(folds, recorded.names)
+
   rows = folders.row_count(folds, recorded.names)
-  if rows > codebase.max_rows { fail Mistake.too_many_rows(rows) }
+  if rows > max_rows { fail Mistake.too_many_rows(rows) }
 }
 
 // How new counts will be folded. They get Fold all if the folds that stay leave too many rows.
 pub data Refolding { folds: Folds, gets_fold_all: Bool }
 
 pub fn refold(folds: Folds, pasted: Codebase) -> Refolding fails Mistake {
+  claim if succeeds { fits(result.folds, pasted.names) }
+  claim if pasted.size() <= max_rows { succeeds and not result.gets_fold_all }
+
   kept = folds_that_stay(folds, pasted)
-  if folders.row_count(kept, pasted.names) <= codebase.max_rows {
+  if folders.row_count(kept, pasted.names) <= max_rows {
     return Refolding { folds: kept, gets_fold_all: false }
   }
 
@@ -96,6 +103,9 @@ pub fn Document.record(edit self, take codebase: Codebase) fails Mistake {
     @steps == (old @steps).filter(step => has_both_ends(old codebase, step))
   }
 
+  claim if succeeds { fits(@folds, @recorded.names) }
+  claim if (old codebase).size() <= max_rows { succeeds }
+
   @folds = refold(@folds, codebase).folds
   @steps = steps_that_stay(@steps, codebase)
   @recorded = codebase
@@ -105,12 +115,13 @@ pub fn Document.record(edit self, take codebase: Codebase) fails Mistake {
 // changes.
 pub fn Document.set_count(edit self, from: Str, to: Str, count: codebase.Count) fails Mistake {
   spec was = old @recorded
-  spec new_names = Int(not was.names.has(from)) + Int(to != from and not was.names.has(to))
-  claim fails == (was.size() + new_names > codebase.max_modules)
+  spec names = with_name(with_name(was.names, from), to)
+  spec is_folder = [from, to].any(name => (old @folds).has(name) and not was.names.has(name))
+  claim fails == (is_folder or names.size > codebase.max_modules or not fits(old @folds, names))
   claim if succeeds { @recorded.count(from, to) == count } else { identical(self, old self) }
 
   // Nothing else changes.
-  claim @steps == old @steps
+  claim @steps == old @steps and identical(@folds, old @folds)
   claim every a: Text, b: Text {
     (a == from and b == to) or @recorded.count(a, b) == was.count(a, b)
   }
@@ -131,6 +142,10 @@ pub fn Document.set_count(edit self, from: Str, to: Str, count: codebase.Count) 
   check_rows(@folds, changed)
   changed.set(from, to, count)
   @recorded = changed
+}
+
+spec fn with_name(names: [Text], name: Str) -> [Text] {
+  if names.has(name) { names } else { names + [name] }
 }
 
 // Takes away a module, its references and the steps that name it, and nothing else.
@@ -202,6 +217,12 @@ pub fn Document.fold_all(edit self, shown: [Text]) {
 // Its subfolders stay as they were.
 pub fn Document.open(edit self, folder: Str) fails Mistake {
   claim has_same_work(self, old self)
+  claim if succeeds { fits(@folds, @recorded.names) } else { identical(self, old self) }
+  claim if succeeds {
+    every other: Text {
+      @folds.has(other) == (other != folder and (old @folds).has(other))
+    }
+  }
 
   var fewer = @folds
   fewer.swap_remove(folder)
@@ -211,9 +232,10 @@ pub fn Document.open(edit self, folder: Str) fails Mistake {
 
 pub fn Document.open_all(edit self) fails Mistake {
   claim has_same_work(self, old self)
+  claim if succeeds { fits(@folds, @recorded.names) } else { identical(self, old self) }
 
   check_rows(Set(), @recorded)
-  @folds.clear()
+  @folds = Set()
 }
 
 // Folding never changes a count or a step.

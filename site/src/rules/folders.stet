@@ -19,12 +19,24 @@ pub fn all_among(names: [Text]) -> Folds { Set.of(names.flat_map(name => folders
 
 // The outermost folded folder that a name is in.
 pub fn folded_around(folds: Folds, name: Str) -> Text? {
-  folders_of(name).first_where(folder => folds.has(folder))
+  for at, byte in name.bytes {
+    if byte == '/' and folds.has(name[..at + 1]) { return name[..at + 1] }
+  }
+
+  none
 }
 
 pub fn row_name(folds: Folds, name: Str) -> Text { folded_around(folds, name) else name }
 
 pub fn row_count(folds: Folds, names: [Text]) -> Size {
+  claim result == rows_needed(folds, names)
+  claim result <= names.size
+
+  Set.of(names.map(name => row_name(folds, name))).size
+}
+
+// The same for claims, whose lists have no limit.
+pub spec fn rows_needed(folds: Folds, names: [Text]) -> Int {
   Set.of(names.map(name => row_name(folds, name))).size
 }
 

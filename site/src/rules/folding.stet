@@ -12,15 +12,30 @@ pub type Folding {
   // Whether each row is a folder.
   pub readonly is_folded: List<Bool>,
 }
+  // Every reference is in exactly one cell.
+  claim @rows.codebase.is_sum_of(@modules.codebase, @row_of)
+  claim @is_folded.size == @rows.codebase.size()
+  // Each row has a module, and a row that isn't folded has just the module that it's named for.
+  claim every row in 0..@is_folded.size { @row_of.has(row) }
+  claim every module, row in @row_of {
+    @is_folded[row] or @rows.codebase.names[row] == @modules.codebase.names[module]
+  }
 
 pub fn Folding.of(modules: Layout, folds: Folds) -> Folding {
+  // Folding never changes a count.
+  claim identical(result.modules, modules)
+  claim every module, name in modules.codebase.names {
+    result.rows.codebase.names[result.row_of[module]] == folders.row_name(folds, name)
+  }
+
   around = modules.codebase.names.map(name => folders.folded_around(folds, name))
   row_names = List.filled_by(around.size, at => around[at] else modules.codebase.names[at])
-  summed = modules.codebase.grouped(row_names)
-  row_of = row_names.map(name => summed.index_of(name))
+  (summed, row_of) = modules.codebase.grouped(row_names)
 
   var is_folded = List.filled(summed.size(), false)
   for module, row in row_of {
+    invariant every done in 0..module { around[done] is none or is_folded[row_of[done]] }
+
     if around[module] is not none { is_folded[row] = true }
   }
 
@@ -32,6 +47,8 @@ pub fn Folding.of(modules: Layout, folds: Folds) -> Folding {
 pub fn Folding.size(self) -> Size { @is_folded.size }
 
 pub fn Folding.modules_in(self, row: Size) -> List<Size> {
+  claim every module: Size { result.has(module) == (@row_of.get(module) == row) }
+
   var found = List<Size>()
   for module, own_row in @row_of {
     if own_row == row { found.push(module) }

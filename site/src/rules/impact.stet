@@ -19,12 +19,30 @@ pub fn shades(links: Network, changed: [Size]) -> List<Shade> {
   }
 
   var is_affected = List.filled(links.size(), false)
-  for start in changed {
+  proof network.is_transitive(links)
+  for done, start in changed {
+    invariant is_affected.size == links.size()
+    invariant every module in 0..links.size() {
+      is_affected[module] == any earlier in changed[..done] { links.reaches(module, earlier) }
+    }
+
     // Whatever reaches this one also reaches the earlier one that it leads to.
     if is_affected[start] { continue }
     reaches_start = links.affected_by(start)
     is_affected =
       List.filled_by(links.size(), module => is_affected[module] or reaches_start[module])
+  }
+
+  prove every start in changed { links.reaches(start, start) } by {
+    network.reaches_itself(links, start)
+  }
+
+  prove every module in 0..links.size() {
+    every start in changed {
+      if links.has_link(module, start) { links.reaches(module, start) }
+    }
+  } by {
+    network.reaches_by_link(links, module, start)
   }
 
   is_changed = List.filled_by(links.size(), module => changed.has(module))
@@ -42,6 +60,12 @@ pub fn shades(links: Network, changed: [Size]) -> List<Shade> {
 // enter a folder at one module and leave it by another.
 pub fn row_shades(folded: Folding, shaded: [Shade]) -> List<Shade> {
   require shaded.size == folded.row_of.size
+  claim result.size == folded.size()
+  claim every module, row in folded.row_of { Int(result[row]) <= Int(shaded[module]) }
+  claim every row, shade in result {
+    shade is :safe
+      or any module, own_row in folded.row_of { own_row == row and shaded[module] == shade }
+  }
 
   var strongest = List.filled(folded.size(), Shade.safe)
   for module, row in folded.row_of {

@@ -106,9 +106,23 @@ pub fn Knots.largest(self) -> Size {
   largest
 }
 
-// The same, counting only the knots whose members are all flagged.
+pub spec fn Knots.is_all_flagged(self, module: Int, is_flagged: [Bool]) -> Bool {
+  every other in 0..@size() {
+    if reach_each_other(@links, module, other) { is_flagged.get(other) == true }
+  }
+}
+
+// Like `largest`, counting only the knots whose members are all flagged.
 pub fn Knots.largest_among(self, is_flagged: [Bool]) -> Size {
   require is_flagged.size == @size()
+  claim every module in 0..@size() {
+    if @is_all_flagged(module, is_flagged) { @size_around(module) <= max(result, 1) }
+  }
+
+  claim result == 0
+    or (result > 1 and any module in 0..@size() {
+      @is_all_flagged(module, is_flagged) and @size_around(module) == result
+    })
 
   var largest: Size = 0
   for module in 0..@size() {

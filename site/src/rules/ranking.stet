@@ -140,7 +140,8 @@ fn guessed_order(weights: [List<Int>]) -> List<Size> {
   var order = List.filled_by(weights.size, member => Size(member))
   order.sort_by(member => weights[member].sum() - weights.sum(row => row[member]))
 
-  // So large a knot is never drawn member by member, so nobody would see the cuts that a search found.
+  // So large a knot is never drawn member by member, so nobody would see the cuts that a search
+  // found.
   if weights.size > codebase.max_rows { return order }
 
   spec first_guess = order

@@ -96,7 +96,8 @@ fn fit_of(pasted: Codebase) -> Fit {
 view Form() {
   live read = reading.read(@text)
   live fit = fit_of(@read.codebase)
-  live can_show = @read.problems.is_empty() and @read.codebase.size() > 0 and @fit is not :refused(_)
+  live can_show =
+    @read.problems.is_empty() and @read.codebase.size() > 0 and @fit is not :refused(_)
   live lines = @text.lines()
   live marks = @read.problems.map(problem => code_view.Mark {
     line: problem.line,

@@ -42,7 +42,11 @@ pub view LinkForm() {
       />
     </div>
     <p class="muted" role="status">
-      if @known > 0 { "This replaces the count of {@known.with_commas()}." } else { <Paths text={@news}/> }
+      if @known > 0 {
+        "This replaces the count of {@known.with_commas()}."
+      } else {
+        <Paths text={@news}/>
+      }
     </p>
     <button class="small">"Record"</button>
     if @problem is some(message) { <p class="danger problem" role="alert">{message}</p> }

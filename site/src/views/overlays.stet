@@ -22,7 +22,12 @@ pub view Outlines() {
     <div class="stair" style.--start={span.start} style.--span={span.size}></div>
   }
   for number, span in project.rows.knot_spans() key number {
-    <div class="box" class.tangle={project.is_tangled[project.rows.order[span.start]]} style.--start={span.start} style.--span={span.size}></div>
+    <div
+      class="box"
+      class.tangle={project.is_tangled[project.rows.order[span.start]]}
+      style.--start={span.start}
+      style.--span={span.size}
+    ></div>
   }
 }
 
