@@ -17,7 +17,7 @@ spec fn has_upward_cuts(layout: Layout, module: Size, cuts: [Step]) -> Bool {
 }
 
 // Cuts clear the counts that they name, and change nothing else.
-proof fn cuts_clear_counts(codebase: Codebase, cuts: [Step]) {
+pub proof fn cuts_clear_counts(codebase: Codebase, cuts: [Step]) {
   require are_all_cuts(cuts)
 
   spec left = steps.after(codebase, cuts)

@@ -28,6 +28,12 @@ pub fn Folding.of(modules: Layout, folds: Folds) -> Folding {
     result.rows.codebase.names[result.row_of[module]] == folders.row_name(folds, name)
   }
 
+  claim every row, is_folder in result.is_folded {
+    is_folder == any module, name in modules.codebase.names {
+      result.row_of[module] == row and folders.folded_around(folds, name) is not none
+    }
+  }
+
   around = modules.codebase.names.map(name => folders.folded_around(folds, name))
   row_names = List.filled_by(around.size, at => around[at] else modules.codebase.names[at])
   (summed, row_of) = modules.codebase.grouped(row_names)
@@ -35,6 +41,9 @@ pub fn Folding.of(modules: Layout, folds: Folds) -> Folding {
   var is_folded = List.filled(summed.size(), false)
   for module, row in row_of {
     invariant every done in 0..module { around[done] is none or is_folded[row_of[done]] }
+    invariant every at, is_folder in is_folded {
+      not is_folder or any done in 0..module { row_of[done] == at and around[done] is not none }
+    }
 
     if around[module] is not none { is_folded[row] = true }
   }
@@ -67,13 +76,46 @@ pub data Link { from: Text, to: Text, count: Int }
 
 pub fn Link.cut(self) -> Step { :cut(@from, @to) }
 
+// Whether one module refers to another, and their rows meet in this cell.
+pub spec fn Folding.is_behind(self, row: Int, column: Int, from: Int, to: Int) -> Bool {
+  @row_of.get(from) == row and @row_of.get(to) == column and @modules.codebase.counts[from][to] > 0
+}
+
+spec fn Folding.link_between(self, from: Size, to: Size) -> Link {
+  names = @modules.codebase.names
+  Link { from: names[from], to: names[to], count: @modules.codebase.counts[from][to] }
+}
+
+spec fn Folding.is_link_in(self, row: Size, column: Size, link: Link) -> Bool {
+  any from in 0..@row_of.size {
+    any to in 0..@row_of.size {
+      @is_behind(row, column, from, to) and link == @link_between(from, to)
+    }
+  }
+}
+
 // What a cell adds up, with the most references first, and then from A to Z.
 pub fn Folding.links_in(self, row: Size, column: Size) -> List<Link> {
+  claim every link in result { @is_link_in(row, column, link) }
+  claim every from in 0..@row_of.size {
+    every to in 0..@row_of.size {
+      if @is_behind(row, column, from, to) { result.has(@link_between(from, to)) }
+    }
+  }
+
   codebase = @modules.codebase
-  targets = @modules_in(column)
+  (sources, targets) = (@modules_in(row), @modules_in(column))
   var links = List<Link>()
-  for from in @modules_in(row) {
-    for to in targets {
+  for done, from in sources {
+    invariant every a in sources[..done] {
+      every b in targets { codebase.counts[a][b] == 0 or links.has(@link_between(a, b)) }
+    }
+
+    for at, to in targets {
+      invariant every b in targets[..at] {
+        codebase.counts[from][b] == 0 or links.has(@link_between(from, b))
+      }
+
       count = codebase.counts[from][to]
       if count > 0 {
         links.push(Link { from: codebase.names[from], to: codebase.names[to], count })
@@ -85,11 +127,30 @@ pub fn Folding.links_in(self, row: Size, column: Size) -> List<Link> {
   links
 }
 
+// Whether these cuts name only modules, and are of just the links behind some cells.
+pub spec fn Folding.are_cuts_behind(self, cells: [Step], cuts: [Step]) -> Bool {
+  (names, row_names) = (@modules.codebase.names, @rows.codebase.names)
+  (every cut in cuts { cut is :cut(from, to) and names.has(from) and names.has(to) })
+    and every from, row in @row_of {
+      every to, column in @row_of {
+        cuts.has(:cut(names[from], names[to]))
+          == (row != column
+            and @modules.codebase.counts[from][to] > 0
+            and cells.has(:cut(row_names[row], row_names[column])))
+      }
+    }
+}
+
 // Turns cuts that name rows into a cut for each of their cells' links. A cell on the diagonal gets
 // none.
 pub fn Folding.cuts_behind(self, cells: [Step]) -> List<Step> {
+  require every cell in cells { cell is :cut(_, _) }
+  claim @are_cuts_behind(cells, result)
+
   var cuts = List<Step>()
-  for cell in cells {
+  for done, cell in cells {
+    invariant @are_cuts_behind(cells[..done], cuts)
+
     (from, to) = cell.ends()
     (row, column) = (@rows.codebase.index_of(from), @rows.codebase.index_of(to))
     if row != column { cuts.extend(@links_in(row, column).map(link => link.cut())) }
