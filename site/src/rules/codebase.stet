@@ -184,7 +184,6 @@ pub fn Codebase.grouped(self, groups: [Text]) -> (Codebase, List<Size>) {
   for done, group in groups {
     invariant places.size == done and names.size <= done and names.all_distinct(name => name)
     invariant every module, place in places { names.get(place) == groups[module] }
-    invariant every place in 0..names.size { places.has(place) }
 
     if not names.has(group) { names.push(group) }
     places.push(names.find(group) else panic("it was just added"))

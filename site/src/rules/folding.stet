@@ -111,11 +111,7 @@ pub fn Folding.links_in(self, row: Size, column: Size) -> List<Link> {
       every b in targets { codebase.counts[a][b] == 0 or links.has(@link_between(a, b)) }
     }
 
-    for at, to in targets {
-      invariant every b in targets[..at] {
-        codebase.counts[from][b] == 0 or links.has(@link_between(from, b))
-      }
-
+    for to in targets {
       count = codebase.counts[from][to]
       if count > 0 {
         links.push(Link { from: codebase.names[from], to: codebase.names[to], count })

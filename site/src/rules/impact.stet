@@ -21,7 +21,6 @@ pub fn shades(links: Network, changed: [Size]) -> List<Shade> {
   var is_affected = List.filled(links.size(), false)
   proof network.is_transitive(links)
   for done, start in changed {
-    invariant is_affected.size == links.size()
     invariant every module in 0..links.size() {
       is_affected[module] == any earlier in changed[..done] { links.reaches(module, earlier) }
     }
@@ -41,8 +40,6 @@ pub fn shades(links: Network, changed: [Size]) -> List<Shade> {
     every start in changed {
       if links.has_link(module, start) { links.reaches(module, start) }
     }
-  } by {
-    network.reaches_by_link(links, module, start)
   }
 
   is_changed = List.filled_by(links.size(), module => changed.has(module))

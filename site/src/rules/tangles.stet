@@ -130,16 +130,13 @@ fn card_of(folded: Folding, found: Advice) -> Card {
     }
   }
 
-  card = if is_tangled(folded, row) {
+  if is_tangled(folded, row) {
     proof suits_without_merges(folded.rows, row, found)
     Card { kind: :tangle(largest_knot_in(folded, row)), advice: Advice { ..found, merges: [] } }
   } else {
     proof plain_card_names_knot(folded, row, found.members)
     Card { kind: :knot, advice: found }
   }
-
-  prove is_card_for(folded, row, card)
-  card
 }
 
 // Folding hides no knot: its modules are all in one row, which is then marked, or in one box.
@@ -176,6 +173,8 @@ pub proof fn plain_box_is_knot(folded: Folding, module: Size) {
     }
   } by {
     modules_follow_rows(folded, module, other)
+
+    // The same argument gives the way back.
     modules_follow_rows(folded, other, module)
   }
 }

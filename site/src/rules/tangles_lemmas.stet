@@ -24,14 +24,12 @@ proof fn rows_follow_modules(folded: Folding, from: Size, to: Size) {
 
   (start, rows) = (folded.row_of[from], folded.rows.knots.links)
   rows_are_joined(folded)
-  network.reaches_itself(rows, start)
   prove every a: Int, b: Int {
     if row_reaches(folded, start, a) and folded.modules.knots.links.has_link(a, b) {
       row_reaches(folded, start, b)
     }
   } by {
     if folded.row_of[a] != folded.row_of[b] {
-      prove folded.modules.codebase.joins(folded.row_of, folded.row_of[a], folded.row_of[b])
       network.reaches_onward(rows, start, folded.row_of[a], folded.row_of[b])
     }
   }
@@ -64,8 +62,6 @@ proof fn modules_follow_rows(folded: Folding, from: Size, to: Size) {
   claim folded.modules.knots.links.reaches(from, to)
 
   (start, rows) = (folded.row_of[from], folded.rows.knots.links)
-  network.reaches_itself(rows, start)
-  network.reaches_itself(folded.modules.knots.links, from)
   prove every a: Int, b: Int {
     if is_followed(folded, from, a) and rows.has_link(a, b) { is_followed(folded, from, b) }
   } by {
@@ -131,11 +127,6 @@ proof fn cuts_clear_cells(before: Codebase, cuts: [Step]) {
   }
 
   advice.cuts_clear_counts(before, cuts)
-  prove every from, a in before.names {
-    every to, b in before.names {
-      left.counts[from][to] == left.count(a, b) and before.counts[from][to] == before.count(a, b)
-    }
-  }
 }
 
 // Advice that's for the box of one row is for that of any row that it names.
