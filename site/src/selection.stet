@@ -41,6 +41,9 @@ pub fn type_count(take text: Text?) { @typed_count = text }
 
 pub fn is_on(from: Str, to: Str) -> Bool { @cell is not none and @cell == cell_named(from, to) }
 
+// Whether this very module was chosen, and not just another in its row.
+pub fn is_chosen(name: Str) -> Bool { @chosen is some(pair) and pair.0 == name and pair.1 == name }
+
 // Selects a cell, or lets go of it if it's already selected.
 pub fn toggle(from: Str, to: Str) {
   if is_on(from, to) { clear() } else { select(from, to) }

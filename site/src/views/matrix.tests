@@ -82,12 +82,13 @@ test "a paste keeps the folds whose folders remain" {
 }
 
 test "a row shades just those with a module that its change could really reach" {
-  tab = open_folded("src/a/x -> src/b/y 1\nsrc/b/z -> src/c/w 2\nsrc/a -> src/a/x 3")
+  tab = open_folded("src/a/x -> src/b/y 1\nsrc/b/z -> src/c/w 1\nsrc/a -> src/a/x 1")
   expect order_shown(tab).sorted() == ["src/a", "src/a/", "src/b/", "src/c/"]
   select_module(tab, "src/c/")
   expect shaded(tab, "direct") == ["src/b/"] and shaded(tab, "indirect") == []
   expect summary(tab) == "A change to src/c/ could reach 1 other module."
-  expect tab.count(css(".band")) == 2 and tab.texts(css(".mark:not(.faded)")) == ["2"]
+  expect tab.count(css(".band")) == 2
+  expect tab.attribute(css(".mark:not(.faded)"), "data-tip") == "src/b/ uses src/c/ once"
 
   tab.click(css(".chip", text: "src/b/z"))
   expect shaded(tab, "changed") == ["src/b/"]
@@ -148,4 +149,31 @@ test "folding leaves the Modules tab, the work list, the checklist and the CSV a
   }
 
   expect seen[0] == seen[1] and tab.downloads()[0] == tab.downloads()[1]
+}
+
+test "a folded-away module that's chosen in the Modules tab selects its row, and only it is bold" {
+  tab = open_folded(sample)
+  tab.click(css("[role=tab]", text: "Modules"))
+  tab.click(css("td button", text: "core/tax"))
+  expect tab.texts(css(".inspector h2")) == ["core/"]
+  expect tab.texts(css("td [aria-current=true]")) == ["core/tax"]
+}
+
+test "no session of random steps breaks a folded page" {
+  set_time_limit(120s)
+  open_folded(sample).run_random_steps(60)
+}
+
+test "on a phone, a folded page is no wider than the screen" {
+  tab = open_folded("{sample}\nmain -> {"a_very_long_name/".repeat(6)}x 1")
+  tab.resize(360, 740)
+  for _ in 0..2 {
+    tab.type("Find a module", "long")
+    tab.press("enter")
+    tab.click(css(".folders button:last-child"))
+  }
+
+  expect tab.count(css(".folders button")) == 3
+  expect not tab.overflows_horizontally(css("html"))
+  expect not tab.overflows_horizontally(css(".viewport"))
 }

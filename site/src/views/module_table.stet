@@ -46,7 +46,7 @@ pub view ModuleTable() {
       match field {
         "name" => <button
           class="link"
-          aria-current={selection.is_on(row.name, row.name)}
+          aria-current={selection.is_chosen(row.name)}
           on.click={selection.select(row.name, row.name)}
         >
           {row.name}
