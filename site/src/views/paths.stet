@@ -2,9 +2,13 @@
 // may, and would break a long path in the middle of a word.
 
 pub view Paths(text: Str) {
-  for at, word in words_of(text) key at {
-    if at > 0 { " " }
-    if word.has('/') { <Path path={word}/> } else { {word} }
+  if text.has('/') {
+    for at, word in words_of(text) key at {
+      if at > 0 { " " }
+      if word.has('/') { <Path path={word}/> } else { {word} }
+    }
+  } else {
+    {text}
   }
 }
 
