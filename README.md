@@ -24,13 +24,13 @@ It's written in Stet, whose pages are experimental. It has only been tried in Ch
 The grid and the figures show the codebase as the work list leaves it. The counts that you entered
 stay as they were, and are what *Edit as text* and *Download as CSV* give. Undo takes back up to 100
 changes, until the page is reloaded or another tab saves. A tab that has missed another's save shows
-that save, in place of undoing, removing or moving a step, or replacing the grid from the dialog.
-The page asks before you leave text in the dialog, or a change that couldn't be saved. Press `?` for
-the keys.
+that save, in place of undoing, removing or moving a step, cutting a whole cell or a tangle's cells,
+or replacing the grid from the dialog. The page asks before you leave text in the dialog, or a
+change that couldn't be saved. Press `?` for the keys.
 
 Opening an example or choosing *Start from nothing* asks first, and says how many modules and steps
 would go. It doesn't ask if the grid is empty or holds an *untouched* example: one whose modules and
-counts are as they came, in any order, whatever steps were tried on it. It goes by the latest save,
+counts are as they came, in any order, whatever its steps and folds. It goes by the latest save,
 and asks again if another tab saves other work before you've agreed.
 
 It also follows these rules:
@@ -56,7 +56,7 @@ It also follows these rules:
   dialog says how many steps go. That includes changing one of its counts in *Edit as text*.
 - Names that differ in case, or in how an accent is encoded, are two modules.
 - The work list holds 1,000 steps. A knot of 200 modules and 5,000 links can need more cuts than
-  that, and then *Try all* is refused.
+  that, as can a tangle or one folded cell, and then the whole lot is refused.
 - It takes up to 1,000 modules, and 9,999,999 references in a link. With 200 rows, a change takes
   about a second at 1,500 links, and several seconds at 10,000.
 
@@ -83,13 +83,22 @@ they were. *Fold all* folds every folder at every depth, except any that holds e
   remain. If it needs more rows, it gets *Fold all*, and the dialog says so. Any change that would
   still need more is refused, with the reason.
 
-The ticket left these open, and they were decided so:
+With 1,000 modules, 7,000 links, 50 rows and 10 steps, **a change took 0.2 to 0.7 seconds,** and the
+paste 1.2. The slowest shapes that were tried at that size, with no knot or with 71 knots of 14, took
+up to 1.3 seconds, or 1.8 with ten merges. That's from `stet profile`, in Chromium on four cores with
+no GPU. The time grows with the work list: with 500 steps and no knot, loading the page or changing a
+step took 15 seconds, though folding still took under one.
+
+It also follows these rules:
 
 - *Fold all* opens nothing, so a folder that holds every module stays folded if you folded it. The
   button goes by the modules that the work list leaves, and a paste by all that were pasted.
 - A module whose own name ends in `/` is in the folder of that name. While a folder is folded, its
   name can't be recorded as a new module, since that would look like giving the folder a count.
-- A fold goes when the last module in its folder is removed.
+- A fold goes when the last module in its folder is removed. An example opens with nothing folded.
+- A folded cell shows a tried cut only once it's empty, but always lists its cuts, to put back. Its
+  shortest loop is a loop of rows, and the page says so if that passes through a folder.
+- A folder's diagonal lists each module's references to itself too, though no step can cut them.
 - A knot of more than 200 modules never has a row for each, so the *Modules* tab and the CSV put its
   members in a quick order, without searching for cheap cuts.
 
@@ -109,6 +118,9 @@ These are proved for every codebase, by the claims in site/src/rules. A proof co
 return, so it doesn't rule out a panic or an endless loop. It stops at the values that the rules hand
 to the page: which rule a control calls, and what's drawn from the answer, are only tested.
 
+The rules on order, boxes and cards are about rows, which are the modules when nothing is folded. A
+box with a folded row is a tangle, and they hold of that as they do of a knot.
+
 | Rule | Where |
 |-|-|
 | Two modules share a knot when each can reach the other by a chain of links, and only then. | knots.stet |
@@ -123,11 +135,17 @@ to the page: which rule a control calls, and what's drawn from the answer, are o
 | Merging keeps all outside reference counts and the total, and moves the pair's own inside the merged module. | codebase.stet, steps.stet |
 | Each line of the work list has the size of the largest knot before and after its step, given the steps above it. It has "nothing to do" just when the step changes nothing. The references that the list says it cuts are all that it takes from the total. | steps.stet |
 | Adding or removing a step leaves the recorded counts and the other steps alone. *Put back* removes a cut and its later repeats, and no other step. | document.stet |
-| Recording a count changes no other count and no step. Once its names and its number have been read, it's refused only if it needs more than 200 modules, and then nothing changes. | document.stet |
+| Recording a count changes no other count and no step. Once its names and its number have been read, it's refused only if it needs more than 1,000 modules or 200 rows, or names a folded folder, and then nothing changes. | document.stet |
 | Removing a module takes only its own references. After that, or after pasting new counts over your own, the steps that stay are those whose two modules do, in the same order. | document.stet |
 | Two codebases count as the same just when they have the same modules and counts, in any order. That's how an untouched example is known. | codebase.stet |
-| A save that decodes is opened, with the same counts and steps, if it's within today's limits on names, counts and steps. The claim has its own copy of those limits, so tightening one fails the proof. | document.stet |
-| The modules marked as in reach of a change are the changed one and just those that use it, directly or through others. | impact.stet |
+| A save that decodes is opened, with the same counts and steps, if it's within today's limits on names, counts, steps and rows. The claim has its own copy of those limits, so tightening one fails the proof. It shares the counting of rows with the code, but a save of up to 200 modules doesn't depend on that. | document.stet |
+| The modules marked as in reach of a change are the changed ones and just those that use one of them, directly or through others. A row has the strongest shade of its modules, and none if they have none. | impact.stet |
+| Folding or opening changes no count and no step. Each cell is the sum of the references from its row's modules to its column's, and the cells add up to the total. | document.stet, folding.stet, codebase.stet |
+| Each knot's modules are all in one row or one box. A row's mark has the size of the largest knot that's wholly inside it, and there's no mark if there's no such knot. | tangles.stet |
+| Each box has one card. It's for a knot just when the box has no folded row, and then it names exactly the modules of a real knot. A tangle's card has the size of the largest knot in its rows, and no merges. | tangles.stet |
+| A cell lists just the links behind it, with their own counts. Cutting some cells makes steps for just those links, which name only modules, and none for a cell on the diagonal. | folding.stet |
+| Cutting the links behind a card's cells leaves no cycle through any row of its box. | tangles.stet |
+| A paste, a new count or an opening that's accepted leaves at most 200 rows, and one that's refused changes nothing. A paste of up to 200 modules always fits. Opening a folder changes no other fold. | document.stet |
 
 These are only tested:
 
@@ -138,6 +156,10 @@ These are only tested:
 - Each suggestion's "shrinks it to", the shortest loop, and which modules a merged one is said to
   hold. Each is compared with a slow, plain version on generated codebases of up to 7 modules.
 - That a module's layer is no higher than it has to be, and the *Layers* figure.
+- **Which folders a name is in, and so which row it gets and how many rows there are.** The proofs on
+  folding take those rows as given. They're compared with a plain version on generated codebases.
+- Which folders *Fold all* folds, which folds a paste keeps, and that a larger paste or an opening is
+  refused only when it has to be. The order of a cell's links, and that each is listed and cut once.
 - Reading pasted text and typed counts, the warning of odd names, and that what the page writes reads
   back the same.
 - That the page asks or tells you before it replaces your work, and that a paste over an untouched
@@ -146,13 +168,14 @@ These are only tested:
   code, as the test has it, and not by a real Markdown viewer.
 - That *Put back* returns a link's references. Moving a step or clearing the list, saving, Undo, and
   sharing a save between tabs.
-- That today's saves decode, with up to 200 modules. One test opens a save that's at every limit at
-  once, and another tries every character that a name may have. Both have their limits written out.
+- That today's saves decode, with their folds. One test opens a save that's at every limit from
+  before folding, one has 1,000 modules in 200 rows, and another tries every character that a name
+  may have. They have their limits written out.
 - All that's drawn, including the boxes, the red marks and the shading. Page tests read back the
   grid, the figures and the lists, and compare them with answers that were worked out by hand.
 
 One rule is checked as the page runs: a save is refused unless its grid is square, and its names,
-counts and number of steps are within the limits above. The build refuses any code that uses Stet's
+counts, rows and number of steps are within the limits above. The build refuses any code that uses Stet's
 HTTP client, and the page may load only from its own site.
 
 `stet prove --thorough` checks the proofs, and `stet test --thorough --scripts` runs the tests.
@@ -167,4 +190,5 @@ The page uses Stet's look, panes, data table, sortable list, code field, uploads
 dialogs, toasts, tabs, menus, tooltips, shortcuts and combobox. It leaves two parts that might have
 drawn the grid. extra/data_table's grid sorts rows but doesn't move the columns with them, and has
 nowhere to draw boxes or loops across cells. extra/zoomable would pan the names out of sight, so the
-page uses only its buttons, and scrolls with the names pinned.
+page uses only its buttons, and scrolls with the names pinned. It also leaves extra/tree_view for the
+folders, since a tree keeps a folder's modules together, and the grid's rows go by layer.
