@@ -126,7 +126,7 @@ box with a folded row is a tangle, and they hold of that as they do of a knot.
 | Two modules share a knot when each can reach the other by a chain of links, and only then. | knots.stet |
 | Reordering never changes a recorded reference. Each order has every module once, each mark has the count of its row's and its column's modules, and every count has a mark. | layout.stet, grid.stet |
 | In layers, a module only uses a later one if they share a knot. | layout.stet |
-| Each knot has one box, which holds all of its members and no other module. There are no other boxes, so the *Knots* figure, which counts them, is right. | layout.stet |
+| Each knot has one box, which holds all of its members and no other module. There are no other boxes, so the *Knots* figure, which counts the boxes that the modules would have unfolded, is right. | layout.stet |
 | Each knot has one card, and there are no others. It lists just that knot's members, and each suggestion on it is about two of them and has their own count of references. | advice.stet |
 | In layers, the red marks are just those above the diagonal, and a card's cuts are just the red marks in its box, once each. | grid.stet, advice.stet |
 | Making those cuts leaves no cycle through any member of the knot, in any order and among any other cuts. Making every card's cuts leaves no cycle anywhere. | advice.stet |
