@@ -25,13 +25,13 @@ The grid and the figures show the codebase as the work list leaves it. The count
 stay as they were, and are what *Edit as text* and *Download as CSV* give. Undo takes back up to 100
 changes, until the page is reloaded or another tab saves. A tab that has missed another's save shows
 that save, in place of undoing, removing or moving a step, cutting a whole cell or a tangle's cells,
-or replacing the grid from the dialog. The page asks before you leave text in the dialog, or a
-change that couldn't be saved. Press `?` for the keys.
+pinning or unpinning, or replacing the grid from the dialog. The page asks before you leave text in
+the dialog, or a change that couldn't be saved. Press `?` for the keys.
 
 Opening an example or choosing *Start from nothing* asks first, and says how many modules and steps
 would go. It doesn't ask if the grid is empty or holds an *untouched* example: one whose modules and
-counts are as they came, in any order, whatever its steps and folds. It goes by the latest save,
-and asks again if another tab saves other work before you've agreed.
+counts are as they came, in any order, whatever its steps, folds and pins. It goes by the latest
+save, and asks again if another tab saves other work before you've agreed.
 
 It also follows these rules:
 
@@ -102,6 +102,32 @@ It also follows these rules:
 - A knot of more than 200 modules never has a row for each, so the *Modules* tab and the CSV put its
   members in a quick order, without searching for cheap cuts.
 
+## Pinning a link
+
+Some links have to stay, such as a call that a framework requires. Select a link between two modules,
+or find it in a folded cell's list, and choose *Pin*. A cell with a pinned link behind it shows a pin.
+Pins are saved, Undo takes them back, and they leave an example untouched.
+
+- **Cards, *Try all* and the red marks pass over those cells,** and take the cheapest cuts among the
+  rest. The order inside a box follows, and "the fewest possible" means among the cuts that spare
+  them. A card counts the pinned links between its rows, but not those inside one folded row.
+- **Pins only steer the suggested cuts.** You can still cut a pinned link, alone or with its whole
+  cell. The steps, the figures, the suggested merges, the *Modules* tab, the checklist, *Edit as text*
+  and the CSV don't change.
+- **After a merge,** a link is pinned if any recorded link in it is, and pinning or unpinning it does
+  so to all of them. A recorded link that was cut before the merge isn't in it.
+- **On a paste or a removal,** a pin stays or goes as a step that named its two modules would. So
+  other counts over an untouched example take all its pins. The dialog says how many pins go.
+
+It also follows these rules:
+
+- **If pinned cells form a loop, no cuts that spare them can untangle the box.** Its card says so, and
+  names the rows on such loops. It suggests the cheapest cuts that it finds to leave only those rows
+  in a cycle, and says what they shrink the box to. The rows of a pinned loop stay next to each
+  other, and no link between them is red, even above the diagonal, since cutting it would free nothing.
+- A pin shows nothing and steers nothing while its link is cut, has a count of 0 or is inside a merged
+  module. It's kept, and is back when the link is.
+
 ## The rules, and what's proved
 
 These must hold in every later version:
@@ -113,6 +139,8 @@ These must hold in every later version:
 - Folding never hides a knot or makes one up. Each lies within one box or one marked row, and
   whatever is called a knot is one.
 - Cuts that are said to untangle a tangle leave no cycle between its rows.
+- A pinned link is never suggested as a cut, alone or as part of a cell.
+- Pinning never changes a count, a step or which modules share a knot.
 
 These are proved for every codebase, by the claims in site/src/rules. A proof covers the calls that
 return, so it doesn't rule out a panic or an endless loop. It stops at the values that the rules hand
