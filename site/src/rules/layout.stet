@@ -155,7 +155,7 @@ fn ranks_of(codebase: Codebase, knots: Knots) -> List<Int> {
     members = knots.members(first)
     if members[0] != first { continue }
     weights = weights_among(codebase, members)
-    order = ranking.cheapest_order(weights)
+    order = ranking.cheapest_order(weights, List.filled(members.size, List<Size>()))
     spec before = ranks
     for rank, at in order {
       invariant ranks.size == before.size

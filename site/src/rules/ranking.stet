@@ -57,14 +57,57 @@ pub spec fn is_cheapest(weights: [List<Int>], ranks: [Int]) -> Bool {
   }
 }
 
+// Whether each pinned link goes to a lower rank, so that none has to be cut.
+pub spec fn spares(pins: [List<Size>], ranks: [Int]) -> Bool {
+  every from, targets in pins {
+    every to in targets { (ranks.get(to) else 0) < (ranks.get(from) else 0) }
+  }
+}
+
+pub spec fn is_cheapest_sparing(weights: [List<Int>], pins: [List<Size>], ranks: [Int]) -> Bool {
+  opaque
+  every other: Ranks {
+    if spares(pins, other.values) {
+      upward_cost(weights, ranks) <= upward_cost(weights, other.values)
+    }
+  }
+}
+
 // `weights[a][b]` is the cost of cutting the link from `a` to `b`, or 0 if there isn't one.
-pub fn cheapest_order(weights: [List<Int>]) -> List<Size> {
+// `pins[a]` has the members to which `a`'s link can't be cut. Those links mustn't form a loop.
+pub fn cheapest_order(weights: [List<Int>], pins: [List<Size>]) -> List<Size> {
+  require pins.size == weights.size
   claim is_order_of(result, weights.size)
+  claim spares(pins, ranks_in(result))
   claim if are_weights(weights) and weights.size <= max_exact_size {
-    is_cheapest(weights, ranks_in(result))
+    is_cheapest_sparing(weights, pins, ranks_in(result))
   }
 
-  if weights.size <= max_exact_size { exact_order(weights) } else { guessed_order(weights) }
+  order = if weights.size <= max_exact_size {
+    exact_order(with_heavy_pins(weights, pins))
+  } else {
+    guessed_order(weights, pins)
+  }
+
+  if not follows_pins(pins, order) { panic("the search would cut a pinned link") }
+  order
+}
+
+// Whether each member comes after all that it has a pinned link to.
+fn follows_pins(pins: [List<Size>], order: [Size]) -> Bool {
+  for at, member in order {
+    if not pins[member].all(to => order[..at].has(to)) { return false }
+  }
+
+  true
+}
+
+// Makes each pinned link cost more to cut than all the others together.
+fn with_heavy_pins(weights: [List<Int>], pins: [List<Size>]) -> List<List<Int>> {
+  heavy = weights.sum(row => row.sum()) + 1
+  List.filled_by(weights.size, from => List.filled_by(weights.size, to => {
+    if pins[from].has(to) { heavy } else { weights[from][to] }
+  }))
 }
 
 // For each set of members, finds the cheapest way to put that set first. A set is a bit mask.
@@ -132,42 +175,76 @@ fn weight_into(weights: [List<Int>], set: Int, target: Size) -> Int {
   weight
 }
 
-// Begins with the most used members, and improves on that until it can't. Each move lowers the
-// cost, so this ends.
-fn guessed_order(weights: [List<Int>]) -> List<Size> {
+// Begins with the most used members, and improves on that. The pins only come in if that order
+// would cut one, so pinning a link that wasn't suggested doesn't set off a different search.
+fn guessed_order(weights: [List<Int>], pins: [List<Size>]) -> List<Size> {
   claim is_order_of(result, weights.size)
 
   var order = List.filled_by(weights.size, member => Size(member))
   order.sort_by(member => weights[member].sum() - weights.sum(row => row[member]))
+  improve(weights, List.filled(weights.size, List<Size>()), edit order)
+  if not follows_pins(pins, order) {
+    wait_for_pins(pins, edit order)
+    improve(weights, pins, edit order)
+  }
+
+  order
+}
+
+// Holds each member back until all that it has a pinned link to have their places.
+fn wait_for_pins(pins: [List<Size>], edit order: [Size]) {
+  claim is_permutation(order, old order)
+
+  for place in 0..order.size {
+    invariant is_permutation(order, old order)
+
+    ready = order[place..].find_where(member => pins[member].all(to => order[..place].has(to)))
+      else panic("the pins form a loop")
+    order[place..place + ready + 1].rotate_left(ready)
+  }
+}
+
+// Makes moves until it can't. Each lowers the cost, so this ends. None turns a pinned link upward.
+fn improve(weights: [List<Int>], pins: [List<Size>], edit order: List<Size>) {
+  claim is_permutation(order, old order)
 
   // So large a knot is never drawn member by member, so nobody would see the cuts that a search
   // found.
-  if weights.size > codebase.max_rows { return order }
+  if weights.size > codebase.max_rows { return }
 
-  spec first_guess = order
+  var pinned_by = List.filled(weights.size, List<Size>())
+  for from, targets in pins {
+    for to in targets { pinned_by[to].push(from) }
+  }
+
   loop {
     // Every move only reorders the members.
-    invariant is_permutation(order, first_guess)
+    invariant is_permutation(order, old order)
 
     var has_moved = false
     for member in 0..weights.size {
-      if move_to_best_place(weights, edit order, member) { has_moved = true }
+      if move_to_best_place(weights, pins, edit order, member) { has_moved = true }
     }
 
     // The slower moves wait until the quick one has nothing left to do.
     if has_moved { continue }
     for start in 0..order.size {
-      invariant is_permutation(order, first_guess)
+      invariant is_permutation(order, old order)
 
-      if swap_best_stretches(weights, edit order[start..]) { has_moved = true }
+      if swap_best_stretches(weights, pinned_by, edit order[start..]) { has_moved = true }
     }
 
-    if not has_moved and not spare_needless_cuts(weights, edit order) { return order }
+    if not has_moved and not spare_needless_cuts(weights, edit order) { return }
   }
 }
 
 // Returns false if the member was already as well placed as it could be.
-fn move_to_best_place(weights: [List<Int>], edit order: List<Size>, member: Size) -> Bool {
+fn move_to_best_place(
+  weights: [List<Int>],
+  pins: [List<Size>],
+  edit order: List<Size>,
+  member: Size,
+) -> Bool {
   claim is_permutation(order, old order)
 
   was_at = order.find(member) else panic("the order has every member")
@@ -179,7 +256,9 @@ fn move_to_best_place(weights: [List<Int>], edit order: List<Size>, member: Size
     costs.push(costs[at] + weights[other][member] - weights[member][other])
   }
 
-  best = costs.find_min_by(cost => cost) else was_at
+  earliest = (order.find_last_where(other => pins[member].has(other)) else -1) + 1
+  latest = order.find_where(other => pins[other].has(member)) else order.size
+  best = earliest + (costs[earliest..latest + 1].find_min_by(cost => cost) else panic("it fitted"))
   is_better = costs[best] < costs[was_at]
   order.insert(if is_better { best } else { was_at }, member)
   is_better
@@ -187,19 +266,22 @@ fn move_to_best_place(weights: [List<Int>], edit order: List<Size>, member: Size
 
 // Swaps the first members with the ones that follow them, if some such swap saves anything. That
 // turns a ring to its weakest link, which moving one member at a time can't do.
-fn swap_best_stretches(weights: [List<Int>], edit order: [Size]) -> Bool {
+fn swap_best_stretches(weights: [List<Int>], pinned_by: [List<Size>], edit order: [Size]) -> Bool {
   claim is_permutation(order, old order)
 
-  // `savings[at]` is what's saved when the member there goes ahead of the whole first stretch.
-  var savings = List.filled(order.size, 0)
+  // `savings[at]` is what's saved when the member there goes ahead of the whole first stretch. A
+  // member that has a pinned link into that stretch is held behind it.
+  var savings = List.filled(order.size, 0), is_held = List.filled(weights.size, false)
   var best_saving = 0, best_middle = 0, best_end = 0
   for middle in 1..order.size {
     joined = order[middle - 1]
-    var saving = 0
+    for user in pinned_by[joined] { is_held[user] = true }
+    var saving = 0, can_swap = true
     for at in middle..order.size {
       savings[at] += weights[joined][order[at]] - weights[order[at]][joined]
       saving += savings[at]
-      if saving > best_saving {
+      if is_held[order[at]] { can_swap = false }
+      if can_swap and saving > best_saving {
         (best_saving, best_middle, best_end) = (saving, middle, at + 1)
       }
     }
@@ -209,7 +291,8 @@ fn swap_best_stretches(weights: [List<Int>], edit order: [Size]) -> Bool {
   best_saving > 0
 }
 
-// A cut is needless if putting it back would close no cycle. Returns whether there were any.
+// A cut is needless if putting it back would close no cycle. Returns whether there were any. No
+// link that pointed down is turned upward.
 fn spare_needless_cuts(weights: [List<Int>], edit order: List<Size>) -> Bool {
   claim is_permutation(order, old order)
 
