@@ -1,7 +1,9 @@
 // Suggests the cuts that untangle a knot, and the merges that might spare some of them.
 import ./cell_sums
 import ./codebase { Codebase }
-import ./layout { Layout, Measure, Span, leave_fewest, measured, ranks_among }
+import ./layout {
+  Layout, Measure, Span, is_on_loop, leave_fewest, measured, ranks_among, spare_pins,
+}
 import ./network { Network }
 import ./ranking
 import ./steps { Step }
@@ -18,7 +20,14 @@ const max_merges = 2
 // `remaining` is the largest piece of the knot that this step alone would leave, or 0 for none.
 pub data Suggestion { step: Step, references: Int, remaining: Size? }
 
-pub data Advice { members: List<Text>, cuts: List<Suggestion>, merges: List<Suggestion> }
+// `looped` has the members that are on a loop of pinned links. If there are any, the cuts don't
+// untangle the knot, and leave just those loops.
+pub data Advice {
+  members: List<Text>,
+  cuts: List<Suggestion>,
+  merges: List<Suggestion>,
+  looped: List<Text> = [],
+}
 
 pub fn Advice.cut_steps(self) -> List<Step> { @cuts.map(cut => cut.step) }
 
@@ -30,7 +39,9 @@ pub fn Advice.references_cut(self) -> Int {
 }
 
 // Whether the page says "the fewest possible", and not just "the fewest found".
-pub fn Advice.is_fewest_possible(self) -> Bool { @members.size <= ranking.max_exact_size }
+pub fn Advice.is_fewest_possible(self) -> Bool {
+  @members.size <= ranking.max_exact_size and @looped.is_empty()
+}
 
 // There's a cycle through a module if it has a link to one that leads back to it.
 pub spec fn is_on_cycle(links: Network, module: Int) -> Bool {
@@ -58,11 +69,39 @@ pub spec fn names_knot(layout: Layout, module: Size, names: [Text]) -> Bool {
     }
 }
 
-// Whether there's a mark in this cell, above the diagonal and inside the box of a module's knot.
+// Whether some members of a module's knot form a loop by pinned links alone.
+pub spec fn has_pinned_loop(layout: Layout, module: Size) -> Bool {
+  any member in 0..layout.knots.size() {
+    layout.knots.are_together(module, member) and layout.pinned.is_knotted(member)
+  }
+}
+
+// Whether a list has the name of each member that's on such a loop, and no other.
+pub spec fn names_looped(layout: Layout, module: Size, names: [Text]) -> Bool {
+  (every name in names { layout.codebase.names.has(name) })
+    and every other, name in layout.codebase.names {
+      names.has(name)
+        == (layout.knots.are_together(module, other) and layout.pinned.is_knotted(other))
+    }
+}
+
+// Whether these steps are all cuts, and none is of a pinned link.
+pub spec fn cuts_no_pin(layout: Layout, cuts: [Step]) -> Bool {
+  names = layout.codebase.names
+  (every cut in cuts { cut is :cut(_, _) }) and every from in 0..names.size {
+    every to in 0..names.size {
+      if layout.pinned.links.has_link(from, to) { not cuts.has(:cut(names[from], names[to])) }
+    }
+  }
+}
+
+// Whether there's a mark in this cell, above the diagonal and inside the box of a module's knot,
+// that the pins don't spare.
 pub spec fn is_red_mark(layout: Layout, module: Size, from: Size, to: Size) -> Bool {
   layout.knots.links.has_link(from, to)
     and layout.knots.are_together(module, from)
     and layout.is_above_diagonal(from, to)
+    and not layout.is_spared(from, to)
 }
 
 // Whether a list has one cut for each of those marks, and nothing else.
@@ -94,12 +133,13 @@ pub spec fn price_of(codebase: Codebase, step: Step) -> Int {
   }
 }
 
-// Whether every other way to cut the knot takes more references, or as many in no fewer cuts.
+// Whether every other way to cut the knot that spares its pins takes more references, or as many in
+// no fewer cuts.
 pub spec fn cant_be_beaten(layout: Layout, module: Size, card: Advice) -> Bool {
   opaque
   references = card.cuts.sum(cut => cut.references)
   every other: List<Step> {
-    if (every cut in other { cut is :cut(_, _) }) and untangles(layout, module, other) {
+    if cuts_no_pin(layout, other) and untangles(layout, module, other) {
       price = other.sum(cut => price_of(layout.codebase, cut))
       references < price or (references == price and card.cuts.size <= other.size)
     }
@@ -112,7 +152,9 @@ pub spec fn is_card_for(layout: Layout, module: Size, card: Advice) -> Bool {
   module < layout.knots.size()
     and names_knot(layout, module, card.members)
     and cuts_red_marks(layout, module, card.cut_steps())
-    and untangles(layout, module, card.cut_steps())
+    and cuts_no_pin(layout, card.cut_steps())
+    and names_looped(layout, module, card.looped)
+    and (not card.looped.is_empty() or untangles(layout, module, card.cut_steps()))
     and (every cut in card.cuts { is_priced(layout.codebase, card.members, cut) })
     and (every merge in card.merges { is_priced(layout.codebase, card.members, merge) })
     and (not card.is_fewest_possible() or cant_be_beaten(layout, module, card))
@@ -131,9 +173,11 @@ pub fn for_each_knot(layout: Layout) -> List<Advice> {
     result.count(card => card.members.has(name)) == Int(layout.knots.is_knotted(module))
   }
 
-  // Someone who makes every cut on every card isn't left with a cycle anywhere.
+  // Someone who makes every cut on every card isn't left with a cycle anywhere, except in a knot
+  // whose pins form a loop.
   claim every module in 0..layout.knots.size() {
-    untangles(layout, module, result.flat_map(card => card.cut_steps()))
+    has_pinned_loop(layout, module)
+      or untangles(layout, module, result.flat_map(card => card.cut_steps()))
   }
 
   var spans = layout.knot_spans()
@@ -152,9 +196,13 @@ fn for_knot(layout: Layout, module: Size) -> Advice {
   knot = alone(layout, module)
   upward = upward_cuts(layout, module)
   cuts = best_first(knot, upward)
-  card = Advice { members: knot.names.sorted(), cuts, merges: best_merges(knot) }
+  looped = looped_in(layout, module)
+  card = Advice { members: knot.names.sorted(), cuts, merges: best_merges(knot), looped }
   proof upward_cuts_are_red(layout, module, upward, card.cut_steps())
-  proof cutting_red_marks_untangles(layout, module, card.cut_steps())
+  prove if card.looped.is_empty() { untangles(layout, module, card.cut_steps()) } by {
+    cutting_red_marks_untangles(layout, module, card.cut_steps())
+  }
+
   prove names_knot(layout, module, card.members)
   prove every cut in card.cuts { is_priced(layout.codebase, card.members, cut) }
   prove every merge in card.merges { is_priced(layout.codebase, card.members, merge) }
@@ -165,7 +213,18 @@ fn for_knot(layout: Layout, module: Size) -> Advice {
   card
 }
 
-// A cut for each of the knot's links that's above the diagonal.
+// The members of a knot that are on a loop of pinned links, from A to Z.
+fn looped_in(layout: Layout, module: Size) -> List<Text> {
+  require module < layout.knots.size()
+  claim names_looped(layout, module, result)
+
+  layout.knots.members(module)
+    .filter(member => is_on_loop(layout.pinned, member))
+    .map(member => layout.codebase.names[member])
+    .sorted()
+}
+
+// A cut for each of the knot's red marks.
 fn upward_cuts(layout: Layout, module: Size) -> List<Step> {
   require module < layout.knots.size()
   claim are_upward_cuts(layout, module, result, layout.knots.size(), 0)
@@ -178,7 +237,10 @@ fn upward_cuts(layout: Layout, module: Size) -> List<Step> {
     for to, count in counts {
       invariant are_upward_cuts(layout, module, cuts, from, to)
 
-      if count > 0 and from != to and points_up(layout, module, from, to) {
+      if count > 0
+          and from != to
+          and points_up(layout, module, from, to)
+          and not layout.spares(from, to) {
         cuts.push(:cut(names[from], names[to]))
       }
     }
@@ -267,7 +329,7 @@ fn alone(layout: Layout, module: Size) -> Codebase {
 // What Help says: cut what's above the diagonal in a box, and the knot is gone. That's so whatever
 // other cuts come before, between or after, such as those of another knot.
 pub proof fn cutting_red_marks_untangles(layout: Layout, module: Size, cuts: [Step]) {
-  require module < layout.knots.size()
+  require module < layout.knots.size() and not has_pinned_loop(layout, module)
   require every cut in cuts { cut is :cut(_, _) }
 
   spec names = layout.codebase.names

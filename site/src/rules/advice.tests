@@ -1,5 +1,8 @@
 import random
-import ./helpers { Module, Sketch, Weight, codebase_of, plain_knots, plain_reach, sketched }
+import ./grid
+import ./helpers {
+  Module, Sketch, Weight, cells_of, codebase_of, plain_knots, plain_reach, sketched,
+}
 
 // Three loops pass through "hub". They have 2, 4 and 2 members, and cost 1, 2 and 7 to break.
 fn flower() -> Layout {
@@ -79,12 +82,25 @@ test "a knot with more cuts than estimates lists them all, and estimates the che
   expect cuts[..60].all(cut => cut.remaining == 62) and cuts[60..].all(cut => cut.remaining is none)
 }
 
-// The references and the links of the best of all the sets of cuts that leave no cycle.
-fn plain_fewest(built: Codebase) -> (Int, Int) {
+fn with_only(built: Codebase, links: [(Text, Text)]) -> Codebase {
+  var left = built
+  for from in built.names {
+    for to in built.names {
+      if not links.has((from, to)) { left.set(from, to, 0) }
+    }
+  }
+
+  left
+}
+
+// The references and the links of the best of all the sets of cuts that spare the pins, and leave
+// no knot but those that the pins make by themselves.
+fn plain_fewest(built: Codebase, pins: [(Text, Text)] = []) -> (Int, Int) {
+  bound_to_stay = plain_knots(with_only(built, pins))
   var ways: List<(Codebase, Int)> = [(built, 0)]
   for from in built.names {
     for to in built.names {
-      if from == to or built.count(from, to) == 0 { continue }
+      if from == to or built.count(from, to) == 0 or pins.has((from, to)) { continue }
       for (left, links) in copy ways {
         var smaller = left
         smaller.set(from, to, 0)
@@ -94,10 +110,10 @@ fn plain_fewest(built: Codebase) -> (Int, Int) {
   }
 
   ways
-      .filter(((left, _)) => plain_knots(left).is_empty())
+      .filter(((left, _)) => plain_knots(left) == bound_to_stay)
       .map(((left, links)) => (built.total() - left.total(), links))
       .min()
-    else panic("cutting every link leaves no cycle")
+    else panic("cutting every other link leaves just the pins")
 }
 
 // The counts are so low that the cheapest ways often tie.
@@ -114,5 +130,59 @@ test "no other set of cuts takes fewer references, or as many in fewer links" {
     cards = for_each_knot(Layout.of(built))
     expect (cards.sum(card => card.references_cut()), cards.sum(card => card.cuts.size))
       == plain_fewest(built)
+  }
+}
+
+test "no set of cuts that spares the pins does as much for less" {
+  set_time_limit(120s)
+  var rng = random.new(2), loops_with_cuts = 0
+  for _ in 0..300 {
+    built = sketched(
+      List.filled_by(
+        12,
+        _ => (Module(rng.below(4)), Module(rng.below(4)), Weight(1 + rng.below(3))),
+      )
+    )
+    pins =
+      built.names.flat_map(from => built.names.map(to => (from, to))).filter(_ => rng.below(3) == 0)
+    cards = for_each_knot(Layout.of(built, pins: cells_of(built, pins)))
+    expect (cards.sum(card => card.references_cut()), cards.sum(card => card.cuts.size))
+      == plain_fewest(built, pins: pins)
+    loops_with_cuts += cards.count(card => not card.looped.is_empty() and not card.cuts.is_empty())
+  }
+
+  expect loops_with_cuts > 20
+}
+
+// Has each module in a ring, and twice as many other links.
+fn random_knot(seed: u32, size: Int) -> Codebase {
+  var rng = random.new(seed)
+  names = List.filled_by(size, number => "m{number}")
+  codebase_of(List.filled_by(3 * size, at => {
+    to = if at < size { (at + 1) % size } else { rng.below(size) }
+    (names[at % size][..], names[to][..], 1 + rng.below(9))
+  }))
+}
+
+test "pins steer the cuts and the red marks, which leave just the pins' own loops" (seed: u32) {
+  built = random_knot(seed, 2 + seed % 19)
+  var rng = random.new(~seed)
+  pins =
+    built.names.flat_map(from => built.names.map(to => (from, to))).filter(_ => rng.below(5) < 2)
+  (layout, unpinned) = (Layout.of(built, pins: cells_of(built, pins)), Layout.of(built))
+  [card] = for_each_knot(layout) else panic("there should be one knot")
+  loops = plain_knots(with_only(built, pins))
+  expect not card.cuts.any(cut => pins.has(cut.step.ends()))
+  expect plain_knots(steps.WorkList.of(built, card.cut_steps()).left) == loops
+  expect card.looped == loops.flat_map(members => members).sorted()
+  expect card.merges == for_each_knot(unpinned)[0].merges
+  expect layout.knots == unpinned.knots and layout.layers == unpinned.layers
+
+  for mark in grid.Grid.of(layout, :by_layer).marks {
+    (from, to) = (built.names[mark.from], built.names[mark.to])
+    is_red = grid.role_of(layout, mark.from, mark.to) is :upward
+    is_in_loop = loops.any(members => members.has(from) and members.has(to))
+    expect is_red == card.cut_steps().has(:cut(from, to))
+    expect is_red == (mark.row < mark.column and not is_in_loop)
   }
 }

@@ -270,7 +270,12 @@ proof fn no_cuts_cost_less(layout: Layout, module: Size, card: Advice) {
   members = members_of(layout, module)
   references = card.cuts.sum(cut => cut.references)
   names_are_members(layout, module, card.members)
-  prove leave_fewest(layout.codebase, members, ranks_among(members, layout.ranks))
+  prove leave_fewest(
+    layout.codebase,
+    layout.pinned.links,
+    members,
+    ranks_among(members, layout.ranks),
+  )
   card_costs(layout, module, card)
   prove every other: List<Step> {
     if are_all_cuts(other) and untangles(layout, module, other) {

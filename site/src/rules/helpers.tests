@@ -86,3 +86,7 @@ pub fn sketched_in_folders(sketch: Sketch) -> Codebase {
 pub fn plain_row(folds: Set<Text>, name: Str) -> Text {
   folds.keys().filter(folder => name.starts_with(folder)).min_by(folder => folder.size) else name
 }
+
+pub fn cells_of(built: Codebase, links: [(Text, Text)]) -> Set<(Size, Size)> {
+  Set.of(links.map(((from, to)) => (built.index_of(from), built.index_of(to))))
+}

@@ -10,6 +10,8 @@ part layout_lemmas
 pub type Layout {
   pub readonly codebase: Codebase,
   pub readonly knots: Knots,
+  // The links that are pinned, and the loops that they form by themselves.
+  pub readonly pinned: Knots,
   // Each module's layer, which is 0 if it uses nothing outside its knot.
   pub readonly layers: List<Int>,
   // Each module's place inside its knot.
@@ -19,6 +21,9 @@ pub type Layout {
 }
   claim @knots.links.mirrors(@codebase)
   claim @layers.size == @knots.size() and @ranks.size == @knots.size()
+  claim @pinned.size() == @knots.size() and every from, targets in @pinned.links.uses {
+    every to in targets { @knots.links.has_link(from, to) }
+  }
   claim ranking.is_order_of(@order, @knots.size())
   // A link that leaves a knot goes to a lower layer.
   claim every from in 0..@layers.size {
@@ -52,7 +57,9 @@ pub type Layout {
       }
     }
   }
-  claim every label in @knots.labels { is_well_ranked(@codebase, @knots.labeled(label), @ranks) }
+  claim every label in @knots.labels {
+    is_well_ranked(@codebase, @pinned, @knots.labeled(label), @ranks)
+  }
 
 // What the links that are cut can be counted by.
 pub type Measure = references | links
@@ -74,37 +81,80 @@ pub spec fn ranks_among(members: [Int], ranks: [Int]) -> List<Int> {
   members.map(member => ranks.get(member) else 0)
 }
 
-// Whether no other ranks leave fewer references pointing up, or as many in fewer links.
-pub spec fn leave_fewest(codebase: Codebase, members: [Int], ranks: [Int]) -> Bool {
+// Whether each pinned link between two members goes to a lower rank.
+pub spec fn spare_pins(pinned: Network, members: [Int], ranks: [Int]) -> Bool {
+  every a, from in members {
+    every b, to in members {
+      if pinned.has_link(from, to) { (ranks.get(b) else 0) < (ranks.get(a) else 0) }
+    }
+  }
+}
+
+// Whether no other ranks that spare the pins leave fewer references pointing up, or as many in
+// fewer links.
+pub spec fn leave_fewest(
+  codebase: Codebase,
+  pinned: Network,
+  members: [Int],
+  ranks: [Int],
+) -> Bool {
   opaque
   (references, links) =
     (measured(codebase, members, :references), measured(codebase, members, :links))
   every other: ranking.Ranks {
-    ranking.upward_cost(references, ranks) < ranking.upward_cost(references, other.values)
+    not spare_pins(pinned, members, other.values)
+      or ranking.upward_cost(references, ranks) < ranking.upward_cost(references, other.values)
       or (ranking.upward_cost(references, ranks) == ranking.upward_cost(references, other.values)
         and ranking.upward_cost(links, ranks) <= ranking.upward_cost(links, other.values))
   }
 }
 
-// Whether a knot's members have different ranks, and the best ones if it's small enough to search.
-pub spec fn is_well_ranked(codebase: Codebase, members: [Int], ranks: [Int]) -> Bool {
+// Whether these ranks spare a knot's pins, and are the best that do if it's small enough to search.
+pub spec fn are_best_ranks(
+  codebase: Codebase,
+  pinned: Network,
+  members: [Int],
+  ranks: [Int],
+) -> Bool {
+  spare_pins(pinned, members, ranks)
+    and (members.size > ranking.max_exact_size or leave_fewest(codebase, pinned, members, ranks))
+}
+
+// Whether a knot's members have different ranks, and the best ones unless its pins form a loop.
+pub spec fn is_well_ranked(
+  codebase: Codebase,
+  pinned: Knots,
+  members: [Int],
+  ranks: [Int],
+) -> Bool {
   opaque
   own = ranks_among(members, ranks)
   own.all_distinct(rank => rank)
-    and (members.size > ranking.max_exact_size or leave_fewest(codebase, members, own))
+    and ((any member in members { pinned.is_knotted(member) })
+      or are_best_ranks(codebase, pinned.links, members, own))
 }
 
-pub fn Layout.of(codebase: Codebase) -> Layout {
+// The row and the column of each of some cells.
+pub type Cells = Set<(Size, Size)>
+
+pub fn Layout.of(codebase: Codebase, pins: Cells = Set()) -> Layout {
   // Reordering never changes a recorded reference.
   claim identical(result.codebase, codebase)
+  claim every from in 0..codebase.size() {
+    every to in 0..codebase.size() {
+      result.pinned.links.has_link(from, to)
+        == (result.knots.links.has_link(from, to) and pins.has((from, to)))
+    }
+  }
 
   knots = Knots.of(Network.of(codebase))
+  pinned = Knots.of(knots.links.only((from, to) => pins.has((from, to))))
   heights = heights_of(knots)
   layers = knots.labels.map(label => heights[label])
-  ranks = ranks_of(codebase, knots)
+  ranks = ranks_of(codebase, knots, pinned)
   var order = List.filled_by(knots.size(), module => Size(module))
   order.sort_by(module => (layers[module], knots.labels[module], ranks[module]))
-  Layout { codebase, knots, layers, ranks, order }
+  Layout { codebase, knots, pinned, layers, ranks, order }
 }
 
 // For each label, the length of the longest chain of knots and lone modules below it. Those can't
@@ -137,10 +187,13 @@ spec fn is_above_its_uses(knots: Knots, heights: [Int], from: Int) -> Bool {
   }
 }
 
-fn ranks_of(codebase: Codebase, knots: Knots) -> List<Int> {
-  require codebase.size() == knots.size()
+fn ranks_of(codebase: Codebase, knots: Knots, pinned: Knots) -> List<Int> {
+  require codebase.size() == knots.size() and pinned.size() == knots.size()
   claim result.size == knots.size()
-  claim every label in knots.labels { is_well_ranked(codebase, knots.labeled(label), result) }
+  claim every label in knots.labels {
+    is_well_ranked(codebase, pinned, knots.labeled(label), result)
+  }
+
   claim every a in 0..knots.size() {
     every b in 0..a { knots.labels[a] != knots.labels[b] or result[a] != result[b] }
   }
@@ -149,13 +202,14 @@ fn ranks_of(codebase: Codebase, knots: Knots) -> List<Int> {
   for first in 0..knots.size() {
     invariant ranks.size == knots.size()
     invariant every label in knots.labels {
-      if knots.labeled(label)[0] < first { is_well_ranked(codebase, knots.labeled(label), ranks) }
+      if knots.labeled(label)[0] < first {
+        is_well_ranked(codebase, pinned, knots.labeled(label), ranks)
+      }
     }
 
     members = knots.members(first)
     if members[0] != first { continue }
-    weights = weights_among(codebase, members)
-    order = ranking.cheapest_order(weights, List.filled(members.size, List<Size>()))
+    order = order_among(codebase, pinned, members)
     spec before = ranks
     for rank, at in order {
       invariant ranks.size == before.size
@@ -166,19 +220,7 @@ fn ranks_of(codebase: Codebase, knots: Knots) -> List<Int> {
     }
 
     prove ranks_among(knots.labeled(knots.labels[first]), ranks) == ranking.ranks_in(order)
-    prove is_well_ranked(codebase, knots.labeled(knots.labels[first]), ranks) by {
-      prove if members.size <= ranking.max_exact_size {
-        leave_fewest(codebase, knots.labeled(knots.labels[first]), ranking.ranks_in(order))
-      } by {
-        references_come_first(
-          codebase,
-          knots.labeled(knots.labels[first]),
-          weights,
-          ranking.ranks_in(order),
-        )
-      }
-    }
-
+    prove is_well_ranked(codebase, pinned, knots.labeled(knots.labels[first]), ranks)
     prove every label in knots.labels {
       if label != knots.labels[first] {
         ranks_among(knots.labeled(label), ranks) == ranks_among(knots.labeled(label), before)
@@ -187,6 +229,47 @@ fn ranks_of(codebase: Codebase, knots: Knots) -> List<Int> {
   }
 
   ranks
+}
+
+// The order inside a knot, as places in `members`.
+fn order_among(codebase: Codebase, pinned: Knots, members: [Size]) -> List<Size> {
+  require pinned.size() == codebase.size() and every member in members { member < codebase.size() }
+  proved require members.all_distinct(member => member)
+
+  spec numbers = members.map(member => Int(member))
+  claim ranking.is_order_of(result, members.size)
+  claim (any member in members { pinned.is_knotted(member) })
+    or are_best_ranks(codebase, pinned.links, numbers, ranking.ranks_in(result))
+
+  weights = weights_among(codebase, members)
+  pins = pins_among(pinned.links, members)
+  if members.any(member => is_on_loop(pinned, member)) {
+    return ranking.order_with_loops(weights, pins, members.map(member => pinned.labels[member]))
+  }
+
+  order = ranking.cheapest_order(weights, pins)
+  prove if members.size <= ranking.max_exact_size {
+    leave_fewest(codebase, pinned.links, numbers, ranking.ranks_in(order))
+  } by {
+    references_come_first(codebase, pinned.links, numbers, weights, pins, ranking.ranks_in(order))
+  }
+
+  order
+}
+
+pub fn is_on_loop(pinned: Knots, module: Size) -> Bool {
+  require module < pinned.size()
+  claim result == pinned.is_knotted(module)
+
+  pinned.members(module).any(other => other != module)
+}
+
+fn pins_among(pinned: Network, members: [Size]) -> List<List<Size>> {
+  require every member in members { member < pinned.size() }
+  proved require members.all_distinct(member => member)
+  claim are_pins_of(pinned, members.map(member => Int(member)), result)
+
+  members.map(from => pinned.uses[from].filter_map(to => members.find(to).map(at => Size(at))))
 }
 
 fn weights_among(codebase: Codebase, members: [Size]) -> List<List<Int>> {
@@ -205,6 +288,19 @@ const reference_weight = codebase.max_rows * codebase.max_rows
 
 fn weight_of(count: Int) -> Int {
   if count == 0 { 0 } else { count * reference_weight + 1 }
+}
+
+// Whether a link is never suggested as a cut. Cutting one between two members of a pinned loop
+// would free nothing.
+pub fn Layout.spares(self, from: Size, to: Size) -> Bool {
+  require from < @knots.size() and to < @knots.size()
+  claim result == @is_spared(from, to)
+
+  @pinned.links.uses[from].has(to) or @pinned.are_together(from, to)
+}
+
+pub spec fn Layout.is_spared(self, from: Int, to: Int) -> Bool {
+  @pinned.links.has_link(from, to) or knots.reach_each_other(@pinned.links, from, to)
 }
 
 // Whether the cell in one module's row and another's column is above the diagonal.

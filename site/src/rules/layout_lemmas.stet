@@ -10,6 +10,13 @@ spec fn are_weights_of(codebase: Codebase, members: [Int], weights: [List<Int>])
   }
 }
 
+spec fn are_pins_of(pinned: Network, members: [Int], pins: [List<Size>]) -> Bool {
+  pins.size == members.size and every a, from in members {
+    (every b in pins[a] { b < members.size })
+      and every b, to in members { pins[a].has(b) == pinned.has_link(from, to) }
+  }
+}
+
 proof fn splits_weight(codebase: Codebase, members: [Int], weights: [List<Int>], ranks: [Int]) {
   require are_weights_of(codebase, members, weights) and members.size <= ranking.max_exact_size
 
@@ -62,19 +69,22 @@ proof fn counts_links(links: [List<Int>], ranks: [Int]) {
 
 proof fn references_come_first(
   codebase: Codebase,
+  pinned: Network,
   members: [Int],
   weights: [List<Int>],
+  pins: [List<Size>],
   ranks: [Int],
 ) {
   require are_weights_of(codebase, members, weights) and members.size <= ranking.max_exact_size
-  require ranking.is_cheapest(weights, ranks)
-  claim leave_fewest(codebase, members, ranks)
+  require are_pins_of(pinned, members, pins) and ranking.is_cheapest_sparing(weights, pins, ranks)
+  claim leave_fewest(codebase, pinned, members, ranks)
 
   (references, links) =
     (measured(codebase, members, :references), measured(codebase, members, :links))
   splits_weight(codebase, members, weights, ranks)
   prove every other: ranking.Ranks {
-    ranking.upward_cost(references, ranks) < ranking.upward_cost(references, other.values)
+    not spare_pins(pinned, members, other.values)
+      or ranking.upward_cost(references, ranks) < ranking.upward_cost(references, other.values)
       or (ranking.upward_cost(references, ranks) == ranking.upward_cost(references, other.values)
         and ranking.upward_cost(links, ranks) <= ranking.upward_cost(links, other.values))
   } by {

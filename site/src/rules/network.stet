@@ -61,6 +61,18 @@ fn targets_in(row: [codebase.Count], from: Size) -> List<Size> {
   targets
 }
 
+// The same modules, with just some of their links.
+pub fn Network.only(self, is_kept: fn(Size, Size) -> Bool) -> Network {
+  claim result.size() == @size()
+  claim every from in 0..@size() {
+    every to in 0..@size() {
+      result.has_link(from, to) == (@has_link(from, to) and is_kept(from, to))
+    }
+  }
+
+  Network { uses: List.filled_by(@size(), from => @uses[from].filter(to => is_kept(from, to))) }
+}
+
 // The same network, with every link turned round.
 pub fn Network.reversed(self) -> Network {
   claim result.size() == @size()
