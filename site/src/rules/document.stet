@@ -1,16 +1,22 @@
-// All that's saved: the references as they were recorded, the steps being tried on them, and the
-// folders that are folded.
+// All that's saved: the references as they were recorded, the steps being tried on them, the
+// folders that are folded, and the links that are pinned.
 import json { Json }
 import unicode
 import ./codebase { Codebase, max_rows }
 import ./fields { Mistake }
 import ./folders { Folds }
+import ./pins { Pins }
 import ./steps { Step }
 
 // Every change measures each step again, so a much longer list would stall the page on every visit.
 pub const max_steps = 1000
 
-pub data Document { recorded: Codebase = Codebase(), steps: List<Step> = [], folds: Folds = Set() }
+pub data Document {
+  recorded: Codebase = Codebase(),
+  steps: List<Step> = [],
+  folds: Folds = Set(),
+  pins: Pins = Set(),
+}
 
 pub Document is Json
 
@@ -64,6 +70,19 @@ pub fn steps_that_stay(listed: [Step], codebase: Codebase) -> List<Step> {
   })
 }
 
+// A pin stays or goes as a step that named its two modules would.
+pub fn pins_that_stay(pinned: Pins, codebase: Codebase) -> Pins {
+  claim are_kept(pinned, codebase, result)
+
+  pinned.filter(((from, to)) => codebase.names.has(from) and codebase.names.has(to))
+}
+
+spec fn are_kept(before: Pins, codebase: Codebase, after: Pins) -> Bool {
+  every from: Text, to: Text {
+    after.has((from, to)) == (before.has((from, to)) and has_both_ends(codebase, :cut(from, to)))
+  }
+}
+
 // A fold stays for as long as its folder does.
 fn folds_that_stay(folds: Folds, codebase: Codebase) -> Folds {
   folds.intersection(folders.all_among(codebase.names))
@@ -103,11 +122,13 @@ pub fn Document.record(edit self, take codebase: Codebase) fails Mistake {
     @steps == (old @steps).filter(step => has_both_ends(old codebase, step))
   }
 
+  claim if succeeds { are_kept(old @pins, old codebase, @pins) }
   claim if succeeds { fits(@folds, @recorded.names) }
   claim if (old codebase).size() <= max_rows { succeeds }
 
   @folds = refold(@folds, codebase).folds
   @steps = steps_that_stay(@steps, codebase)
+  @pins = pins_that_stay(@pins, codebase)
   @recorded = codebase
 }
 
@@ -121,7 +142,7 @@ pub fn Document.set_count(edit self, from: Str, to: Str, count: codebase.Count) 
   claim if succeeds { @recorded.count(from, to) == count } else { identical(self, old self) }
 
   // Nothing else changes.
-  claim @steps == old @steps and identical(@folds, old @folds)
+  claim @steps == old @steps and identical(@folds, old @folds) and identical(@pins, old @pins)
   claim every a: Text, b: Text {
     (a == from and b == to) or @recorded.count(a, b) == was.count(a, b)
   }
@@ -148,7 +169,7 @@ spec fn with_name(names: [Text], name: Str) -> [Text] {
   if names.has(name) { names } else { names + [name] }
 }
 
-// Takes away a module, its references and the steps that name it, and nothing else.
+// Takes away a module, its references and the steps and pins that name it, and nothing else.
 pub fn Document.remove_module(edit self, name: Str) {
   spec was = old @recorded
   claim every other: Text {
@@ -160,9 +181,11 @@ pub fn Document.remove_module(edit self, name: Str) {
   }
 
   claim @steps == (old @steps).filter(step => has_both_ends(@recorded, step))
+  claim are_kept(old @pins, @recorded, @pins)
 
   @recorded.remove(name)
   @steps = steps_that_stay(@steps, @recorded)
+  @pins = pins_that_stay(@pins, @recorded)
   @folds = folds_that_stay(@folds, @recorded)
 }
 
@@ -238,7 +261,17 @@ pub fn Document.open_all(edit self) fails Mistake {
   @folds = Set()
 }
 
-// Folding never changes a count or a step.
+// Pins or unpins some recorded links, and changes nothing else.
+pub fn Document.set_pinned(edit self, links: Pins, is_pinned: Bool) {
+  claim has_same_work(self, old self) and identical(@folds, old @folds)
+  claim every link: pins.Ends {
+    @pins.has(link) == if links.has(link) { is_pinned } else { (old @pins).has(link) }
+  }
+
+  if is_pinned { @pins.add_all(links) } else { @pins.remove_all(links) }
+}
+
+// Folding and pinning never change a count or a step.
 spec fn has_same_work(document: Document, other: Document) -> Bool {
   identical(document.recorded, other.recorded) and document.steps == other.steps
 }

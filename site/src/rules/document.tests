@@ -250,3 +250,32 @@ test "a folded folder can't be given a count, though a module may have its name"
   document.fold("ui/")
   document.set_count("main", "ui/", 4)
 }
+
+fn pinned_ring() -> Document {
+  Document { ..ring_with_steps(), pins: Set.of([("a", "b"), ("b", "c"), ("c", "a")]) }
+}
+
+test "a pin goes when either of its modules does, and outlasts its link" {
+  var removed = pinned_ring(), pasted = pinned_ring()
+  removed.remove_module("c")
+  expect removed.pins.keys() == [("a", "b")]
+  pasted.record(codebase_of([("c", "b", 9)]))
+  expect pasted.pins.keys() == [("b", "c")]
+}
+
+test "pinning and unpinning change just those pins" {
+  var document = ring_with_steps()
+  document.set_pinned(pinned_ring().pins, true)
+  expect document == pinned_ring()
+  document.set_pinned(Set.of([("a", "b"), ("c", "a"), ("c", "b")]), false)
+  expect document == Document { ..ring_with_steps(), pins: Set.of([("b", "c")]) }
+}
+
+// People have saves like this one, so its text is written out.
+test "pins are saved, and a save from before there were any has none" {
+  grid = `{"names":["a","b"],"counts":[[0,4],[1,0]]}`
+  opened = from_save("\{\"recorded\":{grid},\"steps\":[],\"folds\":[],\"pins\":[[\"b\",\"a\"]]}")
+  expect opened?.pins.keys() == [("b", "a")]
+  expect from_save(json.encode(pinned_ring())) == pinned_ring()
+  expect from_save(save_of("b", 1, 1))?.pins.is_empty() == true
+}
