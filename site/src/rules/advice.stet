@@ -21,12 +21,13 @@ const max_merges = 2
 pub data Suggestion { step: Step, references: Int, remaining: Size? }
 
 // `looped` has the members that are on a loop of pinned links. If there are any, the cuts don't
-// untangle the knot, and leave just those loops.
+// untangle the knot, and leave just those loops, of which the largest has `remaining` members.
 pub data Advice {
   members: List<Text>,
   cuts: List<Suggestion>,
   merges: List<Suggestion>,
   looped: List<Text> = [],
+  remaining: Size = 0,
 }
 
 pub fn Advice.cut_steps(self) -> List<Step> { @cuts.map(cut => cut.step) }
@@ -197,7 +198,10 @@ fn for_knot(layout: Layout, module: Size) -> Advice {
   upward = upward_cuts(layout, module)
   cuts = best_first(knot, upward)
   looped = looped_in(layout, module)
-  card = Advice { members: knot.names.sorted(), cuts, merges: best_merges(knot), looped }
+  remaining = layout.pinned.largest_among(
+    layout.knots.labels.map(label => label == layout.knots.labels[module])
+  )
+  card = Advice { members: knot.names.sorted(), cuts, merges: best_merges(knot), looped, remaining }
   proof upward_cuts_are_red(layout, module, upward, card.cut_steps())
   prove if card.looped.is_empty() { untangles(layout, module, card.cut_steps()) } by {
     cutting_red_marks_untangles(layout, module, card.cut_steps())

@@ -175,6 +175,7 @@ test "pins steer the cuts and the red marks, which leave just the pins' own loop
   expect not card.cuts.any(cut => pins.has(cut.step.ends()))
   expect plain_knots(steps.WorkList.of(built, card.cut_steps()).left) == loops
   expect card.looped == loops.flat_map(members => members).sorted()
+  expect card.remaining == (loops.map(members => members.size).max() else 0)
   expect card.merges == for_each_knot(unpinned)[0].merges
   expect layout.knots == unpinned.knots and layout.layers == unpinned.layers
 

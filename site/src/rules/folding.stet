@@ -1,6 +1,8 @@
 // The grid's rows: one for each folded folder, and one for each module that isn't in any.
 import ./folders { Folds }
-import ./layout { Layout }
+import ./layout { Cells, Layout }
+import ./network { Network }
+import ./pins { Pins }
 import ./steps { Step, WorkList }
 
 pub type Folding {
@@ -11,6 +13,8 @@ pub type Folding {
   pub readonly row_of: List<Size>,
   // Whether each row is a folder.
   pub readonly is_folded: List<Bool>,
+  // The modules' links that are pinned.
+  pub readonly pinned: Network,
 }
   // Every reference is in exactly one cell.
   claim @rows.codebase.is_sum_of(@modules.codebase, @row_of)
@@ -20,10 +24,25 @@ pub type Folding {
   claim every module, row in @row_of {
     @is_folded[row] or @rows.codebase.names[row] == @modules.codebase.names[module]
   }
+  // The rows' order spares just the cells that have a pinned link behind them.
+  claim @pinned.size() == @row_of.size and every row in 0..@is_folded.size {
+    every column in 0..@is_folded.size {
+      @rows.pinned.links.has_link(row, column)
+        == (row != column and has_pin_behind(@pinned, @row_of, row, column))
+    }
+  }
 
-pub fn Folding.of(modules: Layout, folds: Folds) -> Folding {
-  // Folding never changes a count.
+// `pins` names the modules that the work list leaves.
+pub fn Folding.of(modules: Layout, folds: Folds, pins: Pins = Set()) -> Folding {
+  // Folding and pinning never change a count, or which modules share a knot.
   claim identical(result.modules, modules)
+  claim every from, a in modules.codebase.names {
+    every to, b in modules.codebase.names {
+      result.pinned.has_link(from, to)
+        == (modules.knots.links.has_link(from, to) and pins.has((a, b)))
+    }
+  }
+
   claim every module, name in modules.codebase.names {
     result.rows.codebase.names[result.row_of[module]] == folders.row_name(folds, name)
   }
@@ -48,10 +67,40 @@ pub fn Folding.of(modules: Layout, folds: Folds) -> Folding {
     if around[module] is not none { is_folded[row] = true }
   }
 
-  // With nothing folded, the search for cheap cuts has already been made.
-  rows = if summed == modules.codebase { modules } else { Layout.of(summed) }
-  Folding { modules, rows, row_of, is_folded }
+  names = modules.codebase.names
+  pinned = modules.knots.links.only((from, to) => pins.has((names[from], names[to])))
+  cells = cells_of(pinned, row_of)
+
+  // With nothing folded or pinned, the search for cheap cuts has already been made.
+  is_searched = summed == modules.codebase and cells.is_empty() and not modules.has_pins()
+  rows = if is_searched { modules } else { Layout.of(summed, pins: cells) }
+  Folding { modules, rows, row_of, is_folded, pinned }
 }
+
+pub spec fn has_pin_behind(pinned: Network, row_of: [Size], row: Int, column: Int) -> Bool {
+  any from in 0..row_of.size {
+    any to in 0..row_of.size {
+      pinned.has_link(from, to) and row_of[from] == row and row_of[to] == column
+    }
+  }
+}
+
+fn cells_of(pinned: Network, row_of: [Size]) -> Cells {
+  require pinned.size() == row_of.size
+  claim every row: Size, column: Size {
+    result.has((row, column)) == has_pin_behind(pinned, row_of, row, column)
+  }
+
+  var cells = Cells()
+  for from, targets in pinned.uses {
+    for to in targets { cells.add((row_of[from], row_of[to])) }
+  }
+
+  cells
+}
+
+// The cells that show a pin, including those on the diagonal.
+pub fn Folding.pinned_cells(self) -> Cells { cells_of(@pinned, @row_of) }
 
 pub fn Folding.size(self) -> Size { @is_folded.size }
 

@@ -290,6 +290,8 @@ fn weight_of(count: Int) -> Int {
   if count == 0 { 0 } else { count * reference_weight + 1 }
 }
 
+pub fn Layout.has_pins(self) -> Bool { @pinned.links.uses.any(targets => not targets.is_empty()) }
+
 // Whether a link is never suggested as a cut. Cutting one between two members of a pinned loop
 // would free nothing.
 pub fn Layout.spares(self, from: Size, to: Size) -> Bool {

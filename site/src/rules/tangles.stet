@@ -74,8 +74,24 @@ pub fn knot_held_by(folded: Folding, row: Size) -> Size {
 // A tangle comes with the size of the largest knot in its rows, which is 0 if there's none.
 pub type Kind = knot | tangle(largest_knot: Size)
 
-// The advice names rows, so a tangle's cuts are of whole cells.
-pub data Card { kind: Kind, advice: Advice }
+// The advice names rows, so a tangle's cuts are of whole cells. `pinned` counts the pinned links
+// between those rows.
+pub data Card { kind: Kind, advice: Advice, pinned: Int = 0 }
+
+fn pinned_in(folded: Folding, row: Size) -> Int {
+  require row < folded.size()
+
+  var count = 0
+  for from, targets in folded.pinned.uses {
+    own = folded.row_of[from]
+    if not folded.rows.knots.are_together(row, own) { continue }
+    count += targets
+      .map(to => folded.row_of[to])
+      .count(other => other != own and folded.rows.knots.are_together(row, other))
+  }
+
+  count
+}
 
 // Whether all of a card is about one box, the one that has this row.
 pub spec fn is_card_for(folded: Folding, row: Size, card: Card) -> Bool {
@@ -130,12 +146,17 @@ fn card_of(folded: Folding, found: Advice) -> Card {
     }
   }
 
+  pinned = pinned_in(folded, row)
   if is_tangled(folded, row) {
     proof suits_without_merges(folded.rows, row, found)
-    Card { kind: :tangle(largest_knot_in(folded, row)), advice: Advice { ..found, merges: [] } }
+    Card {
+      kind: :tangle(largest_knot_in(folded, row)),
+      advice: Advice { ..found, merges: [] },
+      pinned,
+    }
   } else {
     proof plain_card_names_knot(folded, row, found.members)
-    Card { kind: :knot, advice: found }
+    Card { kind: :knot, advice: found, pinned }
   }
 }
 
@@ -188,9 +209,24 @@ pub spec fn joins_rows(links: Network, folded: Folding, modules: Codebase) -> Bo
   }
 }
 
-// Cutting the links behind a card's cells leaves no cycle through any row of its box.
+// A pinned link is never suggested as a cut, alone or as part of a cell.
+pub proof fn cuts_spare_pins(folded: Folding, row: Size, card: Card, cuts: [Step]) {
+  require is_card_for(folded, row, card) and folded.are_cuts_behind(card.advice.cut_steps(), cuts)
+  claim every from, a in folded.modules.codebase.names {
+    every to, b in folded.modules.codebase.names {
+      if folded.pinned.has_link(from, to) {
+        not cuts.has(:cut(a, b))
+          and (card.kind is :tangle(_) or not card.advice.cut_steps().has(:cut(a, b)))
+      }
+    }
+  }
+}
+
+// Cutting the links behind a card's cells leaves no cycle through any row of its box, unless the
+// card says that pins form a loop.
 pub proof fn cuts_untangle(folded: Folding, row: Size, card: Card, cuts: [Step], links: Network) {
   require is_card_for(folded, row, card) and folded.are_cuts_behind(card.advice.cut_steps(), cuts)
+  require card.advice.looped.is_empty()
   require joins_rows(links, folded, steps.after(folded.modules.codebase, cuts))
   claim every member in 0..folded.size() {
     if folded.rows.knots.are_together(row, member) { not advice.is_on_cycle(links, member) }

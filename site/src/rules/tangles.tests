@@ -90,3 +90,31 @@ test "a card's cuts name modules, cost what it says, and leave no cycle between 
     expect not boxes.any(rows => card.advice.members.has(rows[0]))
   }
 }
+
+test "no card's cuts take a pinned link, and each counts the pins between its rows" (
+  sketch: Sketch,
+  pinned: Sketch,
+  chosen: List<Folder>,
+) {
+  few = pinned.first_items(5)
+  (built, folds) = (sketched_in_folders(sketch + few), folds_of(chosen))
+  apart = sketched_in_folders(few)
+  pins = Set.of(apart.names.flat_map(from => apart.names.map(to => (from, to))))
+    .filter(((from, to)) => from != to and apart.count(from, to) > 0)
+  cells = pins.map(((from, to)) => (plain_row(folds, from), plain_row(folds, to)))
+  (folded, unpinned) =
+    (Folding.of(Layout.of(built), folds, pins: pins), Folding.of(Layout.of(built), folds))
+  names = folded.rows.codebase.names
+  expect Set.of(folded.pinned_cells().map(((row, column)) => (names[row], names[column])))
+    == Set.of(cells)
+  expect folded.rows.codebase == unpinned.rows.codebase and folded.rows.knots == unpinned.rows.knots
+
+  for card in cards(folded) {
+    (rows, cuts) = (card.advice.members, folded.cuts_behind(card.advice.cut_steps()))
+    expect not cuts.any(cut => pins.has(cut.ends()))
+    expect card.pinned
+      == cells.count(((from, to)) => from != to and rows.has(from) and rows.has(to))
+    boxes = plain_knots(Folding.of(Layout.of(WorkList.of(built, cuts).left), folds).rows.codebase)
+    expect boxes.flat_map(box => box).filter(name => rows.has(name)).sorted() == card.advice.looped
+  }
+}
