@@ -13,6 +13,7 @@ import ./rules/fields { Mistake }
 import ./rules/folders
 import ./rules/folding { Folding }
 import ./rules/layout { Layout }
+import ./rules/pins as pin_rules { Ends }
 import ./rules/steps as step_rules { Step, WorkList }
 import ./rules/tangles
 import ./wording
@@ -36,24 +37,27 @@ task guard_unsaved {
 pub live recorded = @saved.value.recorded
 pub live steps = @saved.value.steps
 pub live folds = @saved.value.folds
+pub live pins = @saved.value.pins
 pub live work = WorkList.of(@recorded, @steps)
 
 // The page shows the codebase as the work list leaves it.
 pub live layered = Layout.of(@work.left)
 pub live names = @layered.codebase.names
+pub live pinned = pin_rules.in_force(@pins, @recorded, @work)
 
-// The grid and the cards show it as it's folded, and all else goes by the modules.
-pub live folded = Folding.of(@layered, @folds)
+// The grid and the cards show it as it's folded and pinned, and all else goes by the modules.
+pub live folded = Folding.of(@layered, @folds, pins: @pinned)
 pub live rows = @folded.rows
 pub live row_names = @rows.codebase.names
 pub live is_tangled = List.filled_by(@folded.size(), row => tangles.is_tangled(@folded, row))
 pub live held_knots = List.filled_by(@folded.size(), row => tangles.knot_held_by(@folded, row))
+pub live pinned_cells = @folded.pinned_cells()
 
 pub live is_save_unreadable = @saved.is_unreadable
 pub live can_undo = @history.can_undo()
 pub live can_redo = @history.can_redo()
 
-// The example that's open, while it's untouched. Steps and folds don't touch it.
+// The example that's open, while it's untouched. Steps, folds and pins don't touch it.
 pub live example = Example.all.first_where(known => known.codebase().is_same_as(@recorded))
 
 // The modules whose names have this in them, from A to Z, with an exact match first.
@@ -130,7 +134,7 @@ pub fn start_with(codebase: Codebase) -> Bool {
   true
 }
 
-// Steps that were tried on an example say nothing about other code, even if its names match.
+// An example's steps and pins say nothing about other code, even if its names match.
 pub fn replaces_example(pasted: Codebase) -> Bool {
   @example is not none and not pasted.is_same_as(@recorded)
 }
@@ -139,9 +143,9 @@ pub fn replaces_example(pasted: Codebase) -> Bool {
 // needs too many rows. The dialog gives the reason for that.
 pub fn record(pasted: Codebase) -> Bool {
   if not is_up_to_date() { return false }
-  loses_steps = replaces_example(pasted)
+  starts_afresh = replaces_example(pasted)
   change(it => {
-    if loses_steps { it.steps = [] }
+    if starts_afresh { (it.steps, it.pins) = ([], Set()) }
     it.record(pasted)
   }) catch _ {
     return false
@@ -188,6 +192,13 @@ pub fn put_back(position: Size) {
 
 pub fn remove_step(position: Size) {
   if is_up_to_date() { change(it => it.remove_step(position)) }
+}
+
+// Takes a link as the work list leaves it, and pins or unpins each recorded link in it.
+pub fn set_pinned(link: Ends, is_pinned: Bool) {
+  if not is_up_to_date() { return }
+  parts = pin_rules.recorded_in(link, @recorded, @work)
+  change(it => it.set_pinned(parts, is_pinned))
 }
 
 pub fn fold(folder: Str) { change(it => it.fold(folder)) }

@@ -35,3 +35,4 @@
 .key .upward { background: var(--upward); border-radius: 50% }
 .key .reach { background: var(--reach); opacity: 0.5 }
 .key .tried { border: 1px dashed var(--upward-text); border-radius: 50% }
+.key :global(svg) { width: 0.9rem; height: 0.9rem; fill: currentColor; color: var(--foreground); rotate: 40deg }

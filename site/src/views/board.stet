@@ -1,4 +1,5 @@
 // The middle of the page: the grid or the table, with their controls.
+import icons { Icon }
 import extra/zoomable/buttons as zoom_buttons
 import widgets/combobox { Combobox }
 import widgets/tabs
@@ -141,6 +142,9 @@ view Key() {
       <li><i class="holds-knot"></i>"Holds a knot"</li>
     }
     <li><i class="upward"></i>"Suggested cut"</li>
+    if not project.pinned_cells.is_empty() {
+      <li><Icon name={icons.pin}/>"Pinned link, never suggested"</li>
+    }
     if not project.steps.is_empty() { <li><i class="tried"></i>"Tried cut"</li> }
     if selection.shades is not none { <li><i class="reach"></i>"In reach"</li> }
   </ul>

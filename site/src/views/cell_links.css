@@ -5,5 +5,5 @@ li { display: flex; align-items: center; gap: 0.4rem; margin: 0; padding: 0.25re
 li p { display: grid; flex: 1; min-width: 0; line-height: 1.3 }
 .what { font-weight: 550 }
 del.what { background: none; color: var(--muted-foreground) }
-.small { flex: none }
+li > :global(button), .small { flex: none }
 .link { justify-self: start; font-size: 0.9rem }

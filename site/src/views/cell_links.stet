@@ -1,9 +1,11 @@
-// The links behind a cell of a folded row or column, to cut one at a time or all at once.
+// The links behind a cell of a folded row or column, to pin, or to cut one at a time or all at
+// once.
 import icons { Icon }
 import ../project
 import ../rules/folding { Link }
 import ../wording
 import ./paths { Paths }
+import ./pin_button { PinButton }
 
 const links_at_first = 8
 
@@ -50,10 +52,14 @@ view LinkRow(link: Link) {
   <li>
     <p>
       <span class="what"><Paths text={wording.subject(@step)}/></span>
-      <small>{wording.references(link.count)}</small>
+      <small>
+        {wording.references(link.count)}
+        if project.pinned.has((link.from, link.to)) { ", pinned" }
+      </small>
     </p>
     // A module's references to itself are in the cell's sum, but no step can cut them.
     if link.from != link.to {
+      <PinButton from={link.from} to={link.to} is_listed={true}/>
       <button
         class="small"
         aria-label="Cut the link {wording.subject(@step)}"

@@ -47,7 +47,8 @@ test "a diagonal cell's links are cut one at a time, and a module's own referenc
     "db/sql/read → db/pool 2 references",
     "db/pool → db/sql/read 1 reference",
   ]
-  expect not tab.is_visible("Cut the whole cell") and tab.count(css(".links button")) == 2
+  expect not tab.is_visible("Cut the whole cell")
+    and tab.texts(css(".links button")) == ["Pin", "Cut", "Pin", "Cut"]
   tab.click("Cut the link db/pool → db/sql/read")
   expect figures_shown(tab)[3] == "0" and tab.count(css(".holds-knot")) == 0
 }

@@ -47,6 +47,9 @@ pub view Help() {
         "Within a box, the order leaves as few references above the diagonal as the page can manage. Cut those, and the knot is gone."
       </p>
       <p>
+        "If a link has to stay, select it and choose Pin. Its cell shows a pin, and the order and the suggested cuts go round it. Pins that form a loop by themselves keep a knot from being untangled, and nothing between that loop's rows is suggested."
+      </p>
+      <p>
         "Select a row to fold a folder that it's in. A folded folder is one row, whose cells add up its modules' links. Folders can use each other when no modules form a cycle, so a box with a folded row is only a tangle, and is dashed. A folder that holds a whole knot is marked."
       </p>
       <h2>"Keys"</h2>

@@ -38,8 +38,10 @@ h3::before {
 
 h4 { margin: 0.2rem 0 0; color: var(--muted-foreground); font-size: 0.85rem; font-weight: 500 }
 .members { color: var(--muted-foreground); font-size: 0.9rem }
-.inside { font-size: 0.9rem }
-.inside strong { color: var(--upward-text); font-weight: 600 }
+.inside, .pinned, .looped { font-size: 0.9rem }
+.inside strong, .looped strong { color: var(--upward-text); font-weight: 600 }
+.pinned { display: flex; align-items: center; gap: 0.35rem }
+.pinned :global(svg) { width: 0.9rem; height: 0.9rem; fill: currentColor; rotate: 40deg }
 .link { justify-self: start; font-size: 0.9rem }
 
 .untangle {

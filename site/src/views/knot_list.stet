@@ -92,6 +92,15 @@ fn show_on_grid(from: Str, to: Str) {
   Window.scroll_into_view("cursor")
 }
 
+fn listed(names: [Text]) -> Text {
+  first = names.first_items(members_at_first).join(", ")
+  if names.size > members_at_first {
+    "{first} and {names.size - members_at_first} more"
+  } else {
+    first
+  }
+}
+
 view BoxCard(card: Card) {
   var shows_all = false
   live found = card.advice
@@ -100,10 +109,7 @@ view BoxCard(card: Card) {
 
   <article class={if card.kind is :knot { "knot" } else { "tangle" }}>
     <h3>"A {noun(card.kind)} of {@size}"</h3>
-    <p class="members">
-      <Paths text={@found.members.first_items(members_at_first).join(", ")}/>
-      if @size > members_at_first { " and {@size - members_at_first} more" }
-    </p>
+    <p class="members"><Paths text={listed(@found.members)}/></p>
     match card.kind {
       :tangle(0) => <p class="inside">"There's no knot in it."</p>
       :tangle(largest) => <p class="inside">
@@ -111,12 +117,15 @@ view BoxCard(card: Card) {
       </p>
       :knot => {}
     }
-    <Untangle card={card}/>
-    <ul class="cuts" aria-label="Cuts">
-      for cut in @found.cuts.first_items(@cuts_shown) key cut.step {
-        <Offer offer={cut} kind={card.kind} size={@size}/>
-      }
-    </ul>
+    <Pinned card={card}/>
+    if not @found.cuts.is_empty() {
+      <Untangle card={card}/>
+      <ul class="cuts" aria-label="Cuts">
+        for cut in @found.cuts.first_items(@cuts_shown) key cut.step {
+          <Offer offer={cut} kind={card.kind} size={@size}/>
+        }
+      </ul>
+    }
     if @found.cuts.size > cuts_at_first {
       <button class="link" on.click={@shows_all = not @shows_all}>
         if @shows_all { "Show fewer" } else { "Show all {@found.cuts.size.with_commas()} cuts" }
@@ -133,13 +142,32 @@ view BoxCard(card: Card) {
   </article>
 }
 
+view Pinned(card: Card) {
+  if card.pinned == 0 { return }
+  <p class="pinned">
+    <Icon name={icons.pin}/>"{card.pinned.with_noun("link is", "links are")} pinned."
+  </p>
+  if not card.advice.looped.is_empty() {
+    <p class="looped">
+      <strong>"No cuts that spare the pins can untangle it."</strong>
+      <Paths text=" The pins alone keep these on a loop: {listed(card.advice.looped)}."/>
+    </p>
+  }
+}
+
 view Untangle(card: Card) {
   live found = card.advice
   live cost = wording.references(@found.references_cut())
 
   <div class="untangle">
     <p>
-      <strong>"{@found.cuts.size.with_noun("cut untangles", "cuts untangle")} it"</strong>
+      <strong>
+        if @found.looped.is_empty() {
+          "{@found.cuts.size.with_noun("cut untangles", "cuts untangle")} it"
+        } else {
+          "{@found.cuts.size.with_noun("cut shrinks", "cuts shrink")} it to {@found.remaining}"
+        }
+      </strong>
       "{@cost}, the fewest {if @found.is_fewest_possible() { "possible" } else { "found" }}"
     </p>
     if @found.cuts.size > 1 {

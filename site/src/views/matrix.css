@@ -130,6 +130,20 @@
 /* A suggested cut is round as well as red, so that it doesn't depend on color. */
 .mark.upward { border-radius: 50%; background: var(--upward); color: white; font-weight: 700 }
 
+/* A pin is stuck in the corner of its cell, and takes all of one that's too small for a number. */
+.mark :global(.pin) {
+  --pin: max(var(--cell) * 0.42, min(var(--cell) * 1.1, 11px));
+  position: absolute;
+  top: -8%;
+  right: -8%;
+  width: var(--pin);
+  height: var(--pin);
+  fill: currentColor;
+  color: var(--foreground);
+  rotate: 40deg;
+  pointer-events: none;
+}
+
 .mark.faded { z-index: 0; opacity: 0.25 }
 .mark.inside.faded { z-index: 2 }
 .diagonal[data-shade]:not([data-shade="safe"]) { background: color-mix(in srgb, var(--reach) 60%, var(--background)) }

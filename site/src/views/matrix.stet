@@ -1,5 +1,6 @@
 // The grid itself. Each thing on it is told its row and its column, and the style sheet slides it
 // there, so a change of order can be followed by eye.
+import icons { Icon }
 import ../project
 import ../rules/fields
 import ../rules/grid { Grid, Mark, Ordering }
@@ -181,20 +182,23 @@ view Count(mark: Mark) {
   live from = project.row_names[mark.from]
   live to = project.row_names[mark.to]
   live role = grid.role_of(project.rows, mark.from, mark.to)
+  live has_pin = project.pinned_cells.has((mark.from, mark.to))
+  live label = wording.uses(@from, @to, mark.count) + if @has_pin { ", with a pin" } else { "" }
 
   <button
     class="plain mark {@role.name}"
     class.tangled={@role is :knotted and project.is_tangled[mark.from]}
     tabindex="-1"
-    aria-label={wording.uses(@from, @to, mark.count)}
+    aria-label={@label}
     class.faded={not selection.involves(mark.from, mark.to)}
-    data-tip={wording.uses(@from, @to, mark.count)}
+    data-tip={@label}
     style.--row={mark.row}
     style.--column={mark.column}
     style.--strength="{strength_of(mark.count)}%"
     on.click={selection.toggle(@from, @to)}
   >
     {wording.short_count(mark.count)}
+    if @has_pin { <Icon class="pin" name={icons.pin}/> }
   </button>
 }
 

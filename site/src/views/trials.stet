@@ -6,6 +6,7 @@ import ../project
 import ../rules/steps { Step }
 import ../selection
 import ../wording
+import ./pin_button { PinButton }
 
 // What one more step would do to the largest knot.
 fn forecast(step: Step) -> Text {
@@ -31,6 +32,14 @@ pub view CutTrial(from: Text, to: Text) {
       <button class="small" on.click={project.try_steps([@step])}>
         <Icon name={icons.scissors}/>"Try cutting it"
       </button>
+      <p>
+        if project.pinned.has((from, to)) {
+          "It's pinned, so it's never suggested as a cut."
+        } else {
+          "If it has to stay, other cuts can be suggested."
+        }
+      </p>
+      <PinButton from={from} to={to}/>
     </div>
   } else if project.work.cut_of(from, to) is some(position) {
     <div class="trial">
