@@ -1,12 +1,26 @@
 .viewport { container-type: size; overflow: auto; display: grid }
 
-/* The cells are as large as fits, unless someone has zoomed in. */
+/* This has it worked out once, and not again for each mark. */
+@property --cell { syntax: "<length>"; inherits: true; initial-value: 0px }
+
+/* The cells are as large as fits, unless someone has zoomed in. Small cells have small names, which
+   then take only as many cells' room as the longest needs. */
 .matrix {
   --gutter: 1.3rem;
-  --names: min(var(--letters) * 0.5rem + 0.9rem, 22cqw, 11rem);
-  --heads: min(var(--names), 20cqh);
-  --room: min(100cqw - var(--names) - var(--gutter), 100cqh - var(--heads)) - 4px;
-  --cell: calc(min((var(--room)) / var(--size), 64px) * var(--zoom, 1));
+  --most-names: min(var(--ems) * 0.93rem + 0.9rem, 22cqw, 11rem);
+  --most-heads: min(var(--most-names), 20cqh);
+  --name-cells: calc(var(--ems) * 0.85);
+  --padding: 0.6rem;
+  --across: calc(100cqw - var(--gutter) - 4px);
+  --down: calc(100cqh - 4px);
+  --fitted: min(
+    max((var(--across) - var(--most-names)) / var(--size), (var(--across) - var(--padding)) / (var(--size) + var(--name-cells))),
+    max((var(--down) - var(--most-heads)) / var(--size), (var(--down) - var(--padding)) / (var(--size) + var(--name-cells))),
+    64px
+  );
+  --cell: calc(var(--fitted) * var(--zoom, 1));
+  --names: min(var(--most-names), var(--name-cells) * var(--cell) + var(--padding));
+  --heads: min(var(--most-heads), var(--names));
   --side: calc(var(--cell) * var(--size));
   --slide: 0.55s cubic-bezier(0.6, 0, 0.2, 1);
   display: grid;
@@ -19,8 +33,8 @@
 
 /* A folder's size and mark would leave no room for its name on a small screen. */
 .matrix.folded {
-  --names: min(var(--letters) * 0.5rem + 0.9rem, 30cqw, 13rem);
-  --heads: min(var(--names), 26cqh, 11rem);
+  --most-names: min(var(--ems) * 0.93rem + 0.9rem, 30cqw, 13rem);
+  --most-heads: min(var(--most-names), 26cqh, 11rem);
 }
 
 .matrix.crowded { --slide: 0s }

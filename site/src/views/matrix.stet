@@ -11,13 +11,33 @@ import ./overlays { Crosshair, LayerNumbers, Loop, Outlines, Scars, Shading }
 // With any more than this, sliding stutters, so the marks jump instead.
 const max_sliding_marks = 600
 
-// A folder's name is followed by its size and its mark, which take about as much room as this.
-const folder_letters = 6
+// A folder's name is followed by its size and its mark, and a merged module's by its number of
+// parts. They take about this many ems.
+const folder_ems = 3.5
+const merged_ems = 1.8
+
+// About how wide a letter is, in ems. It errs on the wide side, so that no name loses its start.
+table width_of(letter: Char) -> F64 {
+  'i' or 'j' or 'l' or 'f' or 'r' or 't' or '/' or '.' or '-' or ' ' => 0.36
+  'm' or 'w' or 'M' or 'W' => 0.95
+  'A'..='Z'                => 0.75
+  '!'..='\u{52f}'          => 0.6
+  else                     => 1.1
+}
+
+// How wide a row's name is, in ems, with what follows it.
+fn name_width(row: Size) -> F64 {
+  name = project.row_names[row]
+  var width = 0.0
+  for letter in name.chars { width += width_of(letter) }
+  if project.folded.is_folded[row] { return width + folder_ems }
+  if project.work.merged_into(name).is_empty() { width } else { width + merged_ems }
+}
 
 // `on.begin_count` comes before the focus goes to the count's field, which has to be showing.
 pub view Matrix(ordering: Ordering, on.begin_count) {
   live shown = Grid.of(project.rows, ordering)
-  live longest_name = project.row_names.map(name => name.char_count()).max() else 0
+  live widest_name = List.filled_by(project.row_names.size, row => name_width(row)).max() else 0.0
   live has_folded = project.folded.is_folded.has(true)
 
   // The row and the column under the pointer.
@@ -92,7 +112,7 @@ pub view Matrix(ordering: Ordering, on.begin_count) {
       aria-label="Cells, which the arrow keys move among"
       tabindex="0"
       style.--size={project.row_names.size}
-      style.--letters={@longest_name + if @has_folded { folder_letters } else { 0 }}
+      style.--ems={@widest_name}
       on.keydown={press(event)}
     >
       <div class="corner"></div>

@@ -1,4 +1,4 @@
-import test_tabs { BrowserTab, css, open_tab }
+import test_tabs { BrowserTab, css, open_tab, wait }
 import ../page_helpers {
   choose, figures_shown, grid_shown, little_shop, open_folded, open_folder, open_showing,
   order_shown, paste, rows_with, sample, select_link, select_module, spans_shown, summary,
@@ -176,4 +176,34 @@ test "on a phone, a folded page is no wider than the screen" {
   expect tab.count(css(".folders button")) == 3
   expect not tab.overflows_horizontally(css("html"))
   expect not tab.overflows_horizontally(css(".viewport"))
+}
+
+// Has a chain of modules, whose names all begin alike.
+fn chain(size: Int, stem: Str) -> Text {
+  List.filled_by(size - 1, at => "{stem}{at + 1} -> {stem}{at} 1\n").join("")
+}
+
+test "with many rows, the names take only the room that they need, and the cells get the rest" {
+  set_time_limit(120s)
+  (size, stem) = each(
+    (82, "services/billing/invoice_"),
+    (82, "WEB/MAIN_WINDOW_"),
+    (82, "счета_и_оплата_"),
+    (200, "app/module_"),
+  )
+  tab = open_showing(chain(size, stem))
+  tab.resize(1440, 1000)
+  wait(1s)
+  (view, cells) = (tab.bounding_box(css(".viewport")), tab.bounding_box(css(".cells")))
+  longest = css(".row-names .name span", text: "{stem}{size - 2}")
+  layer = tab.bounding_box(css(".layer-number[title='Layer 1']"))
+  expect 0.0 <= tab.bounding_box(longest).x - (layer.x + layer.width) < view.width * 0.04
+  expect view.x + view.width - (cells.x + cells.width) < 4.0
+  expect not tab.overflows_horizontally(longest)
+    and not tab.overflows_horizontally(css(".viewport"))
+
+  // The names grow with the cells.
+  tab.click("Zoom in")
+  wait(1s)
+  expect not tab.overflows_horizontally(longest)
 }
