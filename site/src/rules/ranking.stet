@@ -93,8 +93,8 @@ pub fn cheapest_order(weights: [List<Int>], pins: [List<Size>]) -> List<Size> {
   order
 }
 
-// Like `cheapest_order`, for pins that form loops. The members of a loop have the same label. No cut
-// can part them, so they stay together and are placed as if they were one.
+// Like `cheapest_order`, for pins that form loops. The members of a loop have the same label. No
+// cut can part them, so they stay together and are placed as if they were one.
 pub fn order_with_loops(weights: [List<Int>], pins: [List<Size>], labels: [Size]) -> List<Size> {
   claim is_order_of(result, weights.size)
 

@@ -144,9 +144,9 @@
 /* A suggested cut is round as well as red, so that it doesn't depend on color. */
 .mark.upward { border-radius: 50%; background: var(--upward); color: white; font-weight: 700 }
 
-/* A pin is stuck in the corner of its cell, and takes all of one that's too small for a number. */
+/* A pin is stuck in the corner of its cell, and takes all of a very small one. */
 .mark :global(.pin) {
-  --pin: max(var(--cell) * 0.42, min(var(--cell) * 1.1, 11px));
+  --pin: max(var(--cell) * 0.42, min(var(--cell) * 1.1, 8px));
   position: absolute;
   top: -8%;
   right: -8%;

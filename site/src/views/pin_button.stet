@@ -2,7 +2,8 @@
 import icons { Icon }
 import ../project
 
-// `is_listed` is for a button that's one of many, and so has to say which link it's for.
+// `is_listed` is for a button that's one of many. It says which link it's for, and has no room for
+// an icon.
 pub view PinButton(from: Text, to: Text, is_listed: Bool = false) {
   live is_pinned = project.pinned.has((from, to))
   live verb = if @is_pinned { "Unpin" } else { "Pin" }
@@ -12,6 +13,9 @@ pub view PinButton(from: Text, to: Text, is_listed: Bool = false) {
     aria-label={if is_listed { "{@verb} the link {from} → {to}" } else { none }}
     on.click={project.set_pinned((from, to), not @is_pinned)}
   >
-    <Icon name={if @is_pinned { icons.pin_off } else { icons.pin }}/>{@verb}
+    if not is_listed {
+      <Icon name={if @is_pinned { icons.pin_off } else { icons.pin }}/>
+    }
+    {@verb}
   </button>
 }
