@@ -60,6 +60,7 @@ type Control =
   | clear_steps
   | cut
   | merge
+  | pin
   | record_link
   | record_module
   | save_count
@@ -80,6 +81,10 @@ fn use(tab: BrowserTab, control: Control) {
     :clear_steps => tab.click("Clear the work list")
     :cut => tab.click("Cut cart → orders")
     :merge => tab.click("Merge cart into orders")
+    :pin => {
+      select_link(tab, "orders", "pay")
+      tab.click("Pin")
+    }
     :record_link | :record_module => {
       tab.click("Clear the selection")
       tab.type("Module", "web")
@@ -363,4 +368,60 @@ test "two tabs that take turns keep each other's folds" {
   first.click("Fold a/")
   second.click("Fold b/")
   expect order_shown(first) == ["b/", "a/"] and order_shown(second) == ["b/", "a/"]
+}
+
+test "a save from before pins opens with none, and with its folds" {
+  tab = open_on(
+    `{"recorded":{"names":["pages/home","lib/db"],"counts":[[0,4],[1,0]]},"steps":[],"folds":["lib/"]}`
+  )
+  expect order_shown(tab) == ["lib/", "pages/home"] and figures_shown(tab)[1] == "5"
+  expect tab.texts(css(".knots h3")) == ["A tangle of 2"] and tab.count(css(".pin, .pinned")) == 0
+  expect tab.texts(css(".cuts .about")) == ["lib/ → pages/home 1 reference · unties it"]
+}
+
+test "pins leave an example untouched, and don't outlast a fresh start" {
+  tab = open_tab("/")
+  select_link(tab, "users", "auth")
+  tab.click("Pin")
+  tab.click("Clear the selection")
+  expect tab.texts(css(".example strong")) == ["A web shop"] and saved_in(tab).pins.size == 1
+  choose(tab, "Example: A web shop")
+  expect tab.count(css("dialog")) == 0 and saved_in(tab).pins.is_empty()
+}
+
+test "a paste keeps the pins that it would keep as steps, and the dialog says how many go" {
+  set_time_limit(120s)
+  (held, pasted, kept, notice) = each(
+    (Held.example, Held.example_reordered, 2, ""),
+    (Held.example, Held.changed_count, 0, "2 pins will go with the example."),
+    (Held.changed_count, Held.removed_module, 1, "1 pin will go, as a module is missing."),
+  )
+  both: pin_rules.Pins = Set.of([("users", "posts"), ("pages", "posts")])
+  tab = open_on(json.encode(Document { ..document_holding(held), pins: both }))
+  tab.click("Paste your own")
+  tab.paste("References", writing.as_list(document_holding(pasted).recorded))
+  expect tab.texts(css(".verdict p"))[1..].join("") == notice
+  tab.click("Show the grid")
+  expect saved_in(tab).pins.keys() == both.keys()[..kept]
+}
+
+test "a tab that missed a merge doesn't pin links that it hasn't shown" {
+  tab = open_on(json.encode(shop_with([])))
+  select_link(tab, "pay", "cart")
+  newer = shop_with([:merge("orders", "pay")])
+  save_unheard(tab, newer)
+  tab.click("Pin")
+  expect saved_in(tab) == newer
+  tab.click("Pin")
+  expect saved_in(tab).pins == Set.of([("orders", "cart"), ("pay", "cart")])
+}
+
+test "two tabs each keep the other's pins" {
+  (first, second) = (open_on(json.encode(shop_with([]))), open_tab("/"))
+  select_link(first, "cart", "orders")
+  select_link(second, "pay", "cart")
+  first.click("Pin")
+  second.click("Pin")
+  expect first.texts(css(".pinned")) == ["2 links are pinned."]
+  expect second.texts(css(".pinned")) == ["2 links are pinned."]
 }

@@ -158,6 +158,7 @@ view Verdict(read: Reading, fit: Fit) {
           </p>
         }
         if not project.steps.is_empty() { <p>{fate_of_steps(read.codebase)}</p> }
+        if loss_of_pins(read.codebase) is some(loss) { <p>{loss}</p> }
       }
     }
     <OddNames found={read.odd_names}/>
@@ -168,6 +169,14 @@ fn fate_of_steps(pasted: Codebase) -> Text {
   if project.replaces_example(pasted) { return wording.leaving_behind(project.steps.size) }
   kept = document.steps_that_stay(project.steps, pasted).size
   wording.carrying_over(kept, project.steps.size - kept)
+}
+
+fn loss_of_pins(pasted: Codebase) -> Text? {
+  is_example = project.replaces_example(pasted)
+  kept = if is_example { 0 } else { document.pins_that_stay(project.pins, pasted).size }
+  if kept == project.pins.size { return none }
+  lost = (project.pins.size - kept).with_noun("pin", "pins")
+  if is_example { "{lost} will go with the example." } else { "{lost} will go, as a module is missing." }
 }
 
 view OddNames(found: [OddName]) {
