@@ -1,9 +1,12 @@
+import json
 import random
-import test_tabs { css, open_tab, wait }
+import test_tabs { css, open_blank_tab, open_tab, wait }
 import ./page_helpers {
   choose, figures_shown, grid_shown, little_shop, open_folder, open_showing, order_shown, paste,
   select_module, spans_shown, steps_shown,
 }
+import ./rules/document { Document }
+import ./rules/reading
 
 with test_tabs
 
@@ -238,7 +241,7 @@ test "1,000 modules with 7,000 links can be pasted, cut, opened and changed" {
   expect figures_shown(tab)[0] == "1,000" and tab.count(css(".row-names .name")) == 50
   while tab.count(css(".step")) < 10 {
     tab.click(css(".cuts li:first-child .about"))
-    tab.click(css(".links li:first-of-type button"))
+    tab.click(css(".links li:first-of-type button", text: "Cut"))
     tab.press("escape")
   }
 
@@ -264,6 +267,34 @@ test "1,000 modules with 7,000 links can be pasted, cut, opened and changed" {
   expect figures_shown(tab)[0] == "1,000" and tab.count(css(".step")) == 9
   choose(tab, "Edit as text")
   expect tab.value("References").lines().size == 7001
+}
+
+// Up to a fifth of the links are pinned already. Those that only go to earlier modules form no
+// loop.
+test "a link can be pinned among hundreds of other pins, with 200 rows or 1,000 modules" {
+  set_time_limit(180s)
+  (is_folded, has_loops) = each((false, false), (false, true), (true, true))
+  var saved = Document {}
+  saved.record(
+    reading.read(if is_folded { large_in_folders() } else { large_codebase(1500) }).codebase
+  )
+  for row, from in saved.recorded.names {
+    for column, to in saved.recorded.names {
+      is_chosen = (row + column) % 5 == 0 and (column < row or (has_loops and column < 100))
+      if is_chosen and saved.recorded.counts[row][column] > 0 { saved.pins.add((from, to)) }
+    }
+  }
+
+  tab = open_blank_tab()
+  tab.store(:local, "tangle", json.encode(saved))
+  tab.visit("/")
+  figures = figures_shown(tab)
+  tab.click(css(".cuts li:first-child .about"))
+  suggested = tab.texts(css(".cuts li:first-child .what"))[0]
+  tab.click(css(".trial button, .links li:first-of-type button", text: "Pin"))
+  expect not tab.texts(css(".cuts .what")).has(suggested) and figures_shown(tab) == figures
+  expect tab.count(css(".looped")) == Int(has_loops)
+  expect tab.count(css(".mark .pin")) > 100 and tab.count(css(".upward .pin")) == 0
 }
 
 test "an example is called one until its counts are changed" {

@@ -176,7 +176,11 @@ fn loss_of_pins(pasted: Codebase) -> Text? {
   kept = if is_example { 0 } else { document.pins_that_stay(project.pins, pasted).size }
   if kept == project.pins.size { return none }
   lost = (project.pins.size - kept).with_noun("pin", "pins")
-  if is_example { "{lost} will go with the example." } else { "{lost} will go, as a module is missing." }
+  if is_example {
+    "{lost} will go with the example."
+  } else {
+    "{lost} will go, as a module is missing."
+  }
 }
 
 view OddNames(found: [OddName]) {
