@@ -1,8 +1,10 @@
 // Suggests the cuts that untangle a knot, and the merges that might spare some of them.
 import ./cell_sums
 import ./codebase { Codebase }
+import ./knots { Knots }
 import ./layout {
-  Layout, Measure, Span, is_on_loop, leave_fewest, measured, ranks_among, spare_pins,
+  Layout, Measure, Span, are_best_ranks, is_on_loop, is_well_ranked, leave_fewest, measured,
+  ranks_among, spare_pins,
 }
 import ./network { Network }
 import ./ranking
@@ -347,5 +349,21 @@ pub proof fn cutting_red_marks_untangles(layout: Layout, module: Size, cuts: [St
   claim untangles(layout, module, cuts)
 
   red_marks_point_up(layout, module)
+  pins_point_down(layout, module)
   cuts_untangle(layout, module, cuts)
+}
+
+// What a card says of a pinned loop: no cuts that spare the pins untangle its knot.
+pub proof fn pinned_loop_stays(layout: Layout, module: Size, cuts: [Step]) {
+  require module < layout.knots.size() and has_pinned_loop(layout, module)
+  require cuts_no_pin(layout, cuts)
+  claim not untangles(layout, module, cuts)
+
+  links = Network.of(steps.after(layout.codebase, cuts))
+  pins_are_left(layout, cuts, links)
+  prove every member in 0..layout.knots.size() {
+    if layout.pinned.is_knotted(member) { is_on_cycle(links, member) }
+  } by {
+    keeps_cycle(layout.pinned, links, member)
+  }
 }

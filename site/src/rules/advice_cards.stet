@@ -11,7 +11,8 @@ spec fn are_upward_cuts(layout: Layout, module: Size, cuts: [Step], row: Int, co
         cuts.has(:cut(names[from], names[to]))
           == ((from < row or (from == row and to < column))
             and layout.knots.links.has_link(from, to)
-            and points_up(layout, module, from, to))
+            and points_up(layout, module, from, to)
+            and not layout.is_spared(from, to))
       }
     }
 }
@@ -21,9 +22,31 @@ proof fn red_marks_point_up(layout: Layout, module: Size) {
   claim every from in 0..layout.knots.size() {
     every to in 0..layout.knots.size() {
       is_red_mark(layout, module, from, to)
-        == (layout.knots.links.has_link(from, to) and points_up(layout, module, from, to))
+        == (layout.knots.links.has_link(from, to)
+          and points_up(layout, module, from, to)
+          and not layout.is_spared(from, to))
     }
   }
+}
+
+// Unless a knot's pins form a loop, its order has them all pointing down.
+proof fn pins_point_down(layout: Layout, module: Size) {
+  require module < layout.knots.size() and not has_pinned_loop(layout, module)
+
+  spec members = members_of(layout, module)
+  claim are_best_ranks(
+    layout.codebase,
+    layout.pinned.links,
+    members,
+    ranks_among(members, layout.ranks),
+  )
+  claim every from in 0..layout.knots.size() {
+    every to in 0..layout.knots.size() {
+      if from != to and points_up(layout, module, from, to) { not layout.is_spared(from, to) }
+    }
+  }
+
+  prove is_well_ranked(layout.codebase, layout.pinned, members, layout.ranks)
 }
 
 proof fn upward_cuts_are_red(layout: Layout, module: Size, upward: [Step], cuts: [Step]) {
@@ -119,7 +142,9 @@ proof fn cards_leave_no_cycle(layout: Layout, cards: [Advice]) {
   }
 
   spec cuts = cards.flat_map(card => card.cut_steps())
-  claim every module in 0..layout.knots.size() { untangles(layout, module, cuts) }
+  claim every module in 0..layout.knots.size() {
+    has_pinned_loop(layout, module) or untangles(layout, module, cuts)
+  }
 
   names = layout.codebase.names
   prove every card in cards { are_all_cuts(card.cut_steps()) }
@@ -136,7 +161,9 @@ proof fn cards_leave_no_cycle(layout: Layout, cards: [Advice]) {
     }
   }
 
-  prove every module in 0..layout.knots.size() { untangles(layout, module, cuts) } by {
+  prove every module in 0..layout.knots.size() {
+    if not has_pinned_loop(layout, module) { untangles(layout, module, cuts) }
+  } by {
     cutting_red_marks_untangles(layout, module, cuts)
   }
 }

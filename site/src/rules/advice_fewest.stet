@@ -224,6 +224,7 @@ proof fn names_are_members(layout: Layout, module: Size, listed: [Text]) {
 // The card's own figures are those of the layout's ranks.
 proof fn card_costs(layout: Layout, module: Size, card: Advice) {
   require module < layout.knots.size() and names_knot(layout, module, card.members)
+  require not has_pinned_loop(layout, module)
   require cuts_red_marks(layout, module, card.cut_steps())
   require every cut in card.cuts { is_priced(layout.codebase, card.members, cut) }
 
@@ -235,6 +236,7 @@ proof fn card_costs(layout: Layout, module: Size, card: Advice) {
   (recorded, names, cuts) = (layout.codebase, names_of(layout, module), card.cut_steps())
   names_are_members(layout, module, card.members)
   red_marks_point_up(layout, module)
+  pins_point_down(layout, module)
   prove cuts_upward(layout, module, ranks, cuts, true)
   prove every cut in cuts { is_within(names, cut) }
   prove every cut in cuts { price_of(recorded, cut) > 0 }
@@ -261,15 +263,24 @@ proof fn other_costs(layout: Layout, module: Size, ranks: [Int], cuts: [Step]) {
   cuts_take_their_price(recorded, :links, names, cuts)
 }
 
+// The cuts have all that points up, and no pinned link, so the pinned links point down.
+proof fn ranks_spare_pins(layout: Layout, module: Size, ranks: [Int], cuts: [Step]) {
+  require module < layout.knots.size()
+  require cuts_no_pin(layout, cuts) and cuts_upward(layout, module, ranks, cuts, false)
+  claim spare_pins(layout.pinned.links, members_of(layout, module), ranks)
+}
+
 proof fn no_cuts_cost_less(layout: Layout, module: Size, card: Advice) {
   require module < layout.knots.size() and names_knot(layout, module, card.members)
   require cuts_red_marks(layout, module, card.cut_steps()) and card.is_fewest_possible()
+  require not has_pinned_loop(layout, module)
   require every cut in card.cuts { is_priced(layout.codebase, card.members, cut) }
   claim cant_be_beaten(layout, module, card)
 
   members = members_of(layout, module)
   references = card.cuts.sum(cut => cut.references)
   names_are_members(layout, module, card.members)
+  pins_point_down(layout, module)
   prove leave_fewest(
     layout.codebase,
     layout.pinned.links,
@@ -278,7 +289,7 @@ proof fn no_cuts_cost_less(layout: Layout, module: Size, card: Advice) {
   )
   card_costs(layout, module, card)
   prove every other: List<Step> {
-    if are_all_cuts(other) and untangles(layout, module, other) {
+    if cuts_no_pin(layout, other) and untangles(layout, module, other) {
       price = other.sum(cut => price_of(layout.codebase, cut))
       references < price or (references == price and card.cuts.size <= other.size)
     }
@@ -290,6 +301,7 @@ proof fn no_cuts_cost_less(layout: Layout, module: Size, card: Advice) {
         references < price or (references == price and card.cuts.size <= other.size)
       }
     } by {
+      ranks_spare_pins(layout, module, ranks.values, other)
       other_costs(layout, module, ranks.values, other)
     }
   }

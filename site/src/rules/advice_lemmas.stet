@@ -92,3 +92,55 @@ spec fn is_past(layout: Layout, member: Size, other: Int) -> Bool {
     and (not layout.knots.links.reaches(other, member)
       or layout.ranks[other] < layout.ranks[member])
 }
+
+proof fn pins_are_left(layout: Layout, cuts: [Step], links: Network) {
+  require cuts_no_pin(layout, cuts) and links.mirrors(steps.after(layout.codebase, cuts))
+  claim links.size() == layout.knots.size()
+  claim every from: Int, to: Int {
+    if layout.pinned.links.has_link(from, to) { links.has_link(from, to) }
+  }
+
+  cuts_clear_counts(layout.codebase, cuts)
+  (names, left) = (layout.codebase.names, steps.after(layout.codebase, cuts))
+  prove every from in 0..names.size {
+    every to in 0..names.size {
+      left.counts[from][to] == left.count(names[from], names[to])
+        and layout.codebase.counts[from][to] == layout.codebase.count(names[from], names[to])
+    }
+  }
+}
+
+// A module that's on a loop of some links is on a cycle of any that include them.
+proof fn keeps_cycle(pinned: Knots, links: Network, member: Size) {
+  require pinned.is_knotted(member)
+  require every from: Int, to: Int {
+    if pinned.links.has_link(from, to) { links.has_link(from, to) }
+  }
+
+  claim is_on_cycle(links, member)
+
+  network.is_transitive(links)
+  prove every a: Int, b: Int {
+    if pinned.links.reaches(a, b) { a == b or leads_to(links, a, b) }
+  } by {
+    prove every c: Int, d: Int {
+      if (a == c or leads_to(links, a, c)) and pinned.links.has_link(c, d) { leads_to(links, a, d) }
+    } by {
+      network.reaches_itself(links, d)
+      network.reaches_by_link(links, c, d)
+    }
+
+    network.spreads(pinned.links, other => a == other or leads_to(links, a, other), a, b)
+  }
+
+  prove every a: Int, b: Int {
+    if links.has_link(a, b) { links.reaches(a, b) }
+  } by {
+    network.reaches_by_link(links, a, b)
+  }
+}
+
+// Whether there's a chain of at least one link.
+spec fn leads_to(links: Network, from: Int, to: Int) -> Bool {
+  any next in 0..links.size() { links.has_link(from, next) and links.reaches(next, to) }
+}

@@ -1,4 +1,5 @@
 // The grid's rows: one for each folded folder, and one for each module that isn't in any.
+import ./codebase
 import ./folders { Folds }
 import ./layout { Cells, Layout }
 import ./network { Network }
@@ -74,6 +75,14 @@ pub fn Folding.of(modules: Layout, folds: Folds, pins: Pins = Set()) -> Folding 
   // With nothing folded or pinned, the search for cheap cuts has already been made.
   is_searched = summed == modules.codebase and cells.is_empty() and not modules.has_pins()
   rows = if is_searched { modules } else { Layout.of(summed, pins: cells) }
+  prove every row in 0..summed.size() {
+    every column in 0..summed.size() {
+      if has_pin_behind(pinned, row_of, row, column) { rows.codebase.counts[row][column] > 0 }
+    }
+  } by {
+    codebase.fills_cell(summed, modules.codebase, row_of, row, column)
+  }
+
   Folding { modules, rows, row_of, is_folded, pinned }
 }
 
@@ -93,7 +102,21 @@ fn cells_of(pinned: Network, row_of: [Size]) -> Cells {
 
   var cells = Cells()
   for from, targets in pinned.uses {
-    for to in targets { cells.add((row_of[from], row_of[to])) }
+    invariant every cell in cells { has_pin_behind(pinned, row_of, cell.0, cell.1) }
+    invariant every a in 0..from {
+      every b in pinned.uses[a] { cells.has((row_of[a], row_of[b])) }
+    }
+
+    for at, to in targets {
+      invariant every cell in cells { has_pin_behind(pinned, row_of, cell.0, cell.1) }
+      invariant every a in 0..from {
+        every b in pinned.uses[a] { cells.has((row_of[a], row_of[b])) }
+      }
+
+      invariant every b in targets[..at] { cells.has((row_of[from], row_of[b])) }
+
+      cells.add((row_of[from], row_of[to]))
+    }
   }
 
   cells

@@ -26,8 +26,17 @@ fn carried(work: WorkList, link: Ends) -> Ends? {
   if from == to { none } else { (from, to) }
 }
 
+// Whether a recorded link has references, and they're in a link that the work list leaves.
+pub spec fn is_in(link: Ends, recorded: Codebase, work: WorkList, part: Ends) -> Bool {
+  recorded.count(part.0, part.1) > 0 and carried(work, part) == link
+}
+
 // The links that the work list leaves, and that have a pinned one in them.
 pub fn in_force(pins: Pins, recorded: Codebase, work: WorkList) -> Pins {
+  claim every link: Ends {
+    result.has(link) == any pin in pins { is_in(link, recorded, work, pin) }
+  }
+
   Set.of(pins.filter_map(pin => {
     if recorded.count(pin.0, pin.1) > 0 { carried(work, pin) } else { none }
   }))
@@ -35,9 +44,15 @@ pub fn in_force(pins: Pins, recorded: Codebase, work: WorkList) -> Pins {
 
 // The recorded links that are in one that the work list leaves.
 pub fn recorded_in(link: Ends, recorded: Codebase, work: WorkList) -> Pins {
+  claim every part: Ends { result.has(part) == is_in(link, recorded, work, part) }
+
   var found = Pins()
   for from, counts in recorded.counts {
+    invariant are_found(link, recorded, work, found, from, 0)
+
     for to, count in counts {
+      invariant are_found(link, recorded, work, found, from, to)
+
       if count == 0 { continue }
       ends = (recorded.names[from], recorded.names[to])
       if carried(work, ends) == link { found.add(ends) }
@@ -45,4 +60,23 @@ pub fn recorded_in(link: Ends, recorded: Codebase, work: WorkList) -> Pins {
   }
 
   found
+}
+
+// Whether these are the recorded links in one, of those that come before a cell, reading row by
+// row.
+spec fn are_found(
+  link: Ends,
+  recorded: Codebase,
+  work: WorkList,
+  found: Pins,
+  row: Int,
+  column: Int,
+) -> Bool {
+  (every part in found { is_in(link, recorded, work, part) }) and every from, a in recorded.names {
+    every to, b in recorded.names {
+      if (from < row or (from == row and to < column)) and is_in(link, recorded, work, (a, b)) {
+        found.has((a, b))
+      }
+    }
+  }
 }

@@ -90,6 +90,12 @@ pub fn cheapest_order(weights: [List<Int>], pins: [List<Size>]) -> List<Size> {
   }
 
   if not follows_pins(pins, order) { panic("the search would cut a pinned link") }
+  prove if are_weights(weights) and weights.size <= max_exact_size {
+    is_cheapest_sparing(weights, pins, ranks_in(order))
+  } by {
+    heavy_pins_cost_nothing(weights, pins, with_heavy_pins(weights, pins), ranks_in(order))
+  }
+
   order
 }
 
@@ -118,8 +124,14 @@ pub fn order_with_loops(weights: [List<Int>], pins: [List<Size>], labels: [Size]
 
 // Whether each member comes after all that it has a pinned link to.
 fn follows_pins(pins: [List<Size>], order: [Size]) -> Bool {
+  claim if result and is_order_of(order, pins.size) { spares(pins, ranks_in(order)) }
+
   for at, member in order {
     if not pins[member].all(to => order[..at].has(to)) { return false }
+  }
+
+  prove if is_order_of(order, pins.size) {
+    every at, member in order { ranks_in(order)[member] == at }
   }
 
   true
@@ -127,6 +139,12 @@ fn follows_pins(pins: [List<Size>], order: [Size]) -> Bool {
 
 // Makes each pinned link cost more to cut than all the others together.
 fn with_heavy_pins(weights: [List<Int>], pins: [List<Size>]) -> List<List<Int>> {
+  require pins.size == weights.size
+  claim result.size == weights.size
+  claim if are_weights(weights) {
+    are_weights(result) and differ_only_at(pins, weights, result)
+  }
+
   heavy = weights.sum(row => row.sum()) + 1
   List.filled_by(weights.size, from => List.filled_by(weights.size, to => {
     if pins[from].has(to) { heavy } else { weights[from][to] }

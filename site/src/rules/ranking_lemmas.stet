@@ -259,3 +259,47 @@ proof fn unwinds_to_cheapest(weights: [List<Int>], costs: [Int], lasts: [Size]) 
     no_ranks_cost_less(weights, costs, lasts, other.values, everyone)
   }
 }
+
+spec fn differ_only_at(pins: [List<Size>], weights: [List<Int>], heavy: [List<Int>]) -> Bool {
+  pins.size == weights.size and heavy.size == weights.size and every from, targets in pins {
+    every to in 0..weights.size {
+      targets.has(to) or weight_at(heavy, from, to) == weight_at(weights, from, to)
+    }
+  }
+}
+
+// Ranks that spare the pins never pay for one, so they cost the same by either weights.
+proof fn costs_alike(weights: [List<Int>], pins: [List<Size>], heavy: [List<Int>], ranks: [Int]) {
+  require differ_only_at(pins, weights, heavy) and spares(pins, ranks)
+  claim upward_cost(heavy, ranks) == upward_cost(weights, ranks)
+
+  cell_sums.is_at_most(
+    weights.size,
+    (from, to) => upward_weight(heavy, ranks, from, to),
+    (from, to) => upward_weight(weights, ranks, from, to),
+  )
+  cell_sums.is_at_most(
+    weights.size,
+    (from, to) => upward_weight(weights, ranks, from, to),
+    (from, to) => upward_weight(heavy, ranks, from, to),
+  )
+}
+
+proof fn heavy_pins_cost_nothing(
+  weights: [List<Int>],
+  pins: [List<Size>],
+  heavy: [List<Int>],
+  ranks: [Int],
+) {
+  require differ_only_at(pins, weights, heavy) and spares(pins, ranks) and is_cheapest(heavy, ranks)
+  claim is_cheapest_sparing(weights, pins, ranks)
+
+  costs_alike(weights, pins, heavy, ranks)
+  prove every other: Ranks {
+    if spares(pins, other.values) {
+      upward_cost(weights, ranks) <= upward_cost(weights, other.values)
+    }
+  } by {
+    costs_alike(weights, pins, heavy, other.values)
+  }
+}

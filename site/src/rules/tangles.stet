@@ -220,6 +220,23 @@ pub proof fn cuts_spare_pins(folded: Folding, row: Size, card: Card, cuts: [Step
       }
     }
   }
+
+  (names, row_names) = (folded.modules.codebase.names, folded.rows.codebase.names)
+  prove advice.cuts_no_pin(folded.rows, card.advice.cut_steps())
+  prove every from, own in folded.row_of {
+    every to, other in folded.row_of {
+      if folded.pinned.has_link(from, to) and own != other {
+        folded.rows.pinned.links.has_link(own, other)
+      }
+    }
+  }
+
+  prove every from, own in folded.row_of {
+    if card.kind is :knot and card.advice.members.has(names[from]) { row_names[own] == names[from] }
+  } by {
+    at = row_names.find(names[from]) else 0
+    prove row_names[at] == names[from] and not folded.is_folded[at] and folded.row_of.has(at)
+  }
 }
 
 // Cutting the links behind a card's cells leaves no cycle through any row of its box, unless the
