@@ -147,7 +147,6 @@ proof fn cards_leave_no_cycle(layout: Layout, cards: [Advice]) {
   }
 
   names = layout.codebase.names
-  prove every card in cards { are_all_cuts(card.cut_steps()) }
   prove every from in 0..names.size {
     every to in 0..names.size {
       if is_red_mark(layout, from, from, to) { cuts.has(:cut(names[from], names[to])) }

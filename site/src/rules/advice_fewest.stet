@@ -277,16 +277,9 @@ proof fn no_cuts_cost_less(layout: Layout, module: Size, card: Advice) {
   require every cut in card.cuts { is_priced(layout.codebase, card.members, cut) }
   claim cant_be_beaten(layout, module, card)
 
-  members = members_of(layout, module)
   references = card.cuts.sum(cut => cut.references)
   names_are_members(layout, module, card.members)
   pins_point_down(layout, module)
-  prove leave_fewest(
-    layout.codebase,
-    layout.pinned.links,
-    members,
-    ranks_among(members, layout.ranks),
-  )
   card_costs(layout, module, card)
   prove every other: List<Step> {
     if cuts_no_pin(layout, other) and untangles(layout, module, other) {

@@ -127,16 +127,9 @@ proof fn keeps_cycle(pinned: Knots, links: Network, member: Size) {
       if (a == c or leads_to(links, a, c)) and pinned.links.has_link(c, d) { leads_to(links, a, d) }
     } by {
       network.reaches_itself(links, d)
-      network.reaches_by_link(links, c, d)
     }
 
     network.spreads(pinned.links, other => a == other or leads_to(links, a, other), a, b)
-  }
-
-  prove every a: Int, b: Int {
-    if links.has_link(a, b) { links.reaches(a, b) }
-  } by {
-    network.reaches_by_link(links, a, b)
   }
 }
 

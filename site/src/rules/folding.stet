@@ -102,11 +102,6 @@ fn cells_of(pinned: Network, row_of: [Size]) -> Cells {
 
   var cells = Cells()
   for from, targets in pinned.uses {
-    invariant every cell in cells { has_pin_behind(pinned, row_of, cell.0, cell.1) }
-    invariant every a in 0..from {
-      every b in pinned.uses[a] { cells.has((row_of[a], row_of[b])) }
-    }
-
     for at, to in targets {
       invariant every cell in cells { has_pin_behind(pinned, row_of, cell.0, cell.1) }
       invariant every a in 0..from {

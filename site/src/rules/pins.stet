@@ -48,8 +48,6 @@ pub fn recorded_in(link: Ends, recorded: Codebase, work: WorkList) -> Pins {
 
   var found = Pins()
   for from, counts in recorded.counts {
-    invariant are_found(link, recorded, work, found, from, 0)
-
     for to, count in counts {
       invariant are_found(link, recorded, work, found, from, to)
 

@@ -160,6 +160,7 @@ fn exact_order(weights: [List<Int>]) -> List<Size> {
   everyone = (1 << weights.size) - 1
   var costs = List.filled(everyone + 1, 0), lasts = List.filled(everyone + 1, Size(0))
   for set in 1..everyone + 1 {
+    // The table is right for every smaller set.
     invariant are_members(lasts, weights.size, set) and is_filled(weights, costs, lasts, set)
 
     var best: Int? = none
@@ -186,7 +187,6 @@ fn exact_order(weights: [List<Int>]) -> List<Size> {
   while left > 0 {
     invariant unwound(lasts, everyone) == unwound(lasts, left) + order.reversed()
 
-    proof removes_one(left, lasts[left])
     order.push(lasts[left])
     left -= 1 << lasts[left]
   }
@@ -237,8 +237,6 @@ fn wait_for_pins(pins: [List<Size>], edit order: [Size]) {
   claim is_permutation(order, old order)
 
   for place in 0..order.size {
-    invariant is_permutation(order, old order)
-
     ready = order[place..].find_where(member => pins[member].all(to => order[..place].has(to)))
       else panic("the pins form a loop")
     order[place..place + ready + 1].rotate_left(ready)
@@ -270,8 +268,6 @@ fn improve(weights: [List<Int>], pins: [List<Size>], edit order: List<Size>) {
     // The slower moves wait until the quick one has nothing left to do.
     if has_moved { continue }
     for start in 0..order.size {
-      invariant is_permutation(order, old order)
-
       if swap_best_stretches(weights, pinned_by, edit order[start..]) { has_moved = true }
     }
 

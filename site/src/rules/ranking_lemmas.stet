@@ -295,6 +295,8 @@ proof fn heavy_pins_cost_nothing(
   claim is_cheapest_sparing(weights, pins, ranks)
 
   costs_alike(weights, pins, heavy, ranks)
+
+  // Any rival that spares the pins was among those that the heavy weights compared.
   prove every other: Ranks {
     if spares(pins, other.values) {
       upward_cost(weights, ranks) <= upward_cost(weights, other.values)
