@@ -176,6 +176,12 @@ test "pins steer the cuts and the red marks, which leave just the pins' own loop
   expect plain_knots(steps.WorkList.of(built, card.cut_steps()).left) == loops
   expect card.looped == loops.flat_map(members => members).sorted()
   expect card.remaining == (loops.map(members => members.size).max() else 0)
+  listed = layout.order.map(module => built.names[module])
+  for members in loops {
+    first = listed.find_where(name => members.has(name)) else 0
+    expect listed[first..first + members.size].sorted() == members
+  }
+
   expect card.merges == for_each_knot(unpinned)[0].merges
   expect layout.knots == unpinned.knots and layout.layers == unpinned.layers
 
