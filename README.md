@@ -122,11 +122,14 @@ Pins are saved, Undo takes them back, and they leave an example untouched.
 It also follows these rules:
 
 - **If pinned cells form a loop, no cuts that spare them can untangle the box.** Its card says so, and
-  names the rows on such loops. It suggests the cheapest cuts that it finds to leave only those rows
-  in a cycle, and says what they shrink the box to. The rows of a pinned loop stay next to each
-  other, and no link between them is red, even above the diagonal, since cutting it would free nothing.
+  names the rows on such loops. It suggests cuts that leave only those loops, calls them "the fewest
+  found", and says what they shrink the box to. The rows of a pinned loop stay next to each other,
+  and no link between them is red, even above the diagonal, since cutting it would free nothing.
 - A pin shows nothing and steers nothing while its link is cut, has a count of 0 or is inside a merged
   module. It's kept, and is back when the link is.
+
+With some hundreds of pins, one more took under a second at 200 rows and 1,500 links. It took about
+one at 1,000 modules with most of 7,000 links pinned. That's from `stet profile`, as above.
 
 ## The rules, and what's proved
 
@@ -156,30 +159,39 @@ box with a folded row is a tangle, and they hold of that as they do of a knot.
 | In layers, a module only uses a later one if they share a knot. | layout.stet |
 | Each knot has one box, which holds all of its members and no other module. There are no other boxes, so the *Knots* figure, which counts the boxes that the modules would have unfolded, is right. | layout.stet |
 | Each knot has one card, and there are no others. It lists just that knot's members, and each suggestion on it is about two of them and has their own count of references. | advice.stet |
-| In layers, the red marks are just those above the diagonal, and a card's cuts are just the red marks in its box, once each. | grid.stet, advice.stet |
-| Making those cuts leaves no cycle through any member of the knot, in any order and among any other cuts. Making every card's cuts leaves no cycle anywhere. | advice.stet |
-| When a card says "the fewest possible", no other list of cuts untangles that knot with fewer references, or with as many in fewer cuts. | advice.stet, layout.stet, ranking.stet |
+| In layers, the red marks are just those above the diagonal that aren't pinned or between two rows of one pinned loop. A card's cuts are just the red marks in its box, once each. | grid.stet, advice.stet |
+| Unless its pins form a loop, making those cuts leaves no cycle through any member of the knot, in any order and among any other cuts. Making every card's cuts leaves no cycle, except in knots with a pinned loop. This relies on the check of the search, below. | advice.stet |
+| When a card says "the fewest possible", no other list of cuts that spares the pins untangles that knot with fewer references, or with as many in fewer cuts. | advice.stet, layout.stet, ranking.stet |
 | A cut takes away its own link and nothing else, and the total falls by just the references that it shows. | steps.stet |
 | Merging keeps all outside reference counts and the total, and moves the pair's own inside the merged module. | codebase.stet, steps.stet |
 | Each line of the work list has the size of the largest knot before and after its step, given the steps above it. It has "nothing to do" just when the step changes nothing. The references that the list says it cuts are all that it takes from the total. | steps.stet |
 | Adding or removing a step leaves the recorded counts and the other steps alone. *Put back* removes a cut and its later repeats, and no other step. | document.stet |
-| Recording a count changes no other count and no step. Once its names and its number have been read, it's refused only if it needs more than 1,000 modules or 200 rows, or names a folded folder, and then nothing changes. | document.stet |
-| Removing a module takes only its own references. After that, or after pasting new counts over your own, the steps that stay are those whose two modules do, in the same order. | document.stet |
+| Recording a count changes no other count, no step and no pin. Once its names and its number have been read, it's refused only if it needs more than 1,000 modules or 200 rows, or names a folded folder, and then nothing changes. | document.stet |
+| Removing a module takes only its own references. After that, or after pasting new counts over your own, the steps that stay are those whose two modules do, in the same order. The pins that stay are also just those whose two modules do. | document.stet |
 | Two codebases count as the same just when they have the same modules and counts, in any order. That's how an untouched example is known. | codebase.stet |
-| A save that decodes is opened, with the same counts and steps, if it's within today's limits on names, counts, steps and rows. The claim has its own copy of those limits, so tightening one fails the proof. It shares the counting of rows with the code, but a save of up to 200 modules doesn't depend on that. | document.stet |
+| A save that decodes is opened, with the same counts, steps and pins, if it's within today's limits on names, counts, steps and rows. The claim has its own copy of those limits, so tightening one fails the proof. It shares the counting of rows with the code, but a save of up to 200 modules doesn't depend on that. | document.stet |
 | The modules marked as in reach of a change are the changed ones and just those that use one of them, directly or through others. A row has the strongest shade of its modules, and none if they have none. | impact.stet |
 | Folding or opening changes no count and no step. Each cell is the sum of the references from its row's modules to its column's, and the cells add up to the total. | document.stet, folding.stet, codebase.stet |
 | Each knot's modules are all in one row or one box. A row's mark has the size of the largest knot that's wholly inside it, and there's no mark if there's no such knot. | tangles.stet |
 | Each box has one card. It's for a knot just when the box has no folded row, and then it names exactly the modules of a real knot. A tangle's card has the size of the largest knot in its rows, and no merges. | tangles.stet |
 | A cell lists just the links behind it, with their own counts. Cutting some cells makes steps for just those links, which name only modules, and none for a cell on the diagonal. | folding.stet |
-| Cutting the links behind a card's cells leaves no cycle through any row of its box. | tangles.stet |
+| Cutting the links behind a card's cells leaves no cycle through any row of its box, unless the card says that pins form a loop. | tangles.stet |
+| No card suggests a pinned link, alone or as part of a cell. The cells that count as pinned are just those with a pinned link behind them. Which links are pinned after the work list is taken as given. | tangles.stet, folding.stet |
+| A card names just the rows of its box that are on a loop of pinned cells. If there are any, no cuts of the other cells untangle it. | advice.stet |
+| Pinning or unpinning changes no count, no step, no fold and no other pin. Whatever is pinned, the cells have the same sums, and the same modules share a knot. | document.stet, folding.stet, layout.stet |
 | A paste, a new count or an opening that's accepted leaves at most 200 rows, and one that's refused changes nothing. A paste of up to 200 modules always fits. Opening a folder changes no other fold. | document.stet |
 
 These are only tested:
 
 - **That a knot of more than 14 modules gets cheap cuts.** It gets a local search, and the page says
   "the fewest found". On thirty knots of 11, that search costs within a tenth of the cheapest in all,
-  and on knots of 18 it makes no needless cut. A page test has the wording at 14 and at 15.
+  and on knots of 18 it makes no needless cut, with pins or without. A page test has the wording at 14
+  and at 15.
+- **Where a recorded link ends up after cuts and merges, and so which links are pinned.** It's compared
+  with a plain version that follows the references themselves.
+- **What's suggested when pins form a loop:** that the cuts leave just the pinned loops, and the size
+  that they leave, on knots of up to 20. That they're the cheapest, on knots of up to 4.
+- How many pinned links a card counts, and that pins don't change the suggested merges.
 - Which merges are suggested, and the order of the cards and of their suggestions.
 - Each suggestion's "shrinks it to", the shortest loop, and which modules a merged one is said to
   hold. Each is compared with a slow, plain version on generated codebases of up to 7 modules.
@@ -191,20 +203,24 @@ These are only tested:
 - Reading pasted text and typed counts, the warning of odd names, and that what the page writes reads
   back the same.
 - That the page asks or tells you before it replaces your work, and that a paste over an untouched
-  example empties the work list. Each is tried with saves from another tab, heard and missed.
+  example empties the work list. Each is tried with saves from another tab, heard and missed. That
+  such a paste takes the pins too, and what the dialog says of them.
 - That the checklist's names show exactly. Generated names are read back by CommonMark's rule for
   code, as the test has it, and not by a real Markdown viewer.
 - That *Put back* returns a link's references. Moving a step or clearing the list, saving, Undo, and
   sharing a save between tabs.
-- That today's saves decode, with their folds. One test opens a save that's at every limit from
-  before folding, one has 1,000 modules in 200 rows, and another tries every character that a name
-  may have. They have their limits written out.
-- All that's drawn, including the boxes, the red marks and the shading. Page tests read back the
-  grid, the figures and the lists, and compare them with answers that were worked out by hand.
+- That today's saves decode, with their folds and pins. One test opens a save that's at every limit
+  from before folding, one has 1,000 modules in 200 rows, and another tries every character that a
+  name may have. They have their limits written out.
+- All that's drawn, including the boxes, the red marks, the pins and the shading. Page tests read
+  back the grid, the figures and the lists, and compare them with answers that were worked out by hand.
 
-One rule is checked as the page runs: a save is refused unless its grid is square, and its names,
-counts, rows and number of steps are within the limits above. The build refuses any code that uses Stet's
-HTTP client, and the page may load only from its own site.
+Two rules are checked as the page runs. A save is refused unless its grid is square, and its names,
+counts, rows and number of steps are within the limits above. And each search for cuts checks that its
+order has every pinned link below the diagonal, apart from those on a pinned loop, and panics if it
+doesn't. That it never has to is only tested, on knots of up to 200.
+
+The build refuses any code that uses Stet's HTTP client, and the page may load only from its own site.
 
 `stet prove --thorough` checks the proofs, and `stet test --thorough --scripts` runs the tests.
 
