@@ -91,6 +91,16 @@ proof fn one_card_each(layout: Layout, boxes: [Span], spans: [Span], cards: [Adv
     prove spans.count(span => span.covers(row)) == boxes.count(span => span.covers(row))
     boxed_once(layout, boxes, row)
   }
+
+  // Every module has a row. The proof takes a long search without this.
+  prove every module, name in layout.codebase.names {
+    cards.count(card => card.members.has(name)) == Int(layout.knots.is_knotted(module))
+  } by {
+    prove layout.order.has(module)
+
+    row = layout.order.find(module) else 0
+    prove layout.order[row] == module and layout.codebase.names[layout.order[row]] == name
+  }
 }
 
 // Whether a card names the modules in a span's rows, and no others.
