@@ -145,12 +145,18 @@ These must hold in every later version:
 - A pinned link is never suggested as a cut, alone or as part of a cell.
 - Pinning never changes a count, a step or which modules share a knot.
 
-These are proved for every codebase, by the claims in site/src/rules. A proof covers the calls that
-return, so it doesn't rule out a panic or an endless loop. It stops at the values that the rules hand
-to the page: which rule a control calls, and what's drawn from the answer, are only tested.
+The rules in the table are proved for every codebase, by the claims in site/src/rules. The proofs
+share these limits:
 
-The rules on order, boxes and cards are about rows, which are the modules when nothing is folded. A
-box with a folded row is a tangle, and they hold of that as they do of a knot.
+- They cover the answers that the page works out, and don't rule out a panic or an endless loop.
+  Which rule a button calls, and what's drawn from the answer, are only tested.
+- **Working out which row a module is in, and which links your pins are on, is only tested.** That
+  includes which recorded links *Pin* and *Unpin* change. The rules on folding and pins are proved
+  from there on.
+- **With folders folded, the rules on order, boxes and cards are about rows.** Read "row" for
+  "module", "cell" for "link" or "cut", and "box" for "knot". So "no cycle" means none between rows,
+  and a knot inside one folded row is still there after every card's cuts. And in a tie, a tangle's
+  card takes the fewest cells, which may not be the fewest links.
 
 | Rule | Where |
 |-|-|
@@ -160,7 +166,7 @@ box with a folded row is a tangle, and they hold of that as they do of a knot.
 | Each knot has one box, which holds all of its members and no other module. There are no other boxes, so the *Knots* figure, which counts the boxes that the modules would have unfolded, is right. | layout.stet |
 | Each knot has one card, and there are no others. It lists just that knot's members, and each suggestion on it is about two of them and has their own count of references. | advice.stet |
 | In layers, the red marks are just those above the diagonal that aren't pinned or between two rows of one pinned loop. A card's cuts are just the red marks in its box, once each. | grid.stet, advice.stet |
-| Unless its pins form a loop, making those cuts leaves no cycle through any member of the knot, in any order and among any other cuts. Making every card's cuts leaves no cycle, except in knots with a pinned loop. This relies on the check of the search, below. | advice.stet |
+| Making a card's cuts leaves no cycle through any member of its knot, unless its pins form a loop. That's so in any order, and together with any other cuts. With pins, a part of this is checked on every search, as the end of this section says. | advice.stet |
 | When a card says "the fewest possible", no other list of cuts that spares the pins untangles that knot with fewer references, or with as many in fewer cuts. | advice.stet, layout.stet, ranking.stet |
 | A cut takes away its own link and nothing else, and the total falls by just the references that it shows. | steps.stet |
 | Merging keeps all outside reference counts and the total, and moves the pair's own inside the merged module. | codebase.stet, steps.stet |
@@ -169,26 +175,27 @@ box with a folded row is a tangle, and they hold of that as they do of a knot.
 | Recording a count changes no other count, no step and no pin. Once its names and its number have been read, it's refused only if it needs more than 1,000 modules or 200 rows, or names a folded folder, and then nothing changes. | document.stet |
 | Removing a module takes only its own references. After that, or after pasting new counts over your own, the steps that stay are those whose two modules do, in the same order. The pins that stay are also just those whose two modules do. | document.stet |
 | Two codebases count as the same just when they have the same modules and counts, in any order. That's how an untouched example is known. | codebase.stet |
-| A save that decodes is opened, with the same counts, steps and pins, if it's within today's limits on names, counts, steps and rows. The claim has its own copy of those limits, so tightening one fails the proof. It shares the counting of rows with the code, but a save of up to 200 modules doesn't depend on that. | document.stet |
+| A save that decodes is opened, with the same counts, steps and pins, if it's within today's limits on names, counts, steps and rows. Tightening one of those limits fails the proof. | document.stet |
 | The modules marked as in reach of a change are the changed ones and just those that use one of them, directly or through others. A row has the strongest shade of its modules, and none if they have none. | impact.stet |
 | Folding or opening changes no count and no step. Each cell is the sum of the references from its row's modules to its column's, and the cells add up to the total. | document.stet, folding.stet, codebase.stet |
 | Each knot's modules are all in one row or one box. A row's mark has the size of the largest knot that's wholly inside it, and there's no mark if there's no such knot. | tangles.stet |
 | Each box has one card. It's for a knot just when the box has no folded row, and then it names exactly the modules of a real knot. A tangle's card has the size of the largest knot in its rows, and no merges. | tangles.stet |
 | A cell lists just the links behind it, with their own counts. Cutting some cells makes steps for just those links, which name only modules, and none for a cell on the diagonal. | folding.stet |
 | Cutting the links behind a card's cells leaves no cycle through any row of its box, unless the card says that pins form a loop. | tangles.stet |
-| No card suggests a pinned link, alone or as part of a cell. The cells that count as pinned are just those with a pinned link behind them. Which links are pinned after the work list is taken as given. | tangles.stet, folding.stet |
+| No card suggests a pinned link, alone or as part of a cell. The cells that count as pinned are just those with a pinned link behind them. | tangles.stet, folding.stet |
 | A card names just the rows of its box that are on a loop of pinned cells. If there are any, no cuts of the other cells untangle it. | advice.stet |
-| Pinning or unpinning changes no count, no step, no fold and no other pin. Whatever is pinned, the cells have the same sums, and the same modules share a knot. | document.stet, folding.stet, layout.stet |
+| Pinning or unpinning some recorded links changes no count, no step, no fold and no other link's pin. Whatever is pinned, the cells have the same sums, and the same modules share a knot. | document.stet, folding.stet, layout.stet |
 | A paste, a new count or an opening that's accepted leaves at most 200 rows, and one that's refused changes nothing. A paste of up to 200 modules always fits. Opening a folder changes no other fold. | document.stet |
 
 These are only tested:
 
-- **That a knot of more than 14 modules gets cheap cuts.** It gets a local search, and the page says
-  "the fewest found". On thirty knots of 11, that search costs within a tenth of the cheapest in all,
-  and on knots of 18 it makes no needless cut, with pins or without. A page test has the wording at 14
-  and at 15.
-- **Where a recorded link ends up after cuts and merges, and so which links are pinned.** It's compared
-  with a plain version that follows the references themselves.
+- **That a box of more than 14 rows gets cheap cuts.** It gets a quicker search, and the page says
+  "the fewest found". Added up over thirty knots of 11, that search's cuts cost within a tenth of the
+  cheapest, and on knots of 18 it makes no needless cut, with pins or without. **But one knot's cuts
+  can cost several times the cheapest:** REVIEWS.md has a knot of 15 whose card suggests 4 references
+  where 1 would do. A page test has the wording at 14 and at 15.
+- **Which links your pins are on,** as the work list cuts and merges them. It's compared with a plain
+  version that follows the references themselves.
 - **What's suggested when pins form a loop:** that the cuts leave just the pinned loops, and the size
   that they leave, on knots of up to 20. That they're the cheapest, on knots of up to 4.
 - How many pinned links a card counts, and that pins don't change the suggested merges.
@@ -196,15 +203,15 @@ These are only tested:
 - Each suggestion's "shrinks it to", the shortest loop, and which modules a merged one is said to
   hold. Each is compared with a slow, plain version on generated codebases of up to 7 modules.
 - That a module's layer is no higher than it has to be, and the *Layers* figure.
-- **Which folders a name is in, and so which row it gets and how many rows there are.** The proofs on
-  folding take those rows as given. They're compared with a plain version on generated codebases.
+- **Which folders a name is in, and so which row it gets and how many rows there are.** They're
+  compared with a plain version on generated codebases.
 - Which folders *Fold all* folds, which folds a paste keeps, and that a larger paste or an opening is
   refused only when it has to be. The order of a cell's links, and that each is listed and cut once.
 - Reading pasted text and typed counts, the warning of odd names, and that what the page writes reads
   back the same.
 - That the page asks or tells you before it replaces your work, and that a paste over an untouched
-  example empties the work list. Each is tried with saves from another tab, heard and missed. That
-  such a paste takes the pins too, and what the dialog says of them.
+  example empties the work list. Each is also tried after another tab has saved, whether or not this
+  tab noticed. That such a paste takes the pins too, and what the dialog says of them.
 - That the checklist's names show exactly. Generated names are read back by CommonMark's rule for
   code, as the test has it, and not by a real Markdown viewer.
 - That *Put back* returns a link's references. Moving a step or clearing the list, saving, Undo, and
@@ -215,10 +222,13 @@ These are only tested:
 - All that's drawn, including the boxes, the red marks, the pins and the shading. Page tests read
   back the grid, the figures and the lists, and compare them with answers that were worked out by hand.
 
-Two rules are checked as the page runs. A save is refused unless its grid is square, and its names,
-counts, rows and number of steps are within the limits above. And each search for cuts checks that its
-order has every pinned link below the diagonal, apart from those on a pinned loop, and panics if it
-doesn't. That it never has to is only tested, on knots of up to 200.
+Two rules are checked as the page runs:
+
+- A save is refused unless its grid is square, and its names, counts, rows and number of steps are
+  within the limits above.
+- Every search for cuts checks that it left each pinned link below the diagonal, apart from those on
+  a pinned loop. If it didn't, the page would panic, and not suggest cuts that leave a cycle. That
+  this never happens is only tested, on knots of up to 200.
 
 The build refuses any code that uses Stet's HTTP client, and the page may load only from its own site.
 
