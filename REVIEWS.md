@@ -42,3 +42,57 @@ Each of these is a known gap or could be deliberate. The likeliest to hurt comes
 7. **Two waits at 1,000 modules.** One *Try all* added 685 steps, after which a cut, an Undo and a
    reload each took 6 seconds. With a pasted grid that has 0 in its empty cells, each key typed in the
    dialog took 5.6 seconds, against 0.3 with those cells blank.
+
+## 2027-01-09, a second review, at 43d3ece
+
+**One bug was found.** This looked where the review above didn't, on the released page, in Chromium.
+
+- 152 random codebases of up to 30 modules, with 304 moves of a step by the keys. A separate model
+  agreed on the checklist, the *Modules* tab, the layers, each "shrinks it to", the shortest loops, the
+  forecasts of a cut, the shading, and the cell that a click selects, in both orders and zoomed in.
+- Dragging a step during an Undo or another tab's save. Typing counts quickly, the *Record* form,
+  shortcuts and pastes under an open dialog, blocked storage, and a failed save followed by another
+  tab's. Names in Hebrew and Arabic, and 16 more pastes.
+- At 1,000 modules: 110 changes in a row, which kept the heap at about 25 MB, a paste of 70,000 lines,
+  a chain of 1,000 layers, and 100 merges. Also a knot of 200 with every cell filled. Nothing took
+  over about 5 seconds.
+
+### The bug
+
+**Between two names in Hebrew or Arabic, the arrow points the wrong way, so a card shows the wrong
+link to cut.** Let A be `עגלה` and B be `תשלום`. They're given apart, since a viewer may reorder a
+line that has both. Paste these lines, with those names for the letters:
+
+    A B 2
+    B A 7
+
+- **The right answer** is an arrow that points from A to B, beside "2 references". That's the cheapest
+  cut, it's the red mark, and it's what the card shows when the names are the letters themselves.
+- **The page draws B on the left, then `→`, then A,** beside "2 references · unties it". So the arrow
+  points from B to A, which is the link of 7. Nothing warns of it.
+- Now select that suggestion, and choose *Pin*. The card means the other link, but its arrow points
+  from A to B. So it shows the pinned link as the one to cut, which README.md rules out.
+
+The right-hand pane's heading and the work list's steps are reversed too, and the shortest loop of a
+ring of three is drawn backwards through links that don't exist. It's the same with `سلة` and `دفع`.
+The grid and the saved steps are right, so the harm is to someone who follows what she reads.
+
+### For the owner to decide
+
+1. **More misread pastes give no warning,** which README.md allows. A slash is a new line here.
+   - A grid with numbered columns, as such matrices often have: `,1,2,3` / `web,,5,` / `cart,,,2` /
+     `orders,,7,`. It makes six modules, and hides the knot of cart and orders.
+   - A grid with `#` in its corner: `#,a,b` / `a,0,3` / `b,1,0`. It makes modules called 0 and 1, and
+     hides the knot.
+   - A list of numbered modules: `1,2,3` / `2,3,1` / `3,1,2`. It's read as a grid, so a knot of 3 with
+     6 references becomes a knot of 2 with 7.
+   - `cart orders 2` / `orders cart 7`, with a zero-width space (U+200B) before the second line. It
+     makes two modules that look the same, and hides the knot.
+2. **A pin is lost once its merge is made in the real code.** With the pin ticket's sample, pin
+   pay → cart, and try merging cart into orders. Paste `web -> orders 5` / `orders -> pay 9` /
+   `pay -> orders 4` / `orders -> db 30`. The dialog says that 1 pin will go, but not which, and the
+   card then suggests pay → orders, which holds the call that had to stay.
+3. **A count that was typed and never saved can pass for the recorded one.** With that sample, select
+   orders → db, type 8, and paste the sample again with 44 for its 30. "Recorded count" shows 8, under
+   a sentence that says 44. A digit typed on a merged cell, which has no field, also turns up there
+   once the merge is undone.
