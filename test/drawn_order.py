@@ -83,11 +83,13 @@ KINDS = [
     ("(שם{})", "12345"),
     ("٩{}", "١٢٣٤٥"),
     ("\U0001e900{}", "\U0001e901\U0001e902\U0001e903\U0001e904\U0001e905"),
-    # These have invisible characters that set a direction, begin an isolate or end one.
+    # These have invisible characters that set a direction, begin or end an isolate, or end a
+    # paragraph.
     ("mod{}\u200f", "xyzwv"),
     ("m\u202eod{}", "xyzwv"),
     ("m\u2067od {}", "xyzwv"),
     ("m\u2069\u202eod {}", "xyzwv"),
+    ("m\u2029שם{}", "אבגדה"),
 ]
 
 
@@ -124,7 +126,7 @@ def tour(tab, names):
     tab.start_afresh()
     tab.click("button", "Paste your own")
     links = "{A},{B},2\n{B},{A},7\n{B},{C},1\n{C},{A},9\n{D},{C},3\n{C},{E},4\n{E},{C},5\n"
-    tab.type("textarea", (links + "{A},{B},{C}\n#{A},{B}\n{A},#{B}").format(**names))
+    tab.type("textarea", (links + "{A},{B},{C}\n{A},{G}").format(**names))
     yield "Line 8: “C” isn't a whole number of references."
     tab.type("textarea", links.format(**names))
     tab.click("button", "Show the grid")
@@ -167,7 +169,7 @@ def every_line_is_drawn_as_it_is_written(tab):
     misdrawn = set()
     for pattern, endings in KINDS:
         a, b, c, d, e = map(pattern.format, endings)
-        names = {"A": a, "B": b, "C": c, "D": f"{d}/{e}", "E": f"{d}/{d}", "F": f"{d}/"}
+        names = {"A": a, "B": b, "C": c, "D": f"{d}/{e}", "E": f"{d}/{d}", "F": f"{d}/", "G": f"#{b}"}
         for wording in tour(tab, names):
             lines = [line for line in tab.run(READ_LINES, "body", names) if line["has_name"]]
             assert any(line["written"] == wording for line in lines), (pattern, wording, lines)

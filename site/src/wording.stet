@@ -1,4 +1,5 @@
-// Phrases that several parts of the page share.
+// Phrases that several parts of the page share. A name in any wording has to be `isolated`.
+import ./rules/direction { isolated }
 import ./rules/steps { Step, WorkList }
 
 pub fn modules(count: Int) -> Text { count.with_noun("module", "modules") }
@@ -8,18 +9,23 @@ pub fn references(count: Int) -> Text { count.with_noun("reference", "references
 pub fn step_count(count: Int) -> Text { count.with_noun("step", "steps") }
 
 pub fn uses(from: Str, to: Str, count: Int) -> Text {
-  target = if from == to { "itself" } else { to }
+  (user, target) = (isolated(from), if from == to { "itself" } else { isolated(to) })
   match count {
-    0 => "{from} doesn't use {target}"
-    1 => "{from} uses {target} once"
-    else => "{from} uses {target} {count.with_commas()} times"
+    0 => "{user} doesn't use {target}"
+    1 => "{user} uses {target} once"
+    else => "{user} uses {target} {count.with_commas()} times"
   }
 }
 
+pub fn list(names: [Text]) -> Text { names.map(name => isolated(name)).join(", ") }
+
+// Each of these uses the next.
+pub fn chain(names: [Text]) -> Text { names.map(name => isolated(name)).join(" → ") }
+
 pub fn subject(step: Step) -> Text {
   match step {
-    :cut(from, to) => "{from} → {to}"
-    :merge(absorbed, kept) => "{absorbed} into {kept}"
+    :cut(from, to) => chain([from, to])
+    :merge(absorbed, kept) => "{isolated(absorbed)} into {isolated(kept)}"
   }
 }
 

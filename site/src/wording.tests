@@ -31,6 +31,10 @@ test "the checklist says when a step has nothing to do" {
 
 type Shown = prose(Text) | code(Text)
 
+fn without_direction_marks(prose: Str) -> Text {
+  prose.replace("\u{2068}", "").replace("\u{2069}", "").replace("\u{200e}", "")
+}
+
 // Splits a line as CommonMark does. Code ends at the next run of just as many backticks as began
 // it, and loses a space at each end if it has one at both.
 fn as_markdown_shows(line: Str) -> List<Shown> {
@@ -47,7 +51,7 @@ fn as_markdown_shows(line: Str) -> List<Shown> {
       shown.push(:code(code.strip_prefix(" ")?.strip_suffix(" ") else code))
       at += length + 2
     } else {
-      shown.push(:prose(runs[at]))
+      shown.push(:prose(without_direction_marks(runs[at])))
       at += 1
     }
   }

@@ -1,6 +1,7 @@
 // What counts as a module's name or a number of references, wherever one is typed or pasted.
 import unicode
 import ./codebase
+import ./direction { isolated }
 
 // This is far above any real count, and keeps every sum far below an overflow.
 pub const max_count = 9_999_999
@@ -23,15 +24,16 @@ pub type Mistake =
 pub fn Mistake.explain(self) -> Text {
   match self {
     :no_name => "A module's name is missing."
-    :bad_name(name) => "“{name}” can't be a name. Leave out commas, semicolons, quotes and arrows, and don't begin with #."
-    :bad_count(count) if count.has(',') => "“{count}” can't be a count. Leave out the commas."
-    :bad_count(count) => "“{count}” isn't a whole number of references."
+    :bad_name(name) => "“{isolated(name)}” can't be a name. Leave out commas, semicolons, quotes and arrows, and don't begin with #."
+    :bad_count(count) if count.has(',') =>
+      "“{isolated(count)}” can't be a count. Leave out the commas."
+    :bad_count(count) => "“{isolated(count)}” isn't a whole number of references."
     :count_too_large => "A count can't be over {max_count.with_commas()}."
     :too_many_modules => "The grid holds up to {codebase.max_modules.with_commas()} modules."
     :too_many_rows(rows) => "That would need {rows.with_commas()} rows. The grid shows up to {codebase.max_rows}, counted before merges."
-    :folder_name(name) => "“{name}” is a folder, and only a module can have a count."
+    :folder_name(name) => "“{isolated(name)}” is a folder, and only a module can have a count."
     :too_many_parts => "There's more here than two names and a count."
-    :repeated_name(name) => "“{name}” is in the grid twice."
+    :repeated_name(name) => "“{isolated(name)}” is in the grid twice."
     :row_too_long => "This row has more cells than the grid has columns."
   }
 }

@@ -6,12 +6,14 @@ import extra/code_view
 import widgets/dialog
 import ../project
 import ../rules/codebase { Codebase }
+import ../rules/direction { isolated }
 import ../rules/document
 import ../rules/fields { Mistake }
 import ../rules/folders
 import ../rules/reading { OddName, Reading }
 import ../rules/writing
 import ../wording
+import ./paths { Paths }
 
 const max_problems_shown = 4
 const max_odd_names_shown = 5
@@ -137,7 +139,7 @@ view Form() {
 view Verdict(read: Reading, fit: Fit) {
   <div class="verdict" role="status">
     for problem in read.problems.first_items(max_problems_shown) key problem.line {
-      <p class="danger">"Line {problem.line}: {problem.mistake.explain()}"</p>
+      <p class="danger"><Paths text="Line {problem.line}: {problem.mistake.explain()}"/></p>
     }
     if read.problems.size > max_problems_shown {
       <p class="danger">
@@ -197,7 +199,7 @@ view OddNames(found: [OddName]) {
     </p>
     <ul>
       for odd in found.first_items(max_odd_names_shown) key odd.name {
-        <li>"“{odd.name}” on line {odd.line}"</li>
+        <li><Paths text="“{isolated(odd.name)}” on line {odd.line}"/></li>
       }
     </ul>
   </div>

@@ -2,6 +2,7 @@
 import unicode
 import widgets/combobox { Combobox }
 import ../project
+import ../rules/direction { isolated }
 import ../rules/fields
 import ../selection
 import ../wording
@@ -49,7 +50,9 @@ pub view LinkForm() {
       }
     </p>
     <button class="small">"Record"</button>
-    if @problem is some(message) { <p class="danger problem" role="alert">{message}</p> }
+    if @problem is some(message) {
+      <p class="danger problem" role="alert"><Paths text={message}/></p>
+    }
   </form>
 }
 
@@ -58,7 +61,7 @@ fn add_link() -> Text fails fields.Mistake {
   from = fields.read_name(@from_text)
   if @to_text.is_blank() and @count_text.is_blank() {
     project.add_module(from)
-    return "{from} is a module."
+    return "{isolated(from)} is a module."
   }
 
   to = fields.read_name(@to_text)
@@ -114,7 +117,9 @@ pub view CountForm(from: Text, to: Text) {
         on.input={selection.type_count(value)}
       />
       <button class="small" disabled={selection.typed_count is none}>"Save"</button>
-      if @problem is some(message) { <p class="danger problem" role="alert">{message}</p> }
+      if @problem is some(message) {
+        <p class="danger problem" role="alert"><Paths text={message}/></p>
+      }
     </form>
   } else {
     <p class="muted">

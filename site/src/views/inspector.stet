@@ -2,6 +2,7 @@
 import icons { Icon }
 import widgets/toasts
 import ../project
+import ../rules/direction { isolated }
 import ../rules/folders
 import ../rules/impact { Shade }
 import ../selection
@@ -67,17 +68,17 @@ view RowDetails(row: Size) {
   live indirect = shaded(:indirect)
   live reached = @direct.size + @indirect.size
 
-  <h2><Paths text={@name}/></h2>
+  <h2><Paths text={isolated(@name)}/></h2>
   <Facts row={row}/>
   <FolderButtons name={@name}/>
   if not @is_folded and not @parts.is_empty() {
-    <p class="parts muted"><Paths text="The work list merges in {@parts.join(", ")}."/></p>
+    <p class="parts muted"><Paths text="The work list merges in {wording.list(@parts)}."/></p>
   }
   <p class="summary" role="status">
     if @reached == 0 {
-      <Paths text="No other module uses {@name}, so a change stays inside it."/>
+      <Paths text="No other module uses {isolated(@name)}, so a change stays inside it."/>
     } else {
-      <Paths text="A change to {@name} could reach "/>
+      <Paths text="A change to {isolated(@name)} could reach "/>
       <strong>{@reached.with_noun("other module", "other modules")}</strong> "."
     }
   </p>
@@ -122,11 +123,11 @@ view FolderButtons(name: Text) {
     for folder in @around {
       if project.folds.has(folder) {
         <button class="small" aria-label="Open {folder}" on.click={project.open(folder)}>
-          <Icon name={icons.folder_open}/><span><Paths text="Open {folder}"/></span>
+          <Icon name={icons.folder_open}/><span><Paths text="Open {isolated(folder)}"/></span>
         </button>
       } else {
         <button class="small" aria-label="Fold {folder}" on.click={project.fold(folder)}>
-          <Icon name={icons.folder}/><span><Paths text="Fold {folder}"/></span>
+          <Icon name={icons.folder}/><span><Paths text="Fold {isolated(folder)}"/></span>
         </button>
       }
     }
@@ -136,8 +137,8 @@ view FolderButtons(name: Text) {
 fn remove(take name: Text) {
   selection.clear()
   removed = match project.remove_module(name) {
-    0 => "{name} and its references"
-    lost => "{name}, its references and {wording.step_count(lost)} of the work list"
+    0 => "{isolated(name)} and its references"
+    lost => "{isolated(name)}, its references and {wording.step_count(lost)} of the work list"
   }
 
   toasts.show("Removed {removed}. Undo brings them back.")
@@ -167,7 +168,7 @@ view Reached(heading: Str, shade: Shade, names: [Text]) {
         data-shade={shade}
         on.click={selection.select(name, name)}
       >
-        <span><Paths text={name}/></span>
+        <span><Paths text={isolated(name)}/></span>
       </button>
     }
     if names.size > reached_at_first {
@@ -182,7 +183,7 @@ view LinkDetails(from: Size, to: Size) {
   live names = project.row_names
   live count = project.rows.codebase.counts[from][to]
 
-  <h2><Paths text="{@names[from]} → {@names[to]}"/></h2>
+  <h2><Paths text={wording.chain([@names[from], @names[to]])}/></h2>
   <p class="summary" role="status">
     <Paths text="{wording.uses(@names[from], @names[to], @count)}."/>
     if @count > 0 and selection.cycle is none { " This link isn't on any loop." }
@@ -190,7 +191,7 @@ view LinkDetails(from: Size, to: Size) {
   if selection.cycle is some(cycle) {
     <div>
       <h3>"Its shortest loop"</h3>
-      <p class="cycle"><Paths text={cycle.map(row => @names[row]).join(" → ")}/></p>
+      <p class="cycle"><Paths text={wording.chain(cycle.map(row => @names[row]))}/></p>
       if cycle.any(row => project.folded.is_folded[row]) {
         <p class="muted">"It passes through a folder, so the modules may form no cycle."</p>
       }

@@ -2,6 +2,7 @@
 import icons { Icon }
 import ../project
 import ../rules/advice { Suggestion }
+import ../rules/direction { isolated }
 import ../rules/steps { Step }
 import ../rules/tangles { Card, Kind }
 import ../selection
@@ -62,7 +63,7 @@ view HeldKnots() {
       for (folder, size) in @marked key folder {
         <li class.current={selection.is_on(folder, folder)}>
           <button class="plain about" on.click={show_on_grid(folder, folder)}>
-            <span class="what"><Paths text={folder}/></span>
+            <span class="what"><Paths text={isolated(folder)}/></span>
             <small>"holds a knot of {size.with_commas()}"</small>
           </button>
           <button
@@ -93,7 +94,7 @@ fn show_on_grid(from: Str, to: Str) {
 }
 
 fn listed(names: [Text]) -> Text {
-  first = names.first_items(members_at_first).join(", ")
+  first = wording.list(names.first_items(members_at_first))
   if names.size > members_at_first {
     "{first} and {names.size - members_at_first} more"
   } else {
