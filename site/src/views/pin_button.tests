@@ -227,3 +227,22 @@ test "only a link between two different modules can be pinned" {
   select_link(tab, "a", "itself")
   expect not tab.is_visible("Pin")
 }
+
+// A ring of 15 with two shortcuts. Every loop in it goes from d to i.
+const long_ring = """
+  a b 4 / b c 15 / c d 2 / d e 26 / e f 1 / f g 3 / g h 5 / h i 15 / i j 3
+  j k 7 / k l 1 / l m 20 / m n 6 / n o 11 / o a 3 / i o 5 / l d 5
+  """
+
+test "a knot of 15 gets the one cheap cut that untangles it, or the next if that's pinned" {
+  tab = open_tab("/")
+  paste(tab, long_ring.replace(" / ", "\n"))
+  expect card_shown(tab) == ["1 cut untangles it 1 reference, the fewest found", "e → f"]
+  expect marks(tab, ".upward") == ["e uses f once"]
+
+  // Cutting c → d and k → l costs as much, but is two links.
+  press_on(tab, "e", "f", "Pin")
+  expect card_shown(tab)
+    == ["1 link is pinned.", "1 cut untangles it 3 references, the fewest found", "f → g"]
+  expect marks(tab, ".upward") == ["f uses g 3 times"]
+}
