@@ -149,6 +149,21 @@ pub spec fn cant_be_beaten(layout: Layout, module: Size, card: Advice) -> Bool {
   }
 }
 
+// Whether a card costs no more than any one link of its knot that isn't pinned, and whose cut alone
+// would untangle it.
+pub spec fn beats_single_cuts(layout: Layout, module: Size, card: Advice) -> Bool {
+  opaque
+  every single: Step {
+    price = price_of(layout.codebase, single)
+    if is_within(card.members, single)
+        and price > 0
+        and cuts_no_pin(layout, [single])
+        and untangles(layout, module, [single]) {
+      card.cuts.sum(cut => cut.references) <= price
+    }
+  }
+}
+
 // Whether all of a card is about one knot, the one that has this module.
 pub spec fn is_card_for(layout: Layout, module: Size, card: Advice) -> Bool {
   opaque
@@ -161,6 +176,7 @@ pub spec fn is_card_for(layout: Layout, module: Size, card: Advice) -> Bool {
     and (every cut in card.cuts { is_priced(layout.codebase, card.members, cut) })
     and (every merge in card.merges { is_priced(layout.codebase, card.members, merge) })
     and (not card.is_fewest_possible() or cant_be_beaten(layout, module, card))
+    and (card.members.size > codebase.max_rows or beats_single_cuts(layout, module, card))
 }
 
 // Has advice for each knot, beginning with the largest.

@@ -193,3 +193,108 @@ test "pins steer the cuts and the red marks, which leave just the pins' own loop
     expect is_red == (mark.row < mark.column and not is_in_loop)
   }
 }
+
+type Link = (Int, Int, Int)
+
+fn named(links: [Link]) -> Codebase {
+  names = List.filled_by(200, number => "m{number}")
+  codebase_of(links.map(((from, to, count)) => (names[from][..], names[to][..], count)))
+}
+
+fn card_for(links: [Link], pins: [Link]) -> Advice {
+  built = named(links)
+  cells = cells_of(built, pins.map(((from, to, _)) => ("m{from}", "m{to}")))
+  [card] = for_each_knot(Layout.of(built, pins: cells)) else panic("there should be one knot")
+  card
+}
+
+// A ring through every module, and up to this many other links, in a random order. Most counts are
+// small. If `is_one_way`, the others only skip ahead, so every loop takes the link back to 0.
+fn drawn_knot(seed: u32, size: Int, others: Int, is_one_way: Bool = false) -> List<Link> {
+  var rng = random.new(seed), ends = Set.of(List.filled_by(size, at => (at, (at + 1) % size)))
+  for _ in 0..others {
+    (a, b) = (rng.below(size), rng.below(size))
+    if a < b or (a > b and not is_one_way) { ends.add((a, b)) }
+  }
+
+  var links = ends.map(((from, to)) => (from, to, 1 + rng.below(1 + rng.below(40))))
+  rng.shuffle(edit links)
+  links
+}
+
+// About a quarter of the links that go down some hidden order, so that they form no loop.
+fn drawn_pins(seed: u32, size: Int, links: [Link]) -> List<Link> {
+  var rng = random.new(~seed), hidden = List.filled_by(size, member => member)
+  rng.shuffle(edit hidden)
+  links.filter(((from, to, _)) => hidden[to] < hidden[from] and rng.below(4) == 0)
+}
+
+// Takes away the links to modules that use nothing, for as long as there are any.
+fn has_cycle(take links: List<Link>) -> Bool {
+  loop {
+    users = Set.of(links.map(link => link.0))
+    if links.all(link => users.has(link.1)) { return not links.is_empty() }
+    links.retain(link => users.has(link.1))
+  }
+}
+
+test "no unpinned link untangles a knot by itself for less than its card's cuts" {
+  set_time_limit(180s)
+  var compared = 0
+  for seed in 0..120 {
+    size = if seed < 116 { 15 + seed % 29 } else { 200 }
+    links = drawn_knot(u32(seed), size, size / 3, is_one_way: seed % 3 > 0)
+    pins = if seed % 2 == 0 { drawn_pins(u32(seed), size, links) } else { [] }
+    cost = card_for(links, pins).references_cut()
+    cheapest = links
+        .sorted_by(link => link.2)
+        .first_where(cut => not pins.has(cut) and not has_cycle(links.filter(link => link != cut)))
+      else continue
+    expect cost <= cheapest.2
+    compared += 1
+  }
+
+  expect compared > 70
+}
+
+// For every set of modules, finds the fewest references to cut if that set comes first.
+fn fewest_references(size: Int, links: [Link], pins: [Link]) -> Int {
+  too_dear = links.sum(link => link.2) + 1
+  uses = List.filled_by(
+    size,
+    from => links
+      .filter(link => link.0 == from)
+      .map(link => (1 << link.1, if pins.has(link) { too_dear } else { link.2 })),
+  )
+  var fewest = List.filled(1 << size, too_dear)
+  fewest[0] = 0
+  for set in 0..1 << size {
+    for next, targets in uses {
+      if set & (1 << next) != 0 { continue }
+      var cost = fewest[set]
+      for (target, count) in targets {
+        if set & target == 0 { cost += count }
+      }
+
+      fewest[set | (1 << next)] = min(fewest[set | (1 << next)], cost)
+    }
+  }
+
+  fewest[fewest.size - 1]
+}
+
+test "at least 19 in 20 knots of 15 to 18 get the fewest references, with pins or without" {
+  set_time_limit(180s)
+  (has_pins, others) = (each(false, true), each(6, 25, 120))
+  var dearer = 0
+  for seed in 0..20 {
+    size = 15 + seed % 4
+    links = drawn_knot(u32(seed), size, others)
+    pins = if has_pins { drawn_pins(u32(seed), size, links) } else { [] }
+    (cost, fewest) = (card_for(links, pins).references_cut(), fewest_references(size, links, pins))
+    expect cost >= fewest
+    if cost > fewest { dearer += 1 }
+  }
+
+  expect dearer <= 1
+}
