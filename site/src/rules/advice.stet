@@ -3,8 +3,8 @@ import ./cell_sums
 import ./codebase { Codebase }
 import ./knots { Knots }
 import ./layout {
-  Layout, Measure, Span, are_best_ranks, is_on_loop, is_well_ranked, leave_fewest, measured,
-  ranks_among, spare_pins,
+  Layout, Measure, Span, are_best_ranks, is_on_loop, is_well_ranked, leave_fewest, link_count,
+  measured, ranks_among, spare_pins,
 }
 import ./network { Network }
 import ./ranking
@@ -230,6 +230,10 @@ fn for_knot(layout: Layout, module: Size) -> Advice {
   prove every merge in card.merges { is_priced(layout.codebase, card.members, merge) }
   prove if card.is_fewest_possible() { cant_be_beaten(layout, module, card) } by {
     no_cuts_cost_less(layout, module, card)
+  }
+
+  prove if card.members.size <= codebase.max_rows { beats_single_cuts(layout, module, card) } by {
+    no_single_cut_costs_less(layout, module, card)
   }
 
   card

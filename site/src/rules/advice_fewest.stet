@@ -299,3 +299,60 @@ proof fn no_cuts_cost_less(layout: Layout, module: Size, card: Advice) {
     }
   }
 }
+
+proof fn no_single_cut_costs_less(layout: Layout, module: Size, card: Advice) {
+  require module < layout.knots.size() and names_knot(layout, module, card.members)
+  require cuts_red_marks(layout, module, card.cut_steps())
+  require card.members.size <= codebase.max_rows
+  require every cut in card.cuts { is_priced(layout.codebase, card.members, cut) }
+  claim beats_single_cuts(layout, module, card)
+
+  prove every single: Step {
+    price = price_of(layout.codebase, single)
+    if is_within(card.members, single)
+        and price > 0
+        and cuts_no_pin(layout, [single])
+        and untangles(layout, module, [single]) {
+      card.cuts.sum(cut => cut.references) <= price
+    }
+  } by {
+    if has_pinned_loop(layout, module) {
+      pinned_loop_stays(layout, module, [single])
+    } else {
+      names_are_members(layout, module, card.members)
+      card_costs(layout, module, card)
+      untangling_gives_ranks(layout, module, [single])
+      prove every ranks: ranking.Ranks {
+        if cuts_upward(layout, module, ranks.values, [single], false) {
+          card.cuts.sum(cut => cut.references) <= price_of(layout.codebase, single)
+        }
+      } by {
+        single_cut_costs(layout, module, ranks, single)
+      }
+    }
+  }
+}
+
+proof fn single_cut_costs(layout: Layout, module: Size, other: ranking.Ranks, single: Step) {
+  require module < layout.knots.size() and not has_pinned_loop(layout, module)
+
+  spec members = members_of(layout, module)
+  spec names = names_of(layout, module)
+  spec grid = grid_of(layout, module, :references)
+
+  require members.size <= codebase.max_rows
+  require is_within(names, single) and price_of(layout.codebase, single) > 0
+  require cuts_no_pin(layout, [single])
+    and cuts_upward(layout, module, other.values, [single], false)
+
+  claim ranking.upward_cost(grid, ranks_among(members, layout.ranks))
+    <= price_of(layout.codebase, single)
+
+  pins_point_down(layout, module)
+  ranks_spare_pins(layout, module, other.values, [single])
+  (a, b) = (names.find(single.ends().0) else 0, names.find(single.ends().1) else 0)
+  prove single == :cut(names[a], names[b])
+  prove link_count(layout.codebase, members[a], members[b]) == price_of(layout.codebase, single)
+  prove not layout.pinned.links.has_link(members[a], members[b])
+  prove ranking.needs_only(grid, other.values, a, b)
+}

@@ -1,6 +1,6 @@
 // Puts modules in layers, so that each comes after all that it uses, apart from those in its knot.
 import ./cell_sums
-import ./codebase { Codebase }
+import ./codebase { Codebase, max_rows }
 import ./knots { Knots }
 import ./network { Network }
 import ./ranking
@@ -109,7 +109,31 @@ pub spec fn leave_fewest(
   }
 }
 
-// Whether these ranks spare a knot's pins, and are the best that do if it's small enough to search.
+// Whether they leave no more references pointing up than any one link has, if that isn't pinned and
+// is the only one that some other ranks leave.
+pub spec fn beat_single_cuts(
+  codebase: Codebase,
+  pinned: Network,
+  members: [Int],
+  ranks: [Int],
+) -> Bool {
+  opaque
+  references = measured(codebase, members, :references)
+  every a, from in members {
+    every b, to in members {
+      every other: ranking.Ranks {
+        if link_count(codebase, from, to) > 0
+            and not pinned.has_link(from, to)
+            and spare_pins(pinned, members, other.values)
+            and ranking.needs_only(references, other.values, a, b) {
+          ranking.upward_cost(references, ranks) <= link_count(codebase, from, to)
+        }
+      }
+    }
+  }
+}
+
+// Whether these ranks spare a knot's pins, and are as cheap as the search for its size promises.
 pub spec fn are_best_ranks(
   codebase: Codebase,
   pinned: Network,
@@ -118,6 +142,7 @@ pub spec fn are_best_ranks(
 ) -> Bool {
   spare_pins(pinned, members, ranks)
     and (members.size > ranking.max_exact_size or leave_fewest(codebase, pinned, members, ranks))
+    and (members.size > max_rows or beat_single_cuts(codebase, pinned, members, ranks))
 }
 
 // Whether a knot's members have different ranks, and the best ones unless its pins form a loop.
@@ -254,6 +279,12 @@ fn order_among(codebase: Codebase, pinned: Knots, members: [Size]) -> List<Size>
     references_come_first(codebase, pinned.links, numbers, weights, pins, ranking.ranks_in(order))
   }
 
+  prove if members.size <= max_rows {
+    beat_single_cuts(codebase, pinned.links, numbers, ranking.ranks_in(order))
+  } by {
+    single_cuts_weigh_alike(codebase, pinned.links, numbers, weights, pins, ranking.ranks_in(order))
+  }
+
   order
 }
 
@@ -284,7 +315,7 @@ fn weights_among(codebase: Codebase, members: [Size]) -> List<List<Int>> {
 }
 
 // One reference outweighs all the links of a grid, so the fewest links only settles a tie.
-const reference_weight = codebase.max_rows * codebase.max_rows
+const reference_weight = max_rows * max_rows
 
 fn weight_of(count: Int) -> Int {
   if count == 0 { 0 } else { count * reference_weight + 1 }

@@ -91,3 +91,37 @@ proof fn references_come_first(
     splits_weight(codebase, members, weights, other.values)
   }
 }
+
+proof fn single_cuts_weigh_alike(
+  codebase: Codebase,
+  pinned: Network,
+  members: [Int],
+  weights: [List<Int>],
+  pins: [List<Size>],
+  ranks: [Int],
+) {
+  require are_weights_of(codebase, members, weights) and are_pins_of(pinned, members, pins)
+  require ranking.beat_single_cuts(weights, pins, ranks)
+  claim beat_single_cuts(codebase, pinned, members, ranks)
+
+  (references, links) =
+    (measured(codebase, members, :references), measured(codebase, members, :links))
+  costs_add_up(weights, references, links, ranks)
+  cell_sums.is_zero(links.size, (_, _) => 0)
+  cell_sums.is_at_most(links.size, (_, _) => 0, (a, b) => ranking.upward_weight(links, ranks, a, b))
+  prove every a, from in members {
+    every b, to in members {
+      every other: ranking.Ranks {
+        if link_count(codebase, from, to) > 0
+            and not pinned.has_link(from, to)
+            and spare_pins(pinned, members, other.values)
+            and ranking.needs_only(references, other.values, a, b) {
+          ranking.upward_cost(references, ranks) <= link_count(codebase, from, to)
+        }
+      }
+    }
+  } by {
+    prove ranking.spares(pins, other.values) and ranking.needs_only(weights, other.values, a, b)
+    prove ranking.is_single_cut(weights, pins, a, b)
+  }
+}

@@ -5,6 +5,7 @@ import ./cell_sums
 import ./codebase
 
 part ranking_lemmas
+part ranking_single
 
 // The exact search doubles its time with each member, so a larger knot gets a good guess instead.
 pub const max_exact_size = 14
@@ -83,6 +84,10 @@ pub fn cheapest_order(weights: [List<Int>], pins: [List<Size>]) -> List<Size> {
     is_cheapest_sparing(weights, pins, ranks_in(result))
   }
 
+  claim if are_weights(weights) and weights.size <= codebase.max_rows {
+    beat_single_cuts(weights, pins, ranks_in(result))
+  }
+
   order = if weights.size <= max_exact_size {
     exact_order(with_heavy_pins(weights, pins))
   } else {
@@ -94,6 +99,12 @@ pub fn cheapest_order(weights: [List<Int>], pins: [List<Size>]) -> List<Size> {
     is_cheapest_sparing(weights, pins, ranks_in(order))
   } by {
     heavy_pins_cost_nothing(weights, pins, with_heavy_pins(weights, pins), ranks_in(order))
+  }
+
+  prove if are_weights(weights) and weights.size <= max_exact_size {
+    beat_single_cuts(weights, pins, ranks_in(order))
+  } by {
+    cheapest_beats_single_cuts(weights, pins, ranks_in(order))
   }
 
   order
@@ -219,7 +230,11 @@ fn weight_into(weights: [List<Int>], set: Int, target: Size) -> Int {
 // Begins with the most used members, and improves on that. The pins only come in if that order
 // would cut one, so pinning a link that wasn't suggested doesn't set off a different search.
 fn guessed_order(weights: [List<Int>], pins: [List<Size>]) -> List<Size> {
+  require pins.size == weights.size
   claim is_order_of(result, weights.size)
+  claim if are_weights(weights) and weights.size <= codebase.max_rows {
+    beat_single_cuts(weights, pins, ranks_in(result))
+  }
 
   var order = List.filled_by(weights.size, member => Size(member))
   order.sort_by(member => weights[member].sum() - weights.sum(row => row[member]))
@@ -230,6 +245,23 @@ fn guessed_order(weights: [List<Int>], pins: [List<Size>]) -> List<Size> {
   }
 
   order
+}
+
+// Makes an order cheaper if it can, and turns no pinned link upward.
+fn improve(weights: [List<Int>], pins: [List<Size>], edit order: List<Size>) {
+  require pins.size == weights.size
+  proved require is_order_of(order, weights.size)
+  claim is_order_of(order, weights.size)
+  claim if are_weights(weights) and weights.size <= codebase.max_rows {
+    beat_single_cuts(weights, pins, ranks_in(order))
+  }
+
+  // So large a knot is never drawn member by member, so nobody would see the cuts that a search
+  // found.
+  if weights.size > codebase.max_rows { return }
+
+  make_moves(weights, pins, edit order)
+  try_single_cuts(weights, pins, edit order)
 }
 
 // Holds each member back until all that it has a pinned link to have their places.
@@ -243,13 +275,9 @@ fn wait_for_pins(pins: [List<Size>], edit order: [Size]) {
   }
 }
 
-// Makes moves until it can't. Each lowers the cost, so this ends. None turns a pinned link upward.
-fn improve(weights: [List<Int>], pins: [List<Size>], edit order: List<Size>) {
+// Makes moves until it can't. Each lowers the cost, so this ends.
+fn make_moves(weights: [List<Int>], pins: [List<Size>], edit order: List<Size>) {
   claim is_permutation(order, old order)
-
-  // So large a knot is never drawn member by member, so nobody would see the cuts that a search
-  // found.
-  if weights.size > codebase.max_rows { return }
 
   var pinned_by = List.filled(weights.size, List<Size>())
   for from, targets in pins {

@@ -1,6 +1,6 @@
 import random
 
-fn cost_of(weights: [List<Int>], order: [Size]) -> Int {
+fn plain_cost(weights: [List<Int>], order: [Size]) -> Int {
   var cost = 0
   for at, member in order { cost += order[at + 1..].sum(later => weights[member][later]) }
   cost
@@ -12,7 +12,7 @@ fn lowest_cost(weights: [List<Int>], pins: [List<Size>], start: [Size]) -> Int {
     .filled_by(weights.size, member => Size(member))
     .filter(member => not start.has(member) and pins[member].all(to => start.has(to)))
   ready.map(next => lowest_cost(weights, pins, start.list() + [next])).min()
-    else cost_of(weights, start)
+    else plain_cost(weights, start)
 }
 
 fn no_pins(weights: [List<Int>]) -> List<List<Size>> { weights.map(_ => List<Size>()) }
@@ -29,7 +29,7 @@ test "a small knot gets the cheapest order of all" (seed: u32) {
   weights = random_weights(seed, seed % 7, 2)
   order = cheapest_order(weights, no_pins(weights))
   expect order.sorted() == List.filled_by(weights.size, member => Size(member))
-  expect cost_of(weights, order) == lowest_cost(weights, no_pins(weights), [])
+  expect plain_cost(weights, order) == lowest_cost(weights, no_pins(weights), [])
 }
 
 // Lays rings over each other. Any order has to cut each of them, and a hidden one cuts each just
@@ -52,7 +52,7 @@ test "so does a knot of up to 14, whose lowest cost is known beforehand" {
   for size in 7..=14 {
     for seed in 0..4 {
       (weights, lowest) = planted_rings(u32(seed), size)
-      expect cost_of(weights, cheapest_order(weights, no_pins(weights))) == lowest
+      expect plain_cost(weights, cheapest_order(weights, no_pins(weights))) == lowest
     }
   }
 }
@@ -62,7 +62,7 @@ test "a long ring is cut at its weakest link" {
     if b != (a + 7) % 40 { 0 } else if a == 23 { 2 } else { 3 + a % 5 }
   }))
 
-  expect cost_of(weights, cheapest_order(weights, no_pins(weights))) == 2
+  expect plain_cost(weights, cheapest_order(weights, no_pins(weights))) == 2
 }
 
 test "a guess has no cut that could be put back" (seed: u32, has_pins: Bool) {
@@ -87,8 +87,8 @@ test "a guess has no cut that could be put back" (seed: u32, has_pins: Bool) {
 
 test "guesses cost within a tenth of the cheapest, over thirty knots" {
   knots = List.filled_by(30, seed => random_weights(u32(seed), 11, 3))
-  guessed = knots.sum(weights => cost_of(weights, guessed_order(weights, no_pins(weights))))
-  cheapest = knots.sum(weights => cost_of(weights, exact_order(weights)))
+  guessed = knots.sum(weights => plain_cost(weights, guessed_order(weights, no_pins(weights))))
+  cheapest = knots.sum(weights => plain_cost(weights, exact_order(weights)))
   expect cheapest <= guessed <= cheapest * 11 / 10
 }
 
@@ -111,7 +111,7 @@ test "a small knot gets the cheapest order of those that spare its pins" (seed: 
   pins = random_pins(seed, weights)
   order = cheapest_order(weights, pins)
   expect not cuts_a_pin(pins, order)
-  expect cost_of(weights, order) == lowest_cost(weights, pins, [])
+  expect plain_cost(weights, order) == lowest_cost(weights, pins, [])
 }
 
 test "a guess never cuts a pinned link" (seed: u32) {
@@ -136,8 +136,8 @@ test "guesses that spare pins cost within a tenth of the cheapest, over thirty k
   for seed in 0..30 {
     weights = random_weights(u32(seed), 11, 3)
     pins = random_pins(u32(seed), weights)
-    guessed += cost_of(weights, guessed_order(weights, pins))
-    cheapest += cost_of(weights, cheapest_order(weights, pins))
+    guessed += plain_cost(weights, guessed_order(weights, pins))
+    cheapest += plain_cost(weights, cheapest_order(weights, pins))
   }
 
   expect cheapest <= guessed <= cheapest * 11 / 10
