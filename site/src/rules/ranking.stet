@@ -6,6 +6,7 @@ import ./codebase
 
 part ranking_lemmas
 part ranking_single
+part ranking_wide
 
 // The exact search doubles its time with each member, so a larger knot gets a good guess instead.
 pub const max_exact_size = 14
@@ -261,6 +262,7 @@ fn improve(weights: [List<Int>], pins: [List<Size>], edit order: List<Size>) {
   if weights.size > codebase.max_rows { return }
 
   make_moves(weights, pins, edit order)
+  if weights.size <= max_wide_size { search_widely(weights, pins, edit order) }
   try_single_cuts(weights, pins, edit order)
 }
 

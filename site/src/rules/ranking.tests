@@ -66,10 +66,10 @@ test "a long ring is cut at its weakest link" {
 }
 
 test "a guess has no cut that could be put back" (seed: u32, has_pins: Bool) {
-  weights = random_weights(seed, 18, 6)
+  weights = random_weights(seed, each(18, 19), 6)
   order =
     cheapest_order(weights, if has_pins { random_pins(seed, weights) } else { no_pins(weights) })
-  expect order.sorted() == List.filled_by(18, member => Size(member))
+  expect order.sorted() == List.filled_by(weights.size, member => Size(member))
 
   // `below[at]` is all that the member there still reaches.
   var below = List<Set<Size>>()
@@ -85,9 +85,16 @@ test "a guess has no cut that could be put back" (seed: u32, has_pins: Bool) {
   }
 }
 
+// Adds members that have no links, so that a knot gets the guess that a large one would.
+fn cost_of_guess(weights: [List<Int>], pins: [List<Size>]) -> Int {
+  size = max_wide_size + 1
+  padded = List.filled_by(size, a => List.filled_by(size, b => weights.get(a)?.get(b) else 0))
+  plain_cost(padded, guessed_order(padded, List.filled_by(size, a => pins.get(a) else [])))
+}
+
 test "guesses cost within a tenth of the cheapest, over thirty knots" {
   knots = List.filled_by(30, seed => random_weights(u32(seed), 11, 3))
-  guessed = knots.sum(weights => plain_cost(weights, guessed_order(weights, no_pins(weights))))
+  guessed = knots.sum(weights => cost_of_guess(weights, no_pins(weights)))
   cheapest = knots.sum(weights => plain_cost(weights, exact_order(weights)))
   expect cheapest <= guessed <= cheapest * 11 / 10
 }
@@ -121,7 +128,7 @@ test "a guess never cuts a pinned link" (seed: u32) {
 }
 
 test "pinning links that an order doesn't cut leaves it as it was" (seed: u32) {
-  weights = random_weights(seed, if seed % 2 == 0 { 7 } else { 18 }, 3)
+  weights = random_weights(seed, each(7, 18, 19), 3)
   order = cheapest_order(weights, no_pins(weights))
   var pins = no_pins(weights)
   for at, from in order {
@@ -136,7 +143,7 @@ test "guesses that spare pins cost within a tenth of the cheapest, over thirty k
   for seed in 0..30 {
     weights = random_weights(u32(seed), 11, 3)
     pins = random_pins(u32(seed), weights)
-    guessed += plain_cost(weights, guessed_order(weights, pins))
+    guessed += cost_of_guess(weights, pins)
     cheapest += plain_cost(weights, cheapest_order(weights, pins))
   }
 
@@ -145,7 +152,7 @@ test "guesses that spare pins cost within a tenth of the cheapest, over thirty k
 
 // Between them, the cells of 1,000 modules can't hold more than this weight.
 test "no weight is so large that it's worth cutting a pin, or overflows" {
-  size = each(14, 40)
+  size = each(14, 18, 40)
   dear = 1000 * 1000 * 9_999_999 * 40_000 / (size * size)
   weights = List.filled_by(size, a => List.filled_by(size, b => {
     if a < b { 1 } else if a > b { 2 * dear } else { 0 }
@@ -154,4 +161,18 @@ test "no weight is so large that it's worth cutting a pin, or overflows" {
   members = List.filled_by(size, member => Size(member))
   expect cheapest_order(weights, members.map(from => members[from + 1..].list()))
     == members.reversed()
+}
+
+// So small a knot can't have more beginnings than the search follows.
+test "from any order, the wide search finds the cheapest for a small knot" (
+  seed: u32,
+  has_pins: Bool,
+) {
+  weights = random_weights(seed, seed % 11, 2 + seed % 3)
+  pins = if has_pins { random_pins(seed, weights) } else { no_pins(weights) }
+  var order = List.filled_by(weights.size, member => Size(member))
+  wait_for_pins(pins, edit order)
+  search_widely(weights, pins, edit order)
+  expect not cuts_a_pin(pins, order)
+  expect plain_cost(weights, order) == plain_cost(weights, cheapest_order(weights, pins))
 }
