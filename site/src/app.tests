@@ -328,3 +328,28 @@ test "no field's list of names moves anything as it opens or closes" {
     expect tab.bounding_boxes(css("form > button, .work, .cells")) == while_open
   }
 }
+
+// Each module of a ring in a/ also forms a loop with one in b/.
+fn ring_with_partners() -> Text {
+  List
+    .filled_by(500, at => {
+      (own, next) = (at + 1, (at + 1) % 500 + 1)
+      "a/m{own} -> b/m{own} 1\nb/m{own} -> a/m{own} 2\na/m{own} -> a/m{next} 1\n"
+    })
+    .join("")
+}
+
+// test/long_list.py times this.
+test "each of 500 steps says what it does to a knot of 1,000" {
+  set_time_limit(180s)
+  tab = open_tab("/")
+  paste(tab, ring_with_partners())
+  expect figures_shown(tab) == ["1,000", "2,000", "1", "1", "1,000"]
+  tab.click("Cut a/ → b/")
+  changes = List.filled_by(500, at => "{(1000 - at).with_commas()} → {999 - at}")
+  expect tab.texts(css(".step .change")) == changes and figures_shown(tab)[1] == "1,500"
+  tab.click("Remove step 1")
+  expect tab.texts(css(".step .change")) == changes[..499] and figures_shown(tab)[1] == "1,501"
+  tab.reload()
+  expect tab.texts(css(".step .change")) == changes[..499] and figures_shown(tab)[1] == "1,501"
+}
