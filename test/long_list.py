@@ -1,5 +1,6 @@
 #!/usr/bin/env -S python3 -B
 """Times each way to change a long work list, at 1,000 modules. README.md gives what it prints."""
+import random
 import time
 
 from chromium import open_tab
@@ -56,7 +57,36 @@ def ring_with_partners():
         yield from [(own, partner, 1), (partner, own, 2), (own, f"a/m{n % 500 + 1}", 1)]
 
 
+def name(module):
+    return f"src/package_{module // 20}/module_{module % 20}"
+
+
+def drawn(backward_share):
+    """7,000 links in 50 folders, most of which go to an earlier module."""
+    chance = random.Random(1)
+    ends = {(module, chance.randrange(module)) for module in range(1, 1000)}
+    while len(ends) < 7000:
+        low, high = sorted(chance.sample(range(1000), 2))
+        ends.add((low, high) if chance.random() < backward_share else (high, low))
+    return [(name(a), name(b), 1 + (a + b) % 9) for a, b in sorted(ends)]
+
+
+def save_steps(tab, steps):
+    """Has the page hear that another tab saved these steps, which no one click would add."""
+    tab.run("""steps => {
+        const newValue = JSON.stringify({ ...JSON.parse(localStorage.tangle), steps })
+        const storageArea = Object.assign(localStorage, { tangle: newValue })
+        dispatchEvent(new StorageEvent("storage", { key: "tangle", newValue, storageArea }))
+    }""", steps)
+    tab.wait_for(".step")
+
+
 with open_tab() as tab:
     time_changes(tab, "A ring", ring_with_partners(), lambda: tab.click(".cuts .small"))
+    time_changes(tab, "Try all", drawn(0.1), lambda: tab.click(".untangle button"))
+    cuts = [{"cut": [a, b]} for a, b, _ in drawn(0)[::7]]
+    time_changes(tab, "Cuts with no knot", drawn(0), lambda: save_steps(tab, cuts))
+    merges = [{"merge": [name(999 - at), name(at)]} for at in range(500)]
+    time_changes(tab, "Merges", drawn(0.1), lambda: save_steps(tab, merges))
 
 assert not too_slow, too_slow
