@@ -152,23 +152,34 @@ pub fn Codebase.merge(edit self, absorbed: Str, kept: Str) {
 
   claim @exact_total() == before.exact_total()
 
+  claim @is_merge_of(before, before.index_of(absorbed), before.index_of(kept))
+
   source = @index_of(absorbed)
   target = @index_of(kept)
-  @counts = List.filled_by(
-    @names.size,
-    row => List.filled_by(@names.size, column => @merged_count(source, target, row, column)),
-  )
+  @counts[target] =
+    List.filled_by(@names.size, column => @counts[target][column] + @counts[source][column])
+  for edit row in @counts { row[target] += row[source] }
   proof merging_keeps_total(before.counts, @counts, source, target)
   @remove(absorbed)
 }
 
-// What a cell holds once the row and the column of `source` are added to those of `target`.
-fn Codebase.merged_count(self, source: Size, target: Size, row: Size, column: Size) -> Count {
-  var count = @counts[row][column]
-  if row == target { count += @counts[source][column] }
-  if column == target { count += @counts[row][source] }
-  if row == target and column == target { count += @counts[source][source] }
-  count
+// The same rule by the modules' indexes, for the cells off the diagonal.
+pub spec fn Codebase.is_merge_of(self, before: Codebase, source: Size, target: Size) -> Bool {
+  source < before.size() and @size() == before.size() - 1 and every from, row in @counts {
+    every to, count in row {
+      (a, b) = (place_before(source, from), place_before(source, to))
+      from == to
+        or count
+          == before.counts[a][b]
+            + (if a == target { before.counts[source][b] } else { 0 })
+            + (if b == target { before.counts[a][source] } else { 0 })
+    }
+  }
+}
+
+// The index that a module had before the one at `removed` went.
+pub spec fn place_before(removed: Int, place: Int) -> Int {
+  if place < removed { place } else { place + 1 }
 }
 
 // Adds up the rows and the columns of the modules that are in the same group. `groups` has the name

@@ -14,6 +14,8 @@ pub type Knots { pub readonly links: Network, pub readonly labels: List<Size> }
     every b in 0..@labels.size { (@labels[a] == @labels[b]) == reach_each_other(@links, a, b) }
   }
 
+// A knot's label is its lowest member. The work list calls this for every step, so it follows each
+// link only a few times.
 pub fn Knots.of(take links: Network) -> Knots {
   claim result.links == links
 
@@ -22,26 +24,114 @@ pub fn Knots.of(take links: Network) -> Knots {
   proof network.reaches_backward(links, backward)
   proof network.is_transitive(links)
 
-  // No module has `size` as its index, so that stands for no label yet.
-  var labels = List.filled(size, size)
-  for first in 0..size {
-    invariant labels.size == size
-    invariant every a in 0..first { labels[a] != size }
-    invariant every a in 0..size {
-      if labels[a] != size {
-        labels[a] < first and reach_each_other(links, a, labels[a]) and every b in 0..size {
-          if reach_each_other(links, a, b) { labels[b] == labels[a] }
-        }
-      }
+  // Any order gives the same knots. In this one, all that a knot uses is labeled before it, so no
+  // search strays outside a knot.
+  starts = backward.depth_first_order()
+  var labels = List.filled(size, Size(0)), is_unlabeled = List.filled(size, true)
+  var is_below = List.filled(size, false)
+  for done, first in starts {
+    invariant are_labeled_so_far(links, labels, is_unlabeled)
+    invariant every a in starts[..done] { not is_unlabeled[a] }
+    invariant is_below.size == size and every flag in is_below { not flag }
+
+    if not is_unlabeled[first] { continue }
+    spec was_unlabeled = is_unlabeled
+    spec labels_before = labels
+
+    // The knot is all that this module reaches, and that also reaches it.
+    below = links.sweep(first, edit is_unlabeled)
+    for at, module in below {
+      invariant is_below.size == size and every a in 0..size { is_below[a] == below[..at].has(a) }
+
+      is_below[module] = true
     }
 
-    if labels[first] != size { continue }
-    proof network.reaches_itself(links, first)
-    (is_below, is_above) = (links.reached_from(first), backward.reached_from(first))
-    labels = List.filled_by(size, a => if is_below[a] and is_above[a] { first } else { labels[a] })
+    members = backward.sweep(first, edit is_below)
+    prove every a in 0..size { members.has(a) == reach_each_other(links, first, a) } by {
+      sweeps_find_knot(links, backward, first, below, members, a)
+    }
+
+    label = members.min() else panic("a sweep finds its start")
+    for at, module in members {
+      invariant labels.size == size and every a in 0..size {
+        labels[a] == if members[..at].has(a) { label } else { labels_before[a] }
+      }
+
+      labels[module] = label
+    }
+
+    for at, module in below {
+      invariant is_below.size == size and is_unlabeled.size == size and every a in 0..size {
+        is_stray = below.has(a) and not members.has(a)
+        is_below[a] == (is_stray and not below[..at].has(a))
+          and is_unlabeled[a] == (was_unlabeled[a] and not members.has(a) and not is_below[a])
+      }
+
+      if is_below[module] { (is_below[module], is_unlabeled[module]) = (false, true) }
+    }
   }
 
   Knots { links, labels }
+}
+
+// Whether each knot is either unlabeled, or has one of its own members as its label.
+spec fn are_labeled_so_far(links: Network, labels: [Size], is_unlabeled: [Bool]) -> Bool {
+  labels.size == links.size() and is_unlabeled.size == links.size() and every a, label in labels {
+    label < labels.size
+      and if not is_unlabeled[a] {
+        reach_each_other(links, a, label) and every b in 0..labels.size {
+          if reach_each_other(links, a, b) { not is_unlabeled[b] and labels[b] == label }
+        }
+      }
+  }
+}
+
+// A chain from one member of a knot to another never leaves the knot, so neither sweep misses any.
+proof fn sweeps_find_knot(
+  links: Network,
+  backward: Network,
+  first: Size,
+  below: [Size],
+  members: [Size],
+  module: Size,
+) {
+  require network.are_opposite(links, backward) and below.has(first) and members.has(first)
+  require every a in below {
+    every b: Size {
+      if links.has_link(a, b) and reach_each_other(links, first, b) { below.has(b) }
+    }
+  }
+
+  require every a in members {
+    every b in below {
+      if backward.has_link(a, b) { members.has(b) }
+    }
+  }
+
+  claim if reach_each_other(links, first, module) { members.has(module) }
+
+  if not reach_each_other(links, first, module) { return }
+  network.reaches_backward(links, backward)
+  network.is_transitive(links)
+  network.reaches_itself(links, first)
+  prove every a: Int, b: Int {
+    if links.has_link(a, b) { links.reaches(a, b) }
+  } by {
+    network.reaches_by_link(links, a, b)
+  }
+
+  prove every other: Int {
+    if links.reaches(first, other) { has_if_in_knot(links, first, below, other) }
+  } by {
+    network.spreads(links, m => has_if_in_knot(links, first, below, m), first, other)
+  }
+
+  network.spreads(backward, m => has_if_in_knot(backward, first, members, m), first, module)
+}
+
+spec fn has_if_in_knot(links: Network, first: Size, found: [Size], module: Int) -> Bool {
+  links.reaches(first, module)
+    and (not links.reaches(module, first) or any member in found { member == module })
 }
 
 pub fn Knots.size(self) -> Size { @labels.size }
@@ -97,10 +187,18 @@ pub fn Knots.largest(self) -> Size {
   claim every module in 0..@size() { @size_around(module) <= max(result, 1) }
   claim result == 0 or (result > 1 and any module in 0..@size() { @size_around(module) == result })
 
+  var sizes = List.filled(@size(), Size(0))
+  for done, label in @labels {
+    invariant sizes.size == @size()
+      and every other, size in sizes { size == @labels[..done].count(earlier => earlier == other) }
+
+    sizes[label] += 1
+  }
+
+  prove every module, label in @labels { sizes[label] == @size_around(module) }
   var largest: Size = 0
-  for module in 0..@size() {
-    size = @size_around(module)
-    if size > max(largest, 1) { largest = size }
+  for label in @labels {
+    if sizes[label] > max(largest, 1) { largest = sizes[label] }
   }
 
   largest

@@ -21,5 +21,8 @@ test "knots match the plain way" (sketch: Sketch) {
     for b in 0..built.size() {
       expect found.members(a).has(b) == (reach[a][b] and reach[b][a])
     }
+
+    // The knots in a layer are drawn in the order of their labels.
+    expect found.labels[a] == found.members(a)[0]
   }
 }

@@ -1,4 +1,5 @@
 // Which modules use which, and where those links lead. Modules are known here by their indexes.
+import graph
 import ./codebase { Codebase }
 
 part network_lemmas
@@ -46,6 +47,47 @@ pub fn Network.of(codebase: Codebase) -> Network {
   claim result.mirrors(codebase)
 
   Network { uses: List.filled_by(codebase.size(), from => targets_in(codebase.counts[from], from)) }
+}
+
+// This and `merge` follow a step of the work list, with no pass over the whole grid.
+pub fn Network.cut(edit self, from: Size, to: Size) {
+  require from < @size()
+  claim @size() == (old self).size()
+  claim every a: Int, b: Int {
+    @has_link(a, b) == ((old self).has_link(a, b) and not (a == from and b == to))
+  }
+
+  @uses[from].retain(target => target != to)
+}
+
+// Makes `source` a part of `target`. A link that both had is then listed twice.
+pub fn Network.merge(edit self, source: Size, target: Size) {
+  require source < @size() and target < @size() and source != target
+  spec before = old self
+  claim @size() == before.size() - 1
+  claim every from in 0..@size() {
+    every to in 0..@size() {
+      (a, b) = (codebase.place_before(source, from), codebase.place_before(source, to))
+      @has_link(from, to)
+        == (from != to
+          and (before.has_link(a, b)
+            or (a == target and before.has_link(source, b))
+            or (b == target and before.has_link(a, source))))
+    }
+  }
+
+  places = List.filled_by(@size(), module => {
+    kept = if module == source { target } else { module }
+    Size(if kept > source { kept - 1 } else { kept })
+  })
+
+  var joined = List.filled_by(@size(), from => {
+    targets = if from == target { @uses[from] + @uses[source] } else { @uses[from] }
+    targets.map(to => places[to]).filter(to => to != places[from])
+  })
+
+  joined.remove(source)
+  @uses = joined
 }
 
 fn targets_in(row: [codebase.Count], from: Size) -> List<Size> {
@@ -142,6 +184,86 @@ pub fn Network.reached_from(self, start: Size) -> List<Bool> {
   }
 
   is_reached
+}
+
+// Finds the modules that `start` reaches by way of open ones, and closes them.
+pub fn Network.sweep(self, start: Size, edit is_open: [Bool]) -> List<Size> {
+  require start < @size() and is_open.size == @size()
+  proved require is_open[start]
+  claim result.has(start)
+  claim every module in result {
+    module < @size() and (old is_open)[module] and @reaches(start, module)
+  }
+
+  claim every module, was_open in old is_open {
+    is_open[module] == (was_open and not result.has(module))
+  }
+
+  claim every module in result {
+    every used in @uses[module] { not is_open[used] }
+  }
+
+  var found: List<Size> = [start], done = 0
+  is_open[start] = false
+  proof reaches_itself(self, start)
+  while done < found.size {
+    invariant 0 <= done <= found.size and @has_swept(start, old is_open, is_open, found, done)
+
+    from = found[done]
+    for at, to in @uses[from] {
+      invariant done < found.size
+        and found[done] == from
+        and @has_swept(start, old is_open, is_open, found, done)
+      invariant every used in @uses[from][..at] { not is_open[used] }
+
+      if is_open[to] {
+        proof reaches_onward(self, start, from, to)
+        is_open[to] = false
+        found.push(to)
+      }
+    }
+
+    done += 1
+  }
+
+  found
+}
+
+// What holds once a sweep has followed the links of the first `done` modules that it found.
+spec fn Network.has_swept(
+  self,
+  start: Size,
+  was_open: [Bool],
+  is_open: [Bool],
+  found: [Size],
+  done: Int,
+) -> Bool {
+  was_open.size == @size()
+    and is_open.size == @size()
+    and found.has(start)
+    and (every module in found {
+      module < @size() and was_open[module] and @reaches(start, module)
+    })
+    and (every module in 0..@size() {
+      is_open[module] == (was_open[module] and not found.has(module))
+    })
+    and every at, module in found {
+      at >= done or every used in @uses[module] { not is_open[used] }
+    }
+}
+
+// Every module, beginning with the last that a depth-first search is done with.
+pub fn Network.depth_first_order(self) -> List<Size> {
+  claim every module in result { module < @size() }
+  claim every module in 0..@size() { result.has(module) }
+
+  walkable = graph.Graph.filled_by(@size(), (edges, from) => {
+    for to in @uses[from] { edges.add(to) }
+  })
+
+  walkable.postorder(List.filled_by(@size(), module => module))
+    .reversed()
+    .map(module => Size(module))
 }
 
 // Has a flag for each module, which says whether a change to `changed` could reach it. That's so of

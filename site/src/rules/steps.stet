@@ -95,6 +95,29 @@ pub fn Step.applied_to(self, take codebase: Codebase) -> Codebase {
   codebase
 }
 
+// Applies a step to a codebase, and keeps its links in line.
+fn Step.take_in(self, edit codebase: Codebase, edit links: Network) {
+  proved require links.mirrors(codebase)
+  claim codebase == @applied_to(old codebase) and links.mirrors(codebase)
+
+  if not @applies_to(codebase) { return }
+  match self {
+    :cut(from, to) => {
+      links.cut(codebase.index_of(from), codebase.index_of(to))
+      codebase = @applied_to(codebase)
+      prove links.mirrors(codebase)
+    }
+    :merge(absorbed, kept) => {
+      spec was = codebase
+      (source, target) = (codebase.index_of(absorbed), codebase.index_of(kept))
+      links.merge(source, target)
+      codebase = @applied_to(codebase)
+      prove codebase.is_merge_of(was, source, target)
+      prove links.mirrors(codebase)
+    }
+  }
+}
+
 // What's left of a codebase after some steps.
 pub spec fn after(codebase: Codebase, steps: [Step]) -> Codebase {
   last = steps.last() else return codebase
@@ -103,12 +126,21 @@ pub spec fn after(codebase: Codebase, steps: [Step]) -> Codebase {
 
 // How many modules the largest knot has, or 0 if there are no knots.
 pub fn largest_knot(codebase: Codebase) -> Size {
-  // The work list's claims call this too, so without a claim of its own they'd share its mistakes.
-  claim any links: Network { links.mirrors(codebase) and is_largest_knot(links, result) }
+  claim has_largest_knot(codebase, result)
 
-  found = Knots.of(Network.of(codebase))
+  largest_in(Network.of(codebase))
+}
+
+fn largest_in(take links: Network) -> Size {
+  claim is_largest_knot(old links, result)
+
+  found = Knots.of(links)
   prove is_largest_knot(found.links, found.largest())
   found.largest()
+}
+
+spec fn has_largest_knot(codebase: Codebase, size: Int) -> Bool {
+  any links: Network { links.mirrors(codebase) and is_largest_knot(links, size) }
 }
 
 spec fn is_largest_knot(links: Network, size: Int) -> Bool {
@@ -135,16 +167,19 @@ pub fn WorkList.of(recorded: Codebase, steps: [Step]) -> WorkList {
   // The references that the list says it cuts are all that it takes from the total.
   claim result.left.exact_total() == recorded.exact_total() - result.references_cut()
 
-  var left = recorded, outcomes = List<Outcome>(), before = largest_knot(recorded)
+  var left = recorded, links = Network.of(recorded)
+  var outcomes = List<Outcome>(), before = largest_in(links)
   for done, step in steps {
-    invariant left == after(recorded, steps[..done]) and before == largest_knot(left)
+    invariant left == after(recorded, steps[..done]) and has_largest_knot(left, before)
+    invariant links.mirrors(left)
     invariant outcomes.size == done
+    invariant every i, outcome in outcomes { is_outcome_of(recorded, steps, i, outcome) }
     invariant left.exact_total()
       == recorded.exact_total() - outcomes.sum(outcome => outcome.references_cut())
 
     (applies, references) = (step.applies_to(left), step.references_in(left))
-    left = step.applied_to(left)
-    largest = largest_knot(left)
+    step.take_in(edit left, edit links)
+    largest = largest_in(copy links)
     outcomes.push(Outcome { step, applies, references, before, after: largest })
     before = largest
   }
@@ -157,8 +192,8 @@ spec fn is_outcome_of(recorded: Codebase, steps: [Step], i: Int, outcome: Outcom
     and outcome.step == steps[i]
     and outcome.applies == steps[i].applies_to(after(recorded, steps[..i]))
     and outcome.references == steps[i].references_in(after(recorded, steps[..i]))
-    and outcome.before == largest_knot(after(recorded, steps[..i]))
-    and outcome.after == largest_knot(after(recorded, steps[..i + 1]))
+    and has_largest_knot(after(recorded, steps[..i]), outcome.before)
+    and has_largest_knot(after(recorded, steps[..i + 1]), outcome.after)
 }
 
 fn Outcome.references_cut(self) -> Int {
