@@ -17,6 +17,16 @@ pub const little_shop = """
   pay -> log 6
   """
 
+// The same without log, which leaves 57 references.
+pub const tiny_shop = """
+  web -> cart 5
+  cart -> orders 2
+  orders -> cart 7
+  orders -> pay 9
+  pay -> cart 4
+  orders -> db 30
+  """
+
 // The sample of the ticket on folding. Its one knot is inside db/, and core/ and ui/ use each
 // other.
 pub const sample = """

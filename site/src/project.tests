@@ -2,6 +2,7 @@ import json
 import test_tabs { BrowserTab, css, open_blank_tab, open_tab }
 import ./page_helpers {
   choose, figures_shown, little_shop, order_shown, paste, select_link, select_module, steps_shown,
+  tiny_shop,
 }
 import ./rules/reading
 import ./rules/writing
@@ -424,4 +425,30 @@ test "two tabs each keep the other's pins" {
   second.click("Pin")
   expect first.texts(css(".pinned")) == ["2 links are pinned."]
   expect second.texts(css(".pinned")) == ["2 links are pinned."]
+}
+
+// Opens Edit as text on the tiny shop, and changes its 30 to 31.
+fn open_editing() -> BrowserTab {
+  tab = open_on(json.encode(Document { recorded: reading.read(tiny_shop).codebase }))
+  choose(tab, "Edit as text")
+  tab.type("References", tab.value("References").replace("30", "31"))
+  tab
+}
+
+fn alerts_in_dialog(tab: BrowserTab) -> List<Text> { tab.texts(css(".editor form [role=alert]")) }
+
+test "Edit as text tells her of another tab's count before it replaces that" {
+  (first, second) = (open_editing(), open_tab("/"))
+  draft = first.value("References")
+  select_link(second, "web", "cart")
+  second.type("Recorded count", "99")
+  second.click("Save")
+
+  first.click("Show the grid")
+  expect saved_in(first).recorded.total() == 151 and first.value("References") == draft
+  expect alerts_in_dialog(first) == [
+    "Another tab has changed the counts or modules while you were editing, so nothing was replaced. Choose Show the grid again to replace them with yours.",
+  ]
+  first.click("Show the grid")
+  expect saved_in(first).recorded.total() == 58 and first.count(css("dialog")) == 0
 }
