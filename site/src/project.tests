@@ -452,3 +452,102 @@ test "Edit as text tells her of another tab's count before it replaces that" {
   first.click("Show the grid")
   expect saved_in(first).recorded.total() == 58 and first.count(css("dialog")) == 0
 }
+
+// Each kind of thing that another tab can save, and whether it's to the modules or the counts.
+table Meanwhile  | is_recorded: Bool {
+  count          | true
+  emptied_cell   | true
+  new_module     | true
+  removed_module | true
+  fresh_start    | true
+  other_order    | false
+  step           | false
+  pin            | false
+}
+
+fn with_change(take document: Document, meanwhile: Meanwhile) -> Document {
+  match meanwhile {
+    :count => document.set_count("web", "cart", 99) catch _ { panic("it's full") }
+    :emptied_cell => document.set_count("pay", "cart", 0) catch _ { panic("it's full") }
+    :new_module => document.set_count("log", "log", 0) catch _ { panic("it's full") }
+    :removed_module => document.remove_module("db")
+    :fresh_start => return Document {}
+    :other_order =>
+      document.recorded = reading.read(tiny_shop.lines().reversed().join("\n")).codebase
+    :step => document.steps.push(:cut("cart", "orders"))
+    :pin => document.pins.add(("cart", "orders"))
+  }
+
+  document
+}
+
+test "whatever another tab saves during Edit as text, it's kept or she's told first" {
+  set_time_limit(180s)
+  (meanwhile, is_heard) = (Meanwhile.all[each(0..Meanwhile.all.size)], each(true, false))
+  tab = open_editing()
+  draft = tab.value("References")
+  newer = with_change(saved_in(tab), meanwhile)
+  tab.store(:local, "tangle", json.encode(newer), is_heard: is_heard)
+
+  if meanwhile.is_recorded or not is_heard {
+    tab.click("Show the grid")
+    expect saved_in(tab) == newer and tab.value("References") == draft
+    expect alerts_in_dialog(tab).size == Int(meanwhile.is_recorded)
+  }
+
+  tab.click("Show the grid")
+  expect saved_in(tab) == Document { ..newer, recorded: reading.read(draft).codebase }
+  choose(tab, "Edit as text")
+  expect alerts_in_dialog(tab) == []
+}
+
+test "being told of one save doesn't cover the next" {
+  is_heard = each(true, false)
+  tab = open_editing()
+  began_with = saved_in(tab)
+  for told, newer in [
+    with_change(began_with, :count),
+    with_change(began_with, :new_module),
+    began_with,
+  ] {
+    tab.store(:local, "tangle", json.encode(newer), is_heard: is_heard)
+    tab.click("Show the grid")
+    expect saved_in(tab) == newer
+    expect alerts_in_dialog(tab).map(alert => alert.contains("modules again")) == [told > 0]
+  }
+
+  tab.click("Show the grid")
+  expect saved_in(tab).recorded.total() == 58
+}
+
+test "Paste your own replaces the counts that this tab has heard of" {
+  tab = open_editing()
+  tab.click("Cancel")
+  tab.click("Discard")
+  tab.click("Paste your own")
+  tab.paste("References", "a b 1")
+  tab.store(:local, "tangle", json.encode(with_change(saved_in(tab), :count)))
+  tab.click("Show the grid")
+  expect saved_in(tab).recorded.total() == 1
+}
+
+test "a typed count doesn't replace one that another tab saved unheard, until she's told" {
+  (field, button) = each(("Recorded count", "Save"), ("times", "Record"))
+  tab = open_on(json.encode(shop_with([])))
+  if button == "Save" {
+    select_link(tab, "web", "cart")
+  } else {
+    tab.type("Module", "web")
+    tab.type("uses", "cart")
+  }
+
+  tab.type(field, "8")
+  newer = with_change(saved_in(tab), :count)
+  save_unheard(tab, newer)
+  tab.click(button)
+  expect saved_in(tab) == newer
+  expect tab.is_visible("Nothing was changed, as another tab has saved since. Here's its work.")
+  tab.type(field, "8")
+  tab.click(button)
+  expect saved_in(tab).recorded.count("web", "cart") == 8
+}

@@ -1,19 +1,10 @@
 import test_tabs { BrowserTab, css, open_tab }
 import ../page_helpers {
   figures_shown, open_showing, order_shown, paste, select_link, select_module, steps_shown,
+  tiny_shop,
 }
 
 with test_tabs
-
-// The sample of the ticket on pins.
-const shop = """
-  web -> cart 5
-  cart -> orders 2
-  orders -> cart 7
-  orders -> pay 9
-  pay -> cart 4
-  orders -> db 30
-  """
 
 const first_card: List<Text> = [
   "1 cut untangles it 2 references, the fewest possible",
@@ -59,7 +50,7 @@ fn pins_shown(tab: BrowserTab) -> List<Text> { marks(tab, ":has(.pin)") }
 test "a pin steers the card, the red marks and the order, and outlasts a reload" {
   set_time_limit(120s)
   tab = open_tab("/")
-  paste(tab, shop)
+  paste(tab, tiny_shop)
   (figures, merges) = (figures_shown(tab), tab.texts(css(".merges li")))
   expect figures == ["5", "57", "3", "1", "3"] and card_shown(tab) == first_card
   expect not tab.is_visible("Pinned link, never suggested")
@@ -82,7 +73,7 @@ test "a pin steers the card, the red marks and the order, and outlasts a reload"
 }
 
 test "Undo takes back a second pin, and Unpin the first" {
-  tab = open_showing(shop)
+  tab = open_showing(tiny_shop)
   press_on(tab, "cart", "orders", "Pin")
   press_on(tab, "pay", "cart", "Pin")
   expect card_shown(tab) == [
@@ -99,7 +90,7 @@ test "Undo takes back a second pin, and Unpin the first" {
 }
 
 test "a pinned link can be cut by hand, and is still pinned when it's put back" {
-  tab = open_showing(shop)
+  tab = open_showing(tiny_shop)
   select_link(tab, "cart", "orders")
   tab.click("Pin")
   tab.click("Try cutting it")
@@ -109,7 +100,7 @@ test "a pinned link can be cut by hand, and is still pinned when it's put back" 
 }
 
 test "a merged link is pinned if one in it is, and unpinning it unpins that one" {
-  tab = open_showing(shop)
+  tab = open_showing(tiny_shop)
   press_on(tab, "cart", "orders", "Pin")
   merge(tab, "orders", "pay")
   expect pins_shown(tab) == ["cart uses pay 2 times, with a pin"]
@@ -122,7 +113,7 @@ test "a merged link is pinned if one in it is, and unpinning it unpins that one"
 }
 
 test "pinning a merged link pins each recorded link in it" {
-  tab = open_showing(shop)
+  tab = open_showing(tiny_shop)
   merge(tab, "orders", "pay")
   press_on(tab, "pay", "cart", "Pin")
   expect card_shown(tab)[0] == "1 link is pinned."
@@ -133,15 +124,15 @@ test "pinning a merged link pins each recorded link in it" {
 
 test "a pin outlasts a paste, and goes with its module" {
   set_time_limit(120s)
-  tab = open_showing(shop)
+  tab = open_showing(tiny_shop)
   press_on(tab, "cart", "orders", "Pin")
-  paste(tab, shop.replace("orders 2", "orders 3"))
+  paste(tab, tiny_shop.replace("orders 2", "orders 3"))
   expect pins_shown(tab) == ["cart uses orders 3 times, with a pin"]
   expect card_shown(tab) == card_with_one_pin
 
   select_module(tab, "orders")
   tab.click("Remove this module")
-  paste(tab, shop)
+  paste(tab, tiny_shop)
   expect pins_shown(tab) == [] and card_shown(tab) == first_card
 }
 
@@ -200,7 +191,7 @@ test "a long ring is cut at its one link that isn't pinned, however dear" {
 }
 
 test "when pins form a loop, the card says so, and its cuts only shrink the knot" {
-  tab = open_showing(shop)
+  tab = open_showing(tiny_shop)
   press_on(tab, "cart", "orders", "Pin")
   press_on(tab, "orders", "cart", "Pin")
   notice: List<Text> = [
