@@ -84,10 +84,13 @@ fn change<E>(make_change: fn(edit Document) fails E) fails E {
 // A tab that was frozen misses what another one saves. A change that's worked out from what's on
 // the screen, such as the removal of the second step, would then hit the wrong thing, so it asks
 // this first. If there's a newer save, the page shows that and says so.
-fn is_up_to_date() -> Bool {
-  shown = copy @saved.value
+pub fn is_up_to_date() -> Bool { is_up_to_date_on(it => it) }
+
+// The same for a change that only a newer value of one part would spoil.
+fn is_up_to_date_on<T: Equal + Owned>(part: fn(Document) -> T) -> Bool {
+  shown = part(@saved.value)
   @saved.read_again()
-  if @saved.value == shown { return true }
+  if part(@saved.value) == shown { return true }
   toasts.show(
     "Nothing was changed, as another tab has saved since. Here's its work.",
     kind: :warning,
@@ -154,7 +157,12 @@ pub fn record(pasted: Codebase) -> Bool {
   true
 }
 
-pub fn set_count(from: Str, to: Str, count: Count) { change(it => it.set_count(from, to, count)) }
+// Returns false, and changes nothing, if it would replace a count that the page hadn't shown.
+pub fn set_count(from: Str, to: Str, count: Count) -> Bool {
+  if not is_up_to_date_on(it => it.recorded.count(from, to)) { return false }
+  change(it => it.set_count(from, to, count))
+  true
+}
 
 pub fn add_module(name: Str) {
   change(it => it.set_count(name, name, it.recorded.count(name, name)))

@@ -49,9 +49,25 @@ pub fn Codebase.is_same_as(self, other: Codebase) -> Bool {
   spec has_same_counts = every a: Text, b: Text { @count(a, b) == other.count(a, b) }
   claim result == (has_same_modules and has_same_counts)
 
-  @names.all(name => other.names.has(name))
-    and other.names.all(name => @names.has(name))
-    and @names.all(from => @names.all(to => @count(from, to) == other.count(from, to)))
+  if not (@names.all(name => other.names.has(name)) and other.names.all(name => @names.has(name))) {
+    return false
+  }
+
+  // Looking up both names for each of a million cells would take many seconds.
+  places = @names.map(name => other.index_of(name))
+  reordered = Codebase {
+    names: @names,
+    counts: places.map(from => places.map(to => other.counts[from][to])),
+  }
+
+  prove every a: Text, b: Text { reordered.count(a, b) == other.count(a, b) }
+  prove every from, a in @names {
+    every to, b in @names {
+      @counts[from][to] == @count(a, b) and reordered.counts[from][to] == reordered.count(a, b)
+    }
+  }
+
+  self == reordered
 }
 
 // All the references, including those that stay inside a module.

@@ -23,17 +23,24 @@ const max_file_bytes = 5_000_000
 var opened_with: Text? = none
 var text = ""
 var file_problem: Text? = none
+
+// For Edit as text, the counts that she knows her text will replace, and how often she's been told
+// that another tab changed them.
+var known_counts: Codebase? = none
+var times_told = 0
 live has_draft = @opened_with is some(start) and start != @text and not @text.is_blank()
 
 // The dialog says what it will replace, so it has to begin with the latest save.
 pub fn open_with(start: Str) {
   project.catch_up()
   (@opened_with, @text, @file_problem) = (start, start, none)
+  (@known_counts, @times_told) = (none, 0)
 }
 
 pub fn open_recorded() {
   project.catch_up()
   open_with(writing.as_list(project.recorded))
+  @known_counts = project.recorded
 }
 
 // Text that's pasted outside any field opens the dialog.
@@ -108,7 +115,13 @@ view Form() {
   })
 
   fn show() {
-    if @can_show and project.record(@read.codebase) { @opened_with = none }
+    if not @can_show { return }
+    was_up_to_date = project.is_up_to_date()
+    if @known_counts is some(known) and not known.is_same_as(project.recorded) {
+      (@known_counts, @times_told) = (project.recorded, @times_told + 1)
+    } else if was_up_to_date and project.record(@read.codebase) {
+      @opened_with = none
+    }
   }
 
   <form on.submit={show()}>
@@ -126,6 +139,9 @@ view Form() {
     </uploads.DropZone>
     if @file_problem is some(problem) { <p class="danger" role="alert">{problem}</p> }
     <Verdict read={@read} fit={@fit}/>
+    if @times_told > 0 {
+      <Overtaken key={@times_told} is_repeat={@times_told > 1}/>
+    }
     <footer>
       <uploads.FileButton class="open" multiple={false} on.files={for file in value { load(file) }}>
         <Icon name={icons.folder_open}/>"Open a file"
@@ -134,6 +150,14 @@ view Form() {
       <button class="primary" disabled={not @can_show}>"Show the grid"</button>
     </footer>
   </form>
+}
+
+view Overtaken(is_repeat: Bool) {
+  <p class="alert warning" role="alert">
+    "Another tab has changed the counts or modules "
+    if is_repeat { "again " }
+    "while you were editing, so nothing was replaced. Choose Show the grid again to replace them with yours."
+  </p>
 }
 
 view Verdict(read: Reading, fit: Fit) {

@@ -20,11 +20,12 @@ pub view LinkForm() {
 
   fn add() {
     (@problem, @news) = (none, "")
-    @news = add_link() catch mistake {
+    added = add_link() catch mistake {
       @problem = mistake.explain()
       return
     }
 
+    @news = added else return
     (@from_text, @to_text, @count_text) = ("", "", "")
     Window.focus("link-from")
   }
@@ -56,8 +57,9 @@ pub view LinkForm() {
   </form>
 }
 
-// Returns a sentence about what was recorded. With only one name, that's a module with no links.
-fn add_link() -> Text fails fields.Mistake {
+// Returns a sentence about what was recorded, if anything was. With only one name, that's a module
+// with no links.
+fn add_link() -> Text? fails fields.Mistake {
   from = fields.read_name(@from_text)
   if @to_text.is_blank() and @count_text.is_blank() {
     project.add_module(from)
@@ -66,7 +68,7 @@ fn add_link() -> Text fails fields.Mistake {
 
   to = fields.read_name(@to_text)
   count = if @count_text.is_blank() { 1 } else { fields.read_count(@count_text) }
-  project.set_count(from, to, count)
+  if not project.set_count(from, to, count) { return none }
   "{wording.uses(from, to, count)}."
 }
 
@@ -93,7 +95,7 @@ pub view CountForm(from: Text, to: Text) {
 
   fn save() {
     @problem = none
-    project.set_count(
+    _ = project.set_count(
       from,
       to,
       if @shown.is_blank() { 0 } else { fields.read_count(@shown) },
