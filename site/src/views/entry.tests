@@ -1,7 +1,7 @@
 import test_tabs { BrowserTab, css, open_tab, wait }
 import ../page_helpers {
   at, choose, figures_shown, grid_shown, little_shop, open_showing, select_link, select_module,
-  steps_shown, summary,
+  paste, steps_shown, summary, tiny_shop,
 }
 
 with test_tabs
@@ -191,4 +191,27 @@ test "typing moves no pane if the right-hand one is open, or if no cell is selec
   tab.press_in(divider("Grid"), "end")
   tab.press_in(css("#matrix"), "7")
   expect pane_widths(tab) == [330.0, 1068.0]
+}
+
+// What the field holds, and whether it can be saved.
+fn count_shown(tab: BrowserTab) -> (Text, Bool) {
+  (tab.value("Recorded count"), tab.is_enabled("Save"))
+}
+
+test "a count that was typed and not saved goes when the grid is replaced" {
+  tab = open_showing(tiny_shop)
+  select_link(tab, "orders", "db")
+  tab.press("8")
+  expect count_shown(tab) == ("8", true)
+  paste(tab, tiny_shop.replace("30", "44"))
+  expect count_shown(tab) == ("44", false) and summary(tab).starts_with("orders uses db 44 times.")
+}
+
+test "a digit typed on a merged cell doesn't turn up once the merge is undone" {
+  tab = open_showing(tiny_shop)
+  tab.click("Merge cart into orders")
+  select_link(tab, "orders", "db")
+  tab.press("8")
+  tab.click("Undo")
+  expect count_shown(tab) == ("30", false)
 }
