@@ -1,8 +1,10 @@
+import json
 import test_tabs { BrowserTab, css, open_tab, wait }
 import ../page_helpers {
   at, choose, figures_shown, grid_shown, little_shop, open_showing, select_link, select_module,
   paste, steps_shown, summary, tiny_shop,
 }
+import ../rules/document { Document }
 
 with test_tabs
 
@@ -214,4 +216,112 @@ test "a digit typed on a merged cell doesn't turn up once the merge is undone" {
   tab.press("8")
   tab.click("Undo")
   expect count_shown(tab) == ("30", false)
+}
+
+fn save_elsewhere(tab: BrowserTab, from: Str, to: Str, count: Size, is_heard: Bool = true) {
+  var saved = json.try_decode<Document>(tab.stored(:local, "tangle") else "") else panic("no save")
+  saved.set_count(from, to, count) catch _ { panic("it's full") }
+  tab.store(:local, "tangle", json.encode(saved), is_heard: is_heard)
+}
+
+// What can happen while a count is typed over the 30 of orders → db, and what's recorded afterward
+// if that drops it.
+table Interruption   | recorded: Int? {
+  same_paste         | 30
+  edit_as_text       | 30
+  example            | 42
+  undo               | 30
+  redo               | 30
+  other_tab          | 44
+  other_tab_and_back | 30
+  other_tab_unheard  | 44
+  other_link         | none
+  cut                | none
+  pin                | none
+  canceled_paste     | none
+}
+
+fn interrupt(tab: BrowserTab, interruption: Interruption) {
+  match interruption {
+    :same_paste => paste(tab, tiny_shop)
+    :edit_as_text => {
+      choose(tab, "Edit as text")
+      tab.click("Show the grid")
+    }
+    :example => {
+      choose(tab, "Example: A web shop")
+      tab.click("Replace it")
+    }
+    :undo => tab.click("Undo")
+    :redo => tab.click("Redo")
+    :other_tab => save_elsewhere(tab, "orders", "db", 44)
+    :other_tab_and_back => for count in [44, 30] {
+      save_elsewhere(tab, "orders", "db", Size(count))
+    }
+    :other_tab_unheard => {
+      save_elsewhere(tab, "orders", "db", 44, is_heard: false)
+      tab.click("Try cutting it")
+    }
+    :other_link => save_elsewhere(tab, "web", "cart", 99)
+    :cut => tab.click("Try cutting it")
+    :pin => tab.click("Pin")
+    :canceled_paste => {
+      tab.click("Paste your own")
+      tab.click("Cancel")
+    }
+  }
+}
+
+test "a typed count, and any complaint about it, goes just when what it was typed over does" {
+  set_time_limit(180s)
+  interruption = Interruption.all[each(0..Interruption.all.size)]
+  tab = open_showing(tiny_shop)
+
+  // This leaves something for Undo and Redo to do.
+  select_link(tab, "web", "cart")
+  for button in ["Pin", "Try cutting it", "Undo"] { tab.click(button) }
+  select_link(tab, "orders", "db")
+  tab.type("Recorded count", "-8")
+  tab.click("Save")
+  interrupt(tab, interruption)
+  expect count_shown(tab)
+    == if interruption.recorded is some(count) { ("{count}", false) } else { ("-8", true) }
+  expect tab.count(css(".problem")) == Int(interruption.recorded is none)
+}
+
+// Each of these hides the field of the selected cell, and is then taken back without Undo.
+test "a key that begins a count does nothing while the cell has no field" {
+  set_time_limit(180s)
+  (hiding, showing) = each(
+    ("Merge cart into orders", "Remove step 1"),
+    ("Merge pay into db/x", "Remove step 1"),
+    ("Merge db/x into bank", "Remove step 1"),
+    ("Fold all", "Open all"),
+  )
+  tab = open_showing("""
+    cart orders 2
+    orders cart 7
+    orders orders 9
+    orders db/x 30
+    db/x pay 2
+    pay db/x 2
+    db/x bank 1
+    bank db/x 1
+    bank bank 99
+    """)
+  select_link(tab, "orders", "db/x")
+  tab.click(hiding)
+  expect tab.count(css("#count")) == 0
+  for key in ["delete", "8"] { tab.press_in(css("#matrix"), key) }
+  expect tab.is_focused(css("#matrix"))
+  tab.click(showing)
+  expect count_shown(tab) == ("30", false)
+}
+
+test "a digit on a merged cell doesn't reopen the right-hand pane" {
+  tab = open_wide()
+  tab.click("Merge b into a")
+  tab.press_in(divider("Grid"), "end")
+  for key in ["down", "8"] { tab.press_in(css("#matrix"), key) }
+  expect pane_widths(tab) == [330.0, 1068.0]
 }
