@@ -20,6 +20,9 @@ import ./wording
 
 var history = undo.History<Document>.new(max_steps: 100)
 
+// How many times the grid has been replaced, or a change undone or redone.
+pub var replacements = 0
+
 // Undo would erase what another tab has done, so it forgets its steps when that saves.
 live saved = storage.slot(
   "tangle",
@@ -104,13 +107,18 @@ pub fn catch_up() { @saved.read_again() }
 pub fn undo_change() {
   if not is_up_to_date() { return }
   var shown = copy @saved.value
-  if @history.undo(edit shown) { @saved.set(shown) }
+  if @history.undo(edit shown) { go_back_to(shown) }
 }
 
 pub fn redo_change() {
   if not is_up_to_date() { return }
   var shown = copy @saved.value
-  if @history.redo(edit shown) { @saved.set(shown) }
+  if @history.redo(edit shown) { go_back_to(shown) }
+}
+
+fn go_back_to(remembered: Document) {
+  @saved.set(remembered)
+  @replacements += 1
 }
 
 // Asks first if someone's own work would go, and returns false if they'd rather keep it.
@@ -134,6 +142,7 @@ pub fn start_with(codebase: Codebase) -> Bool {
   }
 
   change(it => it = Document { recorded: codebase })
+  @replacements += 1
   true
 }
 
@@ -154,6 +163,7 @@ pub fn record(pasted: Codebase) -> Bool {
     return false
   }
 
+  @replacements += 1
   true
 }
 

@@ -13,6 +13,20 @@ pub var typed_count: Text? = none
 pub live cell: Cell? = if @chosen is some((from, to)) { cell_named(from, to) } else { none }
 pub live is_folded = @cell is some(cell) and project.folded.is_folded_cell(cell.from, cell.to)
 
+// A cell that adds up a folder's modules, or merged ones, has no one count to type over.
+pub live has_count = @cell is some(cell)
+  and not @is_folded
+  and [cell.from, cell.to].all(row => project.work.merged_into(project.row_names[row]).is_empty())
+
+live recorded_count = @chosen.map(((from, to)) => project.recorded.count(from, to))
+
+// A typed count would otherwise pass for the one that's now recorded.
+task drop_typed_count {
+  restart on @recorded_count, project.replacements
+
+  @typed_count = none
+}
+
 // While a row is selected, these have a shade for each module, and for each row.
 pub live module_shades: List<Shade>? = if @cell is some(cell) and cell.from == cell.to {
   impact.shades(project.layered.knots.links, project.folded.modules_in(cell.from))

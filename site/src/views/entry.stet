@@ -93,6 +93,12 @@ pub view CountForm(from: Text, to: Text) {
   var problem: Text? = none
   live shown = selection.typed_count else "{project.recorded.count(from, to)}"
 
+  task drop_problem {
+    run while selection.typed_count is none
+
+    @problem = none
+  }
+
   fn save() {
     @problem = none
     _ = project.set_count(
@@ -108,7 +114,7 @@ pub view CountForm(from: Text, to: Text) {
     Window.focus("matrix")
   }
 
-  if project.work.merged_into(from).is_empty() and project.work.merged_into(to).is_empty() {
+  if selection.has_count {
     <form class="count-form" on.submit={save()}>
       <label for="count">"Recorded count"</label>
       <input

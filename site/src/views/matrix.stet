@@ -80,7 +80,7 @@ pub view Matrix(ordering: Ordering, on.begin_count) {
 
   // Typing on the grid carries on in the count's field, as it would in a spreadsheet's cell.
   fn type_count(text: Str) {
-    if selection.is_folded { return }
+    if not selection.has_count { return }
     selection.type_count(text)
     focus_count()
     Window.place_caret("count", text)
