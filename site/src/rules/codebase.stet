@@ -60,13 +60,6 @@ pub fn Codebase.is_same_as(self, other: Codebase) -> Bool {
     counts: places.map(from => places.map(to => other.counts[from][to])),
   }
 
-  prove every a: Text, b: Text { reordered.count(a, b) == other.count(a, b) }
-  prove every from, a in @names {
-    every to, b in @names {
-      @counts[from][to] == @count(a, b) and reordered.counts[from][to] == reordered.count(a, b)
-    }
-  }
-
   self == reordered
 }
 

@@ -207,6 +207,7 @@ pub fn Network.sweep(self, start: Size, edit is_open: [Bool]) -> List<Size> {
   is_open[start] = false
   proof reaches_itself(self, start)
   while done < found.size {
+    // The modules before `done` have had their links followed, and the rest are waiting.
     invariant 0 <= done <= found.size and @has_swept(start, old is_open, is_open, found, done)
 
     from = found[done]

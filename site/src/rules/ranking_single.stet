@@ -41,7 +41,6 @@ fn try_single_cuts(weights: [List<Int>], pins: [List<Size>], edit order: List<Si
   uses = uses_in(weights)
   var cost = cost_of(weights, order)
   for from, targets in uses {
-    invariant is_order_of(order, weights.size)
     invariant if are_weights(weights) {
       upward_cost(weights, ranks_in(order)) <= cost and every a in 0..from {
         every b in uses[a] {
@@ -119,7 +118,6 @@ fn levels_without(weights: [List<Int>], uses: [List<Size>], from: Size, to: Size
 
     before = highest
     for member, targets in uses {
-      invariant are_levels_so_far(uses, levels, highest, from, to) and highest >= before
       invariant highest > before
         or every a in 0..member { levels[a] > 0 or waits(uses, levels, a, from, to) }
 
@@ -179,14 +177,6 @@ proof fn lowest_cant_wait(
   claim not needs_only(weights, ranks, from, to)
 
   has_lowest(levels, ranks, levels.size)
-  prove every lowest in 0..levels.size {
-    if is_lowest(levels, ranks, levels.size, lowest) { not needs_only(weights, ranks, from, to) }
-  } by {
-    prove waits(uses, levels, lowest, from, to)
-    prove every used in uses[lowest] {
-      if levels[used] == 0 { upward_weight(weights, ranks, lowest, used) > 0 }
-    }
-  }
 }
 
 // Whether a member has no level, and no other such member before `end` has a lower rank.
@@ -218,8 +208,6 @@ proof fn sorting_keeps_links_down(
   }
 
   claim needs_only(weights, ranks_in(order), from, to)
-
-  prove every member in 0..order.size { order.get(ranks_in(order)[member]) == member }
 }
 
 proof fn costs_one_link(weights: [List<Int>], ranks: [Int], from: Size, to: Size) {
@@ -227,7 +215,6 @@ proof fn costs_one_link(weights: [List<Int>], ranks: [Int], from: Size, to: Size
   require needs_only(weights, ranks, from, to)
   claim upward_cost(weights, ranks) <= weights[from][to]
 
-  cell_sums.is_zero(weights.size, (_, _) => 0)
   cell_sums.differs_at(
     weights.size,
     (a, b) => upward_weight(weights, ranks, a, b),

@@ -113,7 +113,6 @@ fn Step.take_in(self, edit codebase: Codebase, edit links: Network) {
       links.merge(source, target)
       codebase = @applied_to(codebase)
       prove codebase.is_merge_of(was, source, target)
-      prove links.mirrors(codebase)
     }
   }
 }
@@ -173,6 +172,8 @@ pub fn WorkList.of(recorded: Codebase, steps: [Step]) -> WorkList {
     invariant left == after(recorded, steps[..done]) and has_largest_knot(left, before)
     invariant links.mirrors(left)
     invariant outcomes.size == done
+
+    // Each line so far is right.
     invariant every i, outcome in outcomes { is_outcome_of(recorded, steps, i, outcome) }
     invariant left.exact_total()
       == recorded.exact_total() - outcomes.sum(outcome => outcome.references_cut())
