@@ -25,8 +25,13 @@ The grid and the figures show the codebase as the work list leaves it. The count
 stay as they were, and are what *Edit as text* and *Download as CSV* give. Undo takes back up to 100
 changes, until the page is reloaded or another tab saves. A tab that has missed another's save shows
 that save, in place of undoing, removing or moving a step, cutting a whole cell or a tangle's cells,
-pinning or unpinning, or replacing the grid from the dialog. The page asks before you leave text in
-the dialog, or a change that couldn't be saved. Press `?` for the keys.
+pinning or unpinning, replacing the grid from the dialog, or saving over a count that it changed. The
+page asks before you leave text in the dialog, or a change that couldn't be saved. Press `?` for the
+keys.
+
+If another tab changes the modules or counts while *Edit as text* is open, the next *Show the grid*
+changes nothing, keeps your text and says why, whether or not this tab heard of the save. Choosing it
+again goes ahead, unless they've changed once more. *Paste your own* has no such warning.
 
 Opening an example or choosing *Start from nothing* asks first, and says how many modules and steps
 would go. It doesn't ask if the grid is empty or holds an *untouched* example: one whose modules and
@@ -36,6 +41,15 @@ save, and asks again if another tab saves other work before you've agreed.
 It also follows these rules:
 
 - A cut costs as much as the references that it removes. In a tie, the fewest links win.
+- **A box of up to 14 rows gets "the fewest possible", and a larger one "the fewest found".** Up to
+  18 rows, that's nearly always the fewest too. Above 18 it's a quicker guess, which can be dearer. At
+  any size, it costs no more than one unpinned cell whose cut would untangle the box.
+- A count that you've typed and not saved is dropped when you select something else, replace the
+  grid, undo or redo, and when another tab changes that link's count. A digit or Delete does nothing
+  on a folded or merged cell, which has no count to type over.
+- The page's wording runs from the left, even between names in Hebrew or Arabic. In the checklist,
+  such a name has invisible marks around it for that, outside its backticks. The save, *Edit as text*
+  and the CSV have none, so the dialog's field may draw a line from the right, with its `->` turned.
 - A module's references to itself go on the diagonal, and never make a knot. So do the references
   between two modules that are merged. With no knots, the largest is said to have 0 modules.
 - A pasted line with no count is one reference, and repeated lines add up. After an arrow, a last
@@ -86,8 +100,19 @@ they were. *Fold all* folds every folder at every depth, except any that holds e
 With 1,000 modules, 7,000 links, 50 rows and 10 steps, **a change took 0.2 to 0.7 seconds,** and the
 paste 1.2. The slowest shapes that were tried at that size, with no knot or with 71 knots of 14, took
 up to 1.3 seconds, or 1.8 with ten merges. That's from `stet profile`, in Chromium on four cores with
-no GPU. The time grows with the work list: with 500 steps and no knot, loading the page or changing a
-step took 15 seconds, though folding still took under one.
+no GPU.
+
+A long work list takes a little longer. These are the seconds that test/long_list.py measured on that
+machine, at 1,000 modules. All but the first have 7,000 links and 50 rows.
+
+| Work list | Add them | Remove one | Move one | Undo | Reload |
+|-|-|-|-|-|-|
+| 500 cuts that each shrink a knot of 1,000 | 0.5 | 0.3 | 0.3 | 0.4 | 0.5 |
+| 590 cuts, from *Try all* | 0.9 | 0.6 | 0.5 | 0.6 | 1.0 |
+| 1,000 cuts, with no knot | 1.1 | 0.8 | 0.7 | 0.6 | 1.2 |
+| 500 merges | 0.7 | 0.9 | 0.6 | 0.7 | 0.8 |
+
+With 200 rows and 595 cuts, a change took up to 1.4 seconds, and a reload 1.7.
 
 It also follows these rules:
 
@@ -118,6 +143,8 @@ Pins are saved, Undo takes them back, and they leave an example untouched.
   so to all of them. A recorded link that was cut before the merge isn't in it.
 - **On a paste or a removal,** a pin stays or goes as a step that named its two modules would. So
   other counts over an untouched example take all its pins. The dialog says how many pins go.
+- **A pin goes once its merge has been made in the real code and pasted,** if it named the module
+  that was merged away. Pin the merged module's link again, or a card may suggest cutting it.
 
 It also follows these rules:
 
@@ -144,6 +171,9 @@ These must hold in every later version:
 - Cuts that are said to untangle a tangle leave no cycle between its rows.
 - A pinned link is never suggested as a cut, alone or as part of a cell.
 - Pinning never changes a count, a step or which modules share a knot.
+- An arrow is always drawn from the module that uses to the one that's used.
+- A card's cuts never cost more than one unpinned cell whose cut would untangle its box.
+- What another tab saves while you edit is never overwritten before you're told.
 
 The rules in the table are proved for every codebase, by the claims in site/src/rules. The proofs
 share these limits:
@@ -168,13 +198,14 @@ share these limits:
 | In layers, the red marks are just those above the diagonal that aren't pinned or between two rows of one pinned loop. A card's cuts are just the red marks in its box, once each. | grid.stet, advice.stet |
 | Making a card's cuts leaves no cycle through any member of its knot, unless its pins form a loop. That's so in any order, and together with any other cuts. With pins, a part of this is checked on every search, as the end of this section says. | advice.stet |
 | When a card says "the fewest possible", no other list of cuts that spares the pins untangles that knot with fewer references, or with as many in fewer cuts. | advice.stet, layout.stet, ranking.stet |
+| A card's cuts never take more references than any one unpinned link in its knot whose cut alone would untangle it. That's for up to 200 members, which is all that the grid can show. | advice.stet, layout.stet, ranking_single.stet |
 | A cut takes away its own link and nothing else, and the total falls by just the references that it shows. | steps.stet |
 | Merging keeps all outside reference counts and the total, and moves the pair's own inside the merged module. | codebase.stet, steps.stet |
 | Each line of the work list has the size of the largest knot before and after its step, given the steps above it. It has "nothing to do" just when the step changes nothing. The references that the list says it cuts are all that it takes from the total. | steps.stet |
 | Adding or removing a step leaves the recorded counts and the other steps alone. *Put back* removes a cut and its later repeats, and no other step. | document.stet |
 | Recording a count changes no other count, no step and no pin. Once its names and its number have been read, it's refused only if it needs more than 1,000 modules or 200 rows, or names a folded folder, and then nothing changes. | document.stet |
 | Removing a module takes only its own references. After that, or after pasting new counts over your own, the steps that stay are those whose two modules do, in the same order. The pins that stay are also just those whose two modules do. | document.stet |
-| Two codebases count as the same just when they have the same modules and counts, in any order. That's how an untouched example is known. | codebase.stet |
+| Two codebases count as the same just when they have the same modules and counts, in any order. That's how an untouched example is known, and how *Edit as text* knows of another tab's change. | codebase.stet |
 | A save that decodes is opened, with the same counts, steps and pins, if it's within today's limits on names, counts, steps and rows. Tightening one of those limits fails the proof. | document.stet |
 | The modules marked as in reach of a change are the changed ones and just those that use one of them, directly or through others. A row has the strongest shade of its modules, and none if they have none. | impact.stet |
 | Folding or opening changes no count and no step. Each cell is the sum of the references from its row's modules to its column's, and the cells add up to the total. | document.stet, folding.stet, codebase.stet |
@@ -189,11 +220,11 @@ share these limits:
 
 These are only tested:
 
-- **That a box of more than 14 rows gets cheap cuts.** It gets a quicker search, and the page says
-  "the fewest found". Added up over thirty knots of 11, that search's cuts cost within a tenth of the
-  cheapest, and on knots of 18 it makes no needless cut, with pins or without. **But one knot's cuts
-  can cost several times the cheapest:** REVIEWS.md has a knot of 15 whose card suggests 4 references
-  where 1 would do. A page test has the wording at 14 and at 15.
+- **That a box of more than 14 rows gets cheap cuts,** beyond the rule on one cut above. Of 120 drawn
+  knots of 15 to 18, at least 19 in each 20 get the fewest references, with pins or without. **Above
+  18 rows, a card can still cost well over the cheapest,** if that takes two cuts or more. Added up
+  over thirty knots of 11, the guess that's used there costs within a tenth of the cheapest, and on
+  knots of 19 it makes no needless cut. A page test has the wording at 14 and at 15.
 - **Which links your pins are on,** as the work list cuts and merges them. It's compared with a plain
   version that follows the references themselves.
 - **What's suggested when pins form a loop:** that the cuts leave just the pinned loops, and the size
@@ -212,6 +243,13 @@ These are only tested:
 - That the page asks or tells you before it replaces your work, and that a paste over an untouched
   example empties the work list. Each is also tried after another tab has saved, whether or not this
   tab noticed. That such a paste takes the pins too, and what the dialog says of them.
+- That *Edit as text*, *Save* and *Record* tell you before they replace another tab's counts, and when
+  a typed count is dropped.
+- **Which way the arrows point.** test/drawn_order.py measures in Chromium where each line's names,
+  arrows and numbers are drawn, for thirteen kinds of name. It shows the checklist and the tooltips
+  in paragraphs of its own, and not in a real Markdown viewer or under the pointer.
+- That a long work list can be changed in under 2 seconds. On a slow machine, test/long_list.py
+  allows three times what the paste took.
 - That the checklist's names show exactly. Generated names are read back by CommonMark's rule for
   code, as the test has it, and not by a real Markdown viewer.
 - That *Put back* returns a link's references. Moving a step or clearing the list, saving, Undo, and
@@ -233,6 +271,7 @@ Two rules are checked as the page runs:
 The build refuses any code that uses Stet's HTTP client, and the page may load only from its own site.
 
 `stet prove --thorough` checks the proofs, and `stet test --thorough --scripts` runs the tests.
+The scripts in test/ need Python 3 and Chromium.
 
 ## The code
 

@@ -1,5 +1,8 @@
 # Reviews
 
+Since these were written, the second review's bug and its point 3 have been fixed. So have the first
+review's points 1 and 4, and the wait after *Try all* in its point 7. README.md has what holds today.
+
 ## 2027-01-09, at f1c6a46
 
 **No bug was found.** All of this was tried on the released page, in Chromium.
