@@ -1,9 +1,8 @@
-import json
 import random
-import test_tabs { css, open_blank_tab, open_tab, wait }
+import test_tabs { css, open_tab, wait }
 import ./page_helpers {
-  choose, figures_shown, grid_shown, little_shop, open_folder, open_showing, order_shown, paste,
-  select_module, spans_shown, steps_shown,
+  choose, figures_shown, grid_shown, little_shop, open_folder, open_on, open_showing, order_shown,
+  paste, save_text_elsewhere, saved_text, select_module, spans_shown, steps_shown, unread_text,
 }
 import ./rules/document { Document }
 import ./rules/reading
@@ -194,7 +193,7 @@ test "a change that needs a 201st row or a 1,001st module is refused, and change
   paste(tab, ring_of_folders())
   for number in 0..6 { open_folder(tab, "d{number}/") }
   expect tab.count(css(".row-names .name")) == 184
-  saved = tab.stored(:local, "tangle")
+  saved = saved_text(tab)
 
   open_folder(tab, "d6/")
   expect tab.is_visible("Nothing was opened. That would need 208 rows. {limit}")
@@ -212,7 +211,7 @@ test "a change that needs a 201st row or a 1,001st module is refused, and change
   tab.click("Cancel")
   tab.click("Discard")
 
-  expect tab.stored(:local, "tangle") == saved
+  expect saved_text(tab) == saved
   tab.click("Undo")
   expect tab.count(css(".row-names .name")) == 160
 }
@@ -285,9 +284,7 @@ test "a link can be pinned among hundreds of other pins, with 200 rows or 1,000 
     }
   }
 
-  tab = open_blank_tab()
-  tab.store(:local, "tangle", json.encode(saved))
-  tab.visit("/")
+  tab = open_on(saved)
   figures = figures_shown(tab)
   tab.click(css(".cuts li:first-child .about"))
   suggested = tab.texts(css(".cuts li:first-child .what"))[0]
@@ -307,11 +304,11 @@ test "an example is called one until its counts are changed" {
 
 test "a damaged save is reported, and isn't erased" {
   tab = open_tab("/")
-  tab.store(:local, "tangle", "not a document")
+  save_text_elsewhere(tab, "not a document")
   tab.reload()
   expect tab.is_visible("What this browser had saved couldn't be read.")
   choose(tab, "Start from nothing")
-  expect tab.stored(:local, "tangle.unread") == "not a document"
+  expect unread_text(tab) == "not a document"
 }
 
 test "no field's list of names moves anything as it opens or closes" {

@@ -1,4 +1,4 @@
-// Ways to read the page back, for the page tests.
+// What the page tests share: small codebases, the save, and ways to use the page and read it back.
 import json
 import test_tabs { BrowserTab, css, open_blank_tab, open_tab }
 import ./rules/document { Document }
@@ -42,13 +42,61 @@ pub const sample = """
   db/pool -> db/sql/read 1
   """
 
-// Opens the page as if these references had been saved on an earlier visit.
-pub fn open_showing(references: Str) -> BrowserTab {
+const save_key = "tangle"
+
+pub fn document_of(references: Str) -> Document {
+  Document { recorded: reading.read(references).codebase }
+}
+
+// These three open the page as if something had been saved on an earlier visit.
+pub fn open_showing(references: Str) -> BrowserTab { open_on(document_of(references)) }
+
+pub fn open_on(document: Document) -> BrowserTab { open_on_text(json.encode(document)) }
+
+pub fn open_on_text(save: Str) -> BrowserTab {
   tab = open_blank_tab()
-  tab.store(:local, "tangle", json.encode(Document { recorded: reading.read(references).codebase }))
+  save_text_elsewhere(tab, save)
   tab.visit("/")
   tab
 }
+
+// Saves as another tab would.
+pub fn save_elsewhere(tab: BrowserTab, document: Document, is_heard: Bool = true) {
+  save_text_elsewhere(tab, json.encode(document), is_heard: is_heard)
+}
+
+// A tab that's frozen, or in the back/forward cache, doesn't hear what another one saves.
+pub fn save_unheard(tab: BrowserTab, document: Document) {
+  save_elsewhere(tab, document, is_heard: false)
+}
+
+// Another tab changes one count of what's saved.
+pub fn save_count_elsewhere(
+  tab: BrowserTab,
+  from: Str,
+  to: Str,
+  count: Size,
+  is_heard: Bool = true,
+) {
+  var saved = saved_in(tab)
+  saved.set_count(from, to, count) catch _ { panic("it's full") }
+  save_elsewhere(tab, saved, is_heard: is_heard)
+}
+
+pub fn save_text_elsewhere(tab: BrowserTab, save: Str, is_heard: Bool = true) {
+  tab.store(:local, save_key, save, is_heard: is_heard)
+}
+
+pub fn saved_in(tab: BrowserTab) -> Document {
+  json.try_decode<Document>(saved_text(tab)) else panic("the save can't be read")
+}
+
+pub fn saved_text(tab: BrowserTab) -> Text {
+  tab.stored(:local, save_key) else panic("there's no save")
+}
+
+// Where a save that couldn't be read is kept, once it's replaced.
+pub fn unread_text(tab: BrowserTab) -> Text? { tab.stored(:local, "{save_key}.unread") }
 
 pub fn paste(tab: BrowserTab, references: Str) {
   tab.click("Paste your own")
@@ -132,6 +180,12 @@ pub fn rows_with(tab: BrowserTab, selector: Str) -> List<Text> {
 
 pub fn select_link(tab: BrowserTab, from: Str, to: Str) {
   tab.click(css(".mark[data-tip^='{from} uses {to} ']"))
+}
+
+pub fn merge(tab: BrowserTab, absorbed: Str, kept: Str) {
+  select_module(tab, absorbed)
+  tab.type("Merge into", kept)
+  tab.press_in("Merge into", "enter")
 }
 
 // What the panel says about the selection.

@@ -1,8 +1,7 @@
-import json
-import test_tabs { BrowserTab, css, open_blank_tab, open_tab }
+import test_tabs { BrowserTab, css, open_tab }
 import ./page_helpers {
-  choose, figures_shown, little_shop, order_shown, paste, select_link, select_module, steps_shown,
-  tiny_shop,
+  choose, document_of, figures_shown, little_shop, open_on, open_on_text, open_showing, order_shown,
+  paste, save_elsewhere, save_unheard, saved_in, select_link, select_module, steps_shown, tiny_shop,
 }
 import ./rules/reading
 import ./rules/writing
@@ -13,26 +12,10 @@ fn shop_with(steps: [Step]) -> Document {
   Document { recorded: reading.read(little_shop).codebase, steps }
 }
 
-fn open_on(save: Str) -> BrowserTab {
-  tab = open_blank_tab()
-  tab.store(:local, "tangle", save)
-  tab.visit("/")
-  tab
-}
-
-// A tab that's frozen, or in the back/forward cache, doesn't hear what another one saves.
-fn save_unheard(tab: BrowserTab, document: Document) {
-  tab.store(:local, "tangle", json.encode(document), is_heard: false)
-}
-
-fn saved_in(tab: BrowserTab) -> Document {
-  json.try_decode<Document>(tab.stored(:local, "tangle") else "") else panic("there's no save")
-}
-
 test "Undo doesn't erase a save that this tab missed" {
-  tab = open_on(json.encode(shop_with([])))
+  tab = open_on(shop_with([]))
   tab.click("Cut cart → orders")
-  newer = Document { recorded: reading.read("x y 4").codebase }
+  newer = document_of("x y 4")
   tab.hide()
   save_unheard(tab, newer)
   tab.show()
@@ -43,9 +26,7 @@ test "Undo doesn't erase a save that this tab missed" {
 }
 
 test "a tab that missed a save doesn't remove the wrong step" {
-  tab = open_on(json.encode(shop_with([
-    :cut("web", "cart"), :cut("db", "log"), :cut("pay", "log"),
-  ])))
+  tab = open_on(shop_with([:cut("web", "cart"), :cut("db", "log"), :cut("pay", "log")]))
   save_unheard(tab, shop_with([:cut("db", "log"), :cut("pay", "log")]))
   tab.click("Remove step 2")
   expect saved_in(tab).steps.has(:cut("pay", "log"))
@@ -112,7 +93,7 @@ fn use(tab: BrowserTab, control: Control) {
 test "no control loses what another tab saved unheard" {
   set_time_limit(120s)
   control = Control.all[each(0..Control.all.size)]
-  tab = open_on(json.encode(shop_with([:cut("db", "log")])))
+  tab = open_on(shop_with([:cut("db", "log")]))
 
   // This leaves something for Put back, Undo and Redo to do.
   select_link(tab, "pay", "log")
@@ -131,13 +112,15 @@ test "no control loses what another tab saved unheard" {
 }
 
 test "a save with an enormous count is reported, and doesn't break the page" {
-  tab = open_on(`{"recorded":{"names":["a","b"],"counts":[[0,900000000000000],[1,0]]},"steps":[]}`)
+  tab = open_on_text(
+    `{"recorded":{"names":["a","b"],"counts":[[0,900000000000000],[1,0]]},"steps":[]}`
+  )
   expect tab.is_visible("What this browser had saved couldn't be read.")
 }
 
 test "leaving asks first, just while there's a change that couldn't be saved" {
   (is_full, is_freed) = each((false, false), (true, false), (true, true))
-  tab = open_on(json.encode(shop_with([])))
+  tab = open_on(shop_with([]))
   tab.set_storage_full(is_full)
   tab.click("Cut cart → orders")
   if is_freed {
@@ -217,7 +200,7 @@ test "a fresh start asks first just when the latest save is her own work, and sa
   (item, fresh) =
     each(("Start from nothing", Codebase()), ("Example: A web shop", Example.shop.codebase()))
 
-  tab = open_on(json.encode(Document {}))
+  tab = open_on(Document {})
   for held in Held.all {
     latest = document_holding(held)
 
@@ -225,10 +208,10 @@ test "a fresh start asks first just when the latest save is her own work, and sa
     is_asking = arrival is :heard_while_asking | :unheard_while_asking
     earlier = if is_asking or held.question.is_empty() { shop_with([]) } else { Document {} }
     for answer in ["Keep my work", "Replace it"] {
-      tab.store(:local, "tangle", json.encode(earlier))
+      save_elsewhere(tab, earlier)
       if is_asking { choose(tab, item) }
       is_heard = arrival is :heard | :heard_while_asking
-      tab.store(:local, "tangle", json.encode(latest), is_heard: is_heard)
+      save_elsewhere(tab, latest, is_heard: is_heard)
       if is_asking { tab.click("Replace it") } else { choose(tab, item) }
 
       expect tab.count(css("dialog")) == Int(not held.question.is_empty())
@@ -270,17 +253,17 @@ test "a paste loses steps just when it replaces an untouched example, and the di
 
   latest = Document { ..document_holding(held), steps: blog_steps }
   earlier = if is_example { shop_with([]) } else { document_holding(:example_with_steps) }
-  tab = open_on(json.encode(earlier))
+  tab = open_on(earlier)
   for (pasted, is_different) in [
     (Held.example, false),
     (Held.changed_count, true),
     (Held.added_module, true),
   ] {
     is_open = arrival is :heard_while_asking | :unheard_while_asking
-    tab.store(:local, "tangle", json.encode(earlier))
+    save_elsewhere(tab, earlier)
     if is_open { tab.click("Paste your own") }
     is_heard = arrival is :heard | :heard_while_asking
-    tab.store(:local, "tangle", json.encode(latest), is_heard: is_heard)
+    save_elsewhere(tab, latest, is_heard: is_heard)
     if not is_open { tab.click("Paste your own") }
     tab.paste("References", writing.as_list(document_holding(pasted).recorded))
 
@@ -303,14 +286,14 @@ test "a paste loses steps just when it replaces an untouched example, and the di
 }
 
 test "Edit as text begins with the latest save, even one that this tab missed" {
-  tab = open_on(json.encode(shop_with([])))
-  save_unheard(tab, Document { recorded: reading.read("x y 4").codebase })
+  tab = open_on(shop_with([]))
+  save_unheard(tab, document_of("x y 4"))
   choose(tab, "Edit as text")
   expect tab.value("References") == "x -> y, 4\n"
 }
 
 test "a save from before folding, whose names have brackets, opens with nothing folded" {
-  tab = open_on(
+  tab = open_on_text(
     `{"recorded":{"names":["pages/[id].tsx","lib/db.ts"],"counts":[[0,4],[1,0]]},"steps":[]}`
   )
   expect figures_shown(tab) == ["2", "5", "1", "1", "2"]
@@ -329,11 +312,11 @@ test "folds leave an example untouched, and don't outlast a fresh start" {
 }
 
 test "a paste over an example loses its steps, and keeps the folds whose folders remain" {
-  tab = open_on(json.encode(Document {
+  tab = open_on(Document {
     recorded: Example.hiring.codebase(),
     steps: [:cut("main", "web/router")],
     folds: Set.of(["web/", "mail/"]),
-  }))
+  })
 
   paste(tab, "main -> web/router 1")
   expect saved_in(tab).steps == [] and saved_in(tab).folds.keys() == ["web/"]
@@ -351,7 +334,7 @@ test "folding or opening goes by the latest save, even one that this tab missed"
     folds: Set.of(["a/"]),
   }
 
-  tab = open_on(json.encode(older))
+  tab = open_on(older)
   select_module(tab, "b/x")
   var newer = Document { ..older, steps: [:cut("b/x", "a/x")] }
   newer.set_count("c/x", "b/x", 3)
@@ -362,7 +345,7 @@ test "folding or opening goes by the latest save, even one that this tab missed"
 }
 
 test "two tabs that take turns keep each other's folds" {
-  first = open_on(json.encode(Document { recorded: reading.read("a/x b/x 1").codebase }))
+  first = open_showing("a/x b/x 1")
   second = open_tab("/")
   select_module(first, "a/x")
   select_module(second, "b/x")
@@ -372,7 +355,7 @@ test "two tabs that take turns keep each other's folds" {
 }
 
 test "a save from before pins opens with none, and with its folds" {
-  tab = open_on(
+  tab = open_on_text(
     `{"recorded":{"names":["pages/home","lib/db"],"counts":[[0,4],[1,0]]},"steps":[],"folds":["lib/"]}`
   )
   expect order_shown(tab) == ["lib/", "pages/home"] and figures_shown(tab)[1] == "5"
@@ -398,7 +381,7 @@ test "a paste keeps the pins that it would keep as steps, and the dialog says ho
     (Held.changed_count, Held.removed_module, 1, "1 pin will go, as a module is missing."),
   )
   both: pin_rules.Pins = Set.of([("users", "posts"), ("pages", "posts")])
-  tab = open_on(json.encode(Document { ..document_holding(held), pins: both }))
+  tab = open_on(Document { ..document_holding(held), pins: both })
   tab.click("Paste your own")
   tab.paste("References", writing.as_list(document_holding(pasted).recorded))
   expect tab.texts(css(".verdict p"))[1..].join("") == notice
@@ -407,7 +390,7 @@ test "a paste keeps the pins that it would keep as steps, and the dialog says ho
 }
 
 test "a tab that missed a merge doesn't pin links that it hasn't shown" {
-  tab = open_on(json.encode(shop_with([])))
+  tab = open_on(shop_with([]))
   select_link(tab, "pay", "cart")
   newer = shop_with([:merge("orders", "pay")])
   save_unheard(tab, newer)
@@ -418,7 +401,7 @@ test "a tab that missed a merge doesn't pin links that it hasn't shown" {
 }
 
 test "two tabs each keep the other's pins" {
-  (first, second) = (open_on(json.encode(shop_with([]))), open_tab("/"))
+  (first, second) = (open_on(shop_with([])), open_tab("/"))
   select_link(first, "cart", "orders")
   select_link(second, "pay", "cart")
   first.click("Pin")
@@ -429,7 +412,7 @@ test "two tabs each keep the other's pins" {
 
 // Opens Edit as text on the tiny shop, and changes its 30 to 31.
 fn open_editing() -> BrowserTab {
-  tab = open_on(json.encode(Document { recorded: reading.read(tiny_shop).codebase }))
+  tab = open_showing(tiny_shop)
   choose(tab, "Edit as text")
   tab.type("References", tab.value("References").replace("30", "31"))
   tab
@@ -487,7 +470,7 @@ test "whatever another tab saves during Edit as text, it's kept or she's told fi
   tab = open_editing()
   draft = tab.value("References")
   newer = with_change(saved_in(tab), meanwhile)
-  tab.store(:local, "tangle", json.encode(newer), is_heard: is_heard)
+  save_elsewhere(tab, newer, is_heard: is_heard)
 
   if meanwhile.is_recorded or not is_heard {
     tab.click("Show the grid")
@@ -510,7 +493,7 @@ test "being told of one save doesn't cover the next" {
     with_change(began_with, :new_module),
     began_with,
   ] {
-    tab.store(:local, "tangle", json.encode(newer), is_heard: is_heard)
+    save_elsewhere(tab, newer, is_heard: is_heard)
     tab.click("Show the grid")
     expect saved_in(tab) == newer
     expect alerts_in_dialog(tab).map(alert => alert.contains("modules again")) == [told > 0]
@@ -526,14 +509,14 @@ test "Paste your own replaces the counts that this tab has heard of" {
   tab.click("Discard")
   tab.click("Paste your own")
   tab.paste("References", "a b 1")
-  tab.store(:local, "tangle", json.encode(with_change(saved_in(tab), :count)))
+  save_elsewhere(tab, with_change(saved_in(tab), :count))
   tab.click("Show the grid")
   expect saved_in(tab).recorded.total() == 1
 }
 
 test "a typed count doesn't replace one that another tab saved unheard, until she's told" {
   (field, button) = each(("Recorded count", "Save"), ("times", "Record"))
-  tab = open_on(json.encode(shop_with([])))
+  tab = open_on(shop_with([]))
   if button == "Save" {
     select_link(tab, "web", "cart")
   } else {

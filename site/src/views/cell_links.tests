@@ -1,8 +1,10 @@
 import json
 import test_tabs { BrowserTab, css }
-import ../page_helpers { figures_shown, open_folded, sample, select_link, steps_shown, summary }
+import ../page_helpers {
+  document_of, figures_shown, open_folded, sample, save_unheard, saved_text, select_link,
+  steps_shown, summary,
+}
 import ../rules/document { Document }
-import ../rules/reading
 
 with test_tabs
 
@@ -78,12 +80,12 @@ test "a tab that missed a save doesn't cut a cell whose links it hasn't shown" {
   button = each("Cut the whole cell", "Cut core/ → ui/")
   tab = open_folded(sample)
   select_link(tab, "core/", "ui/")
-  newer = json.encode(Document {
-    recorded: reading.read("{sample}\ncore/new ui/page 1").codebase,
+  newer = Document {
+    ..document_of("{sample}\ncore/new ui/page 1"),
     folds: Set.of(["core/", "ui/"]),
-  })
+  }
 
-  tab.store(:local, "tangle", newer, is_heard: false)
+  save_unheard(tab, newer)
   tab.click(button)
-  expect tab.stored(:local, "tangle") == newer and links_shown(tab).size == 3
+  expect saved_text(tab) == json.encode(newer) and links_shown(tab).size == 3
 }

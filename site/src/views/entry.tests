@@ -1,10 +1,8 @@
-import json
 import test_tabs { BrowserTab, css, open_tab, wait }
 import ../page_helpers {
-  at, choose, figures_shown, grid_shown, little_shop, open_showing, select_link, select_module,
-  paste, steps_shown, summary, tiny_shop,
+  at, choose, figures_shown, grid_shown, little_shop, open_showing, paste, save_count_elsewhere,
+  select_link, select_module, steps_shown, summary, tiny_shop,
 }
-import ../rules/document { Document }
 
 with test_tabs
 
@@ -218,12 +216,6 @@ test "a digit typed on a merged cell doesn't turn up once the merge is undone" {
   expect count_shown(tab) == ("30", false)
 }
 
-fn save_elsewhere(tab: BrowserTab, from: Str, to: Str, count: Size, is_heard: Bool = true) {
-  var saved = json.try_decode<Document>(tab.stored(:local, "tangle") else "") else panic("no save")
-  saved.set_count(from, to, count) catch _ { panic("it's full") }
-  tab.store(:local, "tangle", json.encode(saved), is_heard: is_heard)
-}
-
 // What can happen while a count is typed over the 30 of orders → db, and what's recorded afterward
 // if that drops it.
 table Interruption   | recorded: Int? {
@@ -254,15 +246,15 @@ fn interrupt(tab: BrowserTab, interruption: Interruption) {
     }
     :undo => tab.click("Undo")
     :redo => tab.click("Redo")
-    :other_tab => save_elsewhere(tab, "orders", "db", 44)
+    :other_tab => save_count_elsewhere(tab, "orders", "db", 44)
     :other_tab_and_back => for count in [44, 30] {
-      save_elsewhere(tab, "orders", "db", Size(count))
+      save_count_elsewhere(tab, "orders", "db", Size(count))
     }
     :other_tab_unheard => {
-      save_elsewhere(tab, "orders", "db", 44, is_heard: false)
+      save_count_elsewhere(tab, "orders", "db", 44, is_heard: false)
       tab.click("Try cutting it")
     }
-    :other_link => save_elsewhere(tab, "web", "cart", 99)
+    :other_link => save_count_elsewhere(tab, "web", "cart", 99)
     :cut => tab.click("Try cutting it")
     :pin => tab.click("Pin")
     :canceled_paste => {

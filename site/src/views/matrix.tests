@@ -1,6 +1,6 @@
 import test_tabs { BrowserTab, css, open_tab, wait }
 import ../page_helpers {
-  choose, figures_shown, grid_shown, little_shop, open_folded, open_folder, open_showing,
+  choose, figures_shown, grid_shown, little_shop, merge, open_folded, open_folder, open_showing,
   order_shown, paste, rows_with, sample, select_link, select_module, spans_shown, summary,
 }
 
@@ -63,9 +63,7 @@ test "a codebase with no folders has no buttons for them" {
 
 test "a folder holds the modules that a merge leaves in it" {
   tab = open_showing(sample)
-  select_module(tab, "core/tax")
-  tab.type("Merge into", "ui/icons")
-  tab.press_in("Merge into", "enter")
+  merge(tab, "core/tax", "ui/icons")
   tab.click("Fold all")
   tab.click("A to Z")
   expect sizes_shown(tab) == ["core/ 1", "db/ 2", "main", "ui/ 2"]

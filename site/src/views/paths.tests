@@ -1,6 +1,6 @@
 import json
 import test_tabs { css, open_tab, wait }
-import ../page_helpers { choose, open_showing, paste }
+import ../page_helpers { choose, open_showing, paste, saved_text }
 import ../rules/document { Document }
 import ../rules/helpers { codebase_of }
 
@@ -28,7 +28,7 @@ test "nothing is added to a right-to-left name that's kept, or that could be cop
   paste(tab, "{cart} {payment} 2\n{payment} {cart} 7")
   expect tab.texts(css(".cuts .what")) == ["{cart} → {payment}"]
   tab.click(css(".cuts .small"))
-  expect tab.stored(:local, "tangle") == json.encode(Document {
+  expect saved_text(tab) == json.encode(Document {
     recorded: codebase_of([(cart, payment, 2), (payment, cart, 7)]),
     steps: [:cut(cart, payment)],
   })

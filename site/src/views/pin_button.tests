@@ -1,6 +1,6 @@
 import test_tabs { BrowserTab, css, open_tab }
 import ../page_helpers {
-  figures_shown, open_showing, order_shown, paste, select_link, select_module, steps_shown,
+  figures_shown, merge, open_showing, order_shown, paste, select_link, select_module, steps_shown,
   tiny_shop,
 }
 
@@ -23,12 +23,6 @@ fn press_on(tab: BrowserTab, from: Str, to: Str, button: Str) {
   select_link(tab, from, to)
   tab.click(button)
   tab.click("Clear the selection")
-}
-
-fn merge(tab: BrowserTab, absorbed: Str, kept: Str) {
-  select_module(tab, absorbed)
-  tab.type("Merge into", kept)
-  tab.press_in("Merge into", "enter")
 }
 
 // What the cards say about pins and cuts.

@@ -1,6 +1,6 @@
 import test_tabs { css }
 import ../page_helpers {
-  at, figures_shown, little_shop, open_showing, order_shown, select_link, select_module,
+  at, figures_shown, little_shop, merge, open_showing, order_shown, select_link, select_module,
   steps_shown, summary,
 }
 
@@ -68,9 +68,7 @@ test "Put back brings back a link whose cut is on the list twice" {
   tab = open_showing("a b 5\nc b 3")
   select_link(tab, "a", "b")
   tab.click("Try cutting it")
-  select_module(tab, "c")
-  tab.type("Merge into", "a")
-  tab.press_in("Merge into", "enter")
+  merge(tab, "c", "a")
   select_link(tab, "a", "b")
   for button in ["Try cutting it", "Remove step 2", "Put back"] { tab.click(button) }
   expect summary(tab) == "a uses b 5 times. This link isn't on any loop."

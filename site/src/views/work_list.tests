@@ -1,11 +1,9 @@
-import json
 import test_tabs { BrowserTab, becomes_true, css, open_tab }
 import ../page_helpers {
-  choose, figures_shown, grid_shown, little_shop, open_showing, order_shown, paste, select_module,
-  spans_shown, steps_shown,
+  choose, document_of, figures_shown, grid_shown, little_shop, open_showing, order_shown, paste,
+  save_elsewhere, select_module, spans_shown, steps_shown,
 }
 import ../rules/document { Document }
-import ../rules/reading
 import ../rules/steps { Step }
 
 with test_tabs
@@ -164,12 +162,8 @@ test "the list is copied as a checklist" {
 
 test "cuts that don't all fit on the list are refused together" {
   tab = open_showing(flower)
-  almost_full = Document {
-    recorded: reading.read(flower).codebase,
-    steps: List.filled(998, Step.cut("a", "x")),
-  }
-
-  tab.store(:local, "tangle", json.encode(almost_full))
+  almost_full = Document { ..document_of(flower), steps: List.filled(998, Step.cut("a", "x")) }
+  save_elsewhere(tab, almost_full)
   tab.click(css(".untangle button"))
   expect tab.is_visible("Nothing was added, as the work list holds up to 1,000 steps.")
   expect figures_shown(tab)[4] == "6"
