@@ -27,6 +27,20 @@ pub const tiny_shop = """
   orders -> db 30
   """
 
+// Three loops pass through hub, and x and y are a second knot.
+pub const flower = """
+  hub a 5
+  a hub 1
+  hub b 9
+  b c 2
+  c d 9
+  d hub 9
+  hub e 7
+  e hub 20
+  x y 3
+  y x 4
+  """
+
 // The sample of the ticket on folding. Its one knot is inside db/, and core/ and ui/ use each
 // other.
 pub const sample = """
@@ -182,6 +196,13 @@ pub fn select_link(tab: BrowserTab, from: Str, to: Str) {
   tab.click(css(".mark[data-tip^='{from} uses {to} ']"))
 }
 
+// Selects a link, presses one of its buttons, and lets go of it.
+pub fn press_on(tab: BrowserTab, from: Str, to: Str, button: Str) {
+  select_link(tab, from, to)
+  tab.click(button)
+  tab.click("Clear the selection")
+}
+
 pub fn merge(tab: BrowserTab, absorbed: Str, kept: Str) {
   select_module(tab, absorbed)
   tab.type("Merge into", kept)
@@ -193,3 +214,19 @@ pub fn summary(tab: BrowserTab) -> Text { tab.texts(css(".inspector .summary")).
 
 // Each step of the work list, with its cost and what it does to the largest knot.
 pub fn steps_shown(tab: BrowserTab) -> List<Text> { tab.texts(css(".step")) }
+
+// What the cards say about pins and cuts.
+pub fn cuts_shown(tab: BrowserTab) -> List<Text> {
+  tab.texts(css(".knots :is(.pinned, .looped, .untangle p, .cuts .what)"))
+}
+
+// What the marks of one kind say when they're pointed at, from A to Z.
+pub fn marks(tab: BrowserTab, kind: Str) -> List<Text> {
+  List
+    .filled_by(tab.count(css(".mark")), at => css(".mark{kind}:nth-of-type({at + 1})"))
+    .filter(mark => tab.count(mark) == 1)
+    .map(mark => tab.attribute(mark, "data-tip") else "")
+    .sorted()
+}
+
+pub fn pins_shown(tab: BrowserTab) -> List<Text> { marks(tab, ":has(.pin)") }

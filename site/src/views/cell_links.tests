@@ -56,12 +56,12 @@ test "a diagonal cell's links are cut one at a time, and a module's own referenc
 }
 
 // Each of the modules in a/ uses each of those in b/.
-fn crossing(size: Int) -> Text {
+fn all_to_all(size: Int) -> Text {
   List.filled_by(size * size, at => "a/m{at / size} b/m{at % size}\n").join("")
 }
 
 test "a long list of links says that there are more" {
-  tab = open_folded(crossing(3))
+  tab = open_folded(all_to_all(3))
   select_link(tab, "a/", "b/")
   expect links_shown(tab).size == 8
   tab.click("Show all 9 links")
@@ -69,7 +69,7 @@ test "a long list of links says that there are more" {
 }
 
 test "a cell with more links than the work list has room for isn't cut at all" {
-  tab = open_folded(crossing(32))
+  tab = open_folded(all_to_all(32))
   select_link(tab, "a/", "b/")
   tab.click("Cut the whole cell")
   expect tab.is_visible("Nothing was added, as the work list holds up to 1,000 steps.")

@@ -1,79 +1,14 @@
 import test_tabs { BrowserTab, becomes_true, css, open_tab }
 import ../page_helpers {
-  choose, document_of, figures_shown, grid_shown, little_shop, open_showing, order_shown, paste,
-  save_elsewhere, select_module, spans_shown, steps_shown,
+  document_of, figures_shown, flower, grid_shown, little_shop, open_showing, order_shown, paste,
+  save_elsewhere, select_module, steps_shown,
 }
 import ../rules/document { Document }
 import ../rules/steps { Step }
 
 with test_tabs
 
-// Three loops pass through hub, and x and y are a second knot.
-const flower = """
-  hub a 5
-  a hub 1
-  hub b 9
-  b c 2
-  c d 9
-  d hub 9
-  hub e 7
-  e hub 20
-  x y 3
-  y x 4
-  """
-
 fn total(tab: BrowserTab) -> Text { tab.texts(css(".total")).join("") }
-
-test "each knot's card gives its members, its cuts and its merges" {
-  tab = open_showing(flower)
-  expect tab.texts(css(".knot h3")) == ["A knot of 6", "A knot of 2"]
-  expect tab.texts(css(".members")) == ["a, b, c, d, e, hub", "x, y"]
-  expect tab.texts(css(".untangle p")) == [
-    "3 cuts untangle it 10 references, the fewest possible",
-    "1 cut untangles it 3 references, the fewest possible",
-  ]
-  expect tab.texts(css(".cuts .about")) == [
-    "b → c 2 references · shrinks it to 3",
-    "a → hub 1 reference · shrinks it to 5",
-    "hub → e 7 references · shrinks it to 5",
-    "x → y 3 references · unties it",
-  ]
-  expect tab.texts(css(".merges .about"))[0] == "e into hub 27 between them · shrinks it to 5"
-}
-
-test "each card has a box, and its cuts are the red marks" {
-  tab = open_showing(flower)
-  expect spans_shown(tab, ".box") == [(0, 6), (6, 2)]
-  expect tab.texts(css(".mark.upward")).sorted() == ["1", "2", "3", "7"]
-  tab.click("Cut b → c")
-  expect tab.texts(css(".members")) == ["a, e, hub", "x, y"]
-  expect spans_shown(tab, ".box").map(((_, size)) => size).sorted() == [2, 3]
-  expect tab.texts(css(".mark.upward")).sorted() == ["1", "3", "7"]
-}
-
-test "only a knot that was searched in full is said to have no cheaper way" {
-  tab = open_tab("/")
-  expect tab.has_text(css(".untangle"), "the fewest possible")
-  tab.click("Show all 7 cuts")
-  expect tab.count(css(".knot:first-of-type .cuts li")) == 7
-  choose(tab, "Example: A game engine")
-  expect tab.texts(css(".untangle"))[0].contains("the fewest found")
-  expect tab.is_visible("A knot of 21") and tab.texts(css(".members"))[0].ends_with(" and 9 more")
-}
-
-// Its weakest link is the first.
-fn ring_of(size: Int, prefix: Str) -> Text {
-  List.filled_by(size, at => "{prefix}{at} {prefix}{(at + 1) % size} {2 + at}\n").join("")
-}
-
-test "a knot of 14 is the largest that's said to have no cheaper way" {
-  tab = open_showing(ring_of(14, "a") + ring_of(15, "b"))
-  expect tab.texts(css(".knot h3")) == ["A knot of 15", "A knot of 14"]
-  expect tab.texts(css(".untangle p")) == [
-    "1 cut untangles it 2 references, the fewest found",
-    "1 cut untangles it 2 references, the fewest possible",
-  ]
-}
 
 test "trying every cut leaves a triangle, and the list says how each step helped" {
   tab = open_showing(flower)
