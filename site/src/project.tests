@@ -1,15 +1,36 @@
 import test_tabs { BrowserTab, css, open_tab }
 import ./page_helpers {
-  choose, document_of, figures_shown, little_shop, open_on, open_on_text, open_showing, order_shown,
-  paste, save_elsewhere, save_unheard, saved_in, select_link, select_module, steps_shown, tiny_shop,
+  choose, cuts_shown, document_of, figures_shown, little_shop, merge, open_on, open_on_text,
+  open_showing, order_shown, paste, pins_shown, press_on, save_count_elsewhere, save_elsewhere,
+  save_unheard, saved_in, select_link, select_module, steps_shown, tiny_shop,
 }
 import ./rules/reading
 import ./rules/writing
 
 with test_tabs
 
+const stop_notice = "Nothing was changed, as another tab has saved since. Here's its work."
+
 fn shop_with(steps: [Step]) -> Document {
   Document { recorded: reading.read(little_shop).codebase, steps }
+}
+
+test "Undo takes back the last 100 changes, and no more" {
+  set_time_limit(180s)
+  tab = open_tab("/")
+  paste(tab, "a b 1")
+  select_link(tab, "a", "b")
+  for count in 2..=102 {
+    tab.type("Recorded count", "{count}")
+    tab.click("Save")
+  }
+
+  for _ in 0..100 {
+    expect tab.is_enabled("Undo")
+    tab.click("Undo")
+  }
+
+  expect tab.is_disabled("Undo") and figures_shown(tab)[1] == "2"
 }
 
 test "Undo doesn't erase a save that this tab missed" {
@@ -21,7 +42,7 @@ test "Undo doesn't erase a save that this tab missed" {
   tab.show()
   tab.click("Undo")
   expect saved_in(tab) == newer
-  expect tab.is_visible("Nothing was changed, as another tab has saved since. Here's its work.")
+  expect tab.is_visible(stop_notice)
   expect tab.is_disabled("Undo") and figures_shown(tab)[..2] == ["2", "4"]
 }
 
@@ -32,23 +53,47 @@ test "a tab that missed a save doesn't remove the wrong step" {
   expect saved_in(tab).steps.has(:cut("pay", "log"))
 }
 
-// Every control that saves.
-type Control =
-  | undo
-  | redo
-  | remove_step
-  | put_back
-  | move_step
-  | clear_steps
-  | cut
-  | merge
-  | pin
-  | record_link
-  | record_module
-  | save_count
-  | remove_module
-  | paste
-  | start_over
+test "a cut, a count or a removal goes ahead on a save that this tab missed" {
+  (control, modules, references) =
+    each((Control.cut, 5, 149), (Control.save_count, 5, 129), (Control.remove_module, 4, 121))
+  tab = open_tab("/")
+  paste(tab, tiny_shop)
+  save_count_elsewhere(tab, "web", "cart", 99, is_heard: false)
+  use(tab, control)
+  expect figures_shown(tab)[..2] == ["{modules}", "{references}"]
+    and not tab.is_visible(stop_notice)
+}
+
+test "Clear stops once for a save that this tab missed" {
+  tab = open_tab("/")
+  paste(tab, tiny_shop)
+  tab.click("Cut cart → orders")
+  save_count_elsewhere(tab, "web", "cart", 99, is_heard: false)
+  tab.click("Clear the work list")
+  expect steps_shown(tab).size == 1 and figures_shown(tab)[1] == "149"
+  expect tab.is_visible(stop_notice)
+  tab.click("Clear the work list")
+  expect steps_shown(tab) == [] and figures_shown(tab)[1] == "151"
+}
+
+// Each control that saves, and whether it stops for a missed save that's about other links.
+table Control   | stops: Bool {
+  undo          | true
+  redo          | true
+  remove_step   | true
+  put_back      | true
+  move_step     | true
+  clear_steps   | true
+  cut           | false
+  merge         | false
+  pin           | true
+  record_link   | false
+  record_module | false
+  save_count    | false
+  remove_module | false
+  paste         | false
+  start_over    | false
+}
 
 fn use(tab: BrowserTab, control: Control) {
   match control {
@@ -74,12 +119,12 @@ fn use(tab: BrowserTab, control: Control) {
       tab.click("Record")
     }
     :save_count => {
-      select_link(tab, "orders", "pay")
+      select_link(tab, "orders", "db")
       tab.type("Recorded count", "8")
       tab.click("Save")
     }
     :remove_module => {
-      select_module(tab, "log")
+      select_module(tab, "db")
       tab.click("Remove this module")
     }
     :paste => paste(tab, "a b 1")
@@ -104,6 +149,8 @@ test "no control loses what another tab saved unheard" {
   newer.set_count("web", "web", 3)
   save_unheard(tab, newer)
   use(tab, control)
+  expect tab.is_visible(stop_notice) == control.stops
+  if control.stops { expect saved_in(tab) == newer }
 
   // These two are asked to replace everything, so it's enough that Undo brings it back.
   if control is :paste | :start_over { tab.click("Undo") }
@@ -389,6 +436,33 @@ test "a paste keeps the pins that it would keep as steps, and the dialog says ho
   expect saved_in(tab).pins.keys() == both.keys()[..kept]
 }
 
+test "a paste that has made a merge loses its step and its pin, and one Undo brings both back" {
+  tab = open_tab("/")
+  paste(tab, tiny_shop)
+  press_on(tab, "cart", "orders", "Pin")
+  merge(tab, "orders", "pay")
+  pinned_card: List<Text> = [
+    "1 link is pinned.",
+    "1 cut untangles it 11 references, the fewest possible",
+    "pay → cart",
+  ]
+  expect cuts_shown(tab) == pinned_card
+
+  tab.click("Paste your own")
+  tab.paste("References", "web cart 5\ncart pay 2\npay cart 11\npay db 30")
+  expect tab.texts(css(".verdict p"))[1..] == [
+    "The work list will lose 1 step, for which a module is missing.",
+    "1 pin will go, as a module is missing.",
+  ]
+  tab.click("Show the grid")
+  expect cuts_shown(tab) == ["1 cut untangles it 2 references, the fewest possible", "cart → pay"]
+  expect steps_shown(tab) == []
+
+  tab.click("Undo")
+  expect steps_shown(tab) == ["Merge orders into pay 9 between them 3 → 2"]
+  expect pins_shown(tab) == ["cart uses pay 2 times, with a pin"] and cuts_shown(tab) == pinned_card
+}
+
 test "a tab that missed a merge doesn't pin links that it hasn't shown" {
   tab = open_on(shop_with([]))
   select_link(tab, "pay", "cart")
@@ -529,7 +603,7 @@ test "a typed count doesn't replace one that another tab saved unheard, until sh
   save_unheard(tab, newer)
   tab.click(button)
   expect saved_in(tab) == newer
-  expect tab.is_visible("Nothing was changed, as another tab has saved since. Here's its work.")
+  expect tab.is_visible(stop_notice)
   tab.type(field, "8")
   tab.click(button)
   expect saved_in(tab).recorded.count("web", "cart") == 8

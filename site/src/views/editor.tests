@@ -53,6 +53,17 @@ test "a dropped file fills the field, unless it isn't text" {
   expect grid_shown(tab) == ["b: . .", "a: 3 ."]
 }
 
+test "a file of over 5,000,000 bytes is refused without a question, and her text stays" {
+  set_time_limit(120s)
+  tab = open_tab("/")
+  tab.add_file("big.csv", "text/csv", "a".repeat(5_000_001).bytes)
+  tab.click("Paste your own")
+  tab.type("References", "x y 4")
+  tab.drop_files(css(".sides"), ["big.csv"])
+  expect tab.is_visible("big.csv is too large to be a list of references.")
+  expect tab.count(css("dialog")) == 1 and tab.value("References") == "x y 4"
+}
+
 test "pasting on the page opens the dialog, but pasting in a field doesn't" {
   tab = open_showing(little_shop)
   tab.paste("Module", "billing")

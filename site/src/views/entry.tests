@@ -1,7 +1,7 @@
 import test_tabs { BrowserTab, css, open_tab, wait }
 import ../page_helpers {
-  at, choose, figures_shown, grid_shown, little_shop, open_showing, paste, save_count_elsewhere,
-  select_link, select_module, steps_shown, summary, tiny_shop,
+  at, choose, figures_shown, grid_shown, little_shop, open_folded, open_showing, paste,
+  save_count_elsewhere, saved_text, select_link, select_module, steps_shown, summary, tiny_shop,
 }
 
 with test_tabs
@@ -40,6 +40,15 @@ test "a link with a mistake adds nothing, and stays in the form" {
   select_module(tab, "db")
   tab.click("Clear the selection")
   expect tab.value("Module") == "new" and tab.value("times") == "4.5"
+}
+
+test "a folded folder's name can't be recorded as a module" {
+  tab = open_folded("ui/page core/cart 5\ncore/cart ui/icons 2")
+  before = saved_text(tab)
+  record(tab, "ui/", "db", "")
+  expect tab.texts(css(".link-form .problem"))
+    == ["“ui/” is a folder, and only a module can have a count."]
+  expect saved_text(tab) == before
 }
 
 test "digits typed on the grid become the selected cell's count" {

@@ -30,6 +30,23 @@ test "each knot's card gives its members, its cuts and its merges" {
   expect tab.texts(css(".merges .about"))[0] == "e into hub 27 between them · shrinks it to 5"
 }
 
+test "a knot in which each pair use each other needs three cuts, and none is enough alone" {
+  tab = open_tab("/")
+  paste(tab, "a b 1\nb c 2\na c 3\nb a 9\nc b 10\nc a 6")
+  expect tab.texts(css(".untangle p")) == ["3 cuts untangle it 6 references, the fewest possible"]
+  expect tab.texts(css(".cuts .about")) == [
+    "a → b 1 reference · not enough alone",
+    "b → c 2 references · not enough alone",
+    "a → c 3 references · not enough alone",
+  ]
+  expect tab.texts(css(".merges .about"))
+    == ["a into c 9 between them · shrinks it to 2", "c into b 12 between them · shrinks it to 2"]
+
+  tab.click("Try all the cuts for the knot with a")
+  expect tab.texts(css(".step .change")) == ["still 3", "still 3", "3 → 0"]
+  expect figures_shown(tab)[1] == "25"
+}
+
 test "each card has a box, and its cuts are the red marks" {
   tab = open_showing(flower)
   expect spans_shown(tab, ".box") == [(0, 6), (6, 2)]
@@ -124,6 +141,19 @@ test "Try all cuts each of a tangle's cells, and leaves the knot beside it" {
   tab.click("Try all the cuts for the tangle with a/")
   expect tab.texts(css(".step .what")) == ["Cut a/y → b/x", "Cut a/x → b/x", "Cut c/y → b/x"]
   expect cards_shown(tab) == ["A knot of 2", "p, q"]
+}
+
+// Cutting b → c and b → d costs as much in fewer links, but is two cells.
+test "in a tie, a tangle's card takes the fewest cells, and not the fewest links" {
+  tab = open_folded("a/x b 1\na/y b 1\na/z b 1\nb c 1\nb d 2\nc a/x 5\nd a/x 5")
+  expect tab.texts(css(".knots h3")) == ["A tangle of 4"]
+  expect cuts_shown(tab) == ["1 cut untangles it 3 references, the fewest possible", "a/ → b"]
+  tab.click("Cut a/ → b")
+  expect steps_shown(tab) == [
+    "Cut a/x → b 1 reference 4 → 0",
+    "Cut a/y → b 1 reference still 0",
+    "Cut a/z → b 1 reference still 0",
+  ]
 }
 
 test "with a tangle and no knot, nothing is called a knot" {
