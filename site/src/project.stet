@@ -1,5 +1,5 @@
-// The document that's open, and all that follows from it. Every change goes through `change`, so
-// each is saved and can be undone.
+// The document that's open, and all that follows from it. Every change is saved and can be undone,
+// and says by an `IfMissed` whether it stops for a save that this tab hasn't shown.
 import router
 import storage
 import unicode
@@ -75,8 +75,43 @@ pub fn names_like(typed: Str) -> List<Text> {
 // The row that a module or a folder is shown in.
 pub fn row_of(name: Str) -> Size? { @row_names.find(folders.row_name(@folds, name)) }
 
-fn change<E>(make_change: fn(edit Document) fails E) fails E {
-  @saved.read_again()
+// A tab that was frozen misses what another one saves. Each change says what it does then.
+type IfMissed =
+  // It names what it's about, so it means the same on any save.
+  | go_ahead
+  // It replaces one link's count, and she has to have seen the count that goes.
+  | stop_if_recounted(from: Text, to: Text)
+  // It comes from what's on the screen, such as the second step, and could hit the wrong thing.
+  | stop
+
+fn IfMissed.stops(self, shown: Document, latest: Document) -> Bool {
+  match self {
+    :go_ahead => false
+    :stop_if_recounted(from, to) =>
+      latest.recorded.count(from, to) != shown.recorded.count(from, to)
+    :stop => latest != shown
+  }
+}
+
+// A dialog begins with this, since it has to say what would be replaced.
+pub fn show_latest_save() { @saved.read_again() }
+
+type Clearance = cleared | stopped
+
+// Every change begins with this. It shows the latest save, and a notice if that stops the change.
+fn catch_up(if_missed: IfMissed) -> Clearance {
+  shown = copy @saved.value
+  show_latest_save()
+  if not if_missed.stops(shown, @saved.value) { return :cleared }
+  toasts.show(
+    "Nothing was changed, as another tab has saved since. Here's its work.",
+    kind: :warning,
+  )
+  :stopped
+}
+
+// Makes a change that has been cleared, and keeps a way to undo it.
+fn save<E>(make_change: fn(edit Document) fails E) fails E {
   var changed = copy @saved.value
   make_change(edit changed)
   if changed == @saved.value { return }
@@ -84,34 +119,18 @@ fn change<E>(make_change: fn(edit Document) fails E) fails E {
   @saved.set(changed)
 }
 
-// A tab that was frozen misses what another one saves. A change that's worked out from what's on
-// the screen, such as the removal of the second step, would then hit the wrong thing, so it asks
-// this first. If there's a newer save, the page shows that and says so.
-pub fn is_up_to_date() -> Bool { is_up_to_date_on(it => it) }
-
-// The same for a change that only a newer value of one part would spoil.
-fn is_up_to_date_on<T: Equal + Owned>(part: fn(Document) -> T) -> Bool {
-  shown = part(@saved.value)
-  @saved.read_again()
-  if part(@saved.value) == shown { return true }
-  toasts.show(
-    "Nothing was changed, as another tab has saved since. Here's its work.",
-    kind: :warning,
-  )
-  false
+fn change<E>(if_missed: IfMissed, make_change: fn(edit Document) fails E) fails E {
+  if catch_up(if_missed) is :cleared { save(make_change) }
 }
 
-// Shows any save that this tab has missed.
-pub fn catch_up() { @saved.read_again() }
-
 pub fn undo_change() {
-  if not is_up_to_date() { return }
+  if catch_up(:stop) is :stopped { return }
   var shown = copy @saved.value
   if @history.undo(edit shown) { go_back_to(shown) }
 }
 
 pub fn redo_change() {
-  if not is_up_to_date() { return }
+  if catch_up(:stop) is :stopped { return }
   var shown = copy @saved.value
   if @history.redo(edit shown) { go_back_to(shown) }
 }
@@ -123,7 +142,7 @@ fn go_back_to(remembered: Document) {
 
 // Asks first if someone's own work would go, and returns false if they'd rather keep it.
 pub fn start_with(codebase: Codebase) -> Bool {
-  @saved.read_again()
+  show_latest_save()
   while @recorded.size() > 0 and @example is none {
     asked_about = copy @saved.value
     is_agreed = await dialog.confirm(
@@ -137,11 +156,11 @@ pub fn start_with(codebase: Codebase) -> Bool {
     if not is_agreed { return false }
 
     // The answer doesn't cover what another tab has saved while the question was open.
-    @saved.read_again()
+    show_latest_save()
     if @saved.value == asked_about { break }
   }
 
-  change(it => it = Document { recorded: codebase })
+  change(:go_ahead, it => it = Document { recorded: codebase })
   @replacements += 1
   true
 }
@@ -151,84 +170,90 @@ pub fn replaces_example(pasted: Codebase) -> Bool {
   @example is not none and not pasted.is_same_as(@recorded)
 }
 
-// Returns false, and changes nothing, if it would replace a save that the page hadn't shown, or
-// needs too many rows. The dialog gives the reason for that.
-pub fn record(pasted: Codebase) -> Bool {
-  if not is_up_to_date() { return false }
+// Nothing changes unless it's `done`.
+pub type Replacement =
+  | done
+  // The counts are no longer those that she knew she was replacing.
+  | overtaken
+  // This tab had missed a save, or the dialog is showing why the paste doesn't fit.
+  | stopped
+
+// Replaces the counts with pasted ones. If she has been editing them, `known` has those that she
+// knows about, since this tab may have heard of newer ones behind the dialog.
+pub fn record(pasted: Codebase, known: Codebase?) -> Replacement {
+  clearance = catch_up(:stop)
+  if known is some(counts) and not counts.is_same_as(@recorded) { return :overtaken }
+  if clearance is :stopped { return :stopped }
   starts_afresh = replaces_example(pasted)
-  change(it => {
+  save(it => {
     if starts_afresh { (it.steps, it.pins) = ([], Set()) }
     it.record(pasted)
   }) catch _ {
-    return false
+    return :stopped
   }
 
   @replacements += 1
-  true
+  :done
 }
 
-// Returns false, and changes nothing, if it would replace a count that the page hadn't shown.
+// Returns false if it was stopped.
 pub fn set_count(from: Str, to: Str, count: Count) -> Bool {
-  if not is_up_to_date_on(it => it.recorded.count(from, to)) { return false }
-  change(it => it.set_count(from, to, count))
+  if catch_up(:stop_if_recounted(from, to)) is :stopped { return false }
+  save(it => it.set_count(from, to, count))
   true
 }
 
 pub fn add_module(name: Str) {
-  change(it => it.set_count(name, name, it.recorded.count(name, name)))
+  change(:go_ahead, it => it.set_count(name, name, it.recorded.count(name, name)))
 }
 
 // Returns how many steps went with it.
 pub fn remove_module(name: Str) -> Int {
-  @saved.read_again()
-  before = @steps.size
-  change(it => it.remove_module(name))
-  before - @steps.size
+  var lost = 0
+  change(:go_ahead, it => {
+    it.remove_module(name)
+    lost = @steps.size - it.steps.size
+  })
+
+  lost
 }
 
-pub fn try_steps(tried: [Step]) {
-  change(it => if not it.try_steps(tried) {
-    toasts.show(
-      "Nothing was added, as the work list holds up to {document.max_steps.with_commas()} steps.",
-      kind: :warning,
-    )
-  })
-}
+pub fn try_steps(tried: [Step]) { change(:go_ahead, it => add_steps(edit it, tried)) }
 
 // Takes cuts that name rows, and tries one for each link behind their cells.
 pub fn cut_cells(cells: [Step]) {
-  if is_up_to_date() { try_steps(@folded.cuts_behind(cells)) }
+  change(:stop, it => add_steps(edit it, @folded.cuts_behind(cells)))
 }
 
-pub fn set_steps(listed: [Step]) {
-  if is_up_to_date() { change(it => it.steps = listed) }
+fn add_steps(edit changed: Document, tried: [Step]) {
+  if changed.try_steps(tried) { return }
+  toasts.show(
+    "Nothing was added, as the work list holds up to {document.max_steps.with_commas()} steps.",
+    kind: :warning,
+  )
 }
 
-pub fn put_back(position: Size) {
-  if is_up_to_date() { change(it => it.put_back(position)) }
-}
+pub fn set_steps(listed: [Step]) { change(:stop, it => it.steps = listed) }
 
-pub fn remove_step(position: Size) {
-  if is_up_to_date() { change(it => it.remove_step(position)) }
-}
+pub fn put_back(position: Size) { change(:stop, it => it.put_back(position)) }
+
+pub fn remove_step(position: Size) { change(:stop, it => it.remove_step(position)) }
 
 // Takes a link as the work list leaves it, and pins or unpins each recorded link in it.
 pub fn set_pinned(link: Ends, is_pinned: Bool) {
-  if not is_up_to_date() { return }
-  parts = pin_rules.recorded_in(link, @recorded, @work)
-  change(it => it.set_pinned(parts, is_pinned))
+  change(:stop, it => it.set_pinned(pin_rules.recorded_in(link, @recorded, @work), is_pinned))
 }
 
-pub fn fold(folder: Str) { change(it => it.fold(folder)) }
+pub fn fold(folder: Str) { change(:go_ahead, it => it.fold(folder)) }
 
-pub fn fold_all() { change(it => it.fold_all(@names)) }
+pub fn fold_all() { change(:go_ahead, it => it.fold_all(@names)) }
 
 pub fn open(folder: Str) {
-  change(it => it.open(folder)) catch mistake { refuse_to_open(mistake) }
+  change(:go_ahead, it => it.open(folder)) catch mistake { refuse_to_open(mistake) }
 }
 
 pub fn open_all() {
-  change(it => it.open_all()) catch mistake { refuse_to_open(mistake) }
+  change(:go_ahead, it => it.open_all()) catch mistake { refuse_to_open(mistake) }
 }
 
 fn refuse_to_open(mistake: Mistake) {

@@ -30,17 +30,19 @@ var known_counts: Codebase? = none
 var times_told = 0
 live has_draft = @opened_with is some(start) and start != @text and not @text.is_blank()
 
-// The dialog says what it will replace, so it has to begin with the latest save.
 pub fn open_with(start: Str) {
-  project.catch_up()
-  (@opened_with, @text, @file_problem) = (start, start, none)
-  (@known_counts, @times_told) = (none, 0)
+  project.show_latest_save()
+  open(start, none)
 }
 
 pub fn open_recorded() {
-  project.catch_up()
-  open_with(writing.as_list(project.recorded))
-  @known_counts = project.recorded
+  project.show_latest_save()
+  open(writing.as_list(project.recorded), project.recorded)
+}
+
+fn open(start: Str, take known: Codebase?) {
+  (@opened_with, @text, @file_problem) = (start, start, none)
+  (@known_counts, @times_told) = (known, 0)
 }
 
 // Text that's pasted outside any field opens the dialog.
@@ -116,11 +118,10 @@ view Form() {
 
   fn show() {
     if not @can_show { return }
-    was_up_to_date = project.is_up_to_date()
-    if @known_counts is some(known) and not known.is_same_as(project.recorded) {
-      (@known_counts, @times_told) = (project.recorded, @times_told + 1)
-    } else if was_up_to_date and project.record(@read.codebase) {
-      @opened_with = none
+    match project.record(@read.codebase, @known_counts) {
+      :done => @opened_with = none
+      :overtaken => (@known_counts, @times_told) = (project.recorded, @times_told + 1)
+      :stopped => {}
     }
   }
 
