@@ -8,7 +8,7 @@ import widgets/dialog
 import widgets/toasts
 import ./examples { Example }
 import ./rules/codebase { Codebase, Count }
-import ./rules/document { Document }
+import ./rules/document { Carryover, Document }
 import ./rules/fields { Mistake }
 import ./rules/folders
 import ./rules/folding { Folding }
@@ -165,9 +165,9 @@ pub fn start_with(codebase: Codebase) -> Bool {
   true
 }
 
-// An example's steps and pins say nothing about other code, even if its names match.
-pub fn replaces_example(pasted: Codebase) -> Bool {
-  @example is not none and not pasted.is_same_as(@recorded)
+// What `record` would keep.
+pub fn carryover_for(pasted: Codebase) -> Carryover fails Mistake {
+  @saved.value.carry_over(pasted, @example is not none)
 }
 
 // Nothing changes unless it's `done`.
@@ -184,14 +184,7 @@ pub fn record(pasted: Codebase, known: Codebase?) -> Replacement {
   clearance = catch_up(:stop)
   if known is some(counts) and not counts.is_same_as(@recorded) { return :overtaken }
   if clearance is :stopped { return :stopped }
-  starts_afresh = replaces_example(pasted)
-  save(it => {
-    if starts_afresh { (it.steps, it.pins) = ([], Set()) }
-    it.record(pasted)
-  }) catch _ {
-    return :stopped
-  }
-
+  save(it => it.record(pasted, is_example: @example is not none)) catch _ { return :stopped }
   @replacements += 1
   :done
 }

@@ -61,7 +61,7 @@ spec fn has_both_ends(codebase: Codebase, step: Step) -> Bool {
 }
 
 // A step stays for as long as both its modules do.
-pub fn steps_that_stay(listed: [Step], codebase: Codebase) -> List<Step> {
+fn steps_that_stay(listed: [Step], codebase: Codebase) -> List<Step> {
   claim result == listed.filter(step => has_both_ends(codebase, step))
 
   listed.filter(step => {
@@ -71,10 +71,10 @@ pub fn steps_that_stay(listed: [Step], codebase: Codebase) -> List<Step> {
 }
 
 // A pin stays or goes as a step that named its two modules would.
-pub fn pins_that_stay(pinned: Pins, codebase: Codebase) -> Pins {
-  claim are_kept(pinned, codebase, result)
+fn pins_that_stay(before: Pins, codebase: Codebase) -> Pins {
+  claim are_kept(before, codebase, result)
 
-  pinned.filter(((from, to)) => codebase.names.has(from) and codebase.names.has(to))
+  before.filter(((from, to)) => codebase.names.has(from) and codebase.names.has(to))
 }
 
 spec fn are_kept(before: Pins, codebase: Codebase, after: Pins) -> Bool {
@@ -101,7 +101,7 @@ fn check_rows(folds: Folds, recorded: Codebase) fails Mistake {
 // How new counts will be folded. They get Fold all if the folds that stay leave too many rows.
 pub data Refolding { folds: Folds, gets_fold_all: Bool }
 
-pub fn refold(folds: Folds, pasted: Codebase) -> Refolding fails Mistake {
+fn refold(folds: Folds, pasted: Codebase) -> Refolding fails Mistake {
   claim if succeeds { fits(result.folds, pasted.names) }
   claim if pasted.size() <= max_rows { succeeds and not result.gets_fold_all }
 
@@ -115,21 +115,38 @@ pub fn refold(folds: Folds, pasted: Codebase) -> Refolding fails Mistake {
   Refolding { folds: all, gets_fold_all: true }
 }
 
+// What new counts leave of the steps, the pins and the folds. The dialog tells her this, and
+// `record` carries it out.
+pub data Carryover { steps: List<Step>, pins: Pins, refolding: Refolding, leaves_example: Bool }
+
+// `is_example` says that the counts are an untouched example's. Its steps and pins say nothing
+// about other code, even if the names match.
+pub fn Document.carry_over(self, pasted: Codebase, is_example: Bool) -> Carryover fails Mistake {
+  refolding = refold(@folds, pasted)
+  leaves_example = is_example and not pasted.is_same_as(@recorded)
+  Carryover {
+    steps: if leaves_example { [] } else { steps_that_stay(@steps, pasted) },
+    pins: if leaves_example { Set() } else { pins_that_stay(@pins, pasted) },
+    refolding,
+    leaves_example,
+  }
+}
+
 // Takes new counts, as after a fresh scan. If they can't be folded to fit, nothing changes.
-pub fn Document.record(edit self, take codebase: Codebase) fails Mistake {
+pub fn Document.record(edit self, take codebase: Codebase, is_example: Bool = false) fails Mistake {
+  spec leaves_example = is_example and not (old codebase).is_same_as(old @recorded)
   claim if succeeds { identical(@recorded, old codebase) } else { identical(self, old self) }
-  claim if succeeds {
+  claim if succeeds and not leaves_example {
     @steps == (old @steps).filter(step => has_both_ends(old codebase, step))
   }
 
-  claim if succeeds { are_kept(old @pins, old codebase, @pins) }
+  claim if succeeds and not leaves_example { are_kept(old @pins, old codebase, @pins) }
+  claim if succeeds and leaves_example { @steps.is_empty() and @pins.is_empty() }
   claim if succeeds { fits(@folds, @recorded.names) }
   claim if (old codebase).size() <= max_rows { succeeds }
 
-  @folds = refold(@folds, codebase).folds
-  @steps = steps_that_stay(@steps, codebase)
-  @pins = pins_that_stay(@pins, codebase)
-  @recorded = codebase
+  kept = @carry_over(codebase, is_example)
+  (@recorded, @steps, @pins, @folds) = (codebase, kept.steps, kept.pins, kept.refolding.folds)
 }
 
 // Adds either module if it's new. If there isn't room for both, or one is a folded folder, nothing

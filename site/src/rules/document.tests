@@ -263,6 +263,14 @@ test "a pin goes when either of its modules does, and outlasts its link" {
   expect pasted.pins.keys() == [("b", "c")]
 }
 
+test "other counts over an example take its steps and pins, and the same ones don't" {
+  var same = pinned_ring(), other = pinned_ring()
+  same.record(codebase_of([("c", "a", 4), ("b", "c", 2), ("a", "b", 1)]), is_example: true)
+  expect same.steps == pinned_ring().steps and same.pins == pinned_ring().pins
+  other.record(codebase_of([("a", "b", 9), ("b", "c", 2), ("c", "a", 4)]), is_example: true)
+  expect other.steps == [] and other.pins.is_empty()
+}
+
 test "pinning and unpinning change just those pins" {
   var document = ring_with_steps()
   document.set_pinned(pinned_ring().pins, true)

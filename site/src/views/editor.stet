@@ -7,7 +7,7 @@ import widgets/dialog
 import ../project
 import ../rules/codebase { Codebase }
 import ../rules/direction { isolated }
-import ../rules/document
+import ../rules/document { Carryover }
 import ../rules/fields { Mistake }
 import ../rules/folders
 import ../rules/reading { OddName, Reading }
@@ -95,20 +95,18 @@ pub view Editor() {
   }
 }
 
-// Whether the pasted modules fit in the grid's rows.
-type Fit = as_they_are | folded(rows: Size) | refused(Mistake)
+// There's nothing to show while the text has a mistake, or no modules.
+type Fit = nothing_to_show | refused(Mistake) | fits(Carryover)
 
-fn fit_of(pasted: Codebase) -> Fit {
-  refolded = document.refold(project.folds, pasted) catch mistake { return :refused(mistake) }
-  if not refolded.gets_fold_all { return :as_they_are }
-  :folded(folders.row_count(refolded.folds, pasted.names))
+fn fit_of(read: Reading) -> Fit {
+  if not read.problems.is_empty() or read.codebase.size() == 0 { return :nothing_to_show }
+  :fits(project.carryover_for(read.codebase) catch mistake { return :refused(mistake) })
 }
 
 view Form() {
   live read = reading.read(@text)
-  live fit = fit_of(@read.codebase)
-  live can_show =
-    @read.problems.is_empty() and @read.codebase.size() > 0 and @fit is not :refused(_)
+  live fit = fit_of(@read)
+  live can_show = @fit is :fits(_)
   live lines = @text.lines()
   live marks = @read.problems.map(problem => code_view.Mark {
     line: problem.line,
@@ -171,42 +169,49 @@ view Verdict(read: Reading, fit: Fit) {
         "And {(read.problems.size - max_problems_shown).with_noun("more line", "more lines")}."
       </p>
     }
-    if read.problems.is_empty() and read.codebase.size() > 0 {
-      <p>
-        "Found {wording.modules(read.codebase.size())} and {wording.references(read.codebase.total())}. "
-        if fit is not :refused(_) { "They'll replace what's in the grid." }
-      </p>
-      if fit is :refused(mistake) {
+    match fit {
+      :nothing_to_show => {}
+      :refused(mistake) => {
+        <p>{size_of(read.codebase)}</p>
         <p class="danger">"They don't fit, even with Fold all. {mistake.explain()}"</p>
-      } else {
-        if fit is :folded(rows) {
-          <p>
-            "The grid shows up to {codebase.max_rows} rows, so Fold all will fold them into {rows.with_noun("row", "rows")}."
-          </p>
-        }
-        if not project.steps.is_empty() { <p>{fate_of_steps(read.codebase)}</p> }
-        if loss_of_pins(read.codebase) is some(loss) { <p>{loss}</p> }
+      }
+      :fits(kept) => {
+        <p>"{size_of(read.codebase)} They'll replace what's in the grid."</p>
+        <Consequences pasted={read.codebase} kept={kept}/>
       }
     }
     <OddNames found={read.odd_names}/>
   </div>
 }
 
-fn fate_of_steps(pasted: Codebase) -> Text {
-  if project.replaces_example(pasted) { return wording.leaving_behind(project.steps.size) }
-  kept = document.steps_that_stay(project.steps, pasted).size
-  wording.carrying_over(kept, project.steps.size - kept)
+fn size_of(pasted: Codebase) -> Text {
+  "Found {wording.modules(pasted.size())} and {wording.references(pasted.total())}."
 }
 
-fn loss_of_pins(pasted: Codebase) -> Text? {
-  is_example = project.replaces_example(pasted)
-  kept = if is_example { 0 } else { document.pins_that_stay(project.pins, pasted).size }
-  if kept == project.pins.size { return none }
-  lost = (project.pins.size - kept).with_noun("pin", "pins")
-  if is_example {
-    "{lost} will go with the example."
-  } else {
-    "{lost} will go, as a module is missing."
+view Consequences(pasted: Codebase, kept: Carryover) {
+  live lost_steps = project.steps.size - kept.steps.size
+  live lost_pins = project.pins.size - kept.pins.size
+
+  if kept.refolding.gets_fold_all {
+    rows = folders.row_count(kept.refolding.folds, pasted.names)
+    <p>
+      "The grid shows up to {codebase.max_rows} rows, so Fold all will fold them into {rows.with_noun("row", "rows")}."
+    </p>
+  }
+  if not project.steps.is_empty() {
+    <p>
+      if kept.leaves_example {
+        {wording.leaving_behind(@lost_steps)}
+      } else {
+        {wording.carrying_over(kept.steps.size, @lost_steps)}
+      }
+    </p>
+  }
+  if @lost_pins > 0 {
+    <p>
+      "{@lost_pins.with_noun("pin", "pins")} will go"
+      if kept.leaves_example { " with the example." } else { ", as a module is missing." }
+    </p>
   }
 }
 
