@@ -1,4 +1,4 @@
-// Suggests the cuts that untangle a knot, and the merges that might spare some of them.
+// Suggests the cuts that untangle a knot, and the merges that might replace some of them.
 import ./cell_sums
 import ./codebase { Codebase }
 import ./knots { Knots }
@@ -99,12 +99,12 @@ pub spec fn cuts_no_pin(layout: Layout, cuts: [Step]) -> Bool {
 }
 
 // Whether there's a mark in this cell, above the diagonal and inside the box of a module's knot,
-// that the pins don't spare.
+// that the pins don't protect.
 pub spec fn is_red_mark(layout: Layout, module: Size, from: Size, to: Size) -> Bool {
   layout.knots.links.has_link(from, to)
     and layout.knots.are_together(module, from)
     and layout.is_above_diagonal(from, to)
-    and not layout.is_spared(from, to)
+    and not layout.is_protected(from, to)
 }
 
 // Whether a list has one cut for each of those marks, and nothing else.
@@ -266,7 +266,7 @@ fn upward_cuts(layout: Layout, module: Size) -> List<Step> {
       if count > 0
           and from != to
           and points_up(layout, module, from, to)
-          and not layout.spares(from, to) {
+          and not layout.protects(from, to) {
         cuts.push(:cut(names[from], names[to]))
       }
     }

@@ -47,8 +47,9 @@ test "the cuts leave no cycle, and each of them is needed" (sketch: Sketch) {
     for b in 0..a { expect not (reach[a][b] and reach[b][a]) }
   }
 
-  for spared in cuts {
-    expect steps.largest_knot(steps.WorkList.of(built, cuts.filter(cut => cut != spared)).left) > 0
+  for left_out in cuts {
+    expect steps.largest_knot(steps.WorkList.of(built, cuts.filter(cut => cut != left_out)).left)
+      > 0
   }
 }
 

@@ -12,7 +12,7 @@ spec fn are_upward_cuts(layout: Layout, module: Size, cuts: [Step], row: Int, co
           == ((from < row or (from == row and to < column))
             and layout.knots.links.has_link(from, to)
             and points_up(layout, module, from, to)
-            and not layout.is_spared(from, to))
+            and not layout.is_protected(from, to))
       }
     }
 }
@@ -24,7 +24,7 @@ proof fn red_marks_point_up(layout: Layout, module: Size) {
       is_red_mark(layout, module, from, to)
         == (layout.knots.links.has_link(from, to)
           and points_up(layout, module, from, to)
-          and not layout.is_spared(from, to))
+          and not layout.is_protected(from, to))
     }
   }
 }
@@ -42,7 +42,7 @@ proof fn pins_point_down(layout: Layout, module: Size) {
   )
   claim every from in 0..layout.knots.size() {
     every to in 0..layout.knots.size() {
-      if from != to and points_up(layout, module, from, to) { not layout.is_spared(from, to) }
+      if from != to and points_up(layout, module, from, to) { not layout.is_protected(from, to) }
     }
   }
 

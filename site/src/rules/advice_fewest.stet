@@ -1,6 +1,9 @@
-// Why no other cuts untangle a small knot for less. Once some cuts have left no cycle, rank each
-// member by how many modules it reaches. Each link that's left goes down, so the cuts include all
-// that point up, and the layout's own ranks leave no more than that.
+// Why a card's cuts are as cheap as it promises. No other cuts untangle a knot of up to 14 for less
+// (`no_cuts_cost_less`), and no one cut does for a knot of up to 200 (`no_single_cut_costs_less`).
+//
+// Both go the same way. Once the rival cuts have left no cycle, rank each member by how many others
+// it reaches. Each link that's left goes down, so those cuts include all that point up, and the
+// layout's own ranks leave no more than that.
 part of advice
 
 spec fn members_of(layout: Layout, module: Size) -> List<Int> {

@@ -25,7 +25,7 @@ pub type Folding {
   claim every module, row in @row_of {
     @is_folded[row] or @rows.codebase.names[row] == @modules.codebase.names[module]
   }
-  // The rows' order spares just the cells that have a pinned link behind them.
+  // The cells that count as pinned are just those that have a pinned link behind them.
   claim @pinned.size() == @row_of.size and every row in 0..@is_folded.size {
     every column in 0..@is_folded.size {
       @rows.pinned.links.has_link(row, column)

@@ -95,14 +95,15 @@ pub fn role_of(layered: Layout, from: Size, to: Size) -> Role {
   claim (result is :inside) == (from == to)
   claim (result is :clean) == not knots.reach_each_other(layered.knots.links, from, to)
 
-  // The red marks are those above the diagonal, apart from any that the pins spare.
+  // The red marks are those above the diagonal, apart from any that the pins protect.
   claim if layered.knots.links.has_link(from, to) {
-    (result is :upward) == (layered.is_above_diagonal(from, to) and not layered.is_spared(from, to))
+    (result is :upward)
+      == (layered.is_above_diagonal(from, to) and not layered.is_protected(from, to))
   }
 
   if from == to { return :inside }
   if not layered.knots.are_together(from, to) { return :clean }
-  if layered.ranks[from] <= layered.ranks[to] and not layered.spares(from, to) {
+  if layered.ranks[from] <= layered.ranks[to] and not layered.protects(from, to) {
     :upward
   } else {
     :knotted

@@ -110,8 +110,9 @@ pub spec fn leave_fewest(
 }
 
 // Whether they leave no more references pointing up than any one link has, if that isn't pinned and
-// is the only one that some other ranks leave.
-pub spec fn beat_single_cuts(
+// is the only one that some other ranks leave. It's `ranking.no_single_cut_is_lighter`, in
+// references.
+pub spec fn no_single_cut_takes_fewer(
   codebase: Codebase,
   pinned: Network,
   members: [Int],
@@ -142,7 +143,7 @@ pub spec fn are_best_ranks(
 ) -> Bool {
   spare_pins(pinned, members, ranks)
     and (members.size > ranking.max_exact_size or leave_fewest(codebase, pinned, members, ranks))
-    and (members.size > max_rows or beat_single_cuts(codebase, pinned, members, ranks))
+    and (members.size > max_rows or no_single_cut_takes_fewer(codebase, pinned, members, ranks))
 }
 
 // Whether a knot's members have different ranks, and the best ones unless its pins form a loop.
@@ -280,7 +281,7 @@ fn order_among(codebase: Codebase, pinned: Knots, members: [Size]) -> List<Size>
   }
 
   prove if members.size <= max_rows {
-    beat_single_cuts(codebase, pinned.links, numbers, ranking.ranks_in(order))
+    no_single_cut_takes_fewer(codebase, pinned.links, numbers, ranking.ranks_in(order))
   } by {
     single_cuts_weigh_alike(codebase, pinned.links, numbers, weights, pins, ranking.ranks_in(order))
   }
@@ -323,16 +324,16 @@ fn weight_of(count: Int) -> Int {
 
 pub fn Layout.has_pins(self) -> Bool { @pinned.links.uses.any(targets => not targets.is_empty()) }
 
-// Whether a link is never suggested as a cut. Cutting one between two members of a pinned loop
-// would free nothing.
-pub fn Layout.spares(self, from: Size, to: Size) -> Bool {
+// Whether a link is never suggested as a cut. That's so if it's pinned, or is between two members
+// of a pinned loop, where cutting it would free nothing.
+pub fn Layout.protects(self, from: Size, to: Size) -> Bool {
   require from < @knots.size() and to < @knots.size()
-  claim result == @is_spared(from, to)
+  claim result == @is_protected(from, to)
 
   @pinned.links.uses[from].has(to) or @pinned.are_together(from, to)
 }
 
-pub spec fn Layout.is_spared(self, from: Int, to: Int) -> Bool {
+pub spec fn Layout.is_protected(self, from: Int, to: Int) -> Bool {
   @pinned.links.has_link(from, to) or knots.reach_each_other(@pinned.links, from, to)
 }
 

@@ -101,8 +101,8 @@ proof fn single_cuts_weigh_alike(
   ranks: [Int],
 ) {
   require are_weights_of(codebase, members, weights) and are_pins_of(pinned, members, pins)
-  require ranking.beat_single_cuts(weights, pins, ranks)
-  claim beat_single_cuts(codebase, pinned, members, ranks)
+  require ranking.no_single_cut_is_lighter(weights, pins, ranks)
+  claim no_single_cut_takes_fewer(codebase, pinned, members, ranks)
 
   (references, links) =
     (measured(codebase, members, :references), measured(codebase, members, :links))

@@ -13,8 +13,28 @@ part ranking_single_lemmas
 part ranking_terms
 part ranking_wide
 
-// The exact search doubles its time with each member, so a larger knot gets a good guess instead.
 pub const max_exact_size = 14
+const max_wide_size = 18
+
+type Search =
+  // Finds the cheapest order, but doubles its time with each member.
+  | exact
+  // Makes small moves, searches widely and tries each single cut. It nearly always finds the
+  // cheapest.
+  | wide
+  // The same without the wide search, so its order can be well over the cheapest.
+  | quick
+  // Just puts the most used members first. So large a knot is never drawn member by member, so
+  // nobody would see the cuts that a search found.
+  | skipped
+
+// Which search a knot of this many members gets.
+fn search_for(size: Size) -> Search {
+  if size <= max_exact_size { return :exact }
+  if size <= max_wide_size { return :wide }
+  if size <= codebase.max_rows { return :quick }
+  :skipped
+}
 
 // `weights[a][b]` is the cost of cutting the link from `a` to `b`, or 0 if there isn't one.
 // `pins[a]` has the members to which `a`'s link can't be cut. Those links mustn't form a loop.
@@ -27,10 +47,10 @@ pub fn cheapest_order(weights: [List<Int>], pins: [List<Size>]) -> List<Size> {
   }
 
   claim if are_weights(weights) and weights.size <= codebase.max_rows {
-    beat_single_cuts(weights, pins, ranks_in(result))
+    no_single_cut_is_lighter(weights, pins, ranks_in(result))
   }
 
-  order = if weights.size <= max_exact_size {
+  order = if search_for(weights.size) is :exact {
     exact_order(with_heavy_pins(weights, pins))
   } else {
     guessed_order(weights, pins)
@@ -44,9 +64,9 @@ pub fn cheapest_order(weights: [List<Int>], pins: [List<Size>]) -> List<Size> {
   }
 
   prove if are_weights(weights) and weights.size <= max_exact_size {
-    beat_single_cuts(weights, pins, ranks_in(order))
+    no_single_cut_is_lighter(weights, pins, ranks_in(order))
   } by {
-    cheapest_beats_single_cuts(weights, pins, ranks_in(order))
+    cheapest_is_no_heavier(weights, pins, ranks_in(order))
   }
 
   order
@@ -58,7 +78,7 @@ fn guessed_order(weights: [List<Int>], pins: [List<Size>]) -> List<Size> {
   require pins.size == weights.size
   claim is_order_of(result, weights.size)
   claim if are_weights(weights) and weights.size <= codebase.max_rows {
-    beat_single_cuts(weights, pins, ranks_in(result))
+    no_single_cut_is_lighter(weights, pins, ranks_in(result))
   }
 
   var order = List.filled_by(weights.size, member => Size(member))
@@ -78,14 +98,12 @@ fn improve(weights: [List<Int>], pins: [List<Size>], edit order: List<Size>) {
   proved require is_order_of(order, weights.size)
   claim is_order_of(order, weights.size)
   claim if are_weights(weights) and weights.size <= codebase.max_rows {
-    beat_single_cuts(weights, pins, ranks_in(order))
+    no_single_cut_is_lighter(weights, pins, ranks_in(order))
   }
 
-  // So large a knot is never drawn member by member, so nobody would see the cuts that a search
-  // found.
-  if weights.size > codebase.max_rows { return }
-
+  search = search_for(weights.size)
+  if search is :skipped { return }
   make_moves(weights, pins, edit order)
-  if weights.size <= max_wide_size { search_widely(weights, pins, edit order) }
+  if search is :wide { search_widely(weights, pins, edit order) }
   try_single_cuts(weights, pins, edit order)
 }

@@ -25,6 +25,15 @@ fn random_weights(seed: u32, size: Int, rarity: Int) -> List<List<Int>> {
   }))
 }
 
+test search_for {
+  14  => :exact
+  15  => :wide
+  18  => :wide
+  19  => :quick
+  200 => :quick
+  201 => :skipped
+}
+
 test "a small knot gets the cheapest order of all" (seed: u32) {
   weights = random_weights(seed, seed % 7, 2)
   order = cheapest_order(weights, no_pins(weights))

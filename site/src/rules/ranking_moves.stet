@@ -25,7 +25,7 @@ fn make_moves(weights: [List<Int>], pins: [List<Size>], edit order: List<Size>) 
       if swap_best_stretches(weights, pinned_by, edit order[start..]) { has_moved = true }
     }
 
-    if not has_moved and not spare_needless_cuts(weights, edit order) { return }
+    if not has_moved and not drop_needless_cuts(weights, edit order) { return }
   }
 }
 
@@ -84,20 +84,20 @@ fn swap_best_stretches(weights: [List<Int>], pinned_by: [List<Size>], edit order
 
 // A cut is needless if putting it back would close no cycle. Returns whether there were any. No
 // link that pointed down is turned upward.
-fn spare_needless_cuts(weights: [List<Int>], edit order: List<Size>) -> Bool {
+fn drop_needless_cuts(weights: [List<Int>], edit order: List<Size>) -> Bool {
   claim is_permutation(order, old order)
 
-  var has_spared = false
+  var has_dropped = false
   for late in 0..order.size {
     for early in reverse 0..late {
       if weights[order[early]][order[late]] == 0 { continue }
       needed = needed_by_last(weights, order[early..late + 1]) else continue
       order[early..late + 1].sort_by(member => not needed.has(member))
-      has_spared = true
+      has_dropped = true
     }
   }
 
-  has_spared
+  has_dropped
 }
 
 // The members of a stretch that its last one reaches by links that aren't cut. It's none if the

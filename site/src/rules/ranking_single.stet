@@ -7,7 +7,7 @@ fn try_single_cuts(weights: [List<Int>], pins: [List<Size>], edit order: List<Si
   require pins.size == weights.size
   proved require is_order_of(order, weights.size)
   claim is_order_of(order, weights.size)
-  claim if are_weights(weights) { beat_single_cuts(weights, pins, ranks_in(order)) }
+  claim if are_weights(weights) { no_single_cut_is_lighter(weights, pins, ranks_in(order)) }
 
   uses = uses_in(weights)
   var cost = cost_of(weights, order)

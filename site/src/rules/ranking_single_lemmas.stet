@@ -94,9 +94,9 @@ proof fn costs_one_link(weights: [List<Int>], ranks: [Int], from: Size, to: Size
   )
 }
 
-proof fn cheapest_beats_single_cuts(weights: [List<Int>], pins: [List<Size>], ranks: [Int]) {
+proof fn cheapest_is_no_heavier(weights: [List<Int>], pins: [List<Size>], ranks: [Int]) {
   require are_weights(weights) and is_cheapest_sparing(weights, pins, ranks)
-  claim beat_single_cuts(weights, pins, ranks)
+  claim no_single_cut_is_lighter(weights, pins, ranks)
 
   prove every from in 0..weights.size {
     every to in 0..weights.size {

@@ -49,7 +49,8 @@ pub spec fn is_cheapest(weights: [List<Int>], ranks: [Int]) -> Bool {
   }
 }
 
-// Whether each pinned link goes to a lower rank, so that none has to be cut.
+// Whether each pinned link goes to a lower rank, so that none has to be cut. Here and in the other
+// rules, to spare the pins is to cut none of them.
 pub spec fn spares(pins: [List<Size>], ranks: [Int]) -> Bool {
   every from, targets in pins {
     every to in targets { (ranks.get(to) else 0) < (ranks.get(from) else 0) }
@@ -85,7 +86,12 @@ pub spec fn is_single_cut(weights: [List<Int>], pins: [List<Size>], from: Size, 
     }
 }
 
-pub spec fn beat_single_cuts(weights: [List<Int>], pins: [List<Size>], ranks: [Int]) -> Bool {
+// Whether these ranks cost no more than any such link weighs.
+pub spec fn no_single_cut_is_lighter(
+  weights: [List<Int>],
+  pins: [List<Size>],
+  ranks: [Int],
+) -> Bool {
   opaque
   every from in 0..weights.size {
     every to in 0..weights.size {

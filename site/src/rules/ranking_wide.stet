@@ -3,8 +3,6 @@
 // win.
 part of ranking
 
-const max_wide_size = 18
-
 // Of each length, it follows only this many of the cheapest beginnings. That bounds its time, and
 // is the only way in which it can miss the cheapest order.
 const max_beginnings = 1000
