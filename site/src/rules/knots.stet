@@ -1,6 +1,8 @@
 // A knot is two or more modules that can all reach each other.
 import ./network { Network }
 
+part knots_lemmas
+
 pub spec fn reach_each_other(links: Network, a: Int, b: Int) -> Bool {
   links.reaches(a, b) and links.reaches(b, a)
 }
@@ -14,6 +16,9 @@ pub type Knots { pub readonly links: Network, pub readonly labels: List<Size> }
     every b in 0..@labels.size { (@labels[a] == @labels[b]) == reach_each_other(@links, a, b) }
   }
 
+// A module is `reached` only while one knot is being found, and is `placed` once its own has been.
+type Stage = waiting | reached | placed
+
 // A knot's label is its lowest member. The work list calls this for every step, so it follows each
 // link only a few times.
 pub fn Knots.of(take links: Network) -> Knots {
@@ -21,117 +26,70 @@ pub fn Knots.of(take links: Network) -> Knots {
 
   size = links.size()
   backward = links.reversed()
-  proof network.reaches_backward(links, backward)
   proof network.is_transitive(links)
 
-  // Any order gives the same knots. In this one, all that a knot uses is labeled before it, so no
-  // search strays outside a knot.
+  // Any order gives the same knots. This one is for speed, as each knot comes after all that it
+  // uses.
   starts = backward.depth_first_order()
-  var labels = List.filled(size, Size(0)), is_unlabeled = List.filled(size, true)
-  var is_below = List.filled(size, false)
+  var labels = List.filled(size, Size(0)), stages = List.filled(size, Stage.waiting)
   for done, first in starts {
-    invariant are_labeled_so_far(links, labels, is_unlabeled)
-    invariant every a in starts[..done] { not is_unlabeled[a] }
-    invariant is_below.size == size and every flag in is_below { not flag }
+    invariant are_labeled_so_far(links, labels, stages)
+    invariant every a in starts[..done] { stages[a] is :placed }
 
-    if not is_unlabeled[first] { continue }
-    spec was_unlabeled = is_unlabeled
-    spec labels_before = labels
-
-    // The knot is all that this module reaches, and that also reaches it.
-    below = links.sweep(first, edit is_unlabeled)
-    for at, module in below {
-      invariant is_below.size == size and every a in 0..size { is_below[a] == below[..at].has(a) }
-
-      is_below[module] = true
-    }
-
-    members = backward.sweep(first, edit is_below)
-    prove every a in 0..size { members.has(a) == reach_each_other(links, first, a) } by {
-      sweeps_find_knot(links, backward, first, below, members, a)
-    }
-
-    label = members.min() else panic("a sweep finds its start")
+    if stages[first] is :placed { continue }
+    spec before = labels
+    members = place_knot(links, backward, first, edit stages)
+    label = members.min() else panic("a knot has its first member")
     for at, module in members {
       invariant labels.size == size and every a in 0..size {
-        labels[a] == if members[..at].has(a) { label } else { labels_before[a] }
+        labels[a] == if members[..at].has(a) { label } else { before[a] }
       }
 
       labels[module] = label
-    }
-
-    for at, module in below {
-      invariant is_below.size == size and is_unlabeled.size == size and every a in 0..size {
-        is_stray = below.has(a) and not members.has(a)
-        is_below[a] == (is_stray and not below[..at].has(a))
-          and is_unlabeled[a] == (was_unlabeled[a] and not members.has(a) and not is_below[a])
-      }
-
-      if is_below[module] { (is_below[module], is_unlabeled[module]) = (false, true) }
     }
   }
 
   Knots { links, labels }
 }
 
-// Whether each knot is either unlabeled, or has one of its own members as its label.
-spec fn are_labeled_so_far(links: Network, labels: [Size], is_unlabeled: [Bool]) -> Bool {
-  labels.size == links.size() and is_unlabeled.size == links.size() and every a, label in labels {
-    label < labels.size
-      and if not is_unlabeled[a] {
-        reach_each_other(links, a, label) and every b in 0..labels.size {
-          if reach_each_other(links, a, b) { not is_unlabeled[b] and labels[b] == label }
-        }
-      }
+// Finds all that `first` reaches and is reached by, and marks them as placed.
+fn place_knot(links: Network, backward: Network, first: Size, edit stages: [Stage]) -> List<Size> {
+  spec size = links.size()
+  proved require network.are_opposite(links, backward) and backward.size() == size
+  proved require first < size and stages.size == size and stages[first] is :waiting
+  proved require every a, stage in stages {
+    stage is :waiting or (stage is :placed and not reach_each_other(links, first, a))
   }
-}
 
-// A chain from one member of a knot to another never leaves the knot, so neither sweep misses any.
-proof fn sweeps_find_knot(
-  links: Network,
-  backward: Network,
-  first: Size,
-  below: [Size],
-  members: [Size],
-  module: Size,
-) {
-  require network.are_opposite(links, backward) and below.has(first) and members.has(first)
-  require every a in below {
-    every b: Size {
-      if links.has_link(a, b) and reach_each_other(links, first, b) { below.has(b) }
+  claim every a: Size {
+    result.has(a) == (a < size and reach_each_other(links, first, a))
+  }
+
+  claim every a, was in old stages {
+    stages[a] == if result.has(a) { Stage.placed } else { was }
+  }
+
+  reached = links.sweep(first, edit stages, Stage.waiting, Stage.reached)
+  members = backward.sweep(first, edit stages, Stage.reached, Stage.placed)
+  proof network.reaches_backward(links, backward)
+  prove every a in 0..size { members.has(a) == reach_each_other(links, first, a) } by {
+    sweeps_find_knot(links, backward, first, reached, members, a)
+  }
+
+  // In the order that `Knots.of` uses, all that's outside this knot and in its reach has been
+  // placed, so the first sweep finds only members. But nothing proves that of the order. The proof
+  // needs the second sweep to pick out the members, and this loop to put any others back.
+  spec swept = stages
+  for at, module in reached {
+    invariant stages.size == size and every a in 0..size {
+      is_put_back = swept[a] is :reached and reached[..at].has(a)
+      stages[a] == if is_put_back { Stage.waiting } else { swept[a] }
     }
+
+    if stages[module] is :reached { stages[module] = :waiting }
   }
 
-  require every a in members {
-    every b in below {
-      if backward.has_link(a, b) { members.has(b) }
-    }
-  }
-
-  claim if reach_each_other(links, first, module) { members.has(module) }
-
-  if not reach_each_other(links, first, module) { return }
-  network.reaches_backward(links, backward)
-  network.is_transitive(links)
-  network.reaches_itself(links, first)
-  prove every a: Int, b: Int {
-    if links.has_link(a, b) { links.reaches(a, b) }
-  } by {
-    network.reaches_by_link(links, a, b)
-  }
-
-  prove every other: Int {
-    if links.reaches(first, other) { has_if_in_knot(links, first, below, other) }
-  } by {
-    network.spreads(links, m => has_if_in_knot(links, first, below, m), first, other)
-  }
-
-  network.spreads(backward, m => has_if_in_knot(backward, first, members, m), first, module)
-}
-
-spec fn has_if_in_knot(links: Network, first: Size, found: [Size], module: Int) -> Bool {
-  links.reaches(first, module)
-    and (not links.reaches(module, first) or any member in found { member == module })
+  members
 }
 
 pub fn Knots.size(self) -> Size { @labels.size }

@@ -144,39 +144,9 @@ pub fn Network.reached_from(self, start: Size) -> List<Bool> {
   claim every module in 0..@size() { result[module] == @reaches(start, module) }
 
   var is_reached = List.filled(@size(), false)
-  var waiting: List<Size> = [start]
-  is_reached[start] = true
-  proof reaches_itself(self, start)
-  while waiting.pop() is some(from) {
-    invariant every module in waiting { module < @size() and is_reached[module] }
-    invariant every module in 0..@size() {
-      if is_reached[module] { @reaches(start, module) }
-    }
+  _ = @sweep(start, edit is_reached, false, true)
 
-    // A module that's no longer waiting has had all of its links followed.
-    invariant every a in 0..@size() {
-      if is_reached[a] and not waiting.has(a) {
-        every b in @uses[a] { is_reached[b] }
-      }
-    }
-
-    for at, to in @uses[from] {
-      invariant every b in @uses[from][..at] { is_reached[b] }
-      invariant every a in 0..@size() {
-        if is_reached[a] and a != from and not waiting.has(a) {
-          every b in @uses[a] { is_reached[b] }
-        }
-      }
-
-      if not is_reached[to] {
-        proof reaches_onward(self, start, from, to)
-        is_reached[to] = true
-        waiting.push(to)
-      }
-    }
-  }
-
-  // Nothing is waiting, so no link leads out of what has been marked.
+  // No link leads out of what has been marked.
   prove every module in 0..@size() {
     if @reaches(start, module) { is_reached[module] }
   } by {
@@ -186,40 +156,48 @@ pub fn Network.reached_from(self, start: Size) -> List<Bool> {
   is_reached
 }
 
-// Finds the modules that `start` reaches by way of open ones, and closes them.
-pub fn Network.sweep(self, start: Size, edit is_open: [Bool]) -> List<Size> {
-  require start < @size() and is_open.size == @size()
-  proved require is_open[start]
+// Finds the modules that `start` reaches by way of those marked `open`, and marks them `closed`.
+// The marks are the caller's, so that a short sweep takes no pass over all the modules.
+pub fn Network.sweep<T: Equal + Plain>(
+  self,
+  start: Size,
+  edit marks: [T],
+  open: T,
+  closed: T,
+) -> List<Size> {
+  require start < @size() and marks.size == @size()
+  proved require marks[start] == open and open != closed
   claim result.has(start)
   claim every module in result {
-    module < @size() and (old is_open)[module] and @reaches(start, module)
+    module < @size() and (old marks)[module] == open and @reaches(start, module)
   }
 
-  claim every module, was_open in old is_open {
-    is_open[module] == (was_open and not result.has(module))
+  claim every module, was in old marks {
+    marks[module] == if result.has(module) { closed } else { was }
   }
 
   claim every module in result {
-    every used in @uses[module] { not is_open[used] }
+    every used in @uses[module] { marks[used] != open }
   }
 
   var found: List<Size> = [start], done = 0
-  is_open[start] = false
+  marks[start] = closed
   proof reaches_itself(self, start)
   while done < found.size {
     // The modules before `done` have had their links followed, and the rest are waiting.
-    invariant 0 <= done <= found.size and @has_swept(start, old is_open, is_open, found, done)
+    invariant 0 <= done <= found.size
+      and @has_swept(start, old marks, marks, open, closed, found, done)
 
     from = found[done]
     for at, to in @uses[from] {
       invariant done < found.size
         and found[done] == from
-        and @has_swept(start, old is_open, is_open, found, done)
-      invariant every used in @uses[from][..at] { not is_open[used] }
+        and @has_swept(start, old marks, marks, open, closed, found, done)
+      invariant every used in @uses[from][..at] { marks[used] != open }
 
-      if is_open[to] {
+      if marks[to] == open {
         proof reaches_onward(self, start, from, to)
-        is_open[to] = false
+        marks[to] = closed
         found.push(to)
       }
     }
@@ -231,25 +209,27 @@ pub fn Network.sweep(self, start: Size, edit is_open: [Bool]) -> List<Size> {
 }
 
 // What holds once a sweep has followed the links of the first `done` modules that it found.
-spec fn Network.has_swept(
+spec fn Network.has_swept<T: Equal + Plain>(
   self,
   start: Size,
-  was_open: [Bool],
-  is_open: [Bool],
+  before: [T],
+  marks: [T],
+  open: T,
+  closed: T,
   found: [Size],
   done: Int,
 ) -> Bool {
-  was_open.size == @size()
-    and is_open.size == @size()
+  before.size == @size()
+    and marks.size == @size()
     and found.has(start)
     and (every module in found {
-      module < @size() and was_open[module] and @reaches(start, module)
+      module < @size() and before[module] == open and @reaches(start, module)
     })
     and (every module in 0..@size() {
-      is_open[module] == (was_open[module] and not found.has(module))
+      marks[module] == if found.has(module) { closed } else { before[module] }
     })
     and every at, module in found {
-      at >= done or every used in @uses[module] { not is_open[used] }
+      at >= done or every used in @uses[module] { marks[used] != open }
     }
 }
 
