@@ -3,8 +3,8 @@ import ./cell_sums
 import ./codebase { Codebase }
 import ./knots { Knots }
 import ./layout {
-  Layout, Measure, Span, are_best_ranks, is_on_loop, is_well_ranked, leave_fewest, link_count,
-  measured, ranks_among, spare_pins,
+  Layout, Measure, Span, are_best_ranks, is_well_ranked, leave_fewest, link_count, measured,
+  ranks_among, spare_pins,
 }
 import ./network { Network }
 import ./ranking
@@ -245,7 +245,7 @@ fn looped_in(layout: Layout, module: Size) -> List<Text> {
   claim names_looped(layout, module, result)
 
   layout.knots.members(module)
-    .filter(member => is_on_loop(layout.pinned, member))
+    .filter(member => layout.pinned.is_in_knot(member))
     .map(member => layout.codebase.names[member])
     .sorted()
 }

@@ -102,6 +102,14 @@ pub spec fn Knots.is_knotted(self, module: Int) -> Bool {
     and any other in 0..@size() { other != module and @labels[other] == @labels[module] }
 }
 
+// The same for code, which can't call a spec function.
+pub fn Knots.is_in_knot(self, module: Size) -> Bool {
+  require module < @size()
+  claim result == @is_knotted(module)
+
+  @members(module).any(other => other != module)
+}
+
 // The modules that have a label, from the lowest.
 pub spec fn Knots.labeled(self, label: Int) -> List<Int> {
   claim every module in result { 0 <= module < @size() and @labels[module] == label }
@@ -145,21 +153,7 @@ pub fn Knots.largest(self) -> Size {
   claim every module in 0..@size() { @size_around(module) <= max(result, 1) }
   claim result == 0 or (result > 1 and any module in 0..@size() { @size_around(module) == result })
 
-  var sizes = List.filled(@size(), Size(0))
-  for done, label in @labels {
-    invariant sizes.size == @size()
-      and every other, size in sizes { size == @labels[..done].count(earlier => earlier == other) }
-
-    sizes[label] += 1
-  }
-
-  prove every module, label in @labels { sizes[label] == @size_around(module) }
-  var largest: Size = 0
-  for label in @labels {
-    if sizes[label] > max(largest, 1) { largest = sizes[label] }
-  }
-
-  largest
+  @largest_among(List.filled(@size(), true))
 }
 
 pub spec fn Knots.is_all_flagged(self, module: Int, is_flagged: [Bool]) -> Bool {
@@ -180,13 +174,26 @@ pub fn Knots.largest_among(self, is_flagged: [Bool]) -> Size {
       @is_all_flagged(module, is_flagged) and @size_around(module) == result
     })
 
-  var largest: Size = 0
-  for module in 0..@size() {
-    if not is_flagged[module] { continue }
-    size = @size_around(module)
-    if size > max(largest, 1) and @members(module).all(member => is_flagged[member]) {
-      largest = size
+  // Both of these go by label.
+  var sizes = List.filled(@size(), Size(0)), is_whole = List.filled(@size(), true)
+  for done, label in @labels {
+    invariant sizes.size == @size()
+      and every other, size in sizes { size == @labels[..done].count(earlier => earlier == other) }
+    invariant is_whole.size == @size() and every other, whole in is_whole {
+      whole == every module in 0..done { @labels[module] != other or is_flagged[module] }
     }
+
+    sizes[label] += 1
+    if not is_flagged[done] { is_whole[label] = false }
+  }
+
+  prove every module, label in @labels {
+    sizes[label] == @size_around(module) and is_whole[label] == @is_all_flagged(module, is_flagged)
+  }
+
+  var largest: Size = 0
+  for label in @labels {
+    if is_whole[label] and sizes[label] > max(largest, 1) { largest = sizes[label] }
   }
 
   largest

@@ -9,6 +9,15 @@ test "a link between two knots doesn't join them" {
   expect found.largest() == 3
 }
 
+test "a knot counts among the flagged ones only if all of its members are flagged" {
+  found = Knots.of(Network.of(codebase_of([
+    ("a", "b", 1), ("b", "a", 1), ("c", "d", 1), ("d", "e", 1), ("e", "c", 1),
+  ])))
+  expect found.largest_among([true, true, true, true, false]) == 2
+  expect found.largest_among([false, true, true, true, true]) == 3
+  expect found.largest_among([true, false, true, false, true]) == 0
+}
+
 test "with no cycle there's no knot" {
   expect Knots.of(Network.of(codebase_of([]))).largest() == 0
   expect Knots.of(Network.of(codebase_of([("a", "a", 1), ("a", "b", 1)]))).largest() == 0

@@ -269,7 +269,7 @@ fn order_among(codebase: Codebase, pinned: Knots, members: [Size]) -> List<Size>
 
   weights = weights_among(codebase, members)
   pins = pins_among(pinned.links, members)
-  if members.any(member => is_on_loop(pinned, member)) {
+  if members.any(member => pinned.is_in_knot(member)) {
     return ranking.order_with_loops(weights, pins, members.map(member => pinned.labels[member]))
   }
 
@@ -287,13 +287,6 @@ fn order_among(codebase: Codebase, pinned: Knots, members: [Size]) -> List<Size>
   }
 
   order
-}
-
-pub fn is_on_loop(pinned: Knots, module: Size) -> Bool {
-  require module < pinned.size()
-  claim result == pinned.is_knotted(module)
-
-  pinned.members(module).any(other => other != module)
 }
 
 fn pins_among(pinned: Network, members: [Size]) -> List<List<Size>> {

@@ -95,8 +95,9 @@ pub fn Step.applied_to(self, take codebase: Codebase) -> Codebase {
   codebase
 }
 
-// Applies a step to a codebase, and keeps its links in line.
-fn Step.take_in(self, edit codebase: Codebase, edit links: Network) {
+// Does what `applied_to` does, and makes the same change to the links. That's for speed, since
+// finding them afresh would take a pass over the whole grid for each step of the work list.
+fn Step.apply_with_links(self, edit codebase: Codebase, edit links: Network) {
   proved require links.mirrors(codebase)
   claim codebase == @applied_to(old codebase) and links.mirrors(codebase)
 
@@ -179,7 +180,7 @@ pub fn WorkList.of(recorded: Codebase, steps: [Step]) -> WorkList {
       == recorded.exact_total() - outcomes.sum(outcome => outcome.references_cut())
 
     (applies, references) = (step.applies_to(left), step.references_in(left))
-    step.take_in(edit left, edit links)
+    step.apply_with_links(edit left, edit links)
     largest = largest_in(copy links)
     outcomes.push(Outcome { step, applies, references, before, after: largest })
     before = largest
