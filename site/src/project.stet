@@ -43,15 +43,16 @@ pub live folds = @saved.value.folds
 pub live pins = @saved.value.pins
 pub live work = WorkList.of(@recorded, @steps)
 
-// The page shows the codebase as the work list leaves it.
-pub live layered = Layout.of(@work.left)
-pub live names = @layered.codebase.names
-pub live pinned = pin_rules.in_force(@pins, @recorded, @work)
+// The page shows the codebase as the work list leaves it. These go by its modules, whatever is
+// folded, as the figures and the Modules tab do.
+pub live module_layout = Layout.of(@work.left)
+pub live names = @module_layout.codebase.names
+pub live pins_in_force = pin_rules.in_force(@pins, @recorded, @work)
 
-// The grid and the cards show it as it's folded and pinned, and all else goes by the modules.
-pub live folded = Folding.of(@layered, @folds, pins: @pinned)
-pub live rows = @folded.rows
-pub live row_names = @rows.codebase.names
+// The grid and the cards go by rows, as they're folded and pinned.
+pub live folded = Folding.of(@module_layout, @folds, pins: @pins_in_force)
+pub live row_layout = @folded.rows
+pub live row_names = @row_layout.codebase.names
 pub live is_tangled = List.filled_by(@folded.size(), row => tangles.is_tangled(@folded, row))
 pub live held_knots = List.filled_by(@folded.size(), row => tangles.knot_held_by(@folded, row))
 pub live pinned_cells = @folded.pinned_cells()

@@ -29,7 +29,7 @@ task drop_typed_count {
 
 // While a row is selected, these have a shade for each module, and for each row.
 pub live module_shades: List<Shade>? = if @cell is some(cell) and cell.from == cell.to {
-  impact.shades(project.layered.knots.links, project.folded.modules_in(cell.from))
+  impact.shades(project.module_layout.knots.links, project.folded.modules_in(cell.from))
 } else {
   none
 }
@@ -38,7 +38,7 @@ pub live shades = @module_shades.map(shaded => impact.row_shades(project.folded,
 live carrying = @module_shades.map(shaded => impact.carrying_cells(project.folded, shaded))
 
 pub live cycle: List<Size>? = if @cell is some(cell) {
-  impact.shortest_loop(project.rows.knots.links, cell.from, cell.to)
+  impact.shortest_loop(project.row_layout.knots.links, cell.from, cell.to)
 } else {
   none
 }

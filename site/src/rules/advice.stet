@@ -75,7 +75,7 @@ pub spec fn names_knot(layout: Layout, module: Size, names: [Text]) -> Bool {
 // Whether some members of a module's knot form a loop by pinned links alone.
 pub spec fn has_pinned_loop(layout: Layout, module: Size) -> Bool {
   any member in 0..layout.knots.size() {
-    layout.knots.are_together(module, member) and layout.pinned.is_knotted(member)
+    layout.knots.are_together(module, member) and layout.pin_knots.is_knotted(member)
   }
 }
 
@@ -84,7 +84,7 @@ pub spec fn names_looped(layout: Layout, module: Size, names: [Text]) -> Bool {
   (every name in names { layout.codebase.names.has(name) })
     and every other, name in layout.codebase.names {
       names.has(name)
-        == (layout.knots.are_together(module, other) and layout.pinned.is_knotted(other))
+        == (layout.knots.are_together(module, other) and layout.pin_knots.is_knotted(other))
     }
 }
 
@@ -93,7 +93,7 @@ pub spec fn cuts_no_pin(layout: Layout, cuts: [Step]) -> Bool {
   names = layout.codebase.names
   (every cut in cuts { cut is :cut(_, _) }) and every from in 0..names.size {
     every to in 0..names.size {
-      if layout.pinned.links.has_link(from, to) { not cuts.has(:cut(names[from], names[to])) }
+      if layout.pin_knots.links.has_link(from, to) { not cuts.has(:cut(names[from], names[to])) }
     }
   }
 }
@@ -216,7 +216,7 @@ fn for_knot(layout: Layout, module: Size) -> Advice {
   upward = upward_cuts(layout, module)
   cuts = best_first(knot, upward)
   looped = looped_in(layout, module)
-  remaining = layout.pinned.largest_among(
+  remaining = layout.pin_knots.largest_among(
     layout.knots.labels.map(label => label == layout.knots.labels[module])
   )
   card = Advice { members: knot.names.sorted(), cuts, merges: best_merges(knot), looped, remaining }
@@ -245,7 +245,7 @@ fn looped_in(layout: Layout, module: Size) -> List<Text> {
   claim names_looped(layout, module, result)
 
   layout.knots.members(module)
-    .filter(member => layout.pinned.is_in_knot(member))
+    .filter(member => layout.pin_knots.is_in_knot(member))
     .map(member => layout.codebase.names[member])
     .sorted()
 }
@@ -382,8 +382,8 @@ pub proof fn pinned_loop_stays(layout: Layout, module: Size, cuts: [Step]) {
   links = Network.of(steps.after(layout.codebase, cuts))
   pins_are_left(layout, cuts, links)
   prove every member in 0..layout.knots.size() {
-    if layout.pinned.is_knotted(member) { is_on_cycle(links, member) }
+    if layout.pin_knots.is_knotted(member) { is_on_cycle(links, member) }
   } by {
-    keeps_cycle(layout.pinned, links, member)
+    keeps_cycle(layout.pin_knots, links, member)
   }
 }

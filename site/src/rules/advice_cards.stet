@@ -36,7 +36,7 @@ proof fn pins_point_down(layout: Layout, module: Size) {
   spec members = members_of(layout, module)
   claim are_best_ranks(
     layout.codebase,
-    layout.pinned.links,
+    layout.pin_knots.links,
     members,
     ranks_among(members, layout.ranks),
   )
@@ -46,7 +46,7 @@ proof fn pins_point_down(layout: Layout, module: Size) {
     }
   }
 
-  prove is_well_ranked(layout.codebase, layout.pinned, members, layout.ranks)
+  prove is_well_ranked(layout.codebase, layout.pin_knots, members, layout.ranks)
 }
 
 proof fn upward_cuts_are_red(layout: Layout, module: Size, upward: [Step], cuts: [Step]) {

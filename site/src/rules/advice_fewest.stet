@@ -270,7 +270,7 @@ proof fn other_costs(layout: Layout, module: Size, ranks: [Int], cuts: [Step]) {
 proof fn ranks_spare_pins(layout: Layout, module: Size, ranks: [Int], cuts: [Step]) {
   require module < layout.knots.size()
   require cuts_no_pin(layout, cuts) and cuts_upward(layout, module, ranks, cuts, false)
-  claim spare_pins(layout.pinned.links, members_of(layout, module), ranks)
+  claim spare_pins(layout.pin_knots.links, members_of(layout, module), ranks)
 }
 
 proof fn no_cuts_cost_less(layout: Layout, module: Size, card: Advice) {
@@ -356,6 +356,6 @@ proof fn single_cut_costs(layout: Layout, module: Size, other: ranking.Ranks, si
   (a, b) = (names.find(single.ends().0) else 0, names.find(single.ends().1) else 0)
   prove single == :cut(names[a], names[b])
   prove link_count(layout.codebase, members[a], members[b]) == price_of(layout.codebase, single)
-  prove not layout.pinned.links.has_link(members[a], members[b])
+  prove not layout.pin_knots.links.has_link(members[a], members[b])
   prove ranking.needs_only(grid, other.values, a, b)
 }

@@ -97,7 +97,7 @@ proof fn pins_are_left(layout: Layout, cuts: [Step], links: Network) {
   require cuts_no_pin(layout, cuts) and links.mirrors(steps.after(layout.codebase, cuts))
   claim links.size() == layout.knots.size()
   claim every from: Int, to: Int {
-    if layout.pinned.links.has_link(from, to) { links.has_link(from, to) }
+    if layout.pin_knots.links.has_link(from, to) { links.has_link(from, to) }
   }
 
   cuts_clear_counts(layout.codebase, cuts)
@@ -111,25 +111,27 @@ proof fn pins_are_left(layout: Layout, cuts: [Step], links: Network) {
 }
 
 // A module that's on a loop of some links is on a cycle of any that include them.
-proof fn keeps_cycle(pinned: Knots, links: Network, member: Size) {
-  require pinned.is_knotted(member)
+proof fn keeps_cycle(pin_knots: Knots, links: Network, member: Size) {
+  require pin_knots.is_knotted(member)
   require every from: Int, to: Int {
-    if pinned.links.has_link(from, to) { links.has_link(from, to) }
+    if pin_knots.links.has_link(from, to) { links.has_link(from, to) }
   }
 
   claim is_on_cycle(links, member)
 
   network.is_transitive(links)
   prove every a: Int, b: Int {
-    if pinned.links.reaches(a, b) { a == b or leads_to(links, a, b) }
+    if pin_knots.links.reaches(a, b) { a == b or leads_to(links, a, b) }
   } by {
     prove every c: Int, d: Int {
-      if (a == c or leads_to(links, a, c)) and pinned.links.has_link(c, d) { leads_to(links, a, d) }
+      if (a == c or leads_to(links, a, c)) and pin_knots.links.has_link(c, d) {
+        leads_to(links, a, d)
+      }
     } by {
       network.reaches_itself(links, d)
     }
 
-    network.spreads(pinned.links, other => a == other or leads_to(links, a, other), a, b)
+    network.spreads(pin_knots.links, other => a == other or leads_to(links, a, other), a, b)
   }
 }
 

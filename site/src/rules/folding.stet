@@ -15,7 +15,7 @@ pub type Folding {
   // Whether each row is a folder.
   pub readonly is_folded: List<Bool>,
   // The modules' links that are pinned.
-  pub readonly pinned: Network,
+  pub readonly pinned_links: Network,
 }
   // Every reference is in exactly one cell.
   claim @rows.codebase.is_sum_of(@modules.codebase, @row_of)
@@ -26,10 +26,10 @@ pub type Folding {
     @is_folded[row] or @rows.codebase.names[row] == @modules.codebase.names[module]
   }
   // The cells that count as pinned are just those that have a pinned link behind them.
-  claim @pinned.size() == @row_of.size and every row in 0..@is_folded.size {
+  claim @pinned_links.size() == @row_of.size and every row in 0..@is_folded.size {
     every column in 0..@is_folded.size {
-      @rows.pinned.links.has_link(row, column)
-        == (row != column and has_pin_behind(@pinned, @row_of, row, column))
+      @rows.pin_knots.links.has_link(row, column)
+        == (row != column and has_pin_behind(@pinned_links, @row_of, row, column))
     }
   }
 
@@ -39,7 +39,7 @@ pub fn Folding.of(modules: Layout, folds: Folds, pins: Pins = Set()) -> Folding 
   claim identical(result.modules, modules)
   claim every from, a in modules.codebase.names {
     every to, b in modules.codebase.names {
-      result.pinned.has_link(from, to)
+      result.pinned_links.has_link(from, to)
         == (modules.knots.links.has_link(from, to) and pins.has((a, b)))
     }
   }
@@ -69,43 +69,43 @@ pub fn Folding.of(modules: Layout, folds: Folds, pins: Pins = Set()) -> Folding 
   }
 
   names = modules.codebase.names
-  pinned = modules.knots.links.only((from, to) => pins.has((names[from], names[to])))
-  cells = cells_of(pinned, row_of)
+  pinned_links = modules.knots.links.only((from, to) => pins.has((names[from], names[to])))
+  cells = cells_of(pinned_links, row_of)
 
   // With nothing folded or pinned, the search for cheap cuts has already been made.
   is_searched = summed == modules.codebase and cells.is_empty() and not modules.has_pins()
   rows = if is_searched { modules } else { Layout.of(summed, pins: cells) }
   prove every row in 0..summed.size() {
     every column in 0..summed.size() {
-      if has_pin_behind(pinned, row_of, row, column) { rows.codebase.counts[row][column] > 0 }
+      if has_pin_behind(pinned_links, row_of, row, column) { rows.codebase.counts[row][column] > 0 }
     }
   } by {
     codebase.fills_cell(summed, modules.codebase, row_of, row, column)
   }
 
-  Folding { modules, rows, row_of, is_folded, pinned }
+  Folding { modules, rows, row_of, is_folded, pinned_links }
 }
 
-pub spec fn has_pin_behind(pinned: Network, row_of: [Size], row: Int, column: Int) -> Bool {
+pub spec fn has_pin_behind(pinned_links: Network, row_of: [Size], row: Int, column: Int) -> Bool {
   any from in 0..row_of.size {
     any to in 0..row_of.size {
-      pinned.has_link(from, to) and row_of[from] == row and row_of[to] == column
+      pinned_links.has_link(from, to) and row_of[from] == row and row_of[to] == column
     }
   }
 }
 
-fn cells_of(pinned: Network, row_of: [Size]) -> Cells {
-  require pinned.size() == row_of.size
+fn cells_of(pinned_links: Network, row_of: [Size]) -> Cells {
+  require pinned_links.size() == row_of.size
   claim every row: Size, column: Size {
-    result.has((row, column)) == has_pin_behind(pinned, row_of, row, column)
+    result.has((row, column)) == has_pin_behind(pinned_links, row_of, row, column)
   }
 
   var cells = Cells()
-  for from, targets in pinned.uses {
+  for from, targets in pinned_links.uses {
     for at, to in targets {
-      invariant every cell in cells { has_pin_behind(pinned, row_of, cell.0, cell.1) }
+      invariant every cell in cells { has_pin_behind(pinned_links, row_of, cell.0, cell.1) }
       invariant every a in 0..from {
-        every b in pinned.uses[a] { cells.has((row_of[a], row_of[b])) }
+        every b in pinned_links.uses[a] { cells.has((row_of[a], row_of[b])) }
       }
 
       invariant every b in targets[..at] { cells.has((row_of[from], row_of[b])) }
@@ -118,7 +118,7 @@ fn cells_of(pinned: Network, row_of: [Size]) -> Cells {
 }
 
 // The cells that show a pin, including those on the diagonal.
-pub fn Folding.pinned_cells(self) -> Cells { cells_of(@pinned, @row_of) }
+pub fn Folding.pinned_cells(self) -> Cells { cells_of(@pinned_links, @row_of) }
 
 pub fn Folding.size(self) -> Size { @is_folded.size }
 

@@ -10,8 +10,8 @@ part layout_lemmas
 pub type Layout {
   pub readonly codebase: Codebase,
   pub readonly knots: Knots,
-  // The links that are pinned, and the loops that they form by themselves.
-  pub readonly pinned: Knots,
+  // The knots that the pinned links form by themselves. Its `links` are all the pinned links.
+  pub readonly pin_knots: Knots,
   // Each module's layer, which is 0 if it uses nothing outside its knot.
   pub readonly layers: List<Int>,
   // Each module's place inside its knot.
@@ -21,7 +21,7 @@ pub type Layout {
 }
   claim @knots.links.mirrors(@codebase)
   claim @layers.size == @knots.size() and @ranks.size == @knots.size()
-  claim @pinned.size() == @knots.size() and every from, targets in @pinned.links.uses {
+  claim @pin_knots.size() == @knots.size() and every from, targets in @pin_knots.links.uses {
     every to in targets { @knots.links.has_link(from, to) }
   }
   claim ranking.is_order_of(@order, @knots.size())
@@ -58,7 +58,7 @@ pub type Layout {
     }
   }
   claim every label in @knots.labels {
-    is_well_ranked(@codebase, @pinned, @knots.labeled(label), @ranks)
+    is_well_ranked(@codebase, @pin_knots, @knots.labeled(label), @ranks)
   }
 
 // What the links that are cut can be counted by.
@@ -82,10 +82,10 @@ pub spec fn ranks_among(members: [Int], ranks: [Int]) -> List<Int> {
 }
 
 // Whether each pinned link between two members goes to a lower rank.
-pub spec fn spare_pins(pinned: Network, members: [Int], ranks: [Int]) -> Bool {
+pub spec fn spare_pins(pinned_links: Network, members: [Int], ranks: [Int]) -> Bool {
   every a, from in members {
     every b, to in members {
-      if pinned.has_link(from, to) { (ranks.get(b) else 0) < (ranks.get(a) else 0) }
+      if pinned_links.has_link(from, to) { (ranks.get(b) else 0) < (ranks.get(a) else 0) }
     }
   }
 }
@@ -94,7 +94,7 @@ pub spec fn spare_pins(pinned: Network, members: [Int], ranks: [Int]) -> Bool {
 // fewer links.
 pub spec fn leave_fewest(
   codebase: Codebase,
-  pinned: Network,
+  pinned_links: Network,
   members: [Int],
   ranks: [Int],
 ) -> Bool {
@@ -102,7 +102,7 @@ pub spec fn leave_fewest(
   (references, links) =
     (measured(codebase, members, :references), measured(codebase, members, :links))
   every other: ranking.Ranks {
-    not spare_pins(pinned, members, other.values)
+    not spare_pins(pinned_links, members, other.values)
       or ranking.upward_cost(references, ranks) < ranking.upward_cost(references, other.values)
       or (ranking.upward_cost(references, ranks) == ranking.upward_cost(references, other.values)
         and ranking.upward_cost(links, ranks) <= ranking.upward_cost(links, other.values))
@@ -114,7 +114,7 @@ pub spec fn leave_fewest(
 // references.
 pub spec fn no_single_cut_takes_fewer(
   codebase: Codebase,
-  pinned: Network,
+  pinned_links: Network,
   members: [Int],
   ranks: [Int],
 ) -> Bool {
@@ -124,8 +124,8 @@ pub spec fn no_single_cut_takes_fewer(
     every b, to in members {
       every other: ranking.Ranks {
         if link_count(codebase, from, to) > 0
-            and not pinned.has_link(from, to)
-            and spare_pins(pinned, members, other.values)
+            and not pinned_links.has_link(from, to)
+            and spare_pins(pinned_links, members, other.values)
             and ranking.needs_only(references, other.values, a, b) {
           ranking.upward_cost(references, ranks) <= link_count(codebase, from, to)
         }
@@ -137,27 +137,29 @@ pub spec fn no_single_cut_takes_fewer(
 // Whether these ranks spare a knot's pins, and are as cheap as the search for its size promises.
 pub spec fn are_best_ranks(
   codebase: Codebase,
-  pinned: Network,
+  pinned_links: Network,
   members: [Int],
   ranks: [Int],
 ) -> Bool {
-  spare_pins(pinned, members, ranks)
-    and (members.size > ranking.max_exact_size or leave_fewest(codebase, pinned, members, ranks))
-    and (members.size > max_rows or no_single_cut_takes_fewer(codebase, pinned, members, ranks))
+  spare_pins(pinned_links, members, ranks)
+    and (members.size > ranking.max_exact_size
+      or leave_fewest(codebase, pinned_links, members, ranks))
+    and (members.size > max_rows
+      or no_single_cut_takes_fewer(codebase, pinned_links, members, ranks))
 }
 
 // Whether a knot's members have different ranks, and the best ones unless its pins form a loop.
 pub spec fn is_well_ranked(
   codebase: Codebase,
-  pinned: Knots,
+  pin_knots: Knots,
   members: [Int],
   ranks: [Int],
 ) -> Bool {
   opaque
   own = ranks_among(members, ranks)
   own.all_distinct(rank => rank)
-    and ((any member in members { pinned.is_knotted(member) })
-      or are_best_ranks(codebase, pinned.links, members, own))
+    and ((any member in members { pin_knots.is_knotted(member) })
+      or are_best_ranks(codebase, pin_knots.links, members, own))
 }
 
 // The row and the column of each of some cells.
@@ -168,19 +170,19 @@ pub fn Layout.of(codebase: Codebase, pins: Cells = Set()) -> Layout {
   claim identical(result.codebase, codebase)
   claim every from in 0..codebase.size() {
     every to in 0..codebase.size() {
-      result.pinned.links.has_link(from, to)
+      result.pin_knots.links.has_link(from, to)
         == (result.knots.links.has_link(from, to) and pins.has((from, to)))
     }
   }
 
   knots = Knots.of(Network.of(codebase))
-  pinned = Knots.of(knots.links.only((from, to) => pins.has((from, to))))
+  pin_knots = Knots.of(knots.links.only((from, to) => pins.has((from, to))))
   heights = heights_of(knots)
   layers = knots.labels.map(label => heights[label])
-  ranks = ranks_of(codebase, knots, pinned)
+  ranks = ranks_of(codebase, knots, pin_knots)
   var order = List.filled_by(knots.size(), module => Size(module))
   order.sort_by(module => (layers[module], knots.labels[module], ranks[module]))
-  Layout { codebase, knots, pinned, layers, ranks, order }
+  Layout { codebase, knots, pin_knots, layers, ranks, order }
 }
 
 // For each label, the length of the longest chain of knots and lone modules below it. Those can't
@@ -213,11 +215,11 @@ spec fn is_above_its_uses(knots: Knots, heights: [Int], from: Int) -> Bool {
   }
 }
 
-fn ranks_of(codebase: Codebase, knots: Knots, pinned: Knots) -> List<Int> {
-  require codebase.size() == knots.size() and pinned.size() == knots.size()
+fn ranks_of(codebase: Codebase, knots: Knots, pin_knots: Knots) -> List<Int> {
+  require codebase.size() == knots.size() and pin_knots.size() == knots.size()
   claim result.size == knots.size()
   claim every label in knots.labels {
-    is_well_ranked(codebase, pinned, knots.labeled(label), result)
+    is_well_ranked(codebase, pin_knots, knots.labeled(label), result)
   }
 
   claim every a in 0..knots.size() {
@@ -229,13 +231,13 @@ fn ranks_of(codebase: Codebase, knots: Knots, pinned: Knots) -> List<Int> {
     invariant ranks.size == knots.size()
     invariant every label in knots.labels {
       if knots.labeled(label)[0] < first {
-        is_well_ranked(codebase, pinned, knots.labeled(label), ranks)
+        is_well_ranked(codebase, pin_knots, knots.labeled(label), ranks)
       }
     }
 
     members = knots.members(first)
     if members[0] != first { continue }
-    order = order_among(codebase, pinned, members)
+    order = order_among(codebase, pin_knots, members)
     spec before = ranks
     for rank, at in order {
       invariant ranks.size == before.size
@@ -246,7 +248,7 @@ fn ranks_of(codebase: Codebase, knots: Knots, pinned: Knots) -> List<Int> {
     }
 
     prove ranks_among(knots.labeled(knots.labels[first]), ranks) == ranking.ranks_in(order)
-    prove is_well_ranked(codebase, pinned, knots.labeled(knots.labels[first]), ranks)
+    prove is_well_ranked(codebase, pin_knots, knots.labeled(knots.labels[first]), ranks)
     prove every label in knots.labels {
       if label != knots.labels[first] {
         ranks_among(knots.labeled(label), ranks) == ranks_among(knots.labeled(label), before)
@@ -258,43 +260,47 @@ fn ranks_of(codebase: Codebase, knots: Knots, pinned: Knots) -> List<Int> {
 }
 
 // The order inside a knot, as places in `members`.
-fn order_among(codebase: Codebase, pinned: Knots, members: [Size]) -> List<Size> {
-  require pinned.size() == codebase.size() and every member in members { member < codebase.size() }
+fn order_among(codebase: Codebase, pin_knots: Knots, members: [Size]) -> List<Size> {
+  require pin_knots.size() == codebase.size()
+    and every member in members { member < codebase.size() }
   proved require members.all_distinct(member => member)
 
   spec numbers = members.map(member => Int(member))
   claim ranking.is_order_of(result, members.size)
-  claim (any member in members { pinned.is_knotted(member) })
-    or are_best_ranks(codebase, pinned.links, numbers, ranking.ranks_in(result))
+  claim (any member in members { pin_knots.is_knotted(member) })
+    or are_best_ranks(codebase, pin_knots.links, numbers, ranking.ranks_in(result))
 
   weights = weights_among(codebase, members)
-  pins = pins_among(pinned.links, members)
-  if members.any(member => pinned.is_in_knot(member)) {
-    return ranking.order_with_loops(weights, pins, members.map(member => pinned.labels[member]))
+  pins = pins_among(pin_knots.links, members)
+  if members.any(member => pin_knots.is_in_knot(member)) {
+    return ranking.order_with_loops(weights, pins, members.map(member => pin_knots.labels[member]))
   }
 
   order = ranking.cheapest_order(weights, pins)
+  spec ranks = ranking.ranks_in(order)
   prove if members.size <= ranking.max_exact_size {
-    leave_fewest(codebase, pinned.links, numbers, ranking.ranks_in(order))
+    leave_fewest(codebase, pin_knots.links, numbers, ranks)
   } by {
-    references_come_first(codebase, pinned.links, numbers, weights, pins, ranking.ranks_in(order))
+    references_come_first(codebase, pin_knots.links, numbers, weights, pins, ranks)
   }
 
   prove if members.size <= max_rows {
-    no_single_cut_takes_fewer(codebase, pinned.links, numbers, ranking.ranks_in(order))
+    no_single_cut_takes_fewer(codebase, pin_knots.links, numbers, ranks)
   } by {
-    single_cuts_weigh_alike(codebase, pinned.links, numbers, weights, pins, ranking.ranks_in(order))
+    single_cuts_weigh_alike(codebase, pin_knots.links, numbers, weights, pins, ranks)
   }
 
   order
 }
 
-fn pins_among(pinned: Network, members: [Size]) -> List<List<Size>> {
-  require every member in members { member < pinned.size() }
+fn pins_among(pinned_links: Network, members: [Size]) -> List<List<Size>> {
+  require every member in members { member < pinned_links.size() }
   proved require members.all_distinct(member => member)
-  claim are_pins_of(pinned, members.map(member => Int(member)), result)
+  claim are_pins_of(pinned_links, members.map(member => Int(member)), result)
 
-  members.map(from => pinned.uses[from].filter_map(to => members.find(to).map(at => Size(at))))
+  members.map(
+    from => pinned_links.uses[from].filter_map(to => members.find(to).map(at => Size(at)))
+  )
 }
 
 fn weights_among(codebase: Codebase, members: [Size]) -> List<List<Int>> {
@@ -315,7 +321,9 @@ fn weight_of(count: Int) -> Int {
   if count == 0 { 0 } else { count * reference_weight + 1 }
 }
 
-pub fn Layout.has_pins(self) -> Bool { @pinned.links.uses.any(targets => not targets.is_empty()) }
+pub fn Layout.has_pins(self) -> Bool {
+  @pin_knots.links.uses.any(targets => not targets.is_empty())
+}
 
 // Whether a link is never suggested as a cut. That's so if it's pinned, or is between two members
 // of a pinned loop, where cutting it would free nothing.
@@ -323,11 +331,11 @@ pub fn Layout.protects(self, from: Size, to: Size) -> Bool {
   require from < @knots.size() and to < @knots.size()
   claim result == @is_protected(from, to)
 
-  @pinned.links.uses[from].has(to) or @pinned.are_together(from, to)
+  @pin_knots.links.uses[from].has(to) or @pin_knots.are_together(from, to)
 }
 
 pub spec fn Layout.is_protected(self, from: Int, to: Int) -> Bool {
-  @pinned.links.has_link(from, to) or knots.reach_each_other(@pinned.links, from, to)
+  @pin_knots.links.has_link(from, to) or knots.reach_each_other(@pin_knots.links, from, to)
 }
 
 // Whether the cell in one module's row and another's column is above the diagonal.

@@ -10,10 +10,10 @@ spec fn are_weights_of(codebase: Codebase, members: [Int], weights: [List<Int>])
   }
 }
 
-spec fn are_pins_of(pinned: Network, members: [Int], pins: [List<Size>]) -> Bool {
+spec fn are_pins_of(pinned_links: Network, members: [Int], pins: [List<Size>]) -> Bool {
   pins.size == members.size and every a, from in members {
     (every b in pins[a] { b < members.size })
-      and every b, to in members { pins[a].has(b) == pinned.has_link(from, to) }
+      and every b, to in members { pins[a].has(b) == pinned_links.has_link(from, to) }
   }
 }
 
@@ -69,21 +69,22 @@ proof fn counts_links(links: [List<Int>], ranks: [Int]) {
 
 proof fn references_come_first(
   codebase: Codebase,
-  pinned: Network,
+  pinned_links: Network,
   members: [Int],
   weights: [List<Int>],
   pins: [List<Size>],
   ranks: [Int],
 ) {
   require are_weights_of(codebase, members, weights) and members.size <= ranking.max_exact_size
-  require are_pins_of(pinned, members, pins) and ranking.is_cheapest_sparing(weights, pins, ranks)
-  claim leave_fewest(codebase, pinned, members, ranks)
+  require are_pins_of(pinned_links, members, pins)
+    and ranking.is_cheapest_sparing(weights, pins, ranks)
+  claim leave_fewest(codebase, pinned_links, members, ranks)
 
   (references, links) =
     (measured(codebase, members, :references), measured(codebase, members, :links))
   splits_weight(codebase, members, weights, ranks)
   prove every other: ranking.Ranks {
-    not spare_pins(pinned, members, other.values)
+    not spare_pins(pinned_links, members, other.values)
       or ranking.upward_cost(references, ranks) < ranking.upward_cost(references, other.values)
       or (ranking.upward_cost(references, ranks) == ranking.upward_cost(references, other.values)
         and ranking.upward_cost(links, ranks) <= ranking.upward_cost(links, other.values))
@@ -94,15 +95,15 @@ proof fn references_come_first(
 
 proof fn single_cuts_weigh_alike(
   codebase: Codebase,
-  pinned: Network,
+  pinned_links: Network,
   members: [Int],
   weights: [List<Int>],
   pins: [List<Size>],
   ranks: [Int],
 ) {
-  require are_weights_of(codebase, members, weights) and are_pins_of(pinned, members, pins)
+  require are_weights_of(codebase, members, weights) and are_pins_of(pinned_links, members, pins)
   require ranking.no_single_cut_is_lighter(weights, pins, ranks)
-  claim no_single_cut_takes_fewer(codebase, pinned, members, ranks)
+  claim no_single_cut_takes_fewer(codebase, pinned_links, members, ranks)
 
   (references, links) =
     (measured(codebase, members, :references), measured(codebase, members, :links))
@@ -113,8 +114,8 @@ proof fn single_cuts_weigh_alike(
     every b, to in members {
       every other: ranking.Ranks {
         if link_count(codebase, from, to) > 0
-            and not pinned.has_link(from, to)
-            and spare_pins(pinned, members, other.values)
+            and not pinned_links.has_link(from, to)
+            and spare_pins(pinned_links, members, other.values)
             and ranking.needs_only(references, other.values, a, b) {
           ranking.upward_cost(references, ranks) <= link_count(codebase, from, to)
         }

@@ -74,15 +74,15 @@ pub fn knot_held_by(folded: Folding, row: Size) -> Size {
 // A tangle comes with the size of the largest knot in its rows, which is 0 if there's none.
 pub type Kind = knot | tangle(largest_knot: Size)
 
-// The advice names rows, so a tangle's cuts are of whole cells. `pinned` counts the pinned links
+// The advice names rows, so a tangle's cuts are of whole cells. `pin_count` counts the pinned links
 // between those rows.
-pub data Card { kind: Kind, advice: Advice, pinned: Int = 0 }
+pub data Card { kind: Kind, advice: Advice, pin_count: Int = 0 }
 
-fn pinned_in(folded: Folding, row: Size) -> Int {
+fn count_pins_in(folded: Folding, row: Size) -> Int {
   require row < folded.size()
 
   var count = 0
-  for from, targets in folded.pinned.uses {
+  for from, targets in folded.pinned_links.uses {
     own = folded.row_of[from]
     if not folded.rows.knots.are_together(row, own) { continue }
     count += targets
@@ -146,17 +146,17 @@ fn card_of(folded: Folding, found: Advice) -> Card {
     }
   }
 
-  pinned = pinned_in(folded, row)
+  pin_count = count_pins_in(folded, row)
   if is_tangled(folded, row) {
     proof suits_without_merges(folded.rows, row, found)
     Card {
       kind: :tangle(largest_knot_in(folded, row)),
       advice: Advice { ..found, merges: [] },
-      pinned,
+      pin_count,
     }
   } else {
     proof plain_card_names_knot(folded, row, found.members)
-    Card { kind: :knot, advice: found, pinned }
+    Card { kind: :knot, advice: found, pin_count }
   }
 }
 
@@ -214,7 +214,7 @@ pub proof fn cuts_spare_pins(folded: Folding, row: Size, card: Card, cuts: [Step
   require is_card_for(folded, row, card) and folded.are_cuts_behind(card.advice.cut_steps(), cuts)
   claim every from, a in folded.modules.codebase.names {
     every to, b in folded.modules.codebase.names {
-      if folded.pinned.has_link(from, to) {
+      if folded.pinned_links.has_link(from, to) {
         not cuts.has(:cut(a, b))
           and (card.kind is :tangle(_) or not card.advice.cut_steps().has(:cut(a, b)))
       }
@@ -225,8 +225,8 @@ pub proof fn cuts_spare_pins(folded: Folding, row: Size, card: Card, cuts: [Step
   prove advice.cuts_no_pin(folded.rows, card.advice.cut_steps())
   prove every from, own in folded.row_of {
     every to, other in folded.row_of {
-      if folded.pinned.has_link(from, to) and own != other {
-        folded.rows.pinned.links.has_link(own, other)
+      if folded.pinned_links.has_link(from, to) and own != other {
+        folded.rows.pin_knots.links.has_link(own, other)
       }
     }
   }

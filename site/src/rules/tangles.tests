@@ -112,7 +112,7 @@ test "no card's cuts take a pinned link, and each counts the pins between its ro
   for card in cards(folded) {
     (rows, cuts) = (card.advice.members, folded.cuts_behind(card.advice.cut_steps()))
     expect not cuts.any(cut => pins.has(cut.ends()))
-    expect card.pinned
+    expect card.pin_count
       == cells.count(((from, to)) => from != to and rows.has(from) and rows.has(to))
     boxes = plain_knots(Folding.of(Layout.of(WorkList.of(built, cuts).left), folds).rows.codebase)
     expect boxes.flat_map(box => box).filter(name => rows.has(name)).sorted() == card.advice.looped

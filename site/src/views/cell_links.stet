@@ -54,7 +54,7 @@ view LinkRow(link: Link) {
       <span class="what"><Paths text={wording.subject(@step)}/></span>
       <small>
         {wording.references(link.count)}
-        if project.pinned.has((link.from, link.to)) { ", pinned" }
+        if project.pins_in_force.has((link.from, link.to)) { ", pinned" }
       </small>
     </p>
     // A module's references to itself are in the cell's sum, but no step can cut them.

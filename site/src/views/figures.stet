@@ -2,13 +2,13 @@
 import ../project
 
 pub view Figures() {
-  live largest = project.layered.knots.largest()
+  live largest = project.module_layout.knots.largest()
 
   <dl class="figures">
     <Figure label="Modules" number={project.names.size}/>
-    <Figure label="References" number={project.layered.codebase.total()}/>
-    <Figure label="Layers" number={project.layered.layer_spans().size}/>
-    <Figure label="Knots" number={project.layered.knot_spans().size}/>
+    <Figure label="References" number={project.module_layout.codebase.total()}/>
+    <Figure label="Layers" number={project.module_layout.layer_spans().size}/>
+    <Figure label="Knots" number={project.module_layout.knot_spans().size}/>
     <Figure label="Largest knot" number={@largest} is_alarming={@largest > 0}/>
   </dl>
 }

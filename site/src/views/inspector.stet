@@ -85,7 +85,7 @@ view RowDetails(row: Size) {
   <Reached heading="Directly" shade={:direct} names={@direct}/>
   <Reached heading="Through others" shade={:indirect} names={@indirect}/>
   if not @is_folded and project.names.size > 1 { <MergeTrial absorbed={@name}/> }
-  <p><Paths text="{wording.uses(@name, @name, project.rows.codebase.counts[row][row])}."/></p>
+  <p><Paths text="{wording.uses(@name, @name, project.row_layout.codebase.counts[row][row])}."/></p>
   if @is_folded {
     <CellLinks row={row} column={row}/>
   } else {
@@ -96,10 +96,10 @@ view RowDetails(row: Size) {
 
 view Facts(row: Size) {
   live modules = project.folded.modules_in(row)
-  live knot_size = project.layered.knots.size_around(@modules[0])
+  live knot_size = project.module_layout.knots.size_around(@modules[0])
 
   <p class="row facts">
-    <span class="badge">"Layer {project.rows.layers[row] + 1}"</span>
+    <span class="badge">"Layer {project.row_layout.layers[row] + 1}"</span>
     if project.folded.is_folded[row] {
       <span class="badge">{wording.modules(@modules.size)}</span>
     } else if @knot_size > 1 {
@@ -109,7 +109,7 @@ view Facts(row: Size) {
       <span class="badge warning">"Holds a knot of {project.held_knots[row].with_commas()}"</span>
     }
     if project.is_tangled[row] {
-      <span class="badge">"In a tangle of {project.rows.knots.size_around(row)}"</span>
+      <span class="badge">"In a tangle of {project.row_layout.knots.size_around(row)}"</span>
     }
   </p>
 }
@@ -147,7 +147,7 @@ fn remove(take name: Text) {
 // The modules come in the order of their rows, and from A to Z within a folder.
 fn shaded(wanted: Shade) -> List<Text> {
   shades = selection.module_shades else return []
-  project.rows.order.flat_map(
+  project.row_layout.order.flat_map(
     row => project.folded.modules_in(row)
       .filter(module => shades[module] == wanted)
       .map(module => project.names[module])
@@ -181,7 +181,7 @@ view Reached(heading: Str, shade: Shade, names: [Text]) {
 
 view LinkDetails(from: Size, to: Size) {
   live names = project.row_names
-  live count = project.rows.codebase.counts[from][to]
+  live count = project.row_layout.codebase.counts[from][to]
 
   <h2><Paths text={wording.chain([@names[from], @names[to]])}/></h2>
   <p class="summary" role="status">

@@ -15,7 +15,7 @@ const members_at_first = 12
 pub view KnotList() {
   live cards = tangles.cards(project.folded)
   live has_tangles = @cards.any(card => card.kind is :tangle(_))
-  live has_knots = project.layered.knots.largest() > 0
+  live has_knots = project.module_layout.knots.largest() > 0
 
   <section class="knots" aria-label="Knots" tabindex="-1">
     <h2>
@@ -51,7 +51,7 @@ pub view KnotList() {
 
 // The rows that are marked, beginning with the one whose knot is largest.
 view HeldKnots() {
-  live marked = project.rows.order
+  live marked = project.row_layout.order
     .filter(row => project.held_knots[row] > 0)
     .sorted_by(row => -project.held_knots[row])
     .map(row => (project.row_names[row], project.held_knots[row]))
@@ -144,9 +144,9 @@ view BoxCard(card: Card) {
 }
 
 view Pinned(card: Card) {
-  if card.pinned == 0 { return }
+  if card.pin_count == 0 { return }
   <p class="pinned">
-    <Icon name={icons.pin}/>"{card.pinned.with_noun("link is", "links are")} pinned."
+    <Icon name={icons.pin}/>"{card.pin_count.with_noun("link is", "links are")} pinned."
   </p>
   if not card.advice.looped.is_empty() {
     <p class="looped">

@@ -36,7 +36,7 @@ fn name_width(row: Size) -> F64 {
 
 // `on.begin_count` comes before the focus goes to the count's field, which has to be showing.
 pub view Matrix(ordering: Ordering, on.begin_count) {
-  live shown = Grid.of(project.rows, ordering)
+  live shown = Grid.of(project.row_layout, ordering)
   live widest_name = List.filled_by(project.row_names.size, row => name_width(row)).max() else 0.0
   live has_folded = project.folded.is_folded.has(true)
 
@@ -201,7 +201,7 @@ view Diagonal(places: [Size]) {
 view Count(mark: Mark) {
   live from = project.row_names[mark.from]
   live to = project.row_names[mark.to]
-  live role = grid.role_of(project.rows, mark.from, mark.to)
+  live role = grid.role_of(project.row_layout, mark.from, mark.to)
   live has_pin = project.pinned_cells.has((mark.from, mark.to))
   live label = wording.uses(@from, @to, mark.count) + if @has_pin { ", with a pin" } else { "" }
 

@@ -9,12 +9,12 @@ data Row { name: Text, layer: Int, knot: Int?, uses: Int, used_by: Int, reach: I
 
 Row is Fields
 
-fn row_of(layered: Layout, module: Size) -> Row {
-  links = layered.knots.links
-  knot_size = layered.knots.size_around(module)
+fn row_of(modules: Layout, module: Size) -> Row {
+  links = modules.knots.links
+  knot_size = modules.knots.size_around(module)
   Row {
-    name: layered.codebase.names[module],
-    layer: layered.layers[module] + 1,
+    name: modules.codebase.names[module],
+    layer: modules.layers[module] + 1,
     knot: if knot_size > 1 { knot_size } else { none },
     uses: links.uses[module].size,
     used_by: links.uses.count(targets => targets.has(module)),
@@ -23,7 +23,7 @@ fn row_of(layered: Layout, module: Size) -> Row {
 }
 
 pub view ModuleTable() {
-  live rows = project.layered.order.map(module => row_of(project.layered, module))
+  live rows = project.module_layout.order.map(module => row_of(project.module_layout, module))
   live columns = [
     data_table.column("name", "Module"),
     data_table.column("layer", "Layer", width: 80),

@@ -4,7 +4,7 @@ import ../selection
 import ../wording
 
 pub view LayerNumbers() {
-  for layer, span in project.rows.layer_spans() key layer {
+  for layer, span in project.row_layout.layer_spans() key layer {
     <div
       class="layer-number"
       title="Layer {layer + 1}"
@@ -18,13 +18,13 @@ pub view LayerNumbers() {
 
 // The staircase of layers, and a box round each knot or tangle.
 pub view Outlines() {
-  for layer, span in project.rows.layer_spans() key layer {
+  for layer, span in project.row_layout.layer_spans() key layer {
     <div class="stair" style.--start={span.start} style.--span={span.size}></div>
   }
-  for number, span in project.rows.knot_spans() key number {
+  for number, span in project.row_layout.knot_spans() key number {
     <div
       class="box"
-      class.tangle={project.is_tangled[project.rows.order[span.start]]}
+      class.tangle={project.is_tangled[project.row_layout.order[span.start]]}
       style.--start={span.start}
       style.--span={span.size}
     ></div>
@@ -46,7 +46,7 @@ pub view Shading(places: [Size]) {
 pub view Scars(places: [Size]) {
   for cell, positions in project.folded.cuts_by_cell(project.work) key positions[0] {
     (row, column) = cell
-    if project.rows.codebase.counts[row][column] > 0 { continue }
+    if project.row_layout.codebase.counts[row][column] > 0 { continue }
     <del class="scar" style.--row={places[row]} style.--column={places[column]}>
       {wording.short_count(positions.sum(position => project.work.outcomes[position].references))}
     </del>

@@ -5,7 +5,7 @@ import ../project
 // `is_listed` is for a button that's one of many. It says which link it's for, and has no room for
 // an icon.
 pub view PinButton(from: Text, to: Text, is_listed: Bool = false) {
-  live is_pinned = project.pinned.has((from, to))
+  live is_pinned = project.pins_in_force.has((from, to))
   live verb = if @is_pinned { "Unpin" } else { "Pin" }
 
   <button

@@ -10,8 +10,8 @@ import ./pin_button { PinButton }
 
 // What one more step would do to the largest knot.
 fn forecast(step: Step) -> Text {
-  before = project.layered.knots.largest()
-  after = steps.largest_knot(step.applied_to(project.layered.codebase))
+  before = project.module_layout.knots.largest()
+  after = steps.largest_knot(step.applied_to(project.module_layout.codebase))
   if after == 0 {
     if before == 0 { "There would still be no knots." } else { "There would be no knots left." }
   } else if before == 0 {
@@ -26,14 +26,14 @@ fn forecast(step: Step) -> Text {
 pub view CutTrial(from: Text, to: Text) {
   live step = Step.cut(from, to)
 
-  if @step.applies_to(project.layered.codebase) {
+  if @step.applies_to(project.module_layout.codebase) {
     <div class="trial">
       <p>{forecast(@step)}</p>
       <button class="small" on.click={project.try_steps([@step])}>
         <Icon name={icons.scissors}/>"Try cutting it"
       </button>
       <p>
-        if project.pinned.has((from, to)) {
+        if project.pins_in_force.has((from, to)) {
           "It's pinned, so it's never suggested as a cut."
         } else {
           "If it has to stay, other cuts can be suggested."
@@ -55,7 +55,7 @@ pub view MergeTrial(absorbed: Text) {
   var kept = ""
   live step = Step.merge(absorbed, unicode.trim(@kept))
   live others = project.names_like(@kept).filter(name => name != absorbed)
-  live can_merge = @step.applies_to(project.layered.codebase)
+  live can_merge = @step.applies_to(project.module_layout.codebase)
 
   fn merge() {
     if not @can_merge { return }
