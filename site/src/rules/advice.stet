@@ -1,4 +1,7 @@
 // Suggests the cuts that untangle a knot, and the merges that might replace some of them.
+//
+// The page passes in the layout of the grid's rows, so a member may be a folded folder, a link may
+// be a whole cell, and a "knot" may be only a tangle. tangles.stet tells those apart.
 import ./cell_sums
 import ./codebase { Codebase }
 import ./knots { Knots }
@@ -46,45 +49,45 @@ pub fn Advice.is_fewest_possible(self) -> Bool {
   @members.size <= ranking.max_exact_size and @looped.is_empty()
 }
 
-// There's a cycle through a module if it has a link to one that leads back to it.
-pub spec fn is_on_cycle(links: Network, module: Int) -> Bool {
-  any next in 0..links.size() { links.has_link(module, next) and links.reaches(next, module) }
+// There's a cycle through a row if it has a link to one that leads back to it.
+pub spec fn is_on_cycle(links: Network, row: Int) -> Bool {
+  any next in 0..links.size() { links.has_link(row, next) and links.reaches(next, row) }
 }
 
-// Whether these steps leave no cycle through any member of a module's knot.
-pub spec fn untangles(layout: Layout, module: Size, cuts: [Step]) -> Bool {
+// Whether these steps leave no cycle through any member of a row's knot.
+pub spec fn untangles(layout: Layout, row: Size, cuts: [Step]) -> Bool {
   left = steps.after(layout.codebase, cuts)
   left.names == layout.codebase.names and every links: Network {
     if links.mirrors(left) {
       every member in 0..layout.knots.size() {
-        if layout.knots.are_together(module, member) { not is_on_cycle(links, member) }
+        if layout.knots.are_together(row, member) { not is_on_cycle(links, member) }
       }
     }
   }
 }
 
-// Whether a list has the name of each member of a module's knot, and no other.
-pub spec fn names_knot(layout: Layout, module: Size, names: [Text]) -> Bool {
+// Whether a list has the name of each member of a row's knot, and no other.
+pub spec fn names_knot(layout: Layout, row: Size, names: [Text]) -> Bool {
   names.all_distinct(name => name)
     and (every name in names { layout.codebase.names.has(name) })
     and every other, name in layout.codebase.names {
-      names.has(name) == layout.knots.are_together(module, other)
+      names.has(name) == layout.knots.are_together(row, other)
     }
 }
 
-// Whether some members of a module's knot form a loop by pinned links alone.
-pub spec fn has_pinned_loop(layout: Layout, module: Size) -> Bool {
+// Whether some members of a row's knot form a loop by pinned links alone.
+pub spec fn has_pinned_loop(layout: Layout, row: Size) -> Bool {
   any member in 0..layout.knots.size() {
-    layout.knots.are_together(module, member) and layout.pin_knots.is_knotted(member)
+    layout.knots.are_together(row, member) and layout.pin_knots.is_knotted(member)
   }
 }
 
 // Whether a list has the name of each member that's on such a loop, and no other.
-pub spec fn names_looped(layout: Layout, module: Size, names: [Text]) -> Bool {
+pub spec fn names_looped(layout: Layout, row: Size, names: [Text]) -> Bool {
   (every name in names { layout.codebase.names.has(name) })
     and every other, name in layout.codebase.names {
       names.has(name)
-        == (layout.knots.are_together(module, other) and layout.pin_knots.is_knotted(other))
+        == (layout.knots.are_together(row, other) and layout.pin_knots.is_knotted(other))
     }
 }
 
@@ -98,23 +101,23 @@ pub spec fn cuts_no_pin(layout: Layout, cuts: [Step]) -> Bool {
   }
 }
 
-// Whether there's a mark in this cell, above the diagonal and inside the box of a module's knot,
+// Whether there's a mark in this cell, above the diagonal and inside the box of a row's knot,
 // that the pins don't protect.
-pub spec fn is_red_mark(layout: Layout, module: Size, from: Size, to: Size) -> Bool {
+pub spec fn is_red_mark(layout: Layout, row: Size, from: Size, to: Size) -> Bool {
   layout.knots.links.has_link(from, to)
-    and layout.knots.are_together(module, from)
+    and layout.knots.are_together(row, from)
     and layout.is_above_diagonal(from, to)
     and not layout.is_protected(from, to)
 }
 
 // Whether a list has one cut for each of those marks, and nothing else.
-pub spec fn cuts_red_marks(layout: Layout, module: Size, cuts: [Step]) -> Bool {
+pub spec fn cuts_red_marks(layout: Layout, row: Size, cuts: [Step]) -> Bool {
   names = layout.codebase.names
   cuts.all_distinct(cut => cut)
     and (every cut in cuts { cut is :cut(from, to) and names.has(from) and names.has(to) })
     and every from in 0..names.size {
       every to in 0..names.size {
-        cuts.has(:cut(names[from], names[to])) == is_red_mark(layout, module, from, to)
+        cuts.has(:cut(names[from], names[to])) == is_red_mark(layout, row, from, to)
       }
     }
 }
@@ -138,11 +141,11 @@ pub spec fn price_of(codebase: Codebase, step: Step) -> Int {
 
 // Whether every other way to cut the knot that spares its pins takes more references, or as many in
 // no fewer cuts.
-pub spec fn cant_be_beaten(layout: Layout, module: Size, card: Advice) -> Bool {
+pub spec fn cant_be_beaten(layout: Layout, row: Size, card: Advice) -> Bool {
   opaque
   references = card.cuts.sum(cut => cut.references)
   every other: List<Step> {
-    if cuts_no_pin(layout, other) and untangles(layout, module, other) {
+    if cuts_no_pin(layout, other) and untangles(layout, row, other) {
       price = other.sum(cut => price_of(layout.codebase, cut))
       references < price or (references == price and card.cuts.size <= other.size)
     }
@@ -151,52 +154,52 @@ pub spec fn cant_be_beaten(layout: Layout, module: Size, card: Advice) -> Bool {
 
 // Whether a card costs no more than any one link of its knot that isn't pinned, and whose cut alone
 // would untangle it.
-pub spec fn beats_single_cuts(layout: Layout, module: Size, card: Advice) -> Bool {
+pub spec fn beats_single_cuts(layout: Layout, row: Size, card: Advice) -> Bool {
   opaque
   every single: Step {
     price = price_of(layout.codebase, single)
     if is_within(card.members, single)
         and price > 0
         and cuts_no_pin(layout, [single])
-        and untangles(layout, module, [single]) {
+        and untangles(layout, row, [single]) {
       card.cuts.sum(cut => cut.references) <= price
     }
   }
 }
 
-// Whether all of a card is about one knot, the one that has this module.
-pub spec fn is_card_for(layout: Layout, module: Size, card: Advice) -> Bool {
+// Whether all of a card is about one knot, the one that has this row.
+pub spec fn is_card_for(layout: Layout, row: Size, card: Advice) -> Bool {
   opaque
-  module < layout.knots.size()
-    and names_knot(layout, module, card.members)
-    and cuts_red_marks(layout, module, card.cut_steps())
+  row < layout.knots.size()
+    and names_knot(layout, row, card.members)
+    and cuts_red_marks(layout, row, card.cut_steps())
     and cuts_no_pin(layout, card.cut_steps())
-    and names_looped(layout, module, card.looped)
-    and (not card.looped.is_empty() or untangles(layout, module, card.cut_steps()))
+    and names_looped(layout, row, card.looped)
+    and (not card.looped.is_empty() or untangles(layout, row, card.cut_steps()))
     and (every cut in card.cuts { is_priced(layout.codebase, card.members, cut) })
     and (every merge in card.merges { is_priced(layout.codebase, card.members, merge) })
-    and (not card.is_fewest_possible() or cant_be_beaten(layout, module, card))
-    and (card.members.size > codebase.max_rows or beats_single_cuts(layout, module, card))
+    and (not card.is_fewest_possible() or cant_be_beaten(layout, row, card))
+    and (card.members.size > codebase.max_rows or beats_single_cuts(layout, row, card))
 }
 
 // Has advice for each knot, beginning with the largest.
 pub fn for_each_knot(layout: Layout) -> List<Advice> {
   // Each card is for a knot, and each knot has exactly one.
   claim every card in result {
-    any module in layout.order {
-      layout.knots.is_knotted(module) and is_card_for(layout, module, card)
+    any row in layout.order {
+      layout.knots.is_knotted(row) and is_card_for(layout, row, card)
     }
   }
 
-  claim every module, name in layout.codebase.names {
-    result.count(card => card.members.has(name)) == Int(layout.knots.is_knotted(module))
+  claim every row, name in layout.codebase.names {
+    result.count(card => card.members.has(name)) == Int(layout.knots.is_knotted(row))
   }
 
   // Someone who makes every cut on every card isn't left with a cycle anywhere, except in a knot
   // whose pins form a loop.
-  claim every module in 0..layout.knots.size() {
-    has_pinned_loop(layout, module)
-      or untangles(layout, module, result.flat_map(card => card.cut_steps()))
+  claim every row in 0..layout.knots.size() {
+    has_pinned_loop(layout, row)
+      or untangles(layout, row, result.flat_map(card => card.cut_steps()))
   }
 
   var spans = layout.knot_spans()
@@ -208,64 +211,64 @@ pub fn for_each_knot(layout: Layout) -> List<Advice> {
   cards
 }
 
-fn for_knot(layout: Layout, module: Size) -> Advice {
-  require module < layout.knots.size()
-  claim is_card_for(layout, module, result)
+fn for_knot(layout: Layout, row: Size) -> Advice {
+  require row < layout.knots.size()
+  claim is_card_for(layout, row, result)
 
-  knot = alone(layout, module)
-  upward = upward_cuts(layout, module)
+  knot = alone(layout, row)
+  upward = upward_cuts(layout, row)
   cuts = best_first(knot, upward)
-  looped = looped_in(layout, module)
+  looped = looped_in(layout, row)
   remaining = layout.pin_knots.largest_among(
-    layout.knots.labels.map(label => label == layout.knots.labels[module])
+    layout.knots.labels.map(label => label == layout.knots.labels[row])
   )
   card = Advice { members: knot.names.sorted(), cuts, merges: best_merges(knot), looped, remaining }
-  proof upward_cuts_are_red(layout, module, upward, card.cut_steps())
-  prove if card.looped.is_empty() { untangles(layout, module, card.cut_steps()) } by {
-    cutting_red_marks_untangles(layout, module, card.cut_steps())
+  proof upward_cuts_are_red(layout, row, upward, card.cut_steps())
+  prove if card.looped.is_empty() { untangles(layout, row, card.cut_steps()) } by {
+    cutting_red_marks_untangles(layout, row, card.cut_steps())
   }
 
-  prove names_knot(layout, module, card.members)
+  prove names_knot(layout, row, card.members)
   prove every cut in card.cuts { is_priced(layout.codebase, card.members, cut) }
   prove every merge in card.merges { is_priced(layout.codebase, card.members, merge) }
-  prove if card.is_fewest_possible() { cant_be_beaten(layout, module, card) } by {
-    no_cuts_cost_less(layout, module, card)
+  prove if card.is_fewest_possible() { cant_be_beaten(layout, row, card) } by {
+    no_cuts_cost_less(layout, row, card)
   }
 
-  prove if card.members.size <= codebase.max_rows { beats_single_cuts(layout, module, card) } by {
-    no_single_cut_costs_less(layout, module, card)
+  prove if card.members.size <= codebase.max_rows { beats_single_cuts(layout, row, card) } by {
+    no_single_cut_costs_less(layout, row, card)
   }
 
   card
 }
 
 // The members of a knot that are on a loop of pinned links, from A to Z.
-fn looped_in(layout: Layout, module: Size) -> List<Text> {
-  require module < layout.knots.size()
-  claim names_looped(layout, module, result)
+fn looped_in(layout: Layout, row: Size) -> List<Text> {
+  require row < layout.knots.size()
+  claim names_looped(layout, row, result)
 
-  layout.knots.members(module)
+  layout.knots.members(row)
     .filter(member => layout.pin_knots.is_in_knot(member))
     .map(member => layout.codebase.names[member])
     .sorted()
 }
 
 // A cut for each of the knot's red marks.
-fn upward_cuts(layout: Layout, module: Size) -> List<Step> {
-  require module < layout.knots.size()
-  claim are_upward_cuts(layout, module, result, layout.knots.size(), 0)
+fn upward_cuts(layout: Layout, row: Size) -> List<Step> {
+  require row < layout.knots.size()
+  claim are_upward_cuts(layout, row, result, layout.knots.size(), 0)
 
   names = layout.codebase.names
   var cuts = List<Step>()
   for from, counts in layout.codebase.counts {
-    invariant are_upward_cuts(layout, module, cuts, from, 0)
+    invariant are_upward_cuts(layout, row, cuts, from, 0)
 
     for to, count in counts {
-      invariant are_upward_cuts(layout, module, cuts, from, to)
+      invariant are_upward_cuts(layout, row, cuts, from, to)
 
       if count > 0
           and from != to
-          and points_up(layout, module, from, to)
+          and points_up(layout, row, from, to)
           and not layout.protects(from, to) {
         cuts.push(:cut(names[from], names[to]))
       }
@@ -275,13 +278,13 @@ fn upward_cuts(layout: Layout, module: Size) -> List<Step> {
   cuts
 }
 
-fn points_up(layout: Layout, module: Size, from: Size, to: Size) -> Bool {
-  layout.knots.are_together(module, from)
-    and layout.knots.are_together(module, to)
+fn points_up(layout: Layout, row: Size, from: Size, to: Size) -> Bool {
+  layout.knots.are_together(row, from)
+    and layout.knots.are_together(row, to)
     and layout.ranks[from] <= layout.ranks[to]
 }
 
-// Puts first the cuts that free the most modules for each reference, and then the cheapest.
+// Puts first the cuts that free the most members for each reference, and then the cheapest.
 fn best_first(knot: Codebase, cuts: [Step]) -> List<Suggestion> {
   claim is_permutation(result.map(cut => cut.step), cuts)
   claim every cut in result {
@@ -298,17 +301,17 @@ fn best_first(knot: Codebase, cuts: [Step]) -> List<Suggestion> {
   suggestions
 }
 
-// Two modules that lean hard on each other may really be one, so those pairs come first. The busier
+// Two members that lean hard on each other may really be one, so those pairs come first. The busier
 // of the two keeps its name.
 fn best_merges(knot: Codebase) -> List<Suggestion> {
   claim every merge in result { is_priced(knot, knot.names, merge) }
 
   var pairs = List<(Int, Step)>()
-  for a, row in knot.counts {
+  for a, counts in knot.counts {
     invariant every pair in pairs { is_within(knot.names, pair.1) }
 
     for b in 0..a {
-      (there, back) = (row[b], knot.counts[b][a])
+      (there, back) = (counts[b], knot.counts[b][a])
       if there == 0 or back == 0 { continue }
       (absorbed, kept) = if traffic(knot, a) <= traffic(knot, b) { (a, b) } else { (b, a) }
       pairs.push((min(there, back), :merge(knot.names[absorbed], knot.names[kept])))
@@ -319,8 +322,8 @@ fn best_merges(knot: Codebase) -> List<Suggestion> {
   pairs.first_items(max_merges).map(((_, step)) => suggest(knot, step, true))
 }
 
-fn traffic(knot: Codebase, module: Size) -> Int {
-  knot.counts[module].sum() + knot.counts.sum(row => row[module])
+fn traffic(knot: Codebase, row: Size) -> Int {
+  knot.counts[row].sum() + knot.counts.sum(counts => counts[row])
 }
 
 fn suggest(knot: Codebase, step: Step, is_estimated: Bool) -> Suggestion {
@@ -331,10 +334,10 @@ fn suggest(knot: Codebase, step: Step, is_estimated: Bool) -> Suggestion {
   Suggestion { step, references: step.references_in(knot), remaining }
 }
 
-// A module's knot, as a codebase of its own.
-fn alone(layout: Layout, module: Size) -> Codebase {
-  require module < layout.knots.size()
-  claim names_knot(layout, module, result.names)
+// A row's knot, as a codebase of its own.
+fn alone(layout: Layout, row: Size) -> Codebase {
+  require row < layout.knots.size()
+  claim names_knot(layout, row, result.names)
   claim every a in result.names {
     every b in result.names { result.count(a, b) == layout.codebase.count(a, b) }
   }
@@ -343,10 +346,10 @@ fn alone(layout: Layout, module: Size) -> Codebase {
   for other, name in reverse layout.codebase.names {
     invariant every kept in knot.names { layout.codebase.names.has(kept) }
     invariant every at, kept in layout.codebase.names {
-      knot.names.has(kept) == (at < other or layout.knots.are_together(module, at))
+      knot.names.has(kept) == (at < other or layout.knots.are_together(row, at))
     }
 
-    if not layout.knots.are_together(module, other) { knot.remove(name) }
+    if not layout.knots.are_together(row, other) { knot.remove(name) }
   }
 
   knot
@@ -354,30 +357,30 @@ fn alone(layout: Layout, module: Size) -> Codebase {
 
 // What Help says: cut what's above the diagonal in a box, and the knot is gone. That's so whatever
 // other cuts come before, between or after, such as those of another knot.
-pub proof fn cutting_red_marks_untangles(layout: Layout, module: Size, cuts: [Step]) {
-  require module < layout.knots.size() and not has_pinned_loop(layout, module)
+pub proof fn cutting_red_marks_untangles(layout: Layout, row: Size, cuts: [Step]) {
+  require row < layout.knots.size() and not has_pinned_loop(layout, row)
   require every cut in cuts { cut is :cut(_, _) }
 
   spec names = layout.codebase.names
 
   require every from in 0..names.size {
     every to in 0..names.size {
-      if is_red_mark(layout, module, from, to) { cuts.has(:cut(names[from], names[to])) }
+      if is_red_mark(layout, row, from, to) { cuts.has(:cut(names[from], names[to])) }
     }
   }
 
-  claim untangles(layout, module, cuts)
+  claim untangles(layout, row, cuts)
 
-  red_marks_point_up(layout, module)
-  pins_point_down(layout, module)
-  cuts_untangle(layout, module, cuts)
+  red_marks_point_up(layout, row)
+  pins_point_down(layout, row)
+  cuts_untangle(layout, row, cuts)
 }
 
 // What a card says of a pinned loop: no cuts that spare the pins untangle its knot.
-pub proof fn pinned_loop_stays(layout: Layout, module: Size, cuts: [Step]) {
-  require module < layout.knots.size() and has_pinned_loop(layout, module)
+pub proof fn pinned_loop_stays(layout: Layout, row: Size, cuts: [Step]) {
+  require row < layout.knots.size() and has_pinned_loop(layout, row)
   require cuts_no_pin(layout, cuts)
-  claim not untangles(layout, module, cuts)
+  claim not untangles(layout, row, cuts)
 
   links = Network.of(steps.after(layout.codebase, cuts))
   pins_are_left(layout, cuts, links)

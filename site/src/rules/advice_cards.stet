@@ -2,38 +2,44 @@
 part of advice
 
 // Whether these are the cuts of the upward links that come before one cell, reading row by row.
-spec fn are_upward_cuts(layout: Layout, module: Size, cuts: [Step], row: Int, column: Int) -> Bool {
+spec fn are_upward_cuts(
+  layout: Layout,
+  row: Size,
+  cuts: [Step],
+  end_from: Int,
+  end_to: Int,
+) -> Bool {
   names = layout.codebase.names
   cuts.all_distinct(cut => cut)
     and (every cut in cuts { cut is :cut(from, to) and names.has(from) and names.has(to) })
     and every from in 0..names.size {
       every to in 0..names.size {
         cuts.has(:cut(names[from], names[to]))
-          == ((from < row or (from == row and to < column))
+          == ((from < end_from or (from == end_from and to < end_to))
             and layout.knots.links.has_link(from, to)
-            and points_up(layout, module, from, to)
+            and points_up(layout, row, from, to)
             and not layout.is_protected(from, to))
       }
     }
 }
 
-proof fn red_marks_point_up(layout: Layout, module: Size) {
-  require module < layout.knots.size()
+proof fn red_marks_point_up(layout: Layout, row: Size) {
+  require row < layout.knots.size()
   claim every from in 0..layout.knots.size() {
     every to in 0..layout.knots.size() {
-      is_red_mark(layout, module, from, to)
+      is_red_mark(layout, row, from, to)
         == (layout.knots.links.has_link(from, to)
-          and points_up(layout, module, from, to)
+          and points_up(layout, row, from, to)
           and not layout.is_protected(from, to))
     }
   }
 }
 
 // Unless a knot's pins form a loop, its order has them all pointing down.
-proof fn pins_point_down(layout: Layout, module: Size) {
-  require module < layout.knots.size() and not has_pinned_loop(layout, module)
+proof fn pins_point_down(layout: Layout, row: Size) {
+  require row < layout.knots.size() and not has_pinned_loop(layout, row)
 
-  spec members = members_of(layout, module)
+  spec members = members_of(layout, row)
   claim are_best_ranks(
     layout.codebase,
     layout.pin_knots.links,
@@ -42,20 +48,20 @@ proof fn pins_point_down(layout: Layout, module: Size) {
   )
   claim every from in 0..layout.knots.size() {
     every to in 0..layout.knots.size() {
-      if from != to and points_up(layout, module, from, to) { not layout.is_protected(from, to) }
+      if from != to and points_up(layout, row, from, to) { not layout.is_protected(from, to) }
     }
   }
 
   prove is_well_ranked(layout.codebase, layout.pin_knots, members, layout.ranks)
 }
 
-proof fn upward_cuts_are_red(layout: Layout, module: Size, upward: [Step], cuts: [Step]) {
-  require module < layout.knots.size()
-  require are_upward_cuts(layout, module, upward, layout.knots.size(), 0)
+proof fn upward_cuts_are_red(layout: Layout, row: Size, upward: [Step], cuts: [Step]) {
+  require row < layout.knots.size()
+  require are_upward_cuts(layout, row, upward, layout.knots.size(), 0)
     and is_permutation(cuts, upward)
-  claim cuts_red_marks(layout, module, cuts)
+  claim cuts_red_marks(layout, row, cuts)
 
-  red_marks_point_up(layout, module)
+  red_marks_point_up(layout, row)
 }
 
 // `spans` are the boxes in the order of their cards.
@@ -66,13 +72,13 @@ proof fn one_card_each(layout: Layout, boxes: [Span], spans: [Span], cards: [Adv
   }
 
   claim every card in cards {
-    any module in layout.order {
-      layout.knots.is_knotted(module) and is_card_for(layout, module, card)
+    any row in layout.order {
+      layout.knots.is_knotted(row) and is_card_for(layout, row, card)
     }
   }
 
-  claim every module, name in layout.codebase.names {
-    cards.count(card => card.members.has(name)) == Int(layout.knots.is_knotted(module))
+  claim every row, name in layout.codebase.names {
+    cards.count(card => card.members.has(name)) == Int(layout.knots.is_knotted(row))
   }
 
   prove every span in spans { layout.is_box(span) }
@@ -82,31 +88,31 @@ proof fn one_card_each(layout: Layout, boxes: [Span], spans: [Span], cards: [Adv
     card_names_box(layout, spans[at], card)
   }
 
-  prove every row, module in layout.order {
-    cards.count(card => card.members.has(layout.codebase.names[module]))
-      == Int(layout.knots.is_knotted(module))
+  prove every place, row in layout.order {
+    cards.count(card => card.members.has(layout.codebase.names[row]))
+      == Int(layout.knots.is_knotted(row))
   } by {
-    name = layout.codebase.names[module]
-    count_alike(cards, card => card.members.has(name), spans, span => span.covers(row))
-    prove spans.count(span => span.covers(row)) == boxes.count(span => span.covers(row))
-    boxed_once(layout, boxes, row)
+    name = layout.codebase.names[row]
+    count_alike(cards, card => card.members.has(name), spans, span => span.covers(place))
+    prove spans.count(span => span.covers(place)) == boxes.count(span => span.covers(place))
+    boxed_once(layout, boxes, place)
   }
 
-  // Every module has a row. The proof takes a long search without this.
-  prove every module, name in layout.codebase.names {
-    cards.count(card => card.members.has(name)) == Int(layout.knots.is_knotted(module))
+  // Every row has a place. The proof takes a long search without this.
+  prove every row, name in layout.codebase.names {
+    cards.count(card => card.members.has(name)) == Int(layout.knots.is_knotted(row))
   } by {
-    prove layout.order.has(module)
+    prove layout.order.has(row)
 
-    row = layout.order.find(module) else 0
-    prove layout.order[row] == module and layout.codebase.names[layout.order[row]] == name
+    place = layout.order.find(row) else 0
+    prove layout.order[place] == row and layout.codebase.names[layout.order[place]] == name
   }
 }
 
-// Whether a card names the modules in a span's rows, and no others.
+// Whether a card names the rows in a span, and no others.
 spec fn names_rows(layout: Layout, span: Span, card: Advice) -> Bool {
-  every row, module in layout.order {
-    card.members.has(layout.codebase.names[module]) == span.covers(row)
+  every place, row in layout.order {
+    card.members.has(layout.codebase.names[row]) == span.covers(place)
   }
 }
 
@@ -114,7 +120,7 @@ proof fn card_names_box(layout: Layout, span: Span, card: Advice) {
   require layout.is_box(span) and is_card_for(layout, layout.order[span.start], card)
   claim layout.knots.is_knotted(layout.order[span.start]) and names_rows(layout, span, card)
 
-  // A box has a second row, and so its first module isn't alone.
+  // A box has a second row, and so its first isn't alone.
   prove span.covers(span.start + 1)
 }
 
@@ -131,12 +137,12 @@ proof fn count_alike(
   if not cards.is_empty() { count_alike(cards[1..], is_card, spans[1..], is_span) }
 }
 
-proof fn boxed_once(layout: Layout, boxes: [Span], row: Int) {
-  require layout.are_boxes(boxes) and 0 <= row < layout.order.size
-  claim boxes.count(span => span.covers(row)) == Int(layout.knots.is_knotted(layout.order[row]))
+proof fn boxed_once(layout: Layout, boxes: [Span], place: Int) {
+  require layout.are_boxes(boxes) and 0 <= place < layout.order.size
+  claim boxes.count(span => span.covers(place)) == Int(layout.knots.is_knotted(layout.order[place]))
 
   prove every span in boxes {
-    if span.covers(row) { layout.knots.is_knotted(layout.order[row]) }
+    if span.covers(place) { layout.knots.is_knotted(layout.order[place]) }
   } by {
     prove span.covers(span.start + 1)
   }
@@ -144,16 +150,16 @@ proof fn boxed_once(layout: Layout, boxes: [Span], row: Int) {
 
 proof fn cards_leave_no_cycle(layout: Layout, cards: [Advice]) {
   require every card in cards {
-    any module in layout.order { is_card_for(layout, module, card) }
+    any row in layout.order { is_card_for(layout, row, card) }
   }
 
-  require every module, name in layout.codebase.names {
-    cards.count(card => card.members.has(name)) == Int(layout.knots.is_knotted(module))
+  require every row, name in layout.codebase.names {
+    cards.count(card => card.members.has(name)) == Int(layout.knots.is_knotted(row))
   }
 
   spec cuts = cards.flat_map(card => card.cut_steps())
-  claim every module in 0..layout.knots.size() {
-    has_pinned_loop(layout, module) or untangles(layout, module, cuts)
+  claim every row in 0..layout.knots.size() {
+    has_pinned_loop(layout, row) or untangles(layout, row, cuts)
   }
 
   names = layout.codebase.names
@@ -170,9 +176,9 @@ proof fn cards_leave_no_cycle(layout: Layout, cards: [Advice]) {
     }
   }
 
-  prove every module in 0..layout.knots.size() {
-    if not has_pinned_loop(layout, module) { untangles(layout, module, cuts) }
+  prove every row in 0..layout.knots.size() {
+    if not has_pinned_loop(layout, row) { untangles(layout, row, cuts) }
   } by {
-    cutting_red_marks_untangles(layout, module, cuts)
+    cutting_red_marks_untangles(layout, row, cuts)
   }
 }

@@ -6,16 +6,16 @@
 // layout's own ranks leave no more than that.
 part of advice
 
-spec fn members_of(layout: Layout, module: Size) -> List<Int> {
-  layout.knots.labeled(layout.knots.labels.get(module) else 0)
+spec fn members_of(layout: Layout, row: Size) -> List<Int> {
+  layout.knots.labeled(layout.knots.labels.get(row) else 0)
 }
 
-spec fn names_of(layout: Layout, module: Size) -> List<Text> {
-  members_of(layout, module).map(member => layout.codebase.names.get(member) else "")
+spec fn names_of(layout: Layout, row: Size) -> List<Text> {
+  members_of(layout, row).map(member => layout.codebase.names.get(member) else "")
 }
 
-spec fn grid_of(layout: Layout, module: Size, measure: Measure) -> List<List<Int>> {
-  measured(layout.codebase, members_of(layout, module), measure)
+spec fn grid_of(layout: Layout, row: Size, measure: Measure) -> List<List<Int>> {
+  measured(layout.codebase, members_of(layout, row), measure)
 }
 
 spec fn price_by(codebase: Codebase, measure: Measure, cuts: [Step]) -> Int {
@@ -38,7 +38,7 @@ spec fn taken_at(
   }
 }
 
-// What some cuts take from the grid of these modules.
+// What some cuts take from the grid of these rows.
 spec fn taken_by(codebase: Codebase, measure: Measure, names: [Text], cuts: [Step]) -> Int {
   cell_sums.total(names.size, (from, to) => taken_at(codebase, measure, names, cuts, from, to))
 }
@@ -91,14 +91,8 @@ proof fn takes_one_more(
 }
 
 // Whether these cuts have each of a knot's links that points up, and if `is_exact`, no others.
-spec fn cuts_upward(
-  layout: Layout,
-  module: Size,
-  ranks: [Int],
-  cuts: [Step],
-  is_exact: Bool,
-) -> Bool {
-  (members, names) = (members_of(layout, module), names_of(layout, module))
+spec fn cuts_upward(layout: Layout, row: Size, ranks: [Int], cuts: [Step], is_exact: Bool) -> Bool {
+  (members, names) = (members_of(layout, row), names_of(layout, row))
   ranks.size == members.size and every a, from in members {
     every b, to in members {
       is_cut = cuts.has(:cut(names[a], names[b]))
@@ -111,23 +105,23 @@ spec fn cuts_upward(
 
 proof fn compares_cells(
   layout: Layout,
-  module: Size,
+  row: Size,
   measure: Measure,
   ranks: [Int],
   cuts: [Step],
   is_exact: Bool,
 ) {
-  require module < layout.knots.size() and cuts_upward(layout, module, ranks, cuts, is_exact)
+  require row < layout.knots.size() and cuts_upward(layout, row, ranks, cuts, is_exact)
 
-  spec grid = grid_of(layout, module, measure)
-  spec names = names_of(layout, module)
+  spec grid = grid_of(layout, row, measure)
+  spec names = names_of(layout, row)
   spec recorded = layout.codebase
   claim ranking.upward_cost(grid, ranks) <= taken_by(recorded, measure, names, cuts)
   claim if is_exact {
     taken_by(recorded, measure, names, cuts) <= ranking.upward_cost(grid, ranks)
   }
 
-  members = members_of(layout, module)
+  members = members_of(layout, row)
   prove every a, from in members {
     every b, to in members {
       recorded.count(names[a], names[b]) == recorded.counts[from][to]
@@ -151,8 +145,8 @@ proof fn compares_cells(
   )
 }
 
-spec fn reach_of(links: Network, module: Int) -> Int {
-  range_list(0, links.size()).count(other => links.reaches(module, other))
+spec fn reach_of(links: Network, row: Int) -> Int {
+  range_list(0, links.size()).count(other => links.reaches(row, other))
 }
 
 proof fn reaches_fewer(links: Network, from: Int, to: Int) {
@@ -183,9 +177,9 @@ proof fn counts_fewer(items: [Int], is_few: fn(Int) -> Bool, is_many: fn(Int) ->
   if not items.is_empty() { counts_fewer(items[1..], is_few, is_many, at - 1) }
 }
 
-proof fn untangling_gives_ranks(layout: Layout, module: Size, cuts: [Step]) {
-  require module < layout.knots.size() and are_all_cuts(cuts) and untangles(layout, module, cuts)
-  claim any ranks: ranking.Ranks { cuts_upward(layout, module, ranks.values, cuts, false) }
+proof fn untangling_gives_ranks(layout: Layout, row: Size, cuts: [Step]) {
+  require row < layout.knots.size() and are_all_cuts(cuts) and untangles(layout, row, cuts)
+  claim any ranks: ranking.Ranks { cuts_upward(layout, row, ranks.values, cuts, false) }
 
   cuts_clear_counts(layout.codebase, cuts)
   (names, left) = (layout.codebase.names, steps.after(layout.codebase, cuts))
@@ -197,7 +191,7 @@ proof fn untangling_gives_ranks(layout: Layout, module: Size, cuts: [Step]) {
     }
   }
 
-  members = members_of(layout, module)
+  members = members_of(layout, row)
   prove every from in members {
     every to in members {
       if layout.knots.links.has_link(from, to) and not cuts.has(:cut(names[from], names[to])) {
@@ -210,13 +204,13 @@ proof fn untangling_gives_ranks(layout: Layout, module: Size, cuts: [Step]) {
   }
 
   ranks = ranking.Ranks { values: members.map(member => reach_of(links, member)) }
-  prove cuts_upward(layout, module, ranks.values, cuts, false)
+  prove cuts_upward(layout, row, ranks.values, cuts, false)
 }
 
-proof fn names_are_members(layout: Layout, module: Size, listed: [Text]) {
-  require module < layout.knots.size() and names_knot(layout, module, listed)
+proof fn names_are_members(layout: Layout, row: Size, listed: [Text]) {
+  require row < layout.knots.size() and names_knot(layout, row, listed)
 
-  spec names = names_of(layout, module)
+  spec names = names_of(layout, row)
   claim names.all_distinct(name => name) and names.size <= listed.size
   claim every name in listed { names.has(name) }
 
@@ -225,134 +219,133 @@ proof fn names_are_members(layout: Layout, module: Size, listed: [Text]) {
 }
 
 // The card's own figures are those of the layout's ranks.
-proof fn card_costs(layout: Layout, module: Size, card: Advice) {
-  require module < layout.knots.size() and names_knot(layout, module, card.members)
-  require not has_pinned_loop(layout, module)
-  require cuts_red_marks(layout, module, card.cut_steps())
+proof fn card_costs(layout: Layout, row: Size, card: Advice) {
+  require row < layout.knots.size() and names_knot(layout, row, card.members)
+  require not has_pinned_loop(layout, row)
+  require cuts_red_marks(layout, row, card.cut_steps())
   require every cut in card.cuts { is_priced(layout.codebase, card.members, cut) }
 
-  spec ranks = ranks_among(members_of(layout, module), layout.ranks)
+  spec ranks = ranks_among(members_of(layout, row), layout.ranks)
   claim card.cuts.sum(cut => cut.references)
-    == ranking.upward_cost(grid_of(layout, module, :references), ranks)
-  claim card.cuts.size == ranking.upward_cost(grid_of(layout, module, :links), ranks)
+    == ranking.upward_cost(grid_of(layout, row, :references), ranks)
+  claim card.cuts.size == ranking.upward_cost(grid_of(layout, row, :links), ranks)
 
-  (recorded, names, cuts) = (layout.codebase, names_of(layout, module), card.cut_steps())
-  names_are_members(layout, module, card.members)
-  red_marks_point_up(layout, module)
-  pins_point_down(layout, module)
-  prove cuts_upward(layout, module, ranks, cuts, true)
+  (recorded, names, cuts) = (layout.codebase, names_of(layout, row), card.cut_steps())
+  names_are_members(layout, row, card.members)
+  red_marks_point_up(layout, row)
+  pins_point_down(layout, row)
+  prove cuts_upward(layout, row, ranks, cuts, true)
   prove every cut in cuts { is_within(names, cut) }
   prove every cut in cuts { price_of(recorded, cut) > 0 }
   prove price_by(recorded, :references, cuts) == card.cuts.sum(cut => cut.references)
   prove price_by(recorded, :links, cuts) == cuts.size
-  compares_cells(layout, module, :references, ranks, cuts, true)
-  compares_cells(layout, module, :links, ranks, cuts, true)
+  compares_cells(layout, row, :references, ranks, cuts, true)
+  compares_cells(layout, row, :links, ranks, cuts, true)
   cuts_take_their_price(recorded, :references, names, cuts)
   cuts_take_their_price(recorded, :links, names, cuts)
 }
 
-proof fn other_costs(layout: Layout, module: Size, ranks: [Int], cuts: [Step]) {
-  require module < layout.knots.size()
+proof fn other_costs(layout: Layout, row: Size, ranks: [Int], cuts: [Step]) {
+  require row < layout.knots.size()
     and are_all_cuts(cuts)
-    and cuts_upward(layout, module, ranks, cuts, false)
-  claim ranking.upward_cost(grid_of(layout, module, :references), ranks)
+    and cuts_upward(layout, row, ranks, cuts, false)
+  claim ranking.upward_cost(grid_of(layout, row, :references), ranks)
     <= cuts.sum(cut => price_of(layout.codebase, cut))
-  claim ranking.upward_cost(grid_of(layout, module, :links), ranks) <= cuts.size
+  claim ranking.upward_cost(grid_of(layout, row, :links), ranks) <= cuts.size
 
-  (recorded, names) = (layout.codebase, names_of(layout, module))
-  compares_cells(layout, module, :references, ranks, cuts, false)
-  compares_cells(layout, module, :links, ranks, cuts, false)
+  (recorded, names) = (layout.codebase, names_of(layout, row))
+  compares_cells(layout, row, :references, ranks, cuts, false)
+  compares_cells(layout, row, :links, ranks, cuts, false)
   cuts_take_their_price(recorded, :references, names, cuts)
   cuts_take_their_price(recorded, :links, names, cuts)
 }
 
 // The cuts have all that points up, and no pinned link, so the pinned links point down.
-proof fn ranks_spare_pins(layout: Layout, module: Size, ranks: [Int], cuts: [Step]) {
-  require module < layout.knots.size()
-  require cuts_no_pin(layout, cuts) and cuts_upward(layout, module, ranks, cuts, false)
-  claim spare_pins(layout.pin_knots.links, members_of(layout, module), ranks)
+proof fn ranks_spare_pins(layout: Layout, row: Size, ranks: [Int], cuts: [Step]) {
+  require row < layout.knots.size()
+  require cuts_no_pin(layout, cuts) and cuts_upward(layout, row, ranks, cuts, false)
+  claim spare_pins(layout.pin_knots.links, members_of(layout, row), ranks)
 }
 
-proof fn no_cuts_cost_less(layout: Layout, module: Size, card: Advice) {
-  require module < layout.knots.size() and names_knot(layout, module, card.members)
-  require cuts_red_marks(layout, module, card.cut_steps()) and card.is_fewest_possible()
-  require not has_pinned_loop(layout, module)
+proof fn no_cuts_cost_less(layout: Layout, row: Size, card: Advice) {
+  require row < layout.knots.size() and names_knot(layout, row, card.members)
+  require cuts_red_marks(layout, row, card.cut_steps()) and card.is_fewest_possible()
+  require not has_pinned_loop(layout, row)
   require every cut in card.cuts { is_priced(layout.codebase, card.members, cut) }
-  claim cant_be_beaten(layout, module, card)
+  claim cant_be_beaten(layout, row, card)
 
   references = card.cuts.sum(cut => cut.references)
-  names_are_members(layout, module, card.members)
-  pins_point_down(layout, module)
-  card_costs(layout, module, card)
+  names_are_members(layout, row, card.members)
+  pins_point_down(layout, row)
+  card_costs(layout, row, card)
   prove every other: List<Step> {
-    if cuts_no_pin(layout, other) and untangles(layout, module, other) {
+    if cuts_no_pin(layout, other) and untangles(layout, row, other) {
       price = other.sum(cut => price_of(layout.codebase, cut))
       references < price or (references == price and card.cuts.size <= other.size)
     }
   } by {
-    untangling_gives_ranks(layout, module, other)
+    untangling_gives_ranks(layout, row, other)
     prove every ranks: ranking.Ranks {
-      if cuts_upward(layout, module, ranks.values, other, false) {
+      if cuts_upward(layout, row, ranks.values, other, false) {
         price = other.sum(cut => price_of(layout.codebase, cut))
         references < price or (references == price and card.cuts.size <= other.size)
       }
     } by {
-      ranks_spare_pins(layout, module, ranks.values, other)
-      other_costs(layout, module, ranks.values, other)
+      ranks_spare_pins(layout, row, ranks.values, other)
+      other_costs(layout, row, ranks.values, other)
     }
   }
 }
 
-proof fn no_single_cut_costs_less(layout: Layout, module: Size, card: Advice) {
-  require module < layout.knots.size() and names_knot(layout, module, card.members)
-  require cuts_red_marks(layout, module, card.cut_steps())
+proof fn no_single_cut_costs_less(layout: Layout, row: Size, card: Advice) {
+  require row < layout.knots.size() and names_knot(layout, row, card.members)
+  require cuts_red_marks(layout, row, card.cut_steps())
   require card.members.size <= codebase.max_rows
   require every cut in card.cuts { is_priced(layout.codebase, card.members, cut) }
-  claim beats_single_cuts(layout, module, card)
+  claim beats_single_cuts(layout, row, card)
 
   prove every single: Step {
     price = price_of(layout.codebase, single)
     if is_within(card.members, single)
         and price > 0
         and cuts_no_pin(layout, [single])
-        and untangles(layout, module, [single]) {
+        and untangles(layout, row, [single]) {
       card.cuts.sum(cut => cut.references) <= price
     }
   } by {
-    if has_pinned_loop(layout, module) {
-      pinned_loop_stays(layout, module, [single])
+    if has_pinned_loop(layout, row) {
+      pinned_loop_stays(layout, row, [single])
     } else {
-      names_are_members(layout, module, card.members)
-      card_costs(layout, module, card)
-      untangling_gives_ranks(layout, module, [single])
+      names_are_members(layout, row, card.members)
+      card_costs(layout, row, card)
+      untangling_gives_ranks(layout, row, [single])
       prove every ranks: ranking.Ranks {
-        if cuts_upward(layout, module, ranks.values, [single], false) {
+        if cuts_upward(layout, row, ranks.values, [single], false) {
           card.cuts.sum(cut => cut.references) <= price_of(layout.codebase, single)
         }
       } by {
-        single_cut_costs(layout, module, ranks, single)
+        single_cut_costs(layout, row, ranks, single)
       }
     }
   }
 }
 
-proof fn single_cut_costs(layout: Layout, module: Size, other: ranking.Ranks, single: Step) {
-  require module < layout.knots.size() and not has_pinned_loop(layout, module)
+proof fn single_cut_costs(layout: Layout, row: Size, other: ranking.Ranks, single: Step) {
+  require row < layout.knots.size() and not has_pinned_loop(layout, row)
 
-  spec members = members_of(layout, module)
-  spec names = names_of(layout, module)
-  spec grid = grid_of(layout, module, :references)
+  spec members = members_of(layout, row)
+  spec names = names_of(layout, row)
+  spec grid = grid_of(layout, row, :references)
 
   require members.size <= codebase.max_rows
   require is_within(names, single) and price_of(layout.codebase, single) > 0
-  require cuts_no_pin(layout, [single])
-    and cuts_upward(layout, module, other.values, [single], false)
+  require cuts_no_pin(layout, [single]) and cuts_upward(layout, row, other.values, [single], false)
 
   claim ranking.upward_cost(grid, ranks_among(members, layout.ranks))
     <= price_of(layout.codebase, single)
 
-  pins_point_down(layout, module)
-  ranks_spare_pins(layout, module, other.values, [single])
+  pins_point_down(layout, row)
+  ranks_spare_pins(layout, row, other.values, [single])
   (a, b) = (names.find(single.ends().0) else 0, names.find(single.ends().1) else 0)
   prove single == :cut(names[a], names[b])
   prove link_count(layout.codebase, members[a], members[b]) == price_of(layout.codebase, single)

@@ -7,11 +7,11 @@ spec fn are_all_cuts(cuts: [Step]) -> Bool {
 }
 
 // Whether there's a cut for each upward link.
-spec fn has_upward_cuts(layout: Layout, module: Size, cuts: [Step]) -> Bool {
+spec fn has_upward_cuts(layout: Layout, row: Size, cuts: [Step]) -> Bool {
   names = layout.codebase.names
   every from in 0..names.size {
     every to in layout.knots.links.uses[from] {
-      if points_up(layout, module, from, to) { cuts.has(:cut(names[from], names[to])) }
+      if points_up(layout, row, from, to) { cuts.has(:cut(names[from], names[to])) }
     }
   }
 }
@@ -30,19 +30,19 @@ pub proof fn cuts_clear_counts(codebase: Codebase, cuts: [Step]) {
   if not cuts.is_empty() { cuts_clear_counts(codebase, cuts[..cuts.size - 1]) }
 }
 
-// Whether `links` has only links of the layout, and none that points up in the module's knot.
-spec fn only_points_down(layout: Layout, module: Size, links: Network) -> Bool {
+// Whether `links` has only links of the layout, and none that points up in the row's knot.
+spec fn only_points_down(layout: Layout, row: Size, links: Network) -> Bool {
   every from: Int, to: Int {
     if links.has_link(from, to) {
-      layout.knots.links.has_link(from, to) and not points_up(layout, module, from, to)
+      layout.knots.links.has_link(from, to) and not points_up(layout, row, from, to)
     }
   }
 }
 
-proof fn cuts_untangle(layout: Layout, module: Size, cuts: [Step]) {
-  require module < layout.knots.size()
-  require are_all_cuts(cuts) and has_upward_cuts(layout, module, cuts)
-  claim untangles(layout, module, cuts)
+proof fn cuts_untangle(layout: Layout, row: Size, cuts: [Step]) {
+  require row < layout.knots.size()
+  require are_all_cuts(cuts) and has_upward_cuts(layout, row, cuts)
+  claim untangles(layout, row, cuts)
 
   cuts_clear_counts(layout.codebase, cuts)
   (names, left) = (layout.codebase.names, steps.after(layout.codebase, cuts))
@@ -54,23 +54,23 @@ proof fn cuts_untangle(layout: Layout, module: Size, cuts: [Step]) {
   }
 
   prove every links: Network {
-    if links.mirrors(left) { only_points_down(layout, module, links) }
+    if links.mirrors(left) { only_points_down(layout, row, links) }
   }
 
   prove every links: Network, member: Size, next: Size {
     if links.mirrors(left)
         and links.has_link(member, next)
-        and layout.knots.are_together(module, member) {
+        and layout.knots.are_together(row, member) {
       not links.reaches(next, member)
     }
   } by {
-    never_leads_back(layout, module, links, member, next)
+    never_leads_back(layout, row, links, member, next)
   }
 }
 
-proof fn never_leads_back(layout: Layout, module: Size, links: Network, member: Size, next: Size) {
-  require module < layout.knots.size() and only_points_down(layout, module, links)
-  require links.has_link(member, next) and layout.knots.are_together(module, member)
+proof fn never_leads_back(layout: Layout, row: Size, links: Network, member: Size, next: Size) {
+  require row < layout.knots.size() and only_points_down(layout, row, links)
+  require links.has_link(member, next) and layout.knots.are_together(row, member)
   claim not links.reaches(next, member)
 
   if not links.reaches(next, member) { return }
@@ -110,7 +110,7 @@ proof fn pins_are_left(layout: Layout, cuts: [Step], links: Network) {
   }
 }
 
-// A module that's on a loop of some links is on a cycle of any that include them.
+// A row that's on a loop of some links is on a cycle of any that include them.
 proof fn keeps_cycle(pin_knots: Knots, links: Network, member: Size) {
   require pin_knots.is_knotted(member)
   require every from: Int, to: Int {

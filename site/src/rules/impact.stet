@@ -93,10 +93,11 @@ table shade_of(is_changed: Bool, is_user: Bool, is_affected: Bool) -> Shade {
   _    | _    | _    => :safe
 }
 
-// The modules on a shortest cycle through a link, beginning and ending with `from`.
+// The stops on a shortest cycle through a link, beginning and ending with `from`. The page passes
+// the links between the grid's rows, so a stop may be a folded folder.
 pub fn shortest_loop(links: Network, from: Size, to: Size) -> List<Size>? {
   if not links.uses[from].has(to) { return none }
   walkable = graph.Graph.of_lists(links.uses.map(targets => targets.map(target => Int(target))))
-  way_back = try walkable.shortest_path(to, module => module == from)
-  [from].list() + way_back.map(module => Size(module))
+  way_back = try walkable.shortest_path(to, stop => stop == from)
+  [from].list() + way_back.map(stop => Size(stop))
 }

@@ -1,4 +1,7 @@
 // Puts modules in layers, so that each comes after all that it uses, apart from those in its knot.
+//
+// The grid's rows are laid out in the same way, each as if it were a module. In that layout, a
+// "module" may be a folded folder, and a "knot" only a tangle (folding.stet).
 import ./cell_sums
 import ./codebase { Codebase, max_rows }
 import ./knots { Knots }

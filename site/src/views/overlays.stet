@@ -58,13 +58,13 @@ pub view Crosshair(row: Int, column: Int) {
   <div class="down" style.--column={column}></div>
 }
 
-// The selected link's loop. From each module on the diagonal, it goes along the row to a link, and
-// then along that column to the next module.
+// The selected link's loop. From each row's cell on the diagonal, it goes along to a link, and
+// then along that column to the next row's.
 pub view Loop(places: [Size]) {
   cycle = selection.cycle else return
 
   <svg class="loop" viewBox="-0.5 -0.5 {places.size} {places.size}" aria-hidden="true">
-    <polygon points={corners_of(cycle.map(module => places[module]))}/>
+    <polygon points={corners_of(cycle.map(row => places[row]))}/>
   </svg>
 }
 
