@@ -11,7 +11,7 @@ import ./layout {
 }
 import ./network { Network }
 import ./ranking
-import ./steps { Step }
+import ./steps { Step, are_all_cuts }
 
 part advice_cards
 part advice_fewest
@@ -94,7 +94,7 @@ pub spec fn names_looped(layout: Layout, row: Size, names: [Text]) -> Bool {
 // Whether these steps are all cuts, and none is of a pinned link.
 pub spec fn cuts_no_pin(layout: Layout, cuts: [Step]) -> Bool {
   names = layout.codebase.names
-  (every cut in cuts { cut is :cut(_, _) }) and every from in 0..names.size {
+  are_all_cuts(cuts) and every from in 0..names.size {
     every to in 0..names.size {
       if layout.pin_knots.links.has_link(from, to) { not cuts.has(:cut(names[from], names[to])) }
     }
@@ -359,7 +359,7 @@ fn alone(layout: Layout, row: Size) -> Codebase {
 // other cuts come before, between or after, such as those of another knot.
 pub proof fn cutting_red_marks_untangles(layout: Layout, row: Size, cuts: [Step]) {
   require row < layout.knots.size() and not has_pinned_loop(layout, row)
-  require every cut in cuts { cut is :cut(_, _) }
+  require are_all_cuts(cuts)
 
   spec names = layout.codebase.names
 

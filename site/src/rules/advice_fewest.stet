@@ -181,16 +181,8 @@ proof fn untangling_gives_ranks(layout: Layout, row: Size, cuts: [Step]) {
   require row < layout.knots.size() and are_all_cuts(cuts) and untangles(layout, row, cuts)
   claim any ranks: ranking.Ranks { cuts_upward(layout, row, ranks.values, cuts, false) }
 
-  cuts_clear_counts(layout.codebase, cuts)
-  (names, left) = (layout.codebase.names, steps.after(layout.codebase, cuts))
-  links = Network.of(left)
-  prove every from in 0..names.size {
-    every to in 0..names.size {
-      left.counts[from][to] == left.count(names[from], names[to])
-        and layout.codebase.counts[from][to] == layout.codebase.count(names[from], names[to])
-    }
-  }
-
+  steps.cuts_clear_cells(layout.codebase, cuts)
+  (names, links) = (layout.codebase.names, Network.of(steps.after(layout.codebase, cuts)))
   members = members_of(layout, row)
   prove every from in members {
     every to in members {

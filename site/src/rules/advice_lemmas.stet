@@ -2,10 +2,6 @@
 // back, and every link that's left inside goes to a lower rank.
 part of advice
 
-spec fn are_all_cuts(cuts: [Step]) -> Bool {
-  every cut in cuts { cut is :cut(_, _) }
-}
-
 // Whether there's a cut for each upward link.
 spec fn has_upward_cuts(layout: Layout, row: Size, cuts: [Step]) -> Bool {
   names = layout.codebase.names
@@ -14,20 +10,6 @@ spec fn has_upward_cuts(layout: Layout, row: Size, cuts: [Step]) -> Bool {
       if points_up(layout, row, from, to) { cuts.has(:cut(names[from], names[to])) }
     }
   }
-}
-
-// Cuts clear the counts that they name, and change nothing else.
-pub proof fn cuts_clear_counts(codebase: Codebase, cuts: [Step]) {
-  require are_all_cuts(cuts)
-
-  spec left = steps.after(codebase, cuts)
-  claim left.names == codebase.names
-  claim every from: Text, to: Text {
-    left.count(from, to)
-      == if from != to and cuts.has(:cut(from, to)) { 0 } else { codebase.count(from, to) }
-  }
-
-  if not cuts.is_empty() { cuts_clear_counts(codebase, cuts[..cuts.size - 1]) }
 }
 
 // Whether `links` has only links of the layout, and none that points up in the row's knot.
@@ -44,15 +26,8 @@ proof fn cuts_untangle(layout: Layout, row: Size, cuts: [Step]) {
   require are_all_cuts(cuts) and has_upward_cuts(layout, row, cuts)
   claim untangles(layout, row, cuts)
 
-  cuts_clear_counts(layout.codebase, cuts)
-  (names, left) = (layout.codebase.names, steps.after(layout.codebase, cuts))
-  prove every from in 0..names.size {
-    every to in 0..names.size {
-      left.counts[from][to] == left.count(names[from], names[to])
-        and layout.codebase.counts[from][to] == layout.codebase.count(names[from], names[to])
-    }
-  }
-
+  steps.cuts_clear_cells(layout.codebase, cuts)
+  left = steps.after(layout.codebase, cuts)
   prove every links: Network {
     if links.mirrors(left) { only_points_down(layout, row, links) }
   }
@@ -100,14 +75,7 @@ proof fn pins_are_left(layout: Layout, cuts: [Step], links: Network) {
     if layout.pin_knots.links.has_link(from, to) { links.has_link(from, to) }
   }
 
-  cuts_clear_counts(layout.codebase, cuts)
-  (names, left) = (layout.codebase.names, steps.after(layout.codebase, cuts))
-  prove every from in 0..names.size {
-    every to in 0..names.size {
-      left.counts[from][to] == left.count(names[from], names[to])
-        and layout.codebase.counts[from][to] == layout.codebase.count(names[from], names[to])
-    }
-  }
+  steps.cuts_clear_cells(layout.codebase, cuts)
 }
 
 // A row that's on a loop of some links is on a cycle of any that include them.

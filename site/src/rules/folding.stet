@@ -207,6 +207,7 @@ pub spec fn Folding.are_cuts_behind(self, cells: [Step], cuts: [Step]) -> Bool {
 // Turns cuts that name rows into a cut for each of their cells' links. A cell on the diagonal gets
 // none.
 pub fn Folding.cuts_behind(self, cells: [Step]) -> List<Step> {
+  // This is checked as the page runs, so it can't call the spec function `steps.are_all_cuts`.
   require every cell in cells { cell is :cut(_, _) }
   claim @are_cuts_behind(cells, result)
 

@@ -4,6 +4,8 @@ import ./codebase { Codebase }
 import ./knots { Knots }
 import ./network { Network }
 
+part steps_lemmas
+
 // A step names its modules, so it still makes sense after the counts are edited or pasted again.
 pub type Step = cut(from: Text, to: Text) | merge(absorbed: Text, kept: Text)
 
@@ -118,6 +120,10 @@ fn Step.apply_with_links(self, edit codebase: Codebase, edit links: Network) {
   }
 }
 
+pub spec fn are_all_cuts(steps: [Step]) -> Bool {
+  every step in steps { step is :cut(_, _) }
+}
+
 // What's left of a codebase after some steps.
 pub spec fn after(codebase: Codebase, steps: [Step]) -> Codebase {
   last = steps.last() else return codebase
@@ -224,14 +230,4 @@ pub fn WorkList.merged_into(self, name: Str) -> List<Text> {
   }
 
   parts[1..].sorted()
-}
-
-// Advice is about the codebase as the work list leaves it, so it holds when it's added to that
-// list.
-pub proof fn later_steps_carry_on(recorded: Codebase, listed: [Step], added: [Step]) {
-  claim after(recorded, listed + added) == after(after(recorded, listed), added)
-
-  if not added.is_empty() {
-    later_steps_carry_on(recorded, listed, added[..added.size - 1])
-  }
 }

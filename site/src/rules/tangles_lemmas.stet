@@ -94,14 +94,14 @@ proof fn follows_link(folded: Folding, from: Size, row: Int, next: Int) {
 
 // Cutting the links behind some cells leaves the rows as cutting those cells would.
 proof fn cuts_empty_cells(folded: Folding, cells: [Step], cuts: [Step], links: Network) {
-  require (every cell in cells { cell is :cut(_, _) }) and folded.are_cuts_behind(cells, cuts)
+  require steps.are_all_cuts(cells) and folded.are_cuts_behind(cells, cuts)
   require joins_rows(links, folded, steps.after(folded.modules.codebase, cuts))
   claim links.mirrors(steps.after(folded.rows.codebase, cells))
 
   (modules, rows) = (folded.modules.codebase, folded.rows.codebase)
   (modules_left, rows_left) = (steps.after(modules, cuts), steps.after(rows, cells))
-  cuts_clear_cells(modules, cuts)
-  cuts_clear_cells(rows, cells)
+  steps.cuts_clear_cells(modules, cuts)
+  steps.cuts_clear_cells(rows, cells)
   rows_are_joined(folded)
   prove every row in 0..folded.size() {
     every column in 0..folded.size() {
@@ -112,21 +112,6 @@ proof fn cuts_empty_cells(folded: Folding, cells: [Step], cuts: [Step], links: N
       }
     }
   }
-}
-
-proof fn cuts_clear_cells(before: Codebase, cuts: [Step]) {
-  require every cut in cuts { cut is :cut(_, _) }
-
-  spec left = steps.after(before, cuts)
-  claim left.names == before.names
-  claim every from, a in before.names {
-    every to, b in before.names {
-      left.counts[from][to]
-        == if from != to and cuts.has(:cut(a, b)) { 0 } else { before.counts[from][to] }
-    }
-  }
-
-  advice.cuts_clear_counts(before, cuts)
 }
 
 // Advice that's for the box of one row is for that of any row that it names.
