@@ -41,21 +41,6 @@ pub const flower = """
   y x 4
   """
 
-// The sample of the ticket on folding. Its one knot is inside db/, and core/ and ui/ use each
-// other.
-pub const sample = """
-  main -> ui/page 6
-  ui/page -> core/cart 5
-  ui/page -> core/tax 2
-  ui/page -> ui/icons 4
-  core/cart -> core/tax 3
-  core/cart -> ui/icons 2
-  core/tax -> ui/icons 1
-  core/cart -> db/sql/read 7
-  db/sql/read -> db/pool 2
-  db/pool -> db/sql/read 1
-  """
-
 const save_key = "tangle"
 
 pub fn document_of(references: Str) -> Document {

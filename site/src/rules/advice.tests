@@ -155,19 +155,34 @@ test "no set of cuts that spares the pins does as much for less" {
   expect loops_with_cuts > 20
 }
 
-// Has each module in a ring, and twice as many other links.
-fn random_knot(seed: u32, size: Int) -> Codebase {
-  var rng = random.new(seed)
-  names = List.filled_by(size, number => "m{number}")
-  codebase_of(List.filled_by(3 * size, at => {
-    to = if at < size { (at + 1) % size } else { rng.below(size) }
-    (names[at % size][..], names[to][..], 1 + rng.below(9))
-  }))
+type Link = (Int, Int, Int)
+
+fn named(links: [Link]) -> Codebase {
+  names = List.filled_by(200, number => "m{number}")
+  codebase_of(links.map(((from, to, count)) => (names[from][..], names[to][..], count)))
+}
+
+// A ring through every module, and up to this many other links, in a random order. Most counts are
+// small. If `is_one_way`, the others only skip ahead, so every loop takes the link back to 0.
+fn drawn_knot(seed: u32, size: Int, others: Int, is_one_way: Bool = false) -> List<Link> {
+  var rng = random.new(seed), ends = Set.of(List.filled_by(size, at => (at, (at + 1) % size)))
+  for _ in 0..others {
+    (a, b) = (rng.below(size), rng.below(size))
+    if a < b or (a > b and not is_one_way) { ends.add((a, b)) }
+  }
+
+  var links = ends.map(((from, to)) => (from, to, 1 + rng.below(1 + rng.below(40))))
+  rng.shuffle(edit links)
+  links
 }
 
 test "pins steer the cuts and the red marks, which leave just the pins' own loops" (seed: u32) {
-  built = random_knot(seed, 2 + seed % 19)
+  size = 2 + Int(seed) % 19
   var rng = random.new(~seed)
+
+  // A module's references to itself may be pinned too, which mustn't count as a loop.
+  own = List.filled_by(2, _ => rng.below(size)).map(module => (module, module, 3))
+  built = named(drawn_knot(seed, size, 2 * size) + own)
   pins =
     built.names.flat_map(from => built.names.map(to => (from, to))).filter(_ => rng.below(5) < 2)
   (layout, unpinned) = (Layout.of(built, pins: cells_of(built, pins)), Layout.of(built))
@@ -195,32 +210,11 @@ test "pins steer the cuts and the red marks, which leave just the pins' own loop
   }
 }
 
-type Link = (Int, Int, Int)
-
-fn named(links: [Link]) -> Codebase {
-  names = List.filled_by(200, number => "m{number}")
-  codebase_of(links.map(((from, to, count)) => (names[from][..], names[to][..], count)))
-}
-
 fn card_for(links: [Link], pins: [Link]) -> Advice {
   built = named(links)
   cells = cells_of(built, pins.map(((from, to, _)) => ("m{from}", "m{to}")))
   [card] = for_each_knot(Layout.of(built, pins: cells)) else panic("there should be one knot")
   card
-}
-
-// A ring through every module, and up to this many other links, in a random order. Most counts are
-// small. If `is_one_way`, the others only skip ahead, so every loop takes the link back to 0.
-fn drawn_knot(seed: u32, size: Int, others: Int, is_one_way: Bool = false) -> List<Link> {
-  var rng = random.new(seed), ends = Set.of(List.filled_by(size, at => (at, (at + 1) % size)))
-  for _ in 0..others {
-    (a, b) = (rng.below(size), rng.below(size))
-    if a < b or (a > b and not is_one_way) { ends.add((a, b)) }
-  }
-
-  var links = ends.map(((from, to)) => (from, to, 1 + rng.below(1 + rng.below(40))))
-  rng.shuffle(edit links)
-  links
 }
 
 // About a quarter of the links that go down some hidden order, so that they form no loop.

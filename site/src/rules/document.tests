@@ -1,5 +1,5 @@
 import ./advice
-import ./helpers { Sketch, codebase_of, sample, sketched }
+import ./helpers { Sketch, codebase_of, read_shop, sketched }
 import ./layout { Layout }
 import ./reading
 import ./writing
@@ -175,8 +175,8 @@ test "every character that a saved name could hold, in any place, it still can" 
   expect from_save(save_of("{inner}a", 1, 0))?.recorded.names == ["a", "{inner}a"]
 }
 
-fn folded_sample() -> Document {
-  var document = Document { recorded: sample(), steps: [:cut("db/pool", "db/sql/read")] }
+fn folded_shop() -> Document {
+  var document = Document { recorded: read_shop(), steps: [:cut("db/pool", "db/sql/read")] }
   document.fold_all(document.recorded.names)
   document
 }
@@ -184,13 +184,13 @@ fn folded_sample() -> Document {
 fn folds_in(document: Document) -> List<Text> { document.folds.keys().sorted() }
 
 test "opening a folder leaves its subfolders folded, and only a real folder can be folded" {
-  var document = folded_sample()
+  var document = folded_shop()
   expect folds_in(document) == ["core/", "db/", "db/sql/", "ui/"]
   document.open("db/")
   expect folds_in(document) == ["core/", "db/sql/", "ui/"]
   document.open_all()
   for name in ["main", "db", "lib/", "db/"] { document.fold(name) }
-  expect document == Document { ..folded_sample(), folds: Set.of(["db/"]) }
+  expect document == Document { ..folded_shop(), folds: Set.of(["db/"]) }
 }
 
 test "Fold all doesn't open a folder that holds every module" {
@@ -201,7 +201,7 @@ test "Fold all doesn't open a folder that holds every module" {
 }
 
 test "a fold goes when its folder does" {
-  var removed = folded_sample(), pasted = folded_sample()
+  var removed = folded_shop(), pasted = folded_shop()
   removed.remove_module("db/sql/read")
   expect folds_in(removed) == ["core/", "db/", "ui/"]
   pasted.record(codebase_of([("ui/a", "lib/b", 1)]))
@@ -209,7 +209,7 @@ test "a fold goes when its folder does" {
 }
 
 test "folds are saved, and a save from before there were any has none" {
-  expect from_save(json.encode(folded_sample())) == folded_sample()
+  expect from_save(json.encode(folded_shop())) == folded_shop()
   expect from_save(save_of("b/c", 1, 1))?.folds.is_empty() == true
 }
 
@@ -222,12 +222,12 @@ test "a paste gets Fold all just when the folds that stay leave over 200 rows" {
 }
 
 test "a paste that Fold all can't fit changes nothing" {
-  var document = folded_sample()
+  var document = folded_shop()
   for prefix in ["m", "src/m"] {
     expect document.record(with_modules(numbered(prefix, 201))) fails :too_many_rows(201)
   }
 
-  expect document == folded_sample()
+  expect document == folded_shop()
 }
 
 test "a merge makes no room for a folder to open" {
@@ -242,9 +242,9 @@ test "a merge makes no room for a folder to open" {
 }
 
 test "a folded folder can't be given a count, though a module may have its name" {
-  var document = folded_sample()
+  var document = folded_shop()
   expect document.set_count("main", "ui/", 3) fails :folder_name("ui/")
-  expect document == folded_sample()
+  expect document == folded_shop()
   document.open("ui/")
   document.set_count("main", "ui/", 3)
   document.fold("ui/")

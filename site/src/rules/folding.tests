@@ -1,12 +1,9 @@
-import ./codebase { Codebase }
-import ./helpers { Folder, Sketch, codebase_of, folds_of, plain_row, sample, sketched_in_folders }
-
-fn folded(codebase: Codebase, folds: [Text]) -> Folding {
-  Folding.of(Layout.of(codebase), Set.of(folds))
+import ./helpers {
+  Folder, Sketch, codebase_of, folding_of, folds_of, plain_row, read_shop, sketched_in_folders,
 }
 
 test "each cell sums the links behind it, and a folder's own go on the diagonal" {
-  folding = folded(sample(), ["ui/", "core/", "db/", "db/sql/"])
+  folding = folding_of(read_shop(), ["ui/", "core/", "db/", "db/sql/"])
   expect folding.rows.codebase.names == ["main", "ui/", "core/", "db/"]
   expect folding.rows.codebase.counts == [[0, 6, 0, 0], [0, 4, 7, 0], [0, 3, 3, 7], [0, 0, 0, 3]]
   expect folding.is_folded == [false, true, true, true]
@@ -14,12 +11,12 @@ test "each cell sums the links behind it, and a folder's own go on the diagonal"
 }
 
 test "with nothing folded, the rows are the modules" (sketch: Sketch) {
-  folding = folded(sketched_in_folders(sketch), [])
+  folding = folding_of(sketched_in_folders(sketch), [])
   expect folding.rows == folding.modules and not folding.is_folded.has(true)
 }
 
 test "a cell's links have the most references first, and then go from A to Z" {
-  folding = folded(
+  folding = folding_of(
     codebase_of([
       ("a/Z", "b/x", 2), ("a/m", "b/Y", 2), ("a/m", "b/x", 2), ("a/c", "b/x", 1), ("a/Z", "b/Y", 9),
       ("a/m", "a/c", 4),

@@ -1,5 +1,8 @@
 // Small codebases for the tests of every rule.
 import ./codebase { Codebase }
+import ./folding { Folding }
+import ./layout { Layout }
+import ./reading
 
 // With so few modules, generated links often meet and make cycles.
 pub type Module = Int where 0 <= it < 7
@@ -59,14 +62,25 @@ pub fn plain_largest_knot(codebase: Codebase) -> Int {
   plain_knots(codebase).map(members => Int(members.size)).max() else 0
 }
 
-// The ticket's sample. Only db/pool and db/sql/read are a knot, but core/ and ui/ use each other.
-pub fn sample() -> Codebase {
-  codebase_of([
-    ("main", "ui/page", 6), ("ui/page", "core/cart", 5), ("ui/page", "core/tax", 2),
-    ("ui/page", "ui/icons", 4), ("core/cart", "core/tax", 3), ("core/cart", "ui/icons", 2),
-    ("core/tax", "ui/icons", 1), ("core/cart", "db/sql/read", 7), ("db/sql/read", "db/pool", 2),
-    ("db/pool", "db/sql/read", 1),
-  ])
+// Its one knot is db/pool and db/sql/read, inside db/. The folders core/ and ui/ use each other,
+// though their modules form no cycle. The page tests paste it.
+pub const shop_in_folders = """
+  main -> ui/page 6
+  ui/page -> core/cart 5
+  ui/page -> core/tax 2
+  ui/page -> ui/icons 4
+  core/cart -> core/tax 3
+  core/cart -> ui/icons 2
+  core/tax -> ui/icons 1
+  core/cart -> db/sql/read 7
+  db/sql/read -> db/pool 2
+  db/pool -> db/sql/read 1
+  """
+
+pub fn read_shop() -> Codebase { reading.read(shop_in_folders).codebase }
+
+pub fn folding_of(built: Codebase, folds: [Text]) -> Folding {
+  Folding.of(Layout.of(built), Set.of(folds))
 }
 
 // These have nested folders, and modules that are named like a folder, with and without its slash.

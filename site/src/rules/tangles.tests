@@ -1,21 +1,17 @@
 import ./advice { Suggestion }
-import ./codebase { Codebase }
 import ./helpers {
-  Folder, Sketch, codebase_of, folds_of, plain_knots, plain_row, sample, sketched_in_folders,
+  Folder, Sketch, codebase_of, folding_of, folds_of, plain_knots, plain_row, read_shop,
+  sketched_in_folders,
 }
 import ./layout { Layout }
 import ./steps { WorkList }
-
-fn folding_of(codebase: Codebase, folds: [Text]) -> Folding {
-  Folding.of(Layout.of(codebase), Set.of(folds))
-}
 
 fn held_knots(folded: Folding) -> List<Size> {
   List.filled_by(folded.size(), row => knot_held_by(folded, row))
 }
 
 test "folders that use each other are a tangle, with cells to cut and no merges" {
-  folded = folding_of(sample(), ["ui/", "core/", "db/"])
+  folded = folding_of(read_shop(), ["ui/", "core/", "db/"])
   expect cards(folded) == [
     Card {
       kind: :tangle(0),
@@ -30,7 +26,7 @@ test "folders that use each other are a tangle, with cells to cut and no merges"
 }
 
 test "a knot with a folded row is a tangle, even if the folder has one module" {
-  folded = folding_of(sample(), ["db/sql/"])
+  folded = folding_of(read_shop(), ["db/sql/"])
   expect cards(folded).map(card => card.kind) == [:tangle(2)]
   expect held_knots(folded).all(size => size == 0)
 }

@@ -1,17 +1,18 @@
 import json
 import test_tabs { BrowserTab, css }
 import ../page_helpers {
-  document_of, figures_shown, open_folded, sample, save_unheard, saved_text, select_link,
-  steps_shown, summary,
+  document_of, figures_shown, open_folded, save_unheard, saved_text, select_link, steps_shown,
+  summary,
 }
 import ../rules/document { Document }
+import ../rules/helpers { shop_in_folders }
 
 with test_tabs
 
 fn links_shown(tab: BrowserTab) -> List<Text> { tab.texts(css(".links li p")) }
 
 test "a folded cell lists its links, and cutting it whole is one change" {
-  tab = open_folded(sample)
+  tab = open_folded(shop_in_folders)
   select_link(tab, "core/", "ui/")
   expect links_shown(tab)
     == ["core/cart → ui/icons 2 references", "core/tax → ui/icons 1 reference"]
@@ -28,7 +29,7 @@ test "a folded cell lists its links, and cutting it whole is one change" {
 }
 
 test "one of a cell's links can be cut and put back, and there's no scar until none is left" {
-  tab = open_folded(sample)
+  tab = open_folded(shop_in_folders)
   select_link(tab, "core/", "ui/")
   tab.click("Cut the link core/tax → ui/icons")
   expect steps_shown(tab) == ["Cut core/tax → ui/icons 1 reference still 2"]
@@ -42,7 +43,7 @@ test "one of a cell's links can be cut and put back, and there's no scar until n
 }
 
 test "a diagonal cell's links are cut one at a time, and a module's own references never" {
-  tab = open_folded("{sample}\ndb/pool db/pool 4")
+  tab = open_folded("{shop_in_folders}\ndb/pool db/pool 4")
   select_link(tab, "db/", "itself")
   expect links_shown(tab) == [
     "db/pool → db/pool 4 references",
@@ -78,10 +79,10 @@ test "a cell with more links than the work list has room for isn't cut at all" {
 
 test "a tab that missed a save doesn't cut a cell whose links it hasn't shown" {
   button = each("Cut the whole cell", "Cut core/ → ui/")
-  tab = open_folded(sample)
+  tab = open_folded(shop_in_folders)
   select_link(tab, "core/", "ui/")
   newer = Document {
-    ..document_of("{sample}\ncore/new ui/page 1"),
+    ..document_of("{shop_in_folders}\ncore/new ui/page 1"),
     folds: Set.of(["core/", "ui/"]),
   }
 

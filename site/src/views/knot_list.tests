@@ -1,9 +1,10 @@
 import test_tabs { BrowserTab, css, open_tab }
 import ../page_helpers {
   at, choose, cuts_shown, figures_shown, flower, marks, open_folded, open_folder, open_showing,
-  order_shown, paste, pins_shown, press_on, rows_with, sample, select_link, select_module,
-  spans_shown, steps_shown, tiny_shop,
+  order_shown, paste, pins_shown, press_on, rows_with, select_link, select_module, spans_shown,
+  steps_shown, tiny_shop,
 }
+import ../rules/helpers { shop_in_folders }
 
 with test_tabs
 
@@ -82,7 +83,7 @@ test "a knot of 14 is the largest that's said to have no cheaper way" {
 }
 
 test "a tangle's cut adds a step for each of its links, as one change" {
-  tab = open_folded(sample)
+  tab = open_folded(shop_in_folders)
   expect cards_shown(tab) == ["A tangle of 2", "core/, ui/", "There's no knot in it."]
   expect tab.texts(css(".untangle p")) == ["1 cut untangles it 3 references, the fewest possible"]
   expect tab.texts(css(".cuts .about")) == ["core/ → ui/ 3 references · unties it"]
@@ -105,7 +106,7 @@ test "a tangle's cut adds a step for each of its links, as one change" {
 }
 
 test "a knot is a mark, then a tangle, and then a knot, as its folders open" {
-  tab = open_folded(sample)
+  tab = open_folded(shop_in_folders)
   open_folder(tab, "ui/")
   expect order_shown(tab).size == 5 and tab.count(css(".box")) == 0
 

@@ -1,8 +1,9 @@
 import test_tabs { BrowserTab, css, open_tab, wait }
 import ../page_helpers {
   choose, figures_shown, grid_shown, little_shop, merge, open_folded, open_folder, open_showing,
-  order_shown, paste, rows_with, sample, select_link, select_module, spans_shown, summary,
+  order_shown, paste, rows_with, select_link, select_module, spans_shown, summary,
 }
+import ../rules/helpers { shop_in_folders }
 
 with test_tabs
 
@@ -15,7 +16,7 @@ fn shaded(tab: BrowserTab, shade: Str) -> List<Text> {
 
 test "Fold all gives each folder a row, which sums its links and outlasts a reload" {
   tab = open_tab("/")
-  paste(tab, sample)
+  paste(tab, shop_in_folders)
   expect order_shown(tab).size == 7 and tab.is_disabled("Open all")
   expect figures_shown(tab) == ["7", "33", "5", "1", "2"]
 
@@ -37,11 +38,11 @@ test "Fold all gives each folder a row, which sums its links and outlasts a relo
   expect grid_shown(tab) == folded
   choose(tab, "Edit as text")
   expect tab.value("References").lines().map(line => line.replace(",", "")).sorted()
-    == sample.lines().map(line => Text(line)).sorted()
+    == shop_in_folders.lines().map(line => Text(line)).sorted()
 }
 
 test "a selected row folds any folder that it's in, and opening one leaves its subfolders" {
-  tab = open_showing(sample)
+  tab = open_showing(shop_in_folders)
   select_module(tab, "db/sql/read")
   expect tab.texts(css(".folders button")) == ["Fold db/", "Fold db/sql/"]
   tab.click("Fold db/sql/")
@@ -62,7 +63,7 @@ test "a codebase with no folders has no buttons for them" {
 }
 
 test "a folder holds the modules that a merge leaves in it" {
-  tab = open_showing(sample)
+  tab = open_showing(shop_in_folders)
   merge(tab, "core/tax", "ui/icons")
   tab.click("Fold all")
   tab.click("A to Z")
@@ -72,7 +73,7 @@ test "a folder holds the modules that a merge leaves in it" {
 }
 
 test "a paste keeps the folds whose folders remain" {
-  tab = open_folded(sample)
+  tab = open_folded(shop_in_folders)
   paste(tab, "ui/a -> lib/b 1\nui/c -> lib/b 2")
   expect grid_shown(tab) == ["lib/b: . .", "ui/: 3 ."]
   tab.click("Undo")
@@ -96,7 +97,7 @@ test "a row shades just those with a module that its change could really reach" 
 }
 
 test "a folder can't be merged, removed or given a count" {
-  tab = open_folded(sample)
+  tab = open_folded(shop_in_folders)
   select_module(tab, "main")
   expect tab.count(css("#count, .remove, [aria-label='Merge into']")) == 3
   tab.type("Merge into", "ui/")
@@ -111,7 +112,7 @@ test "a folder can't be merged, removed or given a count" {
 }
 
 test "a count that's typed on a folded cell doesn't wait for the folder to open" {
-  tab = open_showing(sample)
+  tab = open_showing(shop_in_folders)
   select_link(tab, "main", "ui/page")
   tab.click("Fold all")
   expect summary(tab) == "main uses ui/ 6 times. This link isn't on any loop."
@@ -122,7 +123,7 @@ test "a count that's typed on a folded cell doesn't wait for the folder to open"
 
 test "a loop through a folder isn't passed off as a cycle of modules" {
   note = "It passes through a folder, so the modules may form no cycle."
-  tab = open_folded(sample)
+  tab = open_folded(shop_in_folders)
   select_link(tab, "core/", "ui/")
   expect tab.texts(css(".cycle")) == ["core/ → ui/ → core/"] and tab.is_visible(note)
   open_folder(tab, "db/")
@@ -132,7 +133,7 @@ test "a loop through a folder isn't passed off as a cycle of modules" {
 }
 
 test "folding leaves the Modules tab, the work list, the checklist and the CSV as they were" {
-  tab = open_showing(sample)
+  tab = open_showing(shop_in_folders)
   tab.click("Cut db/pool → db/sql/read")
   var seen = List<Text>()
   for button in ["Fold all", "Open all"] {
@@ -150,7 +151,7 @@ test "folding leaves the Modules tab, the work list, the checklist and the CSV a
 }
 
 test "a folded-away module that's chosen in the Modules tab selects its row, and only it is bold" {
-  tab = open_folded(sample)
+  tab = open_folded(shop_in_folders)
   tab.click(css("[role=tab]", text: "Modules"))
   tab.click(css("td button", text: "core/tax"))
   expect tab.texts(css(".inspector h2")) == ["core/"]
@@ -159,11 +160,11 @@ test "a folded-away module that's chosen in the Modules tab selects its row, and
 
 test "no session of random steps breaks a folded page" {
   set_time_limit(120s)
-  open_folded(sample).run_random_steps(60)
+  open_folded(shop_in_folders).run_random_steps(60)
 }
 
 test "on a phone, a folded page is no wider than the screen" {
-  tab = open_folded("{sample}\nmain -> {"a_very_long_name/".repeat(6)}x 1")
+  tab = open_folded("{shop_in_folders}\nmain -> {"a_very_long_name/".repeat(6)}x 1")
   tab.resize(360, 740)
   for _ in 0..2 {
     tab.type("Find a module", "long")
