@@ -1,7 +1,7 @@
 import test_tabs { css, open_tab, wait }
 import ./page_helpers {
-  choose, figures_shown, grid_shown, little_shop, open_showing, order_shown, paste,
-  save_text_elsewhere, select_module, spans_shown, steps_shown, unread_text,
+  choose, cuts_shown, figures_shown, grid_shown, little_shop, open_showing, order_shown, paste,
+  save_text_elsewhere, select_module, spans_shown, steps_shown, tiny_shop, unread_text,
 }
 
 with test_tabs
@@ -15,6 +15,32 @@ test "the first visit shows the shop in layers, with a box round each knot" {
   tab.click("A to Z")
   expect order_shown(tab)[..4] == ["admin", "api", "auth", "cart"]
   expect spans_shown(tab, ".box") == []
+}
+
+test "the example in README.md runs as shown, from the paste to the checklist" {
+  tab = open_tab("/")
+  paste(tab, tiny_shop)
+  expect grid_shown(tab) == [
+    "db: . . . . .",
+    "cart: . . . 2 .",
+    "pay: . 4 . . .",
+    "orders: 30 7 9 . .",
+    "web: . 5 . . .",
+  ]
+  expect spans_shown(tab, ".box") == [(1, 3)] and tab.texts(css(".mark.upward")) == ["2"]
+  expect tab.texts(css(".knots h3")) == ["A knot of 3"]
+  expect cuts_shown(tab)
+    == ["1 cut untangles it 2 references, the fewest possible", "cart → orders"]
+
+  tab.click("Cut cart → orders")
+  expect spans_shown(tab, ".box") == []
+  tab.click("Copy the work list")
+  expect tab.copied() == """
+    1 step, cutting 2 references. The largest knot had 3 modules, and now there's none.
+
+    - [ ] Cut `cart` → `orders` (2 references, largest knot 3 → 0)
+
+    """
 }
 
 test "both orders show the counts that were pasted" {
