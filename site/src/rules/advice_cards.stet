@@ -81,20 +81,12 @@ proof fn one_card_each(layout: Layout, boxes: [Span], spans: [Span], cards: [Adv
     cards.count(card => card.members.has(name)) == Int(layout.knots.is_knotted(row))
   }
 
-  prove every span in spans { layout.is_box(span) }
-  prove every at, card in cards {
-    layout.knots.is_knotted(layout.order[spans[at].start]) and names_rows(layout, spans[at], card)
-  } by {
-    card_names_box(layout, spans[at], card)
-  }
-
   prove every place, row in layout.order {
     cards.count(card => card.members.has(layout.codebase.names[row]))
       == Int(layout.knots.is_knotted(row))
   } by {
     name = layout.codebase.names[row]
     count_alike(cards, card => card.members.has(name), spans, span => span.covers(place))
-    prove spans.count(span => span.covers(place)) == boxes.count(span => span.covers(place))
     boxed_once(layout, boxes, place)
   }
 
@@ -103,25 +95,7 @@ proof fn one_card_each(layout: Layout, boxes: [Span], spans: [Span], cards: [Adv
     cards.count(card => card.members.has(name)) == Int(layout.knots.is_knotted(row))
   } by {
     prove layout.order.has(row)
-
-    place = layout.order.find(row) else 0
-    prove layout.order[place] == row and layout.codebase.names[layout.order[place]] == name
   }
-}
-
-// Whether a card names the rows in a span, and no others.
-spec fn names_rows(layout: Layout, span: Span, card: Advice) -> Bool {
-  every place, row in layout.order {
-    card.members.has(layout.codebase.names[row]) == span.covers(place)
-  }
-}
-
-proof fn card_names_box(layout: Layout, span: Span, card: Advice) {
-  require layout.is_box(span) and is_card_for(layout, layout.order[span.start], card)
-  claim layout.knots.is_knotted(layout.order[span.start]) and names_rows(layout, span, card)
-
-  // A box has a second row, and so its first isn't alone.
-  prove span.covers(span.start + 1)
 }
 
 proof fn count_alike(

@@ -28,6 +28,8 @@ proof fn cuts_untangle(layout: Layout, row: Size, cuts: [Step]) {
 
   steps.cuts_clear_cells(layout.codebase, cuts)
   left = steps.after(layout.codebase, cuts)
+
+  // The cuts add no link, and leave none that points up.
   prove every links: Network {
     if links.mirrors(left) { only_points_down(layout, row, links) }
   }
